@@ -1,0 +1,28 @@
+// Charge, which comes in whole units. Each unit remembers how it began, so that any streak in the
+// picture can be followed back to its cause.
+import ./grid { Cell }
+
+// The most units that a bucket holds.
+pub const capacity = 255
+
+// What freed a unit of charge.
+pub type Source = sky | star | moon | meteor | aircraft | cabin | lamp | heat
+
+// The latest thing to have knocked a unit out of its place in the picture, if anything has.
+pub type Mishap = undisturbed | spilled | trapped | smeared
+
+// `home` is the cell where the unit was freed. `color` is that of the light, as packed bytes, which
+// no real electron could tell you.
+pub data Unit { home: Cell, source: Source, color: u32, mishap: Mishap = :undisturbed }
+
+// The charge that travels together, from one bucket to one pixel. The newest unit is last.
+pub type Packet = List<Unit>
+
+pub fn total(packets: [Packet]) -> Int { packets.sum(packet => packet.size) }
+
+pub fn empty_packets(count: Size) -> List<Packet> {
+  claim result.size == count and total(result) == 0
+  claim every packet in result { packet.is_empty() }
+
+  List.filled(count, List<Unit>())
+}
