@@ -28,14 +28,14 @@ test "overflow at an edge is drained, and doesn't wrap around" {
     var buckets = Buckets()
     pour(edit buckets, home, 255, heading)
     expect buckets.land(starlight(home), heading) is none
-    expect total(buckets.packets) == 255
+    expect charge.count_units(buckets.packets) == 255
   }
 }
 
 test "with nowhere to head, overflow is drained at once" {
   var buckets = Buckets()
   pour(edit buckets, at(9, 5), 600, none)
-  expect total(buckets.packets) == 255
+  expect charge.count_units(buckets.packets) == 255
 }
 
 test "a shift moves charge down a row, and hands over the bottom row from its right end" {

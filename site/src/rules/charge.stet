@@ -18,7 +18,14 @@ pub data Unit { home: Cell, source: Source, color: u32, mishap: Mishap = :undist
 // The charge that travels together, from one bucket to one pixel. The newest unit is last.
 pub type Packet = List<Unit>
 
-pub fn total(packets: [Packet]) -> Int { packets.sum(packet => packet.size) }
+// The units in these packets. Claims use this one, since its sum can't overflow.
+pub spec fn total(packets: [Packet]) -> Int { packets.sum(packet => packet.size) }
+
+pub fn count_units(packets: [Packet]) -> Int {
+  claim result == total(packets)
+
+  packets.sum(packet => packet.size)
+}
 
 pub fn empty_packets(count: Size) -> List<Packet> {
   claim result.size == count and total(result) == 0

@@ -1,0 +1,130 @@
+// The whole sensor, and the rules that it keeps. Other modules can only change it through these
+// methods, so the rules hold whatever the sky, the tour or the user does.
+import ./buckets { Buckets }
+import ./charge { Packet, Unit, count_units, total }
+import ./grid { Cell, Heading, cell_count }
+import ./readout { Readout }
+
+// `readout` is the one that's under way, or else the last one. `stored` is what the buckets held
+// when it began, and `is_faithful` says that the shutter has been closed ever since. With
+// `has_overflow_drains`, a full bucket spills into the drain in place of its neighbors.
+pub type Sensor {
+  pub readonly buckets: Buckets,
+  pub readonly readout: Readout,
+  pub readonly is_reading: Bool = false,
+  pub readonly is_shutter_open: Bool = false,
+  pub readonly has_overflow_drains: Bool = false,
+  pub readonly collected: Int = 0,
+  pub readonly read_out: Int = 0,
+  pub readonly drained: Int = 0,
+  pub readonly is_faithful: Bool = false,
+  stored: ProofOnly<List<Packet>> = proof_only([]),
+}
+  // Every unit of charge that was collected has been read out or drained, or is still on the
+  // sensor.
+  claim @collected == @read_out + @drained + @held()
+  // A faithful readout ends with exactly the picture that was stored.
+  claim if @is_faithful and not @is_reading { @readout.picture == @stored }
+  // Until then, the rest of that picture is waiting in line, in order.
+  claim if @is_faithful and @is_reading {
+    not @is_shutter_open and is_in_line(@stored, @readout, @buckets)
+  }
+  claim if @is_reading { not @readout.is_finished() } else { @readout.register.is_empty() }
+
+spec fn is_in_line(stored: [Packet], readout: Readout, buckets: Buckets) -> Bool {
+  (counted, taken) = (readout.picture.size, readout.cells_taken())
+  stored.size == cell_count
+    and readout.picture == stored[..counted]
+    and readout.register == stored[counted..taken]
+    and buckets.packets[..cell_count - taken] == stored[taken..]
+}
+
+pub fn Sensor.new() -> Sensor { Sensor { buckets: Buckets(), readout: Readout() } }
+
+spec fn Sensor.held(self) -> Int { total(@buckets.packets) + total(@readout.register) }
+
+// This counts the charge where it lies, and doesn't work it out from the other totals.
+pub fn Sensor.on_sensor(self) -> Int {
+  claim result == @held()
+
+  count_units(@buckets.packets) + count_units(@readout.register)
+}
+
+// ## Collecting
+
+pub fn Sensor.set_shutter(edit self, is_open: Bool) {
+  claim identical(self, Sensor { ..old self, is_shutter_open: is_open, is_faithful: @is_faithful })
+  claim @is_faithful == (old @is_faithful and not (is_open and @is_reading))
+
+  if is_open and @is_reading { @is_faithful = false }
+  @is_shutter_open = is_open
+}
+
+pub fn Sensor.set_overflow_drains(edit self, is_on: Bool) { @has_overflow_drains = is_on }
+
+// Light falls on a cell, and frees a unit of charge unless the shutter is in the way. Returns the
+// cell where the unit comes to rest, if there is one.
+pub fn Sensor.expose(edit self, take unit: Unit, heading: Heading) -> Cell? {
+  claim if old @is_shutter_open {
+    @collected == old @collected + 1
+  } else {
+    identical(self, old self)
+  }
+
+  // Light is only ever lost from a full bucket.
+  claim if @drained != old @drained { (old @buckets).is_full(unit.home) }
+  claim @read_out == old @read_out and @is_faithful == old @is_faithful
+
+  if not @is_shutter_open { return none }
+
+  // Once the rows have moved, the packet under this cell is on its way to some other pixel.
+  if @is_reading and @readout.cells_taken() > 0 { unit.mishap = :smeared }
+  resting_place = @buckets.land(unit, if @has_overflow_drains { none } else { heading })
+  @collected += 1
+  if resting_place is none { @drained += 1 }
+  resting_place
+}
+
+// Drains all of the charge. A readout that's under way is abandoned.
+pub fn Sensor.flush(edit self) {
+  claim @held() == 0 and @drained == old @drained + old @held()
+  claim not @is_reading and @read_out == old @read_out
+
+  @drained += @on_sensor()
+  @buckets = Buckets()
+  if @is_reading {
+    (@readout, @is_reading, @is_faithful) = (Readout(), false, false)
+  }
+}
+
+// ## Reading
+
+// Begins a new picture, unless one is under way. It leaves the shutter as it is.
+pub fn Sensor.start_readout(edit self) {
+  claim @is_reading and @buckets == old @buckets
+  claim if old @is_reading {
+    identical(self, old self)
+  } else {
+    @stored == @buckets.packets and @is_faithful == not @is_shutter_open
+  }
+
+  if @is_reading { return }
+  @readout = Readout()
+  @stored = proof_only(@buckets.packets)
+  (@is_reading, @is_faithful) = (true, not @is_shutter_open)
+}
+
+// One tick of the readout's clock counts a packet, or shifts the rows if the register is empty.
+pub fn Sensor.tick(edit self) {
+  claim @is_faithful == old @is_faithful and @stored == old @stored
+  claim @read_out - old @read_out == total(@readout.picture) - total(old @readout.picture)
+  claim @collected == old @collected and @drained == old @drained
+
+  if not @is_reading { return }
+  if @readout.register.is_empty() {
+    @readout.take_row(@buckets.shift_down())
+  } else {
+    @read_out += @readout.count_next()
+    @is_reading = not @readout.is_finished()
+  }
+}
