@@ -65,6 +65,21 @@ fn Buckets.find_room(self, from: Cell, heading: Heading?) -> Cell? {
   at
 }
 
+// Takes the newest `count` units out of a bucket.
+pub fn Buckets.scoop(edit self, cell: Cell, count: Size) -> Packet {
+  proved require count <= @packets[cell].size
+  claim result.size == count and total(@packets) + count == total(old @packets)
+
+  @packets[cell].split_off(@packets[cell].size - count)
+}
+
+pub fn Buckets.top_up(edit self, cell: Cell, take units: Packet) {
+  proved require @packets[cell].size + units.size <= capacity
+  claim total(@packets) == total(old @packets) + units.size
+
+  @packets[cell].append(units)
+}
+
 // Moves every row down by one, and returns the row that drops off the bottom.
 pub fn Buckets.shift_down(edit self) -> List<Packet> {
   claim result == (old @packets)[..columns]

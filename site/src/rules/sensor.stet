@@ -2,14 +2,16 @@
 // methods, so the rules hold whatever the sky, the tour or the user does.
 import ./buckets { Buckets }
 import ./charge { Packet, Unit, count_units, total }
+import ./defects { Defects, Flaw, Haste }
 import ./grid { Cell, Heading, cell_count }
 import ./readout { Readout }
 
 // `readout` is the one that's under way, or else the last one. `stored` is what the buckets held
-// when it began, and `is_faithful` says that the shutter has been closed ever since. With
-// `has_overflow_drains`, a full bucket spills into the drain in place of its neighbors.
+// when it began, and `is_faithful` says that it has had a closed shutter and no defects all along.
+// With `has_overflow_drains`, a full bucket spills into the drain in place of its neighbors.
 pub type Sensor {
   pub readonly buckets: Buckets,
+  pub readonly defects: Defects,
   pub readonly readout: Readout,
   pub readonly is_reading: Bool = false,
   pub readonly is_shutter_open: Bool = false,
@@ -27,7 +29,7 @@ pub type Sensor {
   claim if @is_faithful and not @is_reading { @readout.picture == @stored }
   // Until then, the rest of that picture is waiting in line, in order.
   claim if @is_faithful and @is_reading {
-    not @is_shutter_open and is_in_line(@stored, @readout, @buckets)
+    @is_dark_and_flawless() and is_in_line(@stored, @readout, @buckets)
   }
   claim if @is_reading { not @readout.is_finished() } else { @readout.register.is_empty() }
 
@@ -39,15 +41,21 @@ spec fn is_in_line(stored: [Packet], readout: Readout, buckets: Buckets) -> Bool
     and buckets.packets[..cell_count - taken] == stored[taken..]
 }
 
-pub fn Sensor.new() -> Sensor { Sensor { buckets: Buckets(), readout: Readout() } }
+pub fn Sensor.new() -> Sensor {
+  Sensor { buckets: Buckets(), defects: Defects(), readout: Readout() }
+}
 
-spec fn Sensor.held(self) -> Int { total(@buckets.packets) + total(@readout.register) }
+fn Sensor.is_dark_and_flawless(self) -> Bool { not @is_shutter_open and @defects.is_flawless() }
+
+spec fn Sensor.held(self) -> Int {
+  total(@buckets.packets) + total(@defects.caught) + total(@readout.register)
+}
 
 // This counts the charge where it lies, and doesn't work it out from the other totals.
 pub fn Sensor.on_sensor(self) -> Int {
   claim result == @held()
 
-  count_units(@buckets.packets) + count_units(@readout.register)
+  count_units(@buckets.packets) + count_units(@defects.caught) + count_units(@readout.register)
 }
 
 // ## Collecting
@@ -73,9 +81,28 @@ pub fn Sensor.expose(edit self, take unit: Unit, heading: Heading) -> Cell? {
 
   // Light is only ever lost from a full bucket.
   claim if @drained != old @drained { (old @buckets).is_full(unit.home) }
-  claim @read_out == old @read_out and @is_faithful == old @is_faithful
+  claim @read_out == old @read_out and @is_faithful == old @is_faithful and @stored == old @stored
 
   if not @is_shutter_open { return none }
+  @collect(unit, heading)
+}
+
+// Heat frees a unit of charge in a hot pixel, even in the dark. It does nothing in any other cell.
+pub fn Sensor.warm(edit self, cell: Cell, color: u32, heading: Heading) {
+  claim if old @defects.flaws[cell] == :hot_pixel {
+    @collected == old @collected + 1
+  } else {
+    identical(self, old self)
+  }
+
+  claim @is_faithful == old @is_faithful and @stored == old @stored
+
+  if @defects.flaws[cell] != :hot_pixel { return }
+  _ = @collect(Unit { home: cell, source: :heat, color }, heading)
+}
+
+fn Sensor.collect(edit self, take unit: Unit, heading: Heading) -> Cell? {
+  proved require not @is_dark_and_flawless()
 
   // Once the rows have moved, the packet under this cell is on its way to some other pixel.
   if @is_reading and @readout.cells_taken() > 0 { unit.mishap = :smeared }
@@ -92,9 +119,20 @@ pub fn Sensor.flush(edit self) {
 
   @drained += @on_sensor()
   @buckets = Buckets()
+  @defects.empty_traps()
   if @is_reading {
     (@readout, @is_reading, @is_faithful) = (Readout(), false, false)
   }
+}
+
+// Gives a cell a flaw, or mends it. Any charge that was stuck in a trap there is drained.
+pub fn Sensor.set_flaw(edit self, cell: Cell, flaw: Flaw?) {
+  claim @defects.flaws == (old @defects.flaws).with_item_at(cell, flaw)
+  claim @is_faithful == (old @is_faithful and not (flaw is not none and @is_reading))
+  claim @buckets == old @buckets and @stored == old @stored
+
+  if flaw is not none and @is_reading { @is_faithful = false }
+  @drained += @defects.set(cell, flaw)
 }
 
 // ## Reading
@@ -105,23 +143,26 @@ pub fn Sensor.start_readout(edit self) {
   claim if old @is_reading {
     identical(self, old self)
   } else {
-    @stored == @buckets.packets and @is_faithful == not @is_shutter_open
+    @stored == @buckets.packets
+      and @is_faithful == (not @is_shutter_open and every flaw in @defects.flaws { flaw is none })
   }
 
   if @is_reading { return }
-  @readout = Readout()
+  @is_faithful = @is_dark_and_flawless()
   @stored = proof_only(@buckets.packets)
-  (@is_reading, @is_faithful) = (true, not @is_shutter_open)
+  (@readout, @is_reading) = (Readout(), true)
 }
 
 // One tick of the readout's clock counts a packet, or shifts the rows if the register is empty.
-pub fn Sensor.tick(edit self) {
+pub fn Sensor.tick(edit self, haste: Haste) {
   claim @is_faithful == old @is_faithful and @stored == old @stored
   claim @read_out - old @read_out == total(@readout.picture) - total(old @readout.picture)
-  claim @collected == old @collected and @drained == old @drained
+  claim @collected == old @collected
+  claim if @defects.is_flawless() { @drained == old @drained }
 
   if not @is_reading { return }
   if @readout.register.is_empty() {
+    @drained += @defects.take_toll(edit @buckets, haste)
     @readout.take_row(@buckets.shift_down())
   } else {
     @read_out += @readout.count_next()

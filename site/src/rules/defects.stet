@@ -1,0 +1,77 @@
+// What can be wrong with a cell, and what that does to the charge that passes through it.
+import ./buckets { Buckets }
+import ./charge { Packet, Unit, capacity, empty_packets, total }
+import ./grid { Cell, cell_count }
+
+// A trap holds charge back, and gives it up to the packets behind. A hot pixel frees charge without
+// any light. A crack drains every packet that reaches it.
+pub type Flaw = trap | hot_pixel | crack
+
+// The percentage of its charge that a trapped cell has no time to pass on when the rows shift. A
+// sound cell passes on everything, at any speed.
+pub type Haste = Int where 0 <= it < 100
+
+// `caught` is the charge that's stuck in each cell.
+pub type Defects { pub readonly flaws: List<Flaw?>, pub readonly caught: List<Packet> }
+  where flaws.size == cell_count and caught.size == cell_count
+  claim every cell: Cell { @flaws[cell] == :trap or @caught[cell].is_empty() }
+
+pub fn Defects.new() -> Defects {
+  claim result.is_flawless() and total(result.caught) == 0
+
+  Defects { flaws: List.filled(cell_count, none), caught: empty_packets(cell_count) }
+}
+
+pub fn Defects.is_flawless(self) -> Bool { @flaws.all(flaw => flaw is none) }
+
+// Damages or mends a cell. Returns how many units were lost along with its trap.
+pub fn Defects.set(edit self, cell: Cell, flaw: Flaw?) -> Int {
+  claim @flaws == (old @flaws).with_item_at(cell, flaw)
+  claim result >= 0 and total(@caught) + result == total(old @caught)
+
+  @flaws[cell] = flaw
+  if flaw == :trap { 0 } else { @caught[cell].take().size }
+}
+
+pub fn Defects.empty_traps(edit self) {
+  claim @flaws == old @flaws and total(@caught) == 0
+
+  @caught = empty_packets(cell_count)
+}
+
+// Lets every trap and crack act on the charge that's about to leave it. Returns how many units
+// leaked away.
+pub fn Defects.take_toll(edit self, edit buckets: Buckets, haste: Haste) -> Int {
+  claim result >= 0 and @flaws == old @flaws
+  claim total(buckets.packets) + total(@caught) + result
+    == total(old buckets.packets) + total(old @caught)
+  claim if @is_flawless() { buckets == old buckets and result == 0 }
+
+  var leaked = 0
+  for cell in 0..cell_count {
+    match @flaws[cell] {
+      some(:trap) => settle(edit @caught[cell], edit buckets, cell, haste)
+      some(:crack) => leaked += buckets.scoop(cell, buckets.packets[cell].size).size
+      else => {}
+    }
+  }
+
+  leaked
+}
+
+// Shares the charge in a cell between its trap and its bucket. So a trap swallows part of a bright
+// packet, and lets it trickle into the dimmer ones that follow.
+fn settle(edit trap: Packet, edit buckets: Buckets, cell: Cell, haste: Haste) {
+  claim total(buckets.packets) + trap.size == total(old buckets.packets) + old trap.size
+
+  in_bucket = buckets.packets[cell].size
+  share = min((trap.size + in_bucket) * haste / 100, capacity)
+  if share > trap.size {
+    for unit in buckets.scoop(cell, share - trap.size) {
+      trap.push(Unit { ..unit, mishap: :trapped })
+    }
+  } else {
+    released = min(trap.size - share, capacity - in_bucket)
+    buckets.top_up(cell, trap.split_off(trap.size - released))
+  }
+}
