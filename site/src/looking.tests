@@ -1,0 +1,26 @@
+// Helpers for the tests that look at what the GPU draws.
+import test_tabs { BrowserTab, TestColor, css, open_blank_tab, wait }
+
+// Drawing in software is slow, so it's off except when a test looks.
+pub fn open_with_gpu() -> BrowserTab {
+  tab = open_blank_tab()
+  tab.add_gpu()
+  tab.resize(936, 640)
+  tab.set_frame_rate(10)
+  tab.visit("/")
+  tab.set_gpu_drawing(false)
+  tab
+}
+
+pub fn draw_frame(tab: BrowserTab) {
+  tab.set_gpu_drawing(true)
+  wait(200ms)
+  tab.set_gpu_drawing(false)
+}
+
+// The color at a place that's measured in buckets from an element's top left corner.
+pub fn color_in(tab: BrowserTab, id: Str, x: F64, y: F64) -> TestColor {
+  (box, canvas) = (tab.bounding_box(css(id)), tab.bounding_box(css("canvas")))
+  bucket = box.width / 56
+  tab.color_at(css("canvas"), box.x - canvas.x + x * bucket, box.y - canvas.y + y * bucket)
+}
