@@ -25,3 +25,14 @@ canvas { position: absolute; inset: 0; z-index: -1; width: 100%; height: 100%; m
 h1 { margin: 0; font-size: 1.7rem; font-weight: 500; white-space: nowrap; }
 
 #sensor { width: calc(var(--bucket) * 56); height: calc(var(--bucket) * 40); touch-action: none; }
+
+.controls { display: flex; flex-wrap: wrap; align-items: center; justify-content: space-between; gap: 10px 20px; }
+.controls .shutter { min-width: 10em; }
+
+/* The ledger reads as a sum: what was collected equals the other three. */
+.ledger { display: flex; flex-wrap: wrap; justify-content: center; gap: 0 0.8em; margin: 0; }
+.ledger div { display: flex; align-items: baseline; gap: 0.4em; }
+.ledger div + div::before { content: "+"; margin-right: 0.4em; color: var(--muted-foreground); }
+.ledger div:nth-child(2)::before { content: "="; }
+.ledger dd { min-width: 4.6em; margin: 0; text-align: right; font-variant-numeric: tabular-nums; font-weight: 600; }
+.ledger dt { color: var(--muted-foreground); text-transform: lowercase; }

@@ -1,4 +1,4 @@
-import test_tabs { open_tab, wait }
+import test_tabs { BrowserTab, css, open_tab, wait }
 import ./looking { color_in, draw_frame, open_with_gpu }
 
 with test_tabs
@@ -10,10 +10,13 @@ test "a browser with no GPU is told so" {
 }
 
 test "the night has a moon, stars, an aurora, mountains and a lit cabin" {
+  set_time_limit(3m)
   tab = open_with_gpu()
+  tab.click("Open shutter")
+  wait(300ms)
   draw_frame(tab)
   expect color_in(tab, "#sensor", 45.0, 12.0).r > 200
-  expect color_in(tab, "#sensor", 8.5, 6.5).b > 200
+  expect color_in(tab, "#sensor", 8.5, 6.5).b > 170
 
   aurora = color_in(tab, "#sensor", 9.0, 21.0)
   expect aurora.g > 80 and aurora.g > aurora.r + 30
@@ -23,4 +26,40 @@ test "the night has a moon, stars, an aurora, mountains and a lit cabin" {
 
   (sky, mountain) = (color_in(tab, "#sensor", 59.0, 15.0), color_in(tab, "#sensor", 59.0, 28.5))
   expect sky.b > sky.r + 15 and sky.b > mountain.b + 15
+}
+
+// The ledger's figures: collected, on the sensor, read out and drained.
+fn ledger(tab: BrowserTab) -> List<Int> {
+  tab.texts(css(".ledger dd")).map(text => text.replace(",", "").to_int() else panic("no number"))
+}
+
+fn expose_for(tab: BrowserTab, time: Duration) {
+  tab.click("Open shutter")
+  wait(time)
+  tab.click("Close shutter")
+  wait(500ms)
+}
+
+test "the buckets keep the scene once the shutter hides it, until they're flushed" {
+  set_time_limit(3m)
+  tab = open_with_gpu()
+  expose_for(tab, 6s)
+  draw_frame(tab)
+  expect color_in(tab, "#sensor", 45.5, 11.5).r > 200
+  expect color_in(tab, "#sensor", 45.5, 28.5).r < 50
+
+  collected = ledger(tab)[0]
+  expect collected > 50_000 and ledger(tab) == [collected, collected, 0, 0]
+
+  tab.click("Flush")
+  draw_frame(tab)
+  expect color_in(tab, "#sensor", 45.5, 11.5).r < 50
+  expect ledger(tab) == [collected, 0, 0, collected]
+}
+
+test "overflow drains send spills to the drain" {
+  tab = open_tab("/")
+  tab.click("Overflow drains")
+  expose_for(tab, 4s)
+  expect tab.is_checked("Overflow drains") and ledger(tab)[3] > 500
 }

@@ -1,0 +1,73 @@
+// Turns the scene's light into whole units of charge.
+import shading { Rgb, Rgba, black, fract, random, vec2 }
+import ./night/lights { Light }
+import ./night/sky
+import ./places { cells_near, center_of }
+import ./rules/charge { Source, Unit }
+import ./rules/grid { Cell, Heading, cell_count }
+import ./rules/sensor { Sensor }
+
+// How many units a second a bucket would collect from a pure white sky.
+const glow_rate: F32 = 95
+
+// A steady flow of light into one bucket. `rate` is in units a second.
+pub data Ray { cell: Cell, source: Source, color: u32, rate: F32 }
+
+// The sky's soft glow is slow to work out and slow to change, so each cell's is remembered, and one
+// row is brought up to date at each step.
+pub type Lens { glow: List<Ray>, steps: Int = 0 }
+
+pub fn Lens.new() -> Lens {
+  Lens { glow: List.filled_by(cell_count, cell => glow_on(cell, 0)) }
+}
+
+fn glow_on(cell: Cell, time: F32) -> Ray {
+  var light = black
+  for offset in [vec2(-0.3, -0.2), vec2(0.3, -0.1), vec2(0, 0.3)] {
+    light += sky.glow(center_of(cell) + offset, time) / 3
+  }
+
+  strength = max(max(light.r, light.g), max(light.b, 0.0001))
+  Ray { cell, source: :sky, color: pack(light / strength), rate: strength * glow_rate }
+}
+
+pub fn pack(color: Rgb) -> u32 { color.opaque().to_bytes() }
+
+pub fn unpack(color: u32) -> Rgb { Rgba.from_bytes(color).rgb() }
+
+// Lets one step's light fall on the sensor, whose shutter decides whether any gets in.
+pub fn Lens.expose(edit self, edit sensor: Sensor, shining: [Light], time: F32, seconds: F32) {
+  @steps += 1
+  for column in 0..grid.columns {
+    cell = @steps % grid.rows * grid.columns + column
+    @glow[cell] = glow_on(cell, time)
+  }
+
+  for ray in @glow { pour(edit sensor, ray, seconds, @steps) }
+  for light in shining {
+    color = pack(light.color)
+    for cell in cells_near(light.at, light.radius + 1.2) {
+      rate = light.rate * light.share_at(center_of(cell))
+      pour(edit sensor, Ray { cell, source: light.source, color, rate }, seconds, @steps)
+    }
+  }
+}
+
+fn pour(edit sensor: Sensor, ray: Ray, seconds: F32, step: Int) {
+  for _ in 0..whole_units(ray.rate * seconds, ray.cell, step) {
+    unit = Unit { home: ray.cell, source: ray.source, color: ray.color }
+    _ = sensor.expose(unit, spill_heading(sensor.collected))
+  }
+}
+
+// Rounds an amount of light up or down, so that it's right on average. Stepping the threshold by
+// the golden ratio spreads a dim light's units evenly through time.
+pub fn whole_units(amount: F32, cell: Cell, step: Int) -> Int {
+  (amount + fract(F32(step % 987) * 0.618034 + random(cell))).to_int_clamped(0, 100_000)
+}
+
+// The walls between columns are higher than those between rows, so most spills run up or down.
+pub fn spill_heading(seed: Int) -> Heading {
+  luck = random(seed)
+  if luck < 0.48 { :up } else if luck < 0.96 { :down } else if luck < 0.98 { :left } else { :right }
+}

@@ -1,0 +1,70 @@
+// Runs the world, and connects it to the page's controls. The world itself is too large to be a var
+// that views follow, so they send it orders, and read a small summary of it.
+import browser
+import gpu
+import ./draw/scene
+import ./world { Order, World, steps_per_second }
+
+pub data Status {
+  is_shutter_open: Bool = false,
+  has_overflow_drains: Bool = false,
+  collected: Int = 0,
+  read_out: Int = 0,
+  drained: Int = 0,
+  on_sensor: Int = 0,
+}
+
+pub var status = Status {}
+pub var has_gpu: Bool? = none
+var screen: HTMLCanvasElement? = none
+var orders: List<Order> = []
+
+pub fn draw_on(canvas: HTMLCanvasElement) { @screen = canvas }
+
+pub fn send(order: Order) { @orders.push(order) }
+
+// A browser may take its GPU away, as after a long sleep, and then have none for a while.
+task find_gpu {
+  loop {
+    @has_gpu = await gpu.start()
+    if @has_gpu == true {
+      await gpu.lost()
+      @has_gpu = none
+    }
+
+    await sleep(2s)
+  }
+}
+
+// Nothing of the world is kept on the GPU, so it carries on if that's lost.
+task play {
+  var world = World()
+  var last_frame = await Window.next_frame(), steps_due = 0.25
+  loop {
+    now = await Window.next_frame()
+    for order in @orders.take() { world.obey(order) }
+
+    // Steps are all the same length. A hidden tab gets no frames, so the gap is limited.
+    steps_due = min(steps_due + (now - last_frame) * steps_per_second / 1000.0, 6.25)
+    last_frame = now
+    while steps_due >= 1 {
+      world.step()
+      steps_due -= 1
+    }
+
+    @status = status_of(world)
+    if @has_gpu == true and @screen is some(canvas) { scene.draw(world, canvas) }
+  }
+}
+
+fn status_of(world: World) -> Status {
+  sensor = world.sensor
+  Status {
+    is_shutter_open: sensor.is_shutter_open,
+    has_overflow_drains: sensor.has_overflow_drains,
+    collected: sensor.collected,
+    read_out: sensor.read_out,
+    drained: sensor.drained,
+    on_sensor: sensor.on_sensor(),
+  }
+}
