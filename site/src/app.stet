@@ -1,5 +1,6 @@
 // The page. One canvas lies behind all of it, and draws the sensor where the layout leaves room.
 import browser
+import ./bench { Bench }
 import ./controls { Controls, Ledger }
 import ./session
 
@@ -12,9 +13,7 @@ view Page() {
     if session.has_gpu == false {
       <p class="alert warning">"This page needs WebGPU to draw the sensor."</p>
     }
-    <div class="bench">
-      <div id="sensor"></div>
-    </div>
+    <Bench/>
     <Controls/>
     <Ledger/>
   </main>

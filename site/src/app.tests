@@ -63,3 +63,46 @@ test "overflow drains send spills to the drain" {
   expose_for(tab, 4s)
   expect tab.is_checked("Overflow drains") and ledger(tab)[3] > 500
 }
+
+test "the rows march down through the register, and the picture builds from the bottom" {
+  set_time_limit(3m)
+  tab = open_with_gpu()
+  expose_for(tab, 6s)
+  tab.click("Read out")
+  wait(3500ms)
+  tab.click("Pause")
+  draw_frame(tab)
+
+  // Twenty-one rows have gone, so the moon is that much lower and only the land is in the picture.
+  expect tab.is_visible("1,134 of 2,240 cells")
+  expect color_in(tab, "#sensor", 45.5, 11.5).r < 50
+    and color_in(tab, "#sensor", 45.5, 32.5).r > 200
+  expect color_in(tab, "#picture", 12.5, 31.5).r > 200
+    and color_in(tab, "#picture", 45.5, 11.5).r < 70
+
+  // The register has what's left of a row of the aurora, and the counter's cup has the latest
+  // packet.
+  expect color_in(tab, "#sensor", 20.5, 42.45).g > 80
+    and color_in(tab, "#sensor", 3.5, 42.45).g < 50
+  expect color_in(tab, "#sensor", 59.7, 42.3).b > 70
+
+  tab.click("Rush")
+  wait(2s)
+  draw_frame(tab)
+  expect color_in(tab, "#picture", 45.5, 11.5).r > 200
+    and color_in(tab, "#sensor", 45.5, 32.5).r < 50
+  expect tab.is_visible("An exact copy of what the buckets held")
+  collected = ledger(tab)[0]
+  expect ledger(tab) == [collected, 0, collected, 0]
+}
+
+test "a picture that's read with the shutter open isn't called exact" {
+  tab = open_tab("/")
+  tab.click("Open shutter")
+  tab.click("Rush")
+  tab.click("Read out")
+  wait(1s)
+  expect tab.is_visible("Marching with the shutter open") and tab.is_disabled("Read out")
+  wait(2s)
+  expect tab.is_visible("Finished") and ledger(tab)[1] > 0
+}

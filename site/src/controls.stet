@@ -1,5 +1,6 @@
 // The buttons under the bench, and the ledger of charge.
 import icons { Icon }
+import ./march { Pace }
 import ./session { send }
 
 pub view Controls() {
@@ -11,7 +12,17 @@ pub view Controls() {
         <Icon name={icons.aperture}/>
         if @is_open { "Close shutter" } else { "Open shutter" }
       </button>
+      <button disabled={session.status.is_reading} on.click={send(:read_out)}>
+        <Icon name={icons.arrow_down_to_line}/>"Read out"
+      </button>
       <button on.click={send(:flush)}><Icon name={icons.droplets}/>"Flush"</button>
+    </div>
+    <div class="segmented" role="group" aria-label="Pace of the readout">
+      for pace in Pace.all {
+        <button aria-pressed={session.status.pace == pace} on.click={send(:pace(pace))}>
+          {pace.label}
+        </button>
+      }
     </div>
     <label>
       <input

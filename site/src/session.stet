@@ -3,11 +3,17 @@
 import browser
 import gpu
 import ./draw/scene
+import ./march { Pace }
 import ./world { Order, World, steps_per_second }
 
 pub data Status {
   is_shutter_open: Bool = false,
   has_overflow_drains: Bool = false,
+  is_reading: Bool = false,
+  is_faithful: Bool = false,
+  pace: Pace = :march,
+  cells_counted: Int = 0,
+  last_count: Int = 0,
   collected: Int = 0,
   read_out: Int = 0,
   drained: Int = 0,
@@ -62,6 +68,11 @@ fn status_of(world: World) -> Status {
   Status {
     is_shutter_open: sensor.is_shutter_open,
     has_overflow_drains: sensor.has_overflow_drains,
+    is_reading: sensor.is_reading,
+    is_faithful: sensor.is_faithful,
+    pace: world.march.pace,
+    cells_counted: sensor.readout.picture.size,
+    last_count: sensor.readout.picture.last()?.size else 0,
     collected: sensor.collected,
     read_out: sensor.read_out,
     drained: sensor.drained,

@@ -11,7 +11,7 @@ import ./stage { Stage }
 
 pub const brass = rgb(0.55, 0.33, 0.1)
 pub const graphite = rgb(0.006, 0.008, 0.014)
-const steel = rgb(0.2, 0.3, 0.5)
+pub const steel = rgb(0.2, 0.3, 0.5)
 const blade_count = 7
 
 pub fn draw(edit pass: RenderPass, stage: Stage, aperture: F32) {

@@ -6,7 +6,7 @@ import ./land
 import ./sky
 
 // `rate` is how many units a second it frees in a bucket that's right under it.
-pub data Light { source: Source, at: Vec2, color: Rgb, rate: F32, radius: F32 = 0.62 }
+pub data Light { source: Source, at: Vec2, color: Rgb, rate: F32, radius: F32 = 0.55 }
 
 const blue_white = rgb(0.5, 0.7, 1)
 const amber = rgb(1, 0.6, 0.28)
@@ -17,7 +17,7 @@ const sky_radius: F32 = 125
 pub fn catalog() -> List<Light> {
   faint = List.filled_by(faint_star_count, k => {
     at = direction(random(4 * k) * tau) * (sqrt(random(4 * k + 1)) * sky_radius)
-    star(at, random(4 * k + 2), 5 + random(4 * k + 3).powi(7) * 55)
+    star(at, random(4 * k + 2), 5 + random(4 * k + 3).powi(7) * 45)
   })
 
   // The brightest stay near the pole, so that there's always something to spill and smear.

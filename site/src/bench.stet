@@ -1,0 +1,37 @@
+// The sensor and the picture. These elements are empty, since the canvas shows through them.
+import ./rules/grid { cell_count }
+import ./session { Status }
+
+pub view Bench() {
+  <div class="bench">
+    <section class="sensor">
+      <h2>"Sensor" <span>{sensor_state(session.status)}</span></h2>
+      <div id="sensor" role="img" aria-label="A grid of buckets in front of a night sky"></div>
+      if session.status.is_reading {
+        <p class="count" aria-label="The counter">"{session.status.last_count}"</p>
+      }
+    </section>
+    <section class="picture">
+      <h2>"Picture" <span>{picture_state(session.status)}</span></h2>
+      <div id="picture" role="img" aria-label="The picture that has been read out"></div>
+    </section>
+  </div>
+}
+
+fn sensor_state(status: Status) -> Str {
+  match (status.is_shutter_open, status.is_reading) {
+    (true, true) => "Marching with the shutter open"
+    (true, false) => "Collecting light"
+    (false, true) => "Marching in the dark"
+    (false, false) => "Shutter closed"
+  }
+}
+
+fn picture_state(status: Status) -> Text {
+  if status.is_reading {
+    return "{status.cells_counted.with_commas()} of {cell_count.with_commas()} cells"
+  }
+
+  if status.cells_counted == 0 { return "Nothing read yet" }
+  if status.is_faithful { "An exact copy of what the buckets held" } else { "Finished" }
+}

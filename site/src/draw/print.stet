@@ -1,0 +1,53 @@
+// Draws the picture, as far as it has been counted.
+import gpu
+import graphics { RenderPass }
+import shading { Quad, Rgb, Vec2, abs, exp, fract, rgb, transparent, vec2, white }
+import ../places { center_of, sensor_size }
+import ../rules/charge { Packet, capacity }
+import ../rules/readout { Readout }
+import ./chip { brass, graphite, steel }
+import ./liquid
+import ./shapes { paint }
+import ./stage { Stage }
+
+data Tile { at: Vec2, color: Rgb }
+
+// A pixel's brightness depends only on how many units were counted. The brightest burn out to
+// white.
+pub fn developed(packet: Packet) -> Rgb {
+  fill = F32(packet.size) / capacity
+  liquid.tint(packet).mix(white, fill.powi(4) * 0.25) * fill.pow(1.25)
+}
+
+pub fn draw(edit pass: RenderPass, stage: Stage, readout: Readout) {
+  draw_mount(edit pass, stage)
+
+  tiles = List.filled_by(readout.picture.size, cell => {
+    Tile { at: stage.in_picture(center_of(cell)), color: developed(readout.picture[cell]) }
+  })
+
+  pass.draw_quads(
+    gpu.Buffer.of(tiles),
+    :replace,
+    tile => Quad.square(tile.at, stage.picture_scale * 0.501),
+    (_, tile) => tile.color.opaque(),
+  )
+}
+
+// The frame, with a dot for each pixel that's still to come.
+fn draw_mount(edit pass: RenderPass, stage: Stage) {
+  (center, size) = (stage.in_picture(sensor_size / 2), sensor_size * stage.picture_scale)
+  pass.draw_quads(
+    gpu.Buffer.of([Quad.rectangle(center, size + 3, 0)]),
+    :premultiplied,
+    quad => quad,
+    (pixel, _) => {
+      offset = pixel.position_2d() - center
+      edge = shapes.box(offset, size / 2 + 0.7, 0.7)
+      from_dot = ((offset / stage.picture_scale).map(fract) - 0.5).length()
+      var color = paint(transparent, graphite * 0.6, stage.cover(edge))
+      color = paint(color, steel, stage.cover(max(from_dot - 0.06, edge + 0.7)) * 0.15)
+      paint(color, rgb(0.45, 0.45, 0.5), stage.cover(abs(edge) - 0.04))
+    },
+  )
+}
