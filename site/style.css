@@ -29,10 +29,14 @@ h1 { margin: 0; font-size: 1.7rem; font-weight: 500; white-space: nowrap; }
 .bench h2 { display: flex; justify-content: space-between; gap: 1em; margin: 0 0 calc(var(--bucket) * 1.2); font: 600 0.8rem/1.2 var(--font-sans); letter-spacing: 0.08em; text-transform: uppercase; }
 .bench h2 span { font-weight: 400; letter-spacing: 0; text-transform: none; color: #c3cbe2; font-variant-numeric: tabular-nums; }
 .sensor { width: calc(var(--bucket) * 56); padding-bottom: calc(var(--bucket) * 6); }
-#sensor, #picture { aspect-ratio: 56 / 40; touch-action: none; }
+#sensor, #picture { aspect-ratio: 56 / 40; touch-action: none; cursor: crosshair; user-select: none; }
 .count { position: absolute; bottom: 0; left: calc(var(--bucket) * 59.7); translate: -50% 0; margin: 0; line-height: 1.3; color: var(--primary-text); font-weight: 600; font-variant-numeric: tabular-nums; }
 
 .controls { display: flex; flex-wrap: wrap; align-items: center; justify-content: space-between; gap: 10px 20px; }
+.controls fieldset { display: flex; flex-wrap: wrap; align-items: center; gap: 6px; margin: 0; padding: 0; border: 0; }
+.controls legend { margin-bottom: 4px; padding: 0; font-size: 0.8rem; font-weight: 400; color: var(--muted-foreground); }
+footer { display: flex; flex-wrap: wrap; align-items: center; justify-content: space-between; gap: 8px 20px; }
+.controls, footer, main > header { padding-inline: calc(var(--bucket) * 0.3); }
 .controls .shutter { min-width: 10em; }
 
 /* The ledger reads as a sum: what was collected equals the other three. */

@@ -1,7 +1,7 @@
 // The page. One canvas lies behind all of it, and draws the sensor where the layout leaves room.
 import browser
 import ./bench { Bench }
-import ./controls { Controls, Ledger }
+import ./controls { Controls, DrainSwitch, Ledger }
 import ./session
 
 view Page() {
@@ -15,6 +15,6 @@ view Page() {
     }
     <Bench/>
     <Controls/>
-    <Ledger/>
+    <footer><Ledger/><DrainSwitch/></footer>
   </main>
 }

@@ -1,5 +1,5 @@
 import test_tabs { BrowserTab, css, open_tab, wait }
-import ./looking { color_in, draw_frame, open_with_gpu }
+import ./looking { color_in, draw_frame, open_with_gpu, point_in }
 
 with test_tabs
 
@@ -105,4 +105,69 @@ test "a picture that's read with the shutter open isn't called exact" {
   expect tab.is_visible("Marching with the shutter open") and tab.is_disabled("Read out")
   wait(2s)
   expect tab.is_visible("Finished") and ledger(tab)[1] > 0
+}
+
+fn mark(tab: BrowserTab, tool: Str, x: F64, y: F64) {
+  tab.click(tool)
+  point_in(tab, "#sensor", x, y)
+  tab.pointer_down()
+  tab.pointer_up()
+}
+
+test "the lamp glows where it's held, and floods its column" {
+  set_time_limit(3m)
+  tab = open_with_gpu()
+  tab.click("Open shutter")
+  point_in(tab, "#sensor", 33.5, 30.5)
+  tab.pointer_down()
+  wait(600ms)
+  draw_frame(tab)
+  expect color_in(tab, "#sensor", 35.0, 31.0).r > 120
+    and color_in(tab, "#sensor", 40.0, 31.0).r < 60
+
+  tab.pointer_up()
+  tab.click("Close shutter")
+  draw_frame(tab)
+  expect color_in(tab, "#sensor", 33.5, 33.6).r > 200
+    and color_in(tab, "#sensor", 37.5, 30.5).r < 60
+}
+
+test "each defect shows on the sensor, and leaves its own mark on the picture" {
+  set_time_limit(3m)
+  tab = open_with_gpu()
+  expose_for(tab, 5s)
+  mark(tab, "Scratch", 12.5, 35.5)
+  mark(tab, "Hot pixel", 33.5, 31.5)
+  mark(tab, "Crack", 45.5, 30.5)
+  tab.click("Rush")
+  tab.click("Read out")
+  wait(3s)
+  draw_frame(tab)
+
+  (trap, hot) = (color_in(tab, "#sensor", 12.5, 35.5), color_in(tab, "#sensor", 33.5, 31.5))
+  expect trap.r > 180 and trap.b > trap.g + 40
+  expect hot.r > 220 and hot.b < 100
+  expect color_in(tab, "#sensor", 45.5, 30.5).g > 180
+
+  // The cabin's window has a tail, the heat has drawn a red line, and the moon has lost a column.
+  expect color_in(tab, "#picture", 12.5, 29.5).r > color_in(tab, "#picture", 14.5, 29.5).r + 50
+  expect color_in(tab, "#picture", 33.5, 29.5).r > color_in(tab, "#picture", 34.5, 29.5).r + 10
+  expect color_in(tab, "#picture", 45.5, 11.5).r == 0
+    and color_in(tab, "#picture", 44.5, 11.5).r > 200
+
+  tab.click("Mend all")
+  draw_frame(tab)
+  expect color_in(tab, "#sensor", 45.5, 30.5).g < 60 and tab.is_disabled("Mend all")
+}
+
+test "the keyboard can use a tool too" {
+  tab = open_tab("/")
+  tab.click("Hot pixel")
+  tab.focus(css("#sensor"))
+  tab.press("left")
+  wait(1s)
+  expect tab.is_disabled("Mend all") and ledger(tab)[0] == 0
+  tab.press("space")
+  wait(1s)
+  expect not tab.is_disabled("Mend all") and 120 < ledger(tab)[0] < 140
 }

@@ -1,12 +1,19 @@
 // The sensor and the picture. These elements are empty, since the canvas shows through them.
+import ./pad { Pad }
 import ./rules/grid { cell_count }
-import ./session { Status }
+import ./session { Status, send }
 
 pub view Bench() {
   <div class="bench">
     <section class="sensor">
       <h2>"Sensor" <span>{sensor_state(session.status)}</span></h2>
-      <div id="sensor" role="img" aria-label="A grid of buckets in front of a night sky"></div>
+      <Pad
+        id="sensor"
+        aria-label="The sensor. Move with the arrow keys, and hold Space to use the tool."
+        on.touch={send(
+          if value is some(touch) { :move_hand(touch.at, touch.is_pressed) } else { :lift_hand }
+        )}
+      />
       if session.status.is_reading {
         <p class="count" aria-label="The counter">"{session.status.last_count}"</p>
       }

@@ -1,39 +1,76 @@
 // The buttons under the bench, and the ledger of charge.
 import icons { Icon }
+import widgets/tooltips
+import ./hand { Tool }
 import ./march { Pace }
 import ./session { send }
 
 pub view Controls() {
+  <div class="controls">
+    <ShutterButtons/>
+    <Paces/>
+    <Tools/>
+    <tooltips.Tooltips/>
+  </div>
+}
+
+view ShutterButtons() {
   live is_open = session.status.is_shutter_open
 
-  <div class="controls">
-    <div class="row">
-      <button class="primary shutter" on.click={send(:shutter(not @is_open))}>
-        <Icon name={icons.aperture}/>
-        if @is_open { "Close shutter" } else { "Open shutter" }
-      </button>
-      <button disabled={session.status.is_reading} on.click={send(:read_out)}>
-        <Icon name={icons.arrow_down_to_line}/>"Read out"
-      </button>
-      <button on.click={send(:flush)}><Icon name={icons.droplets}/>"Flush"</button>
-    </div>
-    <div class="segmented" role="group" aria-label="Pace of the readout">
+  <fieldset>
+    <legend>"Camera"</legend>
+    <button class="primary shutter" on.click={send(:shutter(not @is_open))}>
+      <Icon name={icons.aperture}/>
+      if @is_open { "Close shutter" } else { "Open shutter" }
+    </button>
+    <button disabled={session.status.is_reading} on.click={send(:read_out)}>
+      <Icon name={icons.arrow_down_to_line}/>"Read out"
+    </button>
+    <button data-tip="Drain all of the charge" on.click={send(:flush)}>"Flush"</button>
+  </fieldset>
+}
+
+view Paces() {
+  <fieldset>
+    <legend>"Pace of the readout"</legend>
+    <div class="segmented">
       for pace in Pace.all {
         <button aria-pressed={session.status.pace == pace} on.click={send(:pace(pace))}>
           {pace.label}
         </button>
       }
     </div>
-    <label>
-      <input
-        type="checkbox"
-        role="switch"
-        checked={session.status.has_overflow_drains}
-        on.change={send(:overflow_drains(checked))}
-      />
-      "Overflow drains"
-    </label>
-  </div>
+  </fieldset>
+}
+
+view Tools() {
+  <fieldset>
+    <legend>"Touch the sensor with"</legend>
+    <div class="segmented">
+      for tool in Tool.all {
+        <button
+          aria-pressed={session.status.tool == tool}
+          data-tip={tool.tip}
+          on.click={send(:pick(tool))}
+        >
+          {tool.label}
+        </button>
+      }
+    </div>
+    <button disabled={session.status.is_flawless} on.click={send(:mend_all)}>"Mend all"</button>
+  </fieldset>
+}
+
+pub view DrainSwitch() {
+  <label data-tip="Full buckets spill into the drain, and not into their neighbors">
+    <input
+      type="checkbox"
+      role="switch"
+      checked={session.status.has_overflow_drains}
+      on.change={send(:overflow_drains(checked))}
+    />
+    "Overflow drains"
+  </label>
 }
 
 pub view Ledger() {

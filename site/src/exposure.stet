@@ -1,5 +1,5 @@
-// Turns the scene's light into whole units of charge.
-import shading { Rgb, Rgba, black, fract, random, vec2 }
+// Turns light and heat into whole units of charge.
+import shading { Rgb, Rgba, black, fract, random, rgb, vec2 }
 import ./night/lights { Light }
 import ./night/sky
 import ./places { cells_near, center_of }
@@ -57,6 +57,18 @@ fn pour(edit sensor: Sensor, ray: Ray, seconds: F32, step: Int) {
   for _ in 0..whole_units(ray.rate * seconds, ray.cell, step) {
     unit = Unit { home: ray.cell, source: ray.source, color: ray.color }
     _ = sensor.expose(unit, spill_heading(sensor.collected))
+  }
+}
+
+const heat_rate: F32 = 130
+
+// Lets one step's heat free charge in the hot pixels.
+pub fn warm(edit sensor: Sensor, seconds: F32, step: Int) {
+  for cell in 0..cell_count {
+    if sensor.defects.flaws[cell] != :hot_pixel { continue }
+    for _ in 0..whole_units(heat_rate * seconds, cell, step) {
+      sensor.warm(cell, pack(rgb(1, 0.14, 0.06)), spill_heading(sensor.collected))
+    }
   }
 }
 

@@ -34,3 +34,11 @@ test "a very bright star blooms both ways along its column, and much less along 
 test "light that's too dim to free a unit at each step still adds up" (cell: Cell) {
   expect 28 <= List.filled_by(600, step => whole_units(0.05, cell, step)).sum() <= 32
 }
+
+test "a hot pixel fills at its own rate, with the shutter closed" {
+  var sensor = Sensor()
+  sensor.set_flaw(at(9, 5), :hot_pixel)
+  for step in 0..60 { warm(edit sensor, 1.0 / 60.0, step) }
+  expect sensor.buckets.packets[at(9, 5)].size == sensor.collected
+    and 129 <= sensor.collected <= 131
+}

@@ -18,6 +18,12 @@ pub fn draw_frame(tab: BrowserTab) {
   tab.set_gpu_drawing(false)
 }
 
+// Moves the pointer to a place that's measured in cells from an element's top left corner.
+pub fn point_in(tab: BrowserTab, id: Str, x: F64, y: F64) {
+  cell = tab.bounding_box(css(id)).width / 56
+  tab.point_at(css(id), x * cell, y * cell)
+}
+
 // The color at a place that's measured in buckets from an element's top left corner.
 pub fn color_in(tab: BrowserTab, id: Str, x: F64, y: F64) -> TestColor {
   (box, canvas) = (tab.bounding_box(css(id)), tab.bounding_box(css("canvas")))

@@ -10,7 +10,7 @@ pub table Pace | label: Str | ticks_per_second: F32 | haste: Haste {
   crawl        | "Crawl"    | 6                     | 3
   stroll       | "Stroll"   | 100                   | 15
   march        | "March"    | 330                   | 50
-  rush         | "Rush"     | 1000                  | 85
+  rush         | "Rush"     | 1000                  | 80
 }
 
 // `progress` is how far the clock has got toward its next tick, from 0 to 1.

@@ -3,6 +3,7 @@
 import browser
 import gpu
 import ./draw/scene
+import ./hand { Tool }
 import ./march { Pace }
 import ./world { Order, World, steps_per_second }
 
@@ -12,6 +13,8 @@ pub data Status {
   is_reading: Bool = false,
   is_faithful: Bool = false,
   pace: Pace = :march,
+  tool: Tool = :lamp,
+  is_flawless: Bool = true,
   cells_counted: Int = 0,
   last_count: Int = 0,
   collected: Int = 0,
@@ -71,6 +74,8 @@ fn status_of(world: World) -> Status {
     is_reading: sensor.is_reading,
     is_faithful: sensor.is_faithful,
     pace: world.march.pace,
+    tool: world.hand.tool,
+    is_flawless: sensor.defects.is_flawless(),
     cells_counted: sensor.readout.picture.size,
     last_count: sensor.readout.picture.last()?.size else 0,
     collected: sensor.collected,

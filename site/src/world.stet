@@ -1,8 +1,10 @@
 // The night and the sensor that watches it, moving through time.
-import shading
+import shading { Vec2, saturate }
 import ./exposure { Lens }
+import ./hand { Hand, Tool }
 import ./march { March, Pace }
 import ./night/lights { Light }
+import ./rules/grid { cell_count }
 import ./rules/sensor { Sensor }
 
 pub const steps_per_second = 60
@@ -15,11 +17,16 @@ pub type Order =
   | flush
   | read_out
   | pace(Pace)
+  | pick(Tool)
+  | move_hand(to: Vec2, is_pressed: Bool)
+  | lift_hand
+  | mend_all
 
 // `aperture` follows the shutter from 0 to 1, a little behind, so that its blades are seen to move.
 pub type World {
   pub readonly sensor: Sensor,
   pub readonly march: March = March {},
+  pub readonly hand: Hand,
   pub readonly aperture: F32 = 0,
   lens: Lens,
   stars: List<Light>,
@@ -27,7 +34,7 @@ pub type World {
 }
 
 pub fn World.new() -> World {
-  World { sensor: Sensor(), lens: Lens(), stars: lights.catalog() }
+  World { sensor: Sensor(), hand: Hand(), lens: Lens(), stars: lights.catalog() }
 }
 
 pub fn World.time(self) -> F32 { F32(@steps) * step_seconds }
@@ -41,13 +48,18 @@ pub fn World.obey(edit self, order: Order) {
     :flush => @sensor.flush()
     :read_out => @sensor.start_readout()
     :pace(pace) => @march.pace = pace
+    :pick(tool) => @hand.tool = tool
+    :move_hand(to, is_pressed) => @hand.move_to(edit @sensor, to, is_pressed)
+    :lift_hand => @hand.leave()
+    :mend_all => for cell in 0..cell_count { @sensor.set_flaw(cell, none) }
   }
 }
 
 pub fn World.step(edit self) {
   @steps += 1
-  @aperture =
-    shading.saturate(@aperture + step_seconds * (if @sensor.is_shutter_open { 3 } else { -3 }))
-  @lens.expose(edit @sensor, @lights(), @time(), step_seconds)
+  @aperture = saturate(@aperture + step_seconds * (if @sensor.is_shutter_open { 3 } else { -3 }))
+  @hand.step()
+  @lens.expose(edit @sensor, @lights() + @hand.lamplight(@time()), @time(), step_seconds)
+  exposure.warm(edit @sensor, step_seconds, @steps)
   @march.step(edit @sensor, step_seconds)
 }

@@ -13,6 +13,10 @@ pub fn draw(edit pass: RenderPass, stage: Stage, shining: [Light], time: F32) {
     sky.glow(pixel.position_2d(), time) * (1 + grain * 0.07)
   })
 
+  draw_lights(edit pass, stage, shining, time)
+}
+
+pub fn draw_lights(edit pass: RenderPass, stage: Stage, shining: [Light], time: F32) {
   pass.draw_quads(
     gpu.Buffer.of(shining),
     :add,

@@ -8,6 +8,7 @@ import ../world { World }
 import ./backdrop
 import ./chip
 import ./counter
+import ./flaws
 import ./liquid { Pool }
 import ./print
 import ./stage { Stage }
@@ -23,6 +24,8 @@ pub fn draw(world: World, canvas: HTMLCanvasElement) {
     chip.draw(edit pass, stage, world.aperture)
     counter.draw(edit pass, stage, cup.fill)
     liquid.draw(edit pass, stage, pools_in_grid(world) + pools_in_register(world) + [cup], time)
+    flaws.draw(edit pass, stage, sensor.defects, time)
+    backdrop.draw_lights(edit pass, stage, world.hand.lamplight(time), time)
     print.draw(edit pass, stage, sensor.readout)
     threads.draw(edit pass, stage, counter_thread(world, stage), time)
   })

@@ -65,7 +65,7 @@ fn settle(edit trap: Packet, edit buckets: Buckets, cell: Cell, haste: Haste) {
   claim total(buckets.packets) + trap.size == total(old buckets.packets) + old trap.size
 
   in_bucket = buckets.packets[cell].size
-  share = min((trap.size + in_bucket) * haste / 100, capacity)
+  share = (trap.size + in_bucket) * haste / 100
   if share > trap.size {
     for unit in buckets.scoop(cell, share - trap.size) {
       trap.push(Unit { ..unit, mishap: :trapped })
