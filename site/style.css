@@ -46,3 +46,11 @@ footer { display: flex; flex-wrap: wrap; align-items: center; justify-content: s
 .ledger div:nth-child(2)::before { content: "="; }
 .ledger dd { min-width: 4.6em; margin: 0; text-align: right; font-variant-numeric: tabular-nums; font-weight: 600; }
 .ledger dt { color: var(--muted-foreground); text-transform: lowercase; }
+
+/* The notes float below the picture, so that a long one doesn't move the bench. */
+.notes { position: absolute; inset-inline: calc(var(--bucket) * -0.7); margin-top: calc(var(--bucket) * 1.6); padding: 8px 12px; border-radius: 8px; background: #03050cc0; line-height: 1.35; }
+.notes h3 { margin: 0 0 3px; font: 500 1.15rem/1.25 var(--font-heading); color: #f7d9a4; }
+.notes p, .notes ul { margin: 0; padding: 0; list-style: none; color: #d3daee; }
+.notes li { margin: 0; }
+.notes b { color: white; font-variant-numeric: tabular-nums; }
+.notes .stray b { color: #ffdc59; }

@@ -171,3 +171,33 @@ test "the keyboard can use a tool too" {
   wait(1s)
   expect not tab.is_disabled("Mend all") and 120 < ledger(tab)[0] < 140
 }
+
+test "touching a streak shows where its charge began, and says so" {
+  set_time_limit(3m)
+  tab = open_with_gpu()
+  expose_for(tab, 2s)
+  mark(tab, "Hot pixel", 33.5, 30.5)
+  tab.click("Read out")
+  wait(8s)
+  draw_frame(tab)
+  (moon, streak) = (color_in(tab, "#picture", 45.5, 11.5), color_in(tab, "#picture", 33.5, 26.5))
+  expect color_in(tab, "#sensor", 31.9, 30.5).r < 60
+
+  point_in(tab, "#picture", 33.5, 2.5)
+  draw_frame(tab)
+  expect tab.texts(css(".notes li"))[0]
+    .ends_with(" joined on the march. The main source is a hot pixel, 28 rows down.")
+
+  // The hot pixel is ringed in gold, and the picture fades everywhere but along its streak.
+  for id in ["#sensor", "#picture"] {
+    ring = color_in(tab, id, 31.9, 30.5)
+    expect ring.r > 120 and ring.r > ring.b + 40
+  }
+
+  expect color_in(tab, "#picture", 45.5, 11.5).r < moon.r - 40
+  expect color_in(tab, "#picture", 33.5, 26.5).r >= streak.r
+
+  tab.hover("Flush")
+  wait(200ms)
+  expect tab.count(css(".notes li")) == 0
+}

@@ -1,7 +1,9 @@
 // The sensor and the picture. These elements are empty, since the canvas shows through them.
 import ./pad { Pad }
+import ./places { cell_under }
 import ./rules/grid { cell_count }
 import ./session { Status, send }
+import ./story { Story }
 
 pub view Bench() {
   <div class="bench">
@@ -20,9 +22,30 @@ pub view Bench() {
     </section>
     <section class="picture">
       <h2>"Picture" <span>{picture_state(session.status)}</span></h2>
-      <div id="picture" role="img" aria-label="The picture that has been read out"></div>
+      <Pad
+        id="picture"
+        aria-label="The picture. Move with the arrow keys to learn where a pixel's charge began."
+        on.touch={send(
+          :touch_pixel(if value is some(touch) { cell_under(touch.at) } else { none })
+        )}
+      />
+      <div class="notes" role="status">
+        if session.touched is some(story) { <PixelStory story={story}/> }
+      </div>
     </section>
   </div>
+}
+
+view PixelStory(story: Story) {
+  <h3>{story.title}</h3>
+  <ul>
+    for line in story.lines key line.mishap {
+      <li class.stray={line.mishap != :undisturbed}><b>"{line.units}"</b>" {line.text}"</li>
+    }
+    if story.is_above_crack {
+      <li>"Charge from here has to pass a crack, which drains it."</li>
+    }
+  </ul>
 }
 
 fn sensor_state(status: Status) -> Str {

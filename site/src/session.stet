@@ -5,6 +5,7 @@ import gpu
 import ./draw/scene
 import ./hand { Tool }
 import ./march { Pace }
+import ./story { Story }
 import ./world { Order, World, steps_per_second }
 
 pub data Status {
@@ -24,6 +25,7 @@ pub data Status {
 }
 
 pub var status = Status {}
+pub var touched: Story? = none
 pub var has_gpu: Bool? = none
 var screen: HTMLCanvasElement? = none
 var orders: List<Order> = []
@@ -62,6 +64,7 @@ task play {
     }
 
     @status = status_of(world)
+    @touched = world.touched_pixel.map(pixel => story.of_pixel(world.sensor, pixel))
     if @has_gpu == true and @screen is some(canvas) { scene.draw(world, canvas) }
   }
 }

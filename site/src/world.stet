@@ -4,7 +4,7 @@ import ./exposure { Lens }
 import ./hand { Hand, Tool }
 import ./march { March, Pace }
 import ./night/lights { Light }
-import ./rules/grid { cell_count }
+import ./rules/grid { Cell, cell_count }
 import ./rules/sensor { Sensor }
 
 pub const steps_per_second = 60
@@ -21,6 +21,7 @@ pub type Order =
   | move_hand(to: Vec2, is_pressed: Bool)
   | lift_hand
   | mend_all
+  | touch_pixel(Cell?)
 
 // `aperture` follows the shutter from 0 to 1, a little behind, so that its blades are seen to move.
 pub type World {
@@ -28,6 +29,7 @@ pub type World {
   pub readonly march: March = March {},
   pub readonly hand: Hand,
   pub readonly aperture: F32 = 0,
+  pub readonly touched_pixel: Cell? = none,
   lens: Lens,
   stars: List<Light>,
   steps: Int = 0,
@@ -51,6 +53,7 @@ pub fn World.obey(edit self, order: Order) {
     :pick(tool) => @hand.tool = tool
     :move_hand(to, is_pressed) => @hand.move_to(edit @sensor, to, is_pressed)
     :lift_hand => @hand.leave()
+    :touch_pixel(pixel) => @touched_pixel = pixel
     :mend_all => for cell in 0..cell_count { @sensor.set_flaw(cell, none) }
   }
 }

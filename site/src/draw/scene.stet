@@ -9,6 +9,7 @@ import ./backdrop
 import ./chip
 import ./counter
 import ./flaws
+import ./highlight
 import ./liquid { Pool }
 import ./print
 import ./stage { Stage }
@@ -28,6 +29,9 @@ pub fn draw(world: World, canvas: HTMLCanvasElement) {
     backdrop.draw_lights(edit pass, stage, world.hand.lamplight(time), time)
     print.draw(edit pass, stage, sensor.readout)
     threads.draw(edit pass, stage, counter_thread(world, stage), time)
+    if world.touched_pixel is some(pixel) {
+      highlight.draw(edit pass, stage, sensor.readout.picture, pixel, time)
+    }
   })
 }
 

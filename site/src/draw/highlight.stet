@@ -1,0 +1,90 @@
+// Shows where the charge in a touched pixel began, on the sensor and in the picture.
+import gpu
+import graphics { RenderPass }
+import shading { Quad, Rgb, Vec2, abs, black, rgb, sin, sqrt, transparent, vec2, white }
+import ../places { center_of }
+import ../rules/charge { Packet }
+import ../rules/grid { Cell }
+import ../rules/trace
+import ./shapes { paint }
+import ./stage { Stage }
+import ./threads { Thread }
+
+const gold = rgb(1, 0.72, 0.1)
+const most_threads = 4
+
+// An outline round one cell, which is `size` wide. `halo` is the strength of a ring round that.
+data Marker { at: Vec2, size: F32, color: Rgb, halo: F32 = 0 }
+
+pub fn draw(edit pass: RenderPass, stage: Stage, picture: [Packet], pixel: Cell, time: F32) {
+  touched = Marker {
+    at: stage.in_picture(center_of(pixel)),
+    size: stage.picture_scale * 1.3,
+    color: white,
+  }
+
+  var markers = List<Marker>()
+  if picture.get(pixel) is some(packet) and not packet.is_empty() {
+    root = trace.root(packet, pixel)
+    dim_all_but(edit pass, stage, trace.streak(picture, root))
+    origins = weighted_origins(packet)
+    threads.draw(edit pass, stage, threads_from(origins, touched.at), time)
+    markers =
+      origins.map(((home, weight)) => Marker { at: center_of(home), size: 1, color: gold * (0.1 + weight * 0.9) })
+    markers.push(Marker { at: center_of(root), size: 1, color: gold, halo: 1 })
+    markers.push(Marker {
+      at: stage.in_picture(center_of(root)),
+      size: stage.picture_scale,
+      color: gold,
+      halo: 1,
+    })
+  }
+
+  draw_markers(edit pass, stage, markers + [touched], time)
+}
+
+// Each cell that gave the packet any charge, largest first, with a weight of 1 for the largest.
+fn weighted_origins(packet: Packet) -> List<(Cell, F32)> {
+  counts = trace.origins(packet)
+  most = F32(counts.values().max() else 1)
+  counts.map((home, units) => (home, F32(units) / most)).sorted_by(origin => -origin.1)
+}
+
+fn threads_from(origins: [(Cell, F32)], to: Vec2) -> List<Thread> {
+  origins[..min(origins.size, most_threads)].map(((home, weight)) => {
+    Thread { from: center_of(home), to, sag: -4, color: gold * weight }
+  })
+}
+
+// The rest of the picture fades, which leaves the whole streak standing out.
+fn dim_all_but(edit pass: RenderPass, stage: Stage, streak: [Int]) {
+  veils = List.filled_by(streak.size, pixel => {
+    shade = if streak[pixel] == 0 { black.with_alpha(0.6) } else { gold.with_alpha(0.08) }
+    (stage.in_picture(center_of(pixel)), shade)
+  })
+
+  pass.draw_quads(
+    gpu.Buffer.of(veils),
+    :alpha,
+    veil => Quad.square(veil.0, stage.picture_scale / 2),
+    (_, veil) => veil.1,
+  )
+}
+
+fn draw_markers(edit pass: RenderPass, stage: Stage, markers: [Marker], time: F32) {
+  pass.draw_quads(
+    gpu.Buffer.of(markers),
+    :premultiplied,
+    marker => Quad.square(marker.at, 2.2),
+    (pixel, marker) => {
+      offset = pixel.position_2d() - marker.at
+      outline = abs(shapes.box(offset, vec2(0.5, 0.5) * marker.size, 0.15))
+      ring = abs(offset.length() - 1.6 * marker.size)
+
+      // A dark edge keeps the outline visible against a burnt-out pixel.
+      var color = paint(transparent, black, stage.cover(outline - 0.16) * 0.8)
+      color = paint(color, marker.color, stage.cover(outline - 0.07))
+      paint(color, marker.color, stage.cover(ring - 0.12) * marker.halo * (0.8 + sin(time * 5) * 0.2))
+    },
+  )
+}

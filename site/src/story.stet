@@ -1,0 +1,71 @@
+// Tells in words where a pixel's charge began.
+import ./rules/charge { Mishap, Source, capacity }
+import ./rules/grid { Cell, column_of, row_of }
+import ./rules/sensor { Sensor }
+import ./rules/trace { Share }
+
+pub data Line { mishap: Mishap, units: Int, text: Text }
+
+pub data Story { title: Text, lines: List<Line> = [], is_above_crack: Bool = false }
+
+pub fn of_pixel(sensor: Sensor, pixel: Cell) -> Story {
+  place = "Column {column_of(pixel) + 1}, row {row_of(pixel) + 1}"
+  packet = sensor.readout.picture.get(pixel) else return Story { title: "{place} hasn't been read" }
+  amount = if packet.size == capacity {
+    "a full {capacity} units"
+  } else {
+    packet.size.with_noun("unit", "units")
+  }
+
+  Story {
+    title: "{place} has {amount}",
+    lines: trace.shares(packet, pixel).map(share => {
+      Line { mishap: share.mishap, units: share.units, text: tell(share, pixel) }
+    }),
+    is_above_crack: is_above_crack(sensor, pixel),
+  }
+}
+
+fn tell(share: Share, pixel: Cell) -> Text {
+  cause = "{name_of(share.source)}, {way_to(share.home, pixel)}"
+  match share.mishap {
+    :undisturbed => "began right here, chiefly from {name_of(share.source)}."
+    :spilled => "spilled in from a full bucket. The main source is {cause}."
+    :trapped => "left a trap too late. The main source is {cause}."
+    :smeared => "joined on the march. The main source is {cause}."
+  }
+}
+
+table name_of(source: Source) -> Str {
+  :sky      => "the night's glow"
+  :star     => "a star"
+  :moon     => "the moon"
+  :meteor   => "a meteor"
+  :aircraft => "an aircraft"
+  :cabin    => "the cabin's window"
+  :lamp     => "the lamp"
+  :heat     => "a hot pixel"
+}
+
+fn way_to(home: Cell, pixel: Cell) -> Text {
+  (down, right) = (row_of(home) - row_of(pixel), column_of(home) - column_of(pixel))
+  var parts = List<Text>()
+  if down != 0 {
+    parts.push("{down.abs().with_noun("row", "rows")} {if down > 0 { "down" } else { "up" }}")
+  }
+
+  if right != 0 {
+    parts.push("{right.abs()} to the {if right > 0 { "right" } else { "left" }}")
+  }
+
+  parts.join(" and ")
+}
+
+// A dark streak has no charge to follow, so it's explained by what lies on the way to the register.
+fn is_above_crack(sensor: Sensor, pixel: Cell) -> Bool {
+  for cell in pixel % grid.columns..=pixel by grid.columns {
+    if sensor.defects.flaws[cell] == :crack { return true }
+  }
+
+  false
+}
