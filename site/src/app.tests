@@ -201,3 +201,32 @@ test "touching a streak shows where its charge began, and says so" {
   wait(200ms)
   expect tab.count(css(".notes li")) == 0
 }
+
+test "the loupe magnifies the buckets under it" {
+  set_time_limit(3m)
+  tab = open_with_gpu()
+  mark(tab, "Hot pixel", 30.5, 20.5)
+  tab.click("Loupe")
+  point_in(tab, "#sensor", 29.5, 20.5)
+  draw_frame(tab)
+
+  // The hot pixel is one cell from the middle of the glass, so it seems to be three away.
+  expect color_in(tab, "#sensor", 32.5, 20.5).r > 220
+    and color_in(tab, "#sensor", 30.5, 20.5).r < 120
+}
+
+test "drops run from a flooded bucket" {
+  set_time_limit(3m)
+  tab = open_with_gpu()
+  tab.click("Overflow drains")
+  tab.click("Open shutter")
+  point_in(tab, "#sensor", 33.5, 29.5)
+  tab.pointer_down()
+  wait(500ms)
+  tab.pointer_up()
+  draw_frame(tab)
+
+  // The lamp is amber and the mountain is dark, so only the drained drops are this blue.
+  drops = color_in(tab, "#sensor", 33.5, 30.65)
+  expect drops.b > 200 and drops.b >= drops.r
+}

@@ -1,5 +1,6 @@
 // Turns light and heat into whole units of charge.
 import shading { Rgb, Rgba, black, fract, random, rgb, vec2 }
+import ./drops { Drop }
 import ./night/lights { Light }
 import ./night/sky
 import ./places { cells_near, center_of }
@@ -15,7 +16,7 @@ pub data Ray { cell: Cell, source: Source, color: u32, rate: F32 }
 
 // The sky's soft glow is slow to work out and slow to change, so each cell's is remembered, and one
 // row is brought up to date at each step.
-pub type Lens { glow: List<Ray>, steps: Int = 0 }
+pub type Lens { glow: List<Ray>, pub readonly drops: List<Drop> = [], steps: Int = 0 }
 
 pub fn Lens.new() -> Lens {
   Lens { glow: List.filled_by(cell_count, cell => glow_on(cell, 0)) }
@@ -38,25 +39,31 @@ pub fn unpack(color: u32) -> Rgb { Rgba.from_bytes(color).rgb() }
 // Lets one step's light fall on the sensor, whose shutter decides whether any gets in.
 pub fn Lens.expose(edit self, edit sensor: Sensor, shining: [Light], time: F32, seconds: F32) {
   @steps += 1
+  drops.age(edit @drops, seconds)
   for column in 0..grid.columns {
     cell = @steps % grid.rows * grid.columns + column
     @glow[cell] = glow_on(cell, time)
   }
 
-  for ray in @glow { pour(edit sensor, ray, seconds, @steps) }
+  for cell in 0..cell_count { @pour(edit sensor, @glow[cell], seconds) }
   for light in shining {
     color = pack(light.color)
     for cell in cells_near(light.at, light.radius + 1.2) {
       rate = light.rate * light.share_at(center_of(cell))
-      pour(edit sensor, Ray { cell, source: light.source, color, rate }, seconds, @steps)
+      @pour(edit sensor, Ray { cell, source: light.source, color, rate }, seconds)
     }
   }
 }
 
-fn pour(edit sensor: Sensor, ray: Ray, seconds: F32, step: Int) {
-  for _ in 0..whole_units(ray.rate * seconds, ray.cell, step) {
+fn Lens.pour(edit self, edit sensor: Sensor, ray: Ray, seconds: F32) {
+  for _ in 0..whole_units(ray.rate * seconds, ray.cell, @steps) {
     unit = Unit { home: ray.cell, source: ray.source, color: ray.color }
-    _ = sensor.expose(unit, spill_heading(sensor.collected))
+    heading = spill_heading(sensor.collected)
+    resting_place = sensor.expose(unit, heading)
+    if sensor.is_shutter_open and sensor.collected % drops.sampling == 0 {
+      route = if sensor.has_overflow_drains { none } else { some(heading) }
+      @drops.push(drops.following(ray.cell, resting_place, route, ray.color))
+    }
   }
 }
 

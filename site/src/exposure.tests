@@ -42,3 +42,12 @@ test "a hot pixel fills at its own rate, with the shutter closed" {
   expect sensor.buckets.packets[at(9, 5)].size == sensor.collected
     and 129 <= sensor.collected <= 131
 }
+
+test "drops fall only while the shutter is open" {
+  var lens = Lens(), sensor = Sensor()
+  for is_open in [false, true, false] {
+    sensor.set_shutter(is_open)
+    for _ in 0..40 { lens.expose(edit sensor, [], 0, 1.0 / 60.0) }
+    expect lens.drops.is_empty() == not is_open
+  }
+}

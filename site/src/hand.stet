@@ -11,6 +11,7 @@ pub table Tool | label: Str  | tip: Str {
   hot_pixel    | "Hot pixel" | "Makes charge out of heat, even in the dark"
   crack        | "Crack"     | "Drains all the charge that's marched through it"
   polish       | "Polish"    | "Rubs defects out"
+  loupe        | "Loupe"     | "Magnifies the buckets"
 }
 
 // `at` is none while the hand is away from the sensor. The lamp trails it a little, which rounds
@@ -45,7 +46,7 @@ fn points_along(from: Vec2, to: Vec2) -> List<Vec2> {
 
 fn Tool.apply(self, edit sensor: Sensor, at: Vec2) {
   match self {
-    :lamp => {}
+    :lamp | :loupe => {}
     :scratch => damage(edit sensor, at, :trap)
     :hot_pixel => damage(edit sensor, at, :hot_pixel)
     :crack => damage(edit sensor, at, :crack)
@@ -62,6 +63,10 @@ fn damage(edit sensor: Sensor, at: Vec2, flaw: Flaw) {
 pub fn Hand.step(edit self) {
   @lamp_was_at = @lamp_at
   @lamp_at = @lamp_at.mix(@at else @lamp_at, 0.4)
+}
+
+pub fn Hand.loupe_at(self) -> Vec2? {
+  if @tool == :loupe { @at } else { none }
 }
 
 const lamp_rate: F32 = 4000

@@ -30,7 +30,7 @@ pub type World {
   pub readonly hand: Hand,
   pub readonly aperture: F32 = 0,
   pub readonly touched_pixel: Cell? = none,
-  lens: Lens,
+  pub readonly lens: Lens,
   stars: List<Light>,
   steps: Int = 0,
 }

@@ -29,8 +29,12 @@ pub fn draw(edit pass: RenderPass, stage: Stage, picture: [Packet], pixel: Cell,
     dim_all_but(edit pass, stage, trace.streak(picture, root))
     origins = weighted_origins(packet)
     threads.draw(edit pass, stage, threads_from(origins, touched.at), time)
-    markers =
-      origins.map(((home, weight)) => Marker { at: center_of(home), size: 1, color: gold * (0.1 + weight * 0.9) })
+    markers = origins.map(((home, weight)) => Marker {
+      at: center_of(home),
+      size: 1,
+      color: gold * (0.1 + weight * 0.9),
+    })
+
     markers.push(Marker { at: center_of(root), size: 1, color: gold, halo: 1 })
     markers.push(Marker {
       at: stage.in_picture(center_of(root)),
@@ -84,7 +88,11 @@ fn draw_markers(edit pass: RenderPass, stage: Stage, markers: [Marker], time: F3
       // A dark edge keeps the outline visible against a burnt-out pixel.
       var color = paint(transparent, black, stage.cover(outline - 0.16) * 0.8)
       color = paint(color, marker.color, stage.cover(outline - 0.07))
-      paint(color, marker.color, stage.cover(ring - 0.12) * marker.halo * (0.8 + sin(time * 5) * 0.2))
+      paint(
+        color,
+        marker.color,
+        stage.cover(ring - 0.12) * marker.halo * (0.8 + sin(time * 5) * 0.2),
+      )
     },
   )
 }

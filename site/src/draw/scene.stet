@@ -1,6 +1,6 @@
 // Draws one frame of the world, from back to front.
 import browser
-import graphics { Frame }
+import graphics { Frame, RenderPass }
 import shading { black, mix, rgb, vec2 }
 import ../places { center_of }
 import ../rules/grid { Cell, columns, rows }
@@ -11,28 +11,50 @@ import ./counter
 import ./flaws
 import ./highlight
 import ./liquid { Pool }
+import ./loupe
 import ./print
+import ./rain
 import ./stage { Stage }
 import ./threads { Thread }
 
 pub fn draw(world: World, canvas: HTMLCanvasElement) {
   graphics.resize_to_display(canvas)
   stage = Stage.measure(canvas.width) else return
-  (sensor, time, cup) = (world.sensor, world.time(), cup_of(world))
-  Frame.new(canvas).render_to_screen(black, (edit pass) => {
-    pass.camera = stage.camera
-    backdrop.draw(edit pass, stage, world.lights(), time)
-    chip.draw(edit pass, stage, world.aperture)
-    counter.draw(edit pass, stage, cup.fill)
-    liquid.draw(edit pass, stage, pools_in_grid(world) + pools_in_register(world) + [cup], time)
-    flaws.draw(edit pass, stage, sensor.defects, time)
-    backdrop.draw_lights(edit pass, stage, world.hand.lamplight(time), time)
-    print.draw(edit pass, stage, sensor.readout)
-    threads.draw(edit pass, stage, counter_thread(world, stage), time)
-    if world.touched_pixel is some(pixel) {
-      highlight.draw(edit pass, stage, sensor.readout.picture, pixel, time)
-    }
+  var frame = Frame.new(canvas)
+  close_up = world.hand.loupe_at().map(at => {
+    loupe.magnify(
+      edit frame,
+      stage,
+      at,
+      (edit pass, zoomed) => draw_sensor(edit pass, zoomed, world),
+    )
   })
+
+  frame.render_to_screen(black, (edit pass) => {
+    draw_sensor(edit pass, stage, world)
+    draw_picture(edit pass, stage, world)
+    if close_up is some(seen) { loupe.draw(edit pass, stage, seen) }
+  })
+}
+
+fn draw_sensor(edit pass: RenderPass, stage: Stage, world: World) {
+  (time, cup) = (world.time(), cup_of(world))
+  pass.camera = stage.camera
+  backdrop.draw(edit pass, stage, world.lights(), time)
+  chip.draw(edit pass, stage, world.aperture)
+  counter.draw(edit pass, stage, cup.fill)
+  liquid.draw(edit pass, stage, pools_in_grid(world) + pools_in_register(world) + [cup], time)
+  flaws.draw(edit pass, stage, world.sensor.defects, time)
+  rain.draw(edit pass, stage, world.lens.drops)
+  backdrop.draw_lights(edit pass, stage, world.hand.lamplight(time), time)
+}
+
+fn draw_picture(edit pass: RenderPass, stage: Stage, world: World) {
+  print.draw(edit pass, stage, world.sensor.readout)
+  threads.draw(edit pass, stage, counter_thread(world, stage), world.time())
+  if world.touched_pixel is some(pixel) {
+    highlight.draw(edit pass, stage, world.sensor.readout.picture, pixel, world.time())
+  }
 }
 
 fn pools_in_grid(world: World) -> List<Pool> {
