@@ -22,6 +22,11 @@ main {
 }
 
 canvas { position: absolute; inset: 0; z-index: -1; width: 100%; height: 100%; max-width: none; }
+main > header { display: flex; flex-wrap: wrap; align-items: center; justify-content: space-between; gap: 6px 20px; margin-bottom: 4px; }
+nav { display: flex; flex-wrap: wrap; gap: 4px; }
+nav button:first-child { min-width: 9.5em; margin-right: 6px; }
+nav .ghost { color: #d3daee; }
+nav [aria-pressed="true"] { color: #f7d9a4; background: #f2b4552e; }
 h1 { margin: 0; font-size: 1.7rem; font-weight: 500; white-space: nowrap; }
 
 .bench { display: grid; grid-template-columns: calc(var(--bucket) * 64) 1fr; padding-inline: var(--bucket); }

@@ -1,5 +1,6 @@
 import test_tabs { BrowserTab, css, open_tab, wait }
-import ./looking { color_in, draw_frame, open_with_gpu, point_in }
+import ./looking { color_in, draw_frame, open_idle, open_with_gpu, point_in }
+import ./world { World }
 
 with test_tabs
 
@@ -28,9 +29,13 @@ test "the night has a moon, stars, an aurora, mountains and a lit cabin" {
   expect sky.b > sky.r + 15 and sky.b > mountain.b + 15
 }
 
-// The ledger's figures: collected, on the sensor, read out and drained.
+// The ledger's figures: collected, on the sensor, read out and drained. They leave out the picture
+// that the page opens with.
 fn ledger(tab: BrowserTab) -> List<Int> {
-  tab.texts(css(".ledger dd")).map(text => text.replace(",", "").to_int() else panic("no number"))
+  opening = World().sensor
+  before = [opening.collected, 0, opening.read_out, opening.drained]
+  shown = tab.texts(css(".ledger dd"))
+  List.filled_by(4, k => (shown[k].replace(",", "").to_int() else panic("no number")) - before[k])
 }
 
 fn expose_for(tab: BrowserTab, time: Duration) {
@@ -58,7 +63,7 @@ test "the buckets keep the scene once the shutter hides it, until they're flushe
 }
 
 test "overflow drains send spills to the drain" {
-  tab = open_tab("/")
+  tab = open_idle()
   tab.click("Overflow drains")
   expose_for(tab, 4s)
   expect tab.is_checked("Overflow drains") and ledger(tab)[3] > 500
@@ -97,7 +102,7 @@ test "the rows march down through the register, and the picture builds from the 
 }
 
 test "a picture that's read with the shutter open isn't called exact" {
-  tab = open_tab("/")
+  tab = open_idle()
   tab.click("Open shutter")
   tab.click("Rush")
   tab.click("Read out")
@@ -161,7 +166,7 @@ test "each defect shows on the sensor, and leaves its own mark on the picture" {
 }
 
 test "the keyboard can use a tool too" {
-  tab = open_tab("/")
+  tab = open_idle()
   tab.click("Hot pixel")
   tab.focus(css("#sensor"))
   tab.press("left")
@@ -229,4 +234,17 @@ test "drops run from a flooded bucket" {
   // The lamp is amber and the mountain is dark, so only the drained drops are this blue.
   drops = color_in(tab, "#sensor", 33.5, 30.65)
   expect drops.b > 200 and drops.b >= drops.r
+}
+
+test "the tour starts by itself, and stops when a control is used" {
+  tab = open_tab("/")
+  wait(1s)
+  expect tab.is_visible("How a picture is taken") and tab.is_visible("Close shutter")
+  tab.click("Traps")
+  wait(1s)
+  expect tab.is_visible("Why stars grow tails") and not tab.is_disabled("Mend all")
+
+  tab.click("Close shutter")
+  wait(1s)
+  expect tab.is_visible("The buckets are holding charge") and tab.is_visible("Play the tour")
 }

@@ -1,9 +1,9 @@
 // The sensor and the picture. These elements are empty, since the canvas shows through them.
-import ./pad { Pad }
+import ./notes { Notes }
+import ./pad { Pad, Touch }
 import ./places { cell_under }
 import ./rules/grid { cell_count }
 import ./session { Status, send }
-import ./story { Story }
 
 pub view Bench() {
   <div class="bench">
@@ -12,9 +12,7 @@ pub view Bench() {
       <Pad
         id="sensor"
         aria-label="The sensor. Move with the arrow keys, and hold Space to use the tool."
-        on.touch={send(
-          if value is some(touch) { :move_hand(touch.at, touch.is_pressed) } else { :lift_hand }
-        )}
+        on.touch={touch_sensor(value)}
       />
       if session.status.is_reading {
         <p class="count" aria-label="The counter">"{session.status.last_count}"</p>
@@ -25,27 +23,20 @@ pub view Bench() {
       <Pad
         id="picture"
         aria-label="The picture. Move with the arrow keys to learn where a pixel's charge began."
-        on.touch={send(
-          :touch_pixel(if value is some(touch) { cell_under(touch.at) } else { none })
-        )}
+        on.touch={touch_picture(value)}
       />
-      <div class="notes" role="status">
-        if session.touched is some(story) { <PixelStory story={story}/> }
-      </div>
+      <Notes/>
     </section>
   </div>
 }
 
-view PixelStory(story: Story) {
-  <h3>{story.title}</h3>
-  <ul>
-    for line in story.lines key line.mishap {
-      <li class.stray={line.mishap != :undisturbed}><b>"{line.units}"</b>" {line.text}"</li>
-    }
-    if story.is_above_crack {
-      <li>"Charge from here has to pass a crack, which drains it."</li>
-    }
-  </ul>
+fn touch_sensor(touch: Touch?) {
+  send(if touch is some(seen) { :move_hand(seen.at, seen.is_pressed) } else { :lift_hand })
+}
+
+fn touch_picture(touch: Touch?) {
+  send(:touch_pixel(if touch is some(seen) { cell_under(seen.at) } else { none }))
+  if touch?.is_pressed == true { session.ask(:stop_tour) }
 }
 
 fn sensor_state(status: Status) -> Str {

@@ -1,9 +1,33 @@
-// The buttons under the bench, and the ledger of charge.
+// The buttons around the bench, and the ledger of charge.
 import icons { Icon }
 import widgets/tooltips
 import ./hand { Tool }
+import ./lessons { Lesson }
 import ./march { Pace }
 import ./session { send }
+
+pub view TourButtons() {
+  <nav aria-label="The tour">
+    if session.status.lesson is none {
+      <button class="small" on.click={session.ask(:start_tour(:buckets))}>
+        <Icon name={icons.play}/>"Play the tour"
+      </button>
+    } else {
+      <button class="small" on.click={session.ask(:stop_tour)}>
+        <Icon name={icons.hand}/>"Take over"
+      </button>
+    }
+    for lesson in Lesson.all {
+      <button
+        class="small ghost"
+        aria-pressed={session.status.lesson == lesson}
+        on.click={session.ask(:start_tour(lesson))}
+      >
+        {lesson.label}
+      </button>
+    }
+  </nav>
+}
 
 pub view Controls() {
   <div class="controls">

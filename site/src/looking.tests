@@ -1,10 +1,20 @@
 // Helpers for the tests that look at what the GPU draws.
 import test_tabs { BrowserTab, TestColor, css, open_blank_tab, wait }
 
+// The tour doesn't start by itself for someone who prefers less motion.
+pub fn open_idle() -> BrowserTab {
+  tab = open_blank_tab()
+  tab.set_reduced_motion(true)
+  tab.visit("/")
+  wait(100ms)
+  tab
+}
+
 // Drawing in software is slow, so it's off except when a test looks.
 pub fn open_with_gpu() -> BrowserTab {
   tab = open_blank_tab()
   tab.add_gpu()
+  tab.set_reduced_motion(true)
   tab.resize(936, 640)
   tab.set_frame_rate(10)
   tab.visit("/")

@@ -4,11 +4,15 @@ import browser
 import gpu
 import ./draw/scene
 import ./hand { Tool }
+import ./lessons { Lesson }
 import ./march { Pace }
+import ./show { Request, Show }
 import ./story { Story }
-import ./world { Order, World, steps_per_second }
+import ./world { Order, steps_per_second }
 
 pub data Status {
+  lesson: Lesson? = none,
+  narration: Text = "",
   is_shutter_open: Bool = false,
   has_overflow_drains: Bool = false,
   is_reading: Bool = false,
@@ -28,11 +32,13 @@ pub var status = Status {}
 pub var touched: Story? = none
 pub var has_gpu: Bool? = none
 var screen: HTMLCanvasElement? = none
-var orders: List<Order> = []
+var requests: List<Request> = []
 
 pub fn draw_on(canvas: HTMLCanvasElement) { @screen = canvas }
 
-pub fn send(order: Order) { @orders.push(order) }
+pub fn ask(request: Request) { @requests.push(request) }
+
+pub fn send(order: Order) { ask(:order(order)) }
 
 // A browser may take its GPU away, as after a long sleep, and then have none for a while.
 task find_gpu {
@@ -49,29 +55,37 @@ task find_gpu {
 
 // Nothing of the world is kept on the GPU, so it carries on if that's lost.
 task play {
-  var world = World()
+  var show = Show()
+  if not Window.matches_media("(prefers-reduced-motion: reduce)") {
+    show.handle(:start_tour(:buckets))
+  }
+
   var last_frame = await Window.next_frame(), steps_due = 0.25
   loop {
     now = await Window.next_frame()
-    for order in @orders.take() { world.obey(order) }
+    for request in @requests.take() { show.handle(request) }
 
     // Steps are all the same length. A hidden tab gets no frames, so the gap is limited.
     steps_due = min(steps_due + (now - last_frame) * steps_per_second / 1000.0, 6.25)
     last_frame = now
     while steps_due >= 1 {
-      world.step()
+      show.step()
       steps_due -= 1
     }
 
-    @status = status_of(world)
+    world = show.world
+    @status = status_of(show)
     @touched = world.touched_pixel.map(pixel => story.of_pixel(world.sensor, pixel))
     if @has_gpu == true and @screen is some(canvas) { scene.draw(world, canvas) }
   }
 }
 
-fn status_of(world: World) -> Status {
+fn status_of(show: Show) -> Status {
+  world = show.world
   sensor = world.sensor
   Status {
+    lesson: show.tour?.lesson,
+    narration: show.tour?.words else "",
     is_shutter_open: sensor.is_shutter_open,
     has_overflow_drains: sensor.has_overflow_drains,
     is_reading: sensor.is_reading,

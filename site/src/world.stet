@@ -10,7 +10,7 @@ import ./rules/sensor { Sensor }
 pub const steps_per_second = 60
 pub const step_seconds: F32 = 1.0 / 60.0
 
-// Something that the user asks of the world.
+// Something that the user or the tour asks of the world.
 pub type Order =
   | shutter(is_open: Bool)
   | overflow_drains(is_on: Bool)
@@ -35,8 +35,23 @@ pub type World {
   steps: Int = 0,
 }
 
+// The world begins with one picture already taken, so that there's something to touch.
 pub fn World.new() -> World {
-  World { sensor: Sensor(), hand: Hand(), lens: Lens(), stars: lights.catalog() }
+  var world = World {
+    sensor: Sensor(),
+    hand: Hand(),
+    lens: Lens(),
+    stars: lights.catalog(),
+    steps: -6 * steps_per_second,
+  }
+
+  world.sensor.set_shutter(true)
+  while world.time() < -1 { world.step() }
+  world.sensor.set_shutter(false)
+  while world.time() < 0 { world.step() }
+  world.sensor.start_readout()
+  while world.sensor.is_reading { world.sensor.tick(world.march.pace.haste) }
+  world
 }
 
 pub fn World.time(self) -> F32 { F32(@steps) * step_seconds }

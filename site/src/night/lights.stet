@@ -12,6 +12,7 @@ const blue_white = rgb(0.5, 0.7, 1)
 const amber = rgb(1, 0.6, 0.28)
 const faint_star_count = 2400
 const sky_radius: F32 = 125
+const brightest_star = vec2(-11, -3)
 
 // Each star's place is measured from the pole, before the sky has turned.
 pub fn catalog() -> List<Light> {
@@ -23,7 +24,7 @@ pub fn catalog() -> List<Light> {
   // The brightest stay near the pole, so that there's always something to spill and smear.
   faint + [
     star(vec2(0, 0), 0.6, 70),
-    star(vec2(-11, -3), 0.0, 260),
+    star(brightest_star, 0.0, 260),
     star(vec2(9, 4), 1.0, 190),
     star(vec2(4, -6), 0.2, 110),
     star(vec2(-6, 7), 0.85, 90),
@@ -34,6 +35,8 @@ fn star(at: Vec2, warmth: F32, rate: F32) -> Light {
   color = blue_white.mix(rgb(1, 1, 1), smoothstep(0.1, 0.6, warmth))
   Light { source: :star, at, color: color.mix(amber, smoothstep(0.6, 1, warmth)), rate }
 }
+
+pub fn brightest_star_at(time: F32) -> Vec2 { sky.pole + brightest_star.rotate(sky.turn_at(time)) }
 
 // Everything that shines at this time.
 pub fn shining(stars: [Light], time: F32) -> List<Light> {
@@ -74,7 +77,7 @@ const meteor_beads = 24
 // A meteor is a string of lights that fade behind its head.
 fn meteor(time: F32) -> List<Light> {
   seed = 3 * (time / seconds_between_meteors).to_int_clamped(0, 1_000_000_000) + 70_000
-  progress = (fract(time / seconds_between_meteors) * seconds_between_meteors - 2) / meteor_seconds
+  progress = (fract(time / seconds_between_meteors) * seconds_between_meteors - 8) / meteor_seconds
   if not (0 < progress < 1) { return [] }
 
   start = vec2(8 + random(seed) * 62, random(seed + 1) * 9 - 6)

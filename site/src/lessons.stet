@@ -1,0 +1,188 @@
+// The script of the tour. It works the same controls that the user has.
+import math { tau }
+import shading { Vec2, sin, smoothstep, vec2 }
+import ./night/lights
+import ./rules/charge { Mishap }
+import ./world { Order }
+
+pub table Lesson | label: Str        | title: Str {
+  buckets        | "Buckets"         | "How a picture is taken"
+  spills         | "Spills"          | "Why bright stars grow spikes"
+  haste          | "Haste"           | "Reading before the shutter closes"
+  traps          | "Traps"           | "Why stars grow tails"
+  defects        | "Hot and cracked" | "Lines from nowhere"
+  painting       | "Light painting"  | "Drawing on the night"
+}
+
+// `point_out` touches the pixel that shows a mishap best.
+pub type Cue =
+  | say(Text)
+  | order(Order)
+  | wait(seconds: F32)
+  | move(Gesture, seconds: F32, is_pressed: Bool)
+  | finish_readout
+  | point_out(Mishap)
+
+pub type Gesture = across_the_sky | over_bright_star | by_the_counter | along_the_shore | loops
+
+// Where the hand is, as `progress` goes from 0 to 1.
+pub fn Gesture.place(self, progress: F32, time: F32) -> Vec2 {
+  match self {
+    :across_the_sky => vec2(12, 19).mix(vec2(29, 15), smoothstep(0, 1, progress))
+    :over_bright_star => lights.brightest_star_at(time)
+    :by_the_counter => vec2(47, 38.5)
+    :along_the_shore => vec2(3 + progress * 50, 33.5 + sin(progress * 5) * 2)
+    :loops => vec2(
+      7 + progress * 42 + sin(progress * tau * 3) * 7,
+      25 + shading.cos(progress * tau * 3) * 8,
+    )
+  }
+}
+
+pub fn Lesson.cues(self) -> List<Cue> {
+  fresh_start: List<Cue> = [
+    :order(:shutter(false)),
+    :order(:mend_all),
+    :order(:flush),
+    :order(:overflow_drains(false)),
+    :order(:pace(:march)),
+  ]
+
+  fresh_start + match self {
+    :buckets => buckets()
+    :spills => spills()
+    :haste => haste()
+    :traps => traps()
+    :defects => defects()
+    :painting => painting()
+  }
+}
+
+fn buckets() -> List<Cue> {
+  [
+    :say(
+      "Each cell of the sensor is a bucket. While the shutter is open, light rains in and fills it with charge."
+    ),
+    :order(:shutter(true)),
+    :order(:pick(:loupe)),
+    :move(:across_the_sky, 4.5, false),
+    :order(:shutter(false)),
+    :wait(1.5),
+    :say(
+      "There's only one counter. So the bottom row drops into a register, which passes it along one bucket at a time."
+    ),
+    :order(:pace(:crawl)),
+    :order(:read_out),
+    :move(:by_the_counter, 5.5, false),
+    :order(:pace(:march)),
+    :say(
+      "Every other row steps down to wait its turn. Each count becomes one pixel of the picture."
+    ),
+    :finish_readout,
+    :say("With the shutter closed and no defects, the picture is exactly what the buckets held."),
+    :wait(4),
+  ]
+}
+
+fn spills() -> List<Cue> {
+  [
+    :say(
+      "A bucket holds 255 units. In a long exposure the brightest ones fill up, and spill into their neighbors."
+    ),
+    :order(:shutter(true)),
+    :order(:pick(:loupe)),
+    :move(:over_bright_star, 6, false),
+    :say(
+      "The walls are lowest along a column, so the spill runs up and down. Photographers call it blooming."
+    ),
+    :wait(4),
+    :order(:shutter(false)),
+    :order(:read_out),
+    :finish_readout,
+    :point_out(:spilled),
+  ]
+}
+
+fn haste() -> List<Cue> {
+  [
+    :say("This time we're in too much of a hurry to close the shutter before reading."),
+    :order(:shutter(true)),
+    :wait(3),
+    :order(:read_out),
+    :say(
+      "Every packet that marches under the moon or a star picks up some of its light, and carries it to the wrong pixel."
+    ),
+    :finish_readout,
+    :order(:shutter(false)),
+    :wait(2),
+    :point_out(:smeared),
+  ]
+}
+
+fn traps() -> List<Cue> {
+  [
+    :say("A scratch leaves a line of traps. They do no harm while the charge is sitting still."),
+    :order(:shutter(true)),
+    :order(:pick(:scratch)),
+    :move(:along_the_shore, 2, true),
+    :wait(2.5),
+    :order(:shutter(false)),
+    :say(
+      "But a trap holds back part of each packet, and lets it go into the ones behind. Rush the readout, and the tails grow long. Stroll, and they all but vanish."
+    ),
+    :wait(2),
+    :order(:pace(:rush)),
+    :order(:read_out),
+    :finish_readout,
+    :wait(4),
+    :point_out(:trapped),
+  ]
+}
+
+fn defects() -> List<Cue> {
+  opening: List<Cue> = [
+    :say(
+      "A hot pixel makes charge without any light, and a crack lets charge leak away. Here are three of one, and two of the other."
+    ),
+    :order(:shutter(true)),
+    :order(:pick(:hot_pixel)),
+  ]
+
+  opening
+    + dabs([vec2(20.5, 31.5), vec2(34.5, 29.5), vec2(52.5, 35.5)])
+    + [:order(:pick(:crack))]
+    + dabs([vec2(5.5, 36.5), vec2(26.5, 27.5)])
+    + [
+      :wait(1.5),
+      :order(:shutter(false)),
+      :say(
+        "Each is a single cell, but everything above it has to march through it. So each marks a whole line of the picture."
+      ),
+      :order(:read_out),
+      :finish_readout,
+      :wait(2),
+      :point_out(:smeared),
+    ]
+}
+
+fn dabs(places: [Vec2]) -> List<Cue> {
+  places.flat_map(at => [Cue.order(:move_hand(at, true)), Cue.order(:lift_hand), Cue.wait(0.5)])
+}
+
+fn painting() -> List<Cue> {
+  [
+    :say(
+      "The buckets keep all the light that has fallen on them, so a moving lamp leaves its whole path behind."
+    ),
+    :order(:shutter(true)),
+    :order(:pick(:lamp)),
+    :move(:loops, 5, true),
+    :order(:shutter(false)),
+    :order(:read_out),
+    :finish_readout,
+    :say(
+      "Now try it yourself. Open the shutter, drag across the sensor, close the shutter and read out."
+    ),
+    :wait(6),
+  ]
+}

@@ -1,0 +1,61 @@
+// The words under the picture. They tell of a touched pixel, or else the tour, or else what to try.
+import ./session { Status }
+import ./story { Story }
+
+pub view Notes() {
+  <div class="notes" role="status">
+    if session.touched is some(story) {
+      <PixelStory story={story}/>
+    } else if session.status.lesson is some(lesson) {
+      <h3>{lesson.title}</h3>
+      <p>{session.status.narration}</p>
+    } else {
+      (title, advice) = hint(session.status)
+      <h3>{title}</h3>
+      <p>{advice}</p>
+    }
+  </div>
+}
+
+view PixelStory(story: Story) {
+  <h3>{story.title}</h3>
+  <ul>
+    for line in story.lines key line.mishap {
+      <li class.stray={line.mishap != :undisturbed}><b>"{line.units}"</b>" {line.text}"</li>
+    }
+    if story.is_above_crack {
+      <li>"Charge from here has to pass a crack, which drains it."</li>
+    }
+  </ul>
+}
+
+fn hint(status: Status) -> (Str, Str) {
+  if status.is_reading and status.pace == :pause {
+    ("The march is paused", "Choose a pace to carry on, or flush the sensor to start again.")
+  } else if status.is_reading and status.is_shutter_open {
+    (
+      "The shutter is still open",
+      "Light is landing on charge that has already moved, so it will smear.",
+    )
+  } else if status.is_reading {
+    (
+      "Marching to the counter",
+      "Crawl to follow single buckets. Rush to give any traps longer tails.",
+    )
+  } else if status.is_shutter_open {
+    (
+      "Collecting light",
+      "Drag across the sensor to use your tool. Then close the shutter, and read out.",
+    )
+  } else if status.on_sensor > 0 {
+    (
+      "The buckets are holding charge",
+      "Read it out, or open the shutter to add more. Touch any streak in the picture to see where it began.",
+    )
+  } else {
+    (
+      "The buckets are empty",
+      "Open the shutter to let light in. Touch any streak in the picture to see where it began.",
+    )
+  }
+}

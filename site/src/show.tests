@@ -1,0 +1,69 @@
+import shading { vec2 }
+import ./rules/charge { Mishap, Source }
+import ./rules/trace
+
+fn touring(lesson: Lesson) -> Show {
+  var show = Show()
+  show.handle(:start_tour(lesson))
+  show
+}
+
+fn run_for(edit show: Show, seconds: Int) {
+  for _ in 0..seconds * world.steps_per_second { show.step() }
+}
+
+// The largest share of stray charge in the pixel that a lesson points at.
+fn pointed_out(lesson: Lesson) -> (Mishap, Source) {
+  var show = touring(lesson)
+  loop {
+    show.step()
+    pixel = show.world.touched_pixel else continue
+    shares = trace.shares(show.world.sensor.readout.picture[pixel], pixel)
+    stray = shares.first_where(share => share.mishap != :undisturbed) else panic("nothing strayed")
+    return (stray.mishap, stray.source)
+  }
+}
+
+test "each lesson about a streak points at one of that kind" {
+  set_time_limit(2m)
+  expect pointed_out(:spills) is (:spilled, :star | :moon)
+  expect pointed_out(:haste) is (:smeared, :star | :moon)
+  expect pointed_out(:traps) is (:trapped, :star | :moon)
+  expect pointed_out(:defects) == (:smeared, :heat)
+}
+
+test "the first lesson is right to call its picture exact, even on a sensor that was scratched" {
+  var show = Show()
+  show.handle(:order(:pick(:scratch)))
+  show.handle(:order(:move_hand(vec2(20, 30), true)))
+  show.handle(:start_tour(:buckets))
+  run_for(edit show, 20)
+  expect show.tour?.words.contains("exactly") == true
+  expect show.world.sensor.is_faithful and not show.world.sensor.is_reading
+}
+
+test "the last lesson leads back to the first" {
+  var show = touring(:painting)
+  run_for(edit show, 20)
+  expect show.tour?.lesson == :buckets
+}
+
+test "a press on the sensor takes over from the tour, but passing over it doesn't" {
+  var show = touring(:painting)
+  run_for(edit show, 1)
+  show.handle(:order(:move_hand(vec2(20, 30), false)))
+  expect show.tour is not none and show.world.hand.at != vec2(20, 30)
+  show.handle(:order(:move_hand(vec2(20, 30), true)))
+  expect show.tour is none and show.world.hand.at == vec2(20, 30)
+}
+
+test "the tour doesn't replace a picture that the user is looking at" {
+  var show = touring(:haste)
+  picture = show.world.sensor.readout.picture
+  show.handle(:order(:touch_pixel(100)))
+  run_for(edit show, 5)
+  expect show.world.sensor.readout.picture == picture and show.world.touched_pixel == 100
+  show.handle(:order(:touch_pixel(none)))
+  show.step()
+  expect show.world.sensor.is_reading
+}
