@@ -57,6 +57,7 @@ test "the buckets keep the scene once the shutter hides it, until they're flushe
   expect collected > 50_000 and ledger(tab) == [collected, collected, 0, 0]
 
   tab.click("Flush")
+  wait(500ms)
   draw_frame(tab)
   expect color_in(tab, "#sensor", 45.5, 11.5).r < 50
   expect ledger(tab) == [collected, 0, 0, collected]
@@ -159,6 +160,11 @@ test "each defect shows on the sensor, and leaves its own mark on the picture" {
   expect color_in(tab, "#picture", 33.5, 29.5).r > color_in(tab, "#picture", 34.5, 29.5).r + 10
   expect color_in(tab, "#picture", 45.5, 11.5).r == 0
     and color_in(tab, "#picture", 44.5, 11.5).r > 200
+
+  point_in(tab, "#picture", 45.5, 11.5)
+  draw_frame(tab)
+  expect tab.texts(css(".notes li")) == ["Charge from here has to pass a crack, which drains it."]
+  expect color_in(tab, "#sensor", 43.9, 30.5).b > 150
 
   tab.click("Mend all")
   draw_frame(tab)

@@ -2,6 +2,7 @@
 // for the eye, since the units themselves have arrived already.
 import shading { Vec2, random, vec2 }
 import ./places { center_of, sensor_size }
+import ./rules/charge { Packet }
 import ./rules/grid { Cell, Heading }
 
 pub const lifetime: F32 = 0.55
@@ -33,6 +34,18 @@ fn drain_for(at: Vec2, heading: Heading?) -> Vec2 {
   }
 }
 
+// A shower that runs from the buckets to the drain, for a flush.
+pub fn emptying(packets: [Packet]) -> List<Drop> {
+  var shower = List<Drop>()
+  for cell, packet in packets {
+    if random(cell) * 150 >= F32(packet.size) { continue }
+    from = center_of(cell)
+    shower.push(Drop { kind: :drain, from, to: drain_for(from, :down), color: 0 })
+  }
+
+  shower
+}
+
 pub fn age(edit drops: List<Drop>, seconds: F32) {
   for edit drop in drops { drop.age += seconds }
   drops.retain(drop => drop.age < lifetime)
@@ -43,4 +56,12 @@ test "a drop goes where its unit went" {
   expect following(home, home, :up, 0) is Drop { kind: :rain, .. }
   expect following(home, above, :up, 0).to == vec2(55.5, 37.5)
   expect following(home, none, :up, 0).to == vec2(55.5, -1.5)
+}
+
+test "drops don't outlive their time" {
+  var drops: List<Drop> = [following(0, 0, none, 0)]
+  age(edit drops, 0.5)
+  expect drops.size == 1
+  age(edit drops, 0.1)
+  expect drops.is_empty()
 }

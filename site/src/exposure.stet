@@ -16,7 +16,7 @@ pub data Ray { cell: Cell, source: Source, color: u32, rate: F32 }
 
 // The sky's soft glow is slow to work out and slow to change, so each cell's is remembered, and one
 // row is brought up to date at each step.
-pub type Lens { glow: List<Ray>, pub readonly drops: List<Drop> = [], steps: Int = 0 }
+pub type Lens { glow: List<Ray>, steps: Int = 0 }
 
 pub fn Lens.new() -> Lens {
   Lens { glow: List.filled_by(cell_count, cell => glow_on(cell, 0)) }
@@ -37,32 +37,39 @@ pub fn pack(color: Rgb) -> u32 { color.opaque().to_bytes() }
 pub fn unpack(color: u32) -> Rgb { Rgba.from_bytes(color).rgb() }
 
 // Lets one step's light fall on the sensor, whose shutter decides whether any gets in.
-pub fn Lens.expose(edit self, edit sensor: Sensor, shining: [Light], time: F32, seconds: F32) {
+pub fn Lens.expose(
+  edit self,
+  edit sensor: Sensor,
+  edit falling: List<Drop>,
+  shining: [Light],
+  time: F32,
+  seconds: F32,
+) {
   @steps += 1
-  drops.age(edit @drops, seconds)
   for column in 0..grid.columns {
     cell = @steps % grid.rows * grid.columns + column
     @glow[cell] = glow_on(cell, time)
   }
 
-  for cell in 0..cell_count { @pour(edit sensor, @glow[cell], seconds) }
+  for ray in @glow { pour(edit sensor, edit falling, ray, seconds, @steps) }
   for light in shining {
     color = pack(light.color)
     for cell in cells_near(light.at, light.radius + 1.2) {
       rate = light.rate * light.share_at(center_of(cell))
-      @pour(edit sensor, Ray { cell, source: light.source, color, rate }, seconds)
+      ray = Ray { cell, source: light.source, color, rate }
+      pour(edit sensor, edit falling, ray, seconds, @steps)
     }
   }
 }
 
-fn Lens.pour(edit self, edit sensor: Sensor, ray: Ray, seconds: F32) {
-  for _ in 0..whole_units(ray.rate * seconds, ray.cell, @steps) {
+fn pour(edit sensor: Sensor, edit falling: List<Drop>, ray: Ray, seconds: F32, step: Int) {
+  for _ in 0..whole_units(ray.rate * seconds, ray.cell, step) {
     unit = Unit { home: ray.cell, source: ray.source, color: ray.color }
     heading = spill_heading(sensor.collected)
     resting_place = sensor.expose(unit, heading)
     if sensor.is_shutter_open and sensor.collected % drops.sampling == 0 {
       route = if sensor.has_overflow_drains { none } else { some(heading) }
-      @drops.push(drops.following(ray.cell, resting_place, route, ray.color))
+      falling.push(drops.following(ray.cell, resting_place, route, ray.color))
     }
   }
 }

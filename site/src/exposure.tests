@@ -1,9 +1,12 @@
 import ./rules/helpers { at }
 
 fn exposed_to(shining: [Light], steps: Int) -> Sensor {
-  var lens = Lens(), sensor = Sensor()
+  var lens = Lens(), sensor = Sensor(), falling = List<Drop>()
   sensor.set_shutter(true)
-  for _ in 0..steps { lens.expose(edit sensor, shining, 0, 1.0 / 60.0) }
+  for _ in 0..steps {
+    lens.expose(edit sensor, edit falling, shining, 0, 1.0 / 60.0)
+  }
+
   sensor
 }
 
@@ -43,11 +46,9 @@ test "a hot pixel fills at its own rate, with the shutter closed" {
     and 129 <= sensor.collected <= 131
 }
 
-test "drops fall only while the shutter is open" {
-  var lens = Lens(), sensor = Sensor()
-  for is_open in [false, true, false] {
-    sensor.set_shutter(is_open)
-    for _ in 0..40 { lens.expose(edit sensor, [], 0, 1.0 / 60.0) }
-    expect lens.drops.is_empty() == not is_open
-  }
+test "drops fall only while the shutter is open" (is_open: Bool) {
+  var lens = Lens(), sensor = Sensor(), falling = List<Drop>()
+  sensor.set_shutter(is_open)
+  lens.expose(edit sensor, edit falling, [], 0, 0.1)
+  expect falling.is_empty() == not is_open
 }

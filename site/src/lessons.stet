@@ -1,6 +1,6 @@
 // The script of the tour. It works the same controls that the user has.
 import math { tau }
-import shading { Vec2, sin, smoothstep, vec2 }
+import shading { Vec2, cos, sin, smoothstep, vec2 }
 import ./night/lights
 import ./rules/charge { Mishap }
 import ./world { Order }
@@ -30,12 +30,10 @@ pub fn Gesture.place(self, progress: F32, time: F32) -> Vec2 {
   match self {
     :across_the_sky => vec2(12, 19).mix(vec2(29, 15), smoothstep(0, 1, progress))
     :over_bright_star => lights.brightest_star_at(time)
-    :by_the_counter => vec2(47, 38.5)
+    :by_the_counter => vec2(49, 41)
     :along_the_shore => vec2(3 + progress * 50, 33.5 + sin(progress * 5) * 2)
-    :loops => vec2(
-      7 + progress * 42 + sin(progress * tau * 3) * 7,
-      25 + shading.cos(progress * tau * 3) * 8,
-    )
+    :loops =>
+      vec2(7 + progress * 42 + sin(progress * tau * 3) * 7, 25 + cos(progress * tau * 3) * 8)
   }
 }
 
@@ -46,6 +44,7 @@ pub fn Lesson.cues(self) -> List<Cue> {
     :order(:flush),
     :order(:overflow_drains(false)),
     :order(:pace(:march)),
+    :order(:pick(:lamp)),
   ]
 
   fresh_start + match self {
@@ -74,6 +73,7 @@ fn buckets() -> List<Cue> {
     :order(:pace(:crawl)),
     :order(:read_out),
     :move(:by_the_counter, 5.5, false),
+    :order(:pick(:lamp)),
     :order(:pace(:march)),
     :say(
       "Every other row steps down to wait its turn. Each count becomes one pixel of the picture."
@@ -92,6 +92,7 @@ fn spills() -> List<Cue> {
     :order(:shutter(true)),
     :order(:pick(:loupe)),
     :move(:over_bright_star, 6, false),
+    :order(:pick(:lamp)),
     :say(
       "The walls are lowest along a column, so the spill runs up and down. Photographers call it blooming."
     ),

@@ -22,7 +22,7 @@ pub fn of_pixel(sensor: Sensor, pixel: Cell) -> Story {
     lines: trace.shares(packet, pixel).map(share => {
       Line { mishap: share.mishap, units: share.units, text: tell(share, pixel) }
     }),
-    is_above_crack: is_above_crack(sensor, pixel),
+    is_above_crack: trace.crack_below(sensor.defects, pixel) is not none,
   }
 }
 
@@ -59,13 +59,4 @@ fn way_to(home: Cell, pixel: Cell) -> Text {
   }
 
   parts.join(" and ")
-}
-
-// A dark streak has no charge to follow, so it's explained by what lies on the way to the register.
-fn is_above_crack(sensor: Sensor, pixel: Cell) -> Bool {
-  for cell in pixel % grid.columns..=pixel by grid.columns {
-    if sensor.defects.flaws[cell] == :crack { return true }
-  }
-
-  false
 }

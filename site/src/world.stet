@@ -1,5 +1,6 @@
 // The night and the sensor that watches it, moving through time.
 import shading { Vec2, saturate }
+import ./drops { Drop }
 import ./exposure { Lens }
 import ./hand { Hand, Tool }
 import ./march { March, Pace }
@@ -30,7 +31,8 @@ pub type World {
   pub readonly hand: Hand,
   pub readonly aperture: F32 = 0,
   pub readonly touched_pixel: Cell? = none,
-  pub readonly lens: Lens,
+  pub readonly falling: List<Drop> = [],
+  lens: Lens,
   stars: List<Light>,
   steps: Int = 0,
 }
@@ -62,7 +64,10 @@ pub fn World.obey(edit self, order: Order) {
   match order {
     :shutter(is_open) => @sensor.set_shutter(is_open)
     :overflow_drains(is_on) => @sensor.set_overflow_drains(is_on)
-    :flush => @sensor.flush()
+    :flush => {
+      @falling.append(drops.emptying(@sensor.buckets.packets))
+      @sensor.flush()
+    }
     :read_out => @sensor.start_readout()
     :pace(pace) => @march.pace = pace
     :pick(tool) => @hand.tool = tool
@@ -77,7 +82,9 @@ pub fn World.step(edit self) {
   @steps += 1
   @aperture = saturate(@aperture + step_seconds * (if @sensor.is_shutter_open { 3 } else { -3 }))
   @hand.step()
-  @lens.expose(edit @sensor, @lights() + @hand.lamplight(@time()), @time(), step_seconds)
+  drops.age(edit @falling, step_seconds)
+  shining = @lights() + @hand.lamplight(@time())
+  @lens.expose(edit @sensor, edit @falling, shining, @time(), step_seconds)
   exposure.warm(edit @sensor, step_seconds, @steps)
   @march.step(edit @sensor, step_seconds)
 }

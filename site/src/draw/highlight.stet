@@ -1,50 +1,51 @@
 // Shows where the charge in a touched pixel began, on the sensor and in the picture.
 import gpu
 import graphics { RenderPass }
-import shading { Quad, Rgb, Vec2, abs, black, rgb, sin, sqrt, transparent, vec2, white }
+import shading { Quad, Rgb, Vec2, abs, black, rgb, sin, transparent, vec2, white }
 import ../places { center_of }
 import ../rules/charge { Packet }
 import ../rules/grid { Cell }
+import ../rules/sensor { Sensor }
 import ../rules/trace
 import ./shapes { paint }
 import ./stage { Stage }
 import ./threads { Thread }
 
 const gold = rgb(1, 0.72, 0.1)
+const ice = rgb(0.3, 0.9, 1)
 const most_threads = 4
 
 // An outline round one cell, which is `size` wide. `halo` is the strength of a ring round that.
 data Marker { at: Vec2, size: F32, color: Rgb, halo: F32 = 0 }
 
-pub fn draw(edit pass: RenderPass, stage: Stage, picture: [Packet], pixel: Cell, time: F32) {
-  touched = Marker {
-    at: stage.in_picture(center_of(pixel)),
-    size: stage.picture_scale * 1.3,
-    color: white,
-  }
-
+pub fn draw(edit pass: RenderPass, stage: Stage, sensor: Sensor, pixel: Cell, time: F32) {
+  touched = stage.in_picture(center_of(pixel))
   var markers = List<Marker>()
-  if picture.get(pixel) is some(packet) and not packet.is_empty() {
-    root = trace.root(packet, pixel)
-    dim_all_but(edit pass, stage, trace.streak(picture, root))
-    origins = weighted_origins(packet)
-    threads.draw(edit pass, stage, threads_from(origins, touched.at), time)
-    markers = origins.map(((home, weight)) => Marker {
-      at: center_of(home),
-      size: 1,
-      color: gold * (0.1 + weight * 0.9),
-    })
+  if sensor.readout.picture.get(pixel) is some(packet) and not packet.is_empty() {
+    (root, origins) = (trace.root(packet, pixel), weighted_origins(packet))
+    dim_all_but(edit pass, stage, trace.streak(sensor.readout.picture, root))
+    threads.draw(edit pass, stage, threads_from(origins, touched), time)
+    for (home, weight) in origins {
+      markers.push(Marker { at: center_of(home), size: 1, color: gold * (0.1 + weight * 0.9) })
+    }
 
-    markers.push(Marker { at: center_of(root), size: 1, color: gold, halo: 1 })
-    markers.push(Marker {
-      at: stage.in_picture(center_of(root)),
-      size: stage.picture_scale,
-      color: gold,
-      halo: 1,
-    })
+    markers.append(rings_round(root, stage, gold))
   }
 
-  draw_markers(edit pass, stage, markers + [touched], time)
+  if trace.crack_below(sensor.defects, pixel) is some(crack) {
+    markers.append(rings_round(crack, stage, ice))
+  }
+
+  markers.push(Marker { at: touched, size: stage.picture_scale * 1.3, color: white })
+  draw_markers(edit pass, stage, markers, time)
+}
+
+// One ring goes on the sensor, and one in the picture.
+fn rings_round(cell: Cell, stage: Stage, color: Rgb) -> List<Marker> {
+  [
+    Marker { at: center_of(cell), size: 1, color, halo: 1 },
+    Marker { at: stage.in_picture(center_of(cell)), size: stage.picture_scale, color, halo: 1 },
+  ]
 }
 
 // Each cell that gave the packet any charge, largest first, with a weight of 1 for the largest.

@@ -1,7 +1,7 @@
 // Draws packets of charge as glowing liquid.
 import gpu
 import graphics { RenderPass }
-import shading { Quad, Rgb, Vec2, black, exp, mix, sin, smoothstep, white }
+import shading { Quad, Rgb, Vec2, black, exp, mix, sin, smoothstep, sqrt, white }
 import ../exposure { unpack }
 import ../rules/charge { Packet, capacity }
 import ./shapes
@@ -39,7 +39,7 @@ pub fn draw(edit pass: RenderPass, stage: Stage, pools: [Pool], time: F32) {
       ripple = sin(offset.x * 7 + time * 4 + pool.at.x * 1.7 + pool.at.y * 2.3) * 0.02
       depth = offset.y - mix(0.42, -0.46, pool.fill.pow(0.55)) + ripple
       color = pool.color.mix(white, smoothstep(0.97, 1, pool.fill) * 0.3)
-      light = (0.05 + pool.fill * 0.85) * (0.8 + exp(-max(depth, 0) * 9) * 0.8)
+      light = 0.05 + pool.fill * 0.7 + exp(-max(depth, 0) * 10) * (sqrt(pool.fill) * 0.75)
       (color * light).with_alpha(stage.cover(max(shapes.bucket(offset) + 0.02, -depth) * pool.size))
     },
   )

@@ -2,6 +2,7 @@
 import gpu
 import graphics { Frame, RenderPass, Texture }
 import shading { Camera2d, Quad, Vec2, abs, black, smoothstep, transparent, vec2 }
+import ../places { sensor_size }
 import ./chip { brass }
 import ./shapes { paint }
 import ./stage { Stage }
@@ -34,18 +35,21 @@ pub fn magnify(
   CloseUp { at, texture }
 }
 
+// Near an edge, the glass stays over the sensor and a small ring marks what it's looking at.
 pub fn draw(edit pass: RenderPass, stage: Stage, close_up: CloseUp) {
   CloseUp { at, texture } = close_up
+  center = at.max(vec2(1, 1) * (radius - 1)).min(sensor_size - radius)
   pass.draw_quads(
-    gpu.Buffer.of([Quad.square(at, radius + 2)]),
+    gpu.Buffer.of([Quad.square(center, radius * 2)]),
     :premultiplied,
     quad => quad,
     (pixel, _) => {
-      offset = pixel.position_2d() - at
+      offset = pixel.position_2d() - center
       edge = offset.length() - radius
-      seen = texture.sample(offset / (2 * radius) + 0.5).rgb()
-      var color = paint(transparent, black, smoothstep(2, 0, edge) * 0.8)
-      color = paint(color, seen, stage.cover(edge))
+      ring = abs((pixel.position_2d() - at).length() - radius / zoom)
+      var color = paint(transparent, black, smoothstep(1.2, 0, edge) * 0.8)
+      color = paint(color, brass, stage.cover(ring - 0.08))
+      color = paint(color, texture.sample(offset / (2 * radius) + 0.5).rgb(), stage.cover(edge))
       paint(color, brass * (1 - offset.y / radius * 0.6), stage.cover(abs(edge) - 0.16))
     },
   )

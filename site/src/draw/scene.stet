@@ -45,7 +45,7 @@ fn draw_sensor(edit pass: RenderPass, stage: Stage, world: World) {
   counter.draw(edit pass, stage, cup.fill)
   liquid.draw(edit pass, stage, pools_in_grid(world) + pools_in_register(world) + [cup], time)
   flaws.draw(edit pass, stage, world.sensor.defects, time)
-  rain.draw(edit pass, stage, world.lens.drops)
+  rain.draw(edit pass, stage, world.falling)
   backdrop.draw_lights(edit pass, stage, world.hand.lamplight(time), time)
 }
 
@@ -53,7 +53,7 @@ fn draw_picture(edit pass: RenderPass, stage: Stage, world: World) {
   print.draw(edit pass, stage, world.sensor.readout)
   threads.draw(edit pass, stage, counter_thread(world, stage), world.time())
   if world.touched_pixel is some(pixel) {
-    highlight.draw(edit pass, stage, world.sensor.readout.picture, pixel, world.time())
+    highlight.draw(edit pass, stage, world.sensor, pixel, world.time())
   }
 }
 
