@@ -4,58 +4,83 @@
 :root {
   --font-size: 14px;
   --font-heading: "Iowan Old Style", Palatino, Georgia, serif;
-  background: #03050c;
+  --night: #03050c;
+  --moonlight: #d3daee;
+  --lamplight: #f7d9a4;
+  background: var(--night);
 }
 
 /* The bench is measured in buckets, as the drawing is. */
 main {
-  --bucket: max(6px, min(100vw / 117, (100dvh - 250px) / 47));
+  --bucket: max(7px, min(100vw / 116, (100dvh - 200px) / 47.5));
   position: relative;
   isolation: isolate;
   display: grid;
-  grid-template-columns: minmax(0, calc(var(--bucket) * 112));
+  grid-template-columns: min(100% - 16px, max(var(--bucket) * 111.4, 1130px));
   place-content: center;
-  gap: 12px;
+  gap: 10px;
   min-height: 100dvh;
-  padding-block: 12px;
+  padding-block: 10px;
   background: none;
 }
 
 canvas { position: absolute; inset: 0; z-index: -1; width: 100%; height: 100%; max-width: none; }
-main > header { display: flex; flex-wrap: wrap; align-items: center; justify-content: space-between; gap: 6px 20px; margin-bottom: 4px; }
-nav { display: flex; flex-wrap: wrap; gap: 4px; }
-nav button:first-child { min-width: 9.5em; margin-right: 6px; }
-nav .ghost { color: #d3daee; }
-nav [aria-pressed="true"] { color: #f7d9a4; background: #f2b4552e; }
+main > header, .controls, footer { display: flex; flex-wrap: wrap; align-items: center; justify-content: space-between; gap: 8px 16px; }
+
+/* A dark halo keeps the stars from being read as punctuation. */
+h1, .bench h2, .caption, legend { text-shadow: 0 0 3px var(--night), 0 0 6px var(--night), 0 0 12px var(--night); }
 h1 { margin: 0; font-size: 1.7rem; font-weight: 500; white-space: nowrap; }
 
-.bench { display: grid; grid-template-columns: calc(var(--bucket) * 64) 1fr; padding-inline: var(--bucket); }
+nav { display: flex; flex-wrap: wrap; gap: 2px; padding: 3px; border-radius: 9px; background: #080c1ae8; }
+nav button:first-child { min-width: 9.5em; margin-right: 6px; }
+nav .ghost { color: var(--moonlight); }
+nav [aria-pressed="true"] { color: var(--lamplight); background: #f2b4552e; }
+
+.bench { display: grid; grid-template-columns: calc(var(--bucket) * 56) calc(var(--bucket) * 46); justify-content: center; column-gap: calc(var(--bucket) * 8); }
 .bench section { position: relative; }
 .bench h2 { display: flex; justify-content: space-between; gap: 1em; margin: 0 0 calc(var(--bucket) * 1.2); font: 600 0.8rem/1.2 var(--font-sans); letter-spacing: 0.08em; text-transform: uppercase; }
-.bench h2 span { font-weight: 400; letter-spacing: 0; text-transform: none; color: #c3cbe2; font-variant-numeric: tabular-nums; }
-.sensor { width: calc(var(--bucket) * 56); padding-bottom: calc(var(--bucket) * 6); }
+.bench h2 span { font-weight: 400; letter-spacing: 0; text-transform: none; color: var(--moonlight); font-variant-numeric: tabular-nums; }
 #sensor, #picture { aspect-ratio: 56 / 40; touch-action: none; cursor: crosshair; user-select: none; }
-.count { position: absolute; bottom: 0; left: calc(var(--bucket) * 59.7); translate: -50% 0; margin: 0; line-height: 1.3; color: var(--primary-text); font-weight: 600; font-variant-numeric: tabular-nums; }
 
-.controls { display: flex; flex-wrap: wrap; align-items: center; justify-content: space-between; gap: 10px 20px; }
-.controls fieldset { display: flex; flex-wrap: wrap; align-items: center; gap: 6px; margin: 0; padding: 0; border: 0; }
-.controls legend { margin-bottom: 4px; padding: 0; font-size: 0.8rem; font-weight: 400; color: var(--muted-foreground); }
-footer { display: flex; flex-wrap: wrap; align-items: center; justify-content: space-between; gap: 8px 20px; }
-.controls, footer, main > header { padding-inline: calc(var(--bucket) * 0.3); }
-.controls .shutter { min-width: 10em; }
-
-/* The ledger reads as a sum: what was collected equals the other three. */
-.ledger { display: flex; flex-wrap: wrap; justify-content: center; gap: 0 0.8em; margin: 0; }
-.ledger div { display: flex; align-items: baseline; gap: 0.4em; }
-.ledger div + div::before { content: "+"; margin-right: 0.4em; color: var(--muted-foreground); }
-.ledger div:nth-child(2)::before { content: "="; }
-.ledger dd { min-width: 4.6em; margin: 0; text-align: right; font-variant-numeric: tabular-nums; font-weight: 600; }
-.ledger dt { color: var(--muted-foreground); text-transform: lowercase; }
+/* The register and the counter are drawn in the room under the sensor. */
+.sensor { padding-bottom: calc(var(--bucket) * 4.3 + 1.1rem); }
+.caption { position: absolute; bottom: 0; margin: 0; font-size: 0.8rem; line-height: 1.1rem; white-space: nowrap; color: var(--moonlight); }
+.caption.register { bottom: calc(var(--bucket) * 0.9); }
+.caption.count { left: calc(var(--bucket) * 59.7); translate: -50% 0; color: var(--lamplight); font-variant-numeric: tabular-nums; }
 
 /* The notes float below the picture, so that a long one doesn't move the bench. */
-.notes { position: absolute; inset-inline: calc(var(--bucket) * -0.7); margin-top: calc(var(--bucket) * 1.6); padding: 8px 12px; border-radius: 8px; background: #03050cc0; line-height: 1.35; }
-.notes h3 { margin: 0 0 3px; font: 500 1.15rem/1.25 var(--font-heading); color: #f7d9a4; }
-.notes p, .notes ul { margin: 0; padding: 0; list-style: none; color: #d3daee; }
-.notes li { margin: 0; }
+.notes { position: absolute; z-index: 1; inset-inline: calc(var(--bucket) * -0.7); margin-top: calc(var(--bucket) * 1.6); padding: 8px 12px; border-radius: 8px; background: #050812e0; line-height: 1.35; pointer-events: none; }
+.notes h3 { margin: 0 0 3px; font: 500 1.15rem/1.25 var(--font-heading); color: var(--lamplight); }
+.notes p, .notes ul, .notes li { margin: 0; padding: 0; list-style: none; color: var(--moonlight); }
 .notes b { color: white; font-variant-numeric: tabular-nums; }
 .notes .stray b { color: #ffdc59; }
+
+fieldset { min-width: 0; display: flex; flex-wrap: wrap; align-items: center; gap: 6px; margin: 0; padding: 0; border: 0; }
+legend { margin-bottom: 3px; padding: 0; font-size: 0.8rem; font-weight: 400; color: var(--muted-foreground); }
+.shutter { min-width: 10em; }
+
+/* The ledger reads as a sum: what was collected equals the other three. */
+.ledger { display: flex; flex-wrap: wrap; gap: 0 0.8em; margin: 0; }
+.ledger div { display: flex; align-items: baseline; gap: 0.4em; }
+.ledger div + div::before { content: "+"; color: var(--muted-foreground); }
+.ledger div:nth-child(2)::before { content: "="; }
+.ledger dd { order: 1; min-width: 4.6em; margin: 0; text-align: right; font-variant-numeric: tabular-nums; font-weight: 600; }
+.ledger dt { order: 2; color: var(--muted-foreground); text-transform: lowercase; }
+
+.help h2 { outline: none; }
+.help .shortcuts { display: grid; grid-template-columns: 1fr 1fr; column-gap: 2em; margin-block: 1em; }
+
+/* On a narrow screen the picture goes below the sensor, and the shutter stays within reach. */
+@media (max-width: 860px) {
+  main { --bucket: calc((100vw - 16px) / 63.5); grid-template-columns: calc(100% - 16px); }
+  nav { flex-wrap: nowrap; overflow-x: auto; }
+  nav button { flex: none; }
+  .bench, .controls { display: contents; }
+  .bench section { width: calc(var(--bucket) * 56); margin-left: var(--bucket); }
+  .caption.count { translate: calc(var(--bucket) * 2 - 100%) 0; }
+  .notes { position: static; width: calc(var(--bucket) * 62); min-height: 7.5em; padding-inline: 0; background: none; }
+  .camera { position: sticky; bottom: 0; z-index: 2; padding-block: 6px; background: var(--night); }
+  .camera legend { display: none; }
+  .segmented { flex-wrap: wrap; }
+  .segmented button { padding-inline: 7px; }
+}

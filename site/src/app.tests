@@ -1,4 +1,4 @@
-import test_tabs { BrowserTab, css, open_tab, wait }
+import test_tabs { BrowserTab, css, open_blank_tab, open_tab, wait }
 import ./looking { color_in, draw_frame, open_idle, open_with_gpu, point_in }
 import ./world { World }
 
@@ -253,4 +253,52 @@ test "the tour starts by itself, and stops when a control is used" {
   tab.click("Close shutter")
   wait(1s)
   expect tab.is_visible("The buckets are holding charge") and tab.is_visible("Play the tour")
+}
+
+test "keys work the camera, and the help lists them" {
+  tab = open_idle()
+  for key in ["s", "2", "]", "r"] { tab.press(key) }
+  wait(100ms)
+  expect tab.is_visible("Marching with the shutter open")
+  expect tab.texts(css(".controls [aria-pressed=true]")) == ["Rush", "Scratch"]
+
+  tab.click("How it works")
+  expect tab.is_visible("Work the shutter")
+  tab.click("Close")
+  expect not tab.is_visible("Work the shutter")
+}
+
+test "a phone has the picture below the sensor, and a tap on it stays" {
+  set_time_limit(3m)
+  tab = open_blank_tab()
+  tab.add_gpu()
+  tab.add_touch_screen()
+  tab.resize(390, 900)
+  tab.set_frame_rate(10)
+  tab.visit("/")
+  draw_frame(tab)
+  (sensor, picture) = (tab.bounding_box(css("#sensor")), tab.bounding_box(css("#picture")))
+  expect picture.y > sensor.y + sensor.height and not tab.overflows_horizontally(css("html"))
+  expect color_in(tab, "#picture", 44.5, 11.5).r > 200
+
+  tab.finger_down(css("#picture"), picture.width * 8.5 / 56, picture.width * 4.5 / 56)
+  tab.finger_up()
+  wait(1s)
+  expect tab.texts(css(".notes h3"))[0].starts_with("Column 9, row 5 has")
+    and tab.is_visible("Play the tour")
+}
+
+test "the world carries on when the GPU is lost, and is drawn again once there's another" {
+  set_time_limit(3m)
+  tab = open_with_gpu()
+  expose_for(tab, 4s)
+  tab.lose_gpu(missing_for: 1s)
+  wait(3s)
+  draw_frame(tab)
+  expect color_in(tab, "#sensor", 45.5, 11.6).r > 180
+}
+
+test "no run of clicks and keys breaks the page" {
+  set_time_limit(3m)
+  open_tab("/").run_random_steps(60)
 }

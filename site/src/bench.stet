@@ -14,9 +14,10 @@ pub view Bench() {
         aria-label="The sensor. Move with the arrow keys, and hold Space to use the tool."
         on.touch={touch_sensor(value)}
       />
-      if session.status.is_reading {
-        <p class="count" aria-label="The counter">"{session.status.last_count}"</p>
-      }
+      <p class="caption register">"Register →"</p>
+      <p class="caption count">
+        if session.status.is_reading { "{session.status.last_count}" } else { "Counter" }
+      </p>
     </section>
     <section class="picture">
       <h2>"Picture" <span>{picture_state(session.status)}</span></h2>

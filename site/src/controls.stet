@@ -1,6 +1,5 @@
 // The buttons around the bench, and the ledger of charge.
 import icons { Icon }
-import widgets/tooltips
 import ./hand { Tool }
 import ./lessons { Lesson }
 import ./march { Pace }
@@ -34,14 +33,13 @@ pub view Controls() {
     <ShutterButtons/>
     <Paces/>
     <Tools/>
-    <tooltips.Tooltips/>
   </div>
 }
 
 view ShutterButtons() {
   live is_open = session.status.is_shutter_open
 
-  <fieldset>
+  <fieldset class="camera">
     <legend>"Camera"</legend>
     <button class="primary shutter" on.click={send(:shutter(not @is_open))}>
       <Icon name={icons.aperture}/>
@@ -107,5 +105,5 @@ pub view Ledger() {
 }
 
 view Entry(label: Str, units: Int) {
-  <div><dd>{units.with_commas()}</dd><dt>{label}</dt></div>
+  <div><dt>{label}</dt><dd>{units.with_commas()}</dd></div>
 }

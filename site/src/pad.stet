@@ -5,7 +5,7 @@ import ./places { sensor_size }
 // `at` is in cells from the top left corner.
 pub data Touch { at: Vec2, is_pressed: Bool }
 
-// `on.touch` is sent none when the pointer leaves, or Escape is pressed.
+// `on.touch` is sent none when the pointer or the focus leaves, or Escape is pressed.
 pub view Pad(on.touch: Touch?, ...div) {
   var at = sensor_size / 2 + 0.5
   var is_pressed = false
@@ -40,7 +40,7 @@ pub view Pad(on.touch: Touch?, ...div) {
     on.pointerup={follow(event, false)}
     on.pointerleave={if not event.touch { leave() }}
     on.pointercancel={leave()}
-    on.blur={if @is_pressed { press(false) }}
+    on.blur={leave()}
     on.keydown.left.prevent={nudge(-1, 0)}
     on.keydown.right.prevent={nudge(1, 0)}
     on.keydown.up.prevent={nudge(0, -1)}
