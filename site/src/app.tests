@@ -17,7 +17,7 @@ test "the night has a moon, stars, an aurora, mountains and a lit cabin" {
   wait(300ms)
   draw_frame(tab)
   expect color_in(tab, "#sensor", 45.0, 12.0).r > 200
-  expect color_in(tab, "#sensor", 8.5, 6.5).b > 170
+  expect color_in(tab, "#sensor", 11.5, 6.5).b > 170
 
   aurora = color_in(tab, "#sensor", 9.0, 21.0)
   expect aurora.g > 80 and aurora.g > aurora.r + 30
@@ -281,10 +281,10 @@ test "a phone has the picture below the sensor, and a tap on it stays" {
   expect picture.y > sensor.y + sensor.height and not tab.overflows_horizontally(css("html"))
   expect color_in(tab, "#picture", 44.5, 11.5).r > 200
 
-  tab.finger_down(css("#picture"), picture.width * 8.5 / 56, picture.width * 4.5 / 56)
+  tab.finger_down(css("#picture"), picture.width * 11.5 / 56, picture.width * 4.5 / 56)
   tab.finger_up()
   wait(1s)
-  expect tab.texts(css(".notes h3"))[0].starts_with("Column 9, row 5 has")
+  expect tab.texts(css(".notes h3"))[0].starts_with("Column 12, row 5 has")
     and tab.is_visible("Play the tour")
 }
 

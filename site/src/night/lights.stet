@@ -12,7 +12,7 @@ const blue_white = rgb(0.5, 0.7, 1)
 const amber = rgb(1, 0.6, 0.28)
 const faint_star_count = 2400
 const sky_radius: F32 = 125
-const brightest_star = vec2(-11, -3)
+const brightest_star = vec2(-8, -3)
 
 // Each star's place is measured from the pole, before the sky has turned.
 pub fn catalog() -> List<Light> {

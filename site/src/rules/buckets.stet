@@ -18,7 +18,7 @@ pub fn Buckets.is_full(self, cell: Cell) -> Bool { @packets[cell].size == capaci
 // the sensor's edge, or at the first full bucket if there's no heading.
 pub fn Buckets.land(edit self, take unit: Unit, heading: Heading?) -> Cell? {
   // A bucket spills only when it's full.
-  claim (result == unit.home) == not (old self).is_full(unit.home)
+  claim (result == unit.home) == ((old @packets)[unit.home].size < capacity)
 
   // The unit goes into that one bucket, and no other charge moves.
   claim if result is some(cell) {

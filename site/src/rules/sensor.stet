@@ -1,9 +1,9 @@
 // The whole sensor, and the rules that it keeps. Other modules can only change it through these
 // methods, so the rules hold whatever the sky, the tour or the user does.
 import ./buckets { Buckets }
-import ./charge { Packet, Unit, count_units, total }
+import ./charge { Packet, Unit, capacity, count_units, total }
 import ./defects { Defects, Flaw, Haste }
-import ./grid { Cell, Heading, cell_count }
+import ./grid { Cell, Heading, cell_count, columns, rows }
 import ./readout { Readout }
 
 // `readout` is the one that's under way, or else the last one. `stored` is what the buckets held
@@ -68,7 +68,11 @@ pub fn Sensor.set_shutter(edit self, is_open: Bool) {
   @is_shutter_open = is_open
 }
 
-pub fn Sensor.set_overflow_drains(edit self, is_on: Bool) { @has_overflow_drains = is_on }
+pub fn Sensor.set_overflow_drains(edit self, is_on: Bool) {
+  claim identical(self, Sensor { ..old self, has_overflow_drains: is_on })
+
+  @has_overflow_drains = is_on
+}
 
 // Light falls on a cell, and frees a unit of charge unless the shutter is in the way. Returns the
 // cell where the unit comes to rest, if there is one.
@@ -79,8 +83,6 @@ pub fn Sensor.expose(edit self, take unit: Unit, heading: Heading) -> Cell? {
     identical(self, old self)
   }
 
-  // Light is only ever lost from a full bucket.
-  claim if @drained != old @drained { (old @buckets).is_full(unit.home) }
   claim @read_out == old @read_out and @is_faithful == old @is_faithful and @stored == old @stored
 
   if not @is_shutter_open { return none }
@@ -103,6 +105,12 @@ pub fn Sensor.warm(edit self, cell: Cell, color: u32, heading: Heading) {
 
 fn Sensor.collect(edit self, take unit: Unit, heading: Heading) -> Cell? {
   proved require not @is_dark_and_flawless()
+
+  // While its own bucket has room, a unit is neither moved nor lost.
+  spec size_before = (old @buckets.packets)[(old unit).home].size
+  claim if size_before < capacity {
+    @buckets.packets[unit.home].size == size_before + 1 and @drained == old @drained
+  }
 
   // Once the rows have moved, the packet under this cell is on its way to some other pixel.
   if @is_reading and @readout.cells_taken() > 0 { unit.mishap = :smeared }
@@ -153,12 +161,20 @@ pub fn Sensor.start_readout(edit self) {
   (@readout, @is_reading) = (Readout(), true)
 }
 
+spec fn Sensor.ticks_left(self) -> Int {
+  shifts_left = rows - @readout.cells_taken() / columns
+  if @is_reading { shifts_left + cell_count - @readout.picture.size } else { 0 }
+}
+
 // One tick of the readout's clock counts a packet, or shifts the rows if the register is empty.
 pub fn Sensor.tick(edit self, haste: Haste) {
   claim @is_faithful == old @is_faithful and @stored == old @stored
   claim @read_out - old @read_out == total(@readout.picture) - total(old @readout.picture)
   claim @collected == old @collected
   claim if @defects.is_flawless() { @drained == old @drained }
+
+  // A readout can't stall.
+  claim @is_reading == (@ticks_left() > 0) and @ticks_left() == max(old @ticks_left() - 1, 0)
 
   if not @is_reading { return }
   if @readout.register.is_empty() {
