@@ -1,14 +1,11 @@
-import test_tabs { BrowserTab, css, open_blank_tab, open_tab, wait }
-import ./looking { color_in, draw_frame, open_idle, open_with_gpu, point_in }
-import ./world { World }
+// These tests look at what the GPU draws. Places are in cells, from the sensor's or picture's
+// corner.
+import test_tabs { css, open_blank_tab, wait }
+import ./visiting {
+  color_in, draw_frame, expose_for, has_thread, ledger, mark, open_with_gpu, point_in,
+}
 
 with test_tabs
-
-test "a browser with no GPU is told so" {
-  tab = open_tab("/")
-  wait(100ms)
-  expect tab.is_visible("This page needs WebGPU to draw the sensor.")
-}
 
 test "the night has a moon, stars, an aurora, mountains and a lit cabin" {
   set_time_limit(3m)
@@ -29,20 +26,14 @@ test "the night has a moon, stars, an aurora, mountains and a lit cabin" {
   expect sky.b > sky.r + 15 and sky.b > mountain.b + 15
 }
 
-// The ledger's figures: collected, on the sensor, read out and drained. They leave out the picture
-// that the page opens with.
-fn ledger(tab: BrowserTab) -> List<Int> {
-  opening = World().sensor
-  before = [opening.collected, 0, opening.read_out, opening.drained]
-  shown = tab.texts(css(".ledger dd"))
-  List.filled_by(4, k => (shown[k].replace(",", "").to_int() else panic("no number")) - before[k])
-}
+test "the opening picture has caught a meteor and an aircraft's flashes" {
+  set_time_limit(3m)
+  tab = open_with_gpu()
+  draw_frame(tab)
+  expect color_in(tab, "#picture", 29.5, 9.5).g > color_in(tab, "#picture", 32.5, 7.5).g + 30
 
-fn expose_for(tab: BrowserTab, time: Duration) {
-  tab.click("Open shutter")
-  wait(time)
-  tab.click("Close shutter")
-  wait(500ms)
+  (red, green) = (color_in(tab, "#picture", 51.5, 7.5), color_in(tab, "#picture", 54.5, 7.5))
+  expect red.r > red.g + 30 and green.g > green.r + 30
 }
 
 test "the buckets keep the scene once the shutter hides it, until they're flushed" {
@@ -61,13 +52,6 @@ test "the buckets keep the scene once the shutter hides it, until they're flushe
   draw_frame(tab)
   expect color_in(tab, "#sensor", 45.5, 11.5).r < 50
   expect ledger(tab) == [collected, 0, 0, collected]
-}
-
-test "overflow drains send spills to the drain" {
-  tab = open_idle()
-  tab.click("Overflow drains")
-  expose_for(tab, 4s)
-  expect tab.is_checked("Overflow drains") and ledger(tab)[3] > 500
 }
 
 test "the rows march down through the register, and the picture builds from the bottom" {
@@ -92,6 +76,9 @@ test "the rows march down through the register, and the picture builds from the 
     and color_in(tab, "#sensor", 3.5, 42.45).g < 50
   expect color_in(tab, "#sensor", 59.7, 42.3).b > 70
 
+  // The dial's first mark is lit, and a thread runs from it to the picture.
+  expect has_thread(tab, 58.42, 42.9, 43.5) and has_thread(tab, 62.5, 36, 41)
+
   tab.click("Rush")
   wait(2s)
   draw_frame(tab)
@@ -100,24 +87,6 @@ test "the rows march down through the register, and the picture builds from the 
   expect tab.is_visible("An exact copy of what the buckets held")
   collected = ledger(tab)[0]
   expect ledger(tab) == [collected, 0, collected, 0]
-}
-
-test "a picture that's read with the shutter open isn't called exact" {
-  tab = open_idle()
-  tab.click("Open shutter")
-  tab.click("Rush")
-  tab.click("Read out")
-  wait(1s)
-  expect tab.is_visible("Marching with the shutter open") and tab.is_disabled("Read out")
-  wait(2s)
-  expect tab.is_visible("Finished") and ledger(tab)[1] > 0
-}
-
-fn mark(tab: BrowserTab, tool: Str, x: F64, y: F64) {
-  tab.click(tool)
-  point_in(tab, "#sensor", x, y)
-  tab.pointer_down()
-  tab.pointer_up()
 }
 
 test "the lamp glows where it's held, and floods its column" {
@@ -171,18 +140,6 @@ test "each defect shows on the sensor, and leaves its own mark on the picture" {
   expect color_in(tab, "#sensor", 45.5, 30.5).g < 60 and tab.is_disabled("Mend all")
 }
 
-test "the keyboard can use a tool too" {
-  tab = open_idle()
-  tab.click("Hot pixel")
-  tab.focus(css("#sensor"))
-  tab.press("left")
-  wait(1s)
-  expect tab.is_disabled("Mend all") and ledger(tab)[0] == 0
-  tab.press("space")
-  wait(1s)
-  expect not tab.is_disabled("Mend all") and 120 < ledger(tab)[0] < 140
-}
-
 test "touching a streak shows where its charge began, and says so" {
   set_time_limit(3m)
   tab = open_with_gpu()
@@ -192,7 +149,7 @@ test "touching a streak shows where its charge began, and says so" {
   wait(8s)
   draw_frame(tab)
   (moon, streak) = (color_in(tab, "#picture", 45.5, 11.5), color_in(tab, "#picture", 33.5, 26.5))
-  expect color_in(tab, "#sensor", 31.9, 30.5).r < 60
+  expect color_in(tab, "#sensor", 31.9, 30.5).r < 60 and not has_thread(tab, 50, 18, 23)
 
   point_in(tab, "#picture", 33.5, 2.5)
   draw_frame(tab)
@@ -205,6 +162,7 @@ test "touching a streak shows where its charge began, and says so" {
     expect ring.r > 120 and ring.r > ring.b + 40
   }
 
+  expect has_thread(tab, 50, 18, 23)
   expect color_in(tab, "#picture", 45.5, 11.5).r < moon.r - 40
   expect color_in(tab, "#picture", 33.5, 26.5).r >= streak.r
 
@@ -242,32 +200,6 @@ test "drops run from a flooded bucket" {
   expect drops.b > 200 and drops.b >= drops.r
 }
 
-test "the tour starts by itself, and stops when a control is used" {
-  tab = open_tab("/")
-  wait(1s)
-  expect tab.is_visible("How a picture is taken") and tab.is_visible("Close shutter")
-  tab.click("Traps")
-  wait(1s)
-  expect tab.is_visible("Why stars grow tails") and not tab.is_disabled("Mend all")
-
-  tab.click("Close shutter")
-  wait(1s)
-  expect tab.is_visible("The buckets are holding charge") and tab.is_visible("Play the tour")
-}
-
-test "keys work the camera, and the help lists them" {
-  tab = open_idle()
-  for key in ["s", "2", "]", "r"] { tab.press(key) }
-  wait(100ms)
-  expect tab.is_visible("Marching with the shutter open")
-  expect tab.texts(css(".controls [aria-pressed=true]")) == ["Rush", "Scratch"]
-
-  tab.click("How it works")
-  expect tab.is_visible("Work the shutter")
-  tab.click("Close")
-  expect not tab.is_visible("Work the shutter")
-}
-
 test "a phone has the picture below the sensor, and a tap on it stays" {
   set_time_limit(3m)
   tab = open_blank_tab()
@@ -296,9 +228,4 @@ test "the world carries on when the GPU is lost, and is drawn again once there's
   wait(3s)
   draw_frame(tab)
   expect color_in(tab, "#sensor", 45.5, 11.6).r > 180
-}
-
-test "no run of clicks and keys breaks the page" {
-  set_time_limit(3m)
-  open_tab("/").run_random_steps(60)
 }

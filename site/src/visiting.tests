@@ -1,5 +1,6 @@
-// Helpers for the tests that look at what the GPU draws.
+// Helpers for the tests that open the page.
 import test_tabs { BrowserTab, TestColor, css, open_blank_tab, wait }
+import ./world { World }
 
 // The tour doesn't start by itself for someone who prefers less motion.
 pub fn open_idle() -> BrowserTab {
@@ -39,4 +40,34 @@ pub fn color_in(tab: BrowserTab, id: Str, x: F64, y: F64) -> TestColor {
   (box, canvas) = (tab.bounding_box(css(id)), tab.bounding_box(css("canvas")))
   bucket = box.width / 56
   tab.color_at(css("canvas"), box.x - canvas.x + x * bucket, box.y - canvas.y + y * bucket)
+}
+
+// Whether a thin gold thread crosses a vertical line on the bench, between two heights.
+pub fn has_thread(tab: BrowserTab, x: F64, top: F64, bottom: F64) -> Bool {
+  List
+    .filled_by(40, k => color_in(tab, "#sensor", x, top + (bottom - top) * F64(k) / 40))
+    .any(color => color.r > 110 and color.r > color.b)
+}
+
+// The ledger's figures: collected, on the sensor, read out and drained. They leave out the picture
+// that the page opens with.
+pub fn ledger(tab: BrowserTab) -> List<Int> {
+  opening = World().sensor
+  before = [opening.collected, 0, opening.read_out, opening.drained]
+  shown = tab.texts(css(".ledger dd"))
+  List.filled_by(4, k => (shown[k].replace(",", "").to_int() else panic("no number")) - before[k])
+}
+
+pub fn expose_for(tab: BrowserTab, time: Duration) {
+  tab.click("Open shutter")
+  wait(time)
+  tab.click("Close shutter")
+  wait(500ms)
+}
+
+pub fn mark(tab: BrowserTab, tool: Str, x: F64, y: F64) {
+  tab.click(tool)
+  point_in(tab, "#sensor", x, y)
+  tab.pointer_down()
+  tab.pointer_up()
 }
