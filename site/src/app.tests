@@ -179,6 +179,9 @@ test "the loupe magnifies the buckets under it" {
   point_in(tab, "#sensor", 29.5, 20.5)
   draw_frame(tab)
 
+  // The empty bucket in the middle has a base, three times as far down as it would be.
+  expect color_in(tab, "#sensor", 29.5, 21.76).b > color_in(tab, "#sensor", 29.5, 21.2).b + 15
+
   // The hot pixel is one cell from the middle of the glass, so it seems to be three away.
   expect color_in(tab, "#sensor", 32.5, 20.5).r > 220
     and color_in(tab, "#sensor", 30.5, 20.5).r < 120

@@ -49,3 +49,15 @@ test "each pace counts cells at its own rate" {
     expect sensor.readout.picture.size == cells
   }
 }
+
+test "at a crawl, the drawing glides down after a shift, and across after a count" {
+  var sensor = Sensor(), march = March { pace: :crawl }
+  sensor.start_readout()
+  expect march.glide(sensor) == Glide {}
+  sensor.tick(0)
+  expect march.glide(sensor) == Glide { down: 1 }
+  sensor.tick(0)
+  expect march.glide(sensor) == Glide { across: 1 }
+  march.progress = 0.9
+  expect march.glide(sensor) == Glide {}
+}
