@@ -70,3 +70,14 @@ test "no run of clicks and keys breaks the page" {
   set_time_limit(3m)
   open_tab("/").run_random_steps(60)
 }
+
+test "the hint says when a long exposure has flooded the sensor" {
+  set_time_limit(2m)
+  tab = open_idle()
+  tab.set_frame_rate(10)
+  tab.click("Open shutter")
+  wait(5s)
+  expect tab.texts(css(".notes h3")) == ["Collecting light"]
+  wait(20s)
+  expect tab.texts(css(".notes h3")) == ["The sensor is flooding"]
+}

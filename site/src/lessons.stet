@@ -76,7 +76,7 @@ fn buckets() -> List<Cue> {
     :order(:pick(:lamp)),
     :order(:pace(:march)),
     :say(
-      "Every other row steps down to wait its turn. Each count becomes one pixel of the picture."
+      "The rows above step down, and wait their turn. Each count becomes one pixel of the picture."
     ),
     :finish_readout,
     :say("With the shutter closed and no defects, the picture is exactly what the buckets held."),

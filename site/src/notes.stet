@@ -1,4 +1,6 @@
 // The words under the picture. They tell of a touched pixel, or else the tour, or else what to try.
+import ./rules/charge { capacity }
+import ./rules/grid { cell_count }
 import ./session { Status }
 import ./story { Story }
 
@@ -29,6 +31,8 @@ view PixelStory(story: Story) {
   </ul>
 }
 
+const flooded = cell_count * capacity / 2
+
 fn hint(status: Status) -> (Str, Str) {
   if status.is_reading and status.pace == :pause {
     ("The march is paused", "Choose a pace to carry on, or flush the sensor to start again.")
@@ -42,6 +46,8 @@ fn hint(status: Status) -> (Str, Str) {
       "Marching to the counter",
       "Crawl to follow single buckets. Rush to give any traps longer tails.",
     )
+  } else if status.on_sensor > flooded {
+    ("The sensor is flooding", "That's a very long exposure. Read it out to see the spills, or flush it and start again.")
   } else if status.is_shutter_open {
     (
       "Collecting light",
