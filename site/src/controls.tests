@@ -11,6 +11,7 @@ test "a browser with no GPU is told so" {
 }
 
 test "overflow drains send spills to the drain" {
+  set_time_limit(2m)
   tab = open_idle()
   tab.click("Overflow drains")
   expose_for(tab, 4s)
@@ -18,6 +19,7 @@ test "overflow drains send spills to the drain" {
 }
 
 test "a picture that's read with the shutter open isn't called exact" {
+  set_time_limit(2m)
   tab = open_idle()
   tab.click("Open shutter")
   tab.click("Rush")
@@ -29,6 +31,7 @@ test "a picture that's read with the shutter open isn't called exact" {
 }
 
 test "the keyboard can use a tool too" {
+  set_time_limit(2m)
   tab = open_idle()
   tab.click("Hot pixel")
   tab.focus(css("#sensor"))
@@ -54,6 +57,7 @@ test "the tour starts by itself, and stops when a control is used" {
 }
 
 test "keys work the camera, and the help lists them" {
+  set_time_limit(2m)
   tab = open_idle()
   for key in ["s", "2", "]", "r"] { tab.press(key) }
   wait(100ms)

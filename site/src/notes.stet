@@ -47,7 +47,10 @@ fn hint(status: Status) -> (Str, Str) {
       "Crawl to follow single buckets. Rush to give any traps longer tails.",
     )
   } else if status.on_sensor > flooded {
-    ("The sensor is flooding", "That's a very long exposure. Read it out to see the spills, or flush it and start again.")
+    (
+      "The sensor is flooding",
+      "That's a very long exposure. Read it out to see the spills, or flush it and start again.",
+    )
   } else if status.is_shutter_open {
     (
       "Collecting light",
