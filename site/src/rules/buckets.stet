@@ -11,7 +11,7 @@ pub fn Buckets.new() -> Buckets {
   Buckets { packets: empty_packets(cell_count) }
 }
 
-pub fn Buckets.is_full(self, cell: Cell) -> Bool { @packets[cell].size == capacity }
+fn Buckets.is_full(self, cell: Cell) -> Bool { @packets[cell].size == capacity }
 
 // Drops a unit into its home bucket, and returns the cell where it comes to rest. A full bucket
 // passes it on toward `heading`. The result is none if it goes down the drain, which it does past
@@ -19,6 +19,19 @@ pub fn Buckets.is_full(self, cell: Cell) -> Bool { @packets[cell].size == capaci
 pub fn Buckets.land(edit self, take unit: Unit, heading: Heading?) -> Cell? {
   // A bucket spills only when it's full.
   claim (result == unit.home) == ((old @packets)[unit.home].size < capacity)
+
+  // Spilled charge runs straight, and never passes a bucket that has room, even to reach the drain.
+  claim if heading is some(toward) and result is some(found) {
+    is_on_the_way(unit.home, toward, found)
+  }
+
+  claim if heading is some(toward) {
+    every cell: Cell {
+      if is_on_the_way(unit.home, toward, cell) and (old @packets)[cell].size < capacity {
+        result is some(found) and is_on_the_way(found, toward, cell)
+      }
+    }
+  }
 
   // The unit goes into that one bucket, and no other charge moves.
   claim if result is some(cell) {
@@ -47,19 +60,6 @@ spec fn is_on_the_way(from: Cell, heading: Heading, cell: Cell) -> Bool {
 }
 
 fn Buckets.find_room(self, from: Cell, heading: Heading?) -> Cell? {
-  claim (result == from) == not @is_full(from)
-  claim if result is some(found) { not @is_full(found) }
-
-  // Spilled charge runs straight, and never passes a bucket that has room, even to reach the drain.
-  claim if heading is some(toward) and result is some(found) { is_on_the_way(from, toward, found) }
-  claim if heading is some(toward) {
-    every cell: Cell {
-      if is_on_the_way(from, toward, cell) and not @is_full(cell) {
-        result is some(found) and is_on_the_way(found, toward, cell)
-      }
-    }
-  }
-
   var at = from
   while @is_full(at) { at = try neighbor(at, try heading) }
   at
