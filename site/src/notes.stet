@@ -25,9 +25,7 @@ view PixelStory(story: Story) {
     for line in story.lines key line.mishap {
       <li class.stray={line.mishap != :undisturbed}><b>"{line.units}"</b>" {line.text}"</li>
     }
-    if story.is_above_crack {
-      <li>"Charge from here has to pass a crack, which drains it."</li>
-    }
+    for line in story.crack_lines { <li>{line}</li> }
   </ul>
 }
 

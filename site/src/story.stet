@@ -6,7 +6,7 @@ import ./rules/trace { Share }
 
 pub data Line { mishap: Mishap, units: Int, text: Text }
 
-pub data Story { title: Text, lines: List<Line> = [], is_above_crack: Bool = false }
+pub data Story { title: Text, lines: List<Line> = [], crack_lines: List<Text> = [] }
 
 pub fn of_pixel(sensor: Sensor, pixel: Cell) -> Story {
   place = "Column {column_of(pixel) + 1}, row {row_of(pixel) + 1}"
@@ -22,7 +22,11 @@ pub fn of_pixel(sensor: Sensor, pixel: Cell) -> Story {
     lines: trace.shares(packet, pixel).map(share => {
       Line { mishap: share.mishap, units: share.units, text: tell(share, pixel) }
     }),
-    is_above_crack: trace.crack_below(sensor.defects, pixel) is not none,
+    crack_lines: if trace.crack_below(sensor.defects, pixel) is none {
+      []
+    } else {
+      ["Charge from here has to pass a crack, which drains it."]
+    },
   }
 }
 

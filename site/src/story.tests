@@ -27,7 +27,7 @@ test "a spill is told from its source" {
 test "a crack is blamed only for the pixels whose charge has to pass it" {
   sensor = photographed()
   expect [at(10, 4), at(10, 5), at(10, 6), at(9, 4)].map(
-    pixel => of_pixel(sensor, pixel).is_above_crack
+    pixel => not of_pixel(sensor, pixel).crack_lines.is_empty()
   ) == [true, true, false, false]
 }
 
