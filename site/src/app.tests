@@ -1,6 +1,6 @@
 // These tests look at what the GPU draws. Places are in cells, from the sensor's or picture's
 // corner.
-import test_tabs { css, open_blank_tab, wait }
+import test_tabs { BrowserTab, css, open_blank_tab, wait }
 import ./visiting {
   color_in, draw_frame, expose_for, has_thread, ledger, mark, open_with_gpu, point_in,
 }
@@ -138,6 +138,68 @@ test "each defect shows on the sensor, and leaves its own mark on the picture" {
   tab.click("Mend all")
   draw_frame(tab)
   expect color_in(tab, "#sensor", 45.5, 30.5).g < 60 and tab.is_disabled("Mend all")
+}
+
+// Touches the picture in column 12, row 8, and returns what the page says.
+fn touch_star(tab: BrowserTab) -> List<Text> {
+  point_in(tab, "#picture", 11.5, 7.5)
+  draw_frame(tab)
+  tab.texts(css(".notes h3, .notes li"))
+}
+
+// Whether column 12 has a blue ring in this row: on the sensor, and in the picture.
+fn blue_rings(tab: BrowserTab, row: F64) -> List<Bool> {
+  ["#sensor", "#picture"].map(id => {
+    color = color_in(tab, id, 9.9, row - 0.5)
+    color.b > 150 and color.b > color.r + 40
+  })
+}
+
+test "a crack that's made after the picture isn't named or ringed" {
+  set_time_limit(3m)
+  tab = open_with_gpu()
+  words = touch_star(tab)
+  expect words[0] == "Column 12, row 8 has a full 255 units"
+  mark(tab, "Crack", 11.5, 30.5)
+  expect touch_star(tab) == words and not tab.is_disabled("Mend all")
+  expect blue_rings(tab, 31) == [false, false]
+}
+
+test "a black line names and rings just the crack that made it, even once that's mended" {
+  set_time_limit(3m)
+  tab = open_with_gpu()
+  expose_for(tab, 5s)
+  for y in [19.5, 30.5] { mark(tab, "Crack", 11.5, y) }
+  tab.click("Rush")
+  tab.click("Read out")
+  wait(1500ms)
+  expect touch_star(tab) == ["Column 12, row 8 hasn't been read"]
+  expect blue_rings(tab, 20) == [false, false]
+
+  wait(1s)
+  tab.click("Mend all")
+  expect touch_star(tab) == [
+    "Column 12, row 8 has 0 units",
+    "A crack in column 12, row 20 drained 255 units on the march.",
+  ]
+
+  expect blue_rings(tab, 20) == [true, true] and blue_rings(tab, 31) == [false, false]
+}
+
+test "every crack that drained a pixel is ringed, and is named after the pixel's other lines" {
+  set_time_limit(3m)
+  tab = open_with_gpu()
+  expose_for(tab, 5s)
+  for y in [19.5, 30.5] { mark(tab, "Crack", 11.5, y) }
+  for y in [24.5, 35.5] { mark(tab, "Hot pixel", 11.5, y) }
+  tab.click("Rush")
+  tab.click("Read out")
+  wait(3s)
+  words = touch_star(tab)
+  expect words.size == 4 and words[1].contains("joined on the march")
+  expect words[2] == "A crack in column 12, row 20 drained 255 units on the march."
+  expect words[3].starts_with("A crack in column 12, row 31 drained ")
+  expect blue_rings(tab, 20) == [true, true] and blue_rings(tab, 31) == [true, true]
 }
 
 test "touching a streak shows where its charge began, and says so" {
