@@ -1,4 +1,5 @@
 import ./march { Pace }
+import ./rules/defects { Flaw, Haste }
 import ./rules/helpers { at, starlight }
 
 // A star in column 9 and row 5 has spilled 45 units upward, and the cell beside it has a crack.
@@ -128,4 +129,91 @@ test "a packet that's drained twice names both cracks, in the order that it met 
     "A crack in column 12, row 20 drained 200 units on the march.",
     "A crack in column 12, row 31 drained 1 unit on the march.",
   ]
+}
+
+// Generated sessions keep to the last two columns and a few rows, so that their steps meet.
+const busy_rows = [0, 1, 19, 37, 38, 39]
+
+data Spot { column: Int, level: Int } where 54 <= column < 56 and 0 <= level < 6
+
+fn Spot.cell(self) -> Cell { at(@column, busy_rows[@level]) }
+
+type Step =
+  | light(Spot, u8)
+  | crack(Spot)
+  | mark(Spot, Flaw?)
+  | start
+  | ticks(u8, Haste)
+  | shifts(u8, Haste)
+  | flush
+
+// A model in which a label rides along with each packet, and is written on at each crack. Labels
+// are in rows, with the top one first. `arrived` has those that have left the grid.
+type Labels { riding: List<List<List<Text>>>, arrived: List<List<List<Text>>> = [] }
+
+fn blank_row() -> List<List<Text>> { List.filled(grid.columns, List<Text>()) }
+
+fn Labels.new() -> Labels { Labels { riding: List.filled(grid.rows, blank_row()) } }
+
+fn Labels.shift(edit self, sensor: Sensor) {
+  for row in 0..grid.rows {
+    for column in 54..56 {
+      units = sensor.buckets.packets[at(column, row)].size
+      if sensor.defects.flaws[at(column, row)] != :crack or units == 0 { continue }
+      amount = if units == 1 { "1 unit" } else { "{units} units" }
+      @riding[row][column].push(
+        "A crack in column {column + 1}, row {row + 1} drained {amount} on the march."
+      )
+    }
+  }
+
+  @arrived.insert(0, @riding.remove(grid.rows - 1))
+  @riding.insert(0, blank_row())
+}
+
+// `told` is what each pixel of this picture said when it was first seen to have been counted.
+type Session { sensor: Sensor, labels: Labels, told: Map<Cell, Story> = Map() }
+
+fn Session.tick(edit self, haste: Haste) {
+  if @sensor.is_reading and @sensor.readout.register.is_empty() { @labels.shift(@sensor) }
+  @sensor.tick(haste)
+}
+
+fn Session.play(edit self, step: Step) {
+  is_new_picture = if @sensor.is_reading { step is :flush } else { step is :start }
+  if is_new_picture { (@labels, @told) = (Labels(), Map()) }
+  match step {
+    :light(spot, units) => shine(edit @sensor, spot.cell(), Int(units) * 2)
+    :crack(spot) => @sensor.set_flaw(spot.cell(), :crack)
+    :mark(spot, flaw) => @sensor.set_flaw(spot.cell(), flaw)
+    :start => @sensor.start_readout()
+    :ticks(count, haste) => for _ in 0..count { @tick(haste) }
+    :shifts(count, haste) => for _ in 0..Int(count) % 41 * (grid.columns + 1) { @tick(haste) }
+    :flush => @sensor.flush()
+  }
+
+  for row in 0..grid.rows {
+    for column in 54..56 { @check_pixel(column, row) }
+  }
+}
+
+fn Session.check_pixel(edit self, column: Int, row: Int) {
+  pixel = at(column, row)
+  story = of_pixel(@sensor, pixel)
+  if pixel >= @sensor.readout.picture.size {
+    expect story.crack_lines.is_empty()
+    return
+  }
+
+  expect story == @told.get_or_insert(pixel, story)
+  expect story.crack_lines == @labels.arrived[row - (grid.rows - @labels.arrived.size)][column]
+}
+
+test "a pixel names just the cracks that drained it, and keeps to its story" (
+  before: List<Step>,
+  during: List<Step>,
+  after: List<Step>,
+) {
+  var session = Session { sensor: Sensor(), labels: Labels() }
+  for step in before + [:start] + during + [:shifts(40, 50)] + after { session.play(step) }
 }
