@@ -75,7 +75,7 @@ task play {
 
     world = show.world
     @status = status_of(show)
-    @touched = world.touched_pixel.map(pixel => story.of_pixel(world.sensor, pixel))
+    @touched = world.touched_pixel.map(pixel => story.of_pixel(world.sensor.readout, pixel))
     if @has_gpu == true and @screen is some(canvas) { scene.draw(world, canvas) }
   }
 }

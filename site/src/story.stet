@@ -1,16 +1,17 @@
 // Tells in words where a pixel's charge began.
 import ./rules/charge { Mishap, Source, capacity }
 import ./rules/grid { Cell, column_of, row_of }
-import ./rules/sensor { Sensor }
+import ./rules/readout { Leak, Readout }
 import ./rules/trace { Share }
 
 pub data Line { mishap: Mishap, units: Int, text: Text }
 
 pub data Story { title: Text, lines: List<Line> = [], crack_lines: List<Text> = [] }
 
-pub fn of_pixel(sensor: Sensor, pixel: Cell) -> Story {
+// This is given only the readout, since the sensor may have changed since the picture was made.
+pub fn of_pixel(readout: Readout, pixel: Cell) -> Story {
   place = "Column {column_of(pixel) + 1}, row {row_of(pixel) + 1}"
-  packet = sensor.readout.picture.get(pixel) else return Story { title: "{place} hasn't been read" }
+  packet = readout.picture.get(pixel) else return Story { title: "{place} hasn't been read" }
   amount = if packet.size == capacity {
     "a full {capacity} units"
   } else {
@@ -22,11 +23,7 @@ pub fn of_pixel(sensor: Sensor, pixel: Cell) -> Story {
     lines: trace.shares(packet, pixel).map(share => {
       Line { mishap: share.mishap, units: share.units, text: tell(share, pixel) }
     }),
-    crack_lines: if trace.crack_below(sensor.defects, pixel) is none {
-      []
-    } else {
-      ["Charge from here has to pass a crack, which drains it."]
-    },
+    crack_lines: readout.blame(pixel).map(tell_leak),
   }
 }
 
@@ -38,6 +35,11 @@ fn tell(share: Share, pixel: Cell) -> Text {
     :trapped => "left a trap too late. The main source is {cause}."
     :smeared => "joined on the march. The main source is {cause}."
   }
+}
+
+fn tell_leak(leak: Leak) -> Text {
+  place = "column {column_of(leak.crack) + 1}, row {row_of(leak.crack) + 1}"
+  "A crack in {place} drained {leak.units.with_noun("unit", "units")} on the march."
 }
 
 table name_of(source: Source) -> Str {

@@ -5,7 +5,7 @@ import shading { Quad, Rgb, Vec2, abs, black, rgb, sin, transparent, vec2, white
 import ../places { center_of }
 import ../rules/charge { Packet }
 import ../rules/grid { Cell }
-import ../rules/sensor { Sensor }
+import ../rules/readout { Readout }
 import ../rules/trace
 import ./shapes { paint }
 import ./stage { Stage }
@@ -18,12 +18,12 @@ const most_threads = 4
 // An outline round one cell, which is `size` wide. `halo` is the strength of a ring round that.
 data Marker { at: Vec2, size: F32, color: Rgb, halo: F32 = 0 }
 
-pub fn draw(edit pass: RenderPass, stage: Stage, sensor: Sensor, pixel: Cell, time: F32) {
+pub fn draw(edit pass: RenderPass, stage: Stage, readout: Readout, pixel: Cell, time: F32) {
   touched = stage.in_picture(center_of(pixel))
   var markers = List<Marker>()
-  if sensor.readout.picture.get(pixel) is some(packet) and not packet.is_empty() {
+  if readout.picture.get(pixel) is some(packet) and not packet.is_empty() {
     (root, origins) = (trace.root(packet, pixel), weighted_origins(packet))
-    dim_all_but(edit pass, stage, trace.streak(sensor.readout.picture, root))
+    dim_all_but(edit pass, stage, trace.streak(readout.picture, root))
     threads.draw(edit pass, stage, threads_from(origins, touched), time)
     for (home, weight) in origins {
       markers.push(Marker { at: center_of(home), size: 1, color: gold * (0.1 + weight * 0.9) })
@@ -32,10 +32,7 @@ pub fn draw(edit pass: RenderPass, stage: Stage, sensor: Sensor, pixel: Cell, ti
     markers.append(rings_round(root, stage, gold))
   }
 
-  if trace.crack_below(sensor.defects, pixel) is some(crack) {
-    markers.append(rings_round(crack, stage, ice))
-  }
-
+  for leak in readout.blame(pixel) { markers.append(rings_round(leak.crack, stage, ice)) }
   markers.push(Marker { at: touched, size: stage.picture_scale * 1.3, color: white })
   draw_markers(edit pass, stage, markers, time)
 }

@@ -53,7 +53,7 @@ fn draw_picture(edit pass: RenderPass, stage: Stage, world: World) {
   print.draw(edit pass, stage, world.sensor.readout)
   threads.draw(edit pass, stage, counter_thread(world, stage), world.time())
   if world.touched_pixel is some(pixel) {
-    highlight.draw(edit pass, stage, world.sensor, pixel, world.time())
+    highlight.draw(edit pass, stage, world.sensor.readout, pixel, world.time())
   }
 }
 

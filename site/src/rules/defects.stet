@@ -40,18 +40,18 @@ pub fn Defects.empty_traps(edit self) {
 }
 
 // Lets every trap and crack act on the charge that's about to leave it. Returns how many units
-// leaked away.
-pub fn Defects.take_toll(edit self, edit buckets: Buckets, haste: Haste) -> Int {
-  claim result >= 0 and @flaws == old @flaws
-  claim total(buckets.packets) + total(@caught) + result
+// leaked away in each cell.
+pub fn Defects.take_toll(edit self, edit buckets: Buckets, haste: Haste) -> List<Size> {
+  claim result.size == cell_count and @flaws == old @flaws
+  claim total(buckets.packets) + total(@caught) + result.sum()
     == total(old buckets.packets) + total(old @caught)
-  claim if @is_flawless() { buckets == old buckets and result == 0 }
+  claim if @is_flawless() { buckets == old buckets and result.sum() == 0 }
 
-  var leaked = 0
+  var leaked: List<Size> = List.filled(cell_count, 0)
   for cell in 0..cell_count {
     match @flaws[cell] {
       some(:trap) => settle(edit @caught[cell], edit buckets, cell, haste)
-      some(:crack) => leaked += buckets.scoop(cell, buckets.packets[cell].size).size
+      some(:crack) => leaked[cell] = buckets.scoop(cell, buckets.packets[cell].size).size
       else => {}
     }
   }

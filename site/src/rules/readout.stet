@@ -1,14 +1,19 @@
 // The march to the counter. Each row drops into the register, a line of buckets below the grid,
 // which then hands its packets to the counter one at a time. Each packet becomes a pixel.
 import ./charge { Packet, total }
-import ./grid { cell_count, columns }
+import ./grid { Cell, cell_count, columns }
+
+// What one crack drained from one packet.
+pub data Leak { crack: Cell, units: Size }
 
 // The first packet in `register` is next to the counter. `picture` has a packet for each cell that
-// has been counted so far.
+// has been counted so far. `leaks` has what each pixel's packet has lost to cracks, oldest first.
 pub type Readout {
   pub readonly register: List<Packet> = [],
   pub readonly picture: List<Packet> = [],
+  pub readonly leaks: List<List<Leak>> = List.filled(cell_count, List<Leak>()),
 }
+  where leaks.size == cell_count
   claim @register.size <= columns
   claim @cells_taken() % columns == 0 and @cells_taken() <= cell_count
 
@@ -18,6 +23,23 @@ pub fn Readout.new() -> Readout { Readout {} }
 pub fn Readout.cells_taken(self) -> Int { @picture.size + @register.size }
 
 pub fn Readout.is_finished(self) -> Bool { @picture.size == cell_count }
+
+// The cracks that a pixel names and rings. It has none until it has been counted.
+pub fn Readout.blame(self, pixel: Cell) -> [Leak] {
+  if pixel < @picture.size { @leaks[pixel] } else { [] }
+}
+
+// Puts what just leaked away in each cell down to the pixel that its packet will become. The rows
+// that have come in at the top since the readout began will be in no pixel.
+pub fn Readout.record_leaks(edit self, leaked: [Size]) {
+  proved require leaked.size == cell_count
+
+  taken = @cells_taken()
+  for pixel in taken..cell_count {
+    cell = pixel - taken
+    if leaked[cell] > 0 { @leaks[pixel].push(Leak { crack: cell, units: leaked[cell] }) }
+  }
+}
 
 pub fn Readout.take_row(edit self, take row: List<Packet>) {
   proved require row.size == columns and @register.is_empty() and not @is_finished()

@@ -178,7 +178,9 @@ pub fn Sensor.tick(edit self, haste: Haste) {
 
   if not @is_reading { return }
   if @readout.register.is_empty() {
-    @drained += @defects.take_toll(edit @buckets, haste)
+    leaked = @defects.take_toll(edit @buckets, haste)
+    @drained += leaked.sum()
+    @readout.record_leaks(leaked)
     @readout.take_row(@buckets.shift_down())
   } else {
     @read_out += @readout.count_next()

@@ -1,6 +1,5 @@
 // Follows a pixel's charge back to where it began.
 import ./charge { Mishap, Packet, Source, Unit }
-import ./defects { Defects }
 import ./grid { Cell }
 
 // How many of a packet's units began in each cell.
@@ -56,12 +55,4 @@ pub fn streak(picture: [Packet], home: Cell) -> List<Int> {
   claim every pixel, packet in picture { result[pixel] == packet.count(unit => unit.home == home) }
 
   picture.map(packet => packet.count(unit => unit.home == home))
-}
-
-// A dark streak has no charge to follow, so it's traced to the first crack on its way to the
-// counter.
-pub fn crack_below(defects: Defects, pixel: Cell) -> Cell? {
-  var cell = pixel
-  while defects.flaws[cell] != :crack { cell = try grid.neighbor(cell, :down) }
-  cell
 }
