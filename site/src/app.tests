@@ -132,7 +132,8 @@ test "each defect shows on the sensor, and leaves its own mark on the picture" {
 
   point_in(tab, "#picture", 45.5, 11.5)
   draw_frame(tab)
-  expect tab.texts(css(".notes li")) == ["A crack in column 46, row 31 drained 255 units on the march."]
+  expect tab.texts(css(".notes li"))
+    == ["A crack in column 46, row 31 drained 255 units on the march."]
   expect color_in(tab, "#sensor", 43.9, 30.5).b > 150
 
   tab.click("Mend all")

@@ -47,8 +47,21 @@ pub fn Defects.take_toll(edit self, edit buckets: Buckets, haste: Haste) -> List
     == total(old buckets.packets) + total(old @caught)
   claim if @is_flawless() { buckets == old buckets and result.sum() == 0 }
 
+  // A crack takes the whole packet, and a cell with no crack or trap leaves it as it is.
+  claim every cell: Cell {
+    (before, after) = ((old buckets.packets)[cell].size, buckets.packets[cell].size)
+    result[cell] == (if @flaws[cell] == :crack { before } else { 0 })
+      and (@flaws[cell] == :trap or after == before - result[cell])
+  }
+
   var leaked: List<Size> = List.filled(cell_count, 0)
   for cell in 0..cell_count {
+    invariant every other: Cell {
+      (before, after) = ((old buckets.packets)[other].size, buckets.packets[other].size)
+      leaked[other] == (if other < cell and @flaws[other] == :crack { before } else { 0 })
+        and ((other < cell and @flaws[other] == :trap) or after == before - leaked[other])
+    }
+
     match @flaws[cell] {
       some(:trap) => settle(edit @caught[cell], edit buckets, cell, haste)
       some(:crack) => leaked[cell] = buckets.scoop(cell, buckets.packets[cell].size).size

@@ -12,8 +12,7 @@ pub type Readout {
   pub readonly register: List<Packet> = [],
   pub readonly picture: List<Packet> = [],
   pub readonly leaks: List<List<Leak>> = List.filled(cell_count, List<Leak>()),
-}
-  where leaks.size == cell_count
+} where leaks.size == cell_count
   claim @register.size <= columns
   claim @cells_taken() % columns == 0 and @cells_taken() <= cell_count
 
@@ -33,11 +32,21 @@ pub fn Readout.blame(self, pixel: Cell) -> [Leak] {
 // that have come in at the top since the readout began will be in no pixel.
 pub fn Readout.record_leaks(edit self, leaked: [Size]) {
   proved require leaked.size == cell_count
+  claim @register == old @register and @picture == old @picture
+  claim every pixel: Cell {
+    if Cell.of(pixel - @cells_taken()) is some(cell) and leaked[cell] > 0 {
+      @leaks[pixel] == (old @leaks)[pixel] + [Leak { crack: cell, units: leaked[cell] }]
+    } else {
+      @leaks[pixel] == (old @leaks)[pixel]
+    }
+  }
 
   taken = @cells_taken()
   for pixel in taken..cell_count {
     cell = pixel - taken
-    if leaked[cell] > 0 { @leaks[pixel].push(Leak { crack: cell, units: leaked[cell] }) }
+    if leaked[cell] > 0 {
+      @leaks[pixel].push(Leak { crack: cell, units: leaked[cell] })
+    }
   }
 }
 

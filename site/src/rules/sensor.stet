@@ -4,7 +4,7 @@ import ./buckets { Buckets }
 import ./charge { Packet, Unit, capacity, count_units, total }
 import ./defects { Defects, Flaw, Haste }
 import ./grid { Cell, Heading, cell_count, columns, rows }
-import ./readout { Readout }
+import ./readout { Leak, Readout }
 
 // `readout` is the one that's under way, or else the last one. `stored` is what the buckets held
 // when it began, and `is_faithful` says that it has had a closed shutter and no defects all along.
@@ -30,6 +30,10 @@ pub type Sensor {
   // Until then, the rest of that picture is waiting in line, in order.
   claim if @is_faithful and @is_reading {
     @is_dark_and_flawless() and is_in_line(@stored, @readout, @buckets)
+  }
+  // A faithful picture blames no crack.
+  claim if @is_faithful {
+    every leaks in @readout.leaks { leaks.is_empty() }
   }
   claim if @is_reading { not @readout.is_finished() } else { @readout.register.is_empty() }
 
@@ -84,6 +88,7 @@ pub fn Sensor.expose(edit self, take unit: Unit, heading: Heading) -> Cell? {
   }
 
   claim @read_out == old @read_out and @is_faithful == old @is_faithful and @stored == old @stored
+  claim @readout == old @readout
 
   if not @is_shutter_open { return none }
   @collect(unit, heading)
@@ -98,6 +103,7 @@ pub fn Sensor.warm(edit self, cell: Cell, color: u32, heading: Heading) {
   }
 
   claim @is_faithful == old @is_faithful and @stored == old @stored
+  claim @readout == old @readout
 
   if @defects.flaws[cell] != :hot_pixel { return }
   _ = @collect(Unit { home: cell, source: :heat, color }, heading)
@@ -124,6 +130,7 @@ fn Sensor.collect(edit self, take unit: Unit, heading: Heading) -> Cell? {
 pub fn Sensor.flush(edit self) {
   claim @held() == 0 and @drained == old @drained + old @held()
   claim not @is_reading and @read_out == old @read_out
+  claim if old @is_reading { @readout.picture.is_empty() } else { @readout == old @readout }
 
   @drained += @on_sensor()
   @buckets = Buckets()
@@ -138,6 +145,7 @@ pub fn Sensor.set_flaw(edit self, cell: Cell, flaw: Flaw?) {
   claim @defects.flaws == (old @defects.flaws).with_item_at(cell, flaw)
   claim @is_faithful == (old @is_faithful and not (flaw is not none and @is_reading))
   claim @buckets == old @buckets and @stored == old @stored
+  claim @readout == old @readout
 
   if flaw is not none and @is_reading { @is_faithful = false }
   @drained += @defects.set(cell, flaw)
@@ -155,6 +163,10 @@ pub fn Sensor.start_readout(edit self) {
       and @is_faithful == (not @is_shutter_open and every flaw in @defects.flaws { flaw is none })
   }
 
+  claim if not old @is_reading {
+    every leaks in @readout.leaks { leaks.is_empty() }
+  }
+
   if @is_reading { return }
   @is_faithful = @is_dark_and_flawless()
   @stored = proof_only(@buckets.packets)
@@ -166,12 +178,52 @@ spec fn Sensor.ticks_left(self) -> Int {
   if @is_reading { shifts_left + cell_count - @readout.picture.size } else { 0 }
 }
 
+// The cell that holds the packet for this pixel, until that packet has left the grid.
+spec fn Sensor.cell_carrying(self, pixel: Cell) -> Cell? { Cell.of(pixel - @readout.cells_taken()) }
+
+// How much charge that packet has, wherever it has got to.
+spec fn Sensor.units_for(self, pixel: Cell) -> Int {
+  counted = @readout.picture.size
+  if @cell_carrying(pixel) is some(cell) { return @buckets.packets[cell].size }
+  if pixel < counted {
+    @readout.picture[pixel].size
+  } else {
+    @readout.register[pixel - counted].size
+  }
+}
+
 // One tick of the readout's clock counts a packet, or shifts the rows if the register is empty.
 pub fn Sensor.tick(edit self, haste: Haste) {
   claim @is_faithful == old @is_faithful and @stored == old @stored
   claim @read_out - old @read_out == total(@readout.picture) - total(old @readout.picture)
   claim @collected == old @collected
   claim if @defects.is_flawless() { @drained == old @drained }
+
+  // What a packet loses in a cracked cell is added to its pixel's leaks, and nothing else is.
+  claim every pixel: Cell {
+    lost = (old self).units_for(pixel) - @units_for(pixel)
+    before = (old @readout.leaks)[pixel]
+    if (old self).cell_carrying(pixel) is some(cell)
+        and @defects.flaws[cell] == :crack
+        and lost > 0 {
+      @readout.leaks[pixel] == before + [Leak { crack: cell, units: lost }]
+    } else {
+      @readout.leaks[pixel] == before
+    }
+  }
+
+  // No charge goes missing from a packet unexplained: it names a crack for it, or was in a trap.
+  claim every pixel: Cell {
+    is_in_trap = (old self).cell_carrying(pixel) is some(cell) and @defects.flaws[cell] == :trap
+    is_in_trap
+      or @units_for(pixel) + @readout.leaks[pixel].sum(leak => leak.units)
+        == (old self).units_for(pixel) + (old @readout.leaks)[pixel].sum(leak => leak.units)
+  }
+
+  // A pixel that has been counted keeps its charge, and blames the same cracks.
+  claim every pixel, packet in old @readout.picture {
+    @readout.picture[pixel] == packet and @readout.blame(pixel) == (old @readout).blame(pixel)
+  }
 
   // A readout can't stall.
   claim @is_reading == (@ticks_left() > 0) and @ticks_left() == max(old @ticks_left() - 1, 0)
