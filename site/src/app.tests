@@ -2,7 +2,8 @@
 // corner.
 import test_tabs { BrowserTab, css, open_blank_tab, wait }
 import ./visiting {
-  color_in, draw_frame, expose_for, has_thread, ledger, mark, open_with_gpu, point_in,
+  color_in, draw_frame, expect_all_in_view, expose_for, has_thread, ledger, mark, open_with_gpu,
+  point_in,
 }
 
 with test_tabs
@@ -284,6 +285,28 @@ test "a phone has the picture below the sensor, and a tap on it stays" {
   wait(1s)
   expect tab.texts(css(".notes h3"))[0].starts_with("Column 12, row 5 has")
     and tab.is_visible("Play the tour")
+}
+
+test "a sideways phone shows the whole bench and the camera's buttons at once" {
+  set_time_limit(3m)
+  (width, height) = each((844, 390), (667, 375))
+  tab = open_blank_tab()
+  tab.add_gpu()
+  tab.add_touch_screen()
+  tab.resize(width, height)
+  tab.set_frame_rate(10)
+  tab.visit("/")
+  draw_frame(tab)
+  expect_all_in_view(tab, width, height)
+  expect color_in(tab, "#picture", 44.5, 11.5).r > 200
+
+  picture = tab.bounding_box(css("#picture"))
+  tab.finger_down(css("#picture"), picture.width * 11.5 / 56, picture.width * 7.5 / 56)
+  tab.finger_up()
+  wait(1s)
+  expect tab.texts(css(".notes h3")) == ["Column 12, row 8 has a full 255 units"]
+  expect tab.bounding_box(css("#picture")) == picture
+  expect_all_in_view(tab, width, height)
 }
 
 test "the world carries on when the GPU is lost, and is drawn again once there's another" {

@@ -1,5 +1,6 @@
 // Helpers for the tests that open the page.
-import test_tabs { BrowserTab, TestColor, css, open_blank_tab, wait }
+import test_tabs { BoundingBox, BrowserTab, TestColor, css, open_blank_tab, wait }
+import ./draw/counter
 import ./world { World }
 
 // The tour doesn't start by itself for someone who prefers less motion.
@@ -47,6 +48,38 @@ pub fn has_thread(tab: BrowserTab, x: F64, top: F64, bottom: F64) -> Bool {
   List
     .filled_by(40, k => color_in(tab, "#sensor", x, top + (bottom - top) * F64(k) / 40))
     .any(color => color.r > 110 and color.r > color.b)
+}
+
+// Expects the sensor, register, counter, picture and camera buttons to lie wholly inside a window
+// of this size, with nothing over them.
+pub fn expect_all_in_view(tab: BrowserTab, width: Int, height: Int) {
+  sensor = tab.bounding_box(css("#sensor"))
+  (dial, radius) = (counter.dial_at, counter.dial_radius)
+  drawn = [
+    in_buckets(sensor, 0, counter.register_y - 0.85, 56, 1.7),
+    in_buckets(sensor, dial.x - radius, dial.y - radius, radius * 2, radius * 2),
+  ]
+
+  parts = tab.bounding_boxes(css("#sensor, #picture, .caption.count, .camera button")) + drawn
+  others = tab.bounding_boxes(css("h1, nav, .bench h2, .notes, fieldset:not(.camera), footer"))
+  expect parts.size == 8
+  for k, part in parts {
+    expect 0 <= part.x and part.x + part.width <= F64(width)
+    expect 0 <= part.y and part.y + part.height <= F64(height)
+    expect (parts[..k] + others).filter(other => other.overlaps(part)) == []
+  }
+
+  expect not tab.overflows_horizontally(css("html"))
+}
+
+fn in_buckets(sensor: BoundingBox, x: F32, y: F32, width: F32, height: F32) -> BoundingBox {
+  bucket = sensor.width / 56
+  BoundingBox {
+    x: sensor.x + F64(x) * bucket,
+    y: sensor.y + F64(y) * bucket,
+    width: F64(width) * bucket,
+    height: F64(height) * bucket,
+  }
 }
 
 // The ledger's figures: collected, on the sensor, read out and drained. They leave out the picture
