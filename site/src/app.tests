@@ -309,6 +309,25 @@ test "a sideways phone shows the whole bench and the camera's buttons at once" {
   expect_all_in_view(tab, width, height)
 }
 
+// The sizes run from the smallest phone to a desktop, and lie on both sides of each change of
+// layout.
+test "any window that's wider than it's tall shows the whole bench and the camera's buttons" {
+  set_time_limit(3m)
+  tab = open_with_gpu()
+  tab.click("Open shutter")
+  tab.click("Pause")
+  tab.click("Read out")
+  wait(200ms)
+  expect tab.is_visible("Marching with the shutter open")
+  for width in [568, 667, 740, 844, 860, 861, 932, 1280] {
+    for height in [280, 320, 375, 390, 430, 500, 501, 600, 800] {
+      if height >= width { continue }
+      tab.resize(width, height)
+      expect_all_in_view(tab, width, height)
+    }
+  }
+}
+
 test "the world carries on when the GPU is lost, and is drawn again once there's another" {
   set_time_limit(3m)
   tab = open_with_gpu()
