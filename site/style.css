@@ -70,8 +70,8 @@ legend { margin-bottom: 3px; padding: 0; font-size: 0.8rem; font-weight: 400; co
 .help h2 { outline: none; }
 .help .shortcuts { display: grid; grid-template-columns: 1fr 1fr; column-gap: 2em; margin-block: 1em; }
 
-/* On a narrow screen the picture goes below the sensor, and the shutter stays within reach. */
-@media (max-width: 860px) {
+/* On a narrow, upright screen the picture goes below the sensor, and the shutter stays within reach. */
+@media (orientation: portrait) and (max-width: 860px) {
   main { --bucket: calc((100vw - 16px) / 63.5); grid-template-columns: calc(100% - 16px); }
   nav { flex-wrap: nowrap; overflow-x: auto; }
   nav button { flex: none; }
@@ -83,4 +83,24 @@ legend { margin-bottom: 3px; padding: 0; font-size: 0.8rem; font-weight: 400; co
   .camera legend { display: none; }
   .segmented { flex-wrap: wrap; }
   .segmented button { padding-inline: 7px; }
+}
+
+/* On a small, wide screen the bench fills the window below the camera's buttons, and the rest is a
+   scroll away. It's measured in svh so that it keeps its size as a phone's toolbar slides. */
+@media (orientation: landscape) and (max-width: 860px), (orientation: landscape) and (max-height: 500px) {
+  main { --bucket: min((100vw - 16px) / 112, (100svh - 92px) / 45.5); grid-template-columns: minmax(0, 1fr) auto; place-content: start stretch; gap: 8px; padding: 6px 8px 10px; }
+  main > header, .controls { display: contents; }
+  h1 { grid-area: 1 / 1; align-self: center; font-size: 1.3rem; }
+  .camera { grid-area: 1 / 2; }
+  .camera legend { display: none; }
+  .bench { grid-area: 2 / 1 / auto / -1; align-items: start; }
+  .bench h2 { font-size: 0.7rem; white-space: nowrap; }
+  .bench h2 span { overflow: hidden; text-overflow: ellipsis; }
+  .caption.count { translate: min(-50%, var(--bucket) * 3 - 100%) 0; }
+  .notes { position: static; min-height: 7.5em; margin-inline: calc(var(--bucket) * -0.7); padding: 6px 8px; font-size: 0.8rem; }
+  .notes h3 { font-size: 1rem; }
+  nav, fieldset:not(.camera), footer { grid-column: 1 / -1; }
+
+  /* With no GPU the sensor is blank, so the warning takes its place and pushes nothing down. */
+  main > .alert { grid-area: 2 / 1 / auto / -1; place-self: start; max-width: 45%; margin: 3rem 1rem; }
 }

@@ -1,6 +1,6 @@
 // These tests work the page's controls and read its words, in a browser that has no GPU.
 import test_tabs { css, open_tab, wait }
-import ./visiting { expose_for, ledger, open_idle }
+import ./visiting { expect_all_in_view, expose_for, ledger, open_idle }
 
 with test_tabs
 
@@ -8,6 +8,14 @@ test "a browser with no GPU is told so" {
   tab = open_tab("/")
   wait(100ms)
   expect tab.is_visible("This page needs WebGPU to draw the sensor.")
+}
+
+test "that warning pushes nothing off a sideways phone" {
+  set_time_limit(2m)
+  tab = open_idle()
+  tab.resize(667, 375)
+  expect tab.is_visible("This page needs WebGPU to draw the sensor.")
+  expect_all_in_view(tab, 667, 375)
 }
 
 test "overflow drains send spills to the drain" {
