@@ -109,6 +109,18 @@ test "a crack made during the march is named only by the packets that were still
     == ["A crack in column 12, row 31 drained 200 units on the march."]
 }
 
+test "a drained packet names and rings no crack while it waits in the register" {
+  var sensor = with_cracks([31])
+  read_until(edit sensor, 33)
+  while sensor.readout.picture.size <= in_row(8) {
+    expect story_in(sensor, 8) == Story { title: "Column 12, row 8 hasn't been read" }
+    expect sensor.readout.blame(in_row(8)).is_empty()
+    sensor.tick(Pace.march.haste)
+  }
+
+  expect story_in(sensor, 8).crack_lines.size == 1
+}
+
 test "each pixel of a trap's tail says what the crack took from its own packet" {
   var sensor = with_cracks([31])
   sensor.set_flaw(in_row(20), :trap)
@@ -144,6 +156,7 @@ fn Spot.cell(self) -> Cell { at(@column, busy_rows[@level]) }
 
 type Step =
   | light(Spot, u8)
+  | glow
   | crack(Spot)
   | mark(Spot, Flaw?)
   | start
@@ -188,6 +201,9 @@ fn Session.play(edit self, step: Step) {
   if is_new_picture { (@labels, @told) = (Labels(), Map()) }
   match step {
     :light(spot, units) => shine(edit @sensor, spot.cell(), Int(units) * 2)
+    :glow => for row in 0..grid.rows {
+      for column in 54..56 { shine(edit @sensor, at(column, row), 1 + row % 3) }
+    }
     :crack(spot) => @sensor.set_flaw(spot.cell(), :crack)
     :mark(spot, flaw) => @sensor.set_flaw(spot.cell(), flaw)
     :start => @sensor.start_readout()
@@ -213,11 +229,16 @@ fn Session.check_pixel(edit self, column: Int, row: Int) {
   expect story.crack_lines == @labels.arrived[row - (grid.rows - @labels.arrived.size)][column]
 }
 
+// Each session begins with charge in every row, and some cracks, so that most of them lose some.
 test "a pixel names just the cracks that drained it, and keeps to its story" (
+  cracks: (Spot, Spot, Spot),
   before: List<Step>,
   during: List<Step>,
   after: List<Step>,
 ) {
   var session = Session { sensor: Sensor(), labels: Labels() }
-  for step in before + [:start] + during + [:shifts(40, 50)] + after { session.play(step) }
+  opening: List<Step> = [:glow, :crack(cracks.0), :crack(cracks.1), :crack(cracks.2)]
+  for step in opening + before + [:start] + during + [:shifts(40, 50)] + after {
+    session.play(step)
+  }
 }
