@@ -17,36 +17,43 @@ fn Buckets.is_full(self, cell: Cell) -> Bool { @packets[cell].size == capacity }
 // passes it on toward `heading`. The result is none if it goes down the drain, which it does past
 // the sensor's edge, or at the first full bucket if there's no heading.
 pub fn Buckets.land(edit self, take unit: Unit, heading: Heading?) -> Cell? {
-  // A bucket spills only when it's full.
-  claim (result == unit.home) == ((old @packets)[unit.home].size < capacity)
-
-  // Spilled charge runs straight, and never passes a bucket that has room, even to reach the drain.
-  claim if heading is some(toward) and result is some(found) {
-    is_on_the_way(unit.home, toward, found)
-  }
-
-  claim if heading is some(toward) {
-    every cell: Cell {
-      if is_on_the_way(unit.home, toward, cell) and (old @packets)[cell].size < capacity {
-        result is some(found) and is_on_the_way(found, toward, cell)
-      }
-    }
-  }
-
-  // The unit goes into that one bucket, and no other charge moves.
-  claim if result is some(cell) {
-    mishap = if cell == unit.home { unit.mishap } else { :spilled }
-    @packets == (old @packets).with_item_at(cell, (old @packets)[cell] + [Unit { ..unit, mishap }])
-  } else {
-    @packets == old @packets
-  }
-
+  claim (old self).is_resting_place(unit.home, heading, result)
+  claim @packets == (old self).packets_with(unit, result)
   claim total(@packets) == total(old @packets) + (if result is none { 0 } else { 1 })
 
   cell = try @find_room(unit.home, heading)
   if cell != unit.home { unit.mishap = :spilled }
   @packets[cell].push(unit)
   cell
+}
+
+// The rule for spills: whether a unit that's freed in `home` belongs at `place`, where none is the
+// drain.
+pub spec fn Buckets.is_resting_place(self, home: Cell, heading: Heading?, place: Cell?) -> Bool {
+  // A bucket spills only when it's full.
+  if @packets[home].size < capacity { return place == home }
+
+  // With nowhere to head, a spill is drained at once.
+  toward = heading else return place is none
+
+  // Otherwise it runs straight, and never passes a bucket that has room, even to reach the drain.
+  if place is some(found) {
+    if not is_on_the_way(home, toward, found) or @packets[found].size >= capacity { return false }
+  }
+
+  every cell: Cell {
+    if is_on_the_way(home, toward, cell) and @packets[cell].size < capacity {
+      place is some(found) and is_on_the_way(found, toward, cell)
+    }
+  }
+}
+
+// The packets once a unit has come to rest at `place`. It goes into that one bucket, no other
+// charge moves, and it says that it was spilled if it has left its home.
+pub spec fn Buckets.packets_with(self, unit: Unit, place: Cell?) -> [Packet] {
+  cell = place else return @packets
+  mishap = if cell == unit.home { unit.mishap } else { :spilled }
+  @packets.with_item_at(cell, @packets[cell] + [Unit { ..unit, mishap }])
 }
 
 // Whether a unit that sets out from one cell toward `heading` has to cross another.
@@ -60,6 +67,8 @@ spec fn is_on_the_way(from: Cell, heading: Heading, cell: Cell) -> Bool {
 }
 
 fn Buckets.find_room(self, from: Cell, heading: Heading?) -> Cell? {
+  claim @is_resting_place(from, heading, result)
+
   var at = from
   while @is_full(at) { at = try neighbor(at, try heading) }
   at

@@ -1,7 +1,7 @@
 // The whole sensor, and the rules that it keeps. Other modules can only change it through these
 // methods, so the rules hold whatever the sky, the tour or the user does.
 import ./buckets { Buckets }
-import ./charge { Packet, Unit, capacity, count_units, total }
+import ./charge { Mishap, Packet, Unit, capacity, count_units, total }
 import ./defects { Defects, Flaw, Haste }
 import ./grid { Cell, Heading, cell_count, columns, rows }
 import ./readout { Leak, Readout }
@@ -81,14 +81,12 @@ pub fn Sensor.set_overflow_drains(edit self, is_on: Bool) {
 // Light falls on a cell, and frees a unit of charge unless the shutter is in the way. Returns the
 // cell where the unit comes to rest, if there is one.
 pub fn Sensor.expose(edit self, take unit: Unit, heading: Heading) -> Cell? {
+  proved require unit.mishap == :undisturbed
   claim if old @is_shutter_open {
-    @collected == old @collected + 1
+    @has_collected(old self, unit, heading, result)
   } else {
-    identical(self, old self)
+    identical(self, old self) and result is none
   }
-
-  claim @read_out == old @read_out and @is_faithful == old @is_faithful and @stored == old @stored
-  claim @readout == old @readout
 
   if not @is_shutter_open { return none }
   @collect(unit, heading)
@@ -97,20 +95,48 @@ pub fn Sensor.expose(edit self, take unit: Unit, heading: Heading) -> Cell? {
 // Heat frees a unit of charge in a hot pixel, even in the dark. It does nothing in any other cell.
 pub fn Sensor.warm(edit self, cell: Cell, color: u32, heading: Heading) {
   claim if old @defects.flaws[cell] == :hot_pixel {
-    @collected == old @collected + 1
+    any place: Cell? {
+      @has_collected(old self, Unit { home: cell, source: :heat, color }, heading, place)
+    }
   } else {
     identical(self, old self)
   }
-
-  claim @is_faithful == old @is_faithful and @stored == old @stored
-  claim @readout == old @readout
 
   if @defects.flaws[cell] != :hot_pixel { return }
   _ = @collect(Unit { home: cell, source: :heat, color }, heading)
 }
 
+// Whether all that has happened since `before` is that this unit was freed, and came to rest at
+// `place` by the rule for spills. Overflow drains leave it nowhere to head.
+spec fn Sensor.has_collected(
+  self,
+  before: Sensor,
+  unit: Unit,
+  heading: Heading,
+  place: Cell?,
+) -> Bool {
+  route = if before.has_overflow_drains { none } else { some(heading) }
+  mishap: Mishap = if before.cells_marched() > 0 { :smeared } else { :undisturbed }
+  before.buckets.is_resting_place(unit.home, route, place)
+    and @buckets.packets == before.buckets.packets_with(Unit { ..unit, mishap }, place)
+    and @collected == before.collected + 1
+    and @drained == before.drained + (if place is none { 1 } else { 0 })
+    and identical(self, Sensor {
+      ..before,
+      buckets: @buckets,
+      collected: @collected,
+      drained: @drained,
+    })
+}
+
+// How far the charge on the grid has moved since the readout that's under way began.
+spec fn Sensor.cells_marched(self) -> Int {
+  if @is_reading { @readout.cells_taken() } else { 0 }
+}
+
 fn Sensor.collect(edit self, take unit: Unit, heading: Heading) -> Cell? {
-  proved require not @is_dark_and_flawless()
+  proved require not @is_dark_and_flawless() and unit.mishap == :undisturbed
+  claim @has_collected(old self, unit, heading, result)
 
   // While its own bucket has room, a unit is neither moved nor lost.
   spec size_before = (old @buckets.packets)[(old unit).home].size

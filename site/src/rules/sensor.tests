@@ -67,6 +67,31 @@ test "overflow drains take what a neighbor would have" {
   expect ledger(sensor) == [300, 0, 45, 255]
 }
 
+test "light and heat both spill the way that they're sent, unless overflow drains take them" {
+  (heading, next) = each(
+    (Heading.up, at(9, 4)),
+    (Heading.down, at(9, 6)),
+    (Heading.left, at(8, 5)),
+    (Heading.right, at(10, 5)),
+  )
+
+  var sensor = Sensor()
+  sensor.set_shutter(true)
+  sensor.set_flaw(at(9, 5), :hot_pixel)
+  shine(edit sensor, at(9, 5), 255)
+  expect sensor.expose(starlight(at(9, 5)), heading) == next
+  sensor.warm(at(9, 5), 7, heading)
+  expect sensor.buckets.packets[next] == [
+    Unit { ..starlight(at(9, 5)), mishap: :spilled },
+    Unit { home: at(9, 5), source: :heat, color: 7, mishap: :spilled },
+  ]
+
+  sensor.set_overflow_drains(true)
+  expect sensor.expose(starlight(at(9, 5)), heading) is none
+  sensor.warm(at(9, 5), 7, heading)
+  expect ledger(sensor) == [259, 0, 2, 257]
+}
+
 test "a flush drains the register too, and abandons the picture" {
   var sensor = with_one_star(at(9, 39))
   sensor.start_readout()
