@@ -22,11 +22,16 @@ pub fn Defects.new() -> Defects {
   Defects { flaws: List.filled(cell_count, none), caught: empty_packets(cell_count) }
 }
 
-pub fn Defects.is_flawless(self) -> Bool { @flaws.all(flaw => flaw is none) }
+pub fn Defects.is_flawless(self) -> Bool {
+  claim result == every cell: Cell { @flaws[cell] is none }
+
+  @flaws.all(flaw => flaw is none)
+}
 
 // Damages or mends a cell. Returns how many units were lost along with its trap.
 pub fn Defects.set(edit self, cell: Cell, flaw: Flaw?) -> Int {
   claim @flaws == (old @flaws).with_item_at(cell, flaw)
+  claim @caught == if flaw == :trap { old @caught } else { (old @caught).with_item_at(cell, []) }
   claim result >= 0 and total(@caught) + result == total(old @caught)
 
   @flaws[cell] = flaw

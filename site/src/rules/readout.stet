@@ -18,6 +18,10 @@ pub type Readout {
 
 pub fn Readout.new() -> Readout { Readout {} }
 
+pub spec fn Readout.is_blank(self) -> Bool {
+  @register.is_empty() and @picture.is_empty() and every leaks in @leaks { leaks.is_empty() }
+}
+
 // How many cells' charge has left the grid.
 pub fn Readout.cells_taken(self) -> Int { @picture.size + @register.size }
 

@@ -46,10 +46,20 @@ spec fn is_in_line(stored: [Packet], readout: Readout, buckets: Buckets) -> Bool
 }
 
 pub fn Sensor.new() -> Sensor {
+  claim result.collected == 0 and result.read_out == 0 and result.drained == 0
+  claim result.is_dark_and_flawless() and not result.is_reading and result.readout.is_blank()
+
   Sensor { buckets: Buckets(), defects: Defects(), readout: Readout() }
 }
 
 fn Sensor.is_dark_and_flawless(self) -> Bool { not @is_shutter_open and @defects.is_flawless() }
+
+// Whether the flaws, the shutter and the overflow drains are all as they were.
+spec fn Sensor.is_set_up_as(self, before: Sensor) -> Bool {
+  @defects.flaws == before.defects.flaws
+    and @is_shutter_open == before.is_shutter_open
+    and @has_overflow_drains == before.has_overflow_drains
+}
 
 spec fn Sensor.held(self) -> Int {
   total(@buckets.packets) + total(@defects.caught) + total(@readout.register)
@@ -156,7 +166,11 @@ fn Sensor.collect(edit self, take unit: Unit, heading: Heading) -> Cell? {
 pub fn Sensor.flush(edit self) {
   claim @held() == 0 and @drained == old @drained + old @held()
   claim not @is_reading and @read_out == old @read_out
-  claim if old @is_reading { @readout.picture.is_empty() } else { @readout == old @readout }
+  claim @collected == old @collected and @is_set_up_as(old self)
+
+  // A finished picture stays, and is as faithful as it was. An abandoned one leaves nothing behind.
+  claim @is_faithful == (old @is_faithful and not old @is_reading) and @stored == old @stored
+  claim if old @is_reading { @readout.is_blank() } else { @readout == old @readout }
 
   @drained += @on_sensor()
   @buckets = Buckets()
@@ -170,8 +184,19 @@ pub fn Sensor.flush(edit self) {
 pub fn Sensor.set_flaw(edit self, cell: Cell, flaw: Flaw?) {
   claim @defects.flaws == (old @defects.flaws).with_item_at(cell, flaw)
   claim @is_faithful == (old @is_faithful and not (flaw is not none and @is_reading))
-  claim @buckets == old @buckets and @stored == old @stored
-  claim @readout == old @readout
+  claim @defects.caught
+    == if flaw == :trap {
+      old @defects.caught
+    } else {
+      (old @defects.caught).with_item_at(cell, [])
+    }
+
+  claim identical(self, Sensor {
+    ..old self,
+    defects: @defects,
+    drained: @drained,
+    is_faithful: @is_faithful,
+  })
 
   if flaw is not none and @is_reading { @is_faithful = false }
   @drained += @defects.set(cell, flaw)
@@ -181,16 +206,21 @@ pub fn Sensor.set_flaw(edit self, cell: Cell, flaw: Flaw?) {
 
 // Begins a new picture, unless one is under way. It leaves the shutter as it is.
 pub fn Sensor.start_readout(edit self) {
-  claim @is_reading and @buckets == old @buckets
+  claim @is_reading
+  claim identical(self, Sensor {
+    ..old self,
+    readout: @readout,
+    is_reading: true,
+    is_faithful: @is_faithful,
+    stored: proof_only(@stored),
+  })
+
   claim if old @is_reading {
     identical(self, old self)
   } else {
     @stored == @buckets.packets
       and @is_faithful == (not @is_shutter_open and every flaw in @defects.flaws { flaw is none })
-  }
-
-  claim if not old @is_reading {
-    every leaks in @readout.leaks { leaks.is_empty() }
+      and @readout.is_blank()
   }
 
   if @is_reading { return }
@@ -220,7 +250,8 @@ spec fn Sensor.units_for(self, pixel: Cell) -> Int {
 
 // One tick of the readout's clock counts a packet, or shifts the rows if the register is empty.
 pub fn Sensor.tick(edit self, haste: Haste) {
-  claim @is_faithful == old @is_faithful and @stored == old @stored
+  claim if not old @is_reading { identical(self, old self) }
+  claim @is_set_up_as(old self) and @is_faithful == old @is_faithful and @stored == old @stored
   claim @read_out - old @read_out == total(@readout.picture) - total(old @readout.picture)
   claim @collected == old @collected
   claim if @defects.is_flawless() { @drained == old @drained }

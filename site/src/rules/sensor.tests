@@ -100,6 +100,30 @@ test "a flush drains the register too, and abandons the picture" {
   expect ledger(sensor) == [200, 0, 200, 0] and not sensor.is_reading
 }
 
+test "a flush leaves the flaws, the shutter and the overflow drains as they were" {
+  var sensor = with_one_star(at(9, 39))
+  sensor.set_flaw(at(9, 39), :trap)
+  sensor.set_shutter(true)
+  sensor.set_overflow_drains(true)
+  sensor.start_readout()
+  sensor.tick(25)
+  sensor.flush()
+  expect sensor.is_shutter_open and sensor.has_overflow_drains
+  expect sensor.defects.flaws[at(9, 39)] == :trap and ledger(sensor) == [200, 0, 200, 0]
+}
+
+test "a finished picture is still an exact copy, whatever is done to the sensor afterward" {
+  var sensor = with_one_star(at(9, 5))
+  read_all(edit sensor)
+  picture = sensor.readout.picture
+  sensor.set_shutter(true)
+  sensor.set_flaw(at(9, 20), :crack)
+  shine(edit sensor, at(9, 5), 10)
+  sensor.tick(90)
+  sensor.flush()
+  expect sensor.is_faithful and sensor.readout.picture == picture
+}
+
 test "a trap gives a star a tail, which is longer in haste" {
   var (patient, hasty) = (with_one_star(at(9, 5)), with_one_star(at(9, 5)))
   patient.set_flaw(at(9, 20), :trap)
