@@ -77,6 +77,9 @@ fn Buckets.find_room(self, from: Cell, heading: Heading?) -> Cell? {
 // Takes the newest `count` units out of a bucket.
 pub fn Buckets.scoop(edit self, cell: Cell, count: Size) -> Packet {
   proved require count <= @packets[cell].size
+  spec left = (old @packets)[cell].size - count
+  claim result == (old @packets)[cell][left..]
+  claim @packets == (old @packets).with_item_at(cell, (old @packets)[cell][..left])
   claim result.size == count and total(@packets) + count == total(old @packets)
 
   @packets[cell].split_off(@packets[cell].size - count)
@@ -84,6 +87,7 @@ pub fn Buckets.scoop(edit self, cell: Cell, count: Size) -> Packet {
 
 pub fn Buckets.top_up(edit self, cell: Cell, take units: Packet) {
   proved require @packets[cell].size + units.size <= capacity
+  claim @packets == (old @packets).with_item_at(cell, (old @packets)[cell] + units)
   claim total(@packets) == total(old @packets) + units.size
 
   @packets[cell].append(units)
@@ -93,6 +97,7 @@ pub fn Buckets.top_up(edit self, cell: Cell, take units: Packet) {
 pub fn Buckets.shift_down(edit self) -> List<Packet> {
   claim result == (old @packets)[..columns]
   claim @packets[..cell_count - columns] == (old @packets)[columns..]
+  claim every cell in cell_count - columns..cell_count { @packets[cell].is_empty() }
   claim total(@packets) + total(result) == total(old @packets)
 
   var rest = @packets.split_off(columns)

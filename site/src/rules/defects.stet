@@ -44,6 +44,42 @@ pub fn Defects.empty_traps(edit self) {
   @caught = empty_packets(cell_count)
 }
 
+// The charge in one cell: the packet in its bucket, and what's stuck in its trap.
+pub spec data Holding { packet: [Unit], caught: [Unit] }
+
+pub spec fn Defects.holding(self, buckets: Buckets, cell: Cell) -> Holding {
+  Holding { packet: buckets.packets[cell], caught: @caught[cell] }
+}
+
+// What a cell's flaw leaves of that charge as the rows shift, unit for unit.
+pub spec fn Holding.after_toll(self, flaw: Flaw?, haste: Haste) -> Holding {
+  match flaw {
+    some(:trap) => @settled(haste)
+    some(:crack) => Holding { packet: [], caught: @caught }
+    else => self
+  }
+}
+
+// A trap keeps its percentage of the cell's charge, and whatever else won't fit in the bucket. The
+// newest units cross over, and all that changes in one is that it says so if it's caught.
+spec fn Holding.settled(self, haste: Haste) -> Holding {
+  units = @packet.size + @caught.size
+  kept = max(units * haste / 100, units - capacity)
+  if kept > @caught.size {
+    swallowed = @packet[units - kept..].map(unit => Unit { ..unit, mishap: :trapped })
+    Holding { packet: @packet[..units - kept], caught: @caught + swallowed }
+  } else {
+    Holding { packet: @packet + @caught[kept..], caught: @caught[..kept] }
+  }
+}
+
+// The faster the readout, the more a trap holds back. With no haste, it keeps only what won't fit.
+pub proof fn haste_holds_back(holding: Holding, slow: Haste, fast: Haste) {
+  require slow <= fast and holding.packet.size <= capacity
+  claim holding.settled(slow).caught.size <= holding.settled(fast).caught.size
+  claim holding.settled(0).caught.is_empty() or holding.settled(0).packet.size == capacity
+}
+
 // Lets every trap and crack act on the charge that's about to leave it. Returns how many units
 // leaked away in each cell.
 pub fn Defects.take_toll(edit self, edit buckets: Buckets, haste: Haste) -> List<Size> {
@@ -51,6 +87,10 @@ pub fn Defects.take_toll(edit self, edit buckets: Buckets, haste: Haste) -> List
   claim total(buckets.packets) + total(@caught) + result.sum()
     == total(old buckets.packets) + total(old @caught)
   claim if @is_flawless() { buckets == old buckets and result.sum() == 0 }
+
+  claim every cell: Cell {
+    @holding(buckets, cell) == (old self).holding(old buckets, cell).after_toll(@flaws[cell], haste)
+  }
 
   // A crack takes the whole packet, and a cell with no crack or trap leaves it as it is.
   claim every cell: Cell {
@@ -67,6 +107,12 @@ pub fn Defects.take_toll(edit self, edit buckets: Buckets, haste: Haste) -> List
         and ((other < cell and @flaws[other] == :trap) or after == before - leaked[other])
     }
 
+    invariant every other: Cell {
+      before = (old self).holding(old buckets, other)
+      Holding { packet: buckets.packets[other], caught: @caught[other] }
+        == if other < cell { before.after_toll(@flaws[other], haste) } else { before }
+    }
+
     match @flaws[cell] {
       some(:trap) => settle(edit @caught[cell], edit buckets, cell, haste)
       some(:crack) => leaked[cell] = buckets.scoop(cell, buckets.packets[cell].size).size
@@ -81,6 +127,11 @@ pub fn Defects.take_toll(edit self, edit buckets: Buckets, haste: Haste) -> List
 // packet, and lets it trickle into the dimmer ones that follow.
 fn settle(edit trap: Packet, edit buckets: Buckets, cell: Cell, haste: Haste) {
   claim total(buckets.packets) + trap.size == total(old buckets.packets) + old trap.size
+  claim Holding { packet: buckets.packets[cell], caught: trap }
+    == Holding { packet: (old buckets.packets)[cell], caught: old trap }.settled(haste)
+  claim every other: Cell {
+    other == cell or buckets.packets[other] == (old buckets.packets)[other]
+  }
 
   in_bucket = buckets.packets[cell].size
   share = (trap.size + in_bucket) * haste / 100

@@ -2,7 +2,7 @@
 // methods, so the rules hold whatever the sky, the tour or the user does.
 import ./buckets { Buckets }
 import ./charge { Mishap, Packet, Unit, capacity, count_units, total }
-import ./defects { Defects, Flaw, Haste }
+import ./defects { Defects, Flaw, Haste, Holding }
 import ./grid { Cell, Heading, cell_count, columns, rows }
 import ./readout { Leak, Readout }
 
@@ -248,6 +248,13 @@ spec fn Sensor.units_for(self, pixel: Cell) -> Int {
   }
 }
 
+// The packet that's one row below a cell. Below the bottom row is the register.
+spec fn Sensor.packet_below(self, cell: Cell) -> [Unit] {
+  require @readout.register.size == columns
+
+  if cell < columns { @readout.register[cell] } else { @buckets.packets[cell - columns] }
+}
+
 // One tick of the readout's clock counts a packet, or shifts the rows if the register is empty.
 pub fn Sensor.tick(edit self, haste: Haste) {
   claim if not old @is_reading { identical(self, old self) }
@@ -255,6 +262,25 @@ pub fn Sensor.tick(edit self, haste: Haste) {
   claim @read_out - old @read_out == total(@readout.picture) - total(old @readout.picture)
   claim @collected == old @collected
   claim if @defects.is_flawless() { @drained == old @drained }
+
+  // A shift moves each packet down by one row, with just the units that its cell's flaw leaves it.
+  claim if old @is_reading and (old @readout.register).is_empty() {
+    @readout.picture == old @readout.picture
+      and @readout.register.size == columns
+      and (every cell in cell_count - columns..cell_count { @buckets.packets[cell].is_empty() })
+      and every cell: Cell {
+        Holding { packet: @packet_below(cell), caught: @defects.caught[cell] }
+          == (old @defects).holding(old @buckets, cell).after_toll(@defects.flaws[cell], haste)
+      }
+  }
+
+  // A count makes the register's first packet into the next pixel, and moves nothing else.
+  claim if not (old @readout.register).is_empty() {
+    @readout.picture == old @readout.picture + [(old @readout.register)[0]]
+      and @readout.register == (old @readout.register)[1..]
+      and @buckets == old @buckets
+      and @defects == old @defects
+  }
 
   // What a packet loses in a cracked cell is added to its pixel's leaks, and nothing else is.
   claim every pixel: Cell {
