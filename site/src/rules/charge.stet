@@ -1,6 +1,6 @@
 // Charge, which comes in whole units. Each unit remembers how it began, so that any streak in the
 // picture can be followed back to its cause.
-import ./grid { Cell }
+import ./grid { Cell, columns }
 
 // The most units that a bucket holds.
 pub const capacity = 255
@@ -17,6 +17,19 @@ pub data Unit { home: Cell, source: Source, color: u32, mishap: Mishap = :undist
 
 // The charge that travels together, from one bucket to one pixel. The newest unit is last.
 pub type Packet = List<Unit>
+
+// Whether each unit of a packet that's bound for this pixel either began there, or can say why it
+// didn't. The march alone never takes a unit out of its column, so a smear can't be the reason for
+// that.
+pub spec fn is_explained(packet: [Unit], pixel: Int) -> Bool {
+  every unit in packet {
+    match unit.mishap {
+      :undisturbed => unit.home == pixel
+      :smeared => unit.home % columns == pixel % columns
+      :spilled | :trapped => true
+    }
+  }
+}
 
 // The units in these packets. Claims use this one, since its sum can't overflow.
 pub spec fn total(packets: [Packet]) -> Int { packets.sum(packet => packet.size) }

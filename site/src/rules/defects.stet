@@ -15,6 +15,9 @@ pub type Haste = Int where 0 <= it < 100
 pub type Defects { pub readonly flaws: List<Flaw?>, pub readonly caught: List<Packet> }
   where flaws.size == cell_count and caught.size == cell_count
   claim every cell: Cell { @flaws[cell] == :trap or @caught[cell].is_empty() }
+  claim every cell: Cell {
+    every unit in @caught[cell] { unit.mishap == :trapped }
+  }
 
 pub fn Defects.new() -> Defects {
   claim result.is_flawless() and total(result.caught) == 0

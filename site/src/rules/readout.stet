@@ -1,6 +1,6 @@
 // The march to the counter. Each row drops into the register, a line of buckets below the grid,
 // which then hands its packets to the counter one at a time. Each packet becomes a pixel.
-import ./charge { Packet, total }
+import ./charge { Packet, is_explained, total }
 import ./grid { Cell, cell_count, columns }
 
 // What one crack drained from one packet.
@@ -15,6 +15,9 @@ pub type Readout {
 } where leaks.size == cell_count
   claim @register.size <= columns
   claim @cells_taken() % columns == 0 and @cells_taken() <= cell_count
+  // A unit that's out of place can say why.
+  claim every pixel, packet in @picture { is_explained(packet, pixel) }
+  claim every place, packet in @register { is_explained(packet, @picture.size + place) }
 
 pub fn Readout.new() -> Readout { Readout {} }
 
@@ -56,6 +59,7 @@ pub fn Readout.record_leaks(edit self, leaked: [Size]) {
 
 pub fn Readout.take_row(edit self, take row: List<Packet>) {
   proved require row.size == columns and @register.is_empty() and not @is_finished()
+  proved require every place, packet in row { is_explained(packet, @picture.size + place) }
   claim @register == row and @picture == old @picture
 
   @register = row

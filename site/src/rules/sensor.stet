@@ -1,7 +1,7 @@
 // The whole sensor, and the rules that it keeps. Other modules can only change it through these
 // methods, so the rules hold whatever the sky, the tour or the user does.
 import ./buckets { Buckets }
-import ./charge { Mishap, Packet, Unit, capacity, count_units, total }
+import ./charge { Mishap, Packet, Unit, capacity, count_units, is_explained, total }
 import ./defects { Defects, Flaw, Haste, Holding }
 import ./grid { Cell, Heading, cell_count, columns, rows }
 import ./readout { Leak, Readout }
@@ -30,6 +30,10 @@ pub type Sensor {
   // Until then, the rest of that picture is waiting in line, in order.
   claim if @is_faithful and @is_reading {
     @is_dark_and_flawless() and is_in_line(@stored, @readout, @buckets)
+  }
+  // A unit that's on its way to some pixel other than its home can say why.
+  claim every cell: Cell {
+    is_explained(@buckets.packets[cell], cell + @cells_marched())
   }
   // A faithful picture blames no crack.
   claim if @is_faithful {
