@@ -1,5 +1,5 @@
 // The grid of buckets: how they fill, spill and pass their charge down.
-import ./charge { Packet, Unit, capacity, empty_packets, total }
+import ./charge { Packet, Unit, capacity, empty_packets, total, total_alike }
 import ./grid { Cell, Heading, cell_count, columns, neighbor }
 
 pub type Buckets { pub readonly packets: List<Packet> } where packets.size == cell_count
@@ -99,6 +99,9 @@ pub fn Buckets.shift_down(edit self) -> List<Packet> {
   claim @packets[..cell_count - columns] == (old @packets)[columns..]
   claim every cell in cell_count - columns..cell_count { @packets[cell].is_empty() }
   claim total(@packets) + total(result) == total(old @packets)
+  claim every model: Unit {
+    total_alike(@packets, model) + total_alike(result, model) == total_alike(old @packets, model)
+  }
 
   var rest = @packets.split_off(columns)
   rest.append(empty_packets(columns))

@@ -34,6 +34,17 @@ pub spec fn is_explained(packet: [Unit], pixel: Int) -> Bool {
 // The units in these packets. Claims use this one, since its sum can't overflow.
 pub spec fn total(packets: [Packet]) -> Int { packets.sum(packet => packet.size) }
 
+// How many units in a packet began as this one did: in the same cell, from the same light.
+pub spec fn alike(packet: [Unit], model: Unit) -> Int {
+  packet.count(
+    unit => unit.home == model.home and unit.source == model.source and unit.color == model.color
+  )
+}
+
+pub spec fn total_alike(packets: [Packet], model: Unit) -> Int {
+  packets.sum(packet => alike(packet, model))
+}
+
 pub fn count_units(packets: [Packet]) -> Int {
   claim result == total(packets)
 

@@ -1,6 +1,6 @@
 // What can be wrong with a cell, and what that does to the charge that passes through it.
 import ./buckets { Buckets }
-import ./charge { Packet, Unit, capacity, empty_packets, total }
+import ./charge { Packet, Unit, alike, capacity, empty_packets, total, total_alike }
 import ./grid { Cell, cell_count }
 
 // A trap holds charge back, and gives it up to the packets behind. A hot pixel frees charge without
@@ -95,6 +95,12 @@ pub fn Defects.take_toll(edit self, edit buckets: Buckets, haste: Haste) -> List
     @holding(buckets, cell) == (old self).holding(old buckets, cell).after_toll(@flaws[cell], haste)
   }
 
+  // No unit is made, or changed so that it seems to have begun some other way.
+  claim every model: Unit {
+    total_alike(buckets.packets, model) + total_alike(@caught, model)
+      <= total_alike(old buckets.packets, model) + total_alike(old @caught, model)
+  }
+
   // A crack takes the whole packet, and a cell with no crack or trap leaves it as it is.
   claim every cell: Cell {
     (before, after) = ((old buckets.packets)[cell].size, buckets.packets[cell].size)
@@ -130,6 +136,11 @@ pub fn Defects.take_toll(edit self, edit buckets: Buckets, haste: Haste) -> List
 // packet, and lets it trickle into the dimmer ones that follow.
 fn settle(edit trap: Packet, edit buckets: Buckets, cell: Cell, haste: Haste) {
   claim total(buckets.packets) + trap.size == total(old buckets.packets) + old trap.size
+  claim every model: Unit {
+    total_alike(buckets.packets, model) + alike(trap, model)
+      == total_alike(old buckets.packets, model) + alike(old trap, model)
+  }
+
   claim Holding { packet: buckets.packets[cell], caught: trap }
     == Holding { packet: (old buckets.packets)[cell], caught: old trap }.settled(haste)
   claim every other: Cell {
@@ -139,7 +150,12 @@ fn settle(edit trap: Packet, edit buckets: Buckets, cell: Cell, haste: Haste) {
   in_bucket = buckets.packets[cell].size
   share = (trap.size + in_bucket) * haste / 100
   if share > trap.size {
-    for unit in buckets.scoop(cell, share - trap.size) {
+    swallowed = buckets.scoop(cell, share - trap.size)
+    for done, unit in swallowed {
+      invariant every model: Unit {
+        alike(trap, model) == alike(old trap, model) + alike(swallowed[..done], model)
+      }
+
       trap.push(Unit { ..unit, mishap: :trapped })
     }
   } else {

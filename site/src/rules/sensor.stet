@@ -1,7 +1,9 @@
 // The whole sensor, and the rules that it keeps. Other modules can only change it through these
 // methods, so the rules hold whatever the sky, the tour or the user does.
 import ./buckets { Buckets }
-import ./charge { Mishap, Packet, Unit, capacity, count_units, is_explained, total }
+import ./charge {
+  Mishap, Packet, Unit, alike, capacity, count_units, is_explained, total, total_alike,
+}
 import ./defects { Defects, Flaw, Haste, Holding }
 import ./grid { Cell, Heading, cell_count, columns, rows }
 import ./readout { Leak, Readout }
@@ -9,6 +11,7 @@ import ./readout { Leak, Readout }
 // `readout` is the one that's under way, or else the last one. `stored` is what the buckets held
 // when it began, and `is_faithful` says that it has had a closed shutter and no defects all along.
 // With `has_overflow_drains`, a full bucket spills into the drain in place of its neighbors.
+// `freed` has every unit that light or heat has freed, as it began.
 pub type Sensor {
   pub readonly buckets: Buckets,
   pub readonly defects: Defects,
@@ -21,10 +24,21 @@ pub type Sensor {
   pub readonly drained: Int = 0,
   pub readonly is_faithful: Bool = false,
   stored: ProofOnly<List<Packet>> = proof_only([]),
+  freed: ProofOnly<List<Unit>> = proof_only([]),
 }
   // Every unit of charge that was collected has been read out or drained, or is still on the
   // sensor.
   claim @collected == @read_out + @drained + @held()
+  // No streak comes from nowhere. The sensor and the picture together never have more units of one
+  // home, source and color than were freed there.
+  claim every model: Unit {
+    total_alike(@buckets.packets, model)
+        + total_alike(@defects.caught, model)
+        + total_alike(@readout.register, model)
+        + total_alike(@readout.picture, model)
+      <= alike(@freed, model)
+  }
+  claim @freed.size == @collected
   // A faithful readout ends with exactly the picture that was stored.
   claim if @is_faithful and not @is_reading { @readout.picture == @stored }
   // Until then, the rest of that picture is waiting in line, in order.
@@ -134,11 +148,13 @@ spec fn Sensor.has_collected(
   before.buckets.is_resting_place(unit.home, route, place)
     and @buckets.packets == before.buckets.packets_with(Unit { ..unit, mishap }, place)
     and @collected == before.collected + 1
+    and @freed == before.freed + [unit]
     and @drained == before.drained + (if place is none { 1 } else { 0 })
     and identical(self, Sensor {
       ..before,
       buckets: @buckets,
       collected: @collected,
+      freed: proof_only(@freed),
       drained: @drained,
     })
 }
@@ -158,6 +174,8 @@ fn Sensor.collect(edit self, take unit: Unit, heading: Heading) -> Cell? {
     @buckets.packets[unit.home].size == size_before + 1 and @drained == old @drained
   }
 
+  @freed = proof_only(@freed + [unit])
+
   // Once the rows have moved, the packet under this cell is on its way to some other pixel.
   if @is_reading and @readout.cells_taken() > 0 { unit.mishap = :smeared }
   resting_place = @buckets.land(unit, if @has_overflow_drains { none } else { heading })
@@ -170,7 +188,7 @@ fn Sensor.collect(edit self, take unit: Unit, heading: Heading) -> Cell? {
 pub fn Sensor.flush(edit self) {
   claim @held() == 0 and @drained == old @drained + old @held()
   claim not @is_reading and @read_out == old @read_out
-  claim @collected == old @collected and @is_set_up_as(old self)
+  claim @collected == old @collected and @freed == old @freed and @is_set_up_as(old self)
 
   // A finished picture stays, and is as faithful as it was. An abandoned one leaves nothing behind.
   claim @is_faithful == (old @is_faithful and not old @is_reading) and @stored == old @stored
@@ -264,7 +282,7 @@ pub fn Sensor.tick(edit self, haste: Haste) {
   claim if not old @is_reading { identical(self, old self) }
   claim @is_set_up_as(old self) and @is_faithful == old @is_faithful and @stored == old @stored
   claim @read_out - old @read_out == total(@readout.picture) - total(old @readout.picture)
-  claim @collected == old @collected
+  claim @collected == old @collected and @freed == old @freed
   claim if @defects.is_flawless() { @drained == old @drained }
 
   // A shift moves each packet down by one row, with just the units that its cell's flaw leaves it.
