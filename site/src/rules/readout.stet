@@ -32,6 +32,8 @@ pub fn Readout.is_finished(self) -> Bool { @picture.size == cell_count }
 
 // The cracks that a pixel names and rings. It has none until it has been counted.
 pub fn Readout.blame(self, pixel: Cell) -> [Leak] {
+  claim if @picture.get(pixel) is none { result.is_empty() } else { result == @leaks[pixel] }
+
   if pixel < @picture.size { @leaks[pixel] } else { [] }
 }
 

@@ -21,6 +21,17 @@ test "a pixel's charge is divided by how it arrived, and traced to its main sour
   expect root(packet, pixel) == at(9, 8)
 }
 
+test "one stray unit makes a root, however many began in the pixel itself" {
+  packet = units(254, 7, :sky, :undisturbed) + units(1, 63, :heat, :smeared)
+  expect root(packet, 7) == 63 and root(packet[..254], 7) == 7
+}
+
+test "a tie goes to the home whose charge came first, for the words and the ring alike" {
+  packet = units(3, 119, :moon, :spilled) + units(3, 63, :star, :spilled)
+  expect shares(packet, 7) == [Share { mishap: :spilled, units: 6, home: 119, source: :moon }]
+  expect root(packet, 7) == 119
+}
+
 test "an empty pixel has no shares, and is its own root" {
   expect shares([], 7).is_empty() and root([], 7) == 7
 }
