@@ -10,6 +10,20 @@ pub data Story { title: Text, lines: List<Line> = [], crack_lines: List<Text> = 
 
 // This is given only the readout, since the sensor may have changed since the picture was made.
 pub fn of_pixel(readout: Readout, pixel: Cell) -> Story {
+  // A pixel that has been read has a line for each of its shares, and then one for each leak.
+  claim if readout.picture.get(pixel) is some(packet) {
+    result.lines == trace.shares(packet, pixel)
+        .map(share => Line { mishap: share.mishap, units: share.units, text: tell(share, pixel) })
+      and result.crack_lines == readout.leaks[pixel].map(tell_leak)
+  } else {
+    result.lines.is_empty() and result.crack_lines.is_empty()
+  }
+
+  // Its lines add up to its charge.
+  claim if readout.picture.get(pixel) is some(packet) {
+    result.lines.sum(line => line.units) == packet.size
+  }
+
   place = "Column {column_of(pixel) + 1}, row {row_of(pixel) + 1}"
   packet = readout.picture.get(pixel) else return Story { title: "{place} hasn't been read" }
   amount = if packet.size == capacity {

@@ -1,4 +1,5 @@
 import ./march { Pace }
+import ./rules/charge { Unit }
 import ./rules/defects { Flaw, Haste }
 import ./rules/helpers { at, starlight }
 import ./rules/sensor { Sensor }
@@ -28,6 +29,46 @@ test "a spill is told from its source" {
   expect of_pixel(sensor.readout, at(9, 5)).title == "Column 10, row 6 has a full 255 units"
   expect of_pixel(sensor.readout, at(9, 5)).lines[0].text
     == "began right here, chiefly from a star."
+}
+
+test "a pixel with charge from every mishap tells of each, largest first" {
+  var sensor = Sensor()
+  sensor.set_shutter(true)
+  for _ in 0..258 {
+    _ = sensor.expose(Unit { home: at(10, 5), source: :lamp, color: 0 }, :left)
+  }
+
+  for _ in 0..2 {
+    _ = sensor.expose(Unit { home: at(9, 5), source: :sky, color: 0 }, :up)
+  }
+
+  for _ in 0..40 {
+    _ = sensor.expose(Unit { home: at(9, 6), source: :moon, color: 0 }, :up)
+  }
+
+  sensor.set_flaw(at(9, 6), :trap)
+  sensor.start_readout()
+  sensor.tick(25)
+  while not sensor.readout.register.is_empty() { sensor.tick(0) }
+  sensor.tick(0)
+  _ = sensor.expose(Unit { home: at(9, 7), source: :meteor, color: 0 }, :up)
+  while sensor.is_reading { sensor.tick(0) }
+
+  story = of_pixel(sensor.readout, at(9, 5))
+  expect story.title == "Column 10, row 6 has 16 units"
+  expect story.lines.map(line => "{line.units} {line.text}") == [
+    "10 left a trap too late. The main source is the moon, 1 row down.",
+    "3 spilled in from a full bucket. The main source is the lamp, 1 to the right.",
+    "2 began right here, chiefly from the night's glow.",
+    "1 joined on the march. The main source is a meteor, 2 rows down.",
+  ]
+}
+
+test "each source has its own name" {
+  expect Source.all.map(source => "{source.name}: {name_of(source)}") == [
+    "sky: the night's glow", "star: a star", "moon: the moon", "meteor: a meteor",
+    "aircraft: an aircraft", "cabin: the cabin's window", "lamp: the lamp", "heat: a hot pixel",
+  ]
 }
 
 test "a crack is blamed only for the pixels whose charge passed through it" {
