@@ -18,23 +18,38 @@ const most_threads = 4
 // An outline round one cell, which is `size` wide. `halo` is the strength of a ring round that.
 data Marker { at: Vec2, size: F32, color: Rgb, halo: F32 = 0 }
 
+// All that's shown for a touched pixel. `streak` has how many units each pixel got from this one's
+// root, and is empty if the picture isn't to fade.
+data Highlight { streak: List<Int> = [], threads: List<Thread> = [], markers: List<Marker> = [] }
+
 pub fn draw(edit pass: RenderPass, stage: Stage, readout: Readout, pixel: Cell, time: F32) {
+  highlight = highlight_of(stage, readout, pixel)
+  dim_all_but(edit pass, stage, highlight.streak)
+  threads.draw(edit pass, stage, highlight.threads, time)
+  draw_markers(edit pass, stage, highlight.markers, time)
+}
+
+fn highlight_of(stage: Stage, readout: Readout, pixel: Cell) -> Highlight {
   touched = stage.in_picture(center_of(pixel))
-  var markers = List<Marker>()
+  var shown = Highlight {}
   if readout.picture.get(pixel) is some(packet) and not packet.is_empty() {
     (root, origins) = (trace.root(packet, pixel), weighted_origins(packet))
-    dim_all_but(edit pass, stage, trace.streak(readout.picture, root))
-    threads.draw(edit pass, stage, threads_from(origins, touched), time)
+    shown.streak = trace.streak(readout.picture, root)
+    shown.threads = threads_from(origins, touched)
     for (home, weight) in origins {
-      markers.push(Marker { at: center_of(home), size: 1, color: gold * (0.1 + weight * 0.9) })
+      shown.markers.push(Marker {
+        at: center_of(home),
+        size: 1,
+        color: gold * (0.1 + weight * 0.9),
+      })
     }
 
-    markers.append(rings_round(root, stage, gold))
+    shown.markers.append(rings_round(root, stage, gold))
   }
 
-  for leak in readout.blame(pixel) { markers.append(rings_round(leak.crack, stage, ice)) }
-  markers.push(Marker { at: touched, size: stage.picture_scale * 1.3, color: white })
-  draw_markers(edit pass, stage, markers, time)
+  for leak in readout.blame(pixel) { shown.markers.append(rings_round(leak.crack, stage, ice)) }
+  shown.markers.push(Marker { at: touched, size: stage.picture_scale * 1.3, color: white })
+  shown
 }
 
 // One ring goes on the sensor, and one in the picture.
