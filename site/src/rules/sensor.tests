@@ -1,4 +1,7 @@
+import random { Rng }
+import ./charge { Source }
 import ./helpers { at, column_sizes, starlight }
+import ./model { Model, height, width }
 
 fn shine(edit sensor: Sensor, home: Cell, count: Int) {
   for _ in 0..count { _ = sensor.expose(starlight(home), :up) }
@@ -233,4 +236,134 @@ test "a mended, closed sensor reads true at any haste" (steps: List<Step>, haste
   stored = sensor.buckets.packets
   read_all(edit sensor, haste: haste)
   expect sensor.readout.picture == stored and sensor.on_sensor() == 0
+}
+
+// ## The whole sensor, against a plain model
+// Each of these sessions draws its steps from a seed, so that all of them are busy. Half of their
+// places are in a few rows and columns, at the edges and in the middle, where their steps meet.
+
+type Twins { sensor: Sensor, model: Model = Model {}, rng: Rng }
+
+fn Twins.pick<T: Copy>(edit self, choices: [T]) -> T { choices[@rng.below(choices.size)] }
+
+fn Twins.place(edit self) -> (Int, Int) {
+  if @rng.chance(0.5) { return (@rng.below(width), @rng.below(height)) }
+  (@pick([0, 1, 27, 54, 55]), @pick([0, 1, 19, 20, 38, 39]))
+}
+
+// The color tells one pouring from another, so a unit can't pass for one that was freed earlier.
+fn Twins.pour(edit self, count: Int) {
+  (column, row) = @place()
+  unit = Unit { home: at(column, row), source: @pick(Source.all), color: u32.wrap(@rng.next()) }
+  for _ in 0..count {
+    heading = @pick(Heading.all)
+    _ = @sensor.expose(unit, heading)
+    if @model.is_open { @model.free(column, row, unit, heading) }
+    @sensor.warm(unit.home, unit.color, heading)
+    if @model.sites[row][column].flaw == :hot_pixel {
+      @model.free(column, row, Unit { ..unit, source: :heat }, heading)
+    }
+  }
+}
+
+fn Twins.mark(edit self, column: Int, row: Int, flaw: Flaw?) {
+  @sensor.set_flaw(at(column, row), flaw)
+  @model.mark(column, row, flaw)
+}
+
+fn Twins.mark_along(edit self, flaw: Flaw?) {
+  (column, row) = @place()
+  for along in column..min(column + @pick([1, 3, 30]), width) { @mark(along, row, flaw) }
+}
+
+fn Twins.set_shutter(edit self, is_open: Bool) {
+  @sensor.set_shutter(is_open)
+  @model.set_shutter(is_open)
+}
+
+fn Twins.read(edit self, ticks: Int) {
+  @sensor.start_readout()
+  @model.start()
+  haste = @rng.below(100)
+  for _ in 0..ticks {
+    @sensor.tick(haste)
+    @model.tick(haste)
+  }
+}
+
+fn Twins.take_a_step(edit self) {
+  match @rng.below(20) {
+    0..=4 => for _ in 0..6 { @pour(@pick([1, 40, 255, 256, 1500])) }
+    5..=8 => for _ in 0..4 { @mark_along(@pick<Flaw?>([:trap, :hot_pixel, :crack, none])) }
+    9..=13 => {
+      @read(@pick([0, 1, 2, 57, 100, 300, 600, 1200, 2279, 2280]))
+      for _ in 0..3 { @pour(@pick([1, 40, 300])) }
+    }
+    14..=16 => @set_shutter(@rng.chance(0.6))
+    17 => {
+      @model.has_drains = not @model.has_drains
+      @sensor.set_overflow_drains(@model.has_drains)
+    }
+    18 => for row in 0..height {
+      for column in 0..width { @mark(column, row, none) }
+    }
+    else => {
+      @sensor.flush()
+      @model.flush()
+    }
+  }
+}
+
+fn Twins.expect_alike(self) {
+  (sensor, model) = (@sensor, @model)
+  for row, sites in model.sites {
+    for column, site in sites {
+      cell = at(column, row)
+      expect sensor.buckets.packets[cell] == site.bucket
+      expect sensor.defects.caught[cell] == site.trap and sensor.defects.flaws[cell] == site.flaw
+    }
+  }
+
+  expect sensor.readout.register == model.register.reversed()
+  expect sensor.readout.picture == model.picture
+  expect ledger(sensor)[..3] == [model.collected, model.read_out, model.drained]
+  expect [sensor.is_reading, sensor.is_faithful, sensor.is_shutter_open, sensor.has_overflow_drains]
+    == [model.is_reading, model.is_exact, model.is_open, model.has_drains]
+}
+
+// A session takes three pictures, and anything may happen before and during each. Returns the
+// mishaps that showed in them.
+fn play_twins(seed: Int) -> Set<Mishap> {
+  var twins = Twins { sensor: Sensor(), rng: random.new(seed) }, seen = Set<Mishap>()
+  for _ in 0..3 {
+    twins.set_shutter(true)
+    for _ in 0..20 { twins.pour(twins.pick([1, 40, 255, 600])) }
+    if twins.rng.chance(0.7) {
+      for _ in 0..6 { twins.mark_along(:trap) }
+    }
+
+    twins.set_shutter(twins.rng.chance(0.7))
+    for _ in 0..8 {
+      twins.take_a_step()
+      twins.expect_alike()
+    }
+
+    twins.read(2280)
+    twins.expect_alike()
+    for packet in twins.model.picture {
+      for unit in packet { _ = seen.add(unit.mishap) }
+    }
+  }
+
+  seen
+}
+
+test "the whole sensor agrees with a plain model, unit for unit" (seed: Int) {
+  set_time_limit(2m)
+  _ = play_twins(seed)
+}
+
+test "those sessions are busy enough that most of them show every mishap" {
+  set_time_limit(2m)
+  expect List.filled_by(20, seed => play_twins(seed).size).count(kinds => kinds == 4) >= 10
 }

@@ -1,0 +1,119 @@
+// A slow, plain sensor, written from README.md. It shares no logic with the real one, and keeps its
+// cells as they're seen: in rows from the top, and columns from the left.
+import ./charge { Packet, Unit }
+import ./defects { Flaw }
+import ./grid { Heading }
+
+pub const width = 56
+pub const height = 40
+const brim = 255
+
+pub data Site { bucket: Packet = [], trap: Packet = [], flaw: Flaw? = none }
+
+// `register` runs from left to right, so its last packet is the next to be counted. `picture` is in
+// the order of counting.
+pub data Model {
+  sites: List<List<Site>> = List.filled(height, List.filled(width, Site {})),
+  register: List<Packet> = [],
+  picture: List<Packet> = [],
+  is_reading: Bool = false,
+  is_open: Bool = false,
+  has_drains: Bool = false,
+  is_exact: Bool = false,
+  collected: Int = 0,
+  read_out: Int = 0,
+  drained: Int = 0,
+}
+
+pub fn Model.set_shutter(edit self, is_open: Bool) {
+  @is_open = is_open
+  @watch_for_spoilers()
+}
+
+pub fn Model.mark(edit self, column: Int, row: Int, flaw: Flaw?) {
+  @sites[row][column].flaw = flaw
+  if flaw != :trap { @drained += @sites[row][column].trap.take().size }
+  @watch_for_spoilers()
+}
+
+fn Model.watch_for_spoilers(edit self) {
+  if not @is_reading or not @is_exact { return }
+  @is_exact = not @is_open and @sites.all(row => row.all(site => site.flaw is none))
+}
+
+table step_toward(heading: Heading) -> (Int, Int) {
+  :up    => (0, -1)
+  :down  => (0, 1)
+  :left  => (-1, 0)
+  :right => (1, 0)
+}
+
+pub fn Model.free(edit self, column: Int, row: Int, take unit: Unit, heading: Heading) {
+  @collected += 1
+  has_moved = @is_reading and not (@register.is_empty() and @picture.is_empty())
+  if has_moved { unit.mishap = :smeared }
+
+  var (x, y) = (column, row)
+  while 0 <= x < width and 0 <= y < height {
+    if @sites[y][x].bucket.size < brim {
+      @sites[y][x].bucket.push(unit)
+      return
+    }
+
+    if @has_drains { break }
+    unit.mishap = :spilled
+    (x, y) = (x + step_toward(heading).0, y + step_toward(heading).1)
+  }
+
+  @drained += 1
+}
+
+pub fn Model.flush(edit self) {
+  for edit row in @sites {
+    for edit site in row { @drained += site.bucket.take().size + site.trap.take().size }
+  }
+
+  for packet in @register.take() { @drained += packet.size }
+  if @is_reading { (@picture, @is_reading, @is_exact) = ([], false, false) }
+}
+
+pub fn Model.start(edit self) {
+  if @is_reading { return }
+  (@picture, @is_reading, @is_exact) = ([], true, true)
+  @watch_for_spoilers()
+}
+
+pub fn Model.tick(edit self, haste: Int) {
+  if not @is_reading { return }
+  if @register.pop() is some(packet) {
+    @read_out += packet.size
+    @picture.push(packet)
+    @is_reading = @picture.size < width * height
+    return
+  }
+
+  for column in 0..width {
+    var from_above = List<Unit>()
+    for row in 0..height {
+      edit site = @sites[row][column]
+      if site.flaw == :crack { @drained += site.bucket.take().size }
+      if site.flaw == :trap { site.settle(haste) }
+      from_above = replace(edit site.bucket, from_above)
+    }
+
+    @register.push(from_above)
+  }
+}
+
+// Units cross over one at a time, and those that cross together keep their order.
+fn Site.settle(edit self, haste: Int) {
+  wanted = (@bucket.size + @trap.size) * haste / 100
+  (in_trap, in_bucket) = (@trap.size, @bucket.size)
+  while @trap.size < wanted and @bucket.pop() is some(unit) {
+    @trap.insert(in_trap, Unit { ..unit, mishap: :trapped })
+  }
+
+  while @trap.size > wanted and @bucket.size < brim and @trap.pop() is some(unit) {
+    @bucket.insert(in_bucket, unit)
+  }
+}
