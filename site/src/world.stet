@@ -61,6 +61,22 @@ pub fn World.time(self) -> F32 { F32(@steps) * step_seconds }
 pub fn World.lights(self) -> List<Light> { lights.shining(@stars, @time()) }
 
 pub fn World.obey(edit self, order: Order) {
+  claim match order {
+    :shutter(is_open) => @sensor.is_shutter_open == is_open
+    :overflow_drains(is_on) => @sensor.has_overflow_drains == is_on
+    :flush => @sensor.held() == 0
+    :read_out => @sensor.is_reading
+    :mend_all => @sensor.defects.is_flawless()
+    :move_hand(_, _) => @sensor.is_shutter_open == old @sensor.is_shutter_open
+    :pace(_) | :pick(_) | :lift_hand | :touch_pixel(_) => identical(@sensor, old @sensor)
+  }
+
+  // No order makes charge. Only a flush takes any from the buckets, and only that or a new readout
+  // takes the picture away.
+  claim @sensor.collected == old @sensor.collected
+  claim order is :flush or @sensor.buckets == old @sensor.buckets
+  claim order is :flush | :read_out or @sensor.readout == old @sensor.readout
+
   match order {
     :shutter(is_open) => @sensor.set_shutter(is_open)
     :overflow_drains(is_on) => @sensor.set_overflow_drains(is_on)
@@ -79,6 +95,13 @@ pub fn World.obey(edit self, order: Order) {
 }
 
 pub fn World.step(edit self) {
+  claim @sensor.carries_on_from(old @sensor)
+
+  // In the dark, a sensor with no defects neither gains nor loses any charge.
+  claim if not old @sensor.is_shutter_open and (old @sensor.defects).is_flawless() {
+    @sensor.collected == old @sensor.collected and @sensor.drained == old @sensor.drained
+  }
+
   @steps += 1
   @aperture = saturate(@aperture + step_seconds * (if @sensor.is_shutter_open { 3 } else { -3 }))
   @hand.step()

@@ -25,6 +25,13 @@ pub spec fn Readout.is_blank(self) -> Bool {
   @register.is_empty() and @picture.is_empty() and every leaks in @leaks { leaks.is_empty() }
 }
 
+// Whether every pixel that `before` had counted is here, with the same charge and leaks.
+pub spec fn Readout.builds_on(self, before: Readout) -> Bool {
+  before.picture.size <= @picture.size and every pixel, packet in before.picture {
+    @picture[pixel] == packet and @leaks[pixel] == before.leaks[pixel]
+  }
+}
+
 // How many cells' charge has left the grid.
 pub fn Readout.cells_taken(self) -> Int { @picture.size + @register.size }
 

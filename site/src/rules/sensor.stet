@@ -79,7 +79,16 @@ spec fn Sensor.is_set_up_as(self, before: Sensor) -> Bool {
     and @has_overflow_drains == before.has_overflow_drains
 }
 
-spec fn Sensor.held(self) -> Int {
+// Whether nothing but time has passed since `before`. Time doesn't work the controls, spoil an
+// exact copy, or change a pixel that has been counted.
+pub spec fn Sensor.carries_on_from(self, before: Sensor) -> Bool {
+  @is_set_up_as(before)
+    and @is_faithful == before.is_faithful
+    and (before.is_reading or not @is_reading)
+    and @readout.builds_on(before.readout)
+}
+
+pub spec fn Sensor.held(self) -> Int {
   total(@buckets.packets) + total(@defects.caught) + total(@readout.register)
 }
 
