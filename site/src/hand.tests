@@ -39,3 +39,19 @@ test "the lamp shines only while it's pressed, and no brighter for being waved" 
   hand.leave()
   expect hand.lamplight(0).is_empty()
 }
+
+test "each tool leaves its own mark, and only the lamp shines" {
+  (tool, flaw) = each<(Tool, Flaw?)>(
+    (:lamp, none),
+    (:scratch, :trap),
+    (:hot_pixel, :hot_pixel),
+    (:crack, :crack),
+    (:polish, none),
+    (:loupe, none),
+  )
+
+  var hand = Hand { tool }, sensor = Sensor()
+  hand.move_to(edit sensor, vec2(10.5, 20.5), true)
+  expect sensor.defects.flaws[at(10, 20)] == flaw
+  expect hand.lamplight(0).any(light => light.source == :lamp) == (tool == :lamp)
+}

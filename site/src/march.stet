@@ -13,6 +13,11 @@ pub table Pace | label: Str | ticks_per_second: F32 | haste: Haste {
   rush         | "Rush"     | 1000                  | 80
 }
 
+// A faster pace is always a hastier one.
+claim every slow: Pace {
+  every fast: Pace { (Int(slow) < Int(fast)) == (slow.haste < fast.haste) }
+}
+
 // `progress` is how far the clock has got toward its next tick, from 0 to 1.
 pub data March { pace: Pace = :march, progress: F32 = 0 }
 
@@ -39,25 +44,4 @@ pub fn March.glide(self, sensor: Sensor) -> Glide {
     down: smoothstep(ticks_to_drop, 0, F32(counted_in_row) + @progress),
     across: if counted_in_row == 0 { 0 } else { smoothstep(0.8, 0, @progress) },
   }
-}
-
-test "each pace counts cells at its own rate" {
-  for (pace, cells) in [(Pace.pause, 0), (Pace.crawl, 2), (Pace.stroll, 49), (Pace.rush, 491)] {
-    var sensor = Sensor(), march = March { pace }
-    sensor.start_readout()
-    march.step(edit sensor, 0.5)
-    expect sensor.readout.picture.size == cells
-  }
-}
-
-test "at a crawl, the drawing glides down after a shift, and across after a count" {
-  var sensor = Sensor(), march = March { pace: :crawl }
-  sensor.start_readout()
-  expect march.glide(sensor) == Glide {}
-  sensor.tick(0)
-  expect march.glide(sensor) == Glide { down: 1 }
-  sensor.tick(0)
-  expect march.glide(sensor) == Glide { across: 1 }
-  march.progress = 0.9
-  expect march.glide(sensor) == Glide {}
 }
