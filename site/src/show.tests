@@ -67,3 +67,31 @@ test "the tour doesn't replace a picture that the user is looking at" {
   show.step()
   expect show.world.sensor.is_reading
 }
+
+test "stopping the tour lets go of its lamp" {
+  var show = touring(:painting)
+  run_for(edit show, 1)
+  expect not show.world.hand.lamplight(0).is_empty()
+  show.handle(:stop_tour)
+  expect show.world.hand.lamplight(0).is_empty() and show.world.hand.at is none
+}
+
+test "stopping the tour lets go of its pixel, but not of one that the user has touched" (
+  is_users: Bool,
+) {
+  var show = touring(:haste)
+  while show.world.touched_pixel is none { show.step() }
+  if is_users { show.handle(:order(:touch_pixel(100))) }
+  show.handle(:stop_tour)
+  expect show.world.touched_pixel == if is_users { some(100) } else { none }
+}
+
+test "the tour neither points elsewhere nor moves on while the user is looking at a pixel" {
+  set_time_limit(2m)
+  lesson = each(Lesson.haste, Lesson.painting)
+  var show = touring(lesson)
+  while not show.world.sensor.is_reading { show.step() }
+  show.handle(:order(:touch_pixel(100)))
+  run_for(edit show, 20)
+  expect show.tour?.lesson == lesson and show.world.touched_pixel == 100
+}

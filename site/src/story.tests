@@ -64,6 +64,14 @@ test "a pixel with charge from every mishap tells of each, largest first" {
   ]
 }
 
+test "only a bucket that's filled to the brim is called full" {
+  (units, amount) = each((1, "1 unit"), (254, "254 units"), (255, "a full 255 units"))
+  var sensor = Sensor()
+  shine(edit sensor, at(55, 39), units)
+  read_all(edit sensor)
+  expect of_pixel(sensor.readout, at(55, 39)).title == "Column 56, row 40 has {amount}"
+}
+
 test "each source has its own name" {
   expect Source.all.map(source => "{source.name}: {name_of(source)}") == [
     "sky: the night's glow", "star: a star", "moon: the moon", "meteor: a meteor",

@@ -68,7 +68,14 @@ pub fn World.obey(edit self, order: Order) {
     :read_out => @sensor.is_reading
     :mend_all => @sensor.defects.is_flawless()
     :move_hand(_, _) => @sensor.is_shutter_open == old @sensor.is_shutter_open
-    :pace(_) | :pick(_) | :lift_hand | :touch_pixel(_) => identical(@sensor, old @sensor)
+    :pace(pace) => @march.pace == pace
+    :pick(tool) => @hand.tool == tool
+    :lift_hand => @hand.at is none
+    :touch_pixel(pixel) => @touched_pixel == pixel
+  }
+
+  claim if order is :pace(_) | :pick(_) | :lift_hand | :touch_pixel(_) {
+    identical(@sensor, old @sensor)
   }
 
   // No order makes charge. Only a flush takes any from the buckets, and only that or a new readout
