@@ -1,6 +1,9 @@
 // These tests work the page's controls and read its words, in a browser that has no GPU.
 import test_tabs { css, open_tab, wait }
-import ./visiting { expect_all_in_view, expose_for, ledger, open_idle }
+import ./rules/helpers { at }
+import ./story
+import ./world { World }
+import ./visiting { expect_all_in_view, expose_for, ledger, mark, open_idle, point_in }
 
 with test_tabs
 
@@ -36,6 +39,77 @@ test "a picture that's read with the shutter open isn't called exact" {
   expect tab.is_visible("Marching with the shutter open") and tab.is_disabled("Read out")
   wait(2s)
   expect tab.is_visible("Finished") and ledger(tab)[1] > 0
+}
+
+test "a picture isn't called exact if the shutter was open, or a cell cracked, for just a moment" {
+  set_time_limit(2m)
+  tab = open_idle()
+  tab.click("Rush")
+  tab.click("Read out")
+  wait(500ms)
+  if each(true, false) {
+    tab.click("Open shutter")
+    wait(100ms)
+    tab.click("Close shutter")
+  } else {
+    mark(tab, "Crack", 11.5, 30.5)
+    wait(100ms)
+    tab.click("Mend all")
+  }
+
+  wait(2500ms)
+  expect tab.is_visible("Finished")
+    and tab.is_visible("Shutter closed")
+    and tab.is_disabled("Mend all")
+}
+
+test "the ledger adds up in the middle of a march through defects, and after a flush" {
+  set_time_limit(2m)
+  tab = open_idle()
+  expose_for(tab, 2s)
+  mark(tab, "Scratch", 12.5, 35.5)
+  mark(tab, "Crack", 45.5, 30.5)
+  tab.click("Read out")
+  wait(2s)
+  tab.click("Pause")
+  wait(100ms)
+  [collected, on_sensor, read_out, drained] = ledger(tab) else panic("The ledger has changed.")
+  expect on_sensor > 0 and read_out > 0 and drained > 0
+  expect collected == on_sensor + read_out + drained
+
+  tab.click("Flush")
+  wait(100ms)
+  expect ledger(tab) == [collected, 0, read_out, drained + on_sensor]
+  expect tab.is_visible("Nothing read yet")
+}
+
+test "the counter shows the packet that it has just counted" {
+  set_time_limit(2m)
+  tab = open_idle()
+  mark(tab, "Hot pixel", 53.5, 39.5)
+  wait(500ms)
+  tab.click("Mend all")
+  tab.click("Crawl")
+  tab.click("Read out")
+  var shown = List<Text>()
+  for _ in 0..20 {
+    wait(50ms)
+    count = tab.texts(css(".caption.count"))[0]
+    if shown.last() != count { shown.push(count) }
+  }
+
+  expect ledger(tab)[2] > 50 and shown == ["0", "{ledger(tab)[2]}", "0"]
+}
+
+test "the page shows each line of a pixel's story with its amount, and marks the strays" {
+  set_time_limit(2m)
+  tab = open_idle()
+  point_in(tab, "#picture", 11.5, 5.5)
+  wait(100ms)
+  lines = story.of_pixel(World().sensor.readout, at(11, 5)).lines
+  told = lines.map(line => "{line.units} {line.text}")
+  expect told.size == 2 and tab.texts(css(".notes li")) == told
+  expect tab.texts(css(".notes li.stray")) == told.filter(line => line.contains("spilled in"))
 }
 
 test "the keyboard can use a tool too" {

@@ -3,7 +3,7 @@ import gpu
 import graphics { RenderPass }
 import shading { Quad, Rgb, Vec2, abs, exp, fract, rgb, transparent, vec2, white }
 import ../places { center_of, sensor_size }
-import ../rules/charge { Packet, capacity }
+import ../rules/charge { Packet, Unit, capacity }
 import ../rules/readout { Readout }
 import ./chip { brass, graphite, steel }
 import ./liquid
@@ -50,4 +50,11 @@ fn draw_mount(edit pass: RenderPass, stage: Stage) {
       paint(color, rgb(0.45, 0.45, 0.5), stage.cover(abs(edge) - 0.04))
     },
   )
+}
+
+test "a pixel is black when it's empty, and brighter for each unit that it has" {
+  unit = Unit { home: 0, source: :star, color: 0xffffffff }
+  levels = List.filled_by(capacity + 1, units => developed(List.filled(units, unit)).g)
+  expect levels[0] == 0 and levels[capacity] == 1
+  expect every units in 0..capacity { levels[units] < levels[units + 1] }
 }
