@@ -111,12 +111,6 @@ pub fn Defects.take_toll(edit self, edit buckets: Buckets, haste: Haste) -> List
   var leaked: List<Size> = List.filled(cell_count, 0)
   for cell in 0..cell_count {
     invariant every other: Cell {
-      (before, after) = ((old buckets.packets)[other].size, buckets.packets[other].size)
-      leaked[other] == (if other < cell and @flaws[other] == :crack { before } else { 0 })
-        and ((other < cell and @flaws[other] == :trap) or after == before - leaked[other])
-    }
-
-    invariant every other: Cell {
       before = (old self).holding(old buckets, other)
       Holding { packet: buckets.packets[other], caught: @caught[other] }
         == if other < cell { before.after_toll(@flaws[other], haste) } else { before }
