@@ -64,6 +64,27 @@ test "a pixel with charge from every mishap tells of each, largest first" {
   ]
 }
 
+test "a light that's spread over many cells is the main source, if it gave the most" {
+  // Four full buckets each spill 5 units of moonlight upward, and the one below them 6 of a star's.
+  var sensor = Sensor()
+  sensor.set_shutter(true)
+  for row in 6..=10 {
+    for _ in 0..255 { _ = sensor.expose(starlight(at(9, row)), :up) }
+  }
+
+  for row in 6..=9 {
+    for _ in 0..5 {
+      _ = sensor.expose(Unit { home: at(9, row), source: :moon, color: 0 }, :up)
+    }
+  }
+
+  shine(edit sensor, at(9, 10), 6)
+  read_all(edit sensor)
+  expect of_pixel(sensor.readout, at(9, 5)).lines.map(line => "{line.units} {line.text}") == [
+    "26 spilled in from a full bucket. The main source is the moon. The strongest spot is a star, 5 rows down.",
+  ]
+}
+
 test "only a bucket that's filled to the brim is called full" {
   (units, amount) = each((1, "1 unit"), (254, "254 units"), (255, "a full 255 units"))
   var sensor = Sensor()
