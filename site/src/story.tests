@@ -85,6 +85,32 @@ test "a light that's spread over many cells is the main source, if it gave the m
   ]
 }
 
+// Charge that strays into a pixel from one of the four rows below it.
+data Stray { rows_down: Int, source: Source, units: Int }
+  where 1 <= rows_down <= 4 and 1 <= units <= 9
+
+test "whatever strays into a pixel, no light gave more than the one that's called its main source" (
+  strays: List<Stray>,
+) {
+  (pixel, mishap) = (at(9, 5), each(Mishap.spilled, Mishap.trapped, Mishap.smeared))
+  packet = strays.flat_map(stray => {
+    List.filled(stray.units, Unit {
+      home: at(9, 5 + stray.rows_down),
+      source: stray.source,
+      color: 0,
+      mishap,
+    })
+  })
+
+  for share in trace.shares(packet, pixel) {
+    [named] = Source.all.filter(
+      source => tell(share, pixel).contains("main source is {name_of(source)}")
+    ) else panic("A line has to name one main source.")
+    given = Source.all.map(source => packet.count(unit => unit.source == source))
+    expect given[Int(named)] == given.max()
+  }
+}
+
 test "only a bucket that's filled to the brim is called full" {
   (units, amount) = each((1, "1 unit"), (254, "254 units"), (255, "a full 255 units"))
   var sensor = Sensor()

@@ -23,6 +23,11 @@ pub data Share { mishap: Mishap, units: Int, home: Cell, source: Source }
 pub fn shares(packet: [Unit], pixel: Cell) -> List<Share> {
   claim every share in result { share.is_true_of(packet, pixel) }
 
+  // No light is blamed for a share to which another gave more.
+  claim every share in result {
+    is_commonest_source(packet.filter(unit => came_by(unit, share.mishap, pixel)), share.source)
+  }
+
   // A stray share never points at the pixel itself, and no unit from elsewhere passes for its own.
   claim every share in result { share.mishap == :undisturbed or share.home != pixel }
   claim if is_explained(packet, pixel) {
@@ -90,6 +95,11 @@ spec fn came_by(unit: Unit, mishap: Mishap, pixel: Cell) -> Bool {
 spec fn is_commonest_home(units: [Unit], home: Cell) -> Bool {
   most = units.count(unit => unit.home == home)
   most > 0 and every other: Cell { units.count(unit => unit.home == other) <= most }
+}
+
+spec fn is_commonest_source(units: [Unit], source: Source) -> Bool {
+  most = units.count(unit => unit.source == source)
+  every other: Source { units.count(unit => unit.source == other) <= most }
 }
 
 spec fn from_source(units: [Unit], home: Cell, source: Source) -> Int {
