@@ -42,7 +42,15 @@ pub fn of_pixel(readout: Readout, pixel: Cell) -> Story {
 }
 
 fn tell(share: Share, pixel: Cell) -> Text {
-  cause = "{name_of(share.source)}, {way_to(share.home, pixel)}"
+  // A wide, dim light can give the most in all, while a small one makes the streak and gets the
+  // ring.
+  spot = "{name_of(share.home_source)}, {way_to(share.home, pixel)}"
+  cause = if share.source == share.home_source {
+    spot
+  } else {
+    "{name_of(share.source)}. The strongest spot is {spot}"
+  }
+
   match share.mishap {
     :undisturbed => "began right here, chiefly from {name_of(share.source)}."
     :spilled => "spilled in from a full bucket. The main source is {cause}."

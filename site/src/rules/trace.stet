@@ -15,18 +15,13 @@ pub fn origins(packet: [Unit]) -> Map<Cell, Int> {
   counts
 }
 
-// The units that came to a pixel in one way. `home` is where the most of them began, and `source`
-// is what freed the most of those.
-pub data Share { mishap: Mishap, units: Int, home: Cell, source: Source }
+// The units that came to a pixel in one way. `source` is what freed the most of them. `home` is
+// where the most of them began, and `home_source` is what freed the most of those.
+pub data Share { mishap: Mishap, units: Int, source: Source, home: Cell, home_source: Source }
 
 // Divides a pixel's charge by how it got there, with the largest share first.
 pub fn shares(packet: [Unit], pixel: Cell) -> List<Share> {
   claim every share in result { share.is_true_of(packet, pixel) }
-
-  // No light is blamed for a share to which another gave more.
-  claim every share in result {
-    is_commonest_source(packet.filter(unit => came_by(unit, share.mishap, pixel)), share.source)
-  }
 
   // A stray share never points at the pixel itself, and no unit from elsewhere passes for its own.
   claim every share in result { share.mishap == :undisturbed or share.home != pixel }
@@ -69,19 +64,24 @@ pub fn shares(packet: [Unit], pixel: Cell) -> List<Share> {
     units = packet.filter(unit => arrival(unit, pixel) == mishap)
     prove units == packet.filter(unit => came_by(unit, mishap, pixel))
     home = commonest_home(units) else continue
-    found.push(Share { mishap, units: units.size, home, source: commonest_source(units, home) })
+    home_source = commonest_source_in(units, home)
+    source = commonest_source(units, home_source)
+    found.push(Share { mishap, units: units.size, source, home, home_source })
   }
 
   found.sorted_by(share => -share.units)
 }
 
-// Whether a share counts just the units that came in its way, and rightly names the home that gave
-// the most of them, and the source that freed the most of those.
+// Whether a share counts just the units that came in its way, blames no light if another gave more,
+// and rightly names the home that gave the most, and the source that freed the most there.
 pub spec fn Share.is_true_of(self, packet: [Unit], pixel: Cell) -> Bool {
   units = packet.filter(unit => came_by(unit, @mishap, pixel))
-  @units == units.size and is_commonest_home(units, @home) and every other: Source {
-    from_source(units, @home, other) <= from_source(units, @home, @source)
-  }
+  @units == units.size
+    and is_commonest_source(units, @source)
+    and is_commonest_home(units, @home)
+    and every other: Source {
+      from_source(units, @home, other) <= from_source(units, @home, @home_source)
+    }
 }
 
 spec fn came_by(unit: Unit, mishap: Mishap, pixel: Cell) -> Bool {
@@ -118,7 +118,20 @@ fn commonest_home(units: [Unit]) -> Cell? {
   counts.keys().max_by(home => counts.get(home) else 0)
 }
 
-fn commonest_source(units: [Unit], home: Cell) -> Source {
+fn commonest_source(units: [Unit], wins_ties: Source) -> Source {
+  claim is_commonest_source(units, result)
+
+  var best = wins_ties
+  for source in Source.all {
+    if units.count(unit => unit.source == source) > units.count(unit => unit.source == best) {
+      best = source
+    }
+  }
+
+  best
+}
+
+fn commonest_source_in(units: [Unit], home: Cell) -> Source {
   claim every other: Source {
     from_source(units, home, other) <= from_source(units, home, result)
   }

@@ -14,9 +14,9 @@ test "a pixel's charge is divided by how it arrived, and traced to its main sour
     + units(1, at(9, 30), :heat, :smeared)
 
   expect shares(packet, pixel) == [
-    Share { mishap: :spilled, units: 41, home: at(9, 8), source: :moon },
-    Share { mishap: :undisturbed, units: 22, home: pixel, source: :sky },
-    Share { mishap: :smeared, units: 1, home: at(9, 30), source: :heat },
+    Share { mishap: :spilled, units: 41, source: :moon, home: at(9, 8), home_source: :moon },
+    Share { mishap: :undisturbed, units: 22, source: :sky, home: pixel, home_source: :sky },
+    Share { mishap: :smeared, units: 1, source: :heat, home: at(9, 30), home_source: :heat },
   ]
   expect root(packet, pixel) == at(9, 8)
 }
@@ -28,8 +28,17 @@ test "one stray unit makes a root, however many began in the pixel itself" {
 
 test "a tie goes to the home whose charge came first, for the words and the ring alike" {
   packet = units(3, 119, :moon, :spilled) + units(3, 63, :star, :spilled)
-  expect shares(packet, 7) == [Share { mishap: :spilled, units: 6, home: 119, source: :moon }]
+  expect shares(packet, 7)
+    == [Share { mishap: :spilled, units: 6, source: :moon, home: 119, home_source: :moon }]
   expect root(packet, 7) == 119
+}
+
+test "a light that ties for the most is the main source if it's also the strongest spot" {
+  (wide, small) = each((Source.sky, Source.star), (Source.star, Source.sky))
+  packet =
+    units(1, 63, wide, :smeared) + units(1, 119, wide, :smeared) + units(2, 175, small, :smeared)
+  expect shares(packet, 7)
+    == [Share { mishap: :smeared, units: 4, source: small, home: 175, home_source: small }]
 }
 
 test "an empty pixel has no shares, and is its own root" {
