@@ -1,5 +1,5 @@
 // These tests work the page's controls and read its words, in a browser that has no GPU.
-import test_tabs { css, open_tab, wait }
+import test_tabs { BrowserTab, css, open_tab, wait }
 import ./rules/helpers { at }
 import ./story
 import ./world { World }
@@ -112,6 +112,14 @@ test "the page shows each line of a pixel's story with its amount, and marks the
   expect tab.texts(css(".notes li.stray")) == told.filter(line => line.contains("spilled in"))
 }
 
+// Each hot pixel makes 130 units a second.
+fn hot_pixel_count(tab: BrowserTab) -> Int {
+  wait(100ms)
+  before = ledger(tab)[0]
+  wait(1s)
+  (ledger(tab)[0] - before + 65) / 130
+}
+
 test "the keyboard can use a tool too" {
   set_time_limit(2m)
   tab = open_idle()
@@ -123,6 +131,17 @@ test "the keyboard can use a tool too" {
   tab.press("space")
   wait(1s)
   expect not tab.is_disabled("Mend all") and 120 < ledger(tab)[0] < 140
+}
+
+test "two fingers on the sensor mark two cells, and nothing between them" {
+  set_time_limit(2m)
+  tab = open_idle(has_touch_screen: true)
+  tab.click("Hot pixel")
+  tab.finger_down(css("#sensor"), 50.0, 100.0, finger: 1)
+  tab.finger_down(css("#sensor"), 300.0, 100.0, finger: 2)
+  tab.finger_up(finger: 1)
+  tab.finger_up(finger: 2)
+  expect hot_pixel_count(tab) == 2
 }
 
 test "the tour starts by itself, and stops when a control is used" {

@@ -4,8 +4,9 @@ import ./draw/counter
 import ./world { World }
 
 // The tour doesn't start by itself for someone who prefers less motion.
-pub fn open_idle() -> BrowserTab {
+pub fn open_idle(has_touch_screen: Bool = false) -> BrowserTab {
   tab = open_blank_tab()
+  if has_touch_screen { tab.add_touch_screen() }
   tab.set_reduced_motion(true)
   tab.visit("/")
   wait(100ms)
