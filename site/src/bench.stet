@@ -1,6 +1,7 @@
 // The sensor and the picture. These elements are empty, since the canvas shows through them.
+import ./grip { Touch }
 import ./notes { Notes }
-import ./pad { Pad, Touch }
+import ./pad { Pad }
 import ./places { cell_under }
 import ./rules/grid { cell_count }
 import ./session { Status, send }
