@@ -9,23 +9,31 @@ pub type Device = keys | pointer(id: Int)
 
 pub type Act = press(at: Vec2) | move(to: Vec2) | release(at: Vec2) | leave
 
-pub type Grip { pub readonly at: Vec2 = sensor_size / 2 + 0.5, is_pressed: Bool = false }
+// `holder` is the device that's pressing, if there is one.
+pub type Grip { pub readonly at: Vec2 = sensor_size / 2 + 0.5, holder: Device? = none }
 
 pub fn Grip.new() -> Grip { Grip {} }
 
-// Returns what the hand does, in order. A touch is none when it leaves the pad.
-pub fn Grip.hear(edit self, _device: Device, act: Act) -> List<Touch?> {
+// Returns what the hand does, in order. A touch is none when it leaves the pad. The others are
+// ignored while one device is pressing, except that a new press always takes over. So a release
+// that the browser never reports can't jam the pad.
+pub fn Grip.hear(edit self, device: Device, act: Act) -> List<Touch?> {
   match act {
-    :press(at) => (@at, @is_pressed) = (at, true)
+    // The hand comes to the place before it presses, so it isn't dragged there.
+    :press(at) => {
+      (@at, @holder) = (at, device)
+      return [Touch { at, is_pressed: false }, Touch { at, is_pressed: true }]
+    }
+    _ if @holder is some(holder) and holder != device => return []
     :move(to) => @at = to
-    :release(at) => (@at, @is_pressed) = (at, false)
+    :release(at) => (@at, @holder) = (at, none)
     :leave => {
       @let_go()
       return [none]
     }
   }
 
-  [Touch { at: @at, is_pressed: @is_pressed }]
+  [Touch { at: @at, is_pressed: @holder is not none }]
 }
 
-pub fn Grip.let_go(edit self) { @is_pressed = false }
+pub fn Grip.let_go(edit self) { @holder = none }

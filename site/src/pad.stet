@@ -38,7 +38,7 @@ pub view Pad(on.touch: Touch?, ...div) {
     on.keydown.right.prevent={nudge(1, 0)}
     on.keydown.up.prevent={nudge(0, -1)}
     on.keydown.down.prevent={nudge(0, 1)}
-    on.keydown.space.prevent={hear(:keys, :press(@grip.at))}
+    on.keydown.space.prevent={if not event.repeat { hear(:keys, :press(@grip.at)) }}
     on.keyup.space={hear(:keys, :release(@grip.at))}
     on.keydown.escape={leave()}
     ...
