@@ -157,6 +157,20 @@ test "the tour starts by itself, and stops when a control is used" {
   expect tab.is_visible("The buckets are holding charge") and tab.is_visible("Play the tour")
 }
 
+test "a lamp that's held as a lesson begins doesn't shine into its picture" {
+  set_time_limit(2m)
+  tab = open_idle(has_touch_screen: true)
+  cell = tab.bounding_box(css("#sensor")).width / 56
+  tab.finger_down(css("#sensor"), 33.5 * cell, 30.5 * cell)
+  tab.click("Haste")
+  tab.finger_up()
+  wait(10s)
+  point_in(tab, "#picture", 33.5, 30.5)
+  wait(100ms)
+  expect tab.texts(css(".notes li")).filter(line => line.contains("the lamp")) == []
+  expect tab.texts(css(".notes li")).any(line => line.contains("the night's glow"))
+}
+
 test "keys work the camera, and the help lists them" {
   set_time_limit(2m)
   tab = open_idle()
