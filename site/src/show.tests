@@ -1,5 +1,8 @@
 import shading { vec2 }
+import ./hand { Tool }
+import ./places { center_of }
 import ./rules/charge { Mishap, Source }
+import ./rules/grid { Cell }
 import ./rules/trace
 
 fn touring(lesson: Lesson) -> Show {
@@ -40,6 +43,38 @@ test "the first lesson is right to call its picture exact, even on a sensor that
   run_for(edit show, 20)
   expect show.tour?.words.contains("exactly") == true
   expect show.world.sensor.is_faithful and not show.world.sensor.is_reading
+}
+
+// Something that the user does before choosing a lesson.
+type Deed = ask(Order) | hold(Tool, Cell) | choose(Lesson)
+
+test "a lesson plays the same, whatever the user was doing when it began" (
+  deeds: List<Deed>,
+  lesson: Lesson,
+) {
+  set_time_limit(2m)
+  var clean = Show(), used = copy clean
+  for deed in deeds {
+    match deed {
+      :ask(order) => used.handle(:order(order))
+      :hold(tool, cell) => {
+        used.handle(:order(:pick(tool)))
+        used.handle(:order(:move_hand(center_of(cell), true)))
+      }
+      :choose(earlier) => used.handle(:start_tour(earlier))
+    }
+  }
+
+  clean.handle(:start_tour(lesson))
+  used.handle(:start_tour(lesson))
+  for _ in 0..5 {
+    clean.step()
+    used.step()
+  }
+
+  (expected, found) = (clean.world.sensor, used.world.sensor)
+  expect found.collected == expected.collected
+  expect found.buckets == expected.buckets and found.defects == expected.defects
 }
 
 test "the last lesson leads back to the first" {
