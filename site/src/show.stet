@@ -16,8 +16,8 @@ pub fn Show.new() -> Show { Show { world: World() } }
 pub fn Show.handle(edit self, request: Request) {
   match request {
     :start_tour(lesson) => {
-      @stop_tour()
       (@tour, @is_looking) = (Tour(lesson), false)
+      @world.obey(:lift_hand)
       @world.obey(:touch_pixel(none))
     }
     :stop_tour => @stop_tour()
