@@ -133,6 +133,30 @@ test "the keyboard can use a tool too" {
   expect not tab.is_disabled("Mend all") and 120 < ledger(tab)[0] < 140
 }
 
+// The column and row, counted from 0, of the sensor's cell that's outlined for the keyboard.
+fn aimed_at(tab: BrowserTab) -> (F64, F64)? {
+  if not tab.is_visible(css("#sensor .aim")) { return none }
+  (sensor, aim) = (tab.bounding_box(css("#sensor")), tab.bounding_box(css("#sensor .aim")))
+  cell = sensor.width / 56
+  expect cell <= aim.width + 0.1 < cell * 2 and (aim.height - aim.width).abs() < 0.1
+  (
+    ((aim.x + aim.width / 2 - sensor.x) / cell).floor(),
+    ((aim.y + aim.height / 2 - sensor.y) / cell).floor(),
+  )
+}
+
+test "the keyboard's place on the sensor can be seen, for as long as it has the focus" {
+  set_time_limit(2m)
+  tab = open_idle()
+  tab.click("Crack")
+  expect aimed_at(tab) is none
+  tab.focus(css("#sensor"))
+  for key in ["left", "left", "up"] { tab.press(key) }
+  expect aimed_at(tab) == (26.0, 19.0)
+  tab.press("tab")
+  expect aimed_at(tab) is none
+}
+
 test "two fingers on the sensor mark two cells, and nothing between them" {
   set_time_limit(2m)
   tab = open_idle(has_touch_screen: true)
