@@ -157,6 +157,46 @@ test "the keyboard's place on the sensor can be seen, for as long as it has the 
   expect aimed_at(tab) is none
 }
 
+type Approach = by_tab | by_arrows | into_a_corner | after_a_drag_off_the_edge | during_the_tour
+
+test "however the keyboard came to its place, Space marks the cell that's outlined" {
+  set_time_limit(2m)
+  approach = each(Approach.all)
+  tab = open_idle()
+  tab.click("Hot pixel")
+  tab.focus(css("#sensor"))
+  match approach {
+    :by_tab => for key in ["tab", "shift+tab"] { tab.press(key) }
+    :by_arrows => for key in ["right", "down", "down", "left", "left"] { tab.press(key) }
+    :into_a_corner => {
+      point_in(tab, "#sensor", 54.9, 1.1)
+      for key in ["right", "right", "up", "up"] { tab.press(key) }
+    }
+    :after_a_drag_off_the_edge => {
+      tab.press("6")
+      point_in(tab, "#sensor", 54.5, 30.5)
+      tab.pointer_down()
+      point_in(tab, "#sensor", 58.5, 30.5)
+      tab.pointer_up()
+      tab.press("3")
+    }
+    :during_the_tour => {
+      tab.click("Hot and cracked")
+      tab.focus(css("#sensor"))
+      tab.press("up")
+    }
+  }
+
+  (column, row) = aimed_at(tab) else panic("No cell is outlined.")
+  tab.press("space")
+  wait(1s)
+  for button in ["Mend all", "Rush", "Read out"] { tab.click(button) }
+  wait(2500ms)
+  point_in(tab, "#picture", column + 0.5, row + 0.5)
+  wait(100ms)
+  expect tab.texts(css(".notes li"))[0].ends_with("began right here, chiefly from a hot pixel.")
+}
+
 test "two fingers on the sensor mark two cells, and nothing between them" {
   set_time_limit(2m)
   tab = open_idle(has_touch_screen: true)
