@@ -40,7 +40,11 @@ nav [aria-pressed="true"] { color: var(--lamplight); background: #f2b4552e; }
 .bench section { position: relative; }
 .bench h2 { display: flex; justify-content: space-between; gap: 1em; margin: 0 0 calc(var(--bucket) * 1.2); font: 600 0.8rem/1.2 var(--font-sans); letter-spacing: 0.08em; text-transform: uppercase; }
 .bench h2 span { font-weight: 400; letter-spacing: 0; text-transform: none; color: var(--moonlight); font-variant-numeric: tabular-nums; }
-#sensor, #picture { aspect-ratio: 56 / 40; touch-action: none; cursor: crosshair; user-select: none; }
+#sensor, #picture { position: relative; aspect-ratio: 56 / 40; touch-action: none; cursor: crosshair; user-select: none; }
+
+/* This outlines the cell where Space would use the tool. The picture draws an outline of its own. */
+.aim { display: none; position: absolute; width: calc(var(--bucket) * 1.6); aspect-ratio: 1; translate: -50% -50%; border: 1px solid white; border-radius: 2px; box-shadow: 0 0 0 1px black; pointer-events: none; }
+#sensor:focus-visible .aim { display: block; }
 
 /* The register and the counter are drawn in the room under the sensor. */
 .sensor { padding-bottom: calc(var(--bucket) * 4.3 + 1.1rem); }

@@ -1,11 +1,12 @@
 // A surface that the pointer or the arrow keys can move over, and press on.
-import shading { Vec2, vec2 }
+import shading { Vec2, floor, vec2 }
 import ./grip { Act, Device, Grip, Touch }
 import ./places { sensor_size }
 
 // `on.touch` is sent none when the pointer or the focus leaves, or Escape is pressed.
 pub view Pad(on.touch: Touch?, ...div) {
   var grip = Grip()
+  live aim = nearest_center(@grip.at)
 
   fn hear(device: Device, act: Act) {
     for touch in @grip.hear(device, act) { on.touch(touch) }
@@ -13,9 +14,7 @@ pub view Pad(on.touch: Touch?, ...div) {
 
   fn point(event: PointerEvent, act: Act) { hear(:pointer(event.id), act) }
 
-  fn nudge(x: F32, y: F32) {
-    hear(:keys, :move((@grip.at + vec2(x, y)).max(vec2(0.5, 0.5)).min(sensor_size - 0.5)))
-  }
+  fn nudge(x: F32, y: F32) { hear(:keys, :move(nearest_center(@aim + vec2(x, y)))) }
 
   fn leave() {
     @grip.let_go()
@@ -38,12 +37,21 @@ pub view Pad(on.touch: Touch?, ...div) {
     on.keydown.right.prevent={nudge(1, 0)}
     on.keydown.up.prevent={nudge(0, -1)}
     on.keydown.down.prevent={nudge(0, 1)}
-    on.keydown.space.prevent={if not event.repeat { hear(:keys, :press(@grip.at)) }}
-    on.keyup.space={hear(:keys, :release(@grip.at))}
+    on.keydown.space.prevent={if not event.repeat { hear(:keys, :press(@aim)) }}
+    on.keyup.space={hear(:keys, :release(@aim))}
     on.keydown.escape={leave()}
     ...
-  ></div>
+  >
+    <span
+      class="aim"
+      style.left="{@aim.x / sensor_size.x * 100}%"
+      style.top="{@aim.y / sensor_size.y * 100}%"
+    ></span>
+  </div>
 }
+
+// The keys keep to the middles of the cells, though a drag may have ended off the pad.
+fn nearest_center(at: Vec2) -> Vec2 { at.map(floor).max(Vec2.zero()).min(sensor_size - 1) + 0.5 }
 
 fn place_of(event: PointerEvent) -> Vec2 {
   vec2(F32(event.x / max(event.width, 1.0)), F32(event.y / max(event.height, 1.0))) * sensor_size
