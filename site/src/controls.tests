@@ -249,6 +249,17 @@ test "keys work the camera, and the help lists them" {
   expect not tab.is_visible("Work the shutter")
 }
 
+test "holding S opens the shutter, and leaves it open" {
+  set_time_limit(2m)
+  tab = open_idle()
+  tab.key_down("s")
+  for _ in 0..3 {
+    tab.key_repeat("s")
+    wait(50ms)
+    expect tab.texts(css(".sensor h2 span")) == ["Collecting light"]
+  }
+}
+
 test "no run of clicks and keys breaks the page" {
   set_time_limit(3m)
   open_tab("/").run_random_steps(60)
