@@ -1,5 +1,6 @@
 // These tests work the page's controls and read its words, in a browser that has no GPU.
 import test_tabs { BrowserTab, css, open_tab, wait }
+import ./help
 import ./rules/helpers { at }
 import ./story
 import ./world { World }
@@ -257,6 +258,26 @@ test "holding S opens the shutter, and leaves it open" {
     tab.key_repeat("s")
     wait(50ms)
     expect tab.texts(css(".sensor h2 span")) == ["Collecting light"]
+  }
+}
+
+// Any order stops the tour, so the tour shows whether one was given.
+test "each shortcut gives its order as its key goes down, and never again while it's held" {
+  set_time_limit(2m)
+  tab = open_idle()
+  for command in help.commands_for(false, :march) {
+    tab.click("Play the tour")
+    wait(50ms)
+    tab.key_down(command.keys)
+    wait(50ms)
+    tab.click("Play the tour")
+    wait(50ms)
+    tab.key_repeat(command.keys)
+    tab.key_up(command.keys)
+    wait(50ms)
+    expect tab.is_visible("Take over")
+    tab.click("Take over")
+    wait(50ms)
   }
 }
 

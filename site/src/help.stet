@@ -9,7 +9,7 @@ import ./world { Order }
 
 pub live commands = commands_for(session.status.is_shutter_open, session.status.pace)
 
-fn commands_for(is_shutter_open: Bool, pace: Pace) -> List<Command<Order>> {
+pub fn commands_for(is_shutter_open: Bool, pace: Pace) -> List<Command<Order>> {
   slower = Pace.all[max(Int(pace) - 1, 0)]
   faster = Pace.all[min(Int(pace) + 1, Pace.all.size - 1)]
   camera: List<Command<Order>> = [
