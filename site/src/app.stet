@@ -13,7 +13,11 @@ view Page() {
 
   <main
     class="dark"
-    on.keydown={if @listener.press(event, help.commands) is some(order) and not event.repeat { session.send(order) }}
+    on.keydown={
+      if @listener.press(event, help.commands) is some(order) and not event.repeat {
+        session.send(order)
+      }
+    }
   >
     <canvas aria-hidden="true" on.mount={session.draw_on(element)}></canvas>
     <header>

@@ -25,9 +25,10 @@ pub view Pad(on.touch: Touch?, ...div) {
   <div
     role="application"
     tabindex="0"
-    on.pointerdown={
-      point(event, if event.button == 0 { :press(place_of(event)) } else { :release(place_of(event)) })
-    }
+    on.pointerdown={point(
+      event,
+      if event.button == 0 { :press(place_of(event)) } else { :release(place_of(event)) },
+    )}
     on.pointermove={point(event, :move(place_of(event)))}
     on.pointerup={point(event, :release(place_of(event)))}
     on.pointerleave={if not event.touch { point(event, :leave) }}
