@@ -67,7 +67,7 @@ pub fn World.obey(edit self, order: Order) {
     :flush => @sensor.held() == 0
     :read_out => @sensor.is_reading
     :mend_all => @sensor.defects.is_flawless()
-    :move_hand(_, _) => @sensor.is_shutter_open == old @sensor.is_shutter_open
+    :move_hand(to, _) => identical(@hand.at, some(to))
     :pace(pace) => @march.pace == pace
     :pick(tool) => @hand.tool == tool
     :lift_hand => @hand.at is none
@@ -77,6 +77,15 @@ pub fn World.obey(edit self, order: Order) {
   claim if order is :pace(_) | :pick(_) | :lift_hand | :touch_pixel(_) {
     identical(@sensor, old @sensor)
   }
+
+  // An order works its own control, and no other.
+  claim order is :shutter(_) or @sensor.is_shutter_open == old @sensor.is_shutter_open
+  claim order is :overflow_drains(_)
+    or @sensor.has_overflow_drains == old @sensor.has_overflow_drains
+  claim order is :move_hand(_, true) | :mend_all
+    or @sensor.defects.flaws == old @sensor.defects.flaws
+  claim order is :pace(_) or @march.pace == old @march.pace
+  claim order is :pick(_) or @hand.tool == old @hand.tool
 
   // No order makes charge. Only a flush takes any from the buckets, and only that or a new readout
   // takes the picture away.
@@ -103,6 +112,14 @@ pub fn World.obey(edit self, order: Order) {
 
 pub fn World.step(edit self) {
   claim @sensor.carries_on_from(old @sensor)
+  claim @march.pace == old @march.pace and @hand.tool == old @hand.tool
+
+  // Until a readout begins, the buckets only ever fill.
+  claim if not old @sensor.is_reading {
+    every cell: Cell {
+      @sensor.buckets.packets[cell].size >= (old @sensor.buckets.packets)[cell].size
+    }
+  }
 
   // In the dark, a sensor with no defects neither gains nor loses any charge.
   claim if not old @sensor.is_shutter_open and (old @sensor.defects).is_flawless() {
