@@ -243,6 +243,47 @@ test "a packet that's drained twice names both cracks, in the order that it met 
   ]
 }
 
+// ## Charge from an earlier readout
+
+fn charge_lines(sensor: Sensor, row: Int) -> List<Text> {
+  story_in(sensor, row).lines.map(line => "{line.units} {line.text}")
+}
+
+// Light fell on row 5 halfway through a readout, and has been marched as far as row 25.
+fn with_leftovers() -> Sensor {
+  var sensor = Sensor()
+  read_until(edit sensor, 20)
+  shine(edit sensor, in_row(5), 30)
+  read_all(edit sensor)
+  sensor
+}
+
+test "an exact copy says that light from the last march stayed behind, unless it was flushed" {
+  var (sensor, flushed) = (with_leftovers(), with_leftovers())
+  read_all(edit sensor)
+  expect sensor.is_faithful and story_in(sensor, 25).crack_lines.is_empty()
+  expect charge_lines(sensor, 25)
+    == ["30 stayed behind from an earlier readout. The main source is a star, 20 rows up."]
+  expect trace.root(sensor.readout.picture[in_row(25)], in_row(25)) == in_row(5)
+
+  flushed.flush()
+  read_all(edit flushed)
+  expect story_in(flushed, 25) == Story { title: "Column 12, row 25 has 0 units" }
+}
+
+test "an exact copy says that the last march's tail stayed behind, and blames no trap" {
+  var sensor = Sensor()
+  shine(edit sensor, in_row(1), 200)
+  sensor.set_flaw(in_row(31), :trap)
+  read_all(edit sensor)
+  sensor.set_flaw(in_row(31), none)
+  read_all(edit sensor)
+  expect sensor.is_faithful and sensor.readout.blame(in_row(40)).is_empty()
+  expect charge_lines(sensor, 40)
+    == ["50 stayed behind from an earlier readout. The main source is a star, 39 rows up."]
+}
+
+// ## Random sessions
 // Generated sessions keep to the last two columns and a few rows, so that their steps meet.
 const busy_rows = [0, 1, 19, 37, 38, 39]
 
