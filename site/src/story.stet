@@ -2,6 +2,7 @@
 import ./rules/charge { Mishap, Source, capacity }
 import ./rules/grid { Cell, column_of, row_of }
 import ./rules/readout { Leak, Readout }
+import ./rules/sensor { Sensor }
 import ./rules/trace { Share }
 
 pub data Line { mishap: Mishap, units: Int, text: Text }
@@ -39,6 +40,15 @@ pub fn of_pixel(readout: Readout, pixel: Cell) -> Story {
     }),
     crack_lines: readout.blame(pixel).map(tell_leak),
   }
+}
+
+// An exact copy never says that charge joined on the march or left a trap, and names no defect.
+pub proof fn exact_copy_blames_no_march(sensor: Sensor, pixel: Cell) {
+  require sensor.is_faithful
+
+  spec story = of_pixel(sensor.readout, pixel)
+  claim every line in story.lines { line.mishap is not :smeared | :trapped }
+  claim story.crack_lines.is_empty()
 }
 
 fn tell(share: Share, pixel: Cell) -> Text {

@@ -2,7 +2,6 @@ import ./march { Pace }
 import ./rules/charge { Unit }
 import ./rules/defects { Flaw, Haste }
 import ./rules/helpers { at, starlight }
-import ./rules/sensor { Sensor }
 
 // A star in column 9 and row 5 has spilled 45 units upward, and the cell beside it has a crack.
 // That cell and the ones above and below it each held one unit.

@@ -31,6 +31,13 @@ pub spec fn is_explained(packet: [Unit], pixel: Int) -> Bool {
   }
 }
 
+// Whether no unit in these packets says that it joined on the march, or left a trap.
+pub spec fn blame_no_march(packets: [Packet]) -> Bool {
+  every packet in packets {
+    every unit in packet { unit.mishap is not :smeared | :trapped }
+  }
+}
+
 // The units in these packets. Claims use this one, since its sum can't overflow.
 pub spec fn total(packets: [Packet]) -> Int { packets.sum(packet => packet.size) }
 

@@ -2,7 +2,8 @@
 // methods, so the rules hold whatever the sky, the tour or the user does.
 import ./buckets { Buckets }
 import ./charge {
-  Mishap, Packet, Unit, alike, capacity, count_units, is_explained, total, total_alike,
+  Mishap, Packet, Unit, alike, blame_no_march, capacity, count_units, is_explained, total,
+  total_alike,
 }
 import ./defects { Defects, Flaw, Haste, Holding }
 import ./grid { Cell, Heading, cell_count, columns, rows }
@@ -49,6 +50,9 @@ pub type Sensor {
   claim every cell: Cell {
     is_explained(@buckets.packets[cell], cell + @cells_marched())
   }
+  // No readout starts with charge in its buckets that blames the march, so a faithful one has none.
+  claim if not @is_reading { blame_no_march(@buckets.packets) }
+  claim blame_no_march(@stored)
   // A faithful picture blames no crack.
   claim if @is_faithful {
     every leaks in @readout.leaks { leaks.is_empty() }
