@@ -113,6 +113,20 @@ test "the page shows each line of a pixel's story with its amount, and marks the
   expect tab.texts(css(".notes li.stray")) == told.filter(line => line.contains("spilled in"))
 }
 
+test "an exact copy that follows a hasty readout tells of the charge that stayed behind" {
+  set_time_limit(2m)
+  tab = open_idle()
+  for button in ["Open shutter", "Rush", "Read out"] { tab.click(button) }
+  wait(2500ms)
+  for button in ["Close shutter", "Read out"] { tab.click(button) }
+  wait(2500ms)
+  point_in(tab, "#picture", 11.5, 30.5)
+  wait(100ms)
+  expect tab.is_visible("An exact copy of what the buckets held")
+  [stray] = tab.texts(css(".notes li.stray")) else panic("There should be one line about strays.")
+  expect stray.contains(" stayed behind from an earlier readout. The main source is ")
+}
+
 // Each hot pixel makes 130 units a second.
 fn hot_pixel_count(tab: BrowserTab) -> Int {
   wait(100ms)

@@ -66,6 +66,7 @@ fn tell(share: Share, pixel: Cell) -> Text {
     :spilled => "spilled in from a full bucket. The main source is {cause}."
     :trapped => "left a trap too late. The main source is {cause}."
     :smeared => "joined on the march. The main source is {cause}."
+    :stayed => "stayed behind from an earlier readout. The main source is {cause}."
   }
 }
 

@@ -91,7 +91,7 @@ data Stray { rows_down: Int, source: Source, units: Int }
 test "whatever strays into a pixel, no light gave more than the one that's called its main source" (
   strays: List<Stray>,
 ) {
-  (pixel, mishap) = (at(9, 5), each(Mishap.spilled, Mishap.trapped, Mishap.smeared))
+  (pixel, mishap) = (at(9, 5), each(Mishap.spilled, Mishap.trapped, Mishap.smeared, Mishap.stayed))
   packet = strays.flat_map(stray => {
     List.filled(stray.units, Unit {
       home: at(9, 5 + stray.rows_down),
@@ -280,6 +280,49 @@ test "an exact copy says that the last march's tail stayed behind, and blames no
   expect sensor.is_faithful and sensor.readout.blame(in_row(40)).is_empty()
   expect charge_lines(sensor, 40)
     == ["50 stayed behind from an earlier readout. The main source is a star, 39 rows up."]
+}
+
+test "charge that stayed behind, and that a trap then catches, left a trap too late" {
+  var sensor = with_leftovers()
+  sensor.set_flaw(in_row(31), :trap)
+  read_all(edit sensor)
+  expect charge_lines(sensor, 25)
+    == ["15 stayed behind from an earlier readout. The main source is a star, 20 rows up."]
+  expect charge_lines(sensor, 24)
+    == ["8 left a trap too late. The main source is a star, 19 rows up."]
+}
+
+test "charge that's still in a trap when a readout ends hasn't stayed behind" {
+  var sensor = Sensor()
+  shine(edit sensor, in_row(1), 200)
+  sensor.set_flaw(in_row(40), :trap)
+  for _ in 0..2 { read_all(edit sensor) }
+  expect charge_lines(sensor, 40)
+    == ["50 left a trap too late. The main source is a star, 39 rows up."]
+}
+
+test "a spill can stay behind, and charge that stays in its own pixel began right there" {
+  var sensor = Sensor()
+  read_until(edit sensor, 40)
+  shine(edit sensor, in_row(5), 300)
+  expect sensor.buckets.packets[in_row(5)].all(unit => unit.mishap == :smeared)
+  for _ in 0..2 { read_all(edit sensor) }
+  expect charge_lines(sensor, 5) == ["255 began right here, chiefly from a star."]
+  expect charge_lines(sensor, 4)
+    == ["45 stayed behind from an earlier readout. The main source is a star, 1 row down."]
+}
+
+test "charge that stayed behind has a line of its own, in order of size among the others" {
+  var sensor = with_leftovers()
+  shine(edit sensor, in_row(25), 7)
+  read_until(edit sensor, 3)
+  shine(edit sensor, in_row(28), 40)
+  read_all(edit sensor)
+  expect charge_lines(sensor, 25) == [
+    "40 joined on the march. The main source is a star, 3 rows down.",
+    "30 stayed behind from an earlier readout. The main source is a star, 20 rows up.",
+    "7 began right here, chiefly from a star.",
+  ]
 }
 
 // ## Random sessions

@@ -93,6 +93,21 @@ pub fn Buckets.top_up(edit self, cell: Cell, take units: Packet) {
   @packets[cell].append(units)
 }
 
+// The packets once every unit says that it stayed behind. Nothing else about them changes.
+pub spec fn Buckets.packets_left_behind(self) -> [Packet] {
+  @packets.map(packet => packet.map(unit => Unit { ..unit, mishap: :stayed }))
+}
+
+pub fn Buckets.leave_behind(edit self) {
+  claim @packets == (old self).packets_left_behind()
+  claim total(@packets) == total(old @packets)
+  claim every model: Unit {
+    total_alike(@packets, model) == total_alike(old @packets, model)
+  }
+
+  @packets = @packets.map(packet => packet.map(unit => Unit { ..unit, mishap: :stayed }))
+}
+
 // Moves every row down by one, and returns the row that drops off the bottom.
 pub fn Buckets.shift_down(edit self) -> List<Packet> {
   claim result == (old @packets)[..columns]

@@ -8,8 +8,9 @@ pub const capacity = 255
 // What freed a unit of charge.
 pub type Source = sky | star | moon | meteor | aircraft | cabin | lamp | heat
 
-// The latest thing to have knocked a unit out of its place in the picture, if anything has.
-pub type Mishap = undisturbed | spilled | trapped | smeared
+// The latest thing to have knocked a unit out of its place in the picture, if anything has. A unit
+// has `stayed` if it was in a bucket when a readout ended.
+pub type Mishap = undisturbed | spilled | trapped | smeared | stayed
 
 // `home` is the cell where the unit was freed. `color` is that of the light, as packed bytes, which
 // no real electron could tell you.
@@ -26,7 +27,7 @@ pub spec fn is_explained(packet: [Unit], pixel: Int) -> Bool {
     match unit.mishap {
       :undisturbed => unit.home == pixel
       :smeared => unit.home % columns == pixel % columns
-      :spilled | :trapped => true
+      :spilled | :trapped | :stayed => true
     }
   }
 }

@@ -88,7 +88,7 @@ pub fn Model.tick(edit self, haste: Int) {
   if @register.pop() is some(packet) {
     @read_out += packet.size
     @picture.push(packet)
-    @is_reading = @picture.size < width * height
+    if @picture.size == width * height { @finish() }
     return
   }
 
@@ -102,6 +102,15 @@ pub fn Model.tick(edit self, haste: Int) {
     }
 
     @register.push(from_above)
+  }
+}
+
+fn Model.finish(edit self) {
+  @is_reading = false
+  for edit row in @sites {
+    for edit site in row {
+      for edit unit in site.bucket { unit.mishap = :stayed }
+    }
   }
 }
 

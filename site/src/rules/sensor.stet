@@ -309,11 +309,13 @@ pub fn Sensor.tick(edit self, haste: Haste) {
       }
   }
 
-  // A count makes the register's first packet into the next pixel, and moves nothing else.
+  // A count makes the register's first packet into the next pixel, and moves nothing else. After
+  // the last one, whatever is in the buckets has stayed behind.
   claim if not (old @readout.register).is_empty() {
     @readout.picture == old @readout.picture + [(old @readout.register)[0]]
       and @readout.register == (old @readout.register)[1..]
-      and @buckets == old @buckets
+      and @buckets.packets
+        == (if @is_reading { old @buckets.packets } else { (old @buckets).packets_left_behind() })
       and @defects == old @defects
   }
 
@@ -355,5 +357,6 @@ pub fn Sensor.tick(edit self, haste: Haste) {
   } else {
     @read_out += @readout.count_next()
     @is_reading = not @readout.is_finished()
+    if not @is_reading { @buckets.leave_behind() }
   }
 }

@@ -331,11 +331,11 @@ fn Twins.expect_alike(self) {
     == [model.is_reading, model.is_exact, model.is_open, model.has_drains]
 }
 
-// A session takes three pictures, and anything may happen before and during each. Returns the
+// A session takes four pictures, and anything may happen before and during each. Returns the
 // mishaps that showed in them.
 fn play_twins(seed: Int) -> Set<Mishap> {
   var twins = Twins { sensor: Sensor(), rng: random.new(seed) }, seen = Set<Mishap>()
-  for _ in 0..3 {
+  for _ in 0..4 {
     twins.set_shutter(true)
     for _ in 0..20 { twins.pour(twins.pick([1, 40, 255, 600])) }
     if twins.rng.chance(0.7) {
@@ -365,5 +365,5 @@ test "the whole sensor agrees with a plain model, unit for unit" (seed: Int) {
 
 test "those sessions are busy enough that most of them show every mishap" {
   set_time_limit(2m)
-  expect List.filled_by(20, seed => play_twins(seed).size).count(kinds => kinds == 4) >= 10
+  expect List.filled_by(20, seed => play_twins(seed).size).count(kinds => kinds == 5) >= 10
 }
