@@ -4,7 +4,7 @@ import ./help
 import ./rules/helpers { at }
 import ./story
 import ./world { World }
-import ./visiting { expect_all_in_view, expose_for, ledger, mark, open_idle, point_in }
+import ./visiting { drag_down, expect_all_in_view, expose_for, ledger, mark, open_idle, point_in }
 
 with test_tabs
 
@@ -125,6 +125,35 @@ test "an exact copy that follows a hasty readout tells of the charge that stayed
   expect tab.is_visible("An exact copy of what the buckets held")
   [stray] = tab.texts(css(".notes li.stray")) else panic("There should be one line about strays.")
   expect stray.contains(" stayed behind from an earlier readout. The main source is ")
+}
+
+fn stroll_with_the_shutter_open(tab: BrowserTab) {
+  for button in ["Open shutter", "Stroll", "Read out"] { tab.click(button) }
+  wait(24s)
+  expect tab.is_visible("Finished")
+}
+
+// Touches a pixel of column 12, and returns its lines, which have to lie inside 1280 by 800.
+fn lines_in_view(tab: BrowserTab, row: Int) -> List<Text> {
+  point_in(tab, "#picture", 11.5, F64(row) - 0.5)
+  wait(100ms)
+  expect tab.texts(css(".notes h3"))[0].starts_with("Column 12, row {row} has ")
+  for line in tab.bounding_boxes(css(".notes li")) {
+    expect 0 <= line.x and line.x + line.width <= 1280
+    expect 0 <= line.y and line.y + line.height <= 800
+  }
+
+  tab.texts(css(".notes li"))
+}
+
+test "a long crack is told in one line, which is inside the window" {
+  set_time_limit(3m)
+  tab = open_idle()
+  tab.resize(1280, 800)
+  drag_down(tab, "Crack", 11, 36)
+  stroll_with_the_shutter_open(tab)
+  [told] = lines_in_view(tab, 8).filter(line => line.contains("crack")) else panic("not one line")
+  expect told.contains(" cracks in column 12, rows 11 to 3")
 }
 
 // Each hot pixel makes 130 units a second.

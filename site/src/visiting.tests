@@ -99,6 +99,15 @@ pub fn expose_for(tab: BrowserTab, time: Duration) {
   wait(500ms)
 }
 
+// Drags a tool down column 12. Rows count from 1, as the page's words do.
+pub fn drag_down(tab: BrowserTab, tool: Str, from_row: F64, to_row: F64) {
+  tab.click(tool)
+  point_in(tab, "#sensor", 11.5, from_row - 0.5)
+  tab.pointer_down()
+  point_in(tab, "#sensor", 11.5, to_row - 0.5)
+  tab.pointer_up()
+}
+
 pub fn mark(tab: BrowserTab, tool: Str, x: F64, y: F64) {
   tab.click(tool)
   point_in(tab, "#sensor", x, y)
