@@ -156,6 +156,20 @@ test "a long crack is told in one line, which is inside the window" {
   expect told.contains(" cracks in column 12, rows 11 to 3")
 }
 
+test "no pixel of a ruined column has more than three lines about defects, or any out of view" {
+  set_time_limit(3m)
+  tab = open_idle()
+  tab.resize(1280, 800)
+  drag_down(tab, "Scratch", 11, 20)
+  drag_down(tab, "Crack", 21, 36)
+  stroll_with_the_shutter_open(tab)
+  counts = List.filled_by(40, k => {
+    lines_in_view(tab, k + 1).count(line => line.contains(" in column 12, row"))
+  })
+
+  expect counts.max() is some(1..=3)
+}
+
 // Each hot pixel makes 130 units a second.
 fn hot_pixel_count(tab: BrowserTab) -> Int {
   wait(100ms)

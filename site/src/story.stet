@@ -20,6 +20,9 @@ pub fn of_pixel(readout: Readout, pixel: Cell) -> Story {
     result.lines.is_empty() and result.crack_lines.is_empty()
   }
 
+  // However many defects it met, its lines about them are few enough to fit in the window.
+  claim result.crack_lines.size <= 3
+
   // Its lines add up to its charge.
   claim if readout.picture.get(pixel) is some(packet) {
     result.lines.sum(line => line.units) == packet.size
