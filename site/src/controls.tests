@@ -138,7 +138,7 @@ fn lines_in_view(tab: BrowserTab, row: Int) -> List<Text> {
   point_in(tab, "#picture", 11.5, F64(row) - 0.5)
   wait(100ms)
   expect tab.texts(css(".notes h3"))[0].starts_with("Column 12, row {row} has ")
-  for line in tab.bounding_boxes(css(".notes li")) {
+  for line in tab.bounding_boxes(css(".notes h3, .notes li")) {
     expect 0 <= line.x and line.x + line.width <= 1280
     expect 0 <= line.y and line.y + line.height <= 800
   }

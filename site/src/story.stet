@@ -1,8 +1,9 @@
 // Tells in words where a pixel's charge began.
 import ./rules/charge { Mishap, Source, capacity }
 import ./rules/grid { Cell, column_of, row_of }
-import ./rules/readout { Leak, Readout }
+import ./rules/readout { Readout }
 import ./rules/sensor { Sensor }
+import ./rules/tally { Tally, tallies }
 import ./rules/trace { Share }
 
 pub data Line { mishap: Mishap, units: Int, text: Text }
@@ -11,11 +12,11 @@ pub data Story { title: Text, lines: List<Line> = [], crack_lines: List<Text> = 
 
 // This is given only the readout, since the sensor may have changed since the picture was made.
 pub fn of_pixel(readout: Readout, pixel: Cell) -> Story {
-  // A pixel that has been read has a line for each of its shares, and then one for each leak.
+  // A pixel that has been read has a line for each of its shares, and then one for each tally.
   claim if readout.picture.get(pixel) is some(packet) {
     result.lines == trace.shares(packet, pixel)
         .map(share => Line { mishap: share.mishap, units: share.units, text: tell(share, pixel) })
-      and result.crack_lines == readout.leaks[pixel].map(tell_leak)
+      and result.crack_lines == tallies(readout.leaks[pixel]).map(tell_tally)
   } else {
     result.lines.is_empty() and result.crack_lines.is_empty()
   }
@@ -41,7 +42,7 @@ pub fn of_pixel(readout: Readout, pixel: Cell) -> Story {
     lines: trace.shares(packet, pixel).map(share => {
       Line { mishap: share.mishap, units: share.units, text: tell(share, pixel) }
     }),
-    crack_lines: readout.blame(pixel).map(tell_leak),
+    crack_lines: tallies(readout.blame(pixel)).map(tell_tally),
   }
 }
 
@@ -73,9 +74,16 @@ fn tell(share: Share, pixel: Cell) -> Text {
   }
 }
 
-fn tell_leak(leak: Leak) -> Text {
-  place = "column {column_of(leak.crack) + 1}, row {row_of(leak.crack) + 1}"
-  "A crack in {place} drained {leak.units.with_noun("unit", "units")} on the march."
+fn tell_tally(tally: Tally) -> Text {
+  column = column_of(tally.first) + 1
+  (first_row, last_row) = (row_of(tally.first) + 1, row_of(tally.last) + 1)
+  defects = if tally.defects == 1 {
+    "A crack in column {column}, row {first_row}"
+  } else {
+    "{tally.defects} cracks in column {column}, rows {first_row} to {last_row},"
+  }
+
+  "{defects} drained {tally.units.with_noun("unit", "units")} on the march."
 }
 
 table name_of(source: Source) -> Str {

@@ -242,6 +242,29 @@ test "a packet that's drained twice names both cracks, in the order that it met 
   ]
 }
 
+// One unit falls on the packet for row 8 as it reaches each of these cracks.
+fn drained_by(rows: [Int]) -> Sensor {
+  var sensor = with_cracks(rows)
+  for row in rows {
+    read_until(edit sensor, row - 8)
+    shine(edit sensor, in_row(row), 1)
+  }
+
+  read_all(edit sensor)
+  sensor
+}
+
+test "three cracks get a line each, and four share one" {
+  expect story_in(drained_by([20, 22, 31]), 8).crack_lines == [
+    "A crack in column 12, row 20 drained 201 units on the march.",
+    "A crack in column 12, row 22 drained 1 unit on the march.",
+    "A crack in column 12, row 31 drained 1 unit on the march.",
+  ]
+
+  expect story_in(drained_by([20, 22, 31, 40]), 8).crack_lines
+    == ["4 cracks in column 12, rows 20 to 40, drained 204 units on the march."]
+}
+
 // ## Charge from an earlier readout
 
 fn charge_lines(sensor: Sensor, row: Int) -> List<Text> {
@@ -343,11 +366,29 @@ type Step =
   | shifts(u8, Haste)
   | flush
 
-// A model in which a label rides along with each packet, and is written on at each crack. Labels
-// are in rows, with the top one first. `arrived` has those that have left the grid.
-type Labels { riding: List<List<List<Text>>>, arrived: List<List<List<Text>>> = [] }
+data Note { row: Int, units: Int }
 
-fn blank_row() -> List<List<Text>> { List.filled(grid.columns, List<Text>()) }
+// A model in which a label rides along with each packet, and gets a note at each crack. Labels are
+// in rows, with the top one first. `arrived` has those that have left the grid.
+type Labels { riding: List<List<List<Note>>>, arrived: List<List<List<Note>>> = [] }
+
+fn blank_row() -> List<List<Note>> { List.filled(grid.columns, List<Note>()) }
+
+fn read_label(notes: [Note], column: Int) -> List<Text> {
+  if notes.size > 3 { return [sentence(notes, column)] }
+  notes.map(note => sentence([note], column))
+}
+
+fn sentence(notes: [Note], column: Int) -> Text {
+  (rows, units) = (notes.map(note => note.row + 1).sorted(), notes.sum(note => note.units))
+  amount = if units == 1 { "1 unit" } else { "{units.with_commas()} units" }
+  place = "in column {column + 1}"
+  if rows is [row] {
+    return "A crack {place}, row {row} drained {amount} on the march."
+  }
+
+  "{rows.size} cracks {place}, rows {rows[0]} to {rows[rows.size - 1]}, drained {amount} on the march."
+}
 
 fn Labels.new() -> Labels { Labels { riding: List.filled(grid.rows, blank_row()) } }
 
@@ -356,10 +397,7 @@ fn Labels.shift(edit self, sensor: Sensor) {
     for column in 54..56 {
       units = sensor.buckets.packets[at(column, row)].size
       if sensor.defects.flaws[at(column, row)] != :crack or units == 0 { continue }
-      amount = if units == 1 { "1 unit" } else { "{units} units" }
-      @riding[row][column].push(
-        "A crack in column {column + 1}, row {row + 1} drained {amount} on the march."
-      )
+      @riding[row][column].push(Note { row, units })
     }
   }
 
@@ -405,7 +443,8 @@ fn Session.check_pixel(edit self, column: Int, row: Int) {
   }
 
   expect story == @told.get_or_insert(pixel, story)
-  expect story.crack_lines == @labels.arrived[row - (grid.rows - @labels.arrived.size)][column]
+  notes = @labels.arrived[row - (grid.rows - @labels.arrived.size)][column]
+  expect story.crack_lines == read_label(notes, column)
 }
 
 // Each session begins with charge in every row, and some cracks, so that most of them lose some.
