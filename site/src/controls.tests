@@ -167,7 +167,7 @@ test "no pixel of a ruined column has more than three lines about defects, or an
     lines_in_view(tab, k + 1).count(line => line.contains(" in column 12, row"))
   })
 
-  expect counts.max() is some(1..=3)
+  expect counts.max() == 3
 }
 
 // Each hot pixel makes 130 units a second.

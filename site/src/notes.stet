@@ -25,7 +25,7 @@ view PixelStory(story: Story) {
     for line in story.lines key line.mishap {
       <li class.stray={line.mishap != :undisturbed}><b>"{line.units}"</b>" {line.text}"</li>
     }
-    for line in story.crack_lines { <li>{line}</li> }
+    for line in story.defect_lines { <li>{line}</li> }
   </ul>
 }
 

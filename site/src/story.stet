@@ -1,5 +1,6 @@
 // Tells in words where a pixel's charge began.
 import ./rules/charge { Mishap, Source, capacity }
+import ./rules/defects { Effect }
 import ./rules/grid { Cell, column_of, row_of }
 import ./rules/readout { Readout }
 import ./rules/sensor { Sensor }
@@ -8,7 +9,7 @@ import ./rules/trace { Share }
 
 pub data Line { mishap: Mishap, units: Int, text: Text }
 
-pub data Story { title: Text, lines: List<Line> = [], crack_lines: List<Text> = [] }
+pub data Story { title: Text, lines: List<Line> = [], defect_lines: List<Text> = [] }
 
 // This is given only the readout, since the sensor may have changed since the picture was made.
 pub fn of_pixel(readout: Readout, pixel: Cell) -> Story {
@@ -16,13 +17,13 @@ pub fn of_pixel(readout: Readout, pixel: Cell) -> Story {
   claim if readout.picture.get(pixel) is some(packet) {
     result.lines == trace.shares(packet, pixel)
         .map(share => Line { mishap: share.mishap, units: share.units, text: tell(share, pixel) })
-      and result.crack_lines == tallies(readout.leaks[pixel]).map(tell_tally)
+      and result.defect_lines == tallies(readout.tolls[pixel]).map(tell_tally)
   } else {
-    result.lines.is_empty() and result.crack_lines.is_empty()
+    result.lines.is_empty() and result.defect_lines.is_empty()
   }
 
   // However many defects it met, its lines about them are few enough to fit in the window.
-  claim result.crack_lines.size <= 3
+  claim result.defect_lines.size <= 3
 
   // Its lines add up to its charge.
   claim if readout.picture.get(pixel) is some(packet) {
@@ -42,7 +43,7 @@ pub fn of_pixel(readout: Readout, pixel: Cell) -> Story {
     lines: trace.shares(packet, pixel).map(share => {
       Line { mishap: share.mishap, units: share.units, text: tell(share, pixel) }
     }),
-    crack_lines: tallies(readout.blame(pixel)).map(tell_tally),
+    defect_lines: tallies(readout.blame(pixel)).map(tell_tally),
   }
 }
 
@@ -52,7 +53,7 @@ pub proof fn exact_copy_blames_no_march(sensor: Sensor, pixel: Cell) {
 
   spec story = of_pixel(sensor.readout, pixel)
   claim every line in story.lines { line.mishap is not :smeared | :trapped }
-  claim story.crack_lines.is_empty()
+  claim story.defect_lines.is_empty()
 }
 
 fn tell(share: Share, pixel: Cell) -> Text {
@@ -77,13 +78,20 @@ fn tell(share: Share, pixel: Cell) -> Text {
 fn tell_tally(tally: Tally) -> Text {
   column = column_of(tally.first) + 1
   (first_row, last_row) = (row_of(tally.first) + 1, row_of(tally.last) + 1)
+  (noun, verb) = words_for(tally.effect)
   defects = if tally.defects == 1 {
-    "A crack in column {column}, row {first_row}"
+    "A {noun} in column {column}, row {first_row}"
   } else {
-    "{tally.defects} cracks in column {column}, rows {first_row} to {last_row},"
+    "{tally.defects} {noun}s in column {column}, rows {first_row} to {last_row},"
   }
 
-  "{defects} drained {tally.units.with_noun("unit", "units")} on the march."
+  "{defects} {verb} {tally.units.with_noun("unit", "units")} on the march."
+}
+
+table words_for(effect: Effect) -> (Str, Str) {
+  :drained   => ("crack", "drained")
+  :held_back => ("trap", "held back")
+  :added     => ("trap", "added")
 }
 
 table name_of(source: Source) -> Str {

@@ -128,7 +128,7 @@ test "each source has its own name" {
 test "a crack is blamed only for the pixels whose charge passed through it" {
   sensor = photographed()
   expect [at(10, 4), at(10, 5), at(10, 6), at(9, 4)].map(
-    pixel => not of_pixel(sensor.readout, pixel).crack_lines.is_empty()
+    pixel => not of_pixel(sensor.readout, pixel).defect_lines.is_empty()
   ) == [true, true, false, false]
 }
 
@@ -173,7 +173,7 @@ test "a pixel names the crack that drained it, mended or not, until the next rea
   told = story_in(sensor, 8)
   expect told == Story {
     title: "Column 12, row 8 has 0 units",
-    crack_lines: ["A crack in column 12, row 31 drained 200 units on the march."],
+    defect_lines: ["A crack in column 12, row 31 drained 200 units on the march."],
   }
 
   expect story_in(sensor, 9) == Story { title: "Column 12, row 9 has 0 units" }
@@ -186,7 +186,7 @@ test "a pixel names the crack that drained it, mended or not, until the next rea
 test "a crack that finds the packet empty isn't named" {
   var sensor = with_cracks([20, 31])
   read_all(edit sensor)
-  expect story_in(sensor, 8).crack_lines
+  expect story_in(sensor, 8).defect_lines
     == ["A crack in column 12, row 20 drained 200 units on the march."]
 }
 
@@ -199,8 +199,8 @@ test "a crack made during the march is named only by the packets that were still
 
   read_all(edit sensor)
   expect story_in(sensor, 29).title == "Column 12, row 29 has 100 units"
-  expect story_in(sensor, 29).crack_lines.is_empty()
-  expect story_in(sensor, 8).crack_lines
+  expect story_in(sensor, 29).defect_lines.is_empty()
+  expect story_in(sensor, 8).defect_lines
     == ["A crack in column 12, row 31 drained 200 units on the march."]
 }
 
@@ -213,10 +213,10 @@ test "a drained packet names and rings no crack while it waits in the register" 
     sensor.tick(Pace.march.haste)
   }
 
-  expect story_in(sensor, 8).crack_lines.size == 1
+  expect story_in(sensor, 8).defect_lines.size == 1
 }
 
-test "each pixel of a trap's tail says what the crack took from its own packet" {
+test "each pixel of a trap's tail says what the trap and then the crack did to its own packet" {
   var sensor = with_cracks([31])
   sensor.set_flaw(in_row(20), :trap)
   read_all(edit sensor)
@@ -224,9 +224,13 @@ test "each pixel of a trap's tail says what the crack took from its own packet" 
     "1 unit", "2 units", "3 units", "6 units", "13 units", "25 units", "50 units", "100 units",
   ]
   for row in 1..=8 {
+    verb = if row == 8 { "held back" } else { "added" }
     expect story_in(sensor, row) == Story {
       title: "Column 12, row {row} has 0 units",
-      crack_lines: ["A crack in column 12, row 31 drained {amounts[row - 1]} on the march."],
+      defect_lines: [
+        "A trap in column 12, row 20 {verb} {amounts[row - 1]} on the march.",
+        "A crack in column 12, row 31 drained {amounts[row - 1]} on the march.",
+      ],
     }
   }
 }
@@ -236,7 +240,7 @@ test "a packet that's drained twice names both cracks, in the order that it met 
   read_until(edit sensor, 15)
   shine(edit sensor, in_row(23), 1)
   read_all(edit sensor)
-  expect story_in(sensor, 8).crack_lines == [
+  expect story_in(sensor, 8).defect_lines == [
     "A crack in column 12, row 20 drained 200 units on the march.",
     "A crack in column 12, row 31 drained 1 unit on the march.",
   ]
@@ -255,14 +259,86 @@ fn drained_by(rows: [Int]) -> Sensor {
 }
 
 test "three cracks get a line each, and four share one" {
-  expect story_in(drained_by([20, 22, 31]), 8).crack_lines == [
+  expect story_in(drained_by([20, 22, 31]), 8).defect_lines == [
     "A crack in column 12, row 20 drained 201 units on the march.",
     "A crack in column 12, row 22 drained 1 unit on the march.",
     "A crack in column 12, row 31 drained 1 unit on the march.",
   ]
 
-  expect story_in(drained_by([20, 22, 31, 40]), 8).crack_lines
+  expect story_in(drained_by([20, 22, 31, 40]), 8).defect_lines
     == ["4 cracks in column 12, rows 20 to 40, drained 204 units on the march."]
+}
+
+// ## Traps
+
+fn read_through(traps: [Int], cracks: [Int] = []) -> Sensor {
+  var sensor = with_cracks(cracks)
+  for row in traps { sensor.set_flaw(in_row(row), :trap) }
+  read_all(edit sensor)
+  sensor
+}
+
+// All that a pixel says below its title.
+fn all_lines(sensor: Sensor, row: Int) -> List<Text> {
+  charge_lines(sensor, row) + story_in(sensor, row).defect_lines
+}
+
+test "a pixel names the trap that dimmed or brightened it, whatever is scratched or mended later" {
+  var sensor = read_through([31])
+  for _ in 0..2 {
+    expect all_lines(sensor, 8) == [
+      "100 began right here, chiefly from a star.",
+      "A trap in column 12, row 31 held back 100 units on the march.",
+    ]
+
+    expect all_lines(sensor, 7) == [
+      "50 left a trap too late. The main source is a star, 1 row down.",
+      "A trap in column 12, row 31 added 50 units on the march.",
+    ]
+
+    expect story_in(sensor, 1).defect_lines
+      == ["A trap in column 12, row 31 added 1 unit on the march."]
+    expect all_lines(sensor, 9).is_empty()
+    sensor.set_flaw(in_row(31), none)
+    sensor.set_flaw(in_row(20), :trap)
+  }
+}
+
+test "four traps share a line, and one that left a packet the same size isn't named" {
+  sensor = read_through([20, 21, 22, 23])
+  expect story_in(sensor, 8).title == "Column 12, row 8 has 13 units"
+  expect story_in(sensor, 8).defect_lines
+    == ["4 traps in column 12, rows 20 to 23, held back 187 units on the march."]
+  expect story_in(sensor, 7).title == "Column 12, row 7 has 25 units"
+  expect story_in(sensor, 7).defect_lines == [
+    "A trap in column 12, row 20 added 50 units on the march.",
+    "A trap in column 12, row 22 held back 12 units on the march.",
+    "A trap in column 12, row 23 held back 13 units on the march.",
+  ]
+}
+
+test "more than three defects are told as cracks, traps that held back, and traps that added" {
+  sensor = read_through([20, 21, 22, 23], cracks: [31])
+  expect story_in(sensor, 7) == Story {
+    title: "Column 12, row 7 has 0 units",
+    defect_lines: [
+      "A crack in column 12, row 31 drained 25 units on the march.",
+      "2 traps in column 12, rows 22 to 23, held back 25 units on the march.",
+      "A trap in column 12, row 20 added 50 units on the march.",
+    ],
+  }
+}
+
+test "a trap isn't said to have added the light that landed in its cell" {
+  var sensor = Sensor()
+  sensor.set_flaw(in_row(31), :trap)
+  read_until(edit sensor, 23)
+  shine(edit sensor, in_row(31), 40)
+  read_all(edit sensor)
+  expect all_lines(sensor, 8) == [
+    "20 joined on the march. The main source is a star, 23 rows down.",
+    "A trap in column 12, row 31 held back 20 units on the march.",
+  ]
 }
 
 // ## Charge from an earlier readout
@@ -283,7 +359,7 @@ fn with_leftovers() -> Sensor {
 test "an exact copy says that light from the last march stayed behind, unless it was flushed" {
   var (sensor, flushed) = (with_leftovers(), with_leftovers())
   read_all(edit sensor)
-  expect sensor.is_faithful and story_in(sensor, 25).crack_lines.is_empty()
+  expect sensor.is_faithful and story_in(sensor, 25).defect_lines.is_empty()
   expect charge_lines(sensor, 25)
     == ["30 stayed behind from an earlier readout. The main source is a star, 20 rows up."]
   expect trace.root(sensor.readout.picture[in_row(25)], in_row(25)) == in_row(5)
@@ -309,10 +385,15 @@ test "charge that stayed behind, and that a trap then catches, left a trap too l
   var sensor = with_leftovers()
   sensor.set_flaw(in_row(31), :trap)
   read_all(edit sensor)
-  expect charge_lines(sensor, 25)
-    == ["15 stayed behind from an earlier readout. The main source is a star, 20 rows up."]
-  expect charge_lines(sensor, 24)
-    == ["8 left a trap too late. The main source is a star, 19 rows up."]
+  expect all_lines(sensor, 25) == [
+    "15 stayed behind from an earlier readout. The main source is a star, 20 rows up.",
+    "A trap in column 12, row 31 held back 15 units on the march.",
+  ]
+
+  expect all_lines(sensor, 24) == [
+    "8 left a trap too late. The main source is a star, 19 rows up.",
+    "A trap in column 12, row 31 added 8 units on the march.",
+  ]
 }
 
 test "charge that's still in a trap when a readout ends hasn't stayed behind" {
@@ -360,44 +441,60 @@ type Step =
   | light(Spot, u8)
   | glow
   | crack(Spot)
+  | scratch(Spot)
   | mark(Spot, Flaw?)
   | start
   | ticks(u8, Haste)
   | shifts(u8, Haste)
   | flush
 
-data Note { row: Int, units: Int }
+data Note { row: Int, noun: Text, verb: Text, units: Int }
 
-// A model in which a label rides along with each packet, and gets a note at each crack. Labels are
+// A model in which a label rides along with each packet, and gets a note at each defect. Labels are
 // in rows, with the top one first. `arrived` has those that have left the grid.
 type Labels { riding: List<List<List<Note>>>, arrived: List<List<List<Note>>> = [] }
 
 fn blank_row() -> List<List<Note>> { List.filled(grid.columns, List<Note>()) }
 
 fn read_label(notes: [Note], column: Int) -> List<Text> {
-  if notes.size > 3 { return [sentence(notes, column)] }
-  notes.map(note => sentence([note], column))
+  if notes.size <= 3 { return notes.map(note => sentence([note], column)) }
+  ["drained", "held back", "added"]
+    .map(verb => notes.filter(note => note.verb == verb))
+    .filter(group => not group.is_empty())
+    .map(group => sentence(group, column))
 }
 
 fn sentence(notes: [Note], column: Int) -> Text {
   (rows, units) = (notes.map(note => note.row + 1).sorted(), notes.sum(note => note.units))
   amount = if units == 1 { "1 unit" } else { "{units.with_commas()} units" }
-  place = "in column {column + 1}"
-  if rows is [row] {
-    return "A crack {place}, row {row} drained {amount} on the march."
-  }
-
-  "{rows.size} cracks {place}, rows {rows[0]} to {rows[rows.size - 1]}, drained {amount} on the march."
+  (noun, deed) = (notes[0].noun, "{notes[0].verb} {amount} on the march.")
+  if rows is [row] { return "A {noun} in column {column + 1}, row {row} {deed}" }
+  "{rows.size} {noun}s in column {column + 1}, rows {rows[0]} to {rows[rows.size - 1]}, {deed}"
 }
 
 fn Labels.new() -> Labels { Labels { riding: List.filled(grid.rows, blank_row()) } }
 
-fn Labels.shift(edit self, sensor: Sensor) {
+fn Labels.shift(edit self, sensor: Sensor, haste: Haste) {
   for row in 0..grid.rows {
     for column in 54..56 {
-      units = sensor.buckets.packets[at(column, row)].size
-      if sensor.defects.flaws[at(column, row)] != :crack or units == 0 { continue }
-      @riding[row][column].push(Note { row, units })
+      cell = at(column, row)
+      (came_with, caught) = (sensor.buckets.packets[cell].size, sensor.defects.caught[cell].size)
+      (noun, left_with) = match sensor.defects.flaws[cell] {
+        some(:crack) => ("crack", 0)
+        some(:trap) => ("trap", min(came_with + caught - (came_with + caught) * haste / 100, 255))
+        else => continue
+      }
+
+      if left_with == came_with { continue }
+      verb = if noun == "crack" {
+        "drained"
+      } else if left_with < came_with {
+        "held back"
+      } else {
+        "added"
+      }
+
+      @riding[row][column].push(Note { row, noun, verb, units: (left_with - came_with).abs() })
     }
   }
 
@@ -409,7 +506,7 @@ fn Labels.shift(edit self, sensor: Sensor) {
 type Session { sensor: Sensor, labels: Labels, told: Map<Cell, Story> = Map() }
 
 fn Session.tick(edit self, haste: Haste) {
-  if @sensor.is_reading and @sensor.readout.register.is_empty() { @labels.shift(@sensor) }
+  if @sensor.is_reading and @sensor.readout.register.is_empty() { @labels.shift(@sensor, haste) }
   @sensor.tick(haste)
 }
 
@@ -422,6 +519,9 @@ fn Session.play(edit self, step: Step) {
       for column in 54..56 { shine(edit @sensor, at(column, row), 1 + row % 3) }
     }
     :crack(spot) => @sensor.set_flaw(spot.cell(), :crack)
+    :scratch(spot) => for row in busy_rows[spot.level]..min(busy_rows[spot.level] + 5, grid.rows) {
+      @sensor.set_flaw(at(spot.column, row), :trap)
+    }
     :mark(spot, flaw) => @sensor.set_flaw(spot.cell(), flaw)
     :start => @sensor.start_readout()
     :ticks(count, haste) => for _ in 0..count { @tick(haste) }
@@ -438,17 +538,18 @@ fn Session.check_pixel(edit self, column: Int, row: Int) {
   pixel = at(column, row)
   story = of_pixel(@sensor.readout, pixel)
   if pixel >= @sensor.readout.picture.size {
-    expect story.crack_lines.is_empty()
+    expect story.defect_lines.is_empty()
     return
   }
 
   expect story == @told.get_or_insert(pixel, story)
   notes = @labels.arrived[row - (grid.rows - @labels.arrived.size)][column]
-  expect story.crack_lines == read_label(notes, column)
+  expect story.defect_lines == read_label(notes, column)
 }
 
-// Each session begins with charge in every row, and some cracks, so that most of them lose some.
-test "a pixel names just the cracks that drained it, and keeps to its story" (
+// Each session begins with charge in every row, and some defects, so that most pixels meet some.
+test "a pixel names just the defects that changed it, and keeps to its story" (
+  traps: List<Spot>,
   cracks: (Spot, Spot, Spot),
   before: List<Step>,
   during: List<Step>,
@@ -456,7 +557,13 @@ test "a pixel names just the cracks that drained it, and keeps to its story" (
 ) {
   var session = Session { sensor: Sensor(), labels: Labels() }
   opening: List<Step> = [:glow, :crack(cracks.0), :crack(cracks.1), :crack(cracks.2)]
-  for step in opening + before + [:start] + during + [:shifts(40, 50)] + after {
+  for step in traps.map(spot => Step.scratch(spot))
+      + opening
+      + before
+      + [:start]
+      + during
+      + [:shifts(40, 50)]
+      + after {
     session.play(step)
   }
 }

@@ -8,6 +8,8 @@ import ./liquid { Pool }
 import ./shapes { paint }
 import ./stage { Stage }
 
+pub const pink = rgb(1, 0.2, 0.6)
+
 // `caught` is the charge that's stuck there.
 data Mark { flaw: Flaw, caught: Pool }
 
@@ -40,7 +42,7 @@ fn trap(offset: Vec2, caught: Pool, stage: Stage) -> Rgba {
   var color = transparent
   if caught.fill > 0 { color = paint(color, caught.color * 0.6, stage.cover(bead)) }
 
-  paint(color, rgb(1, 0.2, 0.6), stage.cover(gouge - 0.12))
+  paint(color, pink, stage.cover(gouge - 0.12))
 }
 
 fn ember(offset: Vec2, pulse: F32, stage: Stage) -> Rgba {

@@ -7,6 +7,7 @@ import ../rules/charge { Packet }
 import ../rules/grid { Cell }
 import ../rules/readout { Readout }
 import ../rules/trace
+import ./flaws { pink }
 import ./shapes { paint }
 import ./stage { Stage }
 import ./threads { Thread }
@@ -47,7 +48,11 @@ fn highlight_of(stage: Stage, readout: Readout, pixel: Cell) -> Highlight {
     shown.markers.append(rings_round(root, stage, gold))
   }
 
-  for leak in readout.blame(pixel) { shown.markers.append(rings_round(leak.crack, stage, ice)) }
+  for toll in readout.blame(pixel) {
+    color = if toll.effect.flaw == :trap { pink } else { ice }
+    shown.markers.append(rings_round(toll.cell, stage, color))
+  }
+
   shown.markers.push(Marker { at: touched, size: stage.picture_scale * 1.3, color: white })
   shown
 }

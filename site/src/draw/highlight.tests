@@ -12,7 +12,7 @@ const bench = Stage {
 }
 
 // Each light is a row of column 9, and how many units fall there. They all spill upward.
-fn photograph(lights: [(Int, Int)], cracks: [Int] = []) -> Readout {
+fn photograph(lights: [(Int, Int)], cracks: [Int] = [], traps: [Int] = []) -> Readout {
   var sensor = Sensor()
   sensor.set_shutter(true)
   for (row, units) in lights {
@@ -21,8 +21,9 @@ fn photograph(lights: [(Int, Int)], cracks: [Int] = []) -> Readout {
 
   sensor.set_shutter(false)
   for row in cracks { sensor.set_flaw(at(9, row), :crack) }
+  for row in traps { sensor.set_flaw(at(9, row), :trap) }
   sensor.start_readout()
-  while sensor.is_reading { sensor.tick(0) }
+  while sensor.is_reading { sensor.tick(50) }
   sensor.readout
 }
 
@@ -65,6 +66,29 @@ test "an emptied pixel rings just the crack that drained it, and fades nothing" 
   shown = highlight_of(bench, photograph([(5, 100)], cracks: [20, 30]), at(9, 5))
   expect rings(shown, ice) == [vec2(9.5, 20.5), vec2(104.75, 10.25)] and shown.markers.size == 3
   expect shown.streak.is_empty() and shown.threads.is_empty()
+}
+
+// Where the rings go for these rows of column 9: on the sensor, and in the picture.
+fn round_rows(rows: [F32]) -> List<Vec2> {
+  rows.flat_map(row => [vec2(9.5, row + 0.5), vec2(104.75, row / 2 + 0.25)])
+}
+
+test "a trap is ringed in pink by the pixels that it dimmed or brightened, and by no other" {
+  readout = photograph([(7, 200)], traps: [30])
+  for row in [7, 6, 0] {
+    shown = highlight_of(bench, readout, at(9, row))
+    expect rings(shown, pink) == round_rows([30]) and rings(shown, ice).is_empty()
+    expect rings(shown, gold) == round_rows([7])
+  }
+
+  expect rings(highlight_of(bench, readout, at(9, 8)), pink).is_empty()
+}
+
+test "every defect that a line counts is ringed in its own color" {
+  readout = photograph([(7, 200)], cracks: [30], traps: [19, 20, 21, 22])
+  (star, tail) = (highlight_of(bench, readout, at(9, 7)), highlight_of(bench, readout, at(9, 6)))
+  expect rings(star, pink) == round_rows([19, 20, 21, 22]) and rings(star, ice) == round_rows([30])
+  expect rings(tail, pink) == round_rows([19, 21, 22]) and rings(tail, ice) == round_rows([30])
 }
 
 test "a pixel that hasn't been read is only outlined" {

@@ -11,6 +11,32 @@ pub type Flaw = trap | hot_pixel | crack
 // sound cell passes on everything, at any speed.
 pub type Haste = Int where 0 <= it < 100
 
+// The ways in which a flaw can change the size of a packet.
+pub table Effect | flaw: Flaw {
+  drained        | :crack
+  held_back      | :trap
+  added          | :trap
+}
+
+pub spec fn Effect.gain(self, units: Int) -> Int {
+  if self == :added { units } else { -units }
+}
+
+// What the flaw in one cell did to one packet.
+pub data Toll { cell: Cell, effect: Effect, units: Size }
+
+// Whether a toll tells just what happened: that this flaw changed a packet's size by `gain`.
+pub spec fn Toll.tells_of(self, cell: Cell, flaw: Flaw?, gain: Int) -> Bool {
+  @cell == cell and @effect.flaw == flaw and @units > 0 and @effect.gain(@units) == gain
+}
+
+pub spec fn net_gain(tolls: [Toll]) -> Int { tolls.sum(toll => toll.effect.gain(toll.units)) }
+
+// How many units a toll took off the sensor.
+pub fn leaked(toll: Toll?) -> Int {
+  if toll is some(paid) and paid.effect == :drained { paid.units } else { 0 }
+}
+
 // `caught` is the charge that's stuck in each cell.
 pub type Defects { pub readonly flaws: List<Flaw?>, pub readonly caught: List<Packet> }
   where flaws.size == cell_count and caught.size == cell_count
@@ -83,13 +109,13 @@ pub proof fn haste_holds_back(holding: Holding, slow: Haste, fast: Haste) {
   claim holding.settled(0).caught.is_empty() or holding.settled(0).packet.size == capacity
 }
 
-// Lets every trap and crack act on the charge that's about to leave it. Returns how many units
-// leaked away in each cell.
-pub fn Defects.take_toll(edit self, edit buckets: Buckets, haste: Haste) -> List<Size> {
+// Lets every trap and crack act on the charge that's about to leave it. Returns the toll in each
+// cell whose packet changed in size.
+pub fn Defects.take_toll(edit self, edit buckets: Buckets, haste: Haste) -> List<Toll?> {
   claim result.size == cell_count and @flaws == old @flaws
-  claim total(buckets.packets) + total(@caught) + result.sum()
+  claim total(buckets.packets) + total(@caught) + result.sum(leaked)
     == total(old buckets.packets) + total(old @caught)
-  claim if @is_flawless() { buckets == old buckets and result.sum() == 0 }
+  claim if @is_flawless() { buckets == old buckets and result.sum(leaked) == 0 }
 
   claim every cell: Cell {
     @holding(buckets, cell) == (old self).holding(old buckets, cell).after_toll(@flaws[cell], haste)
@@ -101,14 +127,12 @@ pub fn Defects.take_toll(edit self, edit buckets: Buckets, haste: Haste) -> List
       <= total_alike(old buckets.packets, model) + total_alike(old @caught, model)
   }
 
-  // A crack takes the whole packet, and a cell with no crack or trap leaves it as it is.
   claim every cell: Cell {
-    (before, after) = ((old buckets.packets)[cell].size, buckets.packets[cell].size)
-    result[cell] == (if @flaws[cell] == :crack { before } else { 0 })
-      and (@flaws[cell] == :trap or after == before - result[cell])
+    gain = buckets.packets[cell].size - (old buckets.packets)[cell].size
+    if result[cell] is some(toll) { toll.tells_of(cell, @flaws[cell], gain) } else { gain == 0 }
   }
 
-  var leaked: List<Size> = List.filled(cell_count, 0)
+  var tolls: List<Toll?> = List.filled(cell_count, none)
   for cell in 0..cell_count {
     invariant every other: Cell {
       before = (old self).holding(old buckets, other)
@@ -116,14 +140,27 @@ pub fn Defects.take_toll(edit self, edit buckets: Buckets, haste: Haste) -> List
         == if other < cell { before.after_toll(@flaws[other], haste) } else { before }
     }
 
+    came_with = buckets.packets[cell].size
     match @flaws[cell] {
-      some(:trap) => settle(edit @caught[cell], edit buckets, cell, haste)
-      some(:crack) => leaked[cell] = buckets.scoop(cell, buckets.packets[cell].size).size
+      some(:trap) => {
+        settle(edit @caught[cell], edit buckets, cell, haste)
+        gain = buckets.packets[cell].size - came_with
+        if gain < 0 {
+          tolls[cell] = Toll { cell, effect: :held_back, units: -gain }
+        }
+
+        if gain > 0 { tolls[cell] = Toll { cell, effect: :added, units: gain } }
+      }
+      some(:crack) if came_with > 0 => tolls[cell] = Toll {
+        cell,
+        effect: :drained,
+        units: buckets.scoop(cell, came_with).size,
+      }
       else => {}
     }
   }
 
-  leaked
+  tolls
 }
 
 // Shares the charge in a cell between its trap and its bucket. So a trap swallows part of a bright

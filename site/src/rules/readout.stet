@@ -1,18 +1,16 @@
 // The march to the counter. Each row drops into the register, a line of buckets below the grid,
 // which then hands its packets to the counter one at a time. Each packet becomes a pixel.
 import ./charge { Packet, is_explained, total }
+import ./defects { Toll }
 import ./grid { Cell, cell_count, columns }
 
-// What one crack drained from one packet.
-pub data Leak { crack: Cell, units: Size }
-
 // The first packet in `register` is next to the counter. `picture` has a packet for each cell that
-// has been counted so far. `leaks` has what each pixel's packet has lost to cracks, oldest first.
+// has been counted so far. `tolls` has what defects have done to each pixel's packet, oldest first.
 pub type Readout {
   pub readonly register: List<Packet> = [],
   pub readonly picture: List<Packet> = [],
-  pub readonly leaks: List<List<Leak>> = List.filled(cell_count, List<Leak>()),
-} where leaks.size == cell_count
+  pub readonly tolls: List<List<Toll>> = List.filled(cell_count, List<Toll>()),
+} where tolls.size == cell_count
   claim @register.size <= columns
   claim @cells_taken() % columns == 0 and @cells_taken() <= cell_count
   // A unit that's out of place can say why.
@@ -22,13 +20,13 @@ pub type Readout {
 pub fn Readout.new() -> Readout { Readout {} }
 
 pub spec fn Readout.is_blank(self) -> Bool {
-  @register.is_empty() and @picture.is_empty() and every leaks in @leaks { leaks.is_empty() }
+  @register.is_empty() and @picture.is_empty() and every tolls in @tolls { tolls.is_empty() }
 }
 
-// Whether every pixel that `before` had counted is here, with the same charge and leaks.
+// Whether every pixel that `before` had counted is here, with the same charge and tolls.
 pub spec fn Readout.builds_on(self, before: Readout) -> Bool {
   before.picture.size <= @picture.size and every pixel, packet in before.picture {
-    @picture[pixel] == packet and @leaks[pixel] == before.leaks[pixel]
+    @picture[pixel] == packet and @tolls[pixel] == before.tolls[pixel]
   }
 }
 
@@ -37,32 +35,29 @@ pub fn Readout.cells_taken(self) -> Int { @picture.size + @register.size }
 
 pub fn Readout.is_finished(self) -> Bool { @picture.size == cell_count }
 
-// The cracks that a pixel names and rings. It has none until it has been counted.
-pub fn Readout.blame(self, pixel: Cell) -> [Leak] {
-  claim if @picture.get(pixel) is none { result.is_empty() } else { result == @leaks[pixel] }
+// The defects that a pixel names and rings. It has none until it has been counted.
+pub fn Readout.blame(self, pixel: Cell) -> [Toll] {
+  claim if @picture.get(pixel) is none { result.is_empty() } else { result == @tolls[pixel] }
 
-  if pixel < @picture.size { @leaks[pixel] } else { [] }
+  if pixel < @picture.size { @tolls[pixel] } else { [] }
 }
 
-// Puts what just leaked away in each cell down to the pixel that its packet will become. The rows
-// that have come in at the top since the readout began will be in no pixel.
-pub fn Readout.record_leaks(edit self, leaked: [Size]) {
-  proved require leaked.size == cell_count
+// Puts the toll that was just taken in each cell down to the pixel that its packet will become. The
+// rows that have come in at the top since the readout began will be in no pixel.
+pub fn Readout.record(edit self, latest: [Toll?]) {
+  proved require latest.size == cell_count
   claim @register == old @register and @picture == old @picture
   claim every pixel: Cell {
-    if Cell.of(pixel - @cells_taken()) is some(cell) and leaked[cell] > 0 {
-      @leaks[pixel] == (old @leaks)[pixel] + [Leak { crack: cell, units: leaked[cell] }]
+    if Cell.of(pixel - @cells_taken()) is some(cell) and latest[cell] is some(toll) {
+      @tolls[pixel] == (old @tolls)[pixel] + [toll]
     } else {
-      @leaks[pixel] == (old @leaks)[pixel]
+      @tolls[pixel] == (old @tolls)[pixel]
     }
   }
 
   taken = @cells_taken()
   for pixel in taken..cell_count {
-    cell = pixel - taken
-    if leaked[cell] > 0 {
-      @leaks[pixel].push(Leak { crack: cell, units: leaked[cell] })
-    }
+    if latest[pixel - taken] is some(toll) { @tolls[pixel].push(toll) }
   }
 }
 

@@ -5,9 +5,9 @@ import ./charge {
   Mishap, Packet, Unit, alike, blame_no_march, capacity, count_units, is_explained, total,
   total_alike,
 }
-import ./defects { Defects, Flaw, Haste, Holding }
+import ./defects { Defects, Flaw, Haste, Holding, leaked }
 import ./grid { Cell, Heading, cell_count, columns, rows }
-import ./readout { Leak, Readout }
+import ./readout { Readout }
 
 // `readout` is the one that's under way, or else the last one. `stored` is what the buckets held
 // when it began, and `is_faithful` says that it has had a closed shutter and no defects all along.
@@ -53,9 +53,9 @@ pub type Sensor {
   // No readout starts with charge in its buckets that blames the march, so a faithful one has none.
   claim if not @is_reading { blame_no_march(@buckets.packets) }
   claim blame_no_march(@stored)
-  // A faithful picture blames no crack.
+  // A faithful picture blames no defect.
   claim if @is_faithful {
-    every leaks in @readout.leaks { leaks.is_empty() }
+    every tolls in @readout.tolls { tolls.is_empty() }
   }
   claim if @is_reading { not @readout.is_finished() } else { @readout.register.is_empty() }
 
@@ -319,28 +319,21 @@ pub fn Sensor.tick(edit self, haste: Haste) {
       and @defects == old @defects
   }
 
-  // What a packet loses in a cracked cell is added to its pixel's leaks, and nothing else is.
+  // No packet changes in size unexplained. Its pixel gets a toll for that, and for nothing else.
   claim every pixel: Cell {
-    lost = (old self).units_for(pixel) - @units_for(pixel)
-    before = (old @readout.leaks)[pixel]
-    if (old self).cell_carrying(pixel) is some(cell)
-        and @defects.flaws[cell] == :crack
-        and lost > 0 {
-      @readout.leaks[pixel] == before + [Leak { crack: cell, units: lost }]
+    gain = @units_for(pixel) - (old self).units_for(pixel)
+    (before, after) = ((old @readout.tolls)[pixel], @readout.tolls[pixel])
+    if gain == 0 {
+      after == before
     } else {
-      @readout.leaks[pixel] == before
+      (old self).cell_carrying(pixel) is some(cell)
+        and after.last() is some(toll)
+        and after == before + [toll]
+        and toll.tells_of(cell, @defects.flaws[cell], gain)
     }
   }
 
-  // No charge goes missing from a packet unexplained: it names a crack for it, or was in a trap.
-  claim every pixel: Cell {
-    is_in_trap = (old self).cell_carrying(pixel) is some(cell) and @defects.flaws[cell] == :trap
-    is_in_trap
-      or @units_for(pixel) + @readout.leaks[pixel].sum(leak => leak.units)
-        == (old self).units_for(pixel) + (old @readout.leaks)[pixel].sum(leak => leak.units)
-  }
-
-  // A pixel that has been counted keeps its charge, and blames the same cracks.
+  // A pixel that has been counted keeps its charge, and blames the same defects.
   claim every pixel, packet in old @readout.picture {
     @readout.picture[pixel] == packet and @readout.blame(pixel) == (old @readout).blame(pixel)
   }
@@ -350,9 +343,9 @@ pub fn Sensor.tick(edit self, haste: Haste) {
 
   if not @is_reading { return }
   if @readout.register.is_empty() {
-    leaked = @defects.take_toll(edit @buckets, haste)
-    @drained += leaked.sum()
-    @readout.record_leaks(leaked)
+    tolls = @defects.take_toll(edit @buckets, haste)
+    @drained += tolls.sum(leaked)
+    @readout.record(tolls)
     @readout.take_row(@buckets.shift_down())
   } else {
     @read_out += @readout.count_next()

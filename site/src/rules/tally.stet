@@ -1,39 +1,72 @@
 // Sums up what defects did to a pixel's packet, in few enough lines to read.
+import ./defects { Effect, Toll, net_gain }
 import ./grid { Cell }
-import ./readout { Leak }
 
 const most_lines = 3
 
-// One line's worth of defects: how many, the first and last that the packet met, and their total.
-pub data Tally { defects: Int, first: Cell, last: Cell, units: Int }
+// One line's worth of defects that had the same effect: how many, the first and last that the
+// packet met, and their total.
+pub data Tally { effect: Effect, defects: Int, first: Cell, last: Cell, units: Int }
 
-pub fn tallies(leaks: [Leak]) -> List<Tally> {
-  claim result.size <= most_lines
+pub fn tallies(tolls: [Toll]) -> List<Tally> {
+  claim result.size <= 3
 
-  // A few leaks get a line each, in order, and more share one.
-  claim result.size == (if leaks.size <= most_lines { leaks.size } else { 1 })
-  claim every k, tally in result {
-    tally.is_true_of(if leaks.size <= most_lines { [leaks[k]] } else { leaks })
+  // A few tolls get a line each, in order.
+  claim if tolls.size <= 3 {
+    result.size == tolls.size and every k, tally in result { tally.is_true_of([tolls[k]]) }
   }
 
-  if leaks.size <= most_lines { return leaks.map(leak => tally_of([leak])) }
-  [tally_of(leaks)]
+  // More than that share one line for each effect that they had, in the order of the effects.
+  claim if tolls.size > 3 {
+    (every tally in result {
+      tally.is_true_of(tolls.filter(toll => toll.effect == tally.effect))
+    })
+      and (every toll in tolls {
+        any tally in result { tally.effect == toll.effect }
+      })
+      and every k in 1..result.size { Int(result[k - 1].effect) < Int(result[k].effect) }
+  }
+
+  // Either way, no unit is left out or counted twice.
+  claim result.sum(tally => tally.effect.gain(tally.units)) == net_gain(tolls)
+
+  if tolls.size <= most_lines { return tolls.map(toll => tally_of([toll])) }
+  var found = List<Tally>()
+  for done, effect in Effect.all {
+    invariant every toll in tolls {
+      Int(toll.effect) >= done or any tally in found { tally.effect == toll.effect }
+    }
+
+    invariant every k, tally in found {
+      Int(tally.effect) < done and (k == 0 or Int(found[k - 1].effect) < Int(tally.effect))
+    }
+
+    invariant found.sum(tally => tally.effect.gain(tally.units))
+      == tolls.sum(toll => if Int(toll.effect) < done { toll.effect.gain(toll.units) } else { 0 })
+
+    alike = tolls.filter(toll => toll.effect == effect)
+    if not alike.is_empty() { found.push(tally_of(alike)) }
+  }
+
+  found
 }
 
-spec fn Tally.is_true_of(self, leaks: [Leak]) -> Bool {
-  @defects == leaks.size
-    and @first == leaks.first()?.crack
-    and @last == leaks.last()?.crack
-    and @units == leaks.sum(leak => leak.units)
+spec fn Tally.is_true_of(self, tolls: [Toll]) -> Bool {
+  @defects == tolls.size
+    and @first == tolls.first()?.cell
+    and @last == tolls.last()?.cell
+    and @units == tolls.sum(toll => toll.units)
+    and every toll in tolls { toll.effect == @effect }
 }
 
-fn tally_of(leaks: [Leak]) -> Tally {
-  proved require not leaks.is_empty()
+fn tally_of(tolls: [Toll]) -> Tally {
+  proved require not tolls.is_empty()
 
   Tally {
-    defects: leaks.size,
-    first: leaks[0].crack,
-    last: leaks[leaks.size - 1].crack,
-    units: leaks.sum(leak => leak.units),
+    effect: tolls[0].effect,
+    defects: tolls.size,
+    first: tolls[0].cell,
+    last: tolls[tolls.size - 1].cell,
+    units: tolls.sum(toll => toll.units),
   }
 }
