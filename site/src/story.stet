@@ -56,6 +56,17 @@ pub proof fn exact_copy_blames_no_march(sensor: Sensor, pixel: Cell) {
   claim story.defect_lines.is_empty()
 }
 
+// If no charge was freed during a readout, a pixel's count is what its bucket held, less what its
+// lines say was drained or held back, plus what they say was added.
+pub proof fn account_adds_up(sensor: Sensor, pixel: Cell) {
+  require sensor.is_unlit and pixel < sensor.readout.picture.size
+
+  spec told = tallies(sensor.readout.blame(pixel))
+  claim of_pixel(sensor.readout, pixel).defect_lines == told.map(tell_tally)
+  claim sensor.readout.picture[pixel].size
+    == sensor.stored[pixel].size + told.sum(tally => tally.effect.gain(tally.units))
+}
+
 fn tell(share: Share, pixel: Cell) -> Text {
   // A wide, dim light can give the most in all, while a small one makes the streak and gets the
   // ring.

@@ -547,6 +547,40 @@ fn Session.check_pixel(edit self, column: Int, row: Int) {
   expect story.defect_lines == read_label(notes, column)
 }
 
+// What a pixel's lines say that defects added, less what they say that defects took.
+fn gain_told(story: Story) -> Int {
+  story.defect_lines.sum(line => {
+    amount = line.cut_text(" unit").0.cut_last(' ').1 else panic("no amount")
+    units = amount.replace(",", "").to_int() else panic("no number")
+    if line.contains(" added ") { units } else { -units }
+  })
+}
+
+test "in the dark, a pixel's words account for all that it lost or gained, whatever the defects" (
+  before: List<Step>,
+  marks: List<(Cell, Flaw?, Haste)>,
+) {
+  var session = Session { sensor: Sensor(), labels: Labels() }
+  for step in before + [:shifts(40, 50), :glow] { session.play(step) }
+
+  // Defects come and go in the last column as the rows march, at a haste that keeps changing.
+  var sensor = take session.sensor
+  held = sensor.buckets.packets.map(packet => packet.size)
+  sensor.start_readout()
+  for (cell, flaw, haste) in marks {
+    if flaw != :hot_pixel { sensor.set_flaw(at(55, grid.row_of(cell)), flaw) }
+    for _ in 0..=grid.columns { sensor.tick(haste) }
+  }
+
+  while sensor.is_reading { sensor.tick(Pace.march.haste) }
+  for row in 0..grid.rows {
+    pixel = at(55, row)
+    story = of_pixel(sensor.readout, pixel)
+    expect story.lines.sum(line => line.units) == held[pixel] + gain_told(story)
+    expect story.defect_lines.size <= 3
+  }
+}
+
 // Each session begins with charge in every row, and some defects, so that most pixels meet some.
 test "a pixel names just the defects that changed it, and keeps to its story" (
   traps: List<Spot>,

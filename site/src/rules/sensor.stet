@@ -5,12 +5,13 @@ import ./charge {
   Mishap, Packet, Unit, alike, blame_no_march, capacity, count_units, is_explained, total,
   total_alike,
 }
-import ./defects { Defects, Flaw, Haste, Holding, leaked }
+import ./defects { Defects, Flaw, Haste, Holding, leaked, net_gain }
 import ./grid { Cell, Heading, cell_count, columns, rows }
 import ./readout { Readout }
 
 // `readout` is the one that's under way, or else the last one. `stored` is what the buckets held
 // when it began, and `is_faithful` says that it has had a closed shutter and no defects all along.
+// `is_unlit` says that no light or heat has freed any charge during it.
 // With `has_overflow_drains`, a full bucket spills into the drain in place of its neighbors.
 // `freed` has every unit that light or heat has freed, as it began.
 pub type Sensor {
@@ -24,7 +25,8 @@ pub type Sensor {
   pub readonly read_out: Int = 0,
   pub readonly drained: Int = 0,
   pub readonly is_faithful: Bool = false,
-  stored: ProofOnly<List<Packet>> = proof_only([]),
+  pub readonly is_unlit: ProofOnly<Bool> = proof_only(false),
+  pub readonly stored: ProofOnly<List<Packet>> = proof_only([]),
   freed: ProofOnly<List<Unit>> = proof_only([]),
 }
   // Every unit of charge that was collected has been read out or drained, or is still on the
@@ -45,6 +47,14 @@ pub type Sensor {
   // Until then, the rest of that picture is waiting in line, in order.
   claim if @is_faithful and @is_reading {
     @is_dark_and_flawless() and is_in_line(@stored, @readout, @buckets)
+  }
+  // With no new charge, a packet has what its bucket held, give or take just its pixel's tolls.
+  claim if @is_unlit {
+    @stored.size == cell_count
+      and (@is_reading or @readout.is_finished())
+      and every pixel: Cell {
+        @units_for(pixel) == @stored[pixel].size + net_gain(@readout.tolls[pixel])
+      }
   }
   // A unit that's on its way to some pixel other than its home can say why.
   claim every cell: Cell {
@@ -168,6 +178,7 @@ spec fn Sensor.has_collected(
       buckets: @buckets,
       collected: @collected,
       freed: proof_only(@freed),
+      is_unlit: proof_only(before.is_unlit and not before.is_reading),
       drained: @drained,
     })
 }
@@ -188,6 +199,7 @@ fn Sensor.collect(edit self, take unit: Unit, heading: Heading) -> Cell? {
   }
 
   @freed = proof_only(@freed + [unit])
+  @is_unlit = proof_only(@is_unlit and not @is_reading)
 
   // Once the rows have moved, the packet under this cell is on its way to some other pixel.
   if @is_reading and @readout.cells_taken() > 0 { unit.mishap = :smeared }
@@ -205,6 +217,7 @@ pub fn Sensor.flush(edit self) {
 
   // A finished picture stays, and is as faithful as it was. An abandoned one leaves nothing behind.
   claim @is_faithful == (old @is_faithful and not old @is_reading) and @stored == old @stored
+  claim @is_unlit == (old @is_unlit and not old @is_reading)
   claim if old @is_reading { @readout.is_blank() } else { @readout == old @readout }
 
   @drained += @on_sensor()
@@ -212,6 +225,7 @@ pub fn Sensor.flush(edit self) {
   @defects.empty_traps()
   if @is_reading {
     (@readout, @is_reading, @is_faithful) = (Readout(), false, false)
+    @is_unlit = proof_only(false)
   }
 }
 
@@ -247,6 +261,7 @@ pub fn Sensor.start_readout(edit self) {
     readout: @readout,
     is_reading: true,
     is_faithful: @is_faithful,
+    is_unlit: proof_only(@is_unlit),
     stored: proof_only(@stored),
   })
 
@@ -255,11 +270,13 @@ pub fn Sensor.start_readout(edit self) {
   } else {
     @stored == @buckets.packets
       and @is_faithful == (not @is_shutter_open and every flaw in @defects.flaws { flaw is none })
+      and @is_unlit
       and @readout.is_blank()
   }
 
   if @is_reading { return }
   @is_faithful = @is_dark_and_flawless()
+  @is_unlit = proof_only(true)
   @stored = proof_only(@buckets.packets)
   (@readout, @is_reading) = (Readout(), true)
 }
@@ -295,7 +312,7 @@ pub fn Sensor.tick(edit self, haste: Haste) {
   claim if not old @is_reading { identical(self, old self) }
   claim @is_set_up_as(old self) and @is_faithful == old @is_faithful and @stored == old @stored
   claim @read_out - old @read_out == total(@readout.picture) - total(old @readout.picture)
-  claim @collected == old @collected and @freed == old @freed
+  claim @collected == old @collected and @freed == old @freed and @is_unlit == old @is_unlit
   claim if @defects.is_flawless() { @drained == old @drained }
 
   // A shift moves each packet down by one row, with just the units that its cell's flaw leaves it.
