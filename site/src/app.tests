@@ -204,6 +204,30 @@ test "every crack that drained a pixel is ringed, and is named after the pixel's
   expect blue_rings(tab, 20) == [true, true] and blue_rings(tab, 31) == [true, true]
 }
 
+test "a tail names its trap and rings it in pink, inside the gold ring, even once it's mended" {
+  set_time_limit(3m)
+  tab = open_with_gpu()
+  expose_for(tab, 3s)
+  mark(tab, "Scratch", 12.5, 31.5)
+  tab.click("Rush")
+  tab.click("Read out")
+  wait(3s)
+  tab.click("Mend all")
+  point_in(tab, "#picture", 12.5, 28.5)
+  draw_frame(tab)
+  expect tab.texts(css(".notes li")) == [
+    "15 left a trap too late. The main source is the cabin's window, 3 rows down.",
+    "4 began right here, chiefly from the night's glow.",
+    "A trap in column 13, row 32 added 15 units on the march.",
+  ]
+
+  for id in ["#sensor", "#picture"] {
+    (pink, gold) = (color_in(tab, id, 10.95, 31.5), color_in(tab, id, 10.45, 31.5))
+    expect pink.r > 150 and pink.r > pink.b and pink.b > pink.g + 25
+    expect gold.r > 150 and gold.g > gold.b + 40
+  }
+}
+
 test "touching a streak shows where its charge began, and says so" {
   set_time_limit(3m)
   tab = open_with_gpu()

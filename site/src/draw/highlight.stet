@@ -15,9 +15,12 @@ import ./threads { Thread }
 const gold = rgb(1, 0.72, 0.1)
 const ice = rgb(0.3, 0.9, 1)
 const most_threads = 4
+const ring_radius: F32 = 1.6
+const outer_radius: F32 = 2
 
-// An outline round one cell, which is `size` wide. `halo` is the strength of a ring round that.
-data Marker { at: Vec2, size: F32, color: Rgb, halo: F32 = 0 }
+// An outline round one cell, which is `size` wide. `halo` is the strength of a ring round that,
+// whose `radius` is in cells.
+data Marker { at: Vec2, size: F32, color: Rgb, halo: F32 = 0, radius: F32 = ring_radius }
 
 // All that's shown for a touched pixel. `streak` has how many units each pixel got from this one's
 // root, and is empty if the picture isn't to fade.
@@ -45,7 +48,10 @@ fn highlight_of(stage: Stage, readout: Readout, pixel: Cell) -> Highlight {
       })
     }
 
-    shown.markers.append(rings_round(root, stage, gold))
+    // A defect's ring in the same cell would hide the gold one, so that goes round the outside.
+    is_shared = readout.blame(pixel).any(toll => toll.cell == root)
+    radius = if is_shared { outer_radius } else { ring_radius }
+    shown.markers.append(rings_round(root, stage, gold, radius: radius))
   }
 
   for toll in readout.blame(pixel) {
@@ -58,11 +64,9 @@ fn highlight_of(stage: Stage, readout: Readout, pixel: Cell) -> Highlight {
 }
 
 // One ring goes on the sensor, and one in the picture.
-fn rings_round(cell: Cell, stage: Stage, color: Rgb) -> List<Marker> {
-  [
-    Marker { at: center_of(cell), size: 1, color, halo: 1 },
-    Marker { at: stage.in_picture(center_of(cell)), size: stage.picture_scale, color, halo: 1 },
-  ]
+fn rings_round(cell: Cell, stage: Stage, color: Rgb, radius: F32 = ring_radius) -> List<Marker> {
+  ring = Marker { at: center_of(cell), size: 1, color, halo: 1, radius }
+  [ring, Marker { ..ring, at: stage.in_picture(ring.at), size: stage.picture_scale }]
 }
 
 // Each cell that gave the packet any charge, largest first, with a weight of 1 for the largest.
@@ -97,11 +101,11 @@ fn draw_markers(edit pass: RenderPass, stage: Stage, markers: [Marker], time: F3
   pass.draw_quads(
     gpu.Buffer.of(markers),
     :premultiplied,
-    marker => Quad.square(marker.at, 2.2),
+    marker => Quad.square(marker.at, marker.radius + 0.6),
     (pixel, marker) => {
       offset = pixel.position_2d() - marker.at
       outline = abs(shapes.box(offset, vec2(0.5, 0.5) * marker.size, 0.15))
-      ring = abs(offset.length() - 1.6 * marker.size)
+      ring = abs(offset.length() - marker.radius * marker.size)
 
       // A dark edge keeps the outline visible against a burnt-out pixel.
       var color = paint(transparent, black, stage.cover(outline - 0.16) * 0.8)

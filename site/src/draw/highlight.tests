@@ -91,6 +91,18 @@ test "every defect that a line counts is ringed in its own color" {
   expect rings(tail, pink) == round_rows([19, 21, 22]) and rings(tail, ice) == round_rows([30])
 }
 
+test "the gold ring is wider than a trap's only where they share a cell" {
+  (trap, is_shared) = each((7, true), (8, false))
+  shown = highlight_of(bench, photograph([(7, 200)], traps: [trap]), at(9, 6))
+  radii = [gold, pink].map(color => {
+    shown.markers
+      .filter(marker => marker.halo > 0 and marker.color == color)
+      .map(ring => ring.radius)
+  })
+
+  expect radii == [if is_shared { [outer_radius; 2] } else { [ring_radius; 2] }, [ring_radius; 2]]
+}
+
 test "a pixel that hasn't been read is only outlined" {
   shown = highlight_of(bench, Readout(), at(9, 5))
   expect shown
