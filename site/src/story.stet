@@ -1,4 +1,4 @@
-// Tells in words where a pixel's charge began.
+// Tells in words where a pixel's charge began, and what defects did to it.
 import ./rules/charge { Mishap, Source, capacity }
 import ./rules/defects { Effect }
 import ./rules/grid { Cell, column_of, row_of }

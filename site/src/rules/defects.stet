@@ -127,6 +127,7 @@ pub fn Defects.take_toll(edit self, edit buckets: Buckets, haste: Haste) -> List
       <= total_alike(old buckets.packets, model) + total_alike(old @caught, model)
   }
 
+  // Each change in a packet's size has its toll, and there's no other.
   claim every cell: Cell {
     gain = buckets.packets[cell].size - (old buckets.packets)[cell].size
     if result[cell] is some(toll) { toll.tells_of(cell, @flaws[cell], gain) } else { gain == 0 }
@@ -145,16 +146,12 @@ pub fn Defects.take_toll(edit self, edit buckets: Buckets, haste: Haste) -> List
       some(:trap) => {
         settle(edit @caught[cell], edit buckets, cell, haste)
         gain = buckets.packets[cell].size - came_with
-        if gain < 0 {
-          tolls[cell] = Toll { cell, effect: :held_back, units: -gain }
-        }
-
-        if gain > 0 { tolls[cell] = Toll { cell, effect: :added, units: gain } }
+        effect: Effect = if gain > 0 { :added } else { :held_back }
+        if gain != 0 { tolls[cell] = Toll { cell, effect, units: gain.abs() } }
       }
-      some(:crack) if came_with > 0 => tolls[cell] = Toll {
-        cell,
-        effect: :drained,
-        units: buckets.scoop(cell, came_with).size,
+      some(:crack) if came_with > 0 => {
+        _ = buckets.scoop(cell, came_with)
+        tolls[cell] = Toll { cell, effect: :drained, units: came_with }
       }
       else => {}
     }

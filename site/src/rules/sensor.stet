@@ -11,9 +11,9 @@ import ./readout { Readout }
 
 // `readout` is the one that's under way, or else the last one. `stored` is what the buckets held
 // when it began, and `is_faithful` says that it has had a closed shutter and no defects all along.
-// `is_unlit` says that no light or heat has freed any charge during it.
-// With `has_overflow_drains`, a full bucket spills into the drain in place of its neighbors.
-// `freed` has every unit that light or heat has freed, as it began.
+// `is_unlit` says that no light or heat has freed any charge during it. With `has_overflow_drains`,
+// a full bucket spills into the drain in place of its neighbors. `freed` has every unit that light
+// or heat has freed, as it began.
 pub type Sensor {
   pub readonly buckets: Buckets,
   pub readonly defects: Defects,
@@ -50,11 +50,9 @@ pub type Sensor {
   }
   // With no new charge, a packet has what its bucket held, give or take just its pixel's tolls.
   claim if @is_unlit {
-    @stored.size == cell_count
-      and (@is_reading or @readout.is_finished())
-      and every pixel: Cell {
-        @units_for(pixel) == @stored[pixel].size + net_gain(@readout.tolls[pixel])
-      }
+    @stored.size == cell_count and (@is_reading or @readout.is_finished()) and every pixel: Cell {
+      @units_for(pixel) == @stored[pixel].size + net_gain(@readout.tolls[pixel])
+    }
   }
   // A unit that's on its way to some pixel other than its home can say why.
   claim every cell: Cell {

@@ -18,13 +18,17 @@ pub fn tallies(tolls: [Toll]) -> List<Tally> {
 
   // More than that share one line for each effect that they had, in the order of the effects.
   claim if tolls.size > 3 {
-    (every tally in result {
+    every tally in result {
       tally.is_true_of(tolls.filter(toll => toll.effect == tally.effect))
-    })
-      and (every toll in tolls {
-        any tally in result { tally.effect == toll.effect }
-      })
-      and every k in 1..result.size { Int(result[k - 1].effect) < Int(result[k].effect) }
+    }
+  }
+
+  claim every toll in tolls {
+    any tally in result { tally.effect == toll.effect }
+  }
+
+  claim if tolls.size > 3 {
+    every k in 1..result.size { Int(result[k - 1].effect) < Int(result[k].effect) }
   }
 
   // Either way, no unit is left out or counted twice.
