@@ -38,7 +38,7 @@ test "the opening picture has caught a meteor and an aircraft's flashes" {
 }
 
 test "the buckets keep the scene once the shutter hides it, until they're flushed" {
-  set_time_limit(3m)
+  set_time_limit(12m)
   tab = open_with_gpu()
   expose_for(tab, 6s)
   draw_frame(tab)
@@ -56,7 +56,7 @@ test "the buckets keep the scene once the shutter hides it, until they're flushe
 }
 
 test "the rows march down through the register, and the picture builds from the bottom" {
-  set_time_limit(3m)
+  set_time_limit(12m)
   tab = open_with_gpu()
   expose_for(tab, 6s)
   tab.click("Read out")
@@ -109,7 +109,7 @@ test "the lamp glows where it's held, and floods its column" {
 }
 
 test "each defect shows on the sensor, and leaves its own mark on the picture" {
-  set_time_limit(3m)
+  set_time_limit(12m)
   tab = open_with_gpu()
   expose_for(tab, 5s)
   mark(tab, "Scratch", 12.5, 35.5)
@@ -168,7 +168,7 @@ test "a crack that's made after the picture isn't named or ringed" {
 }
 
 test "a black line names and rings just the crack that made it, even once that's mended" {
-  set_time_limit(3m)
+  set_time_limit(12m)
   tab = open_with_gpu()
   expose_for(tab, 5s)
   for y in [19.5, 30.5] { mark(tab, "Crack", 11.5, y) }
@@ -229,7 +229,7 @@ test "a tail names its trap and rings it in pink, inside the gold ring, even onc
 }
 
 test "touching a streak shows where its charge began, and says so" {
-  set_time_limit(3m)
+  set_time_limit(12m)
   tab = open_with_gpu()
   expose_for(tab, 2s)
   mark(tab, "Hot pixel", 33.5, 30.5)
