@@ -1,9 +1,9 @@
 // These tests look at what the GPU draws. Places are in cells, from the sensor's or picture's
 // corner.
-import test_tabs { BrowserTab, css, open_blank_tab, wait }
+import test_tabs { BrowserTab, TestColor, css, open_blank_tab, wait }
 import ./visiting {
-  color_in, draw_frame, expect_all_in_view, expose_for, has_thread, ledger, mark, open_with_gpu,
-  point_in,
+  color_in, drag_down, draw_frame, expect_all_in_view, expose_for, has_thread, ledger, mark,
+  open_with_gpu, point_in,
 }
 
 with test_tabs
@@ -225,6 +225,29 @@ test "a tail names its trap and rings it in pink, inside the gold ring, even onc
     (pink, gold) = (color_in(tab, id, 10.95, 31.5), color_in(tab, id, 10.45, 31.5))
     expect pink.r > 150 and pink.r > pink.b and pink.b > pink.g + 25
     expect gold.r > 150 and gold.g > gold.b + 40
+  }
+}
+
+fn is_pink(color: TestColor) -> Bool {
+  color.r > 150 and color.r > color.b and color.b > color.g + 25
+}
+
+test "a run of traps is drawn with one outline, and no line across its cells" {
+  set_time_limit(3m)
+  tab = open_with_gpu()
+  expose_for(tab, 3s)
+  drag_down(tab, "Scratch", 20, 23)
+  tab.click("Rush")
+  tab.click("Read out")
+  wait(3s)
+  tab.click("Mend all")
+  expect touch_star(tab).any(line => line.starts_with("4 traps in column 12, rows 20 to 23,"))
+  for id in ["#sensor", "#picture"] {
+    expect [17.9, 24.1].all(y => is_pink(color_in(tab, id, 11.5, y)))
+    for k in 0..=12 {
+      y = 19.5 + F64(k) / 4
+      expect [9.95, 11.0, 11.5].map(x => is_pink(color_in(tab, id, x, y))) == [true, false, false]
+    }
   }
 }
 

@@ -4,7 +4,8 @@ import graphics { RenderPass }
 import shading { Quad, Rgb, Vec2, abs, black, rgb, sin, transparent, vec2, white }
 import ../places { center_of }
 import ../rules/charge { Packet }
-import ../rules/grid { Cell }
+import ../rules/defects { Flaw, Toll }
+import ../rules/grid { Cell, neighbor, row_of }
 import ../rules/readout { Readout }
 import ../rules/trace
 import ./flaws { pink }
@@ -17,10 +18,13 @@ const ice = rgb(0.3, 0.9, 1)
 const most_threads = 4
 const ring_radius: F32 = 1.6
 const outer_radius: F32 = 2
+const half_line: F32 = 0.12
 
-// An outline round one cell, which is `size` wide. `halo` is the strength of a ring round that,
-// whose `radius` is in cells.
-data Marker { at: Vec2, size: F32, color: Rgb, halo: F32 = 0, radius: F32 = ring_radius }
+// A rounded outline. It's either a bold ring that pulses, or a thin box round one cell.
+data Marker { at: Vec2, half_size: Vec2, rounding: F32, color: Rgb, is_ring: Bool }
+
+// Defects of one kind, with no gap between them. `top` and `bottom` are in the same column.
+data Run { flaw: Flaw, top: Cell, bottom: Cell }
 
 // All that's shown for a touched pixel. `streak` has how many units each pixel got from this one's
 // root, and is empty if the picture isn't to fade.
@@ -41,32 +45,85 @@ fn highlight_of(stage: Stage, readout: Readout, pixel: Cell) -> Highlight {
     shown.streak = trace.streak(readout.picture, root)
     shown.threads = threads_from(origins, touched)
     for (home, weight) in origins {
-      shown.markers.push(Marker {
-        at: center_of(home),
-        size: 1,
-        color: gold * (0.1 + weight * 0.9),
-      })
+      shown.markers.push(box_round(center_of(home), 1, gold * (0.1 + weight * 0.9)))
     }
 
     // A defect's ring in the same cell would hide the gold one, so that goes round the outside.
     is_shared = readout.blame(pixel).any(toll => toll.cell == root)
     radius = if is_shared { outer_radius } else { ring_radius }
-    shown.markers.append(rings_round(root, stage, gold, radius: radius))
+    shown.markers.append(in_both(stage, box_round(center_of(root), 1, gold)))
+    shown.markers.append(in_both(stage, ring_round(root, radius, gold)))
   }
 
-  for toll in readout.blame(pixel) {
-    color = if toll.effect.flaw == :trap { pink } else { ice }
-    shown.markers.append(rings_round(toll.cell, stage, color))
-  }
-
-  shown.markers.push(Marker { at: touched, size: stage.picture_scale * 1.3, color: white })
+  runs = runs_of(readout.blame(pixel))
+  for run in runs { shown.markers.append(in_both(stage, run.ring(runs))) }
+  shown.markers.push(box_round(touched, stage.picture_scale * 1.3, white))
   shown
 }
 
-// One ring goes on the sensor, and one in the picture.
-fn rings_round(cell: Cell, stage: Stage, color: Rgb, radius: F32 = ring_radius) -> List<Marker> {
-  ring = Marker { at: center_of(cell), size: 1, color, halo: 1, radius }
-  [ring, Marker { ..ring, at: stage.in_picture(ring.at), size: stage.picture_scale }]
+fn box_round(at: Vec2, size: F32, color: Rgb) -> Marker {
+  Marker { at, half_size: vec2(size, size) / 2, rounding: 0.15, color, is_ring: false }
+}
+
+fn ring_round(cell: Cell, radius: F32, color: Rgb) -> Marker {
+  Marker {
+    at: center_of(cell),
+    half_size: vec2(radius, radius),
+    rounding: radius,
+    color,
+    is_ring: true,
+  }
+}
+
+// A marker on the sensor, and its twin in the picture.
+fn in_both(stage: Stage, marker: Marker) -> List<Marker> {
+  scale = stage.picture_scale
+  [
+    marker,
+    Marker {
+      ..marker,
+      at: stage.in_picture(marker.at),
+      half_size: marker.half_size * scale,
+      rounding: marker.rounding * scale,
+    },
+  ]
+}
+
+// A packet meets its defects on the way down one column, so their tolls are in order from the top.
+fn runs_of(tolls: [Toll]) -> List<Run> {
+  var runs = List<Run>()
+  for toll in tolls {
+    flaw = toll.effect.flaw
+    if edit runs.last() is some(run)
+        and run.flaw == flaw
+        and neighbor(run.bottom, :down) == toll.cell {
+      run.bottom = toll.cell
+    } else {
+      runs.push(Run { flaw, top: toll.cell, bottom: toll.cell })
+    }
+  }
+
+  runs
+}
+
+// The ring's ends are flattened as far as it takes to keep clear of the other runs' rings.
+fn Run.ring(self, runs: [Run]) -> Marker {
+  var reach = ring_radius
+  for other in runs {
+    rows_apart = max(row_of(other.top) - row_of(@bottom), row_of(@top) - row_of(other.bottom))
+    if rows_apart > 0 {
+      reach = min(reach, max(F32(rows_apart) / 2 - 0.35, 0.5 - half_line))
+    }
+  }
+
+  (top, bottom) = (center_of(@top), center_of(@bottom))
+  Marker {
+    at: top.mix(bottom, 0.5),
+    half_size: vec2(ring_radius, (bottom.y - top.y) / 2 + reach),
+    rounding: reach,
+    color: if @flaw == :trap { pink } else { ice },
+    is_ring: true,
+  }
 }
 
 // Each cell that gave the packet any charge, largest first, with a weight of 1 for the largest.
@@ -101,20 +158,17 @@ fn draw_markers(edit pass: RenderPass, stage: Stage, markers: [Marker], time: F3
   pass.draw_quads(
     gpu.Buffer.of(markers),
     :premultiplied,
-    marker => Quad.square(marker.at, marker.radius + 0.6),
+    marker => Quad.rectangle(marker.at, marker.half_size * 2 + 1.2, 0),
     (pixel, marker) => {
-      offset = pixel.position_2d() - marker.at
-      outline = abs(shapes.box(offset, vec2(0.5, 0.5) * marker.size, 0.15))
-      ring = abs(offset.length() - marker.radius * marker.size)
+      distance = abs(shapes.box(pixel.position_2d() - marker.at, marker.half_size, marker.rounding))
+      if marker.is_ring {
+        pulse = 0.8 + sin(time * 5) * 0.2
+        return paint(transparent, marker.color, stage.cover(distance - half_line) * pulse)
+      }
 
-      // A dark edge keeps the outline visible against a burnt-out pixel.
-      var color = paint(transparent, black, stage.cover(outline - 0.16) * 0.8)
-      color = paint(color, marker.color, stage.cover(outline - 0.07))
-      paint(
-        color,
-        marker.color,
-        stage.cover(ring - 0.12) * marker.halo * (0.8 + sin(time * 5) * 0.2),
-      )
+      // A dark edge keeps the box visible against a burnt-out pixel.
+      edge = paint(transparent, black, stage.cover(distance - 0.16) * 0.8)
+      paint(edge, marker.color, stage.cover(distance - 0.07))
     },
   )
 }

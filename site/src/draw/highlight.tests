@@ -27,12 +27,30 @@ fn photograph(lights: [(Int, Int)], cracks: [Int] = [], traps: [Int] = []) -> Re
   sensor.readout
 }
 
-fn rings(shown: Highlight, color: Rgb) -> List<Vec2> {
-  shown.markers.filter(marker => marker.halo > 0 and marker.color == color).map(marker => marker.at)
+fn rings_of(shown: Highlight, color: Rgb) -> List<Marker> {
+  shown.markers.filter(marker => marker.is_ring and marker.color == color)
 }
 
+fn rings(shown: Highlight, color: Rgb) -> List<Vec2> { rings_of(shown, color).map(ring => ring.at) }
+
 fn outlines(shown: Highlight) -> List<Vec2> {
-  shown.markers.filter(marker => marker.halo == 0).map(marker => marker.at)
+  shown.markers.filter(marker => not marker.is_ring).map(marker => marker.at)
+}
+
+// The rows whose middles are inside each ring of one color. Every ring has to go round the same
+// rows on the sensor and in the picture.
+fn ringed_rows(shown: Highlight, color: Rgb) -> List<List<Int>> {
+  rings_of(shown, color).chunks(2).map(twins => {
+    expect rows_inside(twins[1], bench.in_picture(vec2(9.5, 0.5)), 0.5)
+      == rows_inside(twins[0], vec2(9.5, 0.5), 1)
+    rows_inside(twins[0], vec2(9.5, 0.5), 1)
+  })
+}
+
+fn rows_inside(ring: Marker, first: Vec2, spacing: F32) -> List<Int> {
+  List.filled_by(40, row => row).filter(row => {
+    shapes.box(first + vec2(0, F32(row) * spacing) - ring.at, ring.half_size, ring.rounding) < 0
+  })
 }
 
 test "a streak's pixel outlines every home of its charge, and rings the chief one from elsewhere" {
@@ -44,7 +62,7 @@ test "a streak's pixel outlines every home of its charge, and rings the chief on
     vec2(9.5, 5.5), vec2(9.5, 7.5), vec2(9.5, 9.5), vec2(9.5, 10.5), vec2(9.5, 8.5), vec2(9.5, 6.5),
   ]
   touched = vec2(104.75, 2.75)
-  expect outlines(shown) == homes[..] + [touched]
+  expect outlines(shown) == homes[..] + [vec2(9.5, 7.5), vec2(104.75, 3.75), touched]
   expect rings(shown, gold) == [vec2(9.5, 7.5), vec2(104.75, 3.75)] and rings(shown, ice).is_empty()
 
   // Only the four largest get a thread, and the largest is the brightest.
@@ -87,24 +105,61 @@ test "a trap is ringed in pink by the pixels that it dimmed or brightened, and b
 test "every defect that a line counts is ringed in its own color" {
   readout = photograph([(7, 200)], cracks: [30], traps: [19, 20, 21, 22])
   (star, tail) = (highlight_of(bench, readout, at(9, 7)), highlight_of(bench, readout, at(9, 6)))
-  expect rings(star, pink) == round_rows([19, 20, 21, 22]) and rings(star, ice) == round_rows([30])
-  expect rings(tail, pink) == round_rows([19, 21, 22]) and rings(tail, ice) == round_rows([30])
+  expect rings(star, pink) == round_rows([20.5]) and rings(star, ice) == round_rows([30])
+  expect rings(tail, pink) == round_rows([19, 21.5]) and rings(tail, ice) == round_rows([30])
+}
+
+test "an unbroken run of traps has one outline, and a gap makes two that keep apart" {
+  readout = photograph([(7, 200)], traps: [19, 20, 21, 22])
+  (star, tail) = (highlight_of(bench, readout, at(9, 7)), highlight_of(bench, readout, at(9, 6)))
+
+  // With nothing near, an outline stands as far off as a ring does, which takes in another row.
+  expect ringed_rows(star, pink) == [[18, 19, 20, 21, 22, 23]]
+  expect star.markers.count(marker => marker.color == pink) == 2
+  expect ringed_rows(tail, pink) == [[19], [21, 22]]
+}
+
+type Row = Int where 0 <= it < 40
+
+test "whatever defects a packet meets, each is inside one ring of its color, and no rings cross" (
+  met: List<(Row, Bool)>,
+) {
+  kinds = Map.of(met, ((row, is_trap)) => (Int(row), is_trap))
+  rows = kinds.keys().sorted()
+  runs = runs_of(rows.map(row => Toll {
+    cell: at(9, row),
+    effect: if kinds.get(row) == false {
+      :drained
+    } else if row % 2 == 0 {
+      :added
+    } else {
+      :held_back
+    },
+    units: 1,
+  }))
+
+  drawn = runs.map(run => run.ring(runs))
+  for row, is_trap in kinds {
+    round_it = drawn.filter(ring => rows_inside(ring, vec2(9.5, 0.5), 1).has(row))
+    expect round_it.map(ring => ring.color) == [if is_trap { pink } else { ice }]
+  }
+
+  expect drawn.size == rows.count(row => kinds.get(row - 1) != kinds.get(row))
+  for k in 1..drawn.size {
+    (upper, lower) = (drawn[k - 1], drawn[k])
+    expect lower.at.y - lower.half_size.y - (upper.at.y + upper.half_size.y) > half_line * 1.99
+  }
 }
 
 test "the gold ring is wider than a trap's only where they share a cell" {
   (trap, is_shared) = each((7, true), (8, false))
   shown = highlight_of(bench, photograph([(7, 200)], traps: [trap]), at(9, 6))
-  radii = [gold, pink].map(color => {
-    shown.markers
-      .filter(marker => marker.halo > 0 and marker.color == color)
-      .map(ring => ring.radius)
-  })
-
-  expect radii == [if is_shared { [outer_radius; 2] } else { [ring_radius; 2] }, [ring_radius; 2]]
+  radii = [gold, pink].map(color => rings_of(shown, color).map(ring => ring.half_size.x))
+  widest = if is_shared { outer_radius } else { ring_radius }
+  expect radii == [[widest, widest / 2], [ring_radius, ring_radius / 2]]
 }
 
 test "a pixel that hasn't been read is only outlined" {
   shown = highlight_of(bench, Readout(), at(9, 5))
-  expect shown
-    == Highlight { markers: [Marker { at: vec2(104.75, 2.75), size: 0.65, color: white }] }
+  expect shown == Highlight { markers: [box_round(vec2(104.75, 2.75), 0.65, white)] }
 }
