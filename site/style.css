@@ -12,7 +12,7 @@
 
 /* The bench is measured in buckets, as the drawing is. */
 main {
-  --bucket: max(7px, min(100vw / 116, (100dvh - 200px) / 47.5));
+  --bucket: max(7px, min(100vw / 116, (100dvh - 256px) / 47.5));
   position: relative;
   isolation: isolate;
   display: grid;

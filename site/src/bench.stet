@@ -5,6 +5,7 @@ import ./pad { Pad }
 import ./places { cell_under }
 import ./rules/grid { cell_count }
 import ./session { Status, send }
+import ./world { steps_per_second }
 
 pub view Bench() {
   <div class="bench">
@@ -41,7 +42,12 @@ fn touch_picture(touch: Touch?) {
   if touch?.is_pressed == true { session.ask(:stop_tour) }
 }
 
-fn sensor_state(status: Status) -> Str {
+fn sensor_state(status: Status) -> Text {
+  if status.timer is some(timer) and timer.steps_left > 0 {
+    tenths = (timer.steps_left * 10).ceil_div(steps_per_second)
+    return "Taking a shot, {tenths / 10}.{tenths % 10} s left"
+  }
+
   match (status.is_shutter_open, status.is_reading) {
     (true, true) => "Marching with the shutter open"
     (true, false) => "Collecting light"

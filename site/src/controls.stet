@@ -1,5 +1,6 @@
 // The buttons around the bench, and the ledger of charge.
 import icons { Icon }
+import ./camera { Length }
 import ./hand { Tool }
 import ./lessons { Lesson }
 import ./march { Pace }
@@ -33,22 +34,46 @@ pub view Controls() {
     <ShutterButtons/>
     <Paces/>
     <Tools/>
+    <TimedShots/>
   </div>
 }
 
 view ShutterButtons() {
   live is_open = session.status.is_shutter_open
+  live is_locked = session.status.timer is not none
 
   <fieldset class="camera">
     <legend>"Camera"</legend>
-    <button class="primary shutter" on.click={send(:shutter(not @is_open))}>
+    <button class="primary shutter" disabled={@is_locked} on.click={send(:shutter(not @is_open))}>
       <Icon name={icons.aperture}/>
       if @is_open { "Close shutter" } else { "Open shutter" }
     </button>
-    <button disabled={session.status.is_reading} on.click={send(:read_out)}>
+    <button disabled={@is_locked or session.status.is_reading} on.click={send(:read_out)}>
       <Icon name={icons.arrow_down_to_line}/>"Read out"
     </button>
     <button data-tip="Drain all of the charge" on.click={send(:flush)}>"Flush"</button>
+  </fieldset>
+}
+
+view TimedShots() {
+  live is_locked = session.status.timer is not none
+
+  <fieldset>
+    <legend>"Timed shots"</legend>
+    <div class="segmented">
+      for length in Length.all {
+        <button
+          aria-pressed={session.status.length == length}
+          disabled={@is_locked}
+          on.click={send(:length(length))}
+        >
+          "{length.seconds} s"
+        </button>
+      }
+    </div>
+    <button disabled={@is_locked or session.status.is_reading} on.click={send(:shoot)}>
+      <Icon name={icons.camera}/>"Take a shot"
+    </button>
   </fieldset>
 }
 

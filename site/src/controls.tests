@@ -2,6 +2,7 @@
 import test_tabs { BrowserTab, css, open_tab, wait }
 import ./help
 import ./rules/helpers { at }
+import ./session { Status }
 import ./story
 import ./world { World }
 import ./visiting { drag_down, expect_all_in_view, expose_for, ledger, mark, open_idle, point_in }
@@ -299,7 +300,7 @@ test "keys work the camera, and the help lists them" {
   for key in ["s", "2", "]", "r"] { tab.press(key) }
   wait(100ms)
   expect tab.is_visible("Marching with the shutter open")
-  expect tab.texts(css(".controls [aria-pressed=true]")) == ["Rush", "Scratch"]
+  expect tab.texts(css(".controls [aria-pressed=true]")) == ["Rush", "Scratch", "4 s"]
 
   tab.click("How it works")
   expect tab.is_visible("Work the shutter")
@@ -322,7 +323,7 @@ test "holding S opens the shutter, and leaves it open" {
 test "each shortcut gives its order as its key goes down, and never again while it's held" {
   set_time_limit(2m)
   tab = open_idle()
-  for command in help.commands_for(false, :march) {
+  for command in help.commands_for(Status {}) {
     tab.click("Play the tour")
     wait(50ms)
     tab.key_down(command.keys)
@@ -352,4 +353,50 @@ test "the hint says when a long exposure has flooded the sensor" {
   expect tab.texts(css(".notes h3")) == ["Collecting light"]
   wait(20s)
   expect tab.texts(css(".notes h3")) == ["The sensor is flooding"]
+}
+
+// ## Timed shots
+
+fn sensor_says(tab: BrowserTab) -> Text { tab.texts(css(".sensor h2 span"))[0] }
+
+test "a shot shows the time left, and locks its buttons and keys until its readout ends" {
+  set_time_limit(2m)
+  locked = ["Read out", "Take a shot", "1 s", "2 s", "4 s", "8 s"]
+  tab = open_idle()
+  for button in ["2 s", "Rush", "Take a shot"] { tab.click(button) }
+  wait(550ms)
+  expect sensor_says(tab) == "Taking a shot, 1.5 s left"
+  expect tab.is_disabled("Close shutter") and locked.all(button => tab.is_disabled(button))
+  for key in ["s", "r", "l", "t"] { tab.press(key) }
+  wait(1s)
+  expect sensor_says(tab) == "Taking a shot, 0.5 s left"
+
+  wait(1s)
+  tab.press("s")
+  wait(100ms)
+  expect sensor_says(tab) == "Marching in the dark"
+  expect tab.is_disabled("Open shutter") and locked.all(button => tab.is_disabled(button))
+
+  wait(2s)
+  expect tab.is_visible("An exact copy of what the buckets held")
+  expect not tab.is_disabled("Open shutter") and not locked.any(button => tab.is_disabled(button))
+  expect tab.attribute("2 s", "aria-pressed") == "true"
+}
+
+test "the keyboard can choose a length, take a shot and cancel it" {
+  set_time_limit(2m)
+  tab = open_idle()
+  for seconds in [8, 1] {
+    tab.press("l")
+    wait(50ms)
+    expect tab.attribute("{seconds} s", "aria-pressed") == "true"
+  }
+
+  // The button is locked while it has the focus, and the keys still have to be heard.
+  if each(true, false) { tab.press("t") } else { tab.press_in("Take a shot", "enter") }
+  wait(250ms)
+  expect sensor_says(tab) == "Taking a shot, 0.8 s left"
+  tab.press("f")
+  wait(2s)
+  expect sensor_says(tab) == "Shutter closed" and ledger(tab)[2] == 0
 }

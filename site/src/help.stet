@@ -1,27 +1,31 @@
 // The keyboard's shortcuts, and the dialog that lists them and explains the sensor.
 import widgets/dialog
 import widgets/shortcuts { Command }
+import ./camera { Length }
 import ./hand { Tool }
 import ./march { Pace }
 import ./rules/charge { capacity }
-import ./session
+import ./session { Status }
 import ./world { Order }
 
-pub live commands = commands_for(session.status.is_shutter_open, session.status.pace)
+pub live commands = commands_for(session.status)
 
-pub fn commands_for(is_shutter_open: Bool, pace: Pace) -> List<Command<Order>> {
-  slower = Pace.all[max(Int(pace) - 1, 0)]
-  faster = Pace.all[min(Int(pace) + 1, Pace.all.size - 1)]
-  camera: List<Command<Order>> = [
-    Command { id: :shutter(not is_shutter_open), label: "Work the shutter", keys: "s" },
+pub fn commands_for(status: Status) -> List<Command<Order>> {
+  slower = Pace.all[max(Int(status.pace) - 1, 0)]
+  faster = Pace.all[min(Int(status.pace) + 1, Pace.all.size - 1)]
+  next_length = Length.all[(Int(status.length) + 1) % Length.all.size]
+  buttons: List<Command<Order>> = [
+    Command { id: :shutter(not status.is_shutter_open), label: "Work the shutter", keys: "s" },
     Command { id: :read_out, label: "Read out", keys: "r" },
     Command { id: :flush, label: "Flush", keys: "f" },
+    Command { id: :length(next_length), label: "Next length", keys: "l" },
+    Command { id: :shoot, label: "Take a shot", keys: "t" },
     Command { id: :pace(slower), label: "Slower", keys: "[" },
     Command { id: :pace(faster), label: "Faster", keys: "]" },
     Command { id: :mend_all, label: "Mend all", keys: "m" },
   ]
 
-  camera + Tool.all.map(tool => Command {
+  buttons + Tool.all.map(tool => Command {
     id: Order.pick(tool),
     label: tool.label,
     keys: "{Int(tool) + 1}",

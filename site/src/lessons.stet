@@ -1,6 +1,7 @@
 // The script of the tour. It works the same controls that the user has.
 import math { tau }
 import shading { Vec2, cos, sin, smoothstep, vec2 }
+import ./camera { first_length }
 import ./night/lights
 import ./rules/charge { Mishap }
 import ./world { Order }
@@ -38,10 +39,12 @@ pub fn Gesture.place(self, progress: F32, time: F32) -> Vec2 {
 }
 
 pub fn Lesson.cues(self) -> List<Cue> {
+  // The flush comes first, since a timed frame locks the shutter and the length until then.
   fresh_start: List<Cue> = [
-    :order(:shutter(false)),
-    :order(:mend_all),
     :order(:flush),
+    :order(:shutter(false)),
+    :order(:length(first_length)),
+    :order(:mend_all),
     :order(:overflow_drains(false)),
     :order(:pace(:march)),
     :order(:pick(:lamp)),

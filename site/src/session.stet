@@ -2,6 +2,7 @@
 // that views follow, so they send it orders, and read a small summary of it.
 import browser
 import gpu
+import ./camera { Length, Timer, first_length }
 import ./draw/scene
 import ./hand { Tool }
 import ./lessons { Lesson }
@@ -17,6 +18,8 @@ pub data Status {
   has_overflow_drains: Bool = false,
   is_reading: Bool = false,
   is_faithful: Bool = false,
+  length: Length = first_length,
+  timer: Timer? = none,
   pace: Pace = :march,
   tool: Tool = :lamp,
   is_flawless: Bool = true,
@@ -90,6 +93,8 @@ fn status_of(show: Show) -> Status {
     has_overflow_drains: sensor.has_overflow_drains,
     is_reading: sensor.is_reading,
     is_faithful: sensor.is_faithful,
+    length: world.camera.length,
+    timer: world.camera.timer,
     pace: world.march.pace,
     tool: world.hand.tool,
     is_flawless: sensor.defects.is_flawless(),

@@ -26,8 +26,9 @@ pub fn Show.handle(edit self, request: Request) {
       @world.obey(:touch_pixel(pixel))
     }
 
-    // A pointer that's only passing over the sensor doesn't interrupt the tour.
+    // Neither a pointer that's only passing over the sensor nor a locked key interrupts the tour.
     :order(:move_hand(_, false) | :lift_hand) if @tour is not none => {}
+    :order(order) if not @world.allows(order) => {}
     :order(order) => {
       @stop_tour()
       @world.obey(order)

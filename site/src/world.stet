@@ -1,5 +1,6 @@
 // The night and the sensor that watches it, moving through time.
 import shading { Vec2, saturate }
+import ./camera { Camera, Length }
 import ./drops { Drop }
 import ./exposure { Lens }
 import ./hand { Hand, Tool }
@@ -17,6 +18,8 @@ pub type Order =
   | overflow_drains(is_on: Bool)
   | flush
   | read_out
+  | length(Length)
+  | shoot
   | pace(Pace)
   | pick(Tool)
   | move_hand(to: Vec2, is_pressed: Bool)
@@ -27,6 +30,7 @@ pub type Order =
 // `aperture` follows the shutter from 0 to 1, a little behind, so that its blades are seen to move.
 pub type World {
   pub readonly sensor: Sensor,
+  pub readonly camera: Camera,
   pub readonly march: March = March {},
   pub readonly hand: Hand,
   pub readonly aperture: F32 = 0,
@@ -41,6 +45,7 @@ pub type World {
 pub fn World.new() -> World {
   var world = World {
     sensor: Sensor(),
+    camera: Camera(),
     hand: Hand(),
     lens: Lens(),
     stars: lights.catalog(),
@@ -60,12 +65,23 @@ pub fn World.time(self) -> F32 { F32(@steps) * step_seconds }
 
 pub fn World.lights(self) -> List<Light> { lights.shining(@stars, @time()) }
 
+// Whether the control that gives this order is unlocked.
+pub fn World.allows(self, order: Order) -> Bool {
+  match order {
+    :shutter(_) | :read_out | :length(_) => not @camera.is_locked()
+    :shoot => not @camera.is_locked() and not @sensor.is_reading
+    else => true
+  }
+}
+
 pub fn World.obey(edit self, order: Order) {
-  claim match order {
+  claim not (old self).allows(order) or match order {
     :shutter(is_open) => @sensor.is_shutter_open == is_open
     :overflow_drains(is_on) => @sensor.has_overflow_drains == is_on
     :flush => @sensor.held() == 0
     :read_out => @sensor.is_reading
+    :length(length) => @camera.length == length
+    :shoot => @sensor.held() == 0 and @sensor.is_shutter_open
     :mend_all => @sensor.defects.is_flawless()
     :move_hand(to, _) => identical(@hand.at, some(to))
     :pace(pace) => @march.pace == pace
@@ -79,7 +95,7 @@ pub fn World.obey(edit self, order: Order) {
   }
 
   // An order works its own control, and no other.
-  claim order is :shutter(_) or @sensor.is_shutter_open == old @sensor.is_shutter_open
+  claim order is :shutter(_) | :shoot or (order is :flush and old @camera.is_locked()) or @sensor.is_shutter_open == old @sensor.is_shutter_open
   claim order is :overflow_drains(_)
     or @sensor.has_overflow_drains == old @sensor.has_overflow_drains
   claim order is :move_hand(_, true) | :mend_all
@@ -90,17 +106,20 @@ pub fn World.obey(edit self, order: Order) {
   // No order makes charge. Only a flush takes any from the buckets, and only that or a new readout
   // takes the picture away.
   claim @sensor.collected == old @sensor.collected
-  claim order is :flush or @sensor.buckets == old @sensor.buckets
+  claim order is :flush | :shoot or @sensor.buckets == old @sensor.buckets
   claim order is :flush | :read_out or @sensor.readout == old @sensor.readout
 
+  if not @allows(order) { return }
   match order {
     :shutter(is_open) => @sensor.set_shutter(is_open)
     :overflow_drains(is_on) => @sensor.set_overflow_drains(is_on)
-    :flush => {
-      @falling.append(drops.emptying(@sensor.buckets.packets))
-      @sensor.flush()
-    }
+    :flush => @flush()
     :read_out => @sensor.start_readout()
+    :length(length) => @camera.set_length(length)
+    :shoot => {
+      @flush()
+      @camera.shoot(edit @sensor)
+    }
     :pace(pace) => @march.pace = pace
     :pick(tool) => @hand.tool = tool
     :move_hand(to, is_pressed) => @hand.move_to(edit @sensor, to, is_pressed)
@@ -110,8 +129,13 @@ pub fn World.obey(edit self, order: Order) {
   }
 }
 
+fn World.flush(edit self) {
+  @falling.append(drops.emptying(@sensor.buckets.packets))
+  @camera.flush(edit @sensor)
+}
+
 pub fn World.step(edit self) {
-  claim @sensor.carries_on_from(old @sensor)
+  claim old @camera.steps_left() == 1 or @sensor.carries_on_from(old @sensor)
   claim @march.pace == old @march.pace and @hand.tool == old @hand.tool
 
   // Until a readout begins, the buckets only ever fill.
@@ -134,4 +158,5 @@ pub fn World.step(edit self) {
   @lens.expose(edit @sensor, edit @falling, shining, @time(), step_seconds)
   exposure.warm(edit @sensor, step_seconds, @steps)
   @march.step(edit @sensor, step_seconds)
+  @camera.step(edit @sensor)
 }
