@@ -1,4 +1,5 @@
 // The sensor and the picture. These elements are empty, since the canvas shows through them.
+import ./camera { Caption }
 import ./grip { Touch }
 import ./notes { Notes }
 import ./pad { Pad }
@@ -22,7 +23,7 @@ pub view Bench() {
       </p>
     </section>
     <section class="picture">
-      <h2>"Picture" <span>{picture_state(session.status)}</span></h2>
+      <h2>{session.status.view.title} <span>{picture_state(session.status.caption)}</span></h2>
       <Pad
         id="picture"
         aria-label="The picture. Move with the arrow keys to learn where a pixel's charge began."
@@ -45,7 +46,7 @@ fn touch_picture(touch: Touch?) {
 fn sensor_state(status: Status) -> Text {
   if status.timer is some(timer) and timer.steps_left > 0 {
     tenths = (timer.steps_left * 10).ceil_div(steps_per_second)
-    return "Taking a shot, {tenths / 10}.{tenths % 10} s left"
+    return "Taking a {timer.subject.name}, {tenths / 10}.{tenths % 10} s left"
   }
 
   match (status.is_shutter_open, status.is_reading) {
@@ -56,11 +57,11 @@ fn sensor_state(status: Status) -> Text {
   }
 }
 
-fn picture_state(status: Status) -> Text {
-  if status.is_reading {
-    return "{status.cells_counted.with_commas()} of {cell_count.with_commas()} cells"
+fn picture_state(caption: Caption) -> Text {
+  match caption {
+    :blank => "Nothing read yet"
+    :counting(cells) => "{cells.with_commas()} of {cell_count.with_commas()} cells"
+    :finished => "Finished"
+    :exact => "An exact copy of what the buckets held"
   }
-
-  if status.cells_counted == 0 { return "Nothing read yet" }
-  if status.is_faithful { "An exact copy of what the buckets held" } else { "Finished" }
 }

@@ -1,4 +1,5 @@
-// The camera round the sensor, which takes timed shots.
+// The camera round the sensor. It takes timed shots and darks, and keeps the picture's views.
+import ./rules/readout { Readout }
 import ./rules/sensor { Sensor }
 import ./world { steps_per_second }
 
@@ -11,10 +12,27 @@ pub table Length | seconds: Int {
 
 pub const first_length = Length.four
 
-// A timed frame that's under way. It's being read out once there are no steps left.
-pub data Timer { steps_left: Size }
+pub type Subject = shot | dark
 
-pub type Camera { pub readonly length: Length = first_length, pub readonly timer: Timer? = none }
+pub table View | label: Str | title: Str {
+  raw          | "Raw"      | "Picture"
+  dark         | "Dark"     | "Dark frame"
+}
+
+// A timed frame that's under way. It's being read out once there are no steps left.
+pub data Timer { subject: Subject, steps_left: Size }
+
+data Raw { readout: Readout, is_exact: Bool }
+
+// The sensor only has its latest readout. While that's a dark's, Raw is `set_aside`. `dark` is the
+// last one that was finished.
+pub type Camera {
+  pub readonly length: Length = first_length,
+  pub readonly timer: Timer? = none,
+  pub readonly view: View = :raw,
+  pub readonly dark: Readout? = none,
+  set_aside: Raw? = none,
+}
 
 pub fn Camera.new() -> Camera { Camera {} }
 
@@ -26,29 +44,97 @@ pub fn Camera.steps_left(self) -> Int { @timer?.steps_left else 0 }
 
 pub fn Camera.set_length(edit self, length: Length) { @length = length }
 
+// ## Taking frames
+
 // Begins a timed frame, on a sensor that has just been flushed.
-pub fn Camera.shoot(edit self, edit sensor: Sensor) {
-  sensor.set_shutter(true)
-  @timer = Timer { steps_left: @length.seconds * steps_per_second }
+pub fn Camera.shoot(edit self, edit sensor: Sensor, subject: Subject) {
+  sensor.set_shutter(subject == :shot)
+  @timer = Timer { subject, steps_left: @length.seconds * steps_per_second }
+}
+
+// Begins a new Raw, unless a readout is under way.
+pub fn Camera.read_out(edit self, edit sensor: Sensor) {
+  if sensor.is_reading { return }
+  @set_aside = none
+  if @view == :dark { @view = :raw }
+  sensor.start_readout()
+}
+
+fn Camera.read_dark(edit self, edit sensor: Sensor) {
+  if @set_aside is none {
+    @set_aside = Raw { readout: sensor.readout, is_exact: sensor.is_faithful }
+  }
+
+  @view = :dark
+  sensor.start_readout()
 }
 
 // Drains the sensor, and cancels any timed frame.
 pub fn Camera.flush(edit self, edit sensor: Sensor) {
   sensor.flush()
   if @timer.take() is not none { sensor.set_shutter(false) }
+  if not @offers(@view) { @view = :raw }
+}
+
+pub fn Camera.discard_dark(edit self) {
+  @dark = none
+  if not @offers(@view) { @view = :raw }
 }
 
 // This comes at the end of each of the world's steps, once its light has fallen.
 pub fn Camera.step(edit self, edit sensor: Sensor) {
-  edit timer = @timer else return
-  if timer.steps_left == 0 {
-    if not sensor.is_reading { @timer = none }
-    return
-  }
-
-  timer.steps_left -= 1
-  if timer.steps_left == 0 {
+  timer = @timer else return
+  if timer.steps_left > 0 {
+    @timer = Timer { ..timer, steps_left: timer.steps_left - 1 }
+    if timer.steps_left > 1 { return }
     sensor.set_shutter(false)
-    sensor.start_readout()
+    if timer.subject == :dark { @read_dark(edit sensor) } else { @read_out(edit sensor) }
+  } else if not sensor.is_reading {
+    if timer.subject == :dark { @dark = sensor.readout }
+    @timer = none
+  }
+}
+
+// ## Views
+
+fn Camera.is_reading_dark(self) -> Bool { @timer is some(Timer { subject: :dark, steps_left: 0 }) }
+
+// Whether a view has the dark that it needs.
+pub fn Camera.offers(self, view: View) -> Bool {
+  match view {
+    :raw => true
+    :dark => @dark is not none or @is_reading_dark()
+  }
+}
+
+pub fn Camera.show(edit self, view: View) {
+  if @offers(view) { @view = view }
+}
+
+pub fn Camera.raw(self, sensor: Sensor) -> read Readout {
+  if @set_aside is some(raw) { raw.readout } else { sensor.readout }
+}
+
+// The readout that the chosen view is made from.
+pub fn Camera.shown(self, sensor: Sensor) -> read Readout {
+  if @view != :dark { return @raw(sensor) }
+  if @dark is some(dark) and not @is_reading_dark() { dark } else { sensor.readout }
+}
+
+// Whether the counter is adding pixels to the chosen view.
+pub fn Camera.is_building(self, sensor: Sensor) -> Bool {
+  sensor.is_reading and (@view == :dark) == @is_reading_dark()
+}
+
+// What the chosen view is headed by.
+pub type Caption = blank | counting(cells: Int) | finished | exact
+
+pub fn Camera.caption(self, sensor: Sensor) -> Caption {
+  counted = @shown(sensor).picture.size
+  if @is_building(sensor) { return :counting(counted) }
+  if counted == 0 { return :blank }
+  match @view {
+    :raw => if @set_aside?.is_exact else sensor.is_faithful { :exact } else { :finished }
+    :dark => :finished
   }
 }

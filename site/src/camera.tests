@@ -1,5 +1,10 @@
 // These tests work the camera through the world, as the page does. Columns and rows count from 1.
 import shading { vec2 }
+import ./places { center_of }
+import ./rules/charge { count_units }
+import ./rules/grid { Cell }
+import ./rules/helpers
+import ./story
 import ./world { Order, World }
 
 fn obey_all(edit world: World, orders: [Order]) {
@@ -27,7 +32,7 @@ test "a shot drains the old charge, lets light in for just its length, and reads
   run(edit by_hand, steps)
 
   drained = world.sensor.drained + world.sensor.on_sensor()
-  obey_all(edit world, [:length(length), :pace(:rush), :shoot])
+  obey_all(edit world, [:length(length), :pace(:rush), :shoot(:shot)])
   expect world.sensor.on_sensor() == 0 and world.sensor.drained == drained
   run(edit world, steps - 1)
   expect world.sensor.is_shutter_open and not world.sensor.is_reading
@@ -39,12 +44,14 @@ test "a shot drains the old charge, lets light in for just its length, and reads
   expect world.sensor.is_faithful and world.sensor.collected == by_hand.sensor.collected
 }
 
-test "the shutter, Read out, the length and another shot do nothing until the readout ends" {
+test "the shutter, Read out, the length and another frame do nothing until the readout ends" {
   var world = World()
-  obey_all(edit world, [:length(:one), :pace(:rush), :shoot])
+  obey_all(edit world, [:length(:one), :pace(:rush), :shoot(each(Subject.all))])
   run(edit world, each(0, 59, 60, 195))
   (sensor, camera) = (world.sensor, world.camera)
-  for order in [Order.shutter(true), :shutter(false), :read_out, :length(:eight), :shoot] {
+  for order in [
+    Order.shutter(true), :shutter(false), :read_out, :length(:eight), :shoot(:shot), :shoot(:dark),
+  ] {
     world.obey(order)
     expect world.camera == camera and world.sensor.is_shutter_open == sensor.is_shutter_open
     expect world.sensor.is_reading == sensor.is_reading and world.sensor.buckets == sensor.buckets
@@ -55,9 +62,9 @@ test "the shutter, Read out, the length and another shot do nothing until the re
   expect world.sensor.is_shutter_open and world.camera.length == :eight
 }
 
-test "no shot is taken during a readout by hand, though the shutter and the length still work" {
+test "no timed frame is taken during a readout by hand, though the shutter and the length still work" {
   var world = World()
-  obey_all(edit world, [:read_out, :shoot])
+  obey_all(edit world, [:read_out, :shoot(each(Subject.all))])
   expect world.sensor.is_reading and not world.camera.is_locked()
   obey_all(edit world, [:shutter(true), :length(:two)])
   expect world.sensor.is_shutter_open and world.camera.length == :two
@@ -65,7 +72,9 @@ test "no shot is taken during a readout by hand, though the shutter and the leng
 
 test "tools and paces work during a shot, and Pause holds up only its readout" {
   var world = World()
-  obey_all(edit world, [:length(:one), :shoot, :pace(:pause), :move_hand(vec2(33.5, 30.5), true)])
+  obey_all(edit world, [
+    :length(:one), :shoot(:shot), :pace(:pause), :move_hand(vec2(33.5, 30.5), true),
+  ])
   run(edit world, 100)
   expect world.sensor.is_reading and world.sensor.readout.cells_taken() == 0
   expect world.camera.is_locked() and not world.sensor.is_shutter_open
@@ -78,7 +87,7 @@ test "tools and paces work during a shot, and Pause holds up only its readout" {
 test "a flush cancels a shot and closes the shutter, but leaves open one that was opened by hand" {
   var world = World()
   picture = world.sensor.readout.picture
-  world.obey(:shoot)
+  world.obey(:shoot(:shot))
   run(edit world, 60)
   world.obey(:flush)
   expect not world.sensor.is_shutter_open and not world.camera.is_locked()
@@ -87,4 +96,112 @@ test "a flush cancels a shot and closes the shutter, but leaves open one that wa
 
   obey_all(edit world, [:shutter(true), :flush])
   expect world.sensor.is_shutter_open
+}
+
+// ## Darks
+
+fn at(column: Int, row: Int) -> Cell { helpers.at(column - 1, row - 1) }
+
+fn shoot(edit world: World, subject: Subject) {
+  world.obey(:shoot(subject))
+  finish(edit world)
+}
+
+// A hot pixel in column 31, row 31 has been in a shot, and then in a dark.
+fn with_a_streak() -> World {
+  var world = World()
+  obey_all(edit world, [:pick(:hot_pixel), :move_hand(center_of(at(31, 31)), true), :lift_hand])
+  shoot(edit world, :shot)
+  shoot(edit world, :dark)
+  world
+}
+
+fn caption(world: World) -> Caption { world.camera.caption(world.sensor) }
+
+// What each view shows, and how it's headed. One that's unavailable is none.
+fn views(world: World) -> List<(Readout, Caption)?> {
+  var seen = List<(Readout, Caption)?>(), looking = copy world
+  for view in View.all {
+    looking.obey(:view(view))
+    seen.push(if looking.camera.view == view { (looking.shown(), caption(looking)) } else { none })
+  }
+
+  seen
+}
+
+test "a dark closes the shutter on the lamp, and leaves Raw the exact copy that it was" {
+  var world = World()
+  world.obey(:length(:two))
+  shoot(edit world, :shot)
+  raw = views(world)[0]
+  expect raw?.1 == :exact and views(world)[1] is none
+
+  obey_all(edit world, [:shutter(true), :move_hand(vec2(33.5, 30.5), true)])
+  run(edit world, 10)
+  collected = world.sensor.collected
+  world.obey(:shoot(:dark))
+  expect not world.sensor.is_shutter_open
+  while world.camera.is_locked() {
+    run(edit world, 50)
+    expect views(world)[0] == raw
+  }
+
+  expect world.sensor.collected == collected and count_units(world.shown().picture) == 0
+  expect world.camera.view == :dark and caption(world) == :finished
+}
+
+test "a dark has a hot pixel's streak, tells where it began, and is counted in the ledger" {
+  world = with_a_streak()
+  (raw, dark) = (world.camera.raw(world.sensor), world.shown())
+
+  // A row takes 10 or 11 steps to count, and heat frees 13 units in 6, give or take one.
+  for row in 1..=28 { expect 21 <= dark.picture[at(31, row)].size <= 25 }
+  expect story.of_pixel(dark, at(31, 11)).lines.map(line => line.text)
+    == ["joined on the march. The main source is a hot pixel, 20 rows down."]
+  expect world.sensor.read_out - World().sensor.read_out
+    == count_units(raw.picture) + count_units(dark.picture)
+}
+
+test "a cancelled dark, or a shot that's cancelled before its readout, leaves every view as it was" {
+  var world = with_a_streak()
+  before = views(world)
+  world.obey(:shoot(:dark))
+  run(edit world, 240 + 207)
+  expect caption(world) == :counting(world.sensor.readout.picture.size)
+  expect 1100 < world.shown().picture.size < 1140
+  world.obey(:flush)
+  expect views(world) == before
+
+  world.obey(:shoot(:shot))
+  run(edit world, 60)
+  world.obey(:flush)
+  run(edit world, 300)
+  expect views(world) == before and world.camera.view == :dark
+}
+
+test "Dark gives way to Raw if the first dark is cancelled" {
+  var world = World()
+  before = views(world)
+  obey_all(edit world, [:length(:one), :shoot(:dark)])
+  run(edit world, 59)
+  expect world.camera.view == :raw and views(world) == before
+  world.step()
+  expect world.camera.view == :dark
+  world.obey(:flush)
+  expect world.camera.view == :raw and views(world) == before
+}
+
+test "any other readout leaves Dark for Raw, and a flush then abandons just that picture" {
+  var world = with_a_streak()
+  dark = views(world)[1]
+  world.obey(each(Order.read_out, Order.shoot(:shot)))
+  while not world.sensor.is_reading { world.step() }
+  expect world.camera.view == :raw and caption(world) == :counting(0)
+  run(edit world, 10)
+
+  // An order to read while the rows are marching begins no readout.
+  obey_all(edit world, [:view(:dark), :read_out])
+  expect world.camera.view == :dark and views(world)[1] == dark
+  world.obey(:flush)
+  expect views(world)[..2] == [some((Readout(), :blank)), dark]
 }

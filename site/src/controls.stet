@@ -1,6 +1,6 @@
 // The buttons around the bench, and the ledger of charge.
 import icons { Icon }
-import ./camera { Length }
+import ./camera { Length, View }
 import ./hand { Tool }
 import ./lessons { Lesson }
 import ./march { Pace }
@@ -35,6 +35,7 @@ pub view Controls() {
     <Paces/>
     <Tools/>
     <TimedShots/>
+    <Views/>
   </div>
 }
 
@@ -57,6 +58,7 @@ view ShutterButtons() {
 
 view TimedShots() {
   live is_locked = session.status.timer is not none
+  live is_busy = @is_locked or session.status.is_reading
 
   <fieldset>
     <legend>"Timed shots"</legend>
@@ -71,9 +73,29 @@ view TimedShots() {
         </button>
       }
     </div>
-    <button disabled={@is_locked or session.status.is_reading} on.click={send(:shoot)}>
+    <button disabled={@is_busy} on.click={send(:shoot(:shot))}>
       <Icon name={icons.camera}/>"Take a shot"
     </button>
+    <button disabled={@is_busy} on.click={send(:shoot(:dark))}>
+      <Icon name={icons.camera_off}/>"Take a dark"
+    </button>
+  </fieldset>
+}
+
+view Views() {
+  <fieldset>
+    <legend>"View of the picture"</legend>
+    <div class="segmented">
+      for choice in View.all {
+        <button
+          aria-pressed={session.status.view == choice}
+          disabled={not session.status.offered.has(choice)}
+          on.click={send(:view(choice))}
+        >
+          {choice.label}
+        </button>
+      }
+    </div>
   </fieldset>
 }
 

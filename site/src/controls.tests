@@ -300,7 +300,7 @@ test "keys work the camera, and the help lists them" {
   for key in ["s", "2", "]", "r"] { tab.press(key) }
   wait(100ms)
   expect tab.is_visible("Marching with the shutter open")
-  expect tab.texts(css(".controls [aria-pressed=true]")) == ["Rush", "Scratch", "4 s"]
+  expect tab.texts(css(".controls [aria-pressed=true]")) == ["Rush", "Scratch", "4 s", "Raw"]
 
   tab.click("How it works")
   expect tab.is_visible("Work the shutter")
@@ -361,13 +361,13 @@ fn sensor_says(tab: BrowserTab) -> Text { tab.texts(css(".sensor h2 span"))[0] }
 
 test "a shot shows the time left, and locks its buttons and keys until its readout ends" {
   set_time_limit(2m)
-  locked = ["Read out", "Take a shot", "1 s", "2 s", "4 s", "8 s"]
+  locked = ["Read out", "Take a shot", "Take a dark", "1 s", "2 s", "4 s", "8 s"]
   tab = open_idle()
   for button in ["2 s", "Rush", "Take a shot"] { tab.click(button) }
   wait(550ms)
   expect sensor_says(tab) == "Taking a shot, 1.5 s left"
   expect tab.is_disabled("Close shutter") and locked.all(button => tab.is_disabled(button))
-  for key in ["s", "r", "l", "t"] { tab.press(key) }
+  for key in ["s", "r", "l", "t", "d"] { tab.press(key) }
   wait(1s)
   expect sensor_says(tab) == "Taking a shot, 0.5 s left"
 
@@ -399,4 +399,35 @@ test "the keyboard can choose a length, take a shot and cancel it" {
   tab.press("f")
   wait(2s)
   expect sensor_says(tab) == "Shutter closed" and ledger(tab)[2] == 0
+}
+
+// The picture's title and its heading.
+fn picture_says(tab: BrowserTab) -> Text {
+  heading = tab.texts(css(".picture h2 span"))[0]
+  "{tab.texts(css(".picture h2"))[0].replace(" {heading}", "")}: {heading}"
+}
+
+test "a dark has a view of its own, and leaves Raw's heading and words alone" {
+  set_time_limit(2m)
+  tab = open_idle()
+  point_in(tab, "#picture", 11.5, 5.5)
+  wait(100ms)
+  words = tab.texts(css(".notes h3, .notes li"))
+  for key in ["]", "d", "v"] { tab.press(key) }
+  wait(1050ms)
+  expect sensor_says(tab) == "Taking a dark, 3.0 s left" and tab.is_disabled("Dark")
+  expect picture_says(tab) == "Picture: An exact copy of what the buckets held"
+
+  wait(4s)
+  expect picture_says(tab).starts_with("Dark frame: 1,0") and not tab.is_disabled("Dark")
+  tab.press("v")
+  wait(100ms)
+  expect picture_says(tab) == "Picture: An exact copy of what the buckets held"
+  expect tab.texts(css(".notes h3, .notes li")) == words
+
+  wait(2s)
+  tab.press("v")
+  wait(100ms)
+  expect picture_says(tab) == "Dark frame: Finished"
+  expect tab.texts(css(".notes h3, .notes li")) == ["Column 12, row 6 has 0 units"]
 }

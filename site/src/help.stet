@@ -14,12 +14,15 @@ pub fn commands_for(status: Status) -> List<Command<Order>> {
   slower = Pace.all[max(Int(status.pace) - 1, 0)]
   faster = Pace.all[min(Int(status.pace) + 1, Pace.all.size - 1)]
   next_length = Length.all[(Int(status.length) + 1) % Length.all.size]
+  next_view = status.offered.first_where(view => Int(view) > Int(status.view)) else :raw
   buttons: List<Command<Order>> = [
     Command { id: :shutter(not status.is_shutter_open), label: "Work the shutter", keys: "s" },
     Command { id: :read_out, label: "Read out", keys: "r" },
     Command { id: :flush, label: "Flush", keys: "f" },
     Command { id: :length(next_length), label: "Next length", keys: "l" },
-    Command { id: :shoot, label: "Take a shot", keys: "t" },
+    Command { id: :shoot(:shot), label: "Take a shot", keys: "t" },
+    Command { id: :shoot(:dark), label: "Take a dark", keys: "d" },
+    Command { id: :view(next_view), label: "Next view", keys: "v" },
     Command { id: :pace(slower), label: "Slower", keys: "[" },
     Command { id: :pace(faster), label: "Faster", keys: "]" },
     Command { id: :mend_all, label: "Mend all", keys: "m" },

@@ -44,6 +44,7 @@ pub fn Lesson.cues(self) -> List<Cue> {
     :order(:flush),
     :order(:shutter(false)),
     :order(:length(first_length)),
+    :order(:discard_dark),
     :order(:mend_all),
     :order(:overflow_drains(false)),
     :order(:pace(:march)),

@@ -2,7 +2,7 @@
 // that views follow, so they send it orders, and read a small summary of it.
 import browser
 import gpu
-import ./camera { Length, Timer, first_length }
+import ./camera { Caption, Length, Timer, View, first_length }
 import ./draw/scene
 import ./hand { Tool }
 import ./lessons { Lesson }
@@ -17,13 +17,14 @@ pub data Status {
   is_shutter_open: Bool = false,
   has_overflow_drains: Bool = false,
   is_reading: Bool = false,
-  is_faithful: Bool = false,
   length: Length = first_length,
   timer: Timer? = none,
   pace: Pace = :march,
   tool: Tool = :lamp,
   is_flawless: Bool = true,
-  cells_counted: Int = 0,
+  view: View = :raw,
+  offered: List<View> = [:raw],
+  caption: Caption = :blank,
   last_count: Int = 0,
   collected: Int = 0,
   read_out: Int = 0,
@@ -78,7 +79,7 @@ task play {
 
     world = show.world
     @status = status_of(show)
-    @touched = world.touched_pixel.map(pixel => story.of_pixel(world.sensor.readout, pixel))
+    @touched = world.touched_pixel.map(pixel => story.of_pixel(world.shown(), pixel))
     if @has_gpu == true and @screen is some(canvas) { scene.draw(world, canvas) }
   }
 }
@@ -92,13 +93,14 @@ fn status_of(show: Show) -> Status {
     is_shutter_open: sensor.is_shutter_open,
     has_overflow_drains: sensor.has_overflow_drains,
     is_reading: sensor.is_reading,
-    is_faithful: sensor.is_faithful,
     length: world.camera.length,
     timer: world.camera.timer,
     pace: world.march.pace,
     tool: world.hand.tool,
     is_flawless: sensor.defects.is_flawless(),
-    cells_counted: sensor.readout.picture.size,
+    view: world.camera.view,
+    offered: View.all.filter(view => world.camera.offers(view)),
+    caption: world.camera.caption(sensor),
     last_count: sensor.readout.picture.last()?.size else 0,
     collected: sensor.collected,
     read_out: sensor.read_out,

@@ -1,12 +1,13 @@
 // The night and the sensor that watches it, moving through time.
 import shading { Vec2, saturate }
-import ./camera { Camera, Length }
+import ./camera { Camera, Length, Subject, View }
 import ./drops { Drop }
 import ./exposure { Lens }
 import ./hand { Hand, Tool }
 import ./march { March, Pace }
 import ./night/lights { Light }
 import ./rules/grid { Cell, cell_count }
+import ./rules/readout { Readout }
 import ./rules/sensor { Sensor }
 
 pub const steps_per_second = 60
@@ -19,7 +20,9 @@ pub type Order =
   | flush
   | read_out
   | length(Length)
-  | shoot
+  | shoot(Subject)
+  | view(View)
+  | discard_dark
   | pace(Pace)
   | pick(Tool)
   | move_hand(to: Vec2, is_pressed: Bool)
@@ -65,11 +68,15 @@ pub fn World.time(self) -> F32 { F32(@steps) * step_seconds }
 
 pub fn World.lights(self) -> List<Light> { lights.shining(@stars, @time()) }
 
-// Whether the control that gives this order is unlocked.
+// The readout that the picture shows.
+pub fn World.shown(self) -> read Readout { @camera.shown(@sensor) }
+
+// Whether the control that gives this order can be used.
 pub fn World.allows(self, order: Order) -> Bool {
   match order {
     :shutter(_) | :read_out | :length(_) => not @camera.is_locked()
-    :shoot => not @camera.is_locked() and not @sensor.is_reading
+    :shoot(_) => not @camera.is_locked() and not @sensor.is_reading
+    :view(view) => @camera.offers(view)
     else => true
   }
 }
@@ -81,7 +88,9 @@ pub fn World.obey(edit self, order: Order) {
     :flush => @sensor.held() == 0
     :read_out => @sensor.is_reading
     :length(length) => @camera.length == length
-    :shoot => @sensor.held() == 0 and @sensor.is_shutter_open
+    :shoot(subject) => @sensor.held() == 0 and @sensor.is_shutter_open == (subject == :shot)
+    :view(view) => @camera.view == view
+    :discard_dark => @camera.dark is none
     :mend_all => @sensor.defects.is_flawless()
     :move_hand(to, _) => identical(@hand.at, some(to))
     :pace(pace) => @march.pace == pace
@@ -95,7 +104,7 @@ pub fn World.obey(edit self, order: Order) {
   }
 
   // An order works its own control, and no other.
-  claim order is :shutter(_) | :shoot or (order is :flush and old @camera.is_locked()) or @sensor.is_shutter_open == old @sensor.is_shutter_open
+  claim order is :shutter(_) | :shoot(_) or (order is :flush and old @camera.is_locked()) or @sensor.is_shutter_open == old @sensor.is_shutter_open
   claim order is :overflow_drains(_)
     or @sensor.has_overflow_drains == old @sensor.has_overflow_drains
   claim order is :move_hand(_, true) | :mend_all
@@ -106,7 +115,7 @@ pub fn World.obey(edit self, order: Order) {
   // No order makes charge. Only a flush takes any from the buckets, and only that or a new readout
   // takes the picture away.
   claim @sensor.collected == old @sensor.collected
-  claim order is :flush | :shoot or @sensor.buckets == old @sensor.buckets
+  claim order is :flush | :shoot(_) or @sensor.buckets == old @sensor.buckets
   claim order is :flush | :read_out or @sensor.readout == old @sensor.readout
 
   if not @allows(order) { return }
@@ -114,12 +123,14 @@ pub fn World.obey(edit self, order: Order) {
     :shutter(is_open) => @sensor.set_shutter(is_open)
     :overflow_drains(is_on) => @sensor.set_overflow_drains(is_on)
     :flush => @flush()
-    :read_out => @sensor.start_readout()
+    :read_out => @camera.read_out(edit @sensor)
     :length(length) => @camera.set_length(length)
-    :shoot => {
+    :shoot(subject) => {
       @flush()
-      @camera.shoot(edit @sensor)
+      @camera.shoot(edit @sensor, subject)
     }
+    :view(view) => @camera.show(view)
+    :discard_dark => @camera.discard_dark()
     :pace(pace) => @march.pace = pace
     :pick(tool) => @hand.tool = tool
     :move_hand(to, is_pressed) => @hand.move_to(edit @sensor, to, is_pressed)

@@ -50,10 +50,10 @@ fn draw_sensor(edit pass: RenderPass, stage: Stage, world: World) {
 }
 
 fn draw_picture(edit pass: RenderPass, stage: Stage, world: World) {
-  print.draw(edit pass, stage, world.sensor.readout)
+  print.draw(edit pass, stage, world.shown())
   threads.draw(edit pass, stage, counter_thread(world, stage), world.time())
   if world.touched_pixel is some(pixel) {
-    highlight.draw(edit pass, stage, world.sensor.readout, pixel, world.time())
+    highlight.draw(edit pass, stage, world.shown(), pixel, world.time())
   }
 }
 
@@ -85,10 +85,10 @@ fn cup_of(world: World) -> Pool {
   counter.cup(world.sensor.readout, if world.sensor.is_reading { count } else { 0 })
 }
 
-// While it's counting, the counter is joined to the pixel that it last made.
+// While it's counting, the counter is joined to the pixel that it last made, if that's in view.
 fn counter_thread(world: World, stage: Stage) -> List<Thread> {
   latest = Cell.of(world.sensor.readout.picture.size - 1) else return []
-  if not world.sensor.is_reading { return [] }
+  if not world.camera.is_building(world.sensor) { return [] }
 
   to = stage.in_picture(center_of(latest))
   from = counter.dial_at + (to - counter.dial_at).normalize_or_zero() * counter.dial_radius
