@@ -282,6 +282,37 @@ test "touching a streak shows where its charge began, and says so" {
   expect tab.count(css(".notes li")) == 0
 }
 
+test "Dark shows a streak alone, and Corrected is drawn without it, and rings its hot pixel in red" {
+  set_time_limit(6m)
+  tab = open_with_gpu()
+  mark(tab, "Hot pixel", 30.5, 30.5)
+  for button in ["Take a shot", "Take a dark"] {
+    tab.click(button)
+    wait(11500ms)
+  }
+
+  // Each view has the streak where it crosses a mountain, the mountain beside it, and the moon.
+  [raw, dark, corrected] = ["Raw", "Dark", "Corrected"].map(view => {
+    tab.click(view)
+    draw_frame(tab)
+    [(30.5, 27.5), (31.5, 27.5), (45.5, 11.5)].map(((x, y)) => color_in(tab, "#picture", x, y))
+  }) else panic("There are three views.")
+
+  expect raw[0].r > raw[0].b + 20 and raw[2].r > 200
+  expect dark[0].r > dark[0].b + 20 and dark[1].b == 0 and dark[2].r == 0
+  expect corrected[0].r < corrected[0].b and corrected[1..] == raw[1..]
+
+  point_in(tab, "#picture", 30.5, 27.5)
+  draw_frame(tab)
+  expect tab.texts(css(".notes h3"))[0].ends_with(" left")
+  expect tab.texts(css(".notes li"))[2].starts_with("The dark frame takes away 2")
+  for id in ["#sensor", "#picture"] {
+    (red, gold) = (color_in(tab, id, 28.95, 30.5), color_in(tab, id, 28.45, 30.5))
+    expect red.r > 150 and red.g < 100 and red.b < 100
+    expect gold.r > 150 and gold.g > gold.b + 40 and gold.g > 120
+  }
+}
+
 test "the loupe magnifies the buckets under it" {
   set_time_limit(3m)
   tab = open_with_gpu()

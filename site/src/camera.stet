@@ -1,4 +1,5 @@
 // The camera round the sensor. It takes timed shots and darks, and keeps the picture's views.
+import ./rules/charge { Packet }
 import ./rules/readout { Readout }
 import ./rules/sensor { Sensor }
 import ./world { steps_per_second }
@@ -14,9 +15,10 @@ pub const first_length = Length.four
 
 pub type Subject = shot | dark
 
-pub table View | label: Str | title: Str {
-  raw          | "Raw"      | "Picture"
-  dark         | "Dark"     | "Dark frame"
+pub table View | label: Str  | title: Str {
+  raw          | "Raw"       | "Picture"
+  dark         | "Dark"      | "Dark frame"
+  corrected    | "Corrected" | "Corrected"
 }
 
 // A timed frame that's under way. It's being read out once there are no steps left.
@@ -104,6 +106,7 @@ pub fn Camera.offers(self, view: View) -> Bool {
   match view {
     :raw => true
     :dark => @dark is not none or @is_reading_dark()
+    :corrected => @dark is not none
   }
 }
 
@@ -121,6 +124,11 @@ pub fn Camera.shown(self, sensor: Sensor) -> read Readout {
   if @dark is some(dark) and not @is_reading_dark() { dark } else { sensor.readout }
 }
 
+// The picture that the chosen view subtracts from that. It's empty, except in Corrected.
+pub fn Camera.subtracted(self) -> [Packet] {
+  if @view == :corrected and @dark is some(dark) { dark.picture } else { [] }
+}
+
 // Whether the counter is adding pixels to the chosen view.
 pub fn Camera.is_building(self, sensor: Sensor) -> Bool {
   sensor.is_reading and (@view == :dark) == @is_reading_dark()
@@ -135,6 +143,6 @@ pub fn Camera.caption(self, sensor: Sensor) -> Caption {
   if counted == 0 { return :blank }
   match @view {
     :raw => if @set_aside?.is_exact else sensor.is_faithful { :exact } else { :finished }
-    :dark => :finished
+    :dark | :corrected => :finished
   }
 }

@@ -4,6 +4,7 @@ import ./places { center_of }
 import ./rules/charge { count_units }
 import ./rules/grid { Cell }
 import ./rules/helpers
+import ./rules/subtraction { less_dark }
 import ./story
 import ./world { Order, World }
 
@@ -204,4 +205,58 @@ test "any other readout leaves Dark for Raw, and a flush then abandons just that
   expect world.camera.view == :dark and views(world)[1] == dark
   world.obey(:flush)
   expect views(world)[..2] == [some((Readout(), :blank)), dark]
+}
+
+// ## Corrected
+
+fn corrected(world: World, pixel: Cell) -> Packet {
+  less_dark(world.shown().picture[pixel], world.camera.subtracted()[pixel])
+}
+
+fn heat_in(packet: Packet) -> Int { packet.count(unit => unit.source == :heat) }
+
+test "a dark of a sound sensor takes nothing away" {
+  var world = World()
+  world.obey(:length(:two))
+  for subject in Subject.all { shoot(edit world, subject) }
+  world.obey(:view(:corrected))
+  for pixel, raw in world.camera.raw(world.sensor).picture {
+    story = world.story_of(pixel)
+    expect story.title.contains(" has {raw.size} unit") and story.dark_line is none
+  }
+}
+
+test "a dark cures a hot pixel's streak, but not the pixel that it filled" {
+  var world = with_a_streak()
+  world.obey(:view(:corrected))
+  for row in 1..=28 {
+    (raw, left) = (world.shown().picture[at(31, row)], corrected(world, at(31, row)))
+    if raw.size == 255 { continue }
+    expect heat_in(raw) > 20 and heat_in(left) <= 4
+    expect (left.size - (raw.size - heat_in(raw))).abs() <= 6
+  }
+
+  full = world.story_of(at(31, 31))
+  expect full.title == "Column 31, row 31 has 0 units left"
+  expect full.dark_line
+    == "The dark frame takes away 255 of 255 units. The pixel was full, so its true light is lost."
+}
+
+test "Corrected needs a finished dark, and subtracts the kept one while another is being read" {
+  var world = World()
+  obey_all(edit world, [:length(:one), :shoot(:dark)])
+  run(edit world, 100)
+  expect views(world)[2] is none
+  finish(edit world)
+  kept = world.shown().picture
+
+  obey_all(edit world, [
+    :pick(:hot_pixel), :move_hand(center_of(at(31, 31)), true), :view(:corrected), :shoot(:dark),
+  ])
+  run(edit world, 400)
+  expect world.camera.view == :dark
+  world.obey(:view(:corrected))
+  expect world.camera.subtracted() == kept
+  finish(edit world)
+  expect world.camera.view == :corrected and count_units(world.camera.subtracted()) > 0
 }

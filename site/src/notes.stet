@@ -26,6 +26,7 @@ view PixelStory(story: Story) {
       <li class.stray={line.mishap != :undisturbed}><b>"{line.units}"</b>" {line.text}"</li>
     }
     for line in story.defect_lines { <li>{line}</li> }
+    if story.dark_line is some(line) { <li>{line}</li> }
   </ul>
 }
 
@@ -33,9 +34,15 @@ const flooded = cell_count * capacity / 2
 
 fn hint(status: Status) -> (Str, Str) {
   if status.timer?.subject == :shot and not status.is_reading {
-    ("Taking a shot", "The shutter will close by itself, and the readout will follow. Flush to cancel.")
+    (
+      "Taking a shot",
+      "The shutter will close by itself, and the readout will follow. Flush to cancel.",
+    )
   } else if status.timer?.subject == :dark and not status.is_reading {
-    ("Taking a dark", "The shutter stays closed, so only heat can fill the buckets. Flush to cancel.")
+    (
+      "Taking a dark",
+      "The shutter stays closed, so only heat can fill the buckets. Flush to cancel.",
+    )
   } else if status.is_reading and status.pace == :pause {
     ("The march is paused", "Choose a pace to carry on, or flush the sensor to start again.")
   } else if status.is_reading and status.is_shutter_open {

@@ -79,7 +79,7 @@ task play {
 
     world = show.world
     @status = status_of(show)
-    @touched = world.touched_pixel.map(pixel => story.of_pixel(world.shown(), pixel))
+    @touched = world.touched_pixel.map(pixel => world.story_of(pixel))
     if @has_gpu == true and @screen is some(canvas) { scene.draw(world, canvas) }
   }
 }

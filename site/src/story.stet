@@ -1,15 +1,21 @@
 // Tells in words where a pixel's charge began, and what defects did to it.
-import ./rules/charge { Mishap, Source, capacity }
+import ./rules/charge { Mishap, Packet, Source, capacity }
 import ./rules/defects { Effect }
 import ./rules/grid { Cell, column_of, row_of }
 import ./rules/readout { Readout }
 import ./rules/sensor { Sensor }
+import ./rules/subtraction { less_dark }
 import ./rules/tally { Tally, tallies }
 import ./rules/trace { Share }
 
 pub data Line { mishap: Mishap, units: Int, text: Text }
 
-pub data Story { title: Text, lines: List<Line> = [], defect_lines: List<Text> = [] }
+pub data Story {
+  title: Text,
+  lines: List<Line> = [],
+  defect_lines: List<Text> = [],
+  dark_line: Text? = none,
+}
 
 // This is given only the readout, since the sensor may have changed since the picture was made.
 pub fn of_pixel(readout: Readout, pixel: Cell) -> Story {
@@ -30,7 +36,7 @@ pub fn of_pixel(readout: Readout, pixel: Cell) -> Story {
     result.lines.sum(line => line.units) == packet.size
   }
 
-  place = "Column {column_of(pixel) + 1}, row {row_of(pixel) + 1}"
+  place = place_of(pixel)
   packet = readout.picture.get(pixel) else return Story { title: "{place} hasn't been read" }
   amount = if packet.size == capacity {
     "a full {capacity} units"
@@ -45,6 +51,30 @@ pub fn of_pixel(readout: Readout, pixel: Cell) -> Story {
     }),
     defect_lines: tallies(readout.blame(pixel)).map(tell_tally),
   }
+}
+
+// The story of a pixel once `dark` has been subtracted. An empty one leaves the story as it is.
+pub fn of_view(readout: Readout, dark: [Packet], pixel: Cell) -> Story {
+  plain = of_pixel(readout, pixel)
+  raw = readout.picture.get(pixel) else return plain
+  heat = dark.get(pixel) else return plain
+  left = less_dark(raw, heat).size
+  Story {
+    ..plain,
+    title: tell_left(pixel, left),
+    dark_line: if left < raw.size { tell_taken(raw.size - left, raw.size) } else { none },
+  }
+}
+
+fn place_of(pixel: Cell) -> Text { "Column {column_of(pixel) + 1}, row {row_of(pixel) + 1}" }
+
+fn tell_left(pixel: Cell, left: Int) -> Text {
+  "{place_of(pixel)} has {left.with_noun("unit", "units")} left"
+}
+
+fn tell_taken(taken: Int, raw: Int) -> Text {
+  told = "The dark frame takes away {taken} of {raw.with_noun("unit", "units")}."
+  if raw == capacity { "{told} The pixel was full, so its true light is lost." } else { told }
 }
 
 // An exact copy never says that charge joined on the march or left a trap, and names no defect.

@@ -429,6 +429,55 @@ test "charge that stayed behind has a line of its own, in order of size among th
   ]
 }
 
+// ## Corrected pixels
+
+// Column 31, row 11 has some of the night's glow, and then marches through a hot pixel in row 31.
+fn streaked(glow: Int, heat: Int) -> Readout {
+  var sensor = Sensor()
+  sensor.set_shutter(true)
+  for _ in 0..glow {
+    _ = sensor.expose(Unit { home: at(30, 10), source: :sky, color: 0 }, :up)
+  }
+
+  sensor.set_shutter(false)
+  sensor.set_flaw(at(30, 30), :hot_pixel)
+  read_until(edit sensor, 20)
+  for _ in 0..heat { sensor.warm(at(30, 30), 0, :up) }
+  read_all(edit sensor)
+  sensor.readout
+}
+
+test "a corrected pixel keeps its lines, and says what's left and what the dark takes away" {
+  (raw, pixel) = (streaked(22, 21), at(30, 10))
+  story = of_view(raw, streaked(0, 23).picture, pixel)
+  expect story.title == "Column 31, row 11 has 20 units left"
+  expect story.lines.map(line => "{line.units} {line.text}") == [
+    "22 began right here, chiefly from the night's glow.",
+    "21 joined on the march. The main source is a hot pixel, 20 rows down.",
+  ]
+
+  expect story.dark_line == "The dark frame takes away 23 of 43 units."
+  expect of_view(raw, [], pixel) == of_pixel(raw, pixel)
+  expect of_view(Readout(), raw.picture, pixel)
+    == Story { title: "Column 31, row 11 hasn't been read" }
+}
+
+test "the dark takes no more than there is, and only a full pixel's light is said to be lost" {
+  lost = "The pixel was full, so its true light is lost."
+  (raw, dark, left, taken) = each<(Int, Int, Text, Text?)>(
+    (10, 23, "0 units", "10 of 10 units."),
+    (1, 1, "0 units", "1 of 1 unit."),
+    (254, 253, "1 unit", "253 of 254 units."),
+    (255, 1, "254 units", "1 of 255 units. {lost}"),
+    (255, 0, "255 units", none),
+    (0, 23, "0 units", none),
+  )
+
+  story = of_view(streaked(raw, 0), streaked(0, dark).picture, at(30, 10))
+  expect story.title == "Column 31, row 11 has {left} left"
+  expect story.dark_line == taken.map(amount => "The dark frame takes away {amount}")
+}
+
 // ## Random sessions
 // Generated sessions keep to the last two columns and a few rows, so that their steps meet.
 const busy_rows = [0, 1, 19, 37, 38, 39]

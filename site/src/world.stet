@@ -9,6 +9,7 @@ import ./night/lights { Light }
 import ./rules/grid { Cell, cell_count }
 import ./rules/readout { Readout }
 import ./rules/sensor { Sensor }
+import ./story { Story }
 
 pub const steps_per_second = 60
 pub const step_seconds: F32 = 1.0 / 60.0
@@ -71,6 +72,10 @@ pub fn World.lights(self) -> List<Light> { lights.shining(@stars, @time()) }
 // The readout that the picture shows.
 pub fn World.shown(self) -> read Readout { @camera.shown(@sensor) }
 
+pub fn World.story_of(self, pixel: Cell) -> Story {
+  story.of_view(@shown(), @camera.subtracted(), pixel)
+}
+
 // Whether the control that gives this order can be used.
 pub fn World.allows(self, order: Order) -> Bool {
   match order {
@@ -104,7 +109,9 @@ pub fn World.obey(edit self, order: Order) {
   }
 
   // An order works its own control, and no other.
-  claim order is :shutter(_) | :shoot(_) or (order is :flush and old @camera.is_locked()) or @sensor.is_shutter_open == old @sensor.is_shutter_open
+  claim order is :shutter(_) | :shoot(_)
+    or (order is :flush and old @camera.is_locked())
+    or @sensor.is_shutter_open == old @sensor.is_shutter_open
   claim order is :overflow_drains(_)
     or @sensor.has_overflow_drains == old @sensor.has_overflow_drains
   claim order is :move_hand(_, true) | :mend_all

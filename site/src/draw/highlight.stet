@@ -7,6 +7,7 @@ import ../rules/charge { Packet }
 import ../rules/defects { Flaw, Toll }
 import ../rules/grid { Cell, neighbor, row_of }
 import ../rules/readout { Readout }
+import ../rules/subtraction
 import ../rules/trace
 import ./flaws { pink }
 import ./shapes { paint }
@@ -15,9 +16,10 @@ import ./threads { Thread }
 
 const gold = rgb(1, 0.72, 0.1)
 const ice = rgb(0.3, 0.9, 1)
+const red = rgb(1, 0.03, 0.01)
 const most_threads = 4
 const ring_radius: F32 = 1.6
-const outer_radius: F32 = 2
+const ring_spacing: F32 = 0.4
 const half_line: F32 = 0.12
 
 // A rounded outline. It's either a bold ring that pulses, or a thin box round one cell.
@@ -30,14 +32,22 @@ data Run { flaw: Flaw, top: Cell, bottom: Cell }
 // root, and is empty if the picture isn't to fade.
 data Highlight { streak: List<Int> = [], threads: List<Thread> = [], markers: List<Marker> = [] }
 
-pub fn draw(edit pass: RenderPass, stage: Stage, readout: Readout, pixel: Cell, time: F32) {
-  highlight = highlight_of(stage, readout, pixel)
+pub fn draw(
+  edit pass: RenderPass,
+  stage: Stage,
+  readout: Readout,
+  dark: [Packet],
+  pixel: Cell,
+  time: F32,
+) {
+  highlight = highlight_of(stage, readout, pixel, dark: dark)
   dim_all_but(edit pass, stage, highlight.streak)
   threads.draw(edit pass, stage, highlight.threads, time)
   draw_markers(edit pass, stage, highlight.markers, time)
 }
 
-fn highlight_of(stage: Stage, readout: Readout, pixel: Cell) -> Highlight {
+// `dark` is the picture that has been subtracted, if any has.
+fn highlight_of(stage: Stage, readout: Readout, pixel: Cell, dark: [Packet] = []) -> Highlight {
   touched = stage.in_picture(center_of(pixel))
   var shown = Highlight {}
   if readout.picture.get(pixel) is some(packet) and not packet.is_empty() {
@@ -48,11 +58,14 @@ fn highlight_of(stage: Stage, readout: Readout, pixel: Cell) -> Highlight {
       shown.markers.push(box_round(center_of(home), 1, gold * (0.1 + weight * 0.9)))
     }
 
-    // A defect's ring in the same cell would hide the gold one, so that goes round the outside.
-    is_shared = readout.blame(pixel).any(toll => toll.cell == root)
-    radius = if is_shared { outer_radius } else { ring_radius }
+    var ringed = readout.blame(pixel).map(toll => toll.cell)
+    if dark.get(pixel) is some(heat) and subtraction.culprit(packet, heat) is some(hot) {
+      shown.markers.append(in_both(stage, ring_round(hot, ringed, red)))
+      ringed.push(hot)
+    }
+
     shown.markers.append(in_both(stage, box_round(center_of(root), 1, gold)))
-    shown.markers.append(in_both(stage, ring_round(root, radius, gold)))
+    shown.markers.append(in_both(stage, ring_round(root, ringed, gold)))
   }
 
   runs = runs_of(readout.blame(pixel))
@@ -65,7 +78,9 @@ fn box_round(at: Vec2, size: F32, color: Rgb) -> Marker {
   Marker { at, half_size: vec2(size, size) / 2, rounding: 0.15, color, is_ring: false }
 }
 
-fn ring_round(cell: Cell, radius: F32, color: Rgb) -> Marker {
+// It goes outside the rings that its cell has already, so that none of them is hidden.
+fn ring_round(cell: Cell, ringed: [Cell], color: Rgb) -> Marker {
+  radius = ring_radius + ring_spacing * F32(ringed.count(other => other == cell))
   Marker {
     at: center_of(cell),
     half_size: vec2(radius, radius),

@@ -1,5 +1,6 @@
 // These tests check what's marked for a touched pixel, with no GPU. app.tests sees that it's drawn.
 import shading { Camera2d }
+import ../rules/charge { Unit }
 import ../rules/helpers { at, starlight }
 import ../rules/sensor { Sensor }
 
@@ -155,8 +156,35 @@ test "the gold ring is wider than a trap's only where they share a cell" {
   (trap, is_shared) = each((7, true), (8, false))
   shown = highlight_of(bench, photograph([(7, 200)], traps: [trap]), at(9, 6))
   radii = [gold, pink].map(color => rings_of(shown, color).map(ring => ring.half_size.x))
-  widest = if is_shared { outer_radius } else { ring_radius }
+  widest = if is_shared { 2 } else { ring_radius }
   expect radii == [[widest, widest / 2], [ring_radius, ring_radius / 2]]
+}
+
+// A dark that has three units from one row of column 9 in every pixel.
+fn dark_from(row: Int) -> List<Packet> {
+  List.filled(grid.cell_count, List.filled(3, Unit { home: at(9, row), source: :heat, color: 0 }))
+}
+
+test "a corrected pixel keeps its rings, and rings the dark's hot pixel in red if it lost anything" {
+  readout = photograph([(7, 200)], traps: [30])
+  shown = highlight_of(bench, readout, at(9, 6), dark: dark_from(20))
+  expect rings(shown, red) == round_rows([20])
+  expect Highlight { ..shown, markers: shown.markers.filter(marker => marker.color != red) }
+    == highlight_of(bench, readout, at(9, 6))
+
+  expect rings(highlight_of(bench, readout, at(9, 8), dark: dark_from(20)), red).is_empty()
+  expect rings(highlight_of(bench, Readout(), at(9, 6), dark: dark_from(20)), red).is_empty()
+}
+
+test "no ring hides another that's round the same cell" {
+  (trap, hot) = (each(7, 20), each(7, 20))
+  shown = highlight_of(bench, photograph([(7, 200)], traps: [trap]), at(9, 6), dark: dark_from(hot))
+  drawn = [gold, red, pink].map(color => rings_of(shown, color)[0])
+  for k, ring in drawn {
+    for other in drawn[..k] {
+      expect ring.at != other.at or other.half_size.x - ring.half_size.x > half_line * 3
+    }
+  }
 }
 
 test "a pixel that hasn't been read is only outlined" {

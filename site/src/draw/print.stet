@@ -5,6 +5,7 @@ import shading { Quad, Rgb, Vec2, abs, exp, fract, rgb, transparent, vec2, white
 import ../places { center_of, sensor_size }
 import ../rules/charge { Packet, Unit, capacity }
 import ../rules/readout { Readout }
+import ../rules/subtraction { less_dark }
 import ./chip { brass, graphite, steel }
 import ./liquid
 import ./shapes { paint }
@@ -19,11 +20,19 @@ pub fn developed(packet: Packet) -> Rgb {
   liquid.tint(packet).mix(white, fill.powi(4) * 0.25) * fill.pow(1.25)
 }
 
-pub fn draw(edit pass: RenderPass, stage: Stage, readout: Readout) {
+// `dark` is the picture to subtract, and is empty if there's none.
+pub fn draw(edit pass: RenderPass, stage: Stage, readout: Readout, dark: [Packet]) {
   draw_mount(edit pass, stage)
 
   tiles = List.filled_by(readout.picture.size, cell => {
-    Tile { at: stage.in_picture(center_of(cell)), color: developed(readout.picture[cell]) }
+    raw = readout.picture[cell]
+    color = if dark.get(cell) is some(heat) and not heat.is_empty() {
+      developed(less_dark(raw, heat))
+    } else {
+      developed(raw)
+    }
+
+    Tile { at: stage.in_picture(center_of(cell)), color }
   })
 
   pass.draw_quads(

@@ -50,10 +50,12 @@ fn draw_sensor(edit pass: RenderPass, stage: Stage, world: World) {
 }
 
 fn draw_picture(edit pass: RenderPass, stage: Stage, world: World) {
-  print.draw(edit pass, stage, world.shown())
+  shown = world.shown()
+  dark = world.camera.subtracted()
+  print.draw(edit pass, stage, shown, dark)
   threads.draw(edit pass, stage, counter_thread(world, stage), world.time())
   if world.touched_pixel is some(pixel) {
-    highlight.draw(edit pass, stage, world.shown(), pixel, world.time())
+    highlight.draw(edit pass, stage, shown, dark, pixel, world.time())
   }
 }
 

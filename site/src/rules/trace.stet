@@ -92,7 +92,7 @@ spec fn came_by(unit: Unit, mishap: Mishap, pixel: Cell) -> Bool {
   }
 }
 
-spec fn is_commonest_home(units: [Unit], home: Cell) -> Bool {
+pub spec fn is_commonest_home(units: [Unit], home: Cell) -> Bool {
   most = units.count(unit => unit.home == home)
   most > 0 and every other: Cell { units.count(unit => unit.home == other) <= most }
 }
@@ -111,7 +111,7 @@ fn arrival(unit: Unit, pixel: Cell) -> Mishap {
   if unit.home == pixel { :undisturbed } else { unit.mishap }
 }
 
-fn commonest_home(units: [Unit]) -> Cell? {
+pub fn commonest_home(units: [Unit]) -> Cell? {
   claim if result is some(home) { is_commonest_home(units, home) } else { units.is_empty() }
 
   counts = origins(units)
