@@ -44,9 +44,9 @@ fn touch_picture(touch: Touch?) {
 }
 
 fn sensor_state(status: Status) -> Text {
-  if status.timer is some(timer) and timer.steps_left > 0 {
-    tenths = (timer.steps_left * 10).ceil_div(steps_per_second)
-    return "Taking a {timer.subject.name}, {tenths / 10}.{tenths % 10} s left"
+  if status.timed is some(subject) and status.steps_left > 0 {
+    tenths = (status.steps_left * 10).ceil_div(steps_per_second)
+    return "Taking a {subject.name}, {tenths / 10}.{tenths % 10} s left"
   }
 
   match (status.is_shutter_open, status.is_reading) {
@@ -63,5 +63,6 @@ fn picture_state(caption: Caption) -> Text {
     :counting(cells) => "{cells.with_commas()} of {cell_count.with_commas()} cells"
     :finished => "Finished"
     :exact => "An exact copy of what the buckets held"
+    :corrected(verdict) => verdict.heading
   }
 }

@@ -1,7 +1,9 @@
 // The camera round the sensor. It takes timed shots and darks, and keeps the picture's views.
+import ./march { Pace }
 import ./rules/charge { Packet }
 import ./rules/readout { Readout }
 import ./rules/sensor { Sensor }
+import ./setup { Match, Setup, compare }
 import ./world { steps_per_second }
 
 pub table Length | seconds: Int {
@@ -22,17 +24,20 @@ pub table View | label: Str  | title: Str {
 }
 
 // A timed frame that's under way. It's being read out once there are no steps left.
-pub data Timer { subject: Subject, steps_left: Size }
+pub data Timer { subject: Subject, steps_left: Size, setup: Setup }
+
+pub data Dark { readout: Readout, setup: Setup }
 
 data Raw { readout: Readout, is_exact: Bool }
 
 // The sensor only has its latest readout. While that's a dark's, Raw is `set_aside`. `dark` is the
-// last one that was finished.
+// last one that was finished, and `raw_setup` is none unless Raw is a finished shot.
 pub type Camera {
   pub readonly length: Length = first_length,
   pub readonly timer: Timer? = none,
   pub readonly view: View = :raw,
-  pub readonly dark: Readout? = none,
+  pub readonly dark: Dark? = none,
+  pub readonly raw_setup: Setup? = none,
   set_aside: Raw? = none,
 }
 
@@ -49,15 +54,24 @@ pub fn Camera.set_length(edit self, length: Length) { @length = length }
 // ## Taking frames
 
 // Begins a timed frame, on a sensor that has just been flushed.
-pub fn Camera.shoot(edit self, edit sensor: Sensor, subject: Subject) {
+pub fn Camera.shoot(edit self, edit sensor: Sensor, subject: Subject, pace: Pace) {
   sensor.set_shutter(subject == :shot)
-  @timer = Timer { subject, steps_left: @length.seconds * steps_per_second }
+  @timer = Timer {
+    subject,
+    steps_left: @length.seconds * steps_per_second,
+    setup: Setup(@length, pace, sensor),
+  }
+}
+
+// This follows every order, so that even a change that's undone at once is seen.
+pub fn Camera.watch(edit self, sensor: Sensor, pace: Pace) {
+  if edit @timer is some(timer) { timer.setup.watch(pace, sensor) }
 }
 
 // Begins a new Raw, unless a readout is under way.
 pub fn Camera.read_out(edit self, edit sensor: Sensor) {
   if sensor.is_reading { return }
-  @set_aside = none
+  (@set_aside, @raw_setup) = (none, none)
   if @view == :dark { @view = :raw }
   sensor.start_readout()
 }
@@ -85,21 +99,27 @@ pub fn Camera.discard_dark(edit self) {
 
 // This comes at the end of each of the world's steps, once its light has fallen.
 pub fn Camera.step(edit self, edit sensor: Sensor) {
-  timer = @timer else return
+  edit timer = @timer else return
   if timer.steps_left > 0 {
-    @timer = Timer { ..timer, steps_left: timer.steps_left - 1 }
-    if timer.steps_left > 1 { return }
+    timer.steps_left -= 1
+    if timer.steps_left > 0 { return }
     sensor.set_shutter(false)
     if timer.subject == :dark { @read_dark(edit sensor) } else { @read_out(edit sensor) }
   } else if not sensor.is_reading {
-    if timer.subject == :dark { @dark = sensor.readout }
+    match timer.subject {
+      :shot => @raw_setup = timer.setup
+      :dark => @dark = Dark { readout: sensor.readout, setup: timer.setup }
+    }
+
     @timer = none
   }
 }
 
 // ## Views
 
-fn Camera.is_reading_dark(self) -> Bool { @timer is some(Timer { subject: :dark, steps_left: 0 }) }
+fn Camera.is_reading_dark(self) -> Bool {
+  @timer is some(Timer { subject: :dark, steps_left: 0, .. })
+}
 
 // Whether a view has the dark that it needs.
 pub fn Camera.offers(self, view: View) -> Bool {
@@ -121,12 +141,12 @@ pub fn Camera.raw(self, sensor: Sensor) -> read Readout {
 // The readout that the chosen view is made from.
 pub fn Camera.shown(self, sensor: Sensor) -> read Readout {
   if @view != :dark { return @raw(sensor) }
-  if @dark is some(dark) and not @is_reading_dark() { dark } else { sensor.readout }
+  if @dark is some(dark) and not @is_reading_dark() { dark.readout } else { sensor.readout }
 }
 
 // The picture that the chosen view subtracts from that. It's empty, except in Corrected.
 pub fn Camera.subtracted(self) -> [Packet] {
-  if @view == :corrected and @dark is some(dark) { dark.picture } else { [] }
+  if @view == :corrected and @dark is some(dark) { dark.readout.picture } else { [] }
 }
 
 // Whether the counter is adding pixels to the chosen view.
@@ -135,7 +155,7 @@ pub fn Camera.is_building(self, sensor: Sensor) -> Bool {
 }
 
 // What the chosen view is headed by.
-pub type Caption = blank | counting(cells: Int) | finished | exact
+pub type Caption = blank | counting(cells: Int) | finished | exact | corrected(Match)
 
 pub fn Camera.caption(self, sensor: Sensor) -> Caption {
   counted = @shown(sensor).picture.size
@@ -143,6 +163,7 @@ pub fn Camera.caption(self, sensor: Sensor) -> Caption {
   if counted == 0 { return :blank }
   match @view {
     :raw => if @set_aside?.is_exact else sensor.is_faithful { :exact } else { :finished }
-    :dark | :corrected => :finished
+    :dark => :finished
+    :corrected => :corrected(compare(@raw_setup, @dark?.setup else panic("Corrected has no dark.")))
   }
 }

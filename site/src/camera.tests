@@ -260,3 +260,101 @@ test "Corrected needs a finished dark, and subtracts the kept one while another 
   finish(edit world)
   expect world.camera.view == :corrected and count_units(world.camera.subtracted()) > 0
 }
+
+// ## Whether the dark matches
+
+fn heading(world: World) -> Text {
+  if views(world)[2]?.1 is some(:corrected(verdict)) { verdict.heading } else { "None yet" }
+}
+
+test "Corrected stays shown as each new picture builds, and ends by saying how its dark differs" {
+  var world = with_a_streak()
+  obey_all(edit world, [:view(:corrected), :pace(:stroll), :length(:one)])
+  expect heading(world) == "Less a matching dark"
+  world.obey(:shoot(:shot))
+  run(edit world, 200)
+  expect world.camera.view == :corrected and caption(world) is :counting(200..=250)
+  finish(edit world)
+  expect world.camera.view == :corrected and heading(world) == "The lengths differ"
+
+  world.obey(:length(:four))
+  shoot(edit world, :shot)
+  expect heading(world) == "The paces differ"
+  for row in 1..=28 {
+    expect (heat_in(corrected(world, at(31, row))) - 52).abs() <= 5
+  }
+
+  obey_all(edit world, [:shutter(true), :shutter(false), :pace(:rush), :read_out])
+  finish(edit world)
+  expect heading(world) == "The picture wasn't timed"
+}
+
+test "a dark of a mended hot pixel leaves a dark line down an exact copy" {
+  var world = with_a_streak()
+  world.obey(:mend_all)
+  expect heading(world) == "Less a matching dark"
+  shoot(edit world, :shot)
+  expect views(world)[0]?.1 == :exact and heading(world) == "The defects differ"
+
+  world.obey(:view(:corrected))
+  for row in 1..=28 {
+    expect corrected(world, at(31, row)).size
+      <= max(world.shown().picture[at(31, row)].size - 21, 0)
+  }
+
+  pixel = at(31, 11)
+  expect world.story_of(pixel).dark_line?.starts_with("The dark frame takes away ") == true
+  expect subtraction.culprit(world.shown().picture[pixel], world.camera.subtracted()[pixel])
+    == at(31, 31)
+}
+
+test "drains that were on for a moment differ, but a pace that came and went before the readout doesn't" {
+  var world = World()
+  world.obey(:shoot(:dark))
+  run(edit world, 300)
+  obey_all(edit world, [:overflow_drains(true), :overflow_drains(false)])
+  finish(edit world)
+  shoot(edit world, :shot)
+  expect heading(world) == "The drains differ"
+
+  obey_all(edit world, [:shoot(:dark), :pace(:rush)])
+  run(edit world, 239)
+  world.obey(:pace(:march))
+  finish(edit world)
+  expect heading(world) == "Less a matching dark"
+}
+
+// Something that the user does, and then undoes.
+type Meddling = paces | pauses | scratches | switches_drains | changes_nothing
+
+test "a change that's undone counts only during a frame, and a pace only during its readout" {
+  set_time_limit(2m)
+  (meddling, spoiled, moment) = (each(Meddling.all), each(Subject.all), each(30, 100, 200))
+  orders: List<Order> = match meddling {
+    :paces => [:pace(:crawl), :pace(:rush)]
+    :pauses => [:pace(:pause), :pace(:rush)]
+    :scratches => [:pick(:scratch), :move_hand(vec2(5, 5), true), :lift_hand, :mend_all]
+    :switches_drains => [:overflow_drains(true), :overflow_drains(false)]
+    :changes_nothing => [
+      :pace(:rush), :overflow_drains(false), :mend_all, :pick(:polish),
+      :move_hand(vec2(5, 5), true),
+    ]
+  }
+
+  // The exposure ends at step 60, and the readout at step 197.
+  var world = World()
+  obey_all(edit world, [:length(:one), :pace(:rush)])
+  for subject in [Subject.dark, Subject.shot] {
+    world.obey(:shoot(subject))
+    run(edit world, moment)
+    if subject == spoiled { obey_all(edit world, orders) }
+    finish(edit world)
+  }
+
+  expect heading(world) == match (meddling, moment) {
+    (:paces | :pauses, 100) => "The paces differ"
+    (:scratches, 30 | 100) => "The defects differ"
+    (:switches_drains, 30 | 100) => "The drains differ"
+    else => "Less a matching dark"
+  }
+}

@@ -41,7 +41,7 @@ pub view Controls() {
 
 view ShutterButtons() {
   live is_open = session.status.is_shutter_open
-  live is_locked = session.status.timer is not none
+  live is_locked = session.status.timed is not none
 
   <fieldset class="camera">
     <legend>"Camera"</legend>
@@ -57,7 +57,7 @@ view ShutterButtons() {
 }
 
 view TimedShots() {
-  live is_locked = session.status.timer is not none
+  live is_locked = session.status.timed is not none
   live is_busy = @is_locked or session.status.is_reading
 
   <fieldset>

@@ -431,3 +431,25 @@ test "a dark has a view of its own, and leaves Raw's heading and words alone" {
   expect picture_says(tab) == "Dark frame: Finished"
   expect tab.texts(css(".notes h3, .notes li")) == ["Column 12, row 6 has 0 units"]
 }
+
+test "Corrected is headed by whether its dark matches, and a lesson takes the dark away" {
+  set_time_limit(2m)
+  tab = open_idle()
+  expect tab.is_disabled("Dark") and tab.is_disabled("Corrected")
+  for button in ["1 s", "Rush", "Take a dark"] { tab.click(button) }
+  wait(3500ms)
+  tab.click("Corrected")
+  wait(100ms)
+  expect picture_says(tab) == "Corrected: The picture wasn't timed"
+  tab.click("Take a shot")
+  wait(3500ms)
+  expect picture_says(tab) == "Corrected: Less a matching dark"
+
+  tab.click("Take a dark")
+  wait(100ms)
+  tab.click("Traps")
+  wait(100ms)
+  expect picture_says(tab) == "Picture: An exact copy of what the buckets held"
+  expect tab.is_disabled("Dark") and tab.is_disabled("Corrected")
+  expect tab.attribute("4 s", "aria-pressed") == "true" and sensor_says(tab) == "Collecting light"
+}

@@ -33,12 +33,12 @@ view PixelStory(story: Story) {
 const flooded = cell_count * capacity / 2
 
 fn hint(status: Status) -> (Str, Str) {
-  if status.timer?.subject == :shot and not status.is_reading {
+  if status.timed == :shot and not status.is_reading {
     (
       "Taking a shot",
       "The shutter will close by itself, and the readout will follow. Flush to cancel.",
     )
-  } else if status.timer?.subject == :dark and not status.is_reading {
+  } else if status.timed == :dark and not status.is_reading {
     (
       "Taking a dark",
       "The shutter stays closed, so only heat can fill the buckets. Flush to cancel.",

@@ -2,7 +2,7 @@
 // that views follow, so they send it orders, and read a small summary of it.
 import browser
 import gpu
-import ./camera { Caption, Length, Timer, View, first_length }
+import ./camera { Caption, Length, Subject, View, first_length }
 import ./draw/scene
 import ./hand { Tool }
 import ./lessons { Lesson }
@@ -18,7 +18,8 @@ pub data Status {
   has_overflow_drains: Bool = false,
   is_reading: Bool = false,
   length: Length = first_length,
-  timer: Timer? = none,
+  timed: Subject? = none,
+  steps_left: Int = 0,
   pace: Pace = :march,
   tool: Tool = :lamp,
   is_flawless: Bool = true,
@@ -94,7 +95,8 @@ fn status_of(show: Show) -> Status {
     has_overflow_drains: sensor.has_overflow_drains,
     is_reading: sensor.is_reading,
     length: world.camera.length,
-    timer: world.camera.timer,
+    timed: world.camera.timer?.subject,
+    steps_left: world.camera.steps_left(),
     pace: world.march.pace,
     tool: world.hand.tool,
     is_flawless: sensor.defects.is_flawless(),

@@ -134,7 +134,7 @@ pub fn World.obey(edit self, order: Order) {
     :length(length) => @camera.set_length(length)
     :shoot(subject) => {
       @flush()
-      @camera.shoot(edit @sensor, subject)
+      @camera.shoot(edit @sensor, subject, @march.pace)
     }
     :view(view) => @camera.show(view)
     :discard_dark => @camera.discard_dark()
@@ -145,6 +145,8 @@ pub fn World.obey(edit self, order: Order) {
     :touch_pixel(pixel) => @touched_pixel = pixel
     :mend_all => for cell in 0..cell_count { @sensor.set_flaw(cell, none) }
   }
+
+  @camera.watch(@sensor, @march.pace)
 }
 
 fn World.flush(edit self) {
