@@ -1,7 +1,8 @@
 // The script of the tour. It works the same controls that the user has.
 import math { tau }
 import shading { Vec2, cos, sin, smoothstep, vec2 }
-import ./camera { first_length }
+import ./camera { Subject, first_length }
+import ./night/land { cabin_window }
 import ./night/lights
 import ./rules/charge { Mishap }
 import ./world { Order }
@@ -12,17 +13,21 @@ pub table Lesson | label: Str        | title: Str {
   haste          | "Haste"           | "Reading before the shutter closes"
   traps          | "Traps"           | "Why stars grow tails"
   defects        | "Hot and cracked" | "Lines from nowhere"
+  darks          | "Dark frames"     | "Taking the heat away"
   painting       | "Light painting"  | "Drawing on the night"
 }
 
-// `point_out` touches the pixel that shows a mishap best.
+// `expose` begins a timed frame, and lasts until its readout. `point_out` touches the pixel that
+// shows a mishap best.
 pub type Cue =
   | say(Text)
   | order(Order)
   | wait(seconds: F32)
   | move(Gesture, seconds: F32, is_pressed: Bool)
+  | expose(Subject)
   | finish_readout
   | point_out(Mishap)
+  | point_at(Vec2)
 
 pub type Gesture = across_the_sky | over_bright_star | by_the_counter | along_the_shore | loops
 
@@ -57,6 +62,7 @@ pub fn Lesson.cues(self) -> List<Cue> {
     :haste => haste()
     :traps => traps()
     :defects => defects()
+    :darks => darks()
     :painting => painting()
   }
 }
@@ -168,6 +174,32 @@ fn defects() -> List<Cue> {
       :wait(2),
       :point_out(:smeared),
     ]
+}
+
+fn darks() -> List<Cue> {
+  opening: List<Cue> = [
+    :say("A real camera's hot pixels can't be polished out. Here's a timed shot with two of them, and one is right under the cabin's window."),
+    :order(:pick(:hot_pixel)),
+  ]
+
+  opening + dabs([vec2(30.5, 30.5), cabin_window]) + [
+    :expose(:shot),
+    :finish_readout,
+    :say("Now we do the same again with the shutter closed. This dark frame has the same red streaks, and nothing else."),
+    :expose(:dark),
+    :finish_readout,
+    :wait(1),
+    :order(:view(:raw)),
+    :say("Here's the shot again. Watch its streaks as we subtract the dark, pixel by pixel."),
+    :wait(4),
+    :order(:view(:corrected)),
+    :say("The streaks are gone, and the light that was under them is still there."),
+    :wait(4),
+    :point_at(vec2(30.5, 24.5)),
+    :say("But the cabin's window has gone black. Its bucket was full in both frames, so nothing can tell us how much of that was light."),
+    :wait(6),
+    :point_at(cabin_window),
+  ]
 }
 
 fn dabs(places: [Vec2]) -> List<Cue> {

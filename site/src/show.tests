@@ -1,9 +1,11 @@
 import shading { vec2 }
+import ./camera { Subject }
 import ./hand { Tool }
 import ./places { center_of }
 import ./rules/charge { Mishap, Source }
 import ./rules/grid { Cell }
 import ./rules/trace
+import ./story { Story }
 
 fn touring(lesson: Lesson) -> Show {
   var show = Show()
@@ -73,8 +75,59 @@ test "a lesson plays the same, whatever the user was doing when it began" (
   }
 
   (expected, found) = (clean.world.sensor, used.world.sensor)
+  expect used.world.camera.length == :four and used.world.camera.timer is none
   expect found.collected == expected.collected
   expect found.buckets == expected.buckets and found.defects == expected.defects
+}
+
+test "the lesson on dark frames follows the one on defects, and shows a cure and then a lost pixel" {
+  set_time_limit(2m)
+  var show = touring(:defects), told = List<Story>()
+  while show.tour?.lesson == :defects { show.step() }
+  while show.tour?.lesson == :darks {
+    was_touching = show.world.touched_pixel is not none
+    show.step()
+    pixel = show.world.touched_pixel else continue
+    expect show.world.camera.caption(show.world.sensor) == :corrected(:matching)
+    if not was_touching { told.push(show.world.story_of(pixel)) }
+  }
+
+  [cured, lost] = told else panic("It should point at two pixels.")
+  expect cured.lines[0].text.contains("a hot pixel") and not cured.title.contains(" 0 units")
+  expect cured.dark_line?.starts_with("The dark frame takes away 2") == true
+  expect lost.title == "Column 13, row 32 has 0 units left"
+  expect lost.dark_line?.ends_with("The pixel was full, so its true light is lost.") == true
+
+  show.step()
+  expect show.world.camera.dark is none and show.world.camera.view == :raw
+}
+
+test "a timed frame of the tour's doesn't replace a picture that the user is looking at" {
+  set_time_limit(2m)
+  subject = each(Subject.all)
+  var show = touring(:darks)
+  while show.world.camera.timer?.subject != subject { show.step() }
+  steps_left = each(200, 2, 1)
+  while show.world.camera.steps_left() > steps_left { show.step() }
+
+  shown = copy show.world.shown()
+  show.handle(:order(:touch_pixel(100)))
+  run_for(edit show, 10)
+  expect show.world.shown() == shown
+
+  show.handle(:order(:touch_pixel(none)))
+  while show.world.camera.view != :corrected { show.step() }
+  expect show.world.camera.caption(show.world.sensor) == :corrected(:matching)
+}
+
+test "a locked key doesn't stop the tour, and taking over leaves its shot to finish" {
+  var show = touring(:darks)
+  run_for(edit show, 2)
+  for order in [Order.shutter(false), :read_out] { show.handle(:order(order)) }
+  expect show.tour is not none and show.world.sensor.is_shutter_open
+  show.handle(:stop_tour)
+  run_for(edit show, 4)
+  expect show.world.sensor.is_reading and not show.world.sensor.is_shutter_open
 }
 
 test "the last lesson leads back to the first" {

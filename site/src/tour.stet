@@ -1,5 +1,6 @@
 // Plays the lessons, one after another, for as long as nobody takes over.
 import ./lessons { Cue, Lesson }
+import ./places { cell_under }
 import ./rules/charge { Mishap, Packet }
 import ./rules/grid { Cell, row_of }
 import ./world { World, step_seconds }
@@ -20,7 +21,14 @@ pub fn Tour.new(lesson: Lesson) -> Tour { Tour { lesson, cues: lesson.cues() } }
 // While the user `is_looking` at the picture, the tour doesn't replace it or point at it.
 pub fn Tour.step(edit self, edit world: World, is_looking: Bool) {
   while @cues.get(@position) is some(cue) {
-    if is_looking and cue is :order(:read_out) | :point_out(_) { return }
+    if is_looking and cue is :order(:read_out | :view(_)) | :point_out(_) | :point_at(_) { return }
+
+    // A timed frame would read itself out, so it's cancelled at its last step, and taken again.
+    if is_looking and cue is :expose(_) {
+      if world.camera.steps_left() == 1 { world.obey(:flush) }
+      return
+    }
+
     if not @perform(edit world, cue) {
       @elapsed += step_seconds
       return
@@ -40,7 +48,11 @@ fn Tour.perform(edit self, edit world: World, cue: Cue) -> Bool {
     :say(words) => @words = words
     :order(order) => world.obey(order)
     :wait(seconds) => return @elapsed >= seconds
-    :finish_readout => return not world.sensor.is_reading
+    :expose(subject) => {
+      if not world.camera.is_locked() { world.obey(:shoot(subject)) }
+      return world.camera.steps_left() == 1
+    }
+    :finish_readout => return not world.sensor.is_reading and not world.camera.is_locked()
     :move(gesture, seconds, is_pressed) => {
       world.obey(:move_hand(gesture.place(@elapsed / seconds, world.time()), is_pressed))
       if @elapsed < seconds { return false }
@@ -48,14 +60,23 @@ fn Tour.perform(edit self, edit world: World, cue: Cue) -> Bool {
     }
     :point_out(mishap) => {
       if @elapsed == 0 or world.touched_pixel is none {
-        world.obey(:touch_pixel(best_example(world.sensor.readout.picture, mishap)))
+        world.obey(:touch_pixel(best_example(world.shown().picture, mishap)))
       }
 
-      if @elapsed < seconds_to_point { return false }
-      world.obey(:touch_pixel(none))
+      return @finish_pointing(edit world)
+    }
+    :point_at(place) => {
+      world.obey(:touch_pixel(cell_under(place)))
+      return @finish_pointing(edit world)
     }
   }
 
+  true
+}
+
+fn Tour.finish_pointing(self, edit world: World) -> Bool {
+  if @elapsed < seconds_to_point { return false }
+  world.obey(:touch_pixel(none))
   true
 }
 
