@@ -56,11 +56,12 @@ nav [aria-pressed="true"] { color: var(--lamplight); background: #f2b4552e; }
 .notes { position: absolute; z-index: 1; inset-inline: calc(var(--bucket) * -0.7); margin-top: calc(var(--bucket) * 1.6); padding: 8px 12px; border-radius: 8px; background: #050812e0; line-height: 1.35; pointer-events: none; }
 .notes h3 { margin: 0 0 3px; font: 500 1.15rem/1.25 var(--font-heading); color: var(--lamplight); }
 .notes p, .notes ul, .notes li { margin: 0; padding: 0; list-style: none; color: var(--moonlight); }
+.notes ul:has(li:nth-child(7)) { line-height: 1.2; }
 .notes b { color: white; font-variant-numeric: tabular-nums; }
 .notes .stray b { color: #ffdc59; }
 
 fieldset { min-width: 0; display: flex; flex-wrap: wrap; align-items: center; gap: 6px; margin: 0; padding: 0; border: 0; }
-legend { margin-bottom: 3px; padding: 0; font-size: 0.8rem; font-weight: 400; color: var(--muted-foreground); }
+legend { margin-bottom: 3px; padding: 0; font-variant-numeric: tabular-nums; font-size: 0.8rem; font-weight: 400; color: var(--muted-foreground); }
 .shutter { min-width: 10em; }
 
 /* The ledger reads as a sum: what was collected equals the other three. */
@@ -71,8 +72,14 @@ legend { margin-bottom: 3px; padding: 0; font-size: 0.8rem; font-weight: 400; co
 .ledger dd { order: 1; min-width: 4.6em; margin: 0; text-align: right; font-variant-numeric: tabular-nums; font-weight: 600; }
 .ledger dt { order: 2; color: var(--muted-foreground); text-transform: lowercase; }
 
+.help { width: min(100% - 2rem, 52rem); max-width: none; }
 .help h2 { outline: none; }
 .help .shortcuts { display: grid; grid-template-columns: 1fr 1fr; column-gap: 2em; margin-block: 1em; }
+
+/* The lessons close up, so that they stay in one row. */
+@media (max-width: 980px) {
+  nav .ghost { padding-inline: 5px; }
+}
 
 /* On a narrow, upright screen the picture goes below the sensor, and the shutter stays within reach. */
 @media (orientation: portrait) and (max-width: 860px) {

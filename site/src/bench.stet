@@ -6,7 +6,6 @@ import ./pad { Pad }
 import ./places { cell_under }
 import ./rules/grid { cell_count }
 import ./session { Status, send }
-import ./world { steps_per_second }
 
 pub view Bench() {
   <div class="bench">
@@ -44,11 +43,7 @@ fn touch_picture(touch: Touch?) {
 }
 
 fn sensor_state(status: Status) -> Text {
-  if status.timed is some(subject) and status.steps_left > 0 {
-    tenths = (status.steps_left * 10).ceil_div(steps_per_second)
-    return "Taking a {subject.name}, {tenths / 10}.{tenths % 10} s left"
-  }
-
+  if status.countdown() is some(countdown) { return countdown }
   match (status.is_shutter_open, status.is_reading) {
     (true, true) => "Marching with the shutter open"
     (true, false) => "Collecting light"

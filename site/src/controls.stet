@@ -61,7 +61,8 @@ view TimedShots() {
   live is_busy = @is_locked or session.status.is_reading
 
   <fieldset>
-    <legend>"Timed shots"</legend>
+    // On a phone, the sensor's heading may have scrolled away, so the time left is here too.
+    <legend>{session.status.countdown() else "Timed shots"}</legend>
     <div class="segmented">
       for length in Length.all {
         <button

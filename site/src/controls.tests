@@ -5,7 +5,9 @@ import ./rules/helpers { at }
 import ./session { Status }
 import ./story
 import ./world { World }
-import ./visiting { drag_down, expect_all_in_view, expose_for, ledger, mark, open_idle, point_in }
+import ./visiting {
+  drag_down, expect_all_in_view, expose_for, ledger, mark, open_idle, open_with_gpu, point_in,
+}
 
 with test_tabs
 
@@ -128,10 +130,10 @@ test "an exact copy that follows a hasty readout tells of the charge that stayed
   expect stray.contains(" stayed behind from an earlier readout. The main source is ")
 }
 
-fn stroll_with_the_shutter_open(tab: BrowserTab) {
+fn stroll_with_the_shutter_open(tab: BrowserTab, heading: Str = "Finished") {
   for button in ["Open shutter", "Stroll", "Read out"] { tab.click(button) }
   wait(24s)
-  expect tab.is_visible("Finished")
+  expect tab.is_visible(heading)
 }
 
 // Touches a pixel of column 12, and returns its lines, which have to lie inside 1280 by 800.
@@ -303,7 +305,10 @@ test "keys work the camera, and the help lists them" {
   expect tab.texts(css(".controls [aria-pressed=true]")) == ["Rush", "Scratch", "4 s", "Raw"]
 
   tab.click("How it works")
-  expect tab.is_visible("Work the shutter")
+  expect tab.is_visible("Work the shutter") and tab.is_visible("Timed shots and dark frames")
+  expect ["Next length", "Take a shot", "Take a dark", "Next view"].all(
+    label => tab.texts(css(".help .shortcuts"))[0].contains(label)
+  )
   tab.click("Close")
   expect not tab.is_visible("Work the shutter")
 }
@@ -366,6 +371,7 @@ test "a shot shows the time left, and locks its buttons and keys until its reado
   for button in ["2 s", "Rush", "Take a shot"] { tab.click(button) }
   wait(550ms)
   expect sensor_says(tab) == "Taking a shot, 1.5 s left"
+  expect tab.texts(css("legend")).has("Taking a shot, 1.5 s left")
   expect tab.is_disabled("Close shutter") and locked.all(button => tab.is_disabled(button))
   for key in ["s", "r", "l", "t", "d"] { tab.press(key) }
   wait(1s)
@@ -452,4 +458,29 @@ test "Corrected is headed by whether its dark matches, and a lesson takes the da
   expect picture_says(tab) == "Picture: An exact copy of what the buckets held"
   expect tab.is_disabled("Dark") and tab.is_disabled("Corrected")
   expect tab.attribute("4 s", "aria-pressed") == "true" and sensor_says(tab) == "Collecting light"
+}
+
+// This one has a GPU, since the warning that there's none moves everything.
+test "at 1280 by 800 every control is in view, and so is every line of a ruined, corrected column" {
+  set_time_limit(3m)
+  tab = open_with_gpu()
+  tab.resize(1280, 800)
+  for box in tab.bounding_boxes(css("h1, button, .ledger")) {
+    expect 0 <= box.y and box.y + box.height <= 800 and box.x + box.width <= 1280
+  }
+
+  tab.click("How it works")
+  expect tab.bounding_box("Close").y < 750
+  tab.click("Close")
+
+  drag_down(tab, "Scratch", 11, 20)
+  mark(tab, "Crack", 11.5, 20.5)
+  drag_down(tab, "Hot pixel", 24, 29)
+  drag_down(tab, "Scratch", 30, 34)
+  tab.click("Take a dark")
+  wait(11500ms)
+  tab.click("Corrected")
+  stroll_with_the_shutter_open(tab, heading: "The picture wasn't timed")
+  stories = List.filled_by(40, k => lines_in_view(tab, k + 1))
+  expect stories.any(lines => lines.size >= 7 and lines[lines.size - 1].ends_with("light is lost."))
 }

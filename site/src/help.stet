@@ -49,6 +49,17 @@ pub view Help(on.close) {
         "With the shutter closed and no defects, the picture is exactly what the buckets held, at any pace."
       </li>
     </ul>
+    <h3>"Timed shots and dark frames"</h3>
+    <p>
+      "Take a shot flushes the sensor, opens the shutter for the length that you choose, and reads out. "
+      "Take a dark does the same with the shutter closed, so it catches only the heat from hot pixels. "
+      "Until that readout ends, the shutter, Read out and the length are locked. Flush cancels it."
+    </p>
+    <p>
+      "Raw is the picture as it was read, Dark is the last dark, and Corrected is Raw less that dark. "
+      "That cures a hot pixel's streak if both had the same length, pace, defects and overflow drains. "
+      "It can't cure a pixel that was full, since its true light is lost."
+    </p>
     <shortcuts.Sheet commands={@commands}/>
     <button on.click={on.close()}>"Close"</button>
   </dialog.Dialog>

@@ -33,6 +33,14 @@ pub data Status {
   on_sensor: Int = 0,
 }
 
+// The time is rounded up, so that it doesn't reach 0 while the exposure is still running.
+pub fn Status.countdown(self) -> Text? {
+  subject = try @timed
+  if @steps_left == 0 { return none }
+  tenths = (@steps_left * 10).ceil_div(steps_per_second)
+  "Taking a {subject.name}, {tenths / 10}.{tenths % 10} s left"
+}
+
 pub var status = Status {}
 pub var touched: Story? = none
 pub var has_gpu: Bool? = none
