@@ -1,6 +1,6 @@
 // The camera round the sensor. It takes timed shots and darks, and keeps the picture's views.
 import ./march { Pace }
-import ./rules/charge { Packet }
+import ./rules/charge { Packet, is_only_heat }
 import ./rules/readout { Readout }
 import ./rules/sensor { Sensor }
 import ./setup { Match, Setup, compare }
@@ -39,6 +39,26 @@ pub type Camera {
   pub readonly dark: Dark? = none,
   pub readonly raw_setup: Setup? = none,
   set_aside: Raw? = none,
+}
+  // The dark that's kept is whole, and has no light in it.
+  claim if @dark is some(dark) {
+    dark.readout.is_finished() and is_only_heat(dark.readout.picture)
+  }
+
+// What has to hold between a camera and its sensor, after each order and each step.
+pub spec fn Camera.is_in_step_with(self, sensor: Sensor, pace: Pace) -> Bool {
+  // No view is shown without its dark, and Raw is never a dark's readout.
+  if not @offers(@view) { return false }
+  if sensor.is_reading and (@set_aside is not none) != @is_reading_dark() { return false }
+  if sensor.is_reading and not @is_reading_dark() and @raw_setup is not none { return false }
+
+  // The shutter is open for just a shot's exposure, and the readout follows that at once.
+  timer = @timer else return true
+  sensor.is_shutter_open == (timer.subject == :shot and timer.steps_left > 0)
+    and sensor.is_reading == (timer.steps_left == 0)
+    and (timer.subject == :shot or sensor.is_light_tight())
+    and timer.setup.length == @length
+    and timer.setup.is_true_of(pace, sensor)
 }
 
 pub fn Camera.new() -> Camera { Camera {} }
@@ -99,6 +119,10 @@ pub fn Camera.discard_dark(edit self) {
 
 // This comes at the end of each of the world's steps, once its light has fallen.
 pub fn Camera.step(edit self, edit sensor: Sensor) {
+  proved require if @is_reading_dark() and not sensor.is_reading {
+    sensor.readout.is_finished() and is_only_heat(sensor.readout.picture)
+  }
+
   edit timer = @timer else return
   if timer.steps_left > 0 {
     timer.steps_left -= 1
@@ -117,7 +141,7 @@ pub fn Camera.step(edit self, edit sensor: Sensor) {
 
 // ## Views
 
-fn Camera.is_reading_dark(self) -> Bool {
+pub fn Camera.is_reading_dark(self) -> Bool {
   @timer is some(Timer { subject: :dark, steps_left: 0, .. })
 }
 
@@ -154,16 +178,26 @@ pub fn Camera.is_building(self, sensor: Sensor) -> Bool {
   sensor.is_reading and (@view == :dark) == @is_reading_dark()
 }
 
-// What the chosen view is headed by.
+// What a view is headed by.
 pub type Caption = blank | counting(cells: Int) | finished | exact | corrected(Match)
 
-pub fn Camera.caption(self, sensor: Sensor) -> Caption {
-  counted = @shown(sensor).picture.size
-  if @is_building(sensor) { return :counting(counted) }
+pub fn Camera.raw_caption(self, sensor: Sensor) -> Caption {
+  counted = @raw(sensor).picture.size
+  if sensor.is_reading and not @is_reading_dark() { return :counting(counted) }
   if counted == 0 { return :blank }
-  match @view {
-    :raw => if @set_aside?.is_exact else sensor.is_faithful { :exact } else { :finished }
-    :dark => :finished
-    :corrected => :corrected(compare(@raw_setup, @dark?.setup else panic("Corrected has no dark.")))
+  if @set_aside?.is_exact else sensor.is_faithful { :exact } else { :finished }
+}
+
+pub fn Camera.caption(self, sensor: Sensor) -> Caption {
+  claim @view == :raw or result != :exact
+
+  match (@view, @raw_caption(sensor)) {
+    (:dark, _) if @is_reading_dark() => :counting(sensor.readout.picture.size)
+    (:dark, _) => :finished
+    (:corrected, :finished | :exact) => {
+      dark = @dark else panic("Corrected is shown without a dark.")
+      :corrected(compare(@raw_setup, dark.setup))
+    }
+    (_, caption) => caption
   }
 }

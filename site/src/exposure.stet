@@ -45,6 +45,8 @@ pub fn Lens.expose(
   time: F32,
   seconds: F32,
 ) {
+  claim sensor.has_waited_since(old sensor)
+
   @steps += 1
   for column in 0..grid.columns {
     cell = @steps % grid.rows * grid.columns + column
@@ -78,6 +80,8 @@ const heat_rate: F32 = 130
 
 // Lets one step's heat free charge in the hot pixels.
 pub fn warm(edit sensor: Sensor, seconds: F32, step: Int) {
+  claim sensor.has_waited_since(old sensor)
+
   for cell in 0..cell_count {
     if sensor.defects.flaws[cell] != :hot_pixel { continue }
     for _ in 0..whole_units(heat_rate * seconds, cell, step) {

@@ -29,6 +29,7 @@ pub fn Hand.new() -> Hand { Hand {} }
 pub fn Hand.move_to(edit self, edit sensor: Sensor, to: Vec2, is_pressed: Bool) {
   // A hand that's only passing, or holds the lamp or the loupe, does the sensor no harm.
   claim if not is_pressed or @tool is :lamp | :loupe { identical(sensor, old sensor) }
+  claim sensor.is_reworked_from(old sensor)
 
   // A hand that lands somewhere new hasn't dragged its tool on the way there.
   from = if @is_pressed { @at else to } else { to }

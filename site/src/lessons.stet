@@ -178,14 +178,18 @@ fn defects() -> List<Cue> {
 
 fn darks() -> List<Cue> {
   opening: List<Cue> = [
-    :say("A real camera's hot pixels can't be polished out. Here's a timed shot with two of them, and one is right under the cabin's window."),
+    :say(
+      "A real camera's hot pixels can't be polished out. Here's a timed shot with two of them, and one is right under the cabin's window."
+    ),
     :order(:pick(:hot_pixel)),
   ]
 
   opening + dabs([vec2(30.5, 30.5), cabin_window]) + [
     :expose(:shot),
     :finish_readout,
-    :say("Now we do the same again with the shutter closed. This dark frame has the same red streaks, and nothing else."),
+    :say(
+      "Now we do the same again with the shutter closed. This dark frame has the same red streaks, and nothing else."
+    ),
     :expose(:dark),
     :finish_readout,
     :wait(1),
@@ -196,7 +200,9 @@ fn darks() -> List<Cue> {
     :say("The streaks are gone, and the light that was under them is still there."),
     :wait(4),
     :point_at(vec2(30.5, 24.5)),
-    :say("But the cabin's window has gone black. Its bucket was full in both frames, so nothing can tell us how much of that was light."),
+    :say(
+      "But the cabin's window has gone black. Its bucket was full in both frames, so nothing can tell us how much of that was light."
+    ),
     :wait(6),
     :point_at(cabin_window),
   ]

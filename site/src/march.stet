@@ -22,6 +22,8 @@ claim every slow: Pace {
 pub data March { pace: Pace = :march, progress: F32 = 0 }
 
 pub fn March.step(edit self, edit sensor: Sensor, seconds: F32) {
+  claim sensor.has_waited_since(old sensor) and @pace == old @pace
+
   @progress += @pace.ticks_per_second * seconds
   while @progress >= 1 {
     sensor.tick(@pace.haste)

@@ -55,6 +55,16 @@ pub fn of_pixel(readout: Readout, pixel: Cell) -> Story {
 
 // The story of a pixel once `dark` has been subtracted. An empty one leaves the story as it is.
 pub fn of_view(readout: Readout, dark: [Packet], pixel: Cell) -> Story {
+  claim result.lines == of_pixel(readout, pixel).lines
+  claim result.defect_lines == of_pixel(readout, pixel).defect_lines
+  claim if readout.picture.get(pixel) is some(raw) and dark.get(pixel) is some(heat) {
+    taken = min(raw.size, heat.size)
+    result.title == tell_left(pixel, raw.size - taken)
+      and result.dark_line == if taken > 0 { some(tell_taken(taken, raw.size)) } else { none }
+  } else {
+    result == of_pixel(readout, pixel)
+  }
+
   plain = of_pixel(readout, pixel)
   raw = readout.picture.get(pixel) else return plain
   heat = dark.get(pixel) else return plain

@@ -6,6 +6,7 @@ import ./exposure { Lens }
 import ./hand { Hand, Tool }
 import ./march { March, Pace }
 import ./night/lights { Light }
+import ./rules/charge { is_only_heat }
 import ./rules/grid { Cell, cell_count }
 import ./rules/readout { Readout }
 import ./rules/sensor { Sensor }
@@ -44,6 +45,7 @@ pub type World {
   stars: List<Light>,
   steps: Int = 0,
 }
+  claim @camera.is_in_step_with(@sensor, @march.pace)
 
 // The world begins with one picture already taken, so that there's something to touch.
 pub fn World.new() -> World {
@@ -86,14 +88,32 @@ pub fn World.allows(self, order: Order) -> Bool {
   }
 }
 
+// Whether Raw has the same pixels, and so the same words, and the same heading.
+spec fn World.has_raw_of(self, before: World) -> Bool {
+  @camera.raw(@sensor) == before.camera.raw(before.sensor)
+    and @camera.raw_caption(@sensor) == before.camera.raw_caption(before.sensor)
+    and @camera.raw_setup == before.camera.raw_setup
+}
+
+// Dark shows only heat, whether it's finished or not.
+pub proof fn dark_has_no_light(world: World) {
+  claim if world.camera.view == :dark { is_only_heat(world.shown().picture) }
+  claim is_only_heat(world.camera.subtracted())
+}
+
 pub fn World.obey(edit self, order: Order) {
+  claim (old self).allows(order) or identical(self, old self)
   claim not (old self).allows(order) or match order {
     :shutter(is_open) => @sensor.is_shutter_open == is_open
     :overflow_drains(is_on) => @sensor.has_overflow_drains == is_on
     :flush => @sensor.held() == 0
+      and @camera.timer is none
+      and not (old @camera.is_locked() and @sensor.is_shutter_open)
     :read_out => @sensor.is_reading
     :length(length) => @camera.length == length
-    :shoot(subject) => @sensor.held() == 0 and @sensor.is_shutter_open == (subject == :shot)
+    :shoot(subject) => @sensor.held() == 0
+      and @camera.timer?.subject == subject
+      and @camera.steps_left() == @camera.length.seconds * 60
     :view(view) => @camera.view == view
     :discard_dark => @camera.dark is none
     :mend_all => @sensor.defects.is_flawless()
@@ -104,7 +124,13 @@ pub fn World.obey(edit self, order: Order) {
     :touch_pixel(pixel) => @touched_pixel == pixel
   }
 
-  claim if order is :pace(_) | :pick(_) | :lift_hand | :touch_pixel(_) {
+  claim if order is :pace(_)
+      | :pick(_)
+      | :lift_hand
+      | :touch_pixel(_)
+      | :length(_)
+      | :view(_)
+      | :discard_dark {
     identical(@sensor, old @sensor)
   }
 
@@ -118,9 +144,23 @@ pub fn World.obey(edit self, order: Order) {
     or @sensor.defects.flaws == old @sensor.defects.flaws
   claim order is :pace(_) or @march.pace == old @march.pace
   claim order is :pick(_) or @hand.tool == old @hand.tool
+  claim order is :length(_) or @camera.length == old @camera.length
+  claim order is :discard_dark or @camera.dark == old @camera.dark
 
-  // No order makes charge. Only a flush takes any from the buckets, and only that or a new readout
-  // takes the picture away.
+  // Only a flush stops a timed frame, and nothing else changes the time that it has left.
+  claim if old @camera.timer is some(before) and order is not :flush {
+    @camera.timer is some(after)
+      and after.subject == before.subject
+      and after.steps_left == before.steps_left
+  }
+
+  // Raw only changes if a readout by hand begins, or its own is abandoned.
+  claim @has_raw_of(old self)
+    or (order is :read_out and not old @camera.is_locked())
+    or (order is :flush and old @sensor.is_reading and old @camera.timer?.subject != :dark)
+
+  // No order makes charge. Only a flush takes any from the buckets, by itself or as a timed frame
+  // begins, and only that or a new readout takes the picture away.
   claim @sensor.collected == old @sensor.collected
   claim order is :flush | :shoot(_) or @sensor.buckets == old @sensor.buckets
   claim order is :flush | :read_out or @sensor.readout == old @sensor.readout
@@ -143,10 +183,16 @@ pub fn World.obey(edit self, order: Order) {
     :move_hand(to, is_pressed) => @hand.move_to(edit @sensor, to, is_pressed)
     :lift_hand => @hand.leave()
     :touch_pixel(pixel) => @touched_pixel = pixel
-    :mend_all => for cell in 0..cell_count { @sensor.set_flaw(cell, none) }
+    :mend_all => mend_all(edit @sensor)
   }
 
   @camera.watch(@sensor, @march.pace)
+}
+
+fn mend_all(edit sensor: Sensor) {
+  claim sensor.defects.is_flawless() and sensor.is_reworked_from(old sensor)
+
+  for cell in 0..cell_count { sensor.set_flaw(cell, none) }
 }
 
 fn World.flush(edit self) {
@@ -155,8 +201,34 @@ fn World.flush(edit self) {
 }
 
 pub fn World.step(edit self) {
-  claim old @camera.steps_left() == 1 or @sensor.carries_on_from(old @sensor)
-  claim @march.pace == old @march.pace and @hand.tool == old @hand.tool
+  // All that time does to the controls is to end a timed exposure, after its last step.
+  claim @camera.steps_left() == max(old @camera.steps_left() - 1, 0)
+  claim if old @camera.steps_left() == 1 {
+    @camera.timer?.subject == old @camera.timer?.subject
+      and @sensor.readout.is_blank()
+      and @sensor.defects.flaws == old @sensor.defects.flaws
+      and @sensor.has_overflow_drains == old @sensor.has_overflow_drains
+  } else {
+    @sensor.carries_on_from(old @sensor)
+  }
+
+  claim if old @camera.is_locked() {
+    @camera.is_locked() or (old @sensor.is_reading and not @sensor.is_reading)
+  } else {
+    @camera == old @camera
+  }
+
+  // A dark leaves Raw alone, and replaces the kept dark only as its readout ends.
+  claim if old @camera.timer?.subject == :dark { @has_raw_of(old self) }
+  claim if old @camera.is_reading_dark() and not @sensor.is_reading {
+    @camera.dark?.readout == @sensor.readout
+  } else {
+    @camera.dark == old @camera.dark
+  }
+
+  claim @march.pace == old @march.pace
+    and @hand.tool == old @hand.tool
+    and @camera.length == old @camera.length
 
   // Until a readout begins, the buckets only ever fill.
   claim if not old @sensor.is_reading {

@@ -39,6 +39,12 @@ pub spec fn blame_no_march(packets: [Packet]) -> Bool {
   }
 }
 
+pub spec fn is_only_heat(packets: [Packet]) -> Bool {
+  every packet in packets {
+    every unit in packet { unit.source == :heat }
+  }
+}
+
 // The units in these packets. Claims use this one, since its sum can't overflow.
 pub spec fn total(packets: [Packet]) -> Int { packets.sum(packet => packet.size) }
 

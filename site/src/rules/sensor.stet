@@ -2,8 +2,8 @@
 // methods, so the rules hold whatever the sky, the tour or the user does.
 import ./buckets { Buckets }
 import ./charge {
-  Mishap, Packet, Unit, alike, blame_no_march, capacity, count_units, is_explained, total,
-  total_alike,
+  Mishap, Packet, Unit, alike, blame_no_march, capacity, count_units, is_explained, is_only_heat,
+  total, total_alike,
 }
 import ./defects { Defects, Flaw, Haste, Holding, leaked, net_gain }
 import ./grid { Cell, Heading, cell_count, columns, rows }
@@ -92,12 +92,55 @@ spec fn Sensor.is_set_up_as(self, before: Sensor) -> Bool {
 }
 
 // Whether nothing but time has passed since `before`. Time doesn't work the controls, spoil an
-// exact copy, or change a pixel that has been counted.
+// exact copy, change a pixel that has been counted, or let light past the shutter.
 pub spec fn Sensor.carries_on_from(self, before: Sensor) -> Bool {
   @is_set_up_as(before)
     and @is_faithful == before.is_faithful
     and (before.is_reading or not @is_reading)
     and @readout.builds_on(before.readout)
+    and (if before.is_reading {
+      @is_reading or @readout.is_finished()
+    } else {
+      @readout == before.readout
+    })
+    and @keeps_light_out_since(before)
+}
+
+// Whether, besides that, the buckets have only filled unless the rows are marching, and a closed,
+// sound sensor has neither gained nor lost any charge.
+pub spec fn Sensor.has_waited_since(self, before: Sensor) -> Bool {
+  @carries_on_from(before)
+    and (before.is_reading or every cell: Cell {
+      @buckets.packets[cell].size >= before.buckets.packets[cell].size
+    })
+    and (not before.is_dark_and_flawless()
+      or (@collected == before.collected and @drained == before.drained))
+}
+
+// Whether the shutter is closed, and there's only heat on the sensor and in any unfinished picture.
+pub spec fn Sensor.is_light_tight(self) -> Bool {
+  not @is_shutter_open
+    and is_only_heat(@buckets.packets)
+    and is_only_heat(@defects.caught)
+    and is_only_heat(@readout.register)
+    and (not @is_reading or is_only_heat(@readout.picture))
+}
+
+spec fn Sensor.keeps_light_out_since(self, before: Sensor) -> Bool {
+  if not before.is_light_tight() { return true }
+  @is_light_tight() and (not before.is_reading or is_only_heat(@readout.picture))
+}
+
+// Whether all that has happened since `before` is that cells were damaged or mended.
+pub spec fn Sensor.is_reworked_from(self, before: Sensor) -> Bool {
+  identical(self, Sensor {
+    ..before,
+    defects: @defects,
+    drained: @drained,
+    is_faithful: @is_faithful,
+  })
+    and (@is_reading or @is_faithful == before.is_faithful)
+    and (not is_only_heat(before.defects.caught) or is_only_heat(@defects.caught))
 }
 
 pub spec fn Sensor.held(self) -> Int {
@@ -210,6 +253,7 @@ fn Sensor.collect(edit self, take unit: Unit, heading: Heading) -> Cell? {
 // Drains all of the charge. A readout that's under way is abandoned.
 pub fn Sensor.flush(edit self) {
   claim @held() == 0 and @drained == old @drained + old @held()
+  claim @is_shutter_open or @is_light_tight()
   claim not @is_reading and @read_out == old @read_out
   claim @collected == old @collected and @freed == old @freed and @is_set_up_as(old self)
 
@@ -352,6 +396,8 @@ pub fn Sensor.tick(edit self, haste: Haste) {
   claim every pixel, packet in old @readout.picture {
     @readout.picture[pixel] == packet and @readout.blame(pixel) == (old @readout).blame(pixel)
   }
+
+  claim @keeps_light_out_since(old self)
 
   // A readout can't stall.
   claim @is_reading == (@ticks_left() > 0) and @ticks_left() == max(old @ticks_left() - 1, 0)
