@@ -1,4 +1,5 @@
 // These tests work the camera through the world, as the page does. Columns and rows count from 1.
+import random { Rng }
 import shading { vec2 }
 import ./places { center_of }
 import ./rules/charge { count_units }
@@ -357,4 +358,132 @@ test "a change that's undone counts only during a frame, and a pace only during 
     (:switches_drains, 30 | 100) => "The drains differ"
     else => "Less a matching dark"
   }
+}
+
+// ## Random sessions, against a plain model
+
+// The model notes every setting that a frame has had, and only compares them when it's asked to.
+// Its defects are a set of rows in one column, and `seconds` is none for a readout by hand.
+data Diary {
+  seconds: Int?,
+  paces: List<Pace> = [],
+  defects: List<List<Int>> = [],
+  drains: List<Bool> = [],
+}
+
+type Model {
+  seconds: Int = 4,
+  pace: Pace = :rush,
+  defects: List<Int> = [],
+  has_drains: Bool = false,
+  view: View = :raw,
+  raw: Diary? = Diary { seconds: none },
+  dark: Diary? = none,
+  diary: Diary? = none,
+  is_dark: Bool = false,
+  steps_left: Int = 0,
+}
+
+fn Model.is_reading(self) -> Bool { @diary is not none and @steps_left == 0 }
+
+fn Model.offers(self, view: View) -> Bool {
+  view == :raw or @dark is not none or (view == :dark and @is_dark and @is_reading())
+}
+
+fn Model.begin_readout(edit self) {
+  if @is_dark { @view = :dark } else { @raw = none }
+  if not @is_dark and @view == :dark { @view = :raw }
+}
+
+fn Model.obey(edit self, order: Order) {
+  is_timed = @diary?.seconds is not none
+  match order {
+    :length(length) if not is_timed => @seconds = length.seconds
+    :shoot(subject) if @diary is none => (@diary, @is_dark, @steps_left) =
+      (Diary { seconds: @seconds }, subject == :dark, @seconds * 60)
+    :read_out if @diary is none => {
+      (@diary, @is_dark) = (Diary { seconds: none }, false)
+      @begin_readout()
+    }
+    :flush => (@diary, @steps_left) = (none, 0)
+    :view(view) if @offers(view) => @view = view
+    :discard_dark => @dark = none
+    :pace(pace) => @pace = pace
+    :overflow_drains(is_on) => @has_drains = is_on
+    :move_hand(to, _) => @defects = Set.of(@defects + [to.y.to_int_clamped(0, 39)]).keys().sorted()
+    :mend_all => @defects = []
+    else => {}
+  }
+
+  if not @offers(@view) { @view = :raw }
+  @take_notes()
+}
+
+fn Model.take_notes(edit self) {
+  edit diary = @diary else return
+  if @steps_left == 0 { diary.paces.push(@pace) }
+  diary.defects.push(@defects)
+  diary.drains.push(@has_drains)
+}
+
+// How long a readout takes is the sensor's business, so the model is told whether it's over.
+fn Model.step(edit self, is_reading: Bool) {
+  if @steps_left > 0 {
+    @steps_left -= 1
+    if @steps_left == 0 { @begin_readout() }
+    @take_notes()
+  } else if not is_reading and @diary.take() is some(diary) {
+    if @is_dark { @dark = diary } else { @raw = diary }
+  }
+}
+
+fn varies<T: Equal>(settings: [T]) -> Bool { settings.any(setting => setting != settings[0]) }
+
+fn Model.heading(self) -> Text {
+  (some(raw), some(dark)) = (@raw, @dark) else return "None yet"
+  if raw.seconds is none { return "The picture wasn't timed" }
+  if raw.seconds != dark.seconds { return "The lengths differ" }
+  if varies(raw.paces + dark.paces) { return "The paces differ" }
+  if varies(raw.defects + dark.defects) { return "The defects differ" }
+  if varies(raw.drains + dark.drains) { "The drains differ" } else { "Less a matching dark" }
+}
+
+fn any_order(edit rng: Rng) -> Order {
+  match rng.below(24) {
+    0..=4 => :shoot(:shot)
+    5..=8 => :shoot(:dark)
+    9 => :read_out
+    10 => :flush
+    11 => :length(if rng.chance(0.8) { :one } else { :two })
+    12 => :pace([Pace.rush, :rush, :rush, :march, :pause][rng.below(5)])
+    13 => :pace(:rush)
+    14 => :overflow_drains(rng.chance(0.5))
+    15 => :move_hand(vec2(30.5, 29.5 + F32(rng.below(2))), true)
+    16 => :mend_all
+    17 => :shutter(rng.chance(0.5))
+    18 if rng.chance(0.3) => :discard_dark
+    else => :view(View.all[rng.below(3)])
+  }
+}
+
+test "whatever is done and when, the view and Corrected's heading agree with a plain model" {
+  set_time_limit(3m)
+  var world = World(), model = Model {}, rng = random.new(1), seen = Set<Text>()
+  obey_all(edit world, [:pace(:rush), :pick(:hot_pixel)])
+  for _ in 0..600 {
+    order = any_order(edit rng)
+    obey_all(edit world, [order, :lift_hand])
+    model.obey(order)
+    for _ in 0..[0, 1, 30, 60, 200][rng.below(5)] {
+      world.step()
+      model.step(world.sensor.is_reading)
+    }
+
+    expect world.camera.view == model.view and world.sensor.is_reading == model.is_reading()
+    expect View.all.all(view => world.allows(:view(view)) == model.offers(view))
+    expect heading(world) == model.heading()
+    _ = seen.add(model.heading())
+  }
+
+  expect Match.all.all(verdict => seen.has(verdict.heading))
 }
