@@ -80,6 +80,15 @@ pub fn World.story_of(self, pixel: Cell) -> Story {
 
 // Whether the control that gives this order can be used.
 pub fn World.allows(self, order: Order) -> Bool {
+  // An order is only refused for the lock, a readout that's under way or the lack of a dark.
+  claim result
+    or @camera.is_locked()
+    or (order is :shoot(_) and @sensor.is_reading)
+    or (order is :view(:dark | :corrected) and @camera.dark is none)
+  claim result
+    or order is :shutter(_) | :read_out | :length(_) | :shoot(_) | :view(:dark | :corrected)
+  claim if order is :shoot(_) and (@camera.is_locked() or @sensor.is_reading) { not result }
+
   match order {
     :shutter(_) | :read_out | :length(_) => not @camera.is_locked()
     :shoot(_) => not @camera.is_locked() and not @sensor.is_reading
