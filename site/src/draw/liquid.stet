@@ -3,7 +3,7 @@ import gpu
 import graphics { RenderPass }
 import shading { Quad, Rgb, Vec2, black, exp, mix, sin, smoothstep, sqrt, white }
 import ../exposure { unpack }
-import ../rules/charge { Packet, capacity }
+import ../rules/charge { Packet, Unit, capacity }
 import ./shapes
 import ./stage { Stage }
 
@@ -17,7 +17,7 @@ pub fn pool_of(packet: Packet, at: Vec2) -> Pool {
 const tint_samples = 12
 
 // The color of the light that made a packet, judged from units at evenly spaced depths.
-pub fn tint(packet: Packet) -> Rgb {
+pub fn tint(packet: [Unit]) -> Rgb {
   var sum = black
   count = min(packet.size, tint_samples)
   for k in 0..count {

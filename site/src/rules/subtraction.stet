@@ -16,6 +16,21 @@ pub fn less_dark(raw: [Unit], dark: [Unit]) -> Packet {
   left
 }
 
+// The same units with no copy made, if they're just the oldest ones. They usually are, since a
+// streak's heat joins a packet after its light.
+pub fn less_dark_in_place(raw: [Unit], dark: [Unit]) -> [Unit]? {
+  claim if result is some(left) { left == less_dark(raw, dark) }
+
+  count = max(raw.size - dark.size, 0)
+  first_heat = raw.find_where(is_heat) else raw.size
+  (light, rest) = (raw[..first_heat], raw[first_heat..])
+  prove raw == light + rest
+  prove light.filter(unit => not is_heat(unit)) == light and light.filter(is_heat).is_empty()
+  prove raw.filter(unit => not is_heat(unit)) == light + rest.filter(unit => not is_heat(unit))
+  prove raw.filter(is_heat) == rest.filter(is_heat)
+  if first_heat >= count or rest.all(is_heat) { raw[..count] } else { none }
+}
+
 fn is_heat(unit: Unit) -> Bool { unit.source == :heat }
 
 // The cell that gave the dark the most, if the dark takes anything from this pixel.
