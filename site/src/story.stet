@@ -146,14 +146,15 @@ table words_for(effect: Effect) -> (Str, Str) {
 }
 
 table name_of(source: Source) -> Str {
-  :sky      => "the night's glow"
-  :star     => "a star"
-  :moon     => "the moon"
-  :meteor   => "a meteor"
-  :aircraft => "an aircraft"
-  :cabin    => "the cabin's window"
-  :lamp     => "the lamp"
-  :heat     => "a hot pixel"
+  :sky        => "the night's glow"
+  :star       => "a star"
+  :moon       => "the moon"
+  :meteor     => "a meteor"
+  :aircraft   => "an aircraft"
+  :cabin      => "the cabin's window"
+  :lamp       => "the lamp"
+  :heat       => "a hot pixel"
+  :cosmic_ray => "a cosmic ray"
 }
 
 fn way_to(home: Cell, pixel: Cell) -> Text {

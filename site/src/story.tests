@@ -122,6 +122,7 @@ test "each source has its own name" {
   expect Source.all.map(source => "{source.name}: {name_of(source)}") == [
     "sky: the night's glow", "star: a star", "moon: the moon", "meteor: a meteor",
     "aircraft: an aircraft", "cabin: the cabin's window", "lamp: the lamp", "heat: a hot pixel",
+    "cosmic_ray: a cosmic ray",
   ]
 }
 

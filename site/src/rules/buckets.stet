@@ -66,7 +66,7 @@ spec fn is_on_the_way(from: Cell, heading: Heading, cell: Cell) -> Bool {
   }
 }
 
-fn Buckets.find_room(self, from: Cell, heading: Heading?) -> Cell? {
+pub fn Buckets.find_room(self, from: Cell, heading: Heading?) -> Cell? {
   claim @is_resting_place(from, heading, result)
 
   var at = from

@@ -6,7 +6,7 @@ import ./grid { Cell, columns }
 pub const capacity = 255
 
 // What freed a unit of charge.
-pub type Source = sky | star | moon | meteor | aircraft | cabin | lamp | heat
+pub type Source = sky | star | moon | meteor | aircraft | cabin | lamp | heat | cosmic_ray
 
 // The latest thing to have knocked a unit out of its place in the picture, if anything has. A unit
 // has `stayed` if it was in a bucket when a readout ended.

@@ -3,6 +3,7 @@
 import ./charge { Packet, Unit }
 import ./defects { Flaw }
 import ./grid { Heading }
+import ./helpers { at }
 
 pub const width = 56
 pub const height = 40
@@ -20,6 +21,8 @@ pub data Model {
   is_open: Bool = false,
   has_drains: Bool = false,
   is_exact: Bool = false,
+  has_been_lit: Bool = false,
+  shifts: Int = 0,
   collected: Int = 0,
   read_out: Int = 0,
   drained: Int = 0,
@@ -48,7 +51,36 @@ table step_toward(heading: Heading) -> (Int, Int) {
   :right => (1, 0)
 }
 
-pub fn Model.free(edit self, column: Int, row: Int, take unit: Unit, heading: Heading) {
+// Frees a unit by light or heat.
+pub fn Model.free(edit self, column: Int, row: Int, unit: Unit, heading: Heading) {
+  @has_been_lit = true
+  @drop(column, row, unit, heading)
+}
+
+// `headings` is dealt round and round, one to each unit that's collected.
+pub fn Model.strike(edit self, column: Int, row: Int, ray: Unit, is_dark: Bool, headings: [Heading]) {
+  has_heat = @sites.any(sites => sites.any(site => site.flaw == :hot_pixel))
+  is_shielded = is_dark or (@is_reading and not (@has_been_lit or @is_open or has_heat))
+  new_rows = if @is_reading { @shifts } else { 0 }
+  if is_shielded and min(row + 3, min(row + width - 1 - column, height - 1)) >= new_rows { return }
+  if @is_open or has_heat { @has_been_lit = true }
+
+  for k in 0..4 {
+    (x, y) = (column + k, row + k)
+    if x >= width or y >= height { continue }
+    for _ in 0..120 {
+      var heading = headings[@collected % headings.size]
+      if is_shielded and heading == :down {
+        room = @sites[y..].find_where(sites => sites[x].bucket.size < brim)
+        if room is some(down) and y + down >= new_rows { heading = :up }
+      }
+
+      @drop(x, y, Unit { ..ray, home: at(x, y) }, heading)
+    }
+  }
+}
+
+fn Model.drop(edit self, column: Int, row: Int, take unit: Unit, heading: Heading) {
   @collected += 1
   has_moved = @is_reading and not (@register.is_empty() and @picture.is_empty())
   if has_moved { unit.mishap = :smeared }
@@ -79,7 +111,7 @@ pub fn Model.flush(edit self) {
 
 pub fn Model.start(edit self) {
   if @is_reading { return }
-  (@picture, @is_reading, @is_exact) = ([], true, true)
+  (@picture, @is_reading, @is_exact, @has_been_lit, @shifts) = ([], true, true, false, 0)
   @watch_for_spoilers()
 }
 
@@ -92,6 +124,7 @@ pub fn Model.tick(edit self, haste: Int) {
     return
   }
 
+  @shifts += 1
   for column in 0..width {
     var from_above = List<Unit>()
     for row in 0..height {

@@ -5,15 +5,16 @@ import ./charge {
   Mishap, Packet, Unit, alike, blame_no_march, capacity, count_units, is_explained, is_only_heat,
   total, total_alike,
 }
+import ./cosmic { track, units_per_cell }
 import ./defects { Defects, Flaw, Haste, Holding, leaked, net_gain }
 import ./grid { Cell, Heading, cell_count, columns, rows }
 import ./readout { Readout }
 
 // `readout` is the one that's under way, or else the last one. `stored` is what the buckets held
 // when it began, and `is_faithful` says that it has had a closed shutter and no defects all along.
-// `is_unlit` says that no light or heat has freed any charge during it. With `has_overflow_drains`,
-// a full bucket spills into the drain in place of its neighbors. `freed` has every unit that light
-// or heat has freed, as it began.
+// `is_unlit` says that no charge has been freed during it, except by rays that it was sealed
+// against. With `has_overflow_drains`, a full bucket spills into the drain in place of its
+// neighbors. `freed` has every unit that has been freed, as it began.
 pub type Sensor {
   pub readonly buckets: Buckets,
   pub readonly defects: Defects,
@@ -25,7 +26,7 @@ pub type Sensor {
   pub readonly read_out: Int = 0,
   pub readonly drained: Int = 0,
   pub readonly is_faithful: Bool = false,
-  pub readonly is_unlit: ProofOnly<Bool> = proof_only(false),
+  pub readonly is_unlit: Bool = false,
   pub readonly stored: ProofOnly<List<Packet>> = proof_only([]),
   freed: ProofOnly<List<Unit>> = proof_only([]),
 }
@@ -46,7 +47,7 @@ pub type Sensor {
   claim if @is_faithful and not @is_reading { @readout.picture == @stored }
   // Until then, the rest of that picture is waiting in line, in order.
   claim if @is_faithful and @is_reading {
-    @is_dark_and_flawless() and is_in_line(@stored, @readout, @buckets)
+    @is_dark_and_flawless() and @is_unlit and is_in_line(@stored, @readout, @buckets)
   }
   // With no new charge, a packet has what its bucket held, give or take just its pixel's tolls.
   claim if @is_unlit {
@@ -198,6 +199,36 @@ pub fn Sensor.warm(edit self, cell: Cell, color: u32, heading: Heading) {
   _ = @collect(Unit { home: cell, source: :heat, color }, heading)
 }
 
+// Whether a readout is under way that has had a closed shutter and no hot pixel so far. Nothing but
+// traps and cracks may change its picture.
+pub fn Sensor.is_sealed(self) -> Bool {
+  @is_reading and @is_unlit and not @is_shutter_open and not @defects.flaws.has(:hot_pixel)
+}
+
+// Whether the packet in this cell will become a pixel. Those in the rows that have come in at the
+// top during a readout won't.
+fn Sensor.is_unread(self, cell: Cell) -> Bool { cell + @cells_marched() < cell_count }
+
+// A cosmic ray frees charge along its track, whatever the shutter is doing. `spill` gives each unit
+// its heading, from the number collected before it. A dark and a sealed readout are shielded, so a
+// ray that would cross their packets does nothing.
+pub fn Sensor.strike(edit self, start: Cell, color: u32, is_dark: Bool, spill: fn(Int) -> Heading) {
+  is_shielded = is_dark or @is_sealed()
+  cells = track(start)
+  if is_shielded and cells.any(cell => @is_unread(cell)) { return }
+  for home in cells {
+    for _ in 0..units_per_cell {
+      heading = spill(@collected)
+      is_turned = is_shielded and @would_join_picture(home, heading)
+      _ = @collect(Unit { home, source: :cosmic_ray, color }, if is_turned { :up } else { heading })
+    }
+  }
+}
+
+fn Sensor.would_join_picture(self, home: Cell, heading: Heading) -> Bool {
+  @buckets.find_room(home, heading) is some(cell) and @is_unread(cell)
+}
+
 // Whether all that has happened since `before` is that this unit was freed, and came to rest at
 // `place` by the rule for spills. Overflow drains leave it nowhere to head.
 spec fn Sensor.has_collected(
@@ -219,18 +250,20 @@ spec fn Sensor.has_collected(
       buckets: @buckets,
       collected: @collected,
       freed: proof_only(@freed),
-      is_unlit: proof_only(before.is_unlit and not before.is_reading),
+      is_unlit: before.is_unlit and (not before.is_reading or before.is_sealed()),
       drained: @drained,
     })
 }
 
 // How far the charge on the grid has moved since the readout that's under way began.
-spec fn Sensor.cells_marched(self) -> Int {
+fn Sensor.cells_marched(self) -> Int {
   if @is_reading { @readout.cells_taken() } else { 0 }
 }
 
 fn Sensor.collect(edit self, take unit: Unit, heading: Heading) -> Cell? {
-  proved require not @is_dark_and_flawless() and unit.mishap == :undisturbed
+  proved require unit.mishap == :undisturbed
+  proved require not @is_sealed()
+    or not (@is_unread(unit.home) or @would_join_picture(unit.home, heading))
   claim @has_collected(old self, unit, heading, result)
 
   // While its own bucket has room, a unit is neither moved nor lost.
@@ -240,7 +273,7 @@ fn Sensor.collect(edit self, take unit: Unit, heading: Heading) -> Cell? {
   }
 
   @freed = proof_only(@freed + [unit])
-  @is_unlit = proof_only(@is_unlit and not @is_reading)
+  @is_unlit = @is_unlit and (not @is_reading or @is_sealed())
 
   // Once the rows have moved, the packet under this cell is on its way to some other pixel.
   if @is_reading and @readout.cells_taken() > 0 { unit.mishap = :smeared }
@@ -266,8 +299,7 @@ pub fn Sensor.flush(edit self) {
   @buckets = Buckets()
   @defects.empty_traps()
   if @is_reading {
-    (@readout, @is_reading, @is_faithful) = (Readout(), false, false)
-    @is_unlit = proof_only(false)
+    (@readout, @is_reading, @is_faithful, @is_unlit) = (Readout(), false, false, false)
   }
 }
 
@@ -303,7 +335,7 @@ pub fn Sensor.start_readout(edit self) {
     readout: @readout,
     is_reading: true,
     is_faithful: @is_faithful,
-    is_unlit: proof_only(@is_unlit),
+    is_unlit: @is_unlit,
     stored: proof_only(@stored),
   })
 
@@ -318,7 +350,7 @@ pub fn Sensor.start_readout(edit self) {
 
   if @is_reading { return }
   @is_faithful = @is_dark_and_flawless()
-  @is_unlit = proof_only(true)
+  @is_unlit = true
   @stored = proof_only(@buckets.packets)
   (@readout, @is_reading) = (Readout(), true)
 }

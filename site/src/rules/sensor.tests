@@ -173,7 +173,80 @@ test "only a hot pixel makes charge in the dark" {
   expect column_sizes(sensor.buckets.packets, 9, [4, 5, 6]) == [0, 1, 0]
 }
 
-// Generated sessions keep to a few cells in the bottom right corner, so that their steps meet.
+// ## Cosmic rays
+
+fn strike(edit sensor: Sensor, start: Cell, heading: Heading = :up, is_dark: Bool = false) {
+  sensor.strike(start, 7, is_dark, _ => heading)
+}
+
+// Begins a readout, and takes it as far as this many shifts.
+fn march_rows(edit sensor: Sensor, shifts: Int) {
+  sensor.start_readout()
+  while sensor.readout.cells_taken() < shifts * columns { sensor.tick(50) }
+}
+
+test "a ray frees 120 units in each cell of its track, through a closed shutter" {
+  (column, row, length) = each((9, 9, 4), (52, 36, 4), (54, 38, 2), (55, 9, 1), (9, 39, 1))
+  var sensor = Sensor()
+  strike(edit sensor, at(column, row))
+  expect ledger(sensor) == [120 * length, 0, 0, 120 * length] and sensor.defects.is_flawless()
+  for k in 0..length {
+    home = at(column + k, row + k)
+    expect sensor.buckets.packets[home]
+      == List.filled(120, Unit { home, source: :cosmic_ray, color: 7 })
+  }
+}
+
+test "a ray can't strike the unread rows with the shutter closed and no hot pixel" {
+  var sensor = with_one_star(at(9, 5))
+  sensor.set_flaw(at(9, 30), each<Flaw?>(none, :trap, :crack))
+
+  // In each of these, the track's last cell is in the top unread row, or its first is.
+  (shifts, row) = each((0, 0), (3, 0), (20, 17), (39, 39))
+  march_rows(edit sensor, shifts)
+  (buckets, before) = (sensor.buckets, ledger(sensor))
+  strike(edit sensor, at(9, row))
+  expect sensor.buckets == buckets and ledger(sensor) == before
+}
+
+test "rays behind the march stay behind, and the picture is still exact however they spill" {
+  var sensor = with_one_star(at(9, 5))
+  stored = sensor.buckets.packets
+  march_rows(edit sensor, 20)
+  for _ in 0..3 { strike(edit sensor, at(9, 16), heading: :down) }
+  expect column_sizes(sensor.buckets.packets, 11, [17, 18, 19]) == [0, 255, 105]
+  expect column_sizes(sensor.buckets.packets, 12, [18, 19, 20]) == [105, 255, 0]
+
+  read_all(edit sensor)
+  expect sensor.is_faithful and sensor.readout.picture == stored
+  expect ledger(sensor) == [1640, 200, 0, 1440]
+}
+
+type Leak = open_shutter | hot_pixel | earlier_light | earlier_heat
+
+test "a ray joins the march of any readout that light or heat could reach" {
+  var sensor = Sensor()
+  march_rows(edit sensor, 5)
+  leak = each(Leak.all)
+  sensor.set_shutter(leak is :open_shutter | :earlier_light)
+  if leak is :hot_pixel | :earlier_heat { sensor.set_flaw(at(0, 0), :hot_pixel) }
+  if leak is :earlier_light | :earlier_heat {
+    shine(edit sensor, at(0, 0), 1)
+    sensor.warm(at(0, 0), 0, :up)
+    sensor.set_shutter(false)
+    sensor.set_flaw(at(0, 0), none)
+  }
+
+  strike(edit sensor, at(9, 20))
+  read_all(edit sensor)
+  expect not sensor.is_faithful
+  expect sensor.readout.picture[at(9, 15)]
+    == List.filled(120, Unit { home: at(9, 20), source: :cosmic_ray, color: 7, mishap: :smeared })
+}
+
+// ## Generated sessions
+
+// These keep to a few cells in the bottom right corner, so that their steps meet.
 data Spot { across: Int, up: Int } where 0 <= across < 2 and 0 <= up < 4
 
 fn Spot.cell(self) -> Cell { at(55 - @across, 39 - @up) }
@@ -266,6 +339,17 @@ fn Twins.pour(edit self, count: Int) {
   }
 }
 
+// The rays of a burst all strike one place, so that they spill.
+fn Twins.strike(edit self) {
+  (column, row) = @place()
+  ray = Unit { home: at(column, row), source: :cosmic_ray, color: u32.wrap(@rng.next()) }
+  (is_dark, headings) = (@rng.chance(0.3), List.filled_by(7, _ => @pick(Heading.all)))
+  for _ in 0..@pick([1, 3, 12]) {
+    @sensor.strike(ray.home, ray.color, is_dark, collected => headings[collected % 7])
+    @model.strike(column, row, ray, is_dark, headings)
+  }
+}
+
 fn Twins.mark(edit self, column: Int, row: Int, flaw: Flaw?) {
   @sensor.set_flaw(at(column, row), flaw)
   @model.mark(column, row, flaw)
@@ -345,6 +429,7 @@ fn play_twins(seed: Int) -> Set<Mishap> {
     twins.set_shutter(twins.rng.chance(0.7))
     for _ in 0..8 {
       twins.take_a_step()
+      twins.strike()
       twins.expect_alike()
     }
 
