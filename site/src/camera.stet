@@ -66,6 +66,8 @@ pub fn Camera.new() -> Camera { Camera {} }
 // While a timed frame is under way, the shutter, Read out and the length are the camera's.
 pub fn Camera.is_locked(self) -> Bool { @timer is not none }
 
+pub fn Camera.is_taking_dark(self) -> Bool { @timer?.subject == :dark }
+
 // How much longer the timed exposure has to run. It's 0 if there's none.
 pub fn Camera.steps_left(self) -> Int { @timer?.steps_left else 0 }
 

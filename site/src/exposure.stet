@@ -1,4 +1,4 @@
-// Turns light and heat into whole units of charge.
+// Turns light, heat and cosmic rays into whole units of charge.
 import shading { Rgb, Rgba, black, fract, random, rgb, vec2 }
 import ./drops { Drop }
 import ./night/lights { Light }
@@ -88,6 +88,11 @@ pub fn warm(edit sensor: Sensor, seconds: F32, step: Int) {
       sensor.warm(cell, pack(rgb(1, 0.14, 0.06)), spill_heading(sensor.collected))
     }
   }
+}
+
+// A cosmic ray's charge is pale violet.
+pub fn strike(edit sensor: Sensor, start: Cell, is_dark: Bool) {
+  sensor.strike(start, pack(rgb(0.7, 0.45, 1)), is_dark, spill_heading)
 }
 
 // Rounds an amount of light up or down, so that it's right on average. Stepping the threshold by

@@ -1,17 +1,19 @@
-// What a hand can do to the sensor: wave a lamp over it, damage it and mend it.
+// What a hand can do to the sensor: wave a lamp over it, damage it, mend it and aim rays at it.
 import shading { Vec2, fract, rgb, smoothstep }
 import ./night/lights { Light }
 import ./places { cell_under, cells_near }
 import ./rules/defects { Flaw }
+import ./rules/grid { Cell }
 import ./rules/sensor { Sensor }
 
-pub table Tool | label: Str  | tip: Str {
-  lamp         | "Lamp"      | "Wave it to paint with light, or hold it still to flood"
-  scratch      | "Scratch"   | "Makes traps, which hold charge back and let it go late"
-  hot_pixel    | "Hot pixel" | "Makes charge out of heat, even in the dark"
-  crack        | "Crack"     | "Drains all the charge that's marched through it"
-  polish       | "Polish"    | "Rubs defects out"
-  loupe        | "Loupe"     | "Magnifies the buckets"
+pub table Tool | label: Str   | tip: Str {
+  lamp         | "Lamp"       | "Wave it to paint with light, or hold it still to flood"
+  scratch      | "Scratch"    | "Makes traps, which hold charge back and let it go late"
+  hot_pixel    | "Hot pixel"  | "Makes charge out of heat, even in the dark"
+  crack        | "Crack"      | "Drains all the charge that's marched through it"
+  polish       | "Polish"     | "Rubs defects out"
+  loupe        | "Loupe"      | "Magnifies the buckets"
+  cosmic_ray   | "Cosmic ray" | "Leaves a short streak of charge at each press, even in the dark"
 }
 
 // `at` is none while the hand is away from the sensor. The lamp trails it a little, which rounds
@@ -27,8 +29,8 @@ pub type Hand {
 pub fn Hand.new() -> Hand { Hand {} }
 
 pub fn Hand.move_to(edit self, edit sensor: Sensor, to: Vec2, is_pressed: Bool) {
-  // A hand that's only passing, or holds the lamp or the loupe, does the sensor no harm.
-  claim if not is_pressed or @tool is :lamp | :loupe { identical(sensor, old sensor) }
+  // A hand that's only passing, or holds the lamp, the loupe or the ray, marks nothing.
+  claim if not is_pressed or @tool is :lamp | :loupe | :cosmic_ray { identical(sensor, old sensor) }
   claim sensor.is_reworked_from(old sensor)
 
   // A hand that lands somewhere new hasn't dragged its tool on the way there.
@@ -38,6 +40,11 @@ pub fn Hand.move_to(edit self, edit sensor: Sensor, to: Vec2, is_pressed: Bool) 
   if is_pressed {
     for at in points_along(from, to) { @tool.apply(edit sensor, at) }
   }
+}
+
+// The cell where this move would send a cosmic ray. Only the start of a press does.
+pub fn Hand.ray_target(self, to: Vec2, is_pressed: Bool) -> Cell? {
+  if @tool == :cosmic_ray and is_pressed and not @is_pressed { cell_under(to) } else { none }
 }
 
 pub fn Hand.leave(edit self) { (@at, @is_pressed) = (none, false) }
@@ -50,7 +57,7 @@ fn points_along(from: Vec2, to: Vec2) -> List<Vec2> {
 
 fn Tool.apply(self, edit sensor: Sensor, at: Vec2) {
   match self {
-    :lamp | :loupe => {}
+    :lamp | :loupe | :cosmic_ray => {}
     :scratch => damage(edit sensor, at, :trap)
     :hot_pixel => damage(edit sensor, at, :hot_pixel)
     :crack => damage(edit sensor, at, :crack)

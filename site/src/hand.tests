@@ -48,6 +48,7 @@ test "each tool leaves its own mark, and only the lamp shines" {
     (:crack, :crack),
     (:polish, none),
     (:loupe, none),
+    (:cosmic_ray, none),
   )
 
   var hand = Hand { tool }, sensor = Sensor()

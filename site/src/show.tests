@@ -67,6 +67,8 @@ test "a lesson plays the same, whatever the user was doing when it began" (
     }
   }
 
+  // The ledger is never reset, so it keeps what the user's rays have freed.
+  struck = used.world.sensor.collected - clean.world.sensor.collected
   clean.handle(:start_tour(lesson))
   used.handle(:start_tour(lesson))
   for _ in 0..5 {
@@ -76,7 +78,7 @@ test "a lesson plays the same, whatever the user was doing when it began" (
 
   (expected, found) = (clean.world.sensor, used.world.sensor)
   expect used.world.camera.length == :four and used.world.camera.timer is none
-  expect found.collected == expected.collected
+  expect found.collected == expected.collected + struck
   expect found.buckets == expected.buckets and found.defects == expected.defects
 }
 

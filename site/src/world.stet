@@ -189,7 +189,13 @@ pub fn World.obey(edit self, order: Order) {
     :discard_dark => @camera.discard_dark()
     :pace(pace) => @march.pace = pace
     :pick(tool) => @hand.tool = tool
-    :move_hand(to, is_pressed) => @hand.move_to(edit @sensor, to, is_pressed)
+    :move_hand(to, is_pressed) => {
+      if @hand.ray_target(to, is_pressed) is some(cell) {
+        exposure.strike(edit @sensor, cell, @camera.is_taking_dark())
+      }
+
+      @hand.move_to(edit @sensor, to, is_pressed)
+    }
     :lift_hand => @hand.leave()
     :touch_pixel(pixel) => @touched_pixel = pixel
     :mend_all => mend_all(edit @sensor)

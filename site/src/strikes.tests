@@ -1,0 +1,196 @@
+// These tests send cosmic rays through the world, as the page does. Columns and rows count from 1.
+import shading { vec2 }
+import ./camera { Subject }
+import ./hand { Tool }
+import ./places { center_of }
+import ./rules/charge { count_units }
+import ./rules/grid { Cell }
+import ./rules/helpers
+import ./rules/trace
+import ./world { Order, World }
+
+fn at(column: Int, row: Int) -> Cell { helpers.at(column - 1, row - 1) }
+
+fn press(edit world: World, tool: Tool, column: Int, row: Int) {
+  world.obey(:pick(tool))
+  world.obey(:move_hand(center_of(at(column, row)), true))
+  world.obey(:lift_hand)
+}
+
+fn strike(edit world: World, column: Int, row: Int) { press(edit world, :cosmic_ray, column, row) }
+
+fn run(edit world: World, steps: Int) {
+  for _ in 0..steps { world.step() }
+}
+
+fn finish(edit world: World) {
+  while world.camera.is_locked() or world.sensor.is_reading { world.step() }
+}
+
+fn read_out(edit world: World) {
+  world.obey(:read_out)
+  finish(edit world)
+}
+
+fn shoot(edit world: World, subject: Subject) {
+  world.obey(:shoot(subject))
+  finish(edit world)
+}
+
+// What has been collected, is on the sensor and has been drained, since the opening picture.
+fn ledger(world: World) -> List<Int> {
+  (now, opening) = (world.sensor, World().sensor)
+  [now.collected - opening.collected, now.on_sensor(), now.drained - opening.drained]
+}
+
+fn words(world: World, column: Int, row: Int) -> List<Text> {
+  story = world.story_of(at(column, row))
+  [story.title] + story.lines.map(line => "{line.units} {line.text}") + story.defect_lines
+}
+
+test "a strike is read out as four pixels, which say that a cosmic ray made them" {
+  var world = World()
+  strike(edit world, 10, 10)
+  expect ledger(world) == [480, 480, 0] and world.sensor.defects.is_flawless()
+  read_out(edit world)
+  for k in 10..=13 {
+    expect words(world, k, k)
+      == ["Column {k}, row {k} has 120 units", "120 began right here, chiefly from a cosmic ray."]
+  }
+
+  expect count_units(world.shown().picture) == 480 and world.sensor.is_faithful
+}
+
+test "holding and dragging make no more strikes, and only a flush takes the charge away" {
+  var world = World()
+  world.obey(:pick(:cosmic_ray))
+  world.obey(:move_hand(center_of(at(10, 10)), true))
+  run(edit world, 120)
+  for is_pressed in [true, false] { world.obey(:move_hand(center_of(at(30, 20)), is_pressed)) }
+  for k in 10..=13 { press(edit world, :polish, k, k) }
+  world.obey(:mend_all)
+  expect ledger(world) == [480, 480, 0]
+  world.obey(:flush)
+  expect ledger(world) == [480, 0, 480]
+}
+
+test "a press that began off the sensor, or with another tool, makes no strike" {
+  var world = World()
+  (tool, start) = each((Tool.cosmic_ray, vec2(-0.5, -0.5)), (Tool.loupe, vec2(5, 5)))
+  world.obey(:pick(tool))
+  world.obey(:move_hand(start, true))
+  world.obey(:pick(:cosmic_ray))
+  world.obey(:move_hand(vec2(9, 9), true))
+  expect ledger(world) == [0, 0, 0]
+}
+
+test "a track stops at the sensor's edge" {
+  var world = World()
+  strike(edit world, 55, 39)
+  expect ledger(world) == [240, 240, 0]
+  strike(edit world, 56, 10)
+  expect ledger(world) == [360, 360, 0] and world.sensor.readout.register.is_empty()
+  expect every row in 1..=40 { world.sensor.buckets.packets[at(1, row)].is_empty() }
+}
+
+test "three strikes in one place spill, unless overflow drains take the rest" {
+  var world = World(), draining = World()
+  draining.obey(:overflow_drains(true))
+  for _ in 0..3 {
+    strike(edit world, 10, 10)
+    strike(edit draining, 10, 10)
+  }
+
+  expect ledger(world) == [1440, 1440, 0] and ledger(draining) == [1440, 1020, 420]
+  read_out(edit world)
+  expect words(world, 10, 10)[0] == "Column 10, row 10 has a full 255 units"
+  [_, line] = words(world, 10, 9) else panic("There should be one line.")
+  expect line.ends_with(
+    " spilled in from a full bucket. The main source is a cosmic ray, 1 row down."
+  )
+}
+
+test "a ray's charge is trapped and drained like any other, and is traced to its cell" {
+  var world = World()
+  press(edit world, :scratch, 10, 20)
+  press(edit world, :crack, 11, 20)
+  strike(edit world, 10, 10)
+  read_out(edit world)
+  expect words(world, 10, 10)[0] == "Column 10, row 10 has 60 units"
+  expect words(world, 10, 9)[1]
+    == "30 left a trap too late. The main source is a cosmic ray, 1 row down."
+  expect trace.root(world.shown().picture[at(10, 9)], at(10, 9)) == at(10, 10)
+  expect words(world, 11, 11) == [
+    "Column 11, row 11 has 0 units",
+    "A crack in column 11, row 20 drained 120 units on the march.",
+  ]
+}
+
+test "a strike on defects leaves them as they were" {
+  var world = World()
+  for k, tool in [Tool.scratch, Tool.hot_pixel, Tool.crack] {
+    press(edit world, tool, 10 + k, 10 + k)
+  }
+
+  defects = world.sensor.defects
+  strike(edit world, 10, 10)
+  expect world.sensor.defects == defects and ledger(world) == [480, 480, 0]
+}
+
+test "a matching dark doesn't cure a shot's track, and the next shot doesn't have it" {
+  var world = World()
+  world.obey(:shoot(:shot))
+  run(edit world, 100)
+  var unstruck = copy world
+  strike(edit world, 21, 29)
+  finish(edit world)
+  finish(edit unstruck)
+  shoot(edit world, :dark)
+  world.obey(:view(:corrected))
+  expect world.camera.caption(world.sensor) == :corrected(:matching)
+  for k in 0..4 {
+    (column, row) = (21 + k, 29 + k)
+    units = unstruck.shown().picture[at(column, row)].size + 120
+    expect words(world, column, row) == [
+      "Column {column}, row {row} has {units} units left",
+      "{units} began right here, chiefly from a cosmic ray.",
+    ]
+    expect world.story_of(at(column, row)).dark_line is none
+  }
+
+  shoot(edit world, :shot)
+  expect world.shown().picture.all(packet => packet.all(unit => unit.source != :cosmic_ray))
+}
+
+// The exposure ends at step 60, and by step 130 about half of the rows have been read.
+test "no ray gets into a dark, though one can strike behind its march" {
+  (moment, row, freed) = each((0, 1, 0), (59, 1, 0), (60, 1, 0), (130, 30, 0), (130, 1, 480))
+  var world = World()
+  if each(true, false) { press(edit world, :hot_pixel, 31, 31) }
+  for order in [Order.length(:one), :pace(:rush), :shoot(:dark)] { world.obey(order) }
+  run(edit world, moment)
+  collected = world.sensor.collected
+  strike(edit world, 10, row)
+  expect world.sensor.collected == collected + freed
+  finish(edit world)
+  expect world.camera.view == :dark
+  expect world.shown().picture.all(packet => packet.all(unit => unit.source == :heat))
+}
+
+test "a ray during a readout joins the march if the shutter is open, and otherwise leaves it exact" (
+  is_open: Bool,
+) {
+  var world = World()
+  for order in [Order.shutter(is_open), :pace(:rush), :read_out] { world.obey(order) }
+  run(edit world, 10)
+  strike(edit world, 21, 29)
+  finish(edit world)
+  expect world.sensor.is_faithful == not is_open
+  if is_open {
+    expect world.shown().picture[at(21, 26)].count(unit => unit.source == :cosmic_ray) == 120
+    expect words(world, 21, 26)[1]
+      .ends_with(" joined on the march. The main source is a cosmic ray, 3 rows down.")
+  } else {
+    expect ledger(world) == [0, 0, 0]
+  }
+}
