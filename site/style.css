@@ -63,6 +63,7 @@ nav [aria-pressed="true"] { color: var(--lamplight); background: #f2b4552e; }
 fieldset { min-width: 0; display: flex; flex-wrap: wrap; align-items: center; gap: 6px; margin: 0; padding: 0; border: 0; }
 legend { margin-bottom: 3px; padding: 0; font-variant-numeric: tabular-nums; font-size: 0.8rem; font-weight: 400; color: var(--muted-foreground); }
 .shutter { min-width: 10em; }
+.segmented button { padding-inline: 7px; }
 
 /* The ledger reads as a sum: what was collected equals the other three. */
 .ledger { display: flex; flex-wrap: wrap; gap: 0 0.8em; margin: 0; }
@@ -75,6 +76,10 @@ legend { margin-bottom: 3px; padding: 0; font-variant-numeric: tabular-nums; fon
 .help { width: min(100% - 2rem, 52rem); max-width: none; }
 .help h2 { outline: none; }
 .help .shortcuts { display: grid; grid-template-columns: 1fr 1fr; column-gap: 2em; margin-block: 1em; }
+
+@media (min-width: 640px) {
+  .help .shortcuts { grid-template-columns: 1fr 1fr 1fr; }
+}
 
 /* The lessons close up, so that they stay in one row. */
 @media (max-width: 980px) {
@@ -92,8 +97,7 @@ legend { margin-bottom: 3px; padding: 0; font-variant-numeric: tabular-nums; fon
   .notes { position: static; width: calc(var(--bucket) * 62); min-height: 7.5em; padding-inline: 0; background: none; }
   .camera { position: sticky; bottom: 0; z-index: 2; padding-block: 6px; background: var(--night); }
   .camera legend { display: none; }
-  .segmented { flex-wrap: wrap; }
-  .segmented button { padding-inline: 7px; }
+  .segmented { display: inline-flex; flex-wrap: wrap; max-width: 100%; }
 }
 
 /* On a small, wide screen the bench fills the window below the camera's buttons, and the rest is a

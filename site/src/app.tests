@@ -313,6 +313,33 @@ test "Dark shows a streak alone, and Corrected is drawn without it, and rings it
   }
 }
 
+fn is_violet(color: TestColor) -> Bool {
+  color.b > color.r + 10 and color.r > color.g + 10 and color.g > 90
+}
+
+test "a strike shows as four violet buckets, and then as four violet pixels" {
+  set_time_limit(3m)
+  tab = open_with_gpu()
+  mark(tab, "Cosmic ray", 9.5, 9.5)
+  for id in ["#sensor", "#picture"] {
+    if id == "#picture" {
+      for button in ["Rush", "Read out"] { tab.click(button) }
+      wait(3s)
+    }
+
+    draw_frame(tab)
+    expect [8.5, 9.5, 10.5, 11.5, 12.5, 13.5].map(k => is_violet(color_in(tab, id, k, k + 0.1)))
+      == [false, true, true, true, true, false]
+  }
+
+  point_in(tab, "#picture", 12.5, 12.5)
+  draw_frame(tab)
+  expect tab.texts(css(".notes h3, .notes li"))
+    == ["Column 13, row 13 has 120 units", "120 began right here, chiefly from a cosmic ray."]
+  gold = color_in(tab, "#sensor", 10.9, 12.5)
+  expect gold.r > 120 and gold.r > gold.b + 40
+}
+
 test "the loupe magnifies the buckets under it" {
   set_time_limit(3m)
   tab = open_with_gpu()

@@ -484,3 +484,64 @@ test "at 1280 by 800 every control is in view, and so is every line of a ruined,
   stories = List.filled_by(40, k => lines_in_view(tab, k + 1))
   expect stories.any(lines => lines.size >= 7 and lines[lines.size - 1].ends_with("light is lost."))
 }
+
+// ## Cosmic rays
+
+type Press = by_mouse | by_finger | by_space
+
+test "a press makes one strike, however long it's held and wherever it's dragged" {
+  set_time_limit(2m)
+  press = each(Press.all)
+  tab = open_idle(has_touch_screen: press == :by_finger)
+  (sensor, cell) = (css("#sensor"), tab.bounding_box(css("#sensor")).width / 56)
+  tab.press("7")
+  tab.focus(sensor)
+  for strikes in 1..=2 {
+    match press {
+      :by_mouse => {
+        point_in(tab, "#sensor", 9.5, 9.5)
+        tab.pointer_down()
+        wait(2s)
+        point_in(tab, "#sensor", 29.5, 19.5)
+        tab.pointer_up()
+      }
+      :by_finger => {
+        tab.finger_down(sensor, 9.5 * cell, 9.5 * cell)
+        wait(2s)
+        tab.finger_move(sensor, 29.5 * cell, 19.5 * cell)
+        tab.finger_up()
+      }
+      :by_space => {
+        tab.key_down("space")
+        wait(2s)
+        tab.key_repeat("space")
+        tab.press("right")
+        tab.key_up("space")
+      }
+    }
+
+    wait(100ms)
+    expect ledger(tab) == [480 * strikes, 480 * strikes, 0, 0] and tab.is_disabled("Mend all")
+  }
+}
+
+test "Cosmic ray is the last tool, has a tip, and is explained in the help" {
+  set_time_limit(2m)
+  tab = open_idle()
+  expect tab.texts(css(".segmented [data-tip]"))[5..] == ["Loupe", "Cosmic ray"]
+  expect tab.attribute("Cosmic ray", "data-tip")?.contains("without any light") == true
+  tab.click("How it works")
+  expect tab.is_visible("Cosmic rays") and tab.has_text(css(".help .shortcuts"), "Cosmic ray")
+}
+
+test "the tools fit across a phone, and need no extra row on a short desktop" {
+  set_time_limit(3m)
+  tab = open_with_gpu()
+  for (width, height) in [(320, 600), (390, 800), (568, 320), (667, 375), (1280, 720)] {
+    tab.resize(width, height)
+    expect tab.bounding_boxes(css(".controls button")).all(box => box.x + box.width <= F64(width))
+  }
+
+  footer = tab.bounding_box(css("footer"))
+  expect footer.y + footer.height <= 720
+}

@@ -13,7 +13,7 @@ pub table Tool | label: Str   | tip: Str {
   crack        | "Crack"      | "Drains all the charge that's marched through it"
   polish       | "Polish"     | "Rubs defects out"
   loupe        | "Loupe"      | "Magnifies the buckets"
-  cosmic_ray   | "Cosmic ray" | "Leaves a short streak of charge at each press, even in the dark"
+  cosmic_ray   | "Cosmic ray" | "Each press frees a short streak of charge, without any light"
 }
 
 // `at` is none while the hand is away from the sensor. The lamp trails it a little, which rounds

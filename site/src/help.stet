@@ -60,6 +60,12 @@ pub view Help(on.close) {
       "That cures a hot pixel's streak if both had the same length, pace, defects and overflow drains. "
       "It can't cure a pixel that was full, since its true light is lost."
     </p>
+    <h3>"Cosmic rays"</h3>
+    <p>
+      "A cosmic ray frees charge without any light, so a closed shutter doesn't stop it. "
+      "Its short, sharp streak looks like a meteor, but it's no defect, and is gone from the next picture. "
+      "Here it can't strike a dark, or the unread rows of a readout that has had the shutter closed and no hot pixel."
+    </p>
     <shortcuts.Sheet commands={@commands}/>
     <button on.click={on.close()}>"Close"</button>
   </dialog.Dialog>
