@@ -460,6 +460,35 @@ test "Corrected is headed by whether its dark matches, and a lesson takes the da
   expect tab.attribute("4 s", "aria-pressed") == "true" and sensor_says(tab) == "Collecting light"
 }
 
+fn hint(tab: BrowserTab) -> List<Text> {
+  wait(100ms)
+  tab.texts(css(".notes h3, .notes p"))
+}
+
+test "the hint explains Dark and Corrected while the camera is idle with its shutter closed" {
+  set_time_limit(2m)
+  tab = open_idle()
+  mark(tab, "Hot pixel", 30.5, 30.5)
+  for button in ["Take a shot", "Take a dark"] {
+    tab.click(button)
+    wait(11500ms)
+  }
+
+  expect hint(tab) == [
+    "This is the dark frame",
+    "It caught only heat, with the shutter closed. Choose Corrected to subtract it from your picture.",
+  ]
+
+  tab.click("Corrected")
+  expect hint(tab) == [
+    "The dark is subtracted",
+    "Each pixel is Raw less the dark frame. If the two match, that cures a hot pixel's streak.",
+  ]
+
+  tab.click("Raw")
+  expect hint(tab)[0] == "The buckets are holding charge"
+}
+
 // This one has a GPU, since the warning that there's none moves everything.
 test "at 1280 by 800 every control is in view, and so is every line of a ruined, corrected column" {
   set_time_limit(3m)

@@ -1,4 +1,5 @@
 // The words under the picture. They tell of a touched pixel, or else the tour, or else what to try.
+import ./camera { View }
 import ./rules/charge { capacity }
 import ./rules/grid { cell_count }
 import ./session { Status }
@@ -55,6 +56,16 @@ fn hint(status: Status) -> (Str, Str) {
       "Marching to the counter",
       "Crawl to follow single buckets. Rush to give any traps longer tails.",
     )
+  } else if status.view == :dark and not status.is_shutter_open {
+    (
+      "This is the dark frame",
+      "It caught only heat, with the shutter closed. Choose Corrected to subtract it from your picture.",
+    )
+  } else if status.view == :corrected and not status.is_shutter_open {
+    (
+      "The dark is subtracted",
+      "Each pixel is Raw less the dark frame. If the two match, that cures a hot pixel's streak.",
+    )
   } else if status.on_sensor > flooded {
     (
       "The sensor is flooding",
@@ -75,5 +86,19 @@ fn hint(status: Status) -> (Str, Str) {
       "The buckets are empty",
       "Open the shutter to let light in. Touch any streak in the picture to see where it began.",
     )
+  }
+}
+
+test "a view's hint comes before any about the buckets, but gives way to a camera that's at work" {
+  (view, title) =
+    each((View.dark, "This is the dark frame"), (View.corrected, "The dark is subtracted"))
+  idle = Status { view, on_sensor: each(0, 1, flooded + 1) }
+  expect hint(idle).0 == title
+  for busy in [
+    Status { ..idle, is_shutter_open: true },
+    Status { ..idle, is_reading: true },
+    Status { ..idle, timed: :dark },
+  ] {
+    expect hint(busy) == hint(Status { ..busy, view: :raw })
   }
 }

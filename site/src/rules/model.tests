@@ -58,7 +58,14 @@ pub fn Model.free(edit self, column: Int, row: Int, unit: Unit, heading: Heading
 }
 
 // `headings` is dealt round and round, one to each unit that's collected.
-pub fn Model.strike(edit self, column: Int, row: Int, ray: Unit, is_dark: Bool, headings: [Heading]) {
+pub fn Model.strike(
+  edit self,
+  column: Int,
+  row: Int,
+  ray: Unit,
+  is_dark: Bool,
+  headings: [Heading],
+) {
   has_heat = @sites.any(sites => sites.any(site => site.flaw == :hot_pixel))
   is_shielded = is_dark or (@is_reading and not (@has_been_lit or @is_open or has_heat))
   new_rows = if @is_reading { @shifts } else { 0 }
