@@ -554,6 +554,23 @@ test "a press makes one strike, however long it's held and wherever it's dragged
   }
 }
 
+test "the hint says why a ray can't strike, and only to someone who's holding that tool" {
+  set_time_limit(2m)
+  (button, title, reason) = each(
+    ("Take a dark", "Taking a dark", "A dark holds only heat"),
+    ("Read out", "Marching to the counter", "With the shutter closed and no hot pixel"),
+  )
+
+  tab = open_idle()
+  tab.click(button)
+  expect hint(tab)[0] == title and not hint(tab)[1].contains("cosmic ray")
+  mark(tab, "Cosmic ray", 9.5, 29.5)
+  expect hint(tab)[0] == title and hint(tab)[1].starts_with(reason) and ledger(tab)[0] == 0
+
+  for next in ["Flush", "Open shutter", "Read out"] { tab.click(next) }
+  expect hint(tab)[1] == "Light is landing on charge that has already moved, so it will smear."
+}
+
 test "Cosmic ray is the last tool, has a tip, and is explained in the help" {
   set_time_limit(2m)
   tab = open_idle()

@@ -15,7 +15,7 @@ pub view Notes() {
     } else {
       (title, advice) = hint(session.status)
       <h3>{title}</h3>
-      <p>{advice}</p>
+      <p>{why_no_ray(session.status) else advice}</p>
     }
   </div>
 }
@@ -29,6 +29,17 @@ view PixelStory(story: Story) {
     for line in story.defect_lines { <li>{line}</li> }
     if story.dark_line is some(line) { <li>{line}</li> }
   </ul>
+}
+
+// Without this, a press that does nothing would look like a fault.
+fn why_no_ray(status: Status) -> Str? {
+  if status.tool != :cosmic_ray { return none }
+  if status.timed == :dark {
+    return "A dark holds only heat here, so a cosmic ray can't strike it."
+  }
+
+  if not status.is_sealed { return none }
+  "With the shutter closed and no hot pixel, a cosmic ray can't strike the rows that are still to be read."
 }
 
 const flooded = cell_count * capacity / 2
