@@ -90,9 +90,12 @@ pub fn warm(edit sensor: Sensor, seconds: F32, step: Int) {
   }
 }
 
-// A cosmic ray's charge is pale violet.
+pub const pale_violet = pack(rgb(0.7, 0.45, 1))
+
 pub fn strike(edit sensor: Sensor, start: Cell, is_dark: Bool) {
-  sensor.strike(start, pack(rgb(0.7, 0.45, 1)), is_dark, spill_heading)
+  claim sensor.has_been_struck(old sensor, start, pale_violet, is_dark)
+
+  sensor.strike(start, pale_violet, is_dark, spill_heading)
 }
 
 // Rounds an amount of light up or down, so that it's right on average. Stepping the threshold by

@@ -32,6 +32,7 @@ pub fn Hand.move_to(edit self, edit sensor: Sensor, to: Vec2, is_pressed: Bool) 
   // A hand that's only passing, or holds the lamp, the loupe or the ray, marks nothing.
   claim if not is_pressed or @tool is :lamp | :loupe | :cosmic_ray { identical(sensor, old sensor) }
   claim sensor.is_reworked_from(old sensor)
+  claim @is_pressed == is_pressed and @tool == old @tool
 
   // A hand that lands somewhere new hasn't dragged its tool on the way there.
   from = if @is_pressed { @at else to } else { to }
@@ -44,6 +45,8 @@ pub fn Hand.move_to(edit self, edit sensor: Sensor, to: Vec2, is_pressed: Bool) 
 
 // The cell where this move would send a cosmic ray. Only the start of a press does.
 pub fn Hand.ray_target(self, to: Vec2, is_pressed: Bool) -> Cell? {
+  claim result is none or (@tool == :cosmic_ray and is_pressed and not @is_pressed)
+
   if @tool == :cosmic_ray and is_pressed and not @is_pressed { cell_under(to) } else { none }
 }
 

@@ -168,10 +168,22 @@ pub fn World.obey(edit self, order: Order) {
     or (order is :read_out and not old @camera.is_locked())
     or (order is :flush and old @sensor.is_reading and old @camera.timer?.subject != :dark)
 
-  // No order makes charge. Only a flush takes any from the buckets, by itself or as a timed frame
-  // begins, and only that or a new readout takes the picture away.
-  claim @sensor.collected == old @sensor.collected
-  claim order is :flush | :shoot(_) or @sensor.buckets == old @sensor.buckets
+  // No order makes charge but a strike, which leaves the defects as they were. Only a flush takes
+  // any from the buckets, by itself or as a timed frame begins, and only that or a new readout
+  // takes the picture away.
+  claim if order is :move_hand(to, is_pressed)
+      and (old @hand).ray_target(to, is_pressed) is some(cell) {
+    @sensor.has_been_struck(
+      old @sensor,
+      cell,
+      exposure.pale_violet,
+      old @camera.timer?.subject == :dark,
+    ) and @sensor.defects == old @sensor.defects
+  } else {
+    @sensor.collected == old @sensor.collected
+      and (order is :flush | :shoot(_) or @sensor.buckets == old @sensor.buckets)
+  }
+
   claim order is :flush | :read_out or @sensor.readout == old @sensor.readout
 
   if not @allows(order) { return }

@@ -39,10 +39,12 @@ pub spec fn blame_no_march(packets: [Packet]) -> Bool {
   }
 }
 
+pub spec fn is_all_heat(packet: [Unit]) -> Bool {
+  every unit in packet { unit.source == :heat }
+}
+
 pub spec fn is_only_heat(packets: [Packet]) -> Bool {
-  every packet in packets {
-    every unit in packet { unit.source == :heat }
-  }
+  every packet in packets { is_all_heat(packet) }
 }
 
 // The units in these packets. Claims use this one, since its sum can't overflow.

@@ -2,8 +2,8 @@
 // methods, so the rules hold whatever the sky, the tour or the user does.
 import ./buckets { Buckets }
 import ./charge {
-  Mishap, Packet, Unit, alike, blame_no_march, capacity, count_units, is_explained, is_only_heat,
-  total, total_alike,
+  Mishap, Packet, Unit, alike, blame_no_march, capacity, count_units, is_all_heat, is_explained,
+  is_only_heat, total, total_alike,
 }
 import ./cosmic { track, units_per_cell }
 import ./defects { Defects, Flaw, Haste, Holding, leaked, net_gain }
@@ -118,18 +118,26 @@ pub spec fn Sensor.has_waited_since(self, before: Sensor) -> Bool {
       or (@collected == before.collected and @drained == before.drained))
 }
 
-// Whether the shutter is closed, and there's only heat on the sensor and in any unfinished picture.
+// Whether the shutter is closed, and there's only heat in any unfinished picture, and in all that
+// could still join it.
 pub spec fn Sensor.is_light_tight(self) -> Bool {
   not @is_shutter_open
-    and is_only_heat(@buckets.packets)
-    and is_only_heat(@defects.caught)
+    and (every cell: Cell {
+      if @is_unread(cell) {
+        is_all_heat(@buckets.packets[cell]) and is_all_heat(@defects.caught[cell])
+      }
+    })
     and is_only_heat(@readout.register)
     and (not @is_reading or is_only_heat(@readout.picture))
 }
 
 spec fn Sensor.keeps_light_out_since(self, before: Sensor) -> Bool {
   if not before.is_light_tight() { return true }
-  @is_light_tight() and (not before.is_reading or is_only_heat(@readout.picture))
+  if before.is_reading and not @is_reading {
+    is_only_heat(@readout.picture)
+  } else {
+    @is_light_tight()
+  }
 }
 
 // Whether all that has happened since `before` is that cells were damaged or mended.
@@ -141,7 +149,9 @@ pub spec fn Sensor.is_reworked_from(self, before: Sensor) -> Bool {
     is_faithful: @is_faithful,
   })
     and (@is_reading or @is_faithful == before.is_faithful)
-    and (not is_only_heat(before.defects.caught) or is_only_heat(@defects.caught))
+    and every cell: Cell {
+      @defects.caught[cell] == before.defects.caught[cell] or @defects.caught[cell].is_empty()
+    }
 }
 
 pub spec fn Sensor.held(self) -> Int {
@@ -213,16 +223,88 @@ fn Sensor.is_unread(self, cell: Cell) -> Bool { cell + @cells_marched() < cell_c
 // its heading, from the number collected before it. A dark and a sealed readout are shielded, so a
 // ray that would cross their packets does nothing.
 pub fn Sensor.strike(edit self, start: Cell, color: u32, is_dark: Bool, spill: fn(Int) -> Heading) {
+  claim @has_been_struck(old self, start, color, is_dark)
+
   is_shielded = is_dark or @is_sealed()
   cells = track(start)
   if is_shielded and cells.any(cell => @is_unread(cell)) { return }
-  for home in cells {
-    for _ in 0..units_per_cell {
+  for done, home in cells {
+    invariant @collected == old @collected + 120 * done
+      and @has_only_gained(old self, cells, is_shielded)
+    invariant is_shielded or not @is_sealed()
+    invariant every model: Unit {
+      is_rays = model.source == :cosmic_ray and model.color == color
+      alike(@freed, model)
+        == alike(old @freed, model)
+          + (if is_rays { 120 * cells[..done].count(cell => cell == model.home) } else { 0 })
+    }
+
+    spec earlier = @freed
+    for count in 0..units_per_cell {
+      invariant @collected == old @collected + 120 * done + count
+        and @has_only_gained(old self, cells, is_shielded)
+      invariant is_shielded or not @is_sealed()
+      invariant every model: Unit {
+        is_this = model.source == :cosmic_ray and model.color == color and model.home == home
+        alike(@freed, model) == alike(earlier, model) + (if is_this { count } else { 0 })
+      }
+
       heading = spill(@collected)
       is_turned = is_shielded and @would_join_picture(home, heading)
       _ = @collect(Unit { home, source: :cosmic_ray, color }, if is_turned { :up } else { heading })
     }
   }
+}
+
+// The rule for a ray: whether all that has happened since `before` is one strike.
+pub spec fn Sensor.has_been_struck(
+  self,
+  before: Sensor,
+  start: Cell,
+  color: u32,
+  is_dark: Bool,
+) -> Bool {
+  is_shielded = is_dark or before.is_sealed()
+  cells = track(start)
+  if is_shielded and any cell in cells { before.is_unread(cell) } { return identical(self, before) }
+
+  // Every unit is counted, and is noted as a ray's from the cell where it was freed.
+  @collected == before.collected + 120 * cells.size
+    and (every model: Unit {
+      is_rays = model.source == :cosmic_ray and model.color == color
+      alike(@freed, model)
+        == alike(before.freed, model)
+          + (if is_rays { 120 * cells.count(cell => cell == model.home) } else { 0 })
+    })
+    and @has_only_gained(before, cells, is_shielded)
+}
+
+// Whether the buckets have only been topped up by rays in these cells, and none that's shielded
+// has. The defects, the picture and the controls are as they were.
+spec fn Sensor.has_only_gained(self, before: Sensor, homes: [Cell], is_shielded: Bool) -> Bool {
+  (every cell: Cell {
+    (was, now) = (before.buckets.packets[cell], @buckets.packets[cell])
+    if is_shielded and before.is_unread(cell) {
+      now == was
+    } else {
+      now.size >= was.size and every k, unit in now {
+        if k < was.size {
+          unit == was[k]
+        } else {
+          unit.source == :cosmic_ray and homes.has(unit.home)
+        }
+      }
+    }
+  })
+    and (not before.is_sealed() or @is_sealed())
+    and identical(self, Sensor {
+      ..before,
+      buckets: @buckets,
+      collected: @collected,
+      drained: @drained,
+      freed: proof_only(@freed),
+      is_unlit: @is_unlit,
+    })
 }
 
 fn Sensor.would_join_picture(self, home: Cell, heading: Heading) -> Bool {
@@ -272,8 +354,8 @@ fn Sensor.collect(edit self, take unit: Unit, heading: Heading) -> Cell? {
     @buckets.packets[unit.home].size == size_before + 1 and @drained == old @drained
   }
 
-  @freed = proof_only(@freed + [unit])
   @is_unlit = @is_unlit and (not @is_reading or @is_sealed())
+  @freed = proof_only(@freed + [unit])
 
   // Once the rows have moved, the packet under this cell is on its way to some other pixel.
   if @is_reading and @readout.cells_taken() > 0 { unit.mishap = :smeared }
