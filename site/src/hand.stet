@@ -32,7 +32,7 @@ pub fn Hand.move_to(edit self, edit sensor: Sensor, to: Vec2, is_pressed: Bool) 
   // A hand that's only passing, or holds the lamp, the loupe or the ray, marks nothing.
   claim if not is_pressed or @tool is :lamp | :loupe | :cosmic_ray { identical(sensor, old sensor) }
   claim sensor.is_reworked_from(old sensor)
-  claim @is_pressed == is_pressed and @tool == old @tool
+  claim identical(@at, some(to)) and @is_pressed == is_pressed
 
   // A hand that lands somewhere new hasn't dragged its tool on the way there.
   from = if @is_pressed { @at else to } else { to }

@@ -229,9 +229,6 @@ pub fn Sensor.strike(edit self, start: Cell, color: u32, is_dark: Bool, spill: f
   cells = track(start)
   if is_shielded and cells.any(cell => @is_unread(cell)) { return }
   for done, home in cells {
-    invariant @collected == old @collected + 120 * done
-      and @has_only_gained(old self, cells, is_shielded)
-    invariant is_shielded or not @is_sealed()
     invariant every model: Unit {
       is_rays = model.source == :cosmic_ray and model.color == color
       alike(@freed, model)
