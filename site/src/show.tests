@@ -2,7 +2,7 @@ import shading { vec2 }
 import ./camera { Subject }
 import ./hand { Tool }
 import ./places { center_of }
-import ./rules/charge { Mishap, Source }
+import ./rules/charge { Mishap, Source, count_units }
 import ./rules/grid { Cell }
 import ./rules/trace
 import ./story { Story }
@@ -184,4 +184,43 @@ test "the tour neither points elsewhere nor moves on while the user is looking a
   show.handle(:order(:touch_pixel(100)))
   run_for(edit show, 20)
   expect show.tour?.lesson == lesson and show.world.touched_pixel == 100
+}
+
+// Plays a lesson until it points at a pixel, with the mouse on the picture for a minute of it.
+// Which pixel that is depends on the sky, and so on how many steps went by before the lesson was
+// chosen.
+fn after_a_long_look(lesson: Lesson, delay: Int) -> World {
+  var show = Show()
+  for _ in 0..delay { show.step() }
+  show.handle(:start_tour(lesson))
+  run_for(edit show, 1)
+  picture = copy show.world.shown()
+  show.handle(:order(:touch_pixel(100)))
+  run_for(edit show, 60)
+  expect show.world.shown() == picture
+
+  show.handle(:order(:touch_pixel(none)))
+  while show.world.touched_pixel is none { show.step() }
+  expect show.tour?.lesson == lesson
+  show.world
+}
+
+fn lines_pointed_at(world: World) -> List<Text> {
+  pixel = world.touched_pixel else panic("The tour isn't pointing.")
+  world.story_of(pixel).lines.map(line => line.text)
+}
+
+test "Haste still shows the moon's smear after the mouse has rested on the picture" {
+  set_time_limit(2m)
+  seen = after_a_long_look(:haste, each(0, 6, 12))
+  expect 70_000 < count_units(seen.shown().picture) < 120_000
+  first = lines_pointed_at(seen)[0]
+  expect first.starts_with("joined on the march") and first.contains(" is the moon")
+}
+
+test "Hot and cracked still shows a thin line after the mouse has rested on the picture" {
+  set_time_limit(2m)
+  lines = lines_pointed_at(after_a_long_look(:defects, each(0, 6, 12)))
+  expect lines.any(line => line.starts_with("joined on the march. The main source is a hot pixel"))
+  expect lines.filter(line => line.contains("spilled in")) == []
 }
