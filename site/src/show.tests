@@ -1,3 +1,4 @@
+import random
 import shading { vec2 }
 import ./camera { Subject }
 import ./hand { Tool }
@@ -223,4 +224,71 @@ test "Hot and cracked still shows a thin line after the mouse has rested on the 
   lines = lines_pointed_at(after_a_long_look(:defects, each(0, 6, 12)))
   expect lines.any(line => line.starts_with("joined on the march. The main source is a hot pixel"))
   expect lines.filter(line => line.contains("spilled in")) == []
+}
+
+// The steps of a lesson for which the user is touching the picture.
+data Look { from: Int, until: Int }
+
+// A picture whose readout began at `step`, after charge had been gathering for `exposure` steps.
+data Taken { step: Int, exposure: Int }
+
+// Plays a whole lesson, which mustn't begin a readout during a look.
+fn pictures_of(lesson: Lesson, looks: [Look]) -> List<Taken> {
+  var show = touring(lesson), pictures = List<Taken>(), step = 0, exposure = 0
+  while show.tour?.lesson == lesson {
+    if looks.any(look => look.until == step) { show.handle(:order(:touch_pixel(none))) }
+    is_looking = looks.any(look => look.from <= step < look.until)
+    if is_looking { show.handle(:order(:touch_pixel(100))) }
+
+    (collected, was_reading) = (show.world.sensor.collected, show.world.sensor.is_reading)
+    show.step()
+    sensor = show.world.sensor
+    gained = sensor.collected - collected
+    if sensor.on_sensor() <= gained { exposure = 0 }
+    if gained > 0 { exposure += 1 }
+    if sensor.is_reading and not was_reading {
+      expect not is_looking
+      pictures.push(Taken { step, exposure })
+    }
+
+    step += 1
+    expect step < 180 * world.steps_per_second
+  }
+
+  pictures
+}
+
+fn expect_exposed_like(found: [Taken], alone: [Taken]) {
+  expect found.size == alone.size
+  for k, picture in found {
+    expect alone[k].exposure <= picture.exposure <= alone[k].exposure + world.steps_per_second
+  }
+}
+
+test "however long any readout of a lesson has to wait, it has at most a second's extra exposure" {
+  set_time_limit(3m)
+  lesson = each(Lesson.all)
+  alone = pictures_of(lesson, [])
+  for due in alone {
+    for wait in [20, 61, 600] {
+      look = Look { from: due.step - 10, until: due.step + wait }
+      expect_exposed_like(pictures_of(lesson, [look]), alone)
+    }
+  }
+}
+
+test "a lesson's pictures have at most a second's extra exposure, whenever the user comes and goes" {
+  set_time_limit(3m)
+  lesson = each(Lesson.all)
+  alone = pictures_of(lesson, [])
+  var rng = random.new(Int(lesson))
+  for longest in [120, 400, 900] {
+    var looks = List<Look>()
+    for _ in 0..5 {
+      from = (looks.last()?.until else 0) + rng.below(240)
+      looks.push(Look { from, until: from + 1 + rng.below(longest) })
+    }
+
+    expect_exposed_like(pictures_of(lesson, looks), alone)
+  }
 }
