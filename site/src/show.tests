@@ -151,9 +151,24 @@ test "a press on the sensor takes over from the tour, but passing over it doesn'
 test "the tour doesn't replace a picture that the user is looking at" {
   var show = touring(:haste)
   picture = show.world.sensor.readout.picture
+  run_for(edit show, 1)
   show.handle(:order(:touch_pixel(100)))
   run_for(edit show, 5)
   expect show.world.sensor.readout.picture == picture and show.world.touched_pixel == 100
+
+  // It has given up that exposure, and takes it again.
+  expect show.world.sensor.on_sensor() == 0 and not show.world.sensor.is_shutter_open
+  show.handle(:order(:touch_pixel(none)))
+  run_for(edit show, 4)
+  expect show.world.sensor.is_reading
+}
+
+test "a readout follows at once if the wait was brief, or nothing was gathering" {
+  (lesson, steps) = each((Lesson.haste, 20), (Lesson.defects, 20), (Lesson.traps, 600))
+  var show = touring(lesson)
+  for _ in 0..pictures_of(lesson, [])[0].step { show.step() }
+  show.handle(:order(:touch_pixel(100)))
+  for _ in 0..steps { show.step() }
   show.handle(:order(:touch_pixel(none)))
   show.step()
   expect show.world.sensor.is_reading

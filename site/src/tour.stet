@@ -3,9 +3,13 @@ import ./lessons { Cue, Lesson }
 import ./places { cell_under }
 import ./rules/charge { Mishap, Packet }
 import ./rules/grid { Cell, row_of }
+import ./rules/sensor { Sensor }
 import ./world { World, step_seconds }
 
 const seconds_to_point: F32 = 6
+
+// An exposure may run over by this much, so that a pointer can cross the picture without harm.
+const seconds_of_grace: F32 = 0.5
 
 // `elapsed` is the time since the cue at `position` began.
 pub type Tour {
@@ -18,10 +22,20 @@ pub type Tour {
 
 pub fn Tour.new(lesson: Lesson) -> Tour { Tour { lesson, cues: lesson.cues() } }
 
-// While the user `is_looking` at the picture, the tour doesn't replace it or point at it.
+// While the user `is_looking` at the picture, the tour doesn't open the shutter, replace the picture
+// or point at it.
 pub fn Tour.step(edit self, edit world: World, is_looking: Bool) {
   while @cues.get(@position) is some(cue) {
-    if is_looking and cue is :order(:read_out | :view(_)) | :point_out(_) | :point_at(_) { return }
+    if is_looking and cue is :order(:shutter(true) | :view(_)) | :point_out(_) | :point_at(_) {
+      return
+    }
+
+    // Light and heat don't wait, so a lesson whose exposure has run too long begins again.
+    if is_looking and cue is :order(:read_out) {
+      @elapsed += step_seconds
+      if @elapsed > seconds_of_grace and is_gathering(world.sensor) { self = Tour(@lesson) }
+      return
+    }
 
     // A timed frame would read itself out, so it's cancelled at its last step, and taken again.
     if is_looking and cue is :expose(_) {
@@ -40,6 +54,10 @@ pub fn Tour.step(edit self, edit world: World, is_looking: Bool) {
   if not is_looking {
     self = Tour(Lesson.all[(Int(@lesson) + 1) % Lesson.all.size])
   }
+}
+
+fn is_gathering(sensor: Sensor) -> Bool {
+  sensor.is_shutter_open or sensor.defects.flaws.has(:hot_pixel)
 }
 
 // Does one step's worth of a cue, and returns whether it's over.
