@@ -37,6 +37,23 @@ pub fn point_in(tab: BrowserTab, id: Str, x: F64, y: F64) {
   tab.point_at(css(id), x * cell, y * cell)
 }
 
+// Slides a finger between the middles of two cells, and lifts it. Each is a column and a row, which
+// count from 1, as the page's words do.
+pub fn slide(tab: BrowserTab, id: Str, from: (Int, Int), to: (Int, Int)) {
+  cell = tab.bounding_box(css(id)).width / 56
+  tab.finger_down(css(id), (F64(from.0) - 0.5) * cell, (F64(from.1) - 0.5) * cell)
+  if to != from { tab.finger_move(css(id), (F64(to.0) - 0.5) * cell, (F64(to.1) - 0.5) * cell) }
+  tab.finger_up()
+}
+
+pub fn tap_cell(tab: BrowserTab, id: Str, cell: (Int, Int)) { slide(tab, id, cell, cell) }
+
+// The title of the words under the picture, once the page has caught up.
+pub fn title(tab: BrowserTab) -> Text {
+  wait(100ms)
+  tab.texts(css(".notes h3"))[0]
+}
+
 // The color at a place that's measured in buckets from an element's top left corner.
 pub fn color_in(tab: BrowserTab, id: Str, x: F64, y: F64) -> TestColor {
   (box, canvas) = (tab.bounding_box(css(id)), tab.bounding_box(css("canvas")))
