@@ -1,6 +1,9 @@
 // These tests choose a pixel with a finger, and see what lets go of it.
+import random
 import test_tabs { BrowserTab, css, wait }
-import ./visiting { color_in, draw_frame, open_idle, open_with_gpu, slide, tap_cell, title }
+import ./visiting {
+  color_in, draw_frame, open_idle, open_with_gpu, point_in, slide, tap_cell, tap_over, title,
+}
 
 with test_tabs
 
@@ -61,4 +64,85 @@ test "scrolling the page by a drag on a pixel's words leaves it chosen" {
   tab.finger_move(css(".picture"), 100.0, 160.0)
   tab.finger_up()
   expect title(tab) == chosen and tab.bounding_box(css("#picture")).y < top - 50
+}
+
+test "a tap on any control lets go of the pixel that a finger chose" {
+  set_time_limit(4m)
+  way = each(Way.all)
+  tab = open_idle(has_touch_screen: true)
+  tab.resize(1280, 900)
+  tab.set_frame_rate(20)
+  controls = css("button, label")
+  for k in 0..tab.count(controls) {
+    slide(tab, "#picture", if way == :by_slide { (20, 20) } else { (2, 39) }, (2, 39))
+    expect title(tab).starts_with("Column 2, row 39 ")
+    tap_over(tab, tab.bounding_boxes(controls)[k])
+    expect not title(tab).starts_with("Column ")
+  }
+}
+
+type Deed =
+  | tap_pixel
+  | slide_to_pixel
+  | tap_control
+  | tap_sensor
+  | drag_on_sensor
+  | press_escape
+  | tap_heading
+  | hover_over_sensor
+  | press_shortcut
+  | scroll
+
+// Does the deed, and returns the pixel that ought to be chosen after it.
+fn Deed.perform(self, tab: BrowserTab, cell: (Int, Int), before: (Int, Int)?) -> (Int, Int)? {
+  match self {
+    :tap_pixel => tap_cell(tab, "#picture", cell)
+    :slide_to_pixel => slide(tab, "#picture", (50, 35), cell)
+    :tap_control => tab.tap("Flush")
+    :tap_sensor => tap_cell(tab, "#sensor", cell)
+    :drag_on_sensor => slide(tab, "#sensor", (50, 35), cell)
+    :press_escape => tab.press("escape")
+    :tap_heading => tab.tap(css(".picture h2"))
+    :hover_over_sensor => tab.hover(css("#sensor"))
+    :press_shortcut => tab.press("6")
+    :scroll => for y in [40.0, -40.0] { tab.scroll_by(css("h1"), 0, y) }
+  }
+
+  match self {
+    :tap_pixel | :slide_to_pixel => cell
+    :tap_control | :tap_sensor | :drag_on_sensor | :press_escape => none
+    :tap_heading | :hover_over_sensor | :press_shortcut | :scroll => before
+  }
+}
+
+test "whatever is done in whatever order, a finger's pixel stays until something lets go of it" {
+  set_time_limit(4m)
+  tab = open_idle(has_touch_screen: true)
+  tab.resize(667, 375)
+  tab.set_frame_rate(20)
+  var rng = random.new(each(1, 2)), expected: (Int, Int)? = none
+  for _ in 0..80 {
+    deed = Deed.all[rng.below(if expected is none { 3 } else { Deed.all.size })]
+    expected = deed.perform(tab, (3 + rng.below(40), 25 + rng.below(8)), expected)
+    start = if expected is some((column, row)) { "Column {column}, row {row} " } else { idle }
+    expect (deed, title(tab).first_bytes(start.size)) == (deed, start)
+  }
+}
+
+test "a pixel that's still being touched isn't let go of" {
+  set_time_limit(2m)
+  tab = open_idle(has_touch_screen: true)
+  if each(true, false) {
+    point_in(tab, "#picture", 11.5, 6.5)
+  } else {
+    cell = tab.bounding_box(css("#picture")).width / 56
+    tab.finger_down(css("#picture"), 30 * cell, 30 * cell, finger: 3)
+    tab.finger_down(css("#picture"), 11.5 * cell, 6.5 * cell, finger: 2)
+    tab.finger_up(finger: 3)
+  }
+
+  slide(tab, "#sensor", (30, 30), (40, 25))
+  tab.press("escape")
+  tab.press_in("Crack", "enter")
+  expect title(tab) == chosen
 }

@@ -48,6 +48,17 @@ pub fn slide(tab: BrowserTab, id: Str, from: (Int, Int), to: (Int, Int)) {
 
 pub fn tap_cell(tab: BrowserTab, id: Str, cell: (Int, Int)) { slide(tab, id, cell, cell) }
 
+// Taps whatever is at the middle of a box, even if that's disabled or covers what was meant.
+pub fn tap_over(tab: BrowserTab, box: BoundingBox) {
+  put_finger_over(tab, box)
+  tab.finger_up()
+}
+
+pub fn put_finger_over(tab: BrowserTab, box: BoundingBox) {
+  page = tab.bounding_box(css("main"))
+  tab.finger_down(css("main"), box.x + box.width / 2 - page.x, box.y + box.height / 2 - page.y)
+}
+
 // The title of the words under the picture, once the page has caught up.
 pub fn title(tab: BrowserTab) -> Text {
   wait(100ms)
