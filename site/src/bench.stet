@@ -27,6 +27,7 @@ pub view Bench() {
         id="picture"
         aria-label="The picture. Move with the arrow keys to learn where a pixel's charge began."
         on.touch={touch_picture(value)}
+        on.lift={session.ask(:keep_pixel)}
       />
       <Notes/>
     </section>

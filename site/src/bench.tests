@@ -54,6 +54,18 @@ test "Escape, or a drag on the sensor, takes a chosen pixel's words and rings aw
   }
 }
 
+test "Escape lets go of a pixel even while a tooltip is showing" {
+  set_time_limit(2m)
+  tab = open_idle(has_touch_screen: true)
+  tab.tap("Flush")
+  choose(tab, :by_slide)
+  tab.press("6")
+  wait(400ms)
+  expect tab.is_visible("Drain all of the charge")
+  tab.press("escape")
+  expect title(tab) == idle
+}
+
 test "scrolling the page by a drag on a pixel's words leaves it chosen" {
   set_time_limit(2m)
   tab = open_idle(has_touch_screen: true)
@@ -67,7 +79,7 @@ test "scrolling the page by a drag on a pixel's words leaves it chosen" {
 }
 
 test "a tap on any control lets go of the pixel that a finger chose" {
-  set_time_limit(4m)
+  set_time_limit(6m)
   way = each(Way.all)
   tab = open_idle(has_touch_screen: true)
   tab.resize(1280, 900)

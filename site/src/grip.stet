@@ -33,7 +33,9 @@ pub fn Grip.hear(edit self, device: Device, act: Act) -> List<Touch?> {
     }
   }
 
-  [Touch { at: @at, is_pressed: @holder is not none }]
+  [Touch { at: @at, is_pressed: @is_held() }]
 }
+
+pub fn Grip.is_held(self) -> Bool { @holder is not none }
 
 pub fn Grip.let_go(edit self) { @holder = none }

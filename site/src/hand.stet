@@ -21,7 +21,7 @@ pub table Tool | label: Str   | tip: Str {
 pub type Hand {
   pub tool: Tool = :lamp,
   pub readonly at: Vec2? = none,
-  is_pressed: Bool = false,
+  pub readonly is_pressed: Bool = false,
   lamp_at: Vec2 = Vec2.zero(),
   lamp_was_at: Vec2 = Vec2.zero(),
 }

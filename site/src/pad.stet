@@ -4,7 +4,8 @@ import ./grip { Act, Device, Grip, Touch }
 import ./places { sensor_size }
 
 // `on.touch` is sent none when the pointer or the focus leaves, or Escape is pressed.
-pub view Pad(on.touch: Touch?, ...div) {
+// `on.lift` follows the last touch of a finger.
+pub view Pad(on.touch: Touch?, on.lift, ...div) {
   var grip = Grip()
   live aim = nearest_center(@grip.at)
 
@@ -30,7 +31,10 @@ pub view Pad(on.touch: Touch?, ...div) {
       if event.button == 0 { :press(place_of(event)) } else { :release(place_of(event)) },
     )}
     on.pointermove={point(event, :move(place_of(event)))}
-    on.pointerup={point(event, :release(place_of(event)))}
+    on.pointerup={
+      point(event, :release(place_of(event)))
+      if event.touch and not @grip.is_held() { on.lift() }
+    }
     on.pointerleave={if not event.touch { point(event, :leave) }}
     on.pointercancel={point(event, :leave)}
     on.blur={leave()}
