@@ -45,7 +45,7 @@ fn has_ring(tab: BrowserTab) -> Bool {
 test "Escape, or a drag on the sensor, takes a chosen pixel's words and rings away" {
   set_time_limit(4m)
   way = each(Way.all)
-  tab = open_with_gpu()
+  tab = open_with_gpu(has_touch_screen: true)
   for is_escape in [true, false] {
     choose(tab, way)
     expect has_ring(tab)
@@ -157,4 +157,40 @@ test "a pixel that's still being touched isn't let go of" {
   tab.press("escape")
   tab.press_in("Crack", "enter")
   expect title(tab) == chosen
+}
+
+// ## A pixel's words
+
+fn pace(tab: BrowserTab) -> Text { tab.texts(css(".controls [aria-pressed=true]"))[0] }
+
+// A tablet with a picture whose column 12 has long accounts.
+fn open_scratched_tablet() -> BrowserTab {
+  tab = open_with_gpu(has_touch_screen: true)
+  tab.resize(1024, 768)
+  tab.tap("Scratch")
+  slide(tab, "#sensor", (12, 33), (12, 35))
+  tab.tap("Open shutter")
+  wait(4s)
+  tab.tap("Read out")
+  wait(7500ms)
+  tab
+}
+
+test "a tap on a pixel's words doesn't choose the pace that's under them" {
+  set_time_limit(4m)
+  tab = open_scratched_tablet()
+  tap_cell(tab, "#picture", (12, 10))
+  expect title(tab).starts_with("Column 12, row 10 ")
+  pause = tab.bounding_box("Pause")
+  expect tab.bounding_box(css(".notes")).overlaps(pause)
+  draw_frame(tab)
+  dimmed = color_in(tab, "#picture", 45.5, 11.5)
+
+  tap_over(tab, pause)
+  expect title(tab) == "Collecting light" and pace(tab) == "March"
+  draw_frame(tab)
+  expect color_in(tab, "#picture", 45.5, 11.5).r > dimmed.r + 40
+  tap_over(tab, pause)
+  wait(100ms)
+  expect pace(tab) == "Pause"
 }

@@ -14,8 +14,9 @@ pub fn open_idle(has_touch_screen: Bool = false) -> BrowserTab {
 }
 
 // Drawing in software is slow, so it's off except when a test looks.
-pub fn open_with_gpu() -> BrowserTab {
+pub fn open_with_gpu(has_touch_screen: Bool = false) -> BrowserTab {
   tab = open_blank_tab()
+  if has_touch_screen { tab.add_touch_screen() }
   tab.add_gpu()
   tab.set_reduced_motion(true)
   tab.resize(936, 640)
