@@ -1,8 +1,9 @@
 // These tests choose a pixel with a finger, and see what lets go of it.
 import random
-import test_tabs { BrowserTab, css, wait }
+import test_tabs { BoundingBox, BrowserTab, becomes_true, css, wait }
 import ./visiting {
-  color_in, draw_frame, open_idle, open_with_gpu, point_in, slide, tap_cell, tap_over, title,
+  color_in, draw_frame, middle_in_page, open_idle, open_with_gpu, point_in, slide, tap_cell,
+  tap_over, title,
 }
 
 with test_tabs
@@ -193,4 +194,75 @@ test "a tap on a pixel's words doesn't choose the pace that's under them" {
   tap_over(tab, pause)
   wait(100ms)
   expect pace(tab) == "Pause"
+}
+
+// The part of each control that the words cover. There has to be at least one.
+fn covered(tab: BrowserTab) -> List<BoundingBox> {
+  words = tab.bounding_box(css(".notes"))
+  boxes = tab.bounding_boxes(css("button:enabled, label")).filter_map(box => {
+    (x, y) = (max(box.x, words.x), max(box.y, words.y))
+    width = min(box.x + box.width, words.x + words.width) - x
+    height = min(box.y + box.height, words.y + words.height) - y
+    if width > 2 and height > 2 { BoundingBox { x, y, width, height } } else { none }
+  })
+
+  expect not boxes.is_empty()
+  boxes
+}
+
+fn settings(tab: BrowserTab) -> List<Text> {
+  tab.texts(css("nav, .shutter, [aria-pressed=true], :disabled, label:has(:checked), dialog h2"))
+}
+
+type Presser = finger | mouse
+
+// Holds a press on the middle of a box while something happens.
+fn Presser.press(self, tab: BrowserTab, box: BoundingBox, meanwhile: fn()) {
+  (x, y) = middle_in_page(tab, box)
+  if self == :finger {
+    tab.finger_down(css("main"), x, y)
+    meanwhile()
+    tab.finger_up()
+  } else {
+    tab.point_at(css("main"), x, y)
+    tab.pointer_down()
+    meanwhile()
+    tab.pointer_up()
+  }
+}
+
+test "a press on the words of the user's pixel lets go of it, and works no control that they cover" {
+  set_time_limit(6m)
+  (presser, is_by_keys) = (each(Presser.all), each(false, true))
+  tab = open_scratched_tablet()
+  tap_cell(tab, "#picture", (12, 10))
+  wait(100ms)
+  before = settings(tab)
+  for box in covered(tab) {
+    tap_cell(tab, "#picture", (12, if is_by_keys { 11 } else { 10 }))
+    if is_by_keys { tab.press("up") }
+    expect title(tab).starts_with("Column 12, row 10 ")
+    presser.press(tab, box, () => wait(200ms))
+    expect title(tab) == "Collecting light" and settings(tab) == before
+  }
+}
+
+test "a press on the words of the tour's pixel does nothing, even if they go before it ends" {
+  set_time_limit(6m)
+  presser = each(Presser.all)
+  tab = open_with_gpu(has_touch_screen: true)
+  tab.resize(1024, 600)
+  tab.tap("Dark frames")
+  expect becomes_true(60s, () => tab.count(css(".notes li")) > 0)
+  (pixel, before, boxes) = (title(tab), settings(tab), covered(tab))
+  for box in boxes {
+    presser.press(tab, box, () => {})
+    expect title(tab) == pixel and settings(tab) == before
+  }
+
+  presser.press(tab, boxes[0], () => {
+    expect becomes_true(6s, () => tab.count(css(".notes li")) == 0)
+  })
+
+  expect title(tab) == "Taking the heat away" and settings(tab) == before
 }

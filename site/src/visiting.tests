@@ -51,13 +51,14 @@ pub fn tap_cell(tab: BrowserTab, id: Str, cell: (Int, Int)) { slide(tab, id, cel
 
 // Taps whatever is at the middle of a box, even if that's disabled or covers what was meant.
 pub fn tap_over(tab: BrowserTab, box: BoundingBox) {
-  put_finger_over(tab, box)
+  (x, y) = middle_in_page(tab, box)
+  tab.finger_down(css("main"), x, y)
   tab.finger_up()
 }
 
-pub fn put_finger_over(tab: BrowserTab, box: BoundingBox) {
+pub fn middle_in_page(tab: BrowserTab, box: BoundingBox) -> (F64, F64) {
   page = tab.bounding_box(css("main"))
-  tab.finger_down(css("main"), box.x + box.width / 2 - page.x, box.y + box.height / 2 - page.y)
+  (box.x + box.width / 2 - page.x, box.y + box.height / 2 - page.y)
 }
 
 // The title of the words under the picture, once the page has caught up.
