@@ -54,6 +54,10 @@ nav [aria-pressed="true"] { color: var(--lamplight); background: #f2b4552e; }
 
 /* The notes float below the picture, so that a long one doesn't move the bench. */
 .notes { position: absolute; z-index: 1; inset-inline: calc(var(--bucket) * -0.7); margin-top: calc(var(--bucket) * 1.6); padding: 8px 12px; border-radius: 8px; background: #050812e0; line-height: 1.35; pointer-events: none; }
+
+/* A pixel's words stop any press. The box takes it, since a line may be gone before the press ends. */
+.notes.pixel { pointer-events: auto; }
+.notes.pixel > * { pointer-events: none; }
 .notes h3 { margin: 0 0 3px; font: 500 1.15rem/1.25 var(--font-heading); color: var(--lamplight); }
 .notes p, .notes ul, .notes li { margin: 0; padding: 0; list-style: none; color: var(--moonlight); }
 .notes ul:has(li:nth-child(7)) { line-height: 1.2; }

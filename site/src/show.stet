@@ -5,7 +5,8 @@ import ./tour { Tour }
 import ./world { Order, World }
 
 // `keep_pixel` comes as a finger is lifted from the picture, and `let_go` undoes that.
-pub type Request = order(Order) | start_tour(Lesson) | stop_tour | keep_pixel | let_go
+// `dismiss_words` lets go of the user's pixel however it was chosen.
+pub type Request = order(Order) | start_tour(Lesson) | stop_tour | keep_pixel | let_go | dismiss_words
 
 // What the user has to do with the touched pixel. If it's `away`, any such pixel is the tour's.
 type Gaze = away | touching | kept
@@ -24,6 +25,7 @@ pub fn Show.handle(edit self, request: Request) {
     :stop_tour => @stop_tour()
     :keep_pixel => if @gaze == :touching { @gaze = :kept }
     :let_go => @let_go()
+    :dismiss_words => if @gaze != :away { @look_at(none) }
 
     // A pixel that's kept doesn't depend on the picture's having a pointer or the focus.
     :order(:touch_pixel(none)) if @gaze == :kept => {}
