@@ -58,6 +58,10 @@ nav [aria-pressed="true"] { color: var(--lamplight); background: #f2b4552e; }
 /* A pixel's words stop any press. The box takes it, since a line may be gone before the press ends. */
 .notes.pixel { pointer-events: auto; }
 .notes.pixel > * { pointer-events: none; }
+
+/* Without this, a browser takes the words for scenery, and moves a fingertip to a nearby button. */
+.notes.pixel:active { background: #111830; }
+
 .notes h3 { margin: 0 0 3px; font: 500 1.15rem/1.25 var(--font-heading); color: var(--lamplight); }
 .notes p, .notes ul, .notes li { margin: 0; padding: 0; list-style: none; color: var(--moonlight); }
 .notes ul:has(li:nth-child(7)) { line-height: 1.2; }

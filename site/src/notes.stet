@@ -6,15 +6,13 @@ import ./session { Status }
 import ./story { Story }
 
 pub view Notes() {
-  // A tap's click would go to whatever was under the words by then, so it's prevented. And a browser
-  // moves a finger to a nearby button, unless what it's on listens for clicks.
+  // A tap's click would go to whatever was under the words by then, so it's prevented.
   <div
     class="notes"
     class.pixel={session.touched is not none}
     role="status"
     on.pointerup={session.ask(:dismiss_words)}
     on.touchend.prevent={}
-    on.click={}
   >
     if session.touched is some(story) {
       <PixelStory story={story}/>
