@@ -1,6 +1,6 @@
 // These tests measure where the words under the picture lie. Columns and rows count from 1.
 import test_tabs { BoundingBox, BrowserTab, css, wait }
-import ./visiting { open_with_gpu, point_in, slide, title }
+import ./visiting { open_with_gpu, point_in, slide, tap_cell, title }
 
 with test_tabs
 
@@ -101,5 +101,36 @@ test "in a short window, an account with all nine lines is in view, and moves no
     point_at_pixel(tab, column, row)
     expect_words_inside(tab, window_of(width, height))
     expect fixtures(tab) == before
+  }
+}
+
+// These lie on both sides of each change of layout, and include windows that the page just fits.
+const windows: List<(Int, Int)> = [
+  (320, 560), (390, 664), (390, 844), (500, 1400), (768, 1024), (860, 861), (861, 1200),
+  (568, 280), (600, 590), (667, 375), (860, 780), (932, 430), (1280, 500),
+  (861, 501), (861, 660), (1024, 600), (1024, 768), (1280, 501), (1280, 800), (1920, 950),
+]
+
+// Where the page, the sensor and the picture are in each window.
+fn survey(tab: BrowserTab) -> List<List<BoundingBox>> {
+  windows.map(((width, height)) => {
+    tab.resize(width, height)
+    wait(100ms)
+    expect_words_inside(tab, tab.bounding_box(css("main")))
+    fixtures(tab)
+  })
+}
+
+// If the page keeps its size, no scroll bar comes or goes, and no scroll is cut short.
+test "in any window, a pixel's words lie inside the page, and don't move or resize anything" {
+  set_time_limit(8m)
+  tab = open_with_gpu(has_touch_screen: true)
+  longest = make_longest_account(tab)
+  with_a_hint = survey(tab)
+  for (column, row) in [longest, (2, 39)] {
+    tap_cell(tab, "#picture", (column, row))
+    for k, found in survey(tab) { expect (windows[k], found) == (windows[k], with_a_hint[k]) }
+
+    expect title(tab).starts_with("Column {column}, row {row} has ")
   }
 }
