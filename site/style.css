@@ -13,6 +13,7 @@
 /* The bench is measured in buckets, as the drawing is. */
 main {
   --bucket: max(7px, min(100vw / 116, (100dvh - 256px) / 47.5));
+  --notes-width: calc(var(--bucket) * 47.4);
   position: relative;
   isolation: isolate;
   display: grid;
@@ -37,7 +38,6 @@ nav .ghost { color: var(--moonlight); }
 nav [aria-pressed="true"] { color: var(--lamplight); background: #f2b4552e; }
 
 .bench { display: grid; grid-template-columns: calc(var(--bucket) * 56) calc(var(--bucket) * 46); justify-content: center; column-gap: calc(var(--bucket) * 8); }
-.bench section { position: relative; }
 .bench h2 { display: flex; justify-content: space-between; gap: 1em; margin: 0 0 calc(var(--bucket) * 1.2); font: 600 0.8rem/1.2 var(--font-sans); letter-spacing: 0.08em; text-transform: uppercase; }
 .bench h2 span { font-weight: 400; letter-spacing: 0; text-transform: none; color: var(--moonlight); font-variant-numeric: tabular-nums; }
 #sensor, #picture { position: relative; aspect-ratio: 56 / 40; touch-action: none; cursor: crosshair; user-select: none; }
@@ -47,16 +47,18 @@ nav [aria-pressed="true"] { color: var(--lamplight); background: #f2b4552e; }
 #sensor:focus-visible .aim { display: block; }
 
 /* The register and the counter are drawn in the room under the sensor. */
-.sensor { padding-bottom: calc(var(--bucket) * 4.3 + 1.1rem); }
+.sensor { position: relative; padding-bottom: calc(var(--bucket) * 4.3 + 1.1rem); }
 .caption { position: absolute; bottom: 0; margin: 0; font-size: 0.8rem; line-height: 1.1rem; white-space: nowrap; color: var(--moonlight); }
 .caption.register { bottom: calc(var(--bucket) * 0.9); }
 .caption.count { left: calc(var(--bucket) * 59.7); translate: -50% 0; color: var(--lamplight); font-variant-numeric: tabular-nums; }
 
-/* The notes float below the picture, so that a long one doesn't move the bench. */
-.notes { position: absolute; z-index: 1; inset-inline: calc(var(--bucket) * -0.7); margin-top: calc(var(--bucket) * 1.6); padding: 8px 12px; border-radius: 8px; background: #050812e0; line-height: 1.35; pointer-events: none; }
+/* In every layout the notes float below the picture, and stop at the page's edges. So they can't move
+   the bench, or bring a scroll bar that would. */
+.notes { position: absolute; z-index: 1; width: var(--notes-width); max-height: -webkit-fill-available; max-height: stretch; overflow-y: auto; margin: calc(var(--bucket) * 1.6) 8px 0 calc(var(--bucket) * -0.7); padding: 8px 12px; border-radius: 8px; background: #050812e0; line-height: 1.35; pointer-events: none; }
 
-/* A pixel's words stop any press. The box takes it, since a line may be gone before the press ends. */
-.notes.pixel { pointer-events: auto; }
+/* A pixel's words spread to the right as they need to, and may cover controls, so they stop any press.
+   The box takes it, since a line may be gone before the press ends. */
+.notes.pixel { width: auto; min-width: var(--notes-width); background: #050812f8; pointer-events: auto; }
 .notes.pixel > * { pointer-events: none; }
 
 /* Without this, a browser takes the words for scenery, and moves a fingertip to a nearby button. */
@@ -89,6 +91,11 @@ legend { margin-bottom: 3px; padding: 0; font-variant-numeric: tabular-nums; fon
   .help .shortcuts { grid-template-columns: 1fr 1fr 1fr; }
 }
 
+/* A long account is set smaller where there's little room under the picture. */
+@media (max-height: 780px), (max-width: 1100px) {
+  .notes ul:has(li:nth-child(5)) { font-size: 0.8rem; line-height: 1.2; }
+}
+
 /* The lessons close up, so that they stay in one row. */
 @media (max-width: 980px) {
   nav .ghost { padding-inline: 5px; }
@@ -96,13 +103,13 @@ legend { margin-bottom: 3px; padding: 0; font-variant-numeric: tabular-nums; fon
 
 /* On a narrow, upright screen the picture goes below the sensor, and the shutter stays within reach. */
 @media (orientation: portrait) and (max-width: 860px) {
-  main { --bucket: calc((100vw - 16px) / 63.5); grid-template-columns: calc(100% - 16px); }
+  main { --bucket: calc((100vw - 16px) / 63.5); --notes-width: calc(var(--bucket) * 62); grid-template-columns: calc(100% - 16px); }
   nav { flex-wrap: nowrap; overflow-x: auto; }
   nav button { flex: none; }
   .bench, .controls { display: contents; }
   .bench section { width: calc(var(--bucket) * 56); margin-left: var(--bucket); }
   .caption.count { translate: calc(var(--bucket) * 2 - 100%) 0; }
-  .notes { position: static; width: calc(var(--bucket) * 62); min-height: 7.5em; padding-inline: 0; background: none; }
+  .picture { padding-bottom: 9.5em; }
   .camera { position: sticky; bottom: 0; z-index: 2; padding-block: 6px; background: var(--night); }
   .camera legend { display: none; }
   .segmented { display: inline-flex; flex-wrap: wrap; max-width: 100%; }
@@ -120,7 +127,10 @@ legend { margin-bottom: 3px; padding: 0; font-variant-numeric: tabular-nums; fon
   .bench h2 { font-size: 0.7rem; white-space: nowrap; }
   .bench h2 span { overflow: hidden; text-overflow: ellipsis; }
   .caption.count { translate: min(-50%, var(--bucket) * 3 - 100%) 0; }
-  .notes { position: static; min-height: 7.5em; margin-inline: calc(var(--bucket) * -0.7); padding: 6px 8px; font-size: 0.8rem; }
+
+  /* This is room for the tour's words, which take more lines under a smaller picture. */
+  .picture { padding-bottom: max(7rem, 15rem - var(--bucket) * 20); }
+  .notes { padding: 6px 8px; font-size: 0.8rem; }
   .notes h3 { font-size: 1rem; }
   nav, fieldset:not(.camera), footer { grid-column: 1 / -1; }
 

@@ -125,6 +125,7 @@ fn survey(tab: BrowserTab) -> List<List<BoundingBox>> {
 test "in any window, a pixel's words lie inside the page, and don't move or resize anything" {
   set_time_limit(8m)
   tab = open_with_gpu(has_touch_screen: true)
+  tab.resize(1280, 1000)  // No control needs a scroll here, so each survey starts at the top.
   longest = make_longest_account(tab)
   with_a_hint = survey(tab)
   for (column, row) in [longest, (2, 39)] {
