@@ -1,6 +1,7 @@
 // These tests measure where the words under the picture lie. Columns and rows count from 1.
 import test_tabs { BoundingBox, BrowserTab, css, wait }
-import ./visiting { open_with_gpu, point_in, slide, tap_cell, title }
+import ./lessons { Lesson }
+import ./visiting { expect_all_in_view, open_with_gpu, point_in, slide, tap_cell, title }
 
 with test_tabs
 
@@ -133,5 +134,62 @@ test "in any window, a pixel's words lie inside the page, and don't move or resi
     for k, found in survey(tab) { expect (windows[k], found) == (windows[k], with_a_hint[k]) }
 
     expect title(tab).starts_with("Column {column}, row {row} has ")
+  }
+}
+
+// ## Upright phones
+
+const phones: List<(Int, Int)> = [(390, 664), (390, 750), (390, 844)]
+
+fn expect_bench_and_words_in_view(tab: BrowserTab, width: Int, height: Int) {
+  tab.resize(width, height)
+  expect_words_inside(tab, window_of(width, height))
+  expect_all_in_view(tab, width, height)
+  expect tab.bounding_box(css("#sensor")).width >= 224
+}
+
+// Plays the whole tour, and calls `look` for each thing that it says and each pixel that it points
+// at.
+fn play_tour(tab: BrowserTab, look: fn(is_pointing: Bool)) {
+  tab.tap("Play the tour")
+  var seen = Set<Text>()
+  while true {
+    wait(500ms)
+    words = tab.texts(css(".notes h3, .notes p"))
+    if seen.has(words.join(" ")) {
+      if seen.size > 5 and words[0] == Lesson.buckets.title { break }
+      continue
+    }
+
+    seen.add(words.join(" "))
+    look(words.size == 1)
+  }
+
+  said = Lesson.all.sum(lesson => lesson.cues().count(cue => cue is :say(_)))
+  expect seen.count(words => not words.starts_with("Column ")) == said
+}
+
+test "an upright phone shows the tour's words, the hint and a pixel's title with the whole bench" {
+  set_time_limit(8m)
+  tab = open_with_gpu(has_touch_screen: true)
+  tab.resize(390, 664)
+  play_tour(tab, is_pointing => {
+    for (width, height) in phones {
+      tab.resize(width, height)
+      expect_all_in_view(tab, width, height)
+      expect is_inside(tab.bounding_box(css(".notes h3")), window_of(width, height))
+      if not is_pointing { expect_bench_and_words_in_view(tab, width, height) }
+    }
+  })
+
+  tab.tap("Take over")
+  for (width, height) in phones {
+    expect title(tab) == "Collecting light"
+    expect_bench_and_words_in_view(tab, width, height)
+    place = tab.bounding_box(css(".notes h3"))
+    tap_cell(tab, "#picture", (12, 7))
+    expect title(tab).starts_with("Column 12, row 7 has ")
+    expect tab.bounding_box(css(".notes h3")) == place
+    tab.press("escape")
   }
 }
