@@ -1,7 +1,7 @@
 // These tests measure where the words under the picture lie. Columns and rows count from 1.
-import test_tabs { BoundingBox, BrowserTab, css, wait }
+import test_tabs { BoundingBox, BrowserTab, becomes_true, css, wait }
 import ./lessons { Lesson }
-import ./visiting { expect_all_in_view, open_with_gpu, point_in, slide, tap_cell, title }
+import ./visiting { expect_all_in_view, open_idle, open_with_gpu, point_in, slide, tap_cell, title }
 
 with test_tabs
 
@@ -191,5 +191,39 @@ test "an upright phone shows the tour's words, the hint and a pixel's title with
     expect title(tab).starts_with("Column 12, row 7 has ")
     expect tab.bounding_box(css(".notes h3")) == place
     tab.press("escape")
+  }
+}
+
+// Plays the tour as far as the longest thing that it says, which is longer than any hint.
+fn play_to_longest_words(tab: BrowserTab) {
+  said = Lesson.all.flat_map(lesson => {
+    lesson.cues().filter_map(cue => if cue is :say(words) { (lesson, words) } else { none })
+  })
+
+  (lesson, words) = said.max_by(saying => saying.1.size) else panic("The tour says nothing.")
+  tab.click(lesson.label)
+  expect becomes_true(60s, () => tab.texts(css(".notes p")) == [words])
+}
+
+test "any upright window of a phone's size or more shows the longest words with the whole bench" {
+  set_time_limit(6m)
+  (has_gpu, has_touch_screen) = each((true, true), (true, false), (false, true))
+  tab = if has_gpu { open_with_gpu(has_touch_screen) } else { open_idle(has_touch_screen) }
+  play_to_longest_words(tab)
+  for width in [360, 375, 390, 430, 600, 768, 860] {
+    for height in [664, 700, 750, 800, 844, 932, 1024, 1400] {
+      if height > width { expect_bench_and_words_in_view(tab, width, height) }
+    }
+  }
+}
+
+test "on a small screen, the longest words cover no control" {
+  set_time_limit(3m)
+  tab = open_with_gpu(has_touch_screen: true)
+  play_to_longest_words(tab)
+  for (width, height) in windows.filter(((width, height)) => width <= 860 or height <= 500) {
+    tab.resize(width, height)
+    words = tab.bounding_box(css(".notes"))
+    expect tab.bounding_boxes(css("nav, fieldset, footer")).filter(box => box.overlaps(words)) == []
   }
 }
