@@ -46,6 +46,9 @@ nav [aria-pressed="true"] { color: var(--lamplight); background: #f2b4552e; }
 .aim { display: none; position: absolute; width: calc(var(--bucket) * 1.6); aspect-ratio: 1; translate: -50% -50%; border: 1px solid white; border-radius: 2px; box-shadow: 0 0 0 1px black; pointer-events: none; }
 #sensor:focus-visible .aim { display: block; }
 
+/* With no GPU the sensor is blank, so the warning takes its place and pushes nothing down. */
+.sensor .alert { position: absolute; inset: 3rem 1rem auto; pointer-events: none; }
+
 /* The register and the counter are drawn in the room under the sensor. */
 .sensor { position: relative; padding-bottom: calc(var(--bucket) * 4.3 + 1.1rem); }
 .caption { position: absolute; bottom: 0; margin: 0; font-size: 0.8rem; line-height: 1.1rem; white-space: nowrap; color: var(--moonlight); }
@@ -101,16 +104,31 @@ legend { margin-bottom: 3px; padding: 0; font-variant-numeric: tabular-nums; fon
   nav .ghost { padding-inline: 5px; }
 }
 
-/* On a narrow, upright screen the picture goes below the sensor, and the shutter stays within reach. */
+/* On a narrow, upright screen the picture goes below the sensor. They share the height that the
+   header, the camera's buttons and four lines of words leave, and the rest is a scroll away. The
+   shutter stays within reach. */
 @media (orientation: portrait) and (max-width: 860px) {
-  main { --bucket: calc((100vw - 16px) / 63.5); --notes-width: calc(var(--bucket) * 62); grid-template-columns: calc(100% - 16px); }
+  main {
+    --bucket: min((100vw - 16px) / 63.5, max(4px, (100svh - 296px) / 88.3));
+    --notes-width: min(100% - 16px, max(var(--bucket) * 62, 26rem));
+    grid-template-columns: calc(100% - 16px);
+    gap: 6px;
+    padding-top: 6px;
+  }
+
+  main > header { order: -2; row-gap: 4px; }
+  h1 { font-size: 1.3rem; }
   nav { flex-wrap: nowrap; overflow-x: auto; }
   nav button { flex: none; }
   .bench, .controls { display: contents; }
-  .bench section { width: calc(var(--bucket) * 56); margin-left: var(--bucket); }
+  .bench section { width: calc(var(--bucket) * 56); margin-left: calc(50% - var(--bucket) * 30.75); }
+  .bench h2 { width: max-content; min-width: 100%; font-size: 0.7rem; }
   .caption.count { translate: calc(var(--bucket) * 2 - 100%) 0; }
-  .picture { padding-bottom: 9.5em; }
-  .camera { position: sticky; bottom: 0; z-index: 2; padding-block: 6px; background: var(--night); }
+  .picture { padding-bottom: calc(var(--bucket) * 1.6 + 7rem); }
+  .notes { left: calc(50% - var(--notes-width) / 2); margin-left: 0; padding: 4px 8px; font-size: 0.875rem; }
+  .camera { order: -1; position: sticky; top: 0; z-index: 2; border-radius: var(--radius); background: var(--night); }
+  .camera button { flex: auto; min-width: 0; padding-inline: 8px; }
+  .camera .shutter { flex-basis: 9.5em; }
   .camera legend { display: none; }
   .segmented { display: inline-flex; flex-wrap: wrap; max-width: 100%; }
 }
@@ -133,7 +151,4 @@ legend { margin-bottom: 3px; padding: 0; font-variant-numeric: tabular-nums; fon
   .notes { padding: 6px 8px; font-size: 0.8rem; }
   .notes h3 { font-size: 1rem; }
   nav, fieldset:not(.camera), footer { grid-column: 1 / -1; }
-
-  /* With no GPU the sensor is blank, so the warning takes its place and pushes nothing down. */
-  main > .alert { grid-area: 2 / 1 / auto / -1; place-self: start; max-width: 45%; margin: 3rem 1rem; }
 }

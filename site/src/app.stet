@@ -27,9 +27,6 @@ view Page() {
       <h1>"Buckets of Starlight"</h1>
       <TourButtons/>
     </header>
-    if session.has_gpu == false {
-      <p class="alert warning">"This page needs WebGPU to draw the sensor."</p>
-    }
     <Bench/>
     <Controls/>
     <footer>

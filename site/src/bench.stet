@@ -16,6 +16,9 @@ pub view Bench() {
         aria-label="The sensor. Move with the arrow keys, and hold Space to use the tool."
         on.touch={touch_sensor(value)}
       />
+      if session.has_gpu == false {
+        <p class="alert warning">"This page needs WebGPU to draw the sensor."</p>
+      }
       <p class="caption register">"Register →"</p>
       <p class="caption count">
         if session.status.is_reading { "{session.status.last_count}" } else { "Counter" }

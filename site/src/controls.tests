@@ -489,7 +489,6 @@ test "the hint explains Dark and Corrected while the camera is idle with its shu
   expect hint(tab)[0] == "The buckets are holding charge"
 }
 
-// This one has a GPU, since the warning that there's none moves everything.
 test "at 1280 by 800 every control is in view, and so is every line of a ruined, corrected column" {
   set_time_limit(3m)
   tab = open_with_gpu()

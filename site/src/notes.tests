@@ -153,7 +153,7 @@ fn expect_bench_and_words_in_view(tab: BrowserTab, width: Int, height: Int) {
 fn play_tour(tab: BrowserTab, look: fn(is_pointing: Bool)) {
   tab.tap("Play the tour")
   var seen = Set<Text>()
-  while true {
+  loop {
     wait(500ms)
     words = tab.texts(css(".notes h3, .notes p"))
     if seen.has(words.join(" ")) {
