@@ -46,7 +46,7 @@ fn let_go_on_escape() {
   window.on_keydown(event => if event.key == "Escape" { session.ask(:let_go) }, capture: true)
 }
 
-// This hears both clicks and releases, since a disabled control gets no click, and a key no release.
+// This hears clicks and releases, since a disabled control gets no click, and a key no release.
 fn let_go_if_on_control(event: PointerEvent) {
   target = browser.event_of(event.handle)?.target?.as<Element>() else return
   if target.closest("button, label") is not none { session.ask(:let_go) }

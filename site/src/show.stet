@@ -6,7 +6,13 @@ import ./world { Order, World }
 
 // `keep_pixel` comes as a finger is lifted from the picture, and `let_go` undoes that.
 // `dismiss_words` lets go of the user's pixel however it was chosen.
-pub type Request = order(Order) | start_tour(Lesson) | stop_tour | keep_pixel | let_go | dismiss_words
+pub type Request =
+  | order(Order)
+  | start_tour(Lesson)
+  | stop_tour
+  | keep_pixel
+  | let_go
+  | dismiss_words
 
 // What the user has to do with the touched pixel. If it's `away`, any such pixel is the tour's.
 type Gaze = away | touching | kept

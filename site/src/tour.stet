@@ -22,8 +22,8 @@ pub type Tour {
 
 pub fn Tour.new(lesson: Lesson) -> Tour { Tour { lesson, cues: lesson.cues() } }
 
-// While the user `is_looking` at the picture, the tour doesn't open the shutter, replace the picture
-// or point at it.
+// While the user `is_looking` at the picture, the tour doesn't open the shutter, replace the
+// picture or point at it.
 pub fn Tour.step(edit self, edit world: World, is_looking: Bool) {
   while @cues.get(@position) is some(cue) {
     if is_looking and cue is :order(:shutter(true) | :view(_)) | :point_out(_) | :point_at(_) {

@@ -43,7 +43,10 @@ pub fn point_in(tab: BrowserTab, id: Str, x: F64, y: F64) {
 pub fn slide(tab: BrowserTab, id: Str, from: (Int, Int), to: (Int, Int)) {
   cell = tab.bounding_box(css(id)).width / 56
   tab.finger_down(css(id), (F64(from.0) - 0.5) * cell, (F64(from.1) - 0.5) * cell)
-  if to != from { tab.finger_move(css(id), (F64(to.0) - 0.5) * cell, (F64(to.1) - 0.5) * cell) }
+  if to != from {
+    tab.finger_move(css(id), (F64(to.0) - 0.5) * cell, (F64(to.1) - 0.5) * cell)
+  }
+
   tab.finger_up()
 }
 
