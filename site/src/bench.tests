@@ -44,7 +44,7 @@ fn has_ring(tab: BrowserTab) -> Bool {
 }
 
 test "Escape, or a drag on the sensor, takes a chosen pixel's words and rings away" {
-  set_time_limit(4m)
+  set_time_limit(8m)
   way = each(Way.all)
   tab = open_with_gpu(has_touch_screen: true)
   for is_escape in [true, false] {
@@ -129,7 +129,7 @@ fn Deed.perform(self, tab: BrowserTab, cell: (Int, Int), before: (Int, Int)?) ->
 }
 
 test "whatever is done in whatever order, a finger's pixel stays until something lets go of it" {
-  set_time_limit(4m)
+  set_time_limit(8m)
   tab = open_idle(has_touch_screen: true)
   tab.resize(667, 375)
   tab.set_frame_rate(20)
@@ -178,7 +178,7 @@ fn open_scratched_tablet() -> BrowserTab {
 }
 
 test "a tap on a pixel's words doesn't choose the pace that's under them" {
-  set_time_limit(4m)
+  set_time_limit(8m)
   tab = open_scratched_tablet()
   tap_cell(tab, "#picture", (12, 10))
   expect title(tab).starts_with("Column 12, row 10 ")

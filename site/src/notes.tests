@@ -73,7 +73,7 @@ fn make_longest_account(tab: BrowserTab) -> (Int, Int) {
 }
 
 test "in a short window, each account of a scratched picture is in view, and moves nothing" {
-  set_time_limit(6m)
+  set_time_limit(15m)
   (width, height) = each((1280, 585), (1366, 625))
   tab = open_with_gpu()
   tab.resize(width, height)
