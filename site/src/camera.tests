@@ -1,10 +1,10 @@
-// These tests work the camera through the world, as the page does. Columns and rows count from 1.
+// These tests work the camera through the world, as the page does.
 import random { Rng }
 import shading { vec2 }
 import ./places { center_of }
 import ./rules/charge { count_units }
 import ./rules/grid { Cell }
-import ./rules/helpers
+import ./rules/helpers { at }
 import ./rules/subtraction { less_dark }
 import ./story
 import ./world { Order, World }
@@ -101,8 +101,6 @@ test "a flush cancels a shot and closes the shutter, but leaves open one that wa
 }
 
 // ## Darks
-
-fn at(column: Int, row: Int) -> Cell { helpers.at(column - 1, row - 1) }
 
 fn shoot(edit world: World, subject: Subject) {
   world.obey(:shoot(subject))

@@ -110,7 +110,7 @@ test "the page shows each line of a pixel's story with its amount, and marks the
   tab = open_idle()
   point_in(tab, "#picture", 11.5, 5.5)
   wait(100ms)
-  lines = story.of_pixel(World().sensor.readout, at(11, 5)).lines
+  lines = story.of_pixel(World().sensor.readout, at(12, 6)).lines
   told = lines.map(line => "{line.units} {line.text}")
   expect told.size == 2 and tab.texts(css(".notes li")) == told
   expect tab.texts(css(".notes li.stray")) == told.filter(line => line.contains("spilled in"))

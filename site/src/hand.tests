@@ -8,7 +8,7 @@ test "a quick drag scratches every column that it crosses" {
   hand.move_to(edit sensor, vec2(10.5, 20.5), true)
   hand.move_to(edit sensor, vec2(30.5, 20.5), true)
   expect flaw_count(sensor) == 21
-  expect every column in 10..=30 { sensor.defects.flaws[at(column, 20)] == :trap }
+  expect every column in 11..=31 { sensor.defects.flaws[at(column, 21)] == :trap }
 }
 
 test "a tool leaves no mark between presses, or off the sensor" {
@@ -16,14 +16,14 @@ test "a tool leaves no mark between presses, or off the sensor" {
   hand.move_to(edit sensor, vec2(3.5, 3.5), false)
   hand.move_to(edit sensor, vec2(0.5, 20.5), true)
   hand.move_to(edit sensor, vec2(-30, 20.5), true)
-  expect flaw_count(sensor) == 1 and sensor.defects.flaws[at(0, 20)] == :crack
+  expect flaw_count(sensor) == 1 and sensor.defects.flaws[at(1, 21)] == :crack
 }
 
 test "polish mends the cells around it, and no others" {
   var hand = Hand { tool: :polish }, sensor = Sensor()
-  for column in [9, 11, 20] { sensor.set_flaw(at(column, 5), :hot_pixel) }
+  for column in [10, 12, 21] { sensor.set_flaw(at(column, 6), :hot_pixel) }
   hand.move_to(edit sensor, vec2(10.5, 5.5), true)
-  expect flaw_count(sensor) == 1 and sensor.defects.flaws[at(20, 5)] == :hot_pixel
+  expect flaw_count(sensor) == 1 and sensor.defects.flaws[at(21, 6)] == :hot_pixel
 }
 
 test "the lamp shines only while it's pressed, and no brighter for being waved" {
@@ -53,6 +53,6 @@ test "each tool leaves its own mark, and only the lamp shines" {
 
   var hand = Hand { tool }, sensor = Sensor()
   hand.move_to(edit sensor, vec2(10.5, 20.5), true)
-  expect sensor.defects.flaws[at(10, 20)] == flaw
+  expect sensor.defects.flaws[at(11, 21)] == flaw
   expect hand.lamplight(0).any(light => light.source == :lamp) == (tool == :lamp)
 }

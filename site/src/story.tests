@@ -3,15 +3,15 @@ import ./rules/charge { Unit }
 import ./rules/defects { Flaw, Haste }
 import ./rules/helpers { at, starlight }
 
-// A star in column 9 and row 5 has spilled 45 units upward, and the cell beside it has a crack.
+// A star in column 10 and row 6 has spilled 45 units upward, and the cell beside it has a crack.
 // That cell and the ones above and below it each held one unit.
 fn photographed() -> Sensor {
   var sensor = Sensor()
   sensor.set_shutter(true)
-  for _ in 0..300 { _ = sensor.expose(starlight(at(9, 5)), :up) }
-  for row in 4..=6 { _ = sensor.expose(starlight(at(10, row)), :up) }
+  for _ in 0..300 { _ = sensor.expose(starlight(at(10, 6)), :up) }
+  for row in 5..=7 { _ = sensor.expose(starlight(at(11, row)), :up) }
   sensor.set_shutter(false)
-  sensor.set_flaw(at(10, 5), :crack)
+  sensor.set_flaw(at(11, 6), :crack)
   sensor.start_readout()
   while sensor.is_reading { sensor.tick(0) }
   sensor
@@ -20,13 +20,13 @@ fn photographed() -> Sensor {
 test "a spill is told from its source" {
   sensor = photographed()
   text = "spilled in from a full bucket. The main source is a star, 1 row down."
-  expect of_pixel(sensor.readout, at(9, 4)) == Story {
+  expect of_pixel(sensor.readout, at(10, 5)) == Story {
     title: "Column 10, row 5 has 45 units",
     lines: [Line { mishap: :spilled, units: 45, text }],
   }
 
-  expect of_pixel(sensor.readout, at(9, 5)).title == "Column 10, row 6 has a full 255 units"
-  expect of_pixel(sensor.readout, at(9, 5)).lines[0].text
+  expect of_pixel(sensor.readout, at(10, 6)).title == "Column 10, row 6 has a full 255 units"
+  expect of_pixel(sensor.readout, at(10, 6)).lines[0].text
     == "began right here, chiefly from a star."
 }
 
@@ -34,26 +34,26 @@ test "a pixel with charge from every mishap tells of each, largest first" {
   var sensor = Sensor()
   sensor.set_shutter(true)
   for _ in 0..258 {
-    _ = sensor.expose(Unit { home: at(10, 5), source: :lamp, color: 0 }, :left)
+    _ = sensor.expose(Unit { home: at(11, 6), source: :lamp, color: 0 }, :left)
   }
 
   for _ in 0..2 {
-    _ = sensor.expose(Unit { home: at(9, 5), source: :sky, color: 0 }, :up)
+    _ = sensor.expose(Unit { home: at(10, 6), source: :sky, color: 0 }, :up)
   }
 
   for _ in 0..40 {
-    _ = sensor.expose(Unit { home: at(9, 6), source: :moon, color: 0 }, :up)
+    _ = sensor.expose(Unit { home: at(10, 7), source: :moon, color: 0 }, :up)
   }
 
-  sensor.set_flaw(at(9, 6), :trap)
+  sensor.set_flaw(at(10, 7), :trap)
   sensor.start_readout()
   sensor.tick(25)
   while not sensor.readout.register.is_empty() { sensor.tick(0) }
   sensor.tick(0)
-  _ = sensor.expose(Unit { home: at(9, 7), source: :meteor, color: 0 }, :up)
+  _ = sensor.expose(Unit { home: at(10, 8), source: :meteor, color: 0 }, :up)
   while sensor.is_reading { sensor.tick(0) }
 
-  story = of_pixel(sensor.readout, at(9, 5))
+  story = of_pixel(sensor.readout, at(10, 6))
   expect story.title == "Column 10, row 6 has 16 units"
   expect story.lines.map(line => "{line.units} {line.text}") == [
     "10 left a trap too late. The main source is the moon, 1 row down.",
@@ -67,19 +67,19 @@ test "a light that's spread over many cells is the main source, if it gave the m
   // Four full buckets each spill 5 units of moonlight upward, and the one below them 6 of a star's.
   var sensor = Sensor()
   sensor.set_shutter(true)
-  for row in 6..=10 {
-    for _ in 0..255 { _ = sensor.expose(starlight(at(9, row)), :up) }
+  for row in 7..=11 {
+    for _ in 0..255 { _ = sensor.expose(starlight(at(10, row)), :up) }
   }
 
-  for row in 6..=9 {
+  for row in 7..=10 {
     for _ in 0..5 {
-      _ = sensor.expose(Unit { home: at(9, row), source: :moon, color: 0 }, :up)
+      _ = sensor.expose(Unit { home: at(10, row), source: :moon, color: 0 }, :up)
     }
   }
 
-  shine(edit sensor, at(9, 10), 6)
+  shine(edit sensor, at(10, 11), 6)
   read_all(edit sensor)
-  expect of_pixel(sensor.readout, at(9, 5)).lines.map(line => "{line.units} {line.text}") == [
+  expect of_pixel(sensor.readout, at(10, 6)).lines.map(line => "{line.units} {line.text}") == [
     "26 spilled in from a full bucket. The main source is the moon. The strongest spot is a star, 5 rows down.",
   ]
 }
@@ -91,10 +91,10 @@ data Stray { rows_down: Int, source: Source, units: Int }
 test "whatever strays into a pixel, no light gave more than the one that's called its main source" (
   strays: List<Stray>,
 ) {
-  (pixel, mishap) = (at(9, 5), each(Mishap.spilled, Mishap.trapped, Mishap.smeared, Mishap.stayed))
+  (pixel, mishap) = (at(10, 6), each(Mishap.spilled, Mishap.trapped, Mishap.smeared, Mishap.stayed))
   packet = strays.flat_map(stray => {
     List.filled(stray.units, Unit {
-      home: at(9, 5 + stray.rows_down),
+      home: at(10, 6 + stray.rows_down),
       source: stray.source,
       color: 0,
       mishap,
@@ -113,9 +113,9 @@ test "whatever strays into a pixel, no light gave more than the one that's calle
 test "only a bucket that's filled to the brim is called full" {
   (units, amount) = each((1, "1 unit"), (254, "254 units"), (255, "a full 255 units"))
   var sensor = Sensor()
-  shine(edit sensor, at(55, 39), units)
+  shine(edit sensor, at(56, 40), units)
   read_all(edit sensor)
-  expect of_pixel(sensor.readout, at(55, 39)).title == "Column 56, row 40 has {amount}"
+  expect of_pixel(sensor.readout, at(56, 40)).title == "Column 56, row 40 has {amount}"
 }
 
 test "each source has its own name" {
@@ -128,19 +128,19 @@ test "each source has its own name" {
 
 test "a crack is blamed only for the pixels whose charge passed through it" {
   sensor = photographed()
-  expect [at(10, 4), at(10, 5), at(10, 6), at(9, 4)].map(
+  expect [at(11, 5), at(11, 6), at(11, 7), at(10, 5)].map(
     pixel => not of_pixel(sensor.readout, pixel).defect_lines.is_empty()
   ) == [true, true, false, false]
 }
 
-expect of_pixel(Readout(), at(0, 0)).title == "Column 1, row 1 hasn't been read"
-expect way_to(at(3, 2), at(5, 9)) == "7 rows up and 2 to the left"
-expect way_to(at(6, 9), at(5, 9)) == "1 to the right"
+expect of_pixel(Readout(), at(1, 1)).title == "Column 1, row 1 hasn't been read"
+expect way_to(at(4, 3), at(6, 10)) == "7 rows up and 2 to the left"
+expect way_to(at(7, 10), at(6, 10)) == "1 to the right"
 
 // ## Cracks
-// These tests keep to column 12, and count columns and rows from 1, as the page's words do.
+// These tests keep to column 12.
 
-fn in_row(row: Int) -> Cell { at(11, row - 1) }
+fn in_row(row: Int) -> Cell { at(12, row) }
 
 fn shine(edit sensor: Sensor, cell: Cell, units: Int) {
   sensor.set_shutter(true)
@@ -437,19 +437,19 @@ fn streaked(glow: Int, heat: Int) -> Readout {
   var sensor = Sensor()
   sensor.set_shutter(true)
   for _ in 0..glow {
-    _ = sensor.expose(Unit { home: at(30, 10), source: :sky, color: 0 }, :up)
+    _ = sensor.expose(Unit { home: at(31, 11), source: :sky, color: 0 }, :up)
   }
 
   sensor.set_shutter(false)
-  sensor.set_flaw(at(30, 30), :hot_pixel)
+  sensor.set_flaw(at(31, 31), :hot_pixel)
   read_until(edit sensor, 20)
-  for _ in 0..heat { sensor.warm(at(30, 30), 0, :up) }
+  for _ in 0..heat { sensor.warm(at(31, 31), 0, :up) }
   read_all(edit sensor)
   sensor.readout
 }
 
 test "a corrected pixel keeps its lines, and says what's left and what the dark takes away" {
-  (raw, pixel) = (streaked(22, 21), at(30, 10))
+  (raw, pixel) = (streaked(22, 21), at(31, 11))
   story = of_view(raw, streaked(0, 23).picture, pixel)
   expect story.title == "Column 31, row 11 has 20 units left"
   expect story.lines.map(line => "{line.units} {line.text}") == [
@@ -474,16 +474,16 @@ test "the dark takes no more than there is, and only a full pixel's light is sai
     (0, 23, "0 units", none),
   )
 
-  story = of_view(streaked(raw, 0), streaked(0, dark).picture, at(30, 10))
+  story = of_view(streaked(raw, 0), streaked(0, dark).picture, at(31, 11))
   expect story.title == "Column 31, row 11 has {left} left"
   expect story.dark_line == taken.map(amount => "The dark frame takes away {amount}")
 }
 
 // ## Random sessions
 // Generated sessions keep to the last two columns and a few rows, so that their steps meet.
-const busy_rows = [0, 1, 19, 37, 38, 39]
+const busy_rows = [1, 2, 20, 38, 39, 40]
 
-data Spot { column: Int, level: Int } where 54 <= column < 56 and 0 <= level < 6
+data Spot { column: Int, level: Int } where 55 <= column <= 56 and 0 <= level < 6
 
 fn Spot.cell(self) -> Cell { at(@column, busy_rows[@level]) }
 
@@ -515,18 +515,18 @@ fn read_label(notes: [Note], column: Int) -> List<Text> {
 }
 
 fn sentence(notes: [Note], column: Int) -> Text {
-  (rows, units) = (notes.map(note => note.row + 1).sorted(), notes.sum(note => note.units))
+  (rows, units) = (notes.map(note => note.row).sorted(), notes.sum(note => note.units))
   amount = if units == 1 { "1 unit" } else { "{units.with_commas()} units" }
   (noun, deed) = (notes[0].noun, "{notes[0].verb} {amount} on the march.")
-  if rows is [row] { return "A {noun} in column {column + 1}, row {row} {deed}" }
-  "{rows.size} {noun}s in column {column + 1}, rows {rows[0]} to {rows[rows.size - 1]}, {deed}"
+  if rows is [row] { return "A {noun} in column {column}, row {row} {deed}" }
+  "{rows.size} {noun}s in column {column}, rows {rows[0]} to {rows[rows.size - 1]}, {deed}"
 }
 
 fn Labels.new() -> Labels { Labels { riding: List.filled(grid.rows, blank_row()) } }
 
 fn Labels.shift(edit self, sensor: Sensor, haste: Haste) {
-  for row in 0..grid.rows {
-    for column in 54..56 {
+  for row in 1..=grid.rows {
+    for column in 55..=56 {
       cell = at(column, row)
       (came_with, caught) = (sensor.buckets.packets[cell].size, sensor.defects.caught[cell].size)
       (noun, left_with) = match sensor.defects.flaws[cell] {
@@ -544,7 +544,12 @@ fn Labels.shift(edit self, sensor: Sensor, haste: Haste) {
         "added"
       }
 
-      @riding[row][column].push(Note { row, noun, verb, units: (left_with - came_with).abs() })
+      @riding[row - 1][column - 1].push(Note {
+        row,
+        noun,
+        verb,
+        units: (left_with - came_with).abs(),
+      })
     }
   }
 
@@ -565,11 +570,11 @@ fn Session.play(edit self, step: Step) {
   if is_new_picture { (@labels, @told) = (Labels(), Map()) }
   match step {
     :light(spot, units) => shine(edit @sensor, spot.cell(), Int(units) * 2)
-    :glow => for row in 0..grid.rows {
-      for column in 54..56 { shine(edit @sensor, at(column, row), 1 + row % 3) }
+    :glow => for row in 1..=grid.rows {
+      for column in 55..=56 { shine(edit @sensor, at(column, row), 1 + (row - 1) % 3) }
     }
     :crack(spot) => @sensor.set_flaw(spot.cell(), :crack)
-    :scratch(spot) => for row in busy_rows[spot.level]..min(busy_rows[spot.level] + 5, grid.rows) {
+    :scratch(spot) => for row in busy_rows[spot.level]..=min(busy_rows[spot.level] + 4, grid.rows) {
       @sensor.set_flaw(at(spot.column, row), :trap)
     }
     :mark(spot, flaw) => @sensor.set_flaw(spot.cell(), flaw)
@@ -579,8 +584,8 @@ fn Session.play(edit self, step: Step) {
     :flush => @sensor.flush()
   }
 
-  for row in 0..grid.rows {
-    for column in 54..56 { @check_pixel(column, row) }
+  for row in 1..=grid.rows {
+    for column in 55..=56 { @check_pixel(column, row) }
   }
 }
 
@@ -593,7 +598,7 @@ fn Session.check_pixel(edit self, column: Int, row: Int) {
   }
 
   expect story == @told.get_or_insert(pixel, story)
-  notes = @labels.arrived[row - (grid.rows - @labels.arrived.size)][column]
+  notes = @labels.arrived[row - 1 - (grid.rows - @labels.arrived.size)][column - 1]
   expect story.defect_lines == read_label(notes, column)
 }
 
@@ -618,13 +623,13 @@ test "in the dark, a pixel's words account for all that it lost or gained, whate
   held = sensor.buckets.packets.map(packet => packet.size)
   sensor.start_readout()
   for (cell, flaw, haste) in marks {
-    if flaw != :hot_pixel { sensor.set_flaw(at(55, grid.row_of(cell)), flaw) }
+    if flaw != :hot_pixel { sensor.set_flaw(at(56, grid.row_of(cell) + 1), flaw) }
     for _ in 0..=grid.columns { sensor.tick(haste) }
   }
 
   while sensor.is_reading { sensor.tick(Pace.march.haste) }
-  for row in 0..grid.rows {
-    pixel = at(55, row)
+  for row in 1..=grid.rows {
+    pixel = at(56, row)
     story = of_pixel(sensor.readout, pixel)
     expect story.lines.sum(line => line.units) == held[pixel] + gain_told(story)
     expect story.defect_lines.size <= 3

@@ -1,15 +1,12 @@
-// These tests send cosmic rays through the world, as the page does. Columns and rows count from 1.
+// These tests send cosmic rays through the world, as the page does.
 import shading { vec2 }
 import ./camera { Subject }
 import ./hand { Tool }
 import ./places { center_of }
 import ./rules/charge { count_units }
-import ./rules/grid { Cell }
-import ./rules/helpers
+import ./rules/helpers { at }
 import ./rules/trace
 import ./world { Order, World }
-
-fn at(column: Int, row: Int) -> Cell { helpers.at(column - 1, row - 1) }
 
 fn press(edit world: World, tool: Tool, column: Int, row: Int) {
   world.obey(:pick(tool))

@@ -36,8 +36,8 @@ test "a flood from the lamp is read out exactly, and traced to where the lamp wa
   while world.sensor.is_reading { world.step() }
   expect world.sensor.readout.picture == stored and world.sensor.is_faithful
 
-  pixel = at(33, 33)
+  pixel = at(34, 34)
   expect trace.shares(stored[pixel], pixel)[0]
     is trace.Share { mishap: :spilled, source: :lamp, .. }
-  expect trace.root(stored[pixel], pixel) == at(33, 30)
+  expect trace.root(stored[pixel], pixel) == at(34, 31)
 }

@@ -12,17 +12,17 @@ const bench = Stage {
   picture_scale: 0.5,
 }
 
-// Each light is a row of column 9, and how many units fall there. They all spill upward.
+// Each light is a row of column 10, and how many units fall there. They all spill upward.
 fn photograph(lights: [(Int, Int)], cracks: [Int] = [], traps: [Int] = []) -> Readout {
   var sensor = Sensor()
   sensor.set_shutter(true)
   for (row, units) in lights {
-    for _ in 0..units { _ = sensor.expose(starlight(at(9, row)), :up) }
+    for _ in 0..units { _ = sensor.expose(starlight(at(10, row)), :up) }
   }
 
   sensor.set_shutter(false)
-  for row in cracks { sensor.set_flaw(at(9, row), :crack) }
-  for row in traps { sensor.set_flaw(at(9, row), :trap) }
+  for row in cracks { sensor.set_flaw(at(10, row), :crack) }
+  for row in traps { sensor.set_flaw(at(10, row), :trap) }
   sensor.start_readout()
   while sensor.is_reading { sensor.tick(50) }
   sensor.readout
@@ -49,16 +49,16 @@ fn ringed_rows(shown: Highlight, color: Rgb) -> List<List<Int>> {
 }
 
 fn rows_inside(ring: Marker, first: Vec2, spacing: F32) -> List<Int> {
-  List.filled_by(40, row => row).filter(row => {
-    shapes.box(first + vec2(0, F32(row) * spacing) - ring.at, ring.half_size, ring.rounding) < 0
+  List.filled_by(40, k => k + 1).filter(row => {
+    shapes.box(first + vec2(0, F32(row - 1) * spacing) - ring.at, ring.half_size, ring.rounding) < 0
   })
 }
 
 test "a streak's pixel outlines every home of its charge, and rings the chief one from elsewhere" {
-  // Row 5 has 100 units of its own, and 10, 50, 20, 40 and 30 from the five full rows below it.
-  full = List.filled_by(5, k => (6 + k, 255))
-  readout = photograph(full + [(5, 100), (6, 10), (7, 50), (8, 20), (9, 40), (10, 30)])
-  shown = highlight_of(bench, readout, at(9, 5))
+  // Row 6 has 100 units of its own, and 10, 50, 20, 40 and 30 from the five full rows below it.
+  full = List.filled_by(5, k => (7 + k, 255))
+  readout = photograph(full + [(6, 100), (7, 10), (8, 50), (9, 20), (10, 40), (11, 30)])
+  shown = highlight_of(bench, readout, at(10, 6))
   homes = [
     vec2(9.5, 5.5), vec2(9.5, 7.5), vec2(9.5, 9.5), vec2(9.5, 10.5), vec2(9.5, 8.5), vec2(9.5, 6.5),
   ]
@@ -72,55 +72,55 @@ test "a streak's pixel outlines every home of its charge, and rings the chief on
   expect shown.threads[..2].map(thread => thread.color) == [gold, gold * 0.5]
 
   // The picture fades wherever the ringed cell's charge didn't go.
-  expect (shown.streak[at(9, 5)], shown.streak[at(9, 7)], shown.streak.sum()) == (50, 255, 305)
+  expect (shown.streak[at(10, 6)], shown.streak[at(10, 8)], shown.streak.sum()) == (50, 255, 305)
 }
 
 test "a pixel that made a streak rings itself, and shows the whole streak" {
-  shown = highlight_of(bench, photograph([(5, 600)]), at(9, 5))
+  shown = highlight_of(bench, photograph([(6, 600)]), at(10, 6))
   expect rings(shown, gold) == [vec2(9.5, 5.5), vec2(104.75, 2.75)]
-  expect [2, 3, 4, 5, 6].map(row => shown.streak[at(9, row)]) == [0, 90, 255, 255, 0]
+  expect [3, 4, 5, 6, 7].map(row => shown.streak[at(10, row)]) == [0, 90, 255, 255, 0]
 }
 
 test "an emptied pixel rings just the crack that drained it, and fades nothing" {
-  shown = highlight_of(bench, photograph([(5, 100)], cracks: [20, 30]), at(9, 5))
+  shown = highlight_of(bench, photograph([(6, 100)], cracks: [21, 31]), at(10, 6))
   expect rings(shown, ice) == [vec2(9.5, 20.5), vec2(104.75, 10.25)] and shown.markers.size == 3
   expect shown.streak.is_empty() and shown.threads.is_empty()
 }
 
-// Where the rings go for these rows of column 9: on the sensor, and in the picture.
+// Where the rings go for these rows of column 10: on the sensor, and in the picture.
 fn round_rows(rows: [F32]) -> List<Vec2> {
-  rows.flat_map(row => [vec2(9.5, row + 0.5), vec2(104.75, row / 2 + 0.25)])
+  rows.flat_map(row => [vec2(9.5, row - 0.5), vec2(104.75, row / 2 - 0.25)])
 }
 
 test "a trap is ringed in pink by the pixels that it dimmed or brightened, and by no other" {
-  readout = photograph([(7, 200)], traps: [30])
-  for row in [7, 6, 0] {
-    shown = highlight_of(bench, readout, at(9, row))
-    expect rings(shown, pink) == round_rows([30]) and rings(shown, ice).is_empty()
-    expect rings(shown, gold) == round_rows([7])
+  readout = photograph([(8, 200)], traps: [31])
+  for row in [8, 7, 1] {
+    shown = highlight_of(bench, readout, at(10, row))
+    expect rings(shown, pink) == round_rows([31]) and rings(shown, ice).is_empty()
+    expect rings(shown, gold) == round_rows([8])
   }
 
-  expect rings(highlight_of(bench, readout, at(9, 8)), pink).is_empty()
+  expect rings(highlight_of(bench, readout, at(10, 9)), pink).is_empty()
 }
 
 test "every defect that a line counts is ringed in its own color" {
-  readout = photograph([(7, 200)], cracks: [30], traps: [19, 20, 21, 22])
-  (star, tail) = (highlight_of(bench, readout, at(9, 7)), highlight_of(bench, readout, at(9, 6)))
-  expect rings(star, pink) == round_rows([20.5]) and rings(star, ice) == round_rows([30])
-  expect rings(tail, pink) == round_rows([19, 21.5]) and rings(tail, ice) == round_rows([30])
+  readout = photograph([(8, 200)], cracks: [31], traps: [20, 21, 22, 23])
+  (star, tail) = (highlight_of(bench, readout, at(10, 8)), highlight_of(bench, readout, at(10, 7)))
+  expect rings(star, pink) == round_rows([21.5]) and rings(star, ice) == round_rows([31])
+  expect rings(tail, pink) == round_rows([20, 22.5]) and rings(tail, ice) == round_rows([31])
 }
 
 test "an unbroken run of traps has one outline, and a gap makes two that keep apart" {
-  readout = photograph([(7, 200)], traps: [19, 20, 21, 22])
-  (star, tail) = (highlight_of(bench, readout, at(9, 7)), highlight_of(bench, readout, at(9, 6)))
+  readout = photograph([(8, 200)], traps: [20, 21, 22, 23])
+  (star, tail) = (highlight_of(bench, readout, at(10, 8)), highlight_of(bench, readout, at(10, 7)))
 
   // With nothing near, an outline stands as far off as a ring does, which takes in another row.
-  expect ringed_rows(star, pink) == [[18, 19, 20, 21, 22, 23]]
+  expect ringed_rows(star, pink) == [[19, 20, 21, 22, 23, 24]]
   expect star.markers.count(marker => marker.color == pink) == 2
-  expect ringed_rows(tail, pink) == [[19], [21, 22]]
+  expect ringed_rows(tail, pink) == [[20], [22, 23]]
 }
 
-type Row = Int where 0 <= it < 40
+type Row = Int where 1 <= it <= 40
 
 test "whatever defects a packet meets, each is inside one ring of its color, and no rings cross" (
   met: List<(Row, Bool)>,
@@ -128,10 +128,10 @@ test "whatever defects a packet meets, each is inside one ring of its color, and
   kinds = Map.of(met, ((row, is_trap)) => (Int(row), is_trap))
   rows = kinds.keys().sorted()
   runs = runs_of(rows.map(row => Toll {
-    cell: at(9, row),
+    cell: at(10, row),
     effect: if kinds.get(row) == false {
       :drained
-    } else if row % 2 == 0 {
+    } else if row % 2 == 1 {
       :added
     } else {
       :held_back
@@ -153,32 +153,33 @@ test "whatever defects a packet meets, each is inside one ring of its color, and
 }
 
 test "the gold ring is wider than a trap's only where they share a cell" {
-  (trap, is_shared) = each((7, true), (8, false))
-  shown = highlight_of(bench, photograph([(7, 200)], traps: [trap]), at(9, 6))
+  (trap, is_shared) = each((8, true), (9, false))
+  shown = highlight_of(bench, photograph([(8, 200)], traps: [trap]), at(10, 7))
   radii = [gold, pink].map(color => rings_of(shown, color).map(ring => ring.half_size.x))
   widest = if is_shared { 2 } else { ring_radius }
   expect radii == [[widest, widest / 2], [ring_radius, ring_radius / 2]]
 }
 
-// A dark that has three units from one row of column 9 in every pixel.
+// A dark that has three units from one row of column 10 in every pixel.
 fn dark_from(row: Int) -> List<Packet> {
-  List.filled(grid.cell_count, List.filled(3, Unit { home: at(9, row), source: :heat, color: 0 }))
+  List.filled(grid.cell_count, List.filled(3, Unit { home: at(10, row), source: :heat, color: 0 }))
 }
 
 test "a corrected pixel keeps its rings, and rings the dark's hot pixel in red if it lost anything" {
-  readout = photograph([(7, 200)], traps: [30])
-  shown = highlight_of(bench, readout, at(9, 6), dark: dark_from(20))
-  expect rings(shown, red) == round_rows([20])
+  readout = photograph([(8, 200)], traps: [31])
+  shown = highlight_of(bench, readout, at(10, 7), dark: dark_from(21))
+  expect rings(shown, red) == round_rows([21])
   expect Highlight { ..shown, markers: shown.markers.filter(marker => marker.color != red) }
-    == highlight_of(bench, readout, at(9, 6))
+    == highlight_of(bench, readout, at(10, 7))
 
-  expect rings(highlight_of(bench, readout, at(9, 8), dark: dark_from(20)), red).is_empty()
-  expect rings(highlight_of(bench, Readout(), at(9, 6), dark: dark_from(20)), red).is_empty()
+  expect rings(highlight_of(bench, readout, at(10, 9), dark: dark_from(21)), red).is_empty()
+  expect rings(highlight_of(bench, Readout(), at(10, 7), dark: dark_from(21)), red).is_empty()
 }
 
 test "no ring hides another that's round the same cell" {
-  (trap, hot) = (each(7, 20), each(7, 20))
-  shown = highlight_of(bench, photograph([(7, 200)], traps: [trap]), at(9, 6), dark: dark_from(hot))
+  (trap, hot) = (each(8, 21), each(8, 21))
+  shown =
+    highlight_of(bench, photograph([(8, 200)], traps: [trap]), at(10, 7), dark: dark_from(hot))
   drawn = [gold, red, pink].map(color => rings_of(shown, color)[0])
   for k, ring in drawn {
     for other in drawn[..k] {
@@ -188,6 +189,6 @@ test "no ring hides another that's round the same cell" {
 }
 
 test "a pixel that hasn't been read is only outlined" {
-  shown = highlight_of(bench, Readout(), at(9, 5))
+  shown = highlight_of(bench, Readout(), at(10, 6))
   expect shown == Highlight { markers: [box_round(vec2(104.75, 2.75), 0.65, white)] }
 }

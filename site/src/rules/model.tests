@@ -1,13 +1,15 @@
 // A slow, plain sensor, written from README.md. It shares no logic with the real one, and keeps its
-// cells as they're seen: in rows from the top, and columns from the left.
+// cells in lists, as they're seen: index `y` runs from the top, and `x` from the left.
 import ./charge { Packet, Unit }
 import ./defects { Flaw }
-import ./grid { Heading }
+import ./grid { Cell, Heading }
 import ./helpers { at }
 
 pub const width = 56
 pub const height = 40
 const brim = 255
+
+pub fn cell_of(x: Int, y: Int) -> Cell { at(x + 1, y + 1) }
 
 pub data Site { bucket: Packet = [], trap: Packet = [], flaw: Flaw? = none }
 
@@ -33,9 +35,9 @@ pub fn Model.set_shutter(edit self, is_open: Bool) {
   @watch_for_spoilers()
 }
 
-pub fn Model.mark(edit self, column: Int, row: Int, flaw: Flaw?) {
-  @sites[row][column].flaw = flaw
-  if flaw != :trap { @drained += @sites[row][column].trap.take().size }
+pub fn Model.mark(edit self, x: Int, y: Int, flaw: Flaw?) {
+  @sites[y][x].flaw = flaw
+  if flaw != :trap { @drained += @sites[y][x].trap.take().size }
   @watch_for_spoilers()
 }
 
@@ -52,16 +54,16 @@ table step_toward(heading: Heading) -> (Int, Int) {
 }
 
 // Frees a unit by light or heat.
-pub fn Model.free(edit self, column: Int, row: Int, unit: Unit, heading: Heading) {
+pub fn Model.free(edit self, x: Int, y: Int, unit: Unit, heading: Heading) {
   @has_been_lit = true
-  @drop(column, row, unit, heading)
+  @drop(x, y, unit, heading)
 }
 
 // `headings` is dealt round and round, one to each unit that's collected.
 pub fn Model.strike(
   edit self,
-  column: Int,
-  row: Int,
+  start_x: Int,
+  start_y: Int,
   ray: Unit,
   is_dark: Bool,
   headings: [Heading],
@@ -69,11 +71,12 @@ pub fn Model.strike(
   has_heat = @sites.any(sites => sites.any(site => site.flaw == :hot_pixel))
   is_shielded = is_dark or (@is_reading and not (@has_been_lit or @is_open or has_heat))
   new_rows = if @is_reading { @shifts } else { 0 }
-  if is_shielded and min(row + 3, min(row + width - 1 - column, height - 1)) >= new_rows { return }
+  last_y = min(start_y + 3, min(start_y + width - 1 - start_x, height - 1))
+  if is_shielded and last_y >= new_rows { return }
   if @is_open or has_heat { @has_been_lit = true }
 
   for k in 0..4 {
-    (x, y) = (column + k, row + k)
+    (x, y) = (start_x + k, start_y + k)
     if x >= width or y >= height { continue }
     for _ in 0..120 {
       var heading = headings[@collected % headings.size]
@@ -82,17 +85,17 @@ pub fn Model.strike(
         if room is some(down) and y + down >= new_rows { heading = :up }
       }
 
-      @drop(x, y, Unit { ..ray, home: at(x, y) }, heading)
+      @drop(x, y, Unit { ..ray, home: cell_of(x, y) }, heading)
     }
   }
 }
 
-fn Model.drop(edit self, column: Int, row: Int, take unit: Unit, heading: Heading) {
+fn Model.drop(edit self, home_x: Int, home_y: Int, take unit: Unit, heading: Heading) {
   @collected += 1
   has_moved = @is_reading and not (@register.is_empty() and @picture.is_empty())
   if has_moved { unit.mishap = :smeared }
 
-  var (x, y) = (column, row)
+  var (x, y) = (home_x, home_y)
   while 0 <= x < width and 0 <= y < height {
     if @sites[y][x].bucket.size < brim {
       @sites[y][x].bucket.push(unit)
@@ -132,10 +135,10 @@ pub fn Model.tick(edit self, haste: Int) {
   }
 
   @shifts += 1
-  for column in 0..width {
+  for x in 0..width {
     var from_above = List<Unit>()
-    for row in 0..height {
-      edit site = @sites[row][column]
+    for y in 0..height {
+      edit site = @sites[y][x]
       if site.flaw == :crack { @drained += site.bucket.take().size }
       if site.flaw == :trap { site.settle(haste) }
       from_above = replace(edit site.bucket, from_above)

@@ -1,7 +1,7 @@
 import random { Rng }
 import ./charge { Source }
 import ./helpers { at, column_sizes, starlight }
-import ./model { Model, height, width }
+import ./model { Model, cell_of, height, width }
 
 fn shine(edit sensor: Sensor, home: Cell, count: Int) {
   for _ in 0..count { _ = sensor.expose(starlight(home), :up) }
@@ -27,12 +27,12 @@ fn ledger(sensor: Sensor) -> List<Int> {
 
 test "a closed shutter lets no light in" {
   var sensor = Sensor()
-  shine(edit sensor, at(9, 5), 10)
+  shine(edit sensor, at(10, 6), 10)
   expect ledger(sensor) == [0, 0, 0, 0]
 }
 
 test "readout copies what was stored, and leaves the sensor empty" {
-  var sensor = with_one_star(at(9, 5))
+  var sensor = with_one_star(at(10, 6))
   stored = sensor.buckets.packets
   read_all(edit sensor)
   expect sensor.readout.picture == stored and sensor.is_faithful
@@ -40,7 +40,7 @@ test "readout copies what was stored, and leaves the sensor empty" {
 }
 
 test "the counter takes one packet at each tick" {
-  var sensor = with_one_star(at(53, 39))
+  var sensor = with_one_star(at(54, 40))
   sensor.start_readout()
   for _ in 0..3 { sensor.tick(90) }
   expect sensor.readout.picture.size == 2 and ledger(sensor) == [200, 0, 0, 200]
@@ -49,16 +49,16 @@ test "the counter takes one packet at each tick" {
 }
 
 test "a star that shines through the readout is smeared up its column" {
-  var sensor = with_one_star(at(9, 5))
+  var sensor = with_one_star(at(10, 6))
   sensor.set_shutter(true)
   sensor.start_readout()
   while sensor.is_reading {
     sensor.tick(90)
-    if sensor.readout.register.size == grid.columns { shine(edit sensor, at(9, 5), 2) }
+    if sensor.readout.register.size == grid.columns { shine(edit sensor, at(10, 6), 2) }
   }
 
-  expect column_sizes(sensor.readout.picture, 9, [0, 4, 5, 6]) == [2, 2, 200, 0]
-  expect sensor.readout.picture[at(9, 0)].all(unit => unit.mishap == :smeared)
+  expect column_sizes(sensor.readout.picture, 10, [1, 5, 6, 7]) == [2, 2, 200, 0]
+  expect sensor.readout.picture[at(10, 1)].all(unit => unit.mishap == :smeared)
   expect ledger(sensor) == [280, 210, 0, 70] and not sensor.is_faithful
 }
 
@@ -66,37 +66,37 @@ test "overflow drains take what a neighbor would have" {
   var sensor = Sensor()
   sensor.set_overflow_drains(true)
   sensor.set_shutter(true)
-  shine(edit sensor, at(9, 5), 300)
+  shine(edit sensor, at(10, 6), 300)
   expect ledger(sensor) == [300, 0, 45, 255]
 }
 
 test "light and heat both spill the way that they're sent, unless overflow drains take them" {
   (heading, next) = each(
-    (Heading.up, at(9, 4)),
-    (Heading.down, at(9, 6)),
-    (Heading.left, at(8, 5)),
-    (Heading.right, at(10, 5)),
+    (Heading.up, at(10, 5)),
+    (Heading.down, at(10, 7)),
+    (Heading.left, at(9, 6)),
+    (Heading.right, at(11, 6)),
   )
 
   var sensor = Sensor()
   sensor.set_shutter(true)
-  sensor.set_flaw(at(9, 5), :hot_pixel)
-  shine(edit sensor, at(9, 5), 255)
-  expect sensor.expose(starlight(at(9, 5)), heading) == next
-  sensor.warm(at(9, 5), 7, heading)
+  sensor.set_flaw(at(10, 6), :hot_pixel)
+  shine(edit sensor, at(10, 6), 255)
+  expect sensor.expose(starlight(at(10, 6)), heading) == next
+  sensor.warm(at(10, 6), 7, heading)
   expect sensor.buckets.packets[next] == [
-    Unit { ..starlight(at(9, 5)), mishap: :spilled },
-    Unit { home: at(9, 5), source: :heat, color: 7, mishap: :spilled },
+    Unit { ..starlight(at(10, 6)), mishap: :spilled },
+    Unit { home: at(10, 6), source: :heat, color: 7, mishap: :spilled },
   ]
 
   sensor.set_overflow_drains(true)
-  expect sensor.expose(starlight(at(9, 5)), heading) is none
-  sensor.warm(at(9, 5), 7, heading)
+  expect sensor.expose(starlight(at(10, 6)), heading) is none
+  sensor.warm(at(10, 6), 7, heading)
   expect ledger(sensor) == [259, 0, 2, 257]
 }
 
 test "a flush drains the register too, and abandons the picture" {
-  var sensor = with_one_star(at(9, 39))
+  var sensor = with_one_star(at(10, 40))
   sensor.start_readout()
   sensor.tick(90)
   sensor.flush()
@@ -104,73 +104,73 @@ test "a flush drains the register too, and abandons the picture" {
 }
 
 test "a flush leaves the flaws, the shutter and the overflow drains as they were" {
-  var sensor = with_one_star(at(9, 39))
-  sensor.set_flaw(at(9, 39), :trap)
+  var sensor = with_one_star(at(10, 40))
+  sensor.set_flaw(at(10, 40), :trap)
   sensor.set_shutter(true)
   sensor.set_overflow_drains(true)
   sensor.start_readout()
   sensor.tick(25)
   sensor.flush()
   expect sensor.is_shutter_open and sensor.has_overflow_drains
-  expect sensor.defects.flaws[at(9, 39)] == :trap and ledger(sensor) == [200, 0, 200, 0]
+  expect sensor.defects.flaws[at(10, 40)] == :trap and ledger(sensor) == [200, 0, 200, 0]
 }
 
 test "a finished picture is still an exact copy, whatever is done to the sensor afterward" {
-  var sensor = with_one_star(at(9, 5))
+  var sensor = with_one_star(at(10, 6))
   read_all(edit sensor)
   picture = sensor.readout.picture
   sensor.set_shutter(true)
-  sensor.set_flaw(at(9, 20), :crack)
-  shine(edit sensor, at(9, 5), 10)
+  sensor.set_flaw(at(10, 21), :crack)
+  shine(edit sensor, at(10, 6), 10)
   sensor.tick(90)
   sensor.flush()
   expect sensor.is_faithful and sensor.readout.picture == picture
 }
 
 test "a trap gives a star a tail, which is longer in haste" {
-  var (patient, hasty) = (with_one_star(at(9, 5)), with_one_star(at(9, 5)))
-  patient.set_flaw(at(9, 20), :trap)
-  hasty.set_flaw(at(9, 20), :trap)
+  var (patient, hasty) = (with_one_star(at(10, 6)), with_one_star(at(10, 6)))
+  patient.set_flaw(at(10, 21), :trap)
+  hasty.set_flaw(at(10, 21), :trap)
   read_all(edit patient, haste: 10)
   read_all(edit hasty, haste: 50)
-  expect column_sizes(patient.readout.picture, 9, [1, 2, 3, 4, 5, 6]) == [0, 0, 2, 18, 180, 0]
-  expect column_sizes(hasty.readout.picture, 9, [1, 2, 3, 4, 5, 6]) == [6, 13, 25, 50, 100, 0]
-  expect hasty.readout.picture[at(9, 3)].all(
-    unit => unit.home == at(9, 5) and unit.mishap == :trapped
+  expect column_sizes(patient.readout.picture, 10, [2, 3, 4, 5, 6, 7]) == [0, 0, 2, 18, 180, 0]
+  expect column_sizes(hasty.readout.picture, 10, [2, 3, 4, 5, 6, 7]) == [6, 13, 25, 50, 100, 0]
+  expect hasty.readout.picture[at(10, 4)].all(
+    unit => unit.home == at(10, 6) and unit.mishap == :trapped
   )
 }
 
 test "a flaw leaves alone the charge that doesn't pass through it" (flaw: Flaw) {
-  var sensor = with_one_star(at(9, 5))
+  var sensor = with_one_star(at(10, 6))
   stored = sensor.buckets.packets
-  for cell in [at(9, 4), at(8, 20), at(10, 20)] { sensor.set_flaw(cell, flaw) }
+  for cell in [at(10, 5), at(9, 21), at(11, 21)] { sensor.set_flaw(cell, flaw) }
   read_all(edit sensor)
   expect sensor.readout.picture == stored and not sensor.is_faithful
 }
 
 test "charge in a trap is still on the sensor, until the trap is mended" {
-  var sensor = with_one_star(at(9, 39))
-  sensor.set_flaw(at(9, 39), :trap)
+  var sensor = with_one_star(at(10, 40))
+  sensor.set_flaw(at(10, 40), :trap)
   sensor.start_readout()
   sensor.tick(25)
-  expect sensor.defects.caught[at(9, 39)].size == 50 and ledger(sensor) == [200, 0, 0, 200]
-  sensor.set_flaw(at(9, 39), none)
+  expect sensor.defects.caught[at(10, 40)].size == 50 and ledger(sensor) == [200, 0, 0, 200]
+  sensor.set_flaw(at(10, 40), none)
   expect ledger(sensor) == [200, 0, 50, 150]
 }
 
 test "a crack drains what passes through it" {
-  var sensor = with_one_star(at(9, 5))
-  sensor.set_flaw(at(9, 20), :crack)
+  var sensor = with_one_star(at(10, 6))
+  sensor.set_flaw(at(10, 21), :crack)
   read_all(edit sensor)
   expect ledger(sensor) == [200, 0, 200, 0]
 }
 
 test "only a hot pixel makes charge in the dark" {
   var sensor = Sensor()
-  sensor.set_flaw(at(9, 5), :hot_pixel)
-  sensor.set_flaw(at(9, 6), :trap)
-  for row in 4..=6 { sensor.warm(at(9, row), 0, :up) }
-  expect column_sizes(sensor.buckets.packets, 9, [4, 5, 6]) == [0, 1, 0]
+  sensor.set_flaw(at(10, 6), :hot_pixel)
+  sensor.set_flaw(at(10, 7), :trap)
+  for row in 5..=7 { sensor.warm(at(10, row), 0, :up) }
+  expect column_sizes(sensor.buckets.packets, 10, [5, 6, 7]) == [0, 1, 0]
 }
 
 // ## Cosmic rays
@@ -186,7 +186,7 @@ fn march_rows(edit sensor: Sensor, shifts: Int) {
 }
 
 test "a ray frees 120 units in each cell of its track, through a closed shutter" {
-  (column, row, length) = each((9, 9, 4), (52, 36, 4), (54, 38, 2), (55, 9, 1), (9, 39, 1))
+  (column, row, length) = each((10, 10, 4), (53, 37, 4), (55, 39, 2), (56, 10, 1), (10, 40, 1))
   var sensor = Sensor()
   strike(edit sensor, at(column, row))
   expect ledger(sensor) == [120 * length, 0, 0, 120 * length] and sensor.defects.is_flawless()
@@ -198,24 +198,24 @@ test "a ray frees 120 units in each cell of its track, through a closed shutter"
 }
 
 test "a ray can't strike the unread rows with the shutter closed and no hot pixel" {
-  var sensor = with_one_star(at(9, 5))
-  sensor.set_flaw(at(9, 30), each<Flaw?>(none, :trap, :crack))
+  var sensor = with_one_star(at(10, 6))
+  sensor.set_flaw(at(10, 31), each<Flaw?>(none, :trap, :crack))
 
   // In each of these, the track's last cell is in the top unread row, or its first is.
-  (shifts, row) = each((0, 0), (3, 0), (20, 17), (39, 39))
+  (shifts, row) = each((0, 1), (3, 1), (20, 18), (39, 40))
   march_rows(edit sensor, shifts)
   (buckets, before) = (sensor.buckets, ledger(sensor))
-  strike(edit sensor, at(9, row))
+  strike(edit sensor, at(10, row))
   expect sensor.buckets == buckets and ledger(sensor) == before
 }
 
 test "rays behind the march stay behind, and the picture is still exact however they spill" {
-  var sensor = with_one_star(at(9, 5))
+  var sensor = with_one_star(at(10, 6))
   stored = sensor.buckets.packets
   march_rows(edit sensor, 20)
-  for _ in 0..3 { strike(edit sensor, at(9, 16), heading: :down) }
-  expect column_sizes(sensor.buckets.packets, 11, [17, 18, 19]) == [0, 255, 105]
-  expect column_sizes(sensor.buckets.packets, 12, [18, 19, 20]) == [105, 255, 0]
+  for _ in 0..3 { strike(edit sensor, at(10, 17), heading: :down) }
+  expect column_sizes(sensor.buckets.packets, 12, [18, 19, 20]) == [0, 255, 105]
+  expect column_sizes(sensor.buckets.packets, 13, [19, 20, 21]) == [105, 255, 0]
 
   read_all(edit sensor)
   expect sensor.is_faithful and sensor.readout.picture == stored
@@ -229,19 +229,19 @@ test "a ray joins the march of any readout that light or heat could reach" {
   march_rows(edit sensor, 5)
   leak = each(Leak.all)
   sensor.set_shutter(leak is :open_shutter | :earlier_light)
-  if leak is :hot_pixel | :earlier_heat { sensor.set_flaw(at(0, 0), :hot_pixel) }
+  if leak is :hot_pixel | :earlier_heat { sensor.set_flaw(at(1, 1), :hot_pixel) }
   if leak is :earlier_light | :earlier_heat {
-    shine(edit sensor, at(0, 0), 1)
-    sensor.warm(at(0, 0), 0, :up)
+    shine(edit sensor, at(1, 1), 1)
+    sensor.warm(at(1, 1), 0, :up)
     sensor.set_shutter(false)
-    sensor.set_flaw(at(0, 0), none)
+    sensor.set_flaw(at(1, 1), none)
   }
 
-  strike(edit sensor, at(9, 20))
+  strike(edit sensor, at(10, 21))
   read_all(edit sensor)
   expect not sensor.is_faithful
-  expect sensor.readout.picture[at(9, 15)]
-    == List.filled(120, Unit { home: at(9, 20), source: :cosmic_ray, color: 7, mishap: :smeared })
+  expect sensor.readout.picture[at(10, 16)]
+    == List.filled(120, Unit { home: at(10, 21), source: :cosmic_ray, color: 7, mishap: :smeared })
 }
 
 // ## Generated sessions
@@ -249,7 +249,7 @@ test "a ray joins the march of any readout that light or heat could reach" {
 // These keep to a few cells in the bottom right corner, so that their steps meet.
 data Spot { across: Int, up: Int } where 0 <= across < 2 and 0 <= up < 4
 
-fn Spot.cell(self) -> Cell { at(55 - @across, 39 - @up) }
+fn Spot.cell(self) -> Cell { at(56 - @across, 40 - @up) }
 
 type Step =
   | shutter(Bool)
@@ -319,6 +319,7 @@ type Twins { sensor: Sensor, model: Model = Model {}, rng: Rng }
 
 fn Twins.pick<T: Copy>(edit self, choices: [T]) -> T { choices[@rng.below(choices.size)] }
 
+// A place is a pair of indexes into the model's lists.
 fn Twins.place(edit self) -> (Int, Int) {
   if @rng.chance(0.5) { return (@rng.below(width), @rng.below(height)) }
   (@pick([0, 1, 27, 54, 55]), @pick([0, 1, 19, 20, 38, 39]))
@@ -326,38 +327,38 @@ fn Twins.place(edit self) -> (Int, Int) {
 
 // The color tells one pouring from another, so a unit can't pass for one that was freed earlier.
 fn Twins.pour(edit self, count: Int) {
-  (column, row) = @place()
-  unit = Unit { home: at(column, row), source: @pick(Source.all), color: u32.wrap(@rng.next()) }
+  (x, y) = @place()
+  unit = Unit { home: cell_of(x, y), source: @pick(Source.all), color: u32.wrap(@rng.next()) }
   for _ in 0..count {
     heading = @pick(Heading.all)
     _ = @sensor.expose(unit, heading)
-    if @model.is_open { @model.free(column, row, unit, heading) }
+    if @model.is_open { @model.free(x, y, unit, heading) }
     @sensor.warm(unit.home, unit.color, heading)
-    if @model.sites[row][column].flaw == :hot_pixel {
-      @model.free(column, row, Unit { ..unit, source: :heat }, heading)
+    if @model.sites[y][x].flaw == :hot_pixel {
+      @model.free(x, y, Unit { ..unit, source: :heat }, heading)
     }
   }
 }
 
 // The rays of a burst all strike one place, so that they spill.
 fn Twins.strike(edit self) {
-  (column, row) = @place()
-  ray = Unit { home: at(column, row), source: :cosmic_ray, color: u32.wrap(@rng.next()) }
+  (x, y) = @place()
+  ray = Unit { home: cell_of(x, y), source: :cosmic_ray, color: u32.wrap(@rng.next()) }
   (is_dark, headings) = (@rng.chance(0.3), List.filled_by(7, _ => @pick(Heading.all)))
   for _ in 0..@pick([1, 3, 12]) {
     @sensor.strike(ray.home, ray.color, is_dark, collected => headings[collected % 7])
-    @model.strike(column, row, ray, is_dark, headings)
+    @model.strike(x, y, ray, is_dark, headings)
   }
 }
 
-fn Twins.mark(edit self, column: Int, row: Int, flaw: Flaw?) {
-  @sensor.set_flaw(at(column, row), flaw)
-  @model.mark(column, row, flaw)
+fn Twins.mark(edit self, x: Int, y: Int, flaw: Flaw?) {
+  @sensor.set_flaw(cell_of(x, y), flaw)
+  @model.mark(x, y, flaw)
 }
 
 fn Twins.mark_along(edit self, flaw: Flaw?) {
-  (column, row) = @place()
-  for along in column..min(column + @pick([1, 3, 30]), width) { @mark(along, row, flaw) }
+  (x, y) = @place()
+  for along in x..min(x + @pick([1, 3, 30]), width) { @mark(along, y, flaw) }
 }
 
 fn Twins.set_shutter(edit self, is_open: Bool) {
@@ -388,8 +389,8 @@ fn Twins.take_a_step(edit self) {
       @model.has_drains = not @model.has_drains
       @sensor.set_overflow_drains(@model.has_drains)
     }
-    18 => for row in 0..height {
-      for column in 0..width { @mark(column, row, none) }
+    18 => for y in 0..height {
+      for x in 0..width { @mark(x, y, none) }
     }
     else => {
       @sensor.flush()
@@ -400,9 +401,9 @@ fn Twins.take_a_step(edit self) {
 
 fn Twins.expect_alike(self) {
   (sensor, model) = (@sensor, @model)
-  for row, sites in model.sites {
-    for column, site in sites {
-      cell = at(column, row)
+  for y, sites in model.sites {
+    for x, site in sites {
+      cell = cell_of(x, y)
       expect sensor.buckets.packets[cell] == site.bucket
       expect sensor.defects.caught[cell] == site.trap and sensor.defects.flaws[cell] == site.flaw
     }

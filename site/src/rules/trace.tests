@@ -5,20 +5,20 @@ fn units(count: Int, home: Cell, source: Source, mishap: Mishap) -> List<Unit> {
 }
 
 test "a pixel's charge is divided by how it arrived, and traced to its main source" {
-  pixel = at(9, 5)
+  pixel = at(10, 6)
   packet = units(20, pixel, :sky, :undisturbed)
     + units(2, pixel, :sky, :trapped)
-    + units(7, at(9, 9), :sky, :spilled)
-    + units(4, at(9, 8), :sky, :spilled)
-    + units(30, at(9, 8), :moon, :spilled)
-    + units(1, at(9, 30), :heat, :smeared)
+    + units(7, at(10, 10), :sky, :spilled)
+    + units(4, at(10, 9), :sky, :spilled)
+    + units(30, at(10, 9), :moon, :spilled)
+    + units(1, at(10, 31), :heat, :smeared)
 
   expect shares(packet, pixel) == [
-    Share { mishap: :spilled, units: 41, source: :moon, home: at(9, 8), home_source: :moon },
+    Share { mishap: :spilled, units: 41, source: :moon, home: at(10, 9), home_source: :moon },
     Share { mishap: :undisturbed, units: 22, source: :sky, home: pixel, home_source: :sky },
-    Share { mishap: :smeared, units: 1, source: :heat, home: at(9, 30), home_source: :heat },
+    Share { mishap: :smeared, units: 1, source: :heat, home: at(10, 31), home_source: :heat },
   ]
-  expect root(packet, pixel) == at(9, 8)
+  expect root(packet, pixel) == at(10, 9)
 }
 
 test "one stray unit makes a root, however many began in the pixel itself" {
