@@ -1,4 +1,4 @@
-import ./rules/helpers { starlight }
+import ./rules/helpers { shine }
 
 test "each pace counts cells at its own rate" {
   for (pace, cells) in [(Pace.pause, 0), (Pace.crawl, 2), (Pace.stroll, 49), (Pace.rush, 491)] {
@@ -13,7 +13,7 @@ test "a faster pace leaves more of a packet in a trap" {
   (pace, caught) = each((Pace.crawl, 6), (Pace.stroll, 30), (Pace.march, 100), (Pace.rush, 160))
   var sensor = Sensor(), march = March { pace }
   sensor.set_shutter(true)
-  for _ in 0..200 { _ = sensor.expose(starlight(0), :up) }
+  shine(edit sensor, 0, 200)
   sensor.set_flaw(0, :trap)
   sensor.start_readout()
   march.step(edit sensor, 1.5 / pace.ticks_per_second)

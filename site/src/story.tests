@@ -1,19 +1,18 @@
 import ./march { Pace }
 import ./rules/charge { Unit }
 import ./rules/defects { Flaw, Haste }
-import ./rules/helpers { at, starlight }
+import ./rules/helpers { at, march_rows, read_all, shine, snap }
 
 // A star in column 10 and row 6 has spilled 45 units upward, and the cell beside it has a crack.
 // That cell and the ones above and below it each held one unit.
 fn photographed() -> Sensor {
   var sensor = Sensor()
   sensor.set_shutter(true)
-  for _ in 0..300 { _ = sensor.expose(starlight(at(10, 6)), :up) }
-  for row in 5..=7 { _ = sensor.expose(starlight(at(11, row)), :up) }
+  shine(edit sensor, at(10, 6), 300)
+  for row in 5..=7 { shine(edit sensor, at(11, row), 1) }
   sensor.set_shutter(false)
   sensor.set_flaw(at(11, 6), :crack)
-  sensor.start_readout()
-  while sensor.is_reading { sensor.tick(0) }
+  read_all(edit sensor, haste: 0)
   sensor
 }
 
@@ -67,9 +66,7 @@ test "a light that's spread over many cells is the main source, if it gave the m
   // Four full buckets each spill 5 units of moonlight upward, and the one below them 6 of a star's.
   var sensor = Sensor()
   sensor.set_shutter(true)
-  for row in 7..=11 {
-    for _ in 0..255 { _ = sensor.expose(starlight(at(10, row)), :up) }
-  }
+  for row in 7..=11 { shine(edit sensor, at(10, row), 255) }
 
   for row in 7..=10 {
     for _ in 0..5 {
@@ -77,7 +74,7 @@ test "a light that's spread over many cells is the main source, if it gave the m
     }
   }
 
-  shine(edit sensor, at(10, 11), 6)
+  snap(edit sensor, at(10, 11), 6)
   read_all(edit sensor)
   expect of_pixel(sensor.readout, at(10, 6)).lines.map(line => "{line.units} {line.text}") == [
     "26 spilled in from a full bucket. The main source is the moon. The strongest spot is a star, 5 rows down.",
@@ -113,7 +110,7 @@ test "whatever strays into a pixel, no light gave more than the one that's calle
 test "only a bucket that's filled to the brim is called full" {
   (units, amount) = each((1, "1 unit"), (254, "254 units"), (255, "a full 255 units"))
   var sensor = Sensor()
-  shine(edit sensor, at(56, 40), units)
+  snap(edit sensor, at(56, 40), units)
   read_all(edit sensor)
   expect of_pixel(sensor.readout, at(56, 40)).title == "Column 56, row 40 has {amount}"
 }
@@ -142,28 +139,12 @@ expect way_to(at(7, 10), at(6, 10)) == "1 to the right"
 
 fn in_row(row: Int) -> Cell { at(12, row) }
 
-fn shine(edit sensor: Sensor, cell: Cell, units: Int) {
-  sensor.set_shutter(true)
-  for _ in 0..units { _ = sensor.expose(starlight(cell), :up) }
-  sensor.set_shutter(false)
-}
-
 // The bucket in row 8 holds 200 units, and the others are empty.
 fn with_cracks(rows: [Int]) -> Sensor {
   var sensor = Sensor()
-  shine(edit sensor, in_row(8), 200)
+  snap(edit sensor, in_row(8), 200)
   for row in rows { sensor.set_flaw(in_row(row), :crack) }
   sensor
-}
-
-fn read_until(edit sensor: Sensor, shifts: Int) {
-  sensor.start_readout()
-  while sensor.readout.cells_taken() < shifts * grid.columns { sensor.tick(Pace.march.haste) }
-}
-
-fn read_all(edit sensor: Sensor) {
-  sensor.start_readout()
-  while sensor.is_reading { sensor.tick(Pace.march.haste) }
 }
 
 fn story_in(sensor: Sensor, row: Int) -> Story { of_pixel(sensor.readout, in_row(row)) }
@@ -193,8 +174,8 @@ test "a crack that finds the packet empty isn't named" {
 
 test "a crack made during the march is named only by the packets that were still above it" {
   var sensor = with_cracks([])
-  shine(edit sensor, in_row(29), 100)
-  read_until(edit sensor, 10)
+  snap(edit sensor, in_row(29), 100)
+  march_rows(edit sensor, 10)
   sensor.set_flaw(in_row(31), :crack)
   expect story_in(sensor, 8) == Story { title: "Column 12, row 8 hasn't been read" }
 
@@ -207,7 +188,7 @@ test "a crack made during the march is named only by the packets that were still
 
 test "a drained packet names and rings no crack while it waits in the register" {
   var sensor = with_cracks([31])
-  read_until(edit sensor, 33)
+  march_rows(edit sensor, 33)
   while sensor.readout.picture.size <= in_row(8) {
     expect story_in(sensor, 8) == Story { title: "Column 12, row 8 hasn't been read" }
     expect sensor.readout.blame(in_row(8)).is_empty()
@@ -238,8 +219,8 @@ test "each pixel of a trap's tail says what the trap and then the crack did to i
 
 test "a packet that's drained twice names both cracks, in the order that it met them" {
   var sensor = with_cracks([20, 31])
-  read_until(edit sensor, 15)
-  shine(edit sensor, in_row(23), 1)
+  march_rows(edit sensor, 15)
+  snap(edit sensor, in_row(23), 1)
   read_all(edit sensor)
   expect story_in(sensor, 8).defect_lines == [
     "A crack in column 12, row 20 drained 200 units on the march.",
@@ -251,8 +232,8 @@ test "a packet that's drained twice names both cracks, in the order that it met 
 fn drained_by(rows: [Int]) -> Sensor {
   var sensor = with_cracks(rows)
   for row in rows {
-    read_until(edit sensor, row - 8)
-    shine(edit sensor, in_row(row), 1)
+    march_rows(edit sensor, row - 8)
+    snap(edit sensor, in_row(row), 1)
   }
 
   read_all(edit sensor)
@@ -333,8 +314,8 @@ test "more than three defects are told as cracks, traps that held back, and trap
 test "a trap isn't said to have added the light that landed in its cell" {
   var sensor = Sensor()
   sensor.set_flaw(in_row(31), :trap)
-  read_until(edit sensor, 23)
-  shine(edit sensor, in_row(31), 40)
+  march_rows(edit sensor, 23)
+  snap(edit sensor, in_row(31), 40)
   read_all(edit sensor)
   expect all_lines(sensor, 8) == [
     "20 joined on the march. The main source is a star, 23 rows down.",
@@ -351,8 +332,8 @@ fn charge_lines(sensor: Sensor, row: Int) -> List<Text> {
 // Light fell on row 5 halfway through a readout, and has been marched as far as row 25.
 fn with_leftovers() -> Sensor {
   var sensor = Sensor()
-  read_until(edit sensor, 20)
-  shine(edit sensor, in_row(5), 30)
+  march_rows(edit sensor, 20)
+  snap(edit sensor, in_row(5), 30)
   read_all(edit sensor)
   sensor
 }
@@ -372,7 +353,7 @@ test "an exact copy says that light from the last march stayed behind, unless it
 
 test "an exact copy says that the last march's tail stayed behind, and blames no trap" {
   var sensor = Sensor()
-  shine(edit sensor, in_row(1), 200)
+  snap(edit sensor, in_row(1), 200)
   sensor.set_flaw(in_row(31), :trap)
   read_all(edit sensor)
   sensor.set_flaw(in_row(31), none)
@@ -399,7 +380,7 @@ test "charge that stayed behind, and that a trap then catches, left a trap too l
 
 test "charge that's still in a trap when a readout ends hasn't stayed behind" {
   var sensor = Sensor()
-  shine(edit sensor, in_row(1), 200)
+  snap(edit sensor, in_row(1), 200)
   sensor.set_flaw(in_row(40), :trap)
   for _ in 0..2 { read_all(edit sensor) }
   expect charge_lines(sensor, 40)
@@ -408,8 +389,8 @@ test "charge that's still in a trap when a readout ends hasn't stayed behind" {
 
 test "a spill can stay behind, and charge that stays in its own pixel began right there" {
   var sensor = Sensor()
-  read_until(edit sensor, 40)
-  shine(edit sensor, in_row(5), 300)
+  march_rows(edit sensor, 40)
+  snap(edit sensor, in_row(5), 300)
   expect sensor.buckets.packets[in_row(5)].all(unit => unit.mishap == :smeared)
   for _ in 0..2 { read_all(edit sensor) }
   expect charge_lines(sensor, 5) == ["255 began right here, chiefly from a star."]
@@ -419,9 +400,9 @@ test "a spill can stay behind, and charge that stays in its own pixel began righ
 
 test "charge that stayed behind has a line of its own, in order of size among the others" {
   var sensor = with_leftovers()
-  shine(edit sensor, in_row(25), 7)
-  read_until(edit sensor, 3)
-  shine(edit sensor, in_row(28), 40)
+  snap(edit sensor, in_row(25), 7)
+  march_rows(edit sensor, 3)
+  snap(edit sensor, in_row(28), 40)
   read_all(edit sensor)
   expect charge_lines(sensor, 25) == [
     "40 joined on the march. The main source is a star, 3 rows down.",
@@ -442,7 +423,7 @@ fn streaked(glow: Int, heat: Int) -> Readout {
 
   sensor.set_shutter(false)
   sensor.set_flaw(at(31, 31), :hot_pixel)
-  read_until(edit sensor, 20)
+  march_rows(edit sensor, 20)
   for _ in 0..heat { sensor.warm(at(31, 31), 0, :up) }
   read_all(edit sensor)
   sensor.readout
@@ -569,9 +550,9 @@ fn Session.play(edit self, step: Step) {
   is_new_picture = if @sensor.is_reading { step is :flush } else { step is :start }
   if is_new_picture { (@labels, @told) = (Labels(), Map()) }
   match step {
-    :light(spot, units) => shine(edit @sensor, spot.cell(), Int(units) * 2)
+    :light(spot, units) => snap(edit @sensor, spot.cell(), Int(units) * 2)
     :glow => for row in 1..=grid.rows {
-      for column in 55..=56 { shine(edit @sensor, at(column, row), 1 + (row - 1) % 3) }
+      for column in 55..=56 { snap(edit @sensor, at(column, row), 1 + (row - 1) % 3) }
     }
     :crack(spot) => @sensor.set_flaw(spot.cell(), :crack)
     :scratch(spot) => for row in busy_rows[spot.level]..=min(busy_rows[spot.level] + 4, grid.rows) {

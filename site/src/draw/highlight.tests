@@ -1,7 +1,7 @@
 // These tests check what's marked for a touched pixel, with no GPU. app.tests sees that it's drawn.
 import shading { Camera2d }
 import ../rules/charge { Unit }
-import ../rules/helpers { at, starlight }
+import ../rules/helpers { at, read_all, snap }
 import ../rules/sensor { Sensor }
 
 // The picture is 100 buckets to the right of the sensor, and half its size.
@@ -15,16 +15,10 @@ const bench = Stage {
 // Each light is a row of column 10, and how many units fall there. They all spill upward.
 fn photograph(lights: [(Int, Int)], cracks: [Int] = [], traps: [Int] = []) -> Readout {
   var sensor = Sensor()
-  sensor.set_shutter(true)
-  for (row, units) in lights {
-    for _ in 0..units { _ = sensor.expose(starlight(at(10, row)), :up) }
-  }
-
-  sensor.set_shutter(false)
+  for (row, units) in lights { snap(edit sensor, at(10, row), units) }
   for row in cracks { sensor.set_flaw(at(10, row), :crack) }
   for row in traps { sensor.set_flaw(at(10, row), :trap) }
-  sensor.start_readout()
-  while sensor.is_reading { sensor.tick(50) }
+  read_all(edit sensor)
   sensor.readout
 }
 

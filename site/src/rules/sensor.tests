@@ -1,51 +1,38 @@
 import random { Rng }
 import ./charge { Source }
-import ./helpers { at, column_sizes, starlight }
+import ./helpers { Ledger, at, column_sizes, march_rows, read_all, shine, snap, starlight }
 import ./model { Model, cell_of, height, width }
-
-fn shine(edit sensor: Sensor, home: Cell, count: Int) {
-  for _ in 0..count { _ = sensor.expose(starlight(home), :up) }
-}
 
 // A sensor that has had 200 units from one star, and whose shutter has closed again.
 fn with_one_star(home: Cell) -> Sensor {
   var sensor = Sensor()
-  sensor.set_shutter(true)
-  shine(edit sensor, home, 200)
-  sensor.set_shutter(false)
+  snap(edit sensor, home, 200)
   sensor
-}
-
-fn read_all(edit sensor: Sensor, haste: Haste = 90) {
-  sensor.start_readout()
-  while sensor.is_reading { sensor.tick(haste) }
-}
-
-fn ledger(sensor: Sensor) -> List<Int> {
-  [sensor.collected, sensor.read_out, sensor.drained, sensor.on_sensor()]
 }
 
 test "a closed shutter lets no light in" {
   var sensor = Sensor()
   shine(edit sensor, at(10, 6), 10)
-  expect ledger(sensor) == [0, 0, 0, 0]
+  expect Ledger.of(sensor) == Ledger {}
 }
 
 test "readout copies what was stored, and leaves the sensor empty" {
   var sensor = with_one_star(at(10, 6))
   stored = sensor.buckets.packets
-  read_all(edit sensor)
+  read_all(edit sensor, haste: 90)
   expect sensor.readout.picture == stored and sensor.is_faithful
-  expect ledger(sensor) == [200, 200, 0, 0]
+  expect Ledger.of(sensor) == Ledger { collected: 200, read_out: 200 }
 }
 
 test "the counter takes one packet at each tick" {
   var sensor = with_one_star(at(54, 40))
   sensor.start_readout()
   for _ in 0..3 { sensor.tick(90) }
-  expect sensor.readout.picture.size == 2 and ledger(sensor) == [200, 0, 0, 200]
+  expect sensor.readout.picture.size == 2
+    and Ledger.of(sensor) == Ledger { collected: 200, on_sensor: 200 }
   sensor.tick(90)
-  expect sensor.readout.picture.size == 3 and ledger(sensor) == [200, 200, 0, 0]
+  expect sensor.readout.picture.size == 3
+    and Ledger.of(sensor) == Ledger { collected: 200, read_out: 200 }
 }
 
 test "a star that shines through the readout is smeared up its column" {
@@ -59,7 +46,8 @@ test "a star that shines through the readout is smeared up its column" {
 
   expect column_sizes(sensor.readout.picture, 10, [1, 5, 6, 7]) == [2, 2, 200, 0]
   expect sensor.readout.picture[at(10, 1)].all(unit => unit.mishap == :smeared)
-  expect ledger(sensor) == [280, 210, 0, 70] and not sensor.is_faithful
+  expect Ledger.of(sensor) == Ledger { collected: 280, on_sensor: 70, read_out: 210 }
+    and not sensor.is_faithful
 }
 
 test "overflow drains take what a neighbor would have" {
@@ -67,7 +55,7 @@ test "overflow drains take what a neighbor would have" {
   sensor.set_overflow_drains(true)
   sensor.set_shutter(true)
   shine(edit sensor, at(10, 6), 300)
-  expect ledger(sensor) == [300, 0, 45, 255]
+  expect Ledger.of(sensor) == Ledger { collected: 300, on_sensor: 255, drained: 45 }
 }
 
 test "light and heat both spill the way that they're sent, unless overflow drains take them" {
@@ -92,7 +80,7 @@ test "light and heat both spill the way that they're sent, unless overflow drain
   sensor.set_overflow_drains(true)
   expect sensor.expose(starlight(at(10, 6)), heading) is none
   sensor.warm(at(10, 6), 7, heading)
-  expect ledger(sensor) == [259, 0, 2, 257]
+  expect Ledger.of(sensor) == Ledger { collected: 259, on_sensor: 257, drained: 2 }
 }
 
 test "a flush drains the register too, and abandons the picture" {
@@ -100,7 +88,7 @@ test "a flush drains the register too, and abandons the picture" {
   sensor.start_readout()
   sensor.tick(90)
   sensor.flush()
-  expect ledger(sensor) == [200, 0, 200, 0] and not sensor.is_reading
+  expect Ledger.of(sensor) == Ledger { collected: 200, drained: 200 } and not sensor.is_reading
 }
 
 test "a flush leaves the flaws, the shutter and the overflow drains as they were" {
@@ -112,12 +100,13 @@ test "a flush leaves the flaws, the shutter and the overflow drains as they were
   sensor.tick(25)
   sensor.flush()
   expect sensor.is_shutter_open and sensor.has_overflow_drains
-  expect sensor.defects.flaws[at(10, 40)] == :trap and ledger(sensor) == [200, 0, 200, 0]
+  expect sensor.defects.flaws[at(10, 40)] == :trap
+    and Ledger.of(sensor) == Ledger { collected: 200, drained: 200 }
 }
 
 test "a finished picture is still an exact copy, whatever is done to the sensor afterward" {
   var sensor = with_one_star(at(10, 6))
-  read_all(edit sensor)
+  read_all(edit sensor, haste: 90)
   picture = sensor.readout.picture
   sensor.set_shutter(true)
   sensor.set_flaw(at(10, 21), :crack)
@@ -144,7 +133,7 @@ test "a flaw leaves alone the charge that doesn't pass through it" (flaw: Flaw) 
   var sensor = with_one_star(at(10, 6))
   stored = sensor.buckets.packets
   for cell in [at(10, 5), at(9, 21), at(11, 21)] { sensor.set_flaw(cell, flaw) }
-  read_all(edit sensor)
+  read_all(edit sensor, haste: 90)
   expect sensor.readout.picture == stored and not sensor.is_faithful
 }
 
@@ -153,16 +142,17 @@ test "charge in a trap is still on the sensor, until the trap is mended" {
   sensor.set_flaw(at(10, 40), :trap)
   sensor.start_readout()
   sensor.tick(25)
-  expect sensor.defects.caught[at(10, 40)].size == 50 and ledger(sensor) == [200, 0, 0, 200]
+  expect sensor.defects.caught[at(10, 40)].size == 50
+    and Ledger.of(sensor) == Ledger { collected: 200, on_sensor: 200 }
   sensor.set_flaw(at(10, 40), none)
-  expect ledger(sensor) == [200, 0, 50, 150]
+  expect Ledger.of(sensor) == Ledger { collected: 200, on_sensor: 150, drained: 50 }
 }
 
 test "a crack drains what passes through it" {
   var sensor = with_one_star(at(10, 6))
   sensor.set_flaw(at(10, 21), :crack)
-  read_all(edit sensor)
-  expect ledger(sensor) == [200, 0, 200, 0]
+  read_all(edit sensor, haste: 90)
+  expect Ledger.of(sensor) == Ledger { collected: 200, drained: 200 }
 }
 
 test "only a hot pixel makes charge in the dark" {
@@ -179,17 +169,12 @@ fn strike(edit sensor: Sensor, start: Cell, heading: Heading = :up, is_dark: Boo
   sensor.strike(start, 7, is_dark, _ => heading)
 }
 
-// Begins a readout, and takes it as far as this many shifts.
-fn march_rows(edit sensor: Sensor, shifts: Int) {
-  sensor.start_readout()
-  while sensor.readout.cells_taken() < shifts * columns { sensor.tick(50) }
-}
-
 test "a ray frees 120 units in each cell of its track, through a closed shutter" {
   (column, row, length) = each((10, 10, 4), (53, 37, 4), (55, 39, 2), (56, 10, 1), (10, 40, 1))
   var sensor = Sensor()
   strike(edit sensor, at(column, row))
-  expect ledger(sensor) == [120 * length, 0, 0, 120 * length] and sensor.defects.is_flawless()
+  expect Ledger.of(sensor) == Ledger { collected: 120 * length, on_sensor: 120 * length }
+    and sensor.defects.is_flawless()
   for k in 0..length {
     home = at(column + k, row + k)
     expect sensor.buckets.packets[home]
@@ -204,9 +189,9 @@ test "a ray can't strike the unread rows with the shutter closed and no hot pixe
   // In each of these, the track's last cell is in the top unread row, or its first is.
   (shifts, row) = each((0, 1), (3, 1), (20, 18), (39, 40))
   march_rows(edit sensor, shifts)
-  (buckets, before) = (sensor.buckets, ledger(sensor))
+  (buckets, before) = (sensor.buckets, Ledger.of(sensor))
   strike(edit sensor, at(10, row))
-  expect sensor.buckets == buckets and ledger(sensor) == before
+  expect sensor.buckets == buckets and Ledger.of(sensor) == before
 }
 
 test "rays behind the march stay behind, and the picture is still exact however they spill" {
@@ -217,9 +202,9 @@ test "rays behind the march stay behind, and the picture is still exact however 
   expect column_sizes(sensor.buckets.packets, 12, [18, 19, 20]) == [0, 255, 105]
   expect column_sizes(sensor.buckets.packets, 13, [19, 20, 21]) == [105, 255, 0]
 
-  read_all(edit sensor)
+  read_all(edit sensor, haste: 90)
   expect sensor.is_faithful and sensor.readout.picture == stored
-  expect ledger(sensor) == [1640, 200, 0, 1440]
+  expect Ledger.of(sensor) == Ledger { collected: 1640, on_sensor: 1440, read_out: 200 }
 }
 
 type Leak = open_shutter | hot_pixel | earlier_light | earlier_heat
@@ -238,7 +223,7 @@ test "a ray joins the march of any readout that light or heat could reach" {
   }
 
   strike(edit sensor, at(10, 21))
-  read_all(edit sensor)
+  read_all(edit sensor, haste: 90)
   expect not sensor.is_faithful
   expect sensor.readout.picture[at(10, 16)]
     == List.filled(120, Unit { home: at(10, 21), source: :cosmic_ray, color: 7, mishap: :smeared })
@@ -287,7 +272,7 @@ test "no streak comes from nowhere, whatever is done to the sensor" (steps: List
   for step in steps { play(edit sensor, edit freed, step) }
   expect freed.sum() == sensor.collected
 
-  read_all(edit sensor)
+  read_all(edit sensor, haste: 90)
   for pixel, packet in sensor.readout.picture {
     for unit in packet {
       // A unit that's out of place can say why, and names a home that really freed it.
@@ -411,7 +396,8 @@ fn Twins.expect_alike(self) {
 
   expect sensor.readout.register == model.register.reversed()
   expect sensor.readout.picture == model.picture
-  expect ledger(sensor)[..3] == [model.collected, model.read_out, model.drained]
+  expect (sensor.collected, sensor.read_out, sensor.drained)
+    == (model.collected, model.read_out, model.drained)
   expect [sensor.is_reading, sensor.is_faithful, sensor.is_shutter_open, sensor.has_overflow_drains]
     == [model.is_reading, model.is_exact, model.is_open, model.has_drains]
 }
