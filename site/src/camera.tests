@@ -1,6 +1,7 @@
 // These tests work the camera through the world, as the page does.
 import random { Rng }
 import shading { vec2 }
+import ./operating { finish, obey_all, press, run, shoot }
 import ./places { center_of }
 import ./rules/charge { count_units }
 import ./rules/grid { Cell }
@@ -8,18 +9,6 @@ import ./rules/helpers { at }
 import ./rules/subtraction { less_dark }
 import ./story
 import ./world { Order, World }
-
-fn obey_all(edit world: World, orders: [Order]) {
-  for order in orders { world.obey(order) }
-}
-
-fn run(edit world: World, steps: Int) {
-  for _ in 0..steps { world.step() }
-}
-
-fn finish(edit world: World) {
-  while world.camera.is_locked() or world.sensor.is_reading { world.step() }
-}
 
 test "a shot drains the old charge, lets light in for just its length, and reads itself out" {
   (length, steps) =
@@ -102,15 +91,10 @@ test "a flush cancels a shot and closes the shutter, but leaves open one that wa
 
 // ## Darks
 
-fn shoot(edit world: World, subject: Subject) {
-  world.obey(:shoot(subject))
-  finish(edit world)
-}
-
 // A hot pixel in column 31, row 31 has been in a shot, and then in a dark.
 fn with_a_streak() -> World {
   var world = World()
-  obey_all(edit world, [:pick(:hot_pixel), :move_hand(center_of(at(31, 31)), true), :lift_hand])
+  press(edit world, :hot_pixel, at(31, 31))
   shoot(edit world, :shot)
   shoot(edit world, :dark)
   world

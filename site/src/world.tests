@@ -1,6 +1,7 @@
 import shading { vec2 }
 import ./night/land
 import ./night/sky
+import ./operating { read_out, run }
 import ./places { cell_under }
 import ./rules/charge { Source }
 import ./rules/helpers { at }
@@ -26,14 +27,13 @@ test "a flood from the lamp is read out exactly, and traced to where the lamp wa
   var world = World()
   world.obey(:shutter(true))
   world.obey(:move_hand(vec2(33.5, 30.5), true))
-  for _ in 0..30 { world.step() }
+  run(edit world, 30)
 
   // The lamp stays on, but the shutter keeps it out.
   world.obey(:shutter(false))
   stored = world.sensor.buckets.packets
   world.obey(:pace(:rush))
-  world.obey(:read_out)
-  while world.sensor.is_reading { world.step() }
+  read_out(edit world)
   expect world.sensor.readout.picture == stored and world.sensor.is_faithful
 
   pixel = at(34, 34)
