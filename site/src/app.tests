@@ -1,9 +1,9 @@
-// These tests look at what the GPU draws. Places are in cells, from the sensor's or picture's
-// corner.
+// These tests look at what the GPU draws.
 import test_tabs { BrowserTab, TestColor, css, open_blank_tab, wait }
+import ./rules/helpers
 import ./visiting {
-  color_in, drag_down, draw_frame, expect_all_in_view, expose_for, has_thread, ledger, mark,
-  open_with_gpu, point_in,
+  color_in, drag, draw_frame, expect_all_in_view, expose_for, has_thread, hover_cell, ledger, mark,
+  open_with_gpu, tap_cell, wait_for_readout, wait_for_timed_frame,
 }
 
 with test_tabs
@@ -45,14 +45,14 @@ test "the buckets keep the scene once the shutter hides it, until they're flushe
   expect color_in(tab, "#sensor", 45.5, 11.5).r > 200
   expect color_in(tab, "#sensor", 45.5, 28.5).r < 50
 
-  collected = ledger(tab)[0]
-  expect collected > 50_000 and ledger(tab) == [collected, collected, 0, 0]
+  collected = ledger(tab).collected
+  expect collected > 50_000 and ledger(tab) == helpers.Ledger { collected, on_sensor: collected }
 
   tab.click("Flush")
   wait(500ms)
   draw_frame(tab)
   expect color_in(tab, "#sensor", 45.5, 11.5).r < 50
-  expect ledger(tab) == [collected, 0, 0, collected]
+  expect ledger(tab) == helpers.Ledger { collected, drained: collected }
 }
 
 test "the rows march down through the register, and the picture builds from the bottom" {
@@ -86,15 +86,15 @@ test "the rows march down through the register, and the picture builds from the 
   expect color_in(tab, "#picture", 45.5, 11.5).r > 200
     and color_in(tab, "#sensor", 45.5, 32.5).r < 50
   expect tab.is_visible("An exact copy of what the buckets held")
-  collected = ledger(tab)[0]
-  expect ledger(tab) == [collected, 0, collected, 0]
+  collected = ledger(tab).collected
+  expect ledger(tab) == helpers.Ledger { collected, read_out: collected }
 }
 
 test "the lamp glows where it's held, and floods its column" {
   set_time_limit(3m)
   tab = open_with_gpu()
   tab.click("Open shutter")
-  point_in(tab, "#sensor", 33.5, 30.5)
+  hover_cell(tab, "#sensor", (34, 31))
   tab.pointer_down()
   wait(600ms)
   draw_frame(tab)
@@ -112,12 +112,12 @@ test "each defect shows on the sensor, and leaves its own mark on the picture" {
   set_time_limit(12m)
   tab = open_with_gpu()
   expose_for(tab, 5s)
-  mark(tab, "Scratch", 12.5, 35.5)
-  mark(tab, "Hot pixel", 33.5, 31.5)
-  mark(tab, "Crack", 45.5, 30.5)
+  mark(tab, "Scratch", (13, 36))
+  mark(tab, "Hot pixel", (34, 32))
+  mark(tab, "Crack", (46, 31))
   tab.click("Rush")
   tab.click("Read out")
-  wait(3s)
+  wait_for_readout(pace: :rush)
   draw_frame(tab)
 
   (trap, hot) = (color_in(tab, "#sensor", 12.5, 35.5), color_in(tab, "#sensor", 33.5, 31.5))
@@ -131,7 +131,7 @@ test "each defect shows on the sensor, and leaves its own mark on the picture" {
   expect color_in(tab, "#picture", 45.5, 11.5).r == 0
     and color_in(tab, "#picture", 44.5, 11.5).r > 200
 
-  point_in(tab, "#picture", 45.5, 11.5)
+  hover_cell(tab, "#picture", (46, 12))
   draw_frame(tab)
   expect tab.texts(css(".notes li"))
     == ["A crack in column 46, row 31 drained 255 units on the march."]
@@ -144,7 +144,7 @@ test "each defect shows on the sensor, and leaves its own mark on the picture" {
 
 // Touches the picture in column 12, row 8, and returns what the page says.
 fn touch_star(tab: BrowserTab) -> List<Text> {
-  point_in(tab, "#picture", 11.5, 7.5)
+  hover_cell(tab, "#picture", (12, 8))
   draw_frame(tab)
   tab.texts(css(".notes h3, .notes li"))
 }
@@ -162,7 +162,7 @@ test "a crack that's made after the picture isn't named or ringed" {
   tab = open_with_gpu()
   words = touch_star(tab)
   expect words[0] == "Column 12, row 8 has a full 255 units"
-  mark(tab, "Crack", 11.5, 30.5)
+  mark(tab, "Crack", (12, 31))
   expect touch_star(tab) == words and not tab.is_disabled("Mend all")
   expect blue_rings(tab, 31) == [false, false]
 }
@@ -171,7 +171,7 @@ test "a black line names and rings just the crack that made it, even once that's
   set_time_limit(12m)
   tab = open_with_gpu()
   expose_for(tab, 5s)
-  for y in [19.5, 30.5] { mark(tab, "Crack", 11.5, y) }
+  for row in [20, 31] { mark(tab, "Crack", (12, row)) }
   tab.click("Rush")
   tab.click("Read out")
   wait(1500ms)
@@ -192,11 +192,11 @@ test "every crack that drained a pixel is ringed, and is named after the pixel's
   set_time_limit(3m)
   tab = open_with_gpu()
   expose_for(tab, 5s)
-  for y in [19.5, 30.5] { mark(tab, "Crack", 11.5, y) }
-  for y in [24.5, 35.5] { mark(tab, "Hot pixel", 11.5, y) }
+  for row in [20, 31] { mark(tab, "Crack", (12, row)) }
+  for row in [25, 36] { mark(tab, "Hot pixel", (12, row)) }
   tab.click("Rush")
   tab.click("Read out")
-  wait(3s)
+  wait_for_readout(pace: :rush)
   words = touch_star(tab)
   expect words.size == 4 and words[1].contains("joined on the march")
   expect words[2] == "A crack in column 12, row 20 drained 255 units on the march."
@@ -208,12 +208,12 @@ test "a tail names its trap and rings it in pink, inside the gold ring, even onc
   set_time_limit(3m)
   tab = open_with_gpu()
   expose_for(tab, 3s)
-  mark(tab, "Scratch", 12.5, 31.5)
+  mark(tab, "Scratch", (13, 32))
   tab.click("Rush")
   tab.click("Read out")
-  wait(3s)
+  wait_for_readout(pace: :rush)
   tab.click("Mend all")
-  point_in(tab, "#picture", 12.5, 28.5)
+  hover_cell(tab, "#picture", (13, 29))
   draw_frame(tab)
   expect tab.texts(css(".notes li")) == [
     "15 left a trap too late. The main source is the cabin's window, 3 rows down.",
@@ -236,10 +236,10 @@ test "a run of traps is drawn with one outline, and no line across its cells" {
   set_time_limit(3m)
   tab = open_with_gpu()
   expose_for(tab, 3s)
-  drag_down(tab, "Scratch", 20, 23)
+  drag(tab, "Scratch", (12, 20), (12, 23))
   tab.click("Rush")
   tab.click("Read out")
-  wait(3s)
+  wait_for_readout(pace: :rush)
   tab.click("Mend all")
   expect touch_star(tab).any(line => line.starts_with("4 traps in column 12, rows 20 to 23,"))
   for id in ["#sensor", "#picture"] {
@@ -255,14 +255,14 @@ test "touching a streak shows where its charge began, and says so" {
   set_time_limit(12m)
   tab = open_with_gpu()
   expose_for(tab, 2s)
-  mark(tab, "Hot pixel", 33.5, 30.5)
+  mark(tab, "Hot pixel", (34, 31))
   tab.click("Read out")
-  wait(8s)
+  wait_for_readout()
   draw_frame(tab)
   (moon, streak) = (color_in(tab, "#picture", 45.5, 11.5), color_in(tab, "#picture", 33.5, 26.5))
   expect color_in(tab, "#sensor", 31.9, 30.5).r < 60 and not has_thread(tab, 50, 18, 23)
 
-  point_in(tab, "#picture", 33.5, 2.5)
+  hover_cell(tab, "#picture", (34, 3))
   draw_frame(tab)
   expect tab.texts(css(".notes li"))[0]
     .ends_with(" joined on the march. The main source is a hot pixel, 28 rows down.")
@@ -285,10 +285,10 @@ test "touching a streak shows where its charge began, and says so" {
 test "Dark shows a streak alone, and Corrected is drawn without it, and rings its hot pixel in red" {
   set_time_limit(6m)
   tab = open_with_gpu()
-  mark(tab, "Hot pixel", 30.5, 30.5)
+  mark(tab, "Hot pixel", (31, 31))
   for button in ["Take a shot", "Take a dark"] {
     tab.click(button)
-    wait(11500ms)
+    wait_for_timed_frame()
   }
 
   // Each view has the streak where it crosses a mountain, the mountain beside it, and the moon.
@@ -302,7 +302,7 @@ test "Dark shows a streak alone, and Corrected is drawn without it, and rings it
   expect dark[0].r > dark[0].b + 20 and dark[1].b == 0 and dark[2].r == 0
   expect corrected[0].r < corrected[0].b and corrected[1..] == raw[1..]
 
-  point_in(tab, "#picture", 30.5, 27.5)
+  hover_cell(tab, "#picture", (31, 28))
   draw_frame(tab)
   expect tab.texts(css(".notes h3"))[0].ends_with(" left")
   expect tab.texts(css(".notes li"))[2].starts_with("The dark frame takes away 2")
@@ -320,11 +320,11 @@ fn is_violet(color: TestColor) -> Bool {
 test "a strike shows as four violet buckets, and then as four violet pixels" {
   set_time_limit(3m)
   tab = open_with_gpu()
-  mark(tab, "Cosmic ray", 9.5, 9.5)
+  mark(tab, "Cosmic ray", (10, 10))
   for id in ["#sensor", "#picture"] {
     if id == "#picture" {
       for button in ["Rush", "Read out"] { tab.click(button) }
-      wait(3s)
+      wait_for_readout(pace: :rush)
     }
 
     draw_frame(tab)
@@ -332,7 +332,7 @@ test "a strike shows as four violet buckets, and then as four violet pixels" {
       == [false, true, true, true, true, false]
   }
 
-  point_in(tab, "#picture", 12.5, 12.5)
+  hover_cell(tab, "#picture", (13, 13))
   draw_frame(tab)
   expect tab.texts(css(".notes h3, .notes li"))
     == ["Column 13, row 13 has 120 units", "120 began right here, chiefly from a cosmic ray."]
@@ -343,9 +343,9 @@ test "a strike shows as four violet buckets, and then as four violet pixels" {
 test "the loupe magnifies the buckets under it" {
   set_time_limit(3m)
   tab = open_with_gpu()
-  mark(tab, "Hot pixel", 30.5, 20.5)
+  mark(tab, "Hot pixel", (31, 21))
   tab.click("Loupe")
-  point_in(tab, "#sensor", 29.5, 20.5)
+  hover_cell(tab, "#sensor", (30, 21))
   draw_frame(tab)
 
   // The empty bucket in the middle has a base, three times as far down as it would be.
@@ -361,7 +361,7 @@ test "drops run from a flooded bucket" {
   tab = open_with_gpu()
   tab.click("Overflow drains")
   tab.click("Open shutter")
-  point_in(tab, "#sensor", 33.5, 29.5)
+  hover_cell(tab, "#sensor", (34, 30))
   tab.pointer_down()
   wait(500ms)
   tab.pointer_up()
@@ -385,8 +385,7 @@ test "a phone has the picture below the sensor, and a tap on it stays" {
   expect picture.y > sensor.y + sensor.height and not tab.overflows_horizontally(css("html"))
   expect color_in(tab, "#picture", 44.5, 11.5).r > 200
 
-  tab.finger_down(css("#picture"), picture.width * 11.5 / 56, picture.width * 4.5 / 56)
-  tab.finger_up()
+  tap_cell(tab, "#picture", (12, 5))
   wait(1s)
   expect tab.texts(css(".notes h3"))[0].starts_with("Column 12, row 5 has")
     and tab.is_visible("Play the tour")
@@ -406,8 +405,7 @@ test "a sideways phone shows the whole bench and the camera's buttons at once" {
   expect color_in(tab, "#picture", 44.5, 11.5).r > 200
 
   picture = tab.bounding_box(css("#picture"))
-  tab.finger_down(css("#picture"), picture.width * 11.5 / 56, picture.width * 7.5 / 56)
-  tab.finger_up()
+  tap_cell(tab, "#picture", (12, 8))
   wait(1s)
   expect tab.texts(css(".notes h3")) == ["Column 12, row 8 has a full 255 units"]
   expect tab.bounding_box(css("#picture")) == picture

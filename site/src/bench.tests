@@ -2,8 +2,8 @@
 import random
 import test_tabs { BoundingBox, BrowserTab, becomes_true, css, wait }
 import ./visiting {
-  color_in, draw_frame, middle_in_page, open_idle, open_with_gpu, point_in, slide, tap_cell,
-  tap_over, title,
+  Square, color_in, draw_frame, hover_cell, middle_in_page, open_idle, open_with_gpu, put_finger,
+  slide, tap_cell, tap_over, title, wait_for_readout, wait_for_timed_frame,
 }
 
 with test_tabs
@@ -31,7 +31,7 @@ test "the hints come back after a finger has slid over the picture" {
   expect tab.texts(css(".notes p"))
     == ["A dark holds only heat here, so a cosmic ray can't strike it."]
 
-  wait(11500ms)
+  wait_for_timed_frame()
   tab.tap("Corrected")
   expect title(tab) == "The dark is subtracted"
 }
@@ -107,7 +107,7 @@ type Deed =
   | scroll
 
 // Does the deed, and returns the pixel that ought to be chosen after it.
-fn Deed.perform(self, tab: BrowserTab, cell: (Int, Int), before: (Int, Int)?) -> (Int, Int)? {
+fn Deed.perform(self, tab: BrowserTab, cell: Square, before: Square?) -> Square? {
   match self {
     :tap_pixel => tap_cell(tab, "#picture", cell)
     :slide_to_pixel => slide(tab, "#picture", (50, 35), cell)
@@ -133,7 +133,7 @@ test "whatever is done in whatever order, a finger's pixel stays until something
   tab = open_idle(has_touch_screen: true)
   tab.resize(667, 375)
   tab.set_frame_rate(20)
-  var rng = random.new(each(1, 2)), expected: (Int, Int)? = none
+  var rng = random.new(each(1, 2)), expected: Square? = none
   for _ in 0..80 {
     deed = Deed.all[rng.below(if expected is none { 3 } else { Deed.all.size })]
     expected = deed.perform(tab, (3 + rng.below(40), 25 + rng.below(8)), expected)
@@ -146,11 +146,10 @@ test "a pixel that's still being touched isn't let go of" {
   set_time_limit(2m)
   tab = open_idle(has_touch_screen: true)
   if each(true, false) {
-    point_in(tab, "#picture", 11.5, 6.5)
+    hover_cell(tab, "#picture", (12, 7))
   } else {
-    cell = tab.bounding_box(css("#picture")).width / 56
-    tab.finger_down(css("#picture"), 30 * cell, 30 * cell, finger: 3)
-    tab.finger_down(css("#picture"), 11.5 * cell, 6.5 * cell, finger: 2)
+    put_finger(tab, "#picture", (31, 31), finger: 3)
+    put_finger(tab, "#picture", (12, 7), finger: 2)
     tab.finger_up(finger: 3)
   }
 
@@ -173,7 +172,7 @@ fn open_scratched_tablet() -> BrowserTab {
   tab.tap("Open shutter")
   wait(4s)
   tab.tap("Read out")
-  wait(7500ms)
+  wait_for_readout()
   tab
 }
 

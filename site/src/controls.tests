@@ -1,12 +1,13 @@
 // These tests work the page's controls and read its words, in a browser that has no GPU.
 import test_tabs { BrowserTab, css, open_tab, wait }
 import ./help
-import ./rules/helpers { at }
+import ./rules/helpers { Ledger, at }
 import ./session { Status }
 import ./story
 import ./world { World }
 import ./visiting {
-  drag_down, expect_all_in_view, expose_for, ledger, mark, open_idle, open_with_gpu, point_in,
+  Square, drag, expect_all_in_view, expose_for, hover_cell, ledger, mark, move_finger, open_idle,
+  open_with_gpu, put_finger, wait_for_readout, wait_for_timed_frame,
 }
 
 with test_tabs
@@ -30,7 +31,7 @@ test "overflow drains send spills to the drain" {
   tab = open_idle()
   tab.click("Overflow drains")
   expose_for(tab, 4s)
-  expect tab.is_checked("Overflow drains") and ledger(tab)[3] > 500
+  expect tab.is_checked("Overflow drains") and ledger(tab).drained > 500
 }
 
 test "a picture that's read with the shutter open isn't called exact" {
@@ -42,7 +43,7 @@ test "a picture that's read with the shutter open isn't called exact" {
   wait(1s)
   expect tab.is_visible("Marching with the shutter open") and tab.is_disabled("Read out")
   wait(2s)
-  expect tab.is_visible("Finished") and ledger(tab)[1] > 0
+  expect tab.is_visible("Finished") and ledger(tab).on_sensor > 0
 }
 
 test "a picture isn't called exact if the shutter was open, or a cell cracked, for just a moment" {
@@ -56,12 +57,12 @@ test "a picture isn't called exact if the shutter was open, or a cell cracked, f
     wait(100ms)
     tab.click("Close shutter")
   } else {
-    mark(tab, "Crack", 11.5, 30.5)
+    mark(tab, "Crack", (12, 31))
     wait(100ms)
     tab.click("Mend all")
   }
 
-  wait(2500ms)
+  wait_for_readout(pace: :rush)
   expect tab.is_visible("Finished")
     and tab.is_visible("Shutter closed")
     and tab.is_disabled("Mend all")
@@ -71,26 +72,26 @@ test "the ledger adds up in the middle of a march through defects, and after a f
   set_time_limit(2m)
   tab = open_idle()
   expose_for(tab, 2s)
-  mark(tab, "Scratch", 12.5, 35.5)
-  mark(tab, "Crack", 45.5, 30.5)
+  mark(tab, "Scratch", (13, 36))
+  mark(tab, "Crack", (46, 31))
   tab.click("Read out")
   wait(2s)
   tab.click("Pause")
   wait(100ms)
-  [collected, on_sensor, read_out, drained] = ledger(tab) else panic("The ledger has changed.")
+  Ledger { collected, on_sensor, read_out, drained } = ledger(tab)
   expect on_sensor > 0 and read_out > 0 and drained > 0
   expect collected == on_sensor + read_out + drained
 
   tab.click("Flush")
   wait(100ms)
-  expect ledger(tab) == [collected, 0, read_out, drained + on_sensor]
+  expect ledger(tab) == Ledger { collected, read_out, drained: drained + on_sensor }
   expect tab.is_visible("Nothing read yet")
 }
 
 test "the counter shows the packet that it has just counted" {
   set_time_limit(2m)
   tab = open_idle()
-  mark(tab, "Hot pixel", 53.5, 39.5)
+  mark(tab, "Hot pixel", (54, 40))
   wait(500ms)
   tab.click("Mend all")
   tab.click("Crawl")
@@ -102,13 +103,13 @@ test "the counter shows the packet that it has just counted" {
     if shown.last() != count { shown.push(count) }
   }
 
-  expect ledger(tab)[2] > 50 and shown == ["0", "{ledger(tab)[2]}", "0"]
+  expect ledger(tab).read_out > 50 and shown == ["0", "{ledger(tab).read_out}", "0"]
 }
 
 test "the page shows each line of a pixel's story with its amount, and marks the strays" {
   set_time_limit(2m)
   tab = open_idle()
-  point_in(tab, "#picture", 11.5, 5.5)
+  hover_cell(tab, "#picture", (12, 6))
   wait(100ms)
   lines = story.of_pixel(World().sensor.readout, at(12, 6)).lines
   told = lines.map(line => "{line.units} {line.text}")
@@ -120,10 +121,10 @@ test "an exact copy that follows a hasty readout tells of the charge that stayed
   set_time_limit(2m)
   tab = open_idle()
   for button in ["Open shutter", "Rush", "Read out"] { tab.click(button) }
-  wait(2500ms)
+  wait_for_readout(pace: :rush)
   for button in ["Close shutter", "Read out"] { tab.click(button) }
-  wait(2500ms)
-  point_in(tab, "#picture", 11.5, 30.5)
+  wait_for_readout(pace: :rush)
+  hover_cell(tab, "#picture", (12, 31))
   wait(100ms)
   expect tab.is_visible("An exact copy of what the buckets held")
   [stray] = tab.texts(css(".notes li.stray")) else panic("There should be one line about strays.")
@@ -132,13 +133,13 @@ test "an exact copy that follows a hasty readout tells of the charge that stayed
 
 fn stroll_with_the_shutter_open(tab: BrowserTab, heading: Str = "Finished") {
   for button in ["Open shutter", "Stroll", "Read out"] { tab.click(button) }
-  wait(24s)
+  wait_for_readout(pace: :stroll)
   expect tab.is_visible(heading)
 }
 
 // Touches a pixel of column 12, and returns its lines, which have to lie inside 1280 by 800.
 fn lines_in_view(tab: BrowserTab, row: Int) -> List<Text> {
-  point_in(tab, "#picture", 11.5, F64(row) - 0.5)
+  hover_cell(tab, "#picture", (12, row))
   wait(100ms)
   expect tab.texts(css(".notes h3"))[0].starts_with("Column 12, row {row} has ")
   for line in tab.bounding_boxes(css(".notes h3, .notes li")) {
@@ -153,7 +154,7 @@ test "a long crack is told in one line, which is inside the window" {
   set_time_limit(3m)
   tab = open_idle()
   tab.resize(1280, 800)
-  drag_down(tab, "Crack", 11, 36)
+  drag(tab, "Crack", (12, 11), (12, 36))
   stroll_with_the_shutter_open(tab)
   [told] = lines_in_view(tab, 8).filter(line => line.contains("crack")) else panic("not one line")
   expect told.contains(" cracks in column 12, rows 11 to 3")
@@ -163,8 +164,8 @@ test "no pixel of a ruined column has more than three lines about defects, or an
   set_time_limit(3m)
   tab = open_idle()
   tab.resize(1280, 800)
-  drag_down(tab, "Scratch", 11, 20)
-  drag_down(tab, "Crack", 21, 36)
+  drag(tab, "Scratch", (12, 11), (12, 20))
+  drag(tab, "Crack", (12, 21), (12, 36))
   stroll_with_the_shutter_open(tab)
   counts = List.filled_by(40, k => {
     lines_in_view(tab, k + 1).count(line => line.contains(" in column 12, row"))
@@ -176,9 +177,9 @@ test "no pixel of a ruined column has more than three lines about defects, or an
 // Each hot pixel makes 130 units a second.
 fn hot_pixel_count(tab: BrowserTab) -> Int {
   wait(100ms)
-  before = ledger(tab)[0]
+  before = ledger(tab).collected
   wait(1s)
-  (ledger(tab)[0] - before + 65) / 130
+  (ledger(tab).collected - before + 65) / 130
 }
 
 test "the keyboard can use a tool too" {
@@ -188,21 +189,21 @@ test "the keyboard can use a tool too" {
   tab.focus(css("#sensor"))
   tab.press("left")
   wait(1s)
-  expect tab.is_disabled("Mend all") and ledger(tab)[0] == 0
+  expect tab.is_disabled("Mend all") and ledger(tab).collected == 0
   tab.press("space")
   wait(1s)
-  expect not tab.is_disabled("Mend all") and 120 < ledger(tab)[0] < 140
+  expect not tab.is_disabled("Mend all") and 120 < ledger(tab).collected < 140
 }
 
-// The column and row, counted from 0, of the sensor's cell that's outlined for the keyboard.
-fn aimed_at(tab: BrowserTab) -> (F64, F64)? {
+// The sensor's cell that's outlined for the keyboard.
+fn aimed_at(tab: BrowserTab) -> Square? {
   if not tab.is_visible(css("#sensor .aim")) { return none }
   (sensor, aim) = (tab.bounding_box(css("#sensor")), tab.bounding_box(css("#sensor .aim")))
   cell = sensor.width / 56
   expect cell <= aim.width + 0.1 < cell * 2 and (aim.height - aim.width).abs() < 0.1
   (
-    ((aim.x + aim.width / 2 - sensor.x) / cell).floor(),
-    ((aim.y + aim.height / 2 - sensor.y) / cell).floor(),
+    try ((aim.x + aim.width / 2 - sensor.x) / cell).ceil().to_int(),
+    try ((aim.y + aim.height / 2 - sensor.y) / cell).ceil().to_int(),
   )
 }
 
@@ -213,7 +214,7 @@ test "the keyboard's place on the sensor can be seen, for as long as it has the 
   expect aimed_at(tab) is none
   tab.focus(css("#sensor"))
   for key in ["left", "left", "up"] { tab.press(key) }
-  expect aimed_at(tab) == (26.0, 19.0)
+  expect aimed_at(tab) == (27, 20)
   tab.press("tab")
   expect aimed_at(tab) is none
 }
@@ -230,14 +231,15 @@ test "however the keyboard came to its place, Space marks the cell that's outlin
     :by_tab => for key in ["tab", "shift+tab"] { tab.press(key) }
     :by_arrows => for key in ["right", "down", "down", "left", "left"] { tab.press(key) }
     :into_a_corner => {
-      point_in(tab, "#sensor", 54.9, 1.1)
+      bucket = tab.bounding_box(css("#sensor")).width / 56
+      tab.point_at(css("#sensor"), 54.9 * bucket, 1.1 * bucket)
       for key in ["right", "right", "up", "up"] { tab.press(key) }
     }
     :after_a_drag_off_the_edge => {
       tab.press("6")
-      point_in(tab, "#sensor", 54.5, 30.5)
+      hover_cell(tab, "#sensor", (55, 31))
       tab.pointer_down()
-      point_in(tab, "#sensor", 58.5, 30.5)
+      hover_cell(tab, "#sensor", (59, 31))
       tab.pointer_up()
       tab.press("3")
     }
@@ -248,12 +250,12 @@ test "however the keyboard came to its place, Space marks the cell that's outlin
     }
   }
 
-  (column, row) = aimed_at(tab) else panic("No cell is outlined.")
+  outlined = aimed_at(tab) else panic("No cell is outlined.")
   tab.press("space")
   wait(1s)
   for button in ["Mend all", "Rush", "Read out"] { tab.click(button) }
-  wait(2500ms)
-  point_in(tab, "#picture", column + 0.5, row + 0.5)
+  wait_for_readout(pace: :rush)
+  hover_cell(tab, "#picture", outlined)
   wait(100ms)
   expect tab.texts(css(".notes li"))[0].ends_with("began right here, chiefly from a hot pixel.")
 }
@@ -285,12 +287,11 @@ test "the tour starts by itself, and stops when a control is used" {
 test "a lamp that's held as a lesson begins doesn't shine into its picture" {
   set_time_limit(2m)
   tab = open_idle(has_touch_screen: true)
-  cell = tab.bounding_box(css("#sensor")).width / 56
-  tab.finger_down(css("#sensor"), 33.5 * cell, 30.5 * cell)
+  put_finger(tab, "#sensor", (34, 31))
   tab.click("Haste")
   tab.finger_up()
   wait(10s)
-  point_in(tab, "#picture", 33.5, 30.5)
+  hover_cell(tab, "#picture", (34, 31))
   wait(100ms)
   expect tab.texts(css(".notes li")).filter(line => line.contains("the lamp")) == []
   expect tab.texts(css(".notes li")).any(line => line.contains("the night's glow"))
@@ -404,7 +405,7 @@ test "the keyboard can choose a length, take a shot and cancel it" {
   expect sensor_says(tab) == "Taking a shot, 0.8 s left"
   tab.press("f")
   wait(2s)
-  expect sensor_says(tab) == "Shutter closed" and ledger(tab)[2] == 0
+  expect sensor_says(tab) == "Shutter closed" and ledger(tab).read_out == 0
 }
 
 // The picture's title and its heading.
@@ -416,7 +417,7 @@ fn picture_says(tab: BrowserTab) -> Text {
 test "a dark has a view of its own, and leaves Raw's heading and words alone" {
   set_time_limit(2m)
   tab = open_idle()
-  point_in(tab, "#picture", 11.5, 5.5)
+  hover_cell(tab, "#picture", (12, 6))
   wait(100ms)
   words = tab.texts(css(".notes h3, .notes li"))
   for key in ["]", "d", "v"] { tab.press(key) }
@@ -443,12 +444,12 @@ test "Corrected is headed by whether its dark matches, and a lesson takes the da
   tab = open_idle()
   expect tab.is_disabled("Dark") and tab.is_disabled("Corrected")
   for button in ["1 s", "Rush", "Take a dark"] { tab.click(button) }
-  wait(3500ms)
+  wait_for_timed_frame(length: 1s, pace: :rush)
   tab.click("Corrected")
   wait(100ms)
   expect picture_says(tab) == "Corrected: The picture wasn't timed"
   tab.click("Take a shot")
-  wait(3500ms)
+  wait_for_timed_frame(length: 1s, pace: :rush)
   expect picture_says(tab) == "Corrected: Less a matching dark"
 
   tab.click("Take a dark")
@@ -468,10 +469,10 @@ fn hint(tab: BrowserTab) -> List<Text> {
 test "the hint explains Dark and Corrected while the camera is idle with its shutter closed" {
   set_time_limit(2m)
   tab = open_idle()
-  mark(tab, "Hot pixel", 30.5, 30.5)
+  mark(tab, "Hot pixel", (31, 31))
   for button in ["Take a shot", "Take a dark"] {
     tab.click(button)
-    wait(11500ms)
+    wait_for_timed_frame()
   }
 
   expect hint(tab) == [
@@ -490,7 +491,7 @@ test "the hint explains Dark and Corrected while the camera is idle with its shu
 }
 
 test "at 1280 by 800 every control is in view, and so is every line of a ruined, corrected column" {
-  set_time_limit(3m)
+  set_time_limit(12m)
   tab = open_with_gpu()
   tab.resize(1280, 800)
   for box in tab.bounding_boxes(css("h1, button, .ledger")) {
@@ -501,12 +502,12 @@ test "at 1280 by 800 every control is in view, and so is every line of a ruined,
   expect tab.bounding_box("Close").y < 750
   tab.click("Close")
 
-  drag_down(tab, "Scratch", 11, 20)
-  mark(tab, "Crack", 11.5, 20.5)
-  drag_down(tab, "Hot pixel", 24, 29)
-  drag_down(tab, "Scratch", 30, 34)
+  drag(tab, "Scratch", (12, 11), (12, 20))
+  mark(tab, "Crack", (12, 21))
+  drag(tab, "Hot pixel", (12, 24), (12, 29))
+  drag(tab, "Scratch", (12, 30), (12, 34))
   tab.click("Take a dark")
-  wait(11500ms)
+  wait_for_timed_frame()
   tab.click("Corrected")
   stroll_with_the_shutter_open(tab, heading: "The picture wasn't timed")
   stories = List.filled_by(40, k => lines_in_view(tab, k + 1))
@@ -521,22 +522,21 @@ test "a press makes one strike, however long it's held and wherever it's dragged
   set_time_limit(2m)
   press = each(Press.all)
   tab = open_idle(has_touch_screen: press == :by_finger)
-  (sensor, cell) = (css("#sensor"), tab.bounding_box(css("#sensor")).width / 56)
   tab.press("7")
-  tab.focus(sensor)
+  tab.focus(css("#sensor"))
   for strikes in 1..=2 {
     match press {
       :by_mouse => {
-        point_in(tab, "#sensor", 9.5, 9.5)
+        hover_cell(tab, "#sensor", (10, 10))
         tab.pointer_down()
         wait(2s)
-        point_in(tab, "#sensor", 29.5, 19.5)
+        hover_cell(tab, "#sensor", (30, 20))
         tab.pointer_up()
       }
       :by_finger => {
-        tab.finger_down(sensor, 9.5 * cell, 9.5 * cell)
+        put_finger(tab, "#sensor", (10, 10))
         wait(2s)
-        tab.finger_move(sensor, 29.5 * cell, 19.5 * cell)
+        move_finger(tab, "#sensor", (30, 20))
         tab.finger_up()
       }
       :by_space => {
@@ -549,7 +549,8 @@ test "a press makes one strike, however long it's held and wherever it's dragged
     }
 
     wait(100ms)
-    expect ledger(tab) == [480 * strikes, 480 * strikes, 0, 0] and tab.is_disabled("Mend all")
+    expect ledger(tab) == Ledger { collected: 480 * strikes, on_sensor: 480 * strikes }
+      and tab.is_disabled("Mend all")
   }
 }
 
@@ -563,8 +564,8 @@ test "the hint says why a ray can't strike, and only to someone who's holding th
   tab = open_idle()
   tab.click(button)
   expect hint(tab)[0] == title and not hint(tab)[1].contains("cosmic ray")
-  mark(tab, "Cosmic ray", 9.5, 29.5)
-  expect hint(tab)[0] == title and hint(tab)[1].starts_with(reason) and ledger(tab)[0] == 0
+  mark(tab, "Cosmic ray", (10, 30))
+  expect hint(tab)[0] == title and hint(tab)[1].starts_with(reason) and ledger(tab).collected == 0
 
   for next in ["Flush", "Open shutter", "Read out"] { tab.click(next) }
   expect hint(tab)[1] == "Light is landing on charge that has already moved, so it will smear."

@@ -1,7 +1,10 @@
-// These tests measure where the words under the picture lie. Columns and rows count from 1.
+// These tests measure where the words under the picture lie.
 import test_tabs { BoundingBox, BrowserTab, becomes_true, css, wait }
 import ./lessons { Lesson }
-import ./visiting { expect_all_in_view, open_idle, open_with_gpu, point_in, slide, tap_cell, title }
+import ./visiting {
+  Square, expect_all_in_view, hover_cell, open_idle, open_with_gpu, slide, tap_cell, title,
+  wait_for_readout, wait_for_timed_frame,
+}
 
 with test_tabs
 
@@ -39,22 +42,22 @@ fn read_with_the_shutter_open(tab: BrowserTab) {
   tab.click("Open shutter")
   wait(4s)
   tab.click("Read out")
-  wait(7500ms)
+  wait_for_readout()
   tab.click("Close shutter")
   wait(100ms)
 }
 
 fn point_at_pixel(tab: BrowserTab, column: Int, row: Int) {
-  point_in(tab, "#picture", F64(column) - 0.5, F64(row) - 0.5)
+  hover_cell(tab, "#picture", (column, row))
   expect title(tab).starts_with("Column {column}, row {row} has ")
 }
 
-// Makes a corrected pixel that has as many lines as any can, and returns its column and row.
-fn make_longest_account(tab: BrowserTab) -> (Int, Int) {
+// Makes a corrected pixel that has as many lines as any can, and returns it.
+fn make_longest_account(tab: BrowserTab) -> Square {
   drag_along(tab, "Scratch", [20, 30, 36])
   drag_along(tab, "Hot pixel", [12])
   tab.click("Take a dark")
-  wait(11500ms)
+  wait_for_timed_frame()
   tab.click("Corrected")
   for _ in 0..2 { read_with_the_shutter_open(tab) }
   var longest = (0, 0), most_bytes = 0

@@ -1,7 +1,11 @@
-// Helpers for the tests that open the page.
+// Helpers for the tests that open the page. A pad is "#sensor" or "#picture".
 import test_tabs { BoundingBox, BrowserTab, TestColor, css, open_blank_tab, wait }
 import ./draw/counter
-import ./world { World }
+import ./march { Pace }
+import ./operating { since_opening }
+import ./rules/helpers { Ledger }
+
+// ## Opening the page
 
 // The tour doesn't start by itself for someone who prefers less motion.
 pub fn open_idle(has_touch_screen: Bool = false) -> BrowserTab {
@@ -26,31 +30,51 @@ pub fn open_with_gpu(has_touch_screen: Bool = false) -> BrowserTab {
   tab
 }
 
-pub fn draw_frame(tab: BrowserTab) {
-  tab.set_gpu_drawing(true)
-  wait(200ms)
-  tab.set_gpu_drawing(false)
+// ## The mouse and the fingers
+
+// A cell's column and row. They count from 1 at the top left, as the page's words do.
+pub type Square = (Int, Int)
+
+// How far the middle of a cell is from its pad's top left corner, in screen pixels.
+fn middle_of(tab: BrowserTab, pad: Str, cell: Square) -> (F64, F64) {
+  size = tab.bounding_box(css(pad)).width / 56
+  ((F64(cell.0) - 0.5) * size, (F64(cell.1) - 0.5) * size)
 }
 
-// Moves the pointer to a place that's measured in cells from an element's top left corner.
-pub fn point_in(tab: BrowserTab, id: Str, x: F64, y: F64) {
-  cell = tab.bounding_box(css(id)).width / 56
-  tab.point_at(css(id), x * cell, y * cell)
+pub fn hover_cell(tab: BrowserTab, pad: Str, cell: Square) {
+  (x, y) = middle_of(tab, pad, cell)
+  tab.point_at(css(pad), x, y)
 }
 
-// Slides a finger between the middles of two cells, and lifts it. Each is a column and a row, which
-// count from 1, as the page's words do.
-pub fn slide(tab: BrowserTab, id: Str, from: (Int, Int), to: (Int, Int)) {
-  cell = tab.bounding_box(css(id)).width / 56
-  tab.finger_down(css(id), (F64(from.0) - 0.5) * cell, (F64(from.1) - 0.5) * cell)
-  if to != from {
-    tab.finger_move(css(id), (F64(to.0) - 0.5) * cell, (F64(to.1) - 0.5) * cell)
-  }
+// Picks a tool, and drags the mouse across the sensor.
+pub fn drag(tab: BrowserTab, tool: Str, from: Square, to: Square) {
+  tab.click(tool)
+  hover_cell(tab, "#sensor", from)
+  tab.pointer_down()
+  if to != from { hover_cell(tab, "#sensor", to) }
+  tab.pointer_up()
+}
 
+pub fn mark(tab: BrowserTab, tool: Str, cell: Square) { drag(tab, tool, cell, cell) }
+
+pub fn put_finger(tab: BrowserTab, pad: Str, cell: Square, finger: Int = 1) {
+  (x, y) = middle_of(tab, pad, cell)
+  tab.finger_down(css(pad), x, y, finger: finger)
+}
+
+pub fn move_finger(tab: BrowserTab, pad: Str, cell: Square) {
+  (x, y) = middle_of(tab, pad, cell)
+  tab.finger_move(css(pad), x, y)
+}
+
+// Slides a finger from one cell to another, and lifts it.
+pub fn slide(tab: BrowserTab, pad: Str, from: Square, to: Square) {
+  put_finger(tab, pad, from)
+  if to != from { move_finger(tab, pad, to) }
   tab.finger_up()
 }
 
-pub fn tap_cell(tab: BrowserTab, id: Str, cell: (Int, Int)) { slide(tab, id, cell, cell) }
+pub fn tap_cell(tab: BrowserTab, pad: Str, cell: Square) { slide(tab, pad, cell, cell) }
 
 // Taps whatever is at the middle of a box, even if that's disabled or covers what was meant.
 pub fn tap_over(tab: BrowserTab, box: BoundingBox) {
@@ -64,15 +88,60 @@ pub fn middle_in_page(tab: BrowserTab, box: BoundingBox) -> (F64, F64) {
   (box.x + box.width / 2 - page.x, box.y + box.height / 2 - page.y)
 }
 
+// ## The camera
+
+pub fn expose_for(tab: BrowserTab, time: Duration) {
+  tab.click("Open shutter")
+  wait(time)
+  tab.click("Close shutter")
+  wait(500ms)  // The shutter's blades take a third of a second to close.
+}
+
+// Waits out a whole readout, which takes 2,280 ticks, with a little to spare.
+pub fn wait_for_readout(pace: Pace = :march) {
+  wait(match pace {
+    :stroll => 24s
+    :march => 7500ms
+    :rush => 2500ms
+    :pause | :crawl => panic("That's too long to wait.")
+  })
+}
+
+// Waits out a timed shot or dark, and its readout.
+pub fn wait_for_timed_frame(length: Duration = 4s, pace: Pace = :march) {
+  wait(length)
+  wait_for_readout(pace: pace)
+}
+
+// ## What the page says
+
 // The title of the words under the picture, once the page has caught up.
 pub fn title(tab: BrowserTab) -> Text {
   wait(100ms)
   tab.texts(css(".notes h3"))[0]
 }
 
-// The color at a place that's measured in buckets from an element's top left corner.
-pub fn color_in(tab: BrowserTab, id: Str, x: F64, y: F64) -> TestColor {
-  (box, canvas) = (tab.bounding_box(css(id)), tab.bounding_box(css("canvas")))
+// The ledger's figures, without the picture that the page opens with.
+pub fn ledger(tab: BrowserTab) -> Ledger {
+  [collected, on_sensor, read_out, drained] = tab.texts(css(".ledger dd")).map(figure => {
+    figure.replace(",", "").to_int() else panic("That isn't a number.")
+  }) else panic("The ledger should have four figures.")
+
+  since_opening(Ledger { collected, on_sensor, read_out, drained })
+}
+
+// ## What the GPU draws
+// Here `x` and `y` are distances, in buckets, from a pad's top left corner. So the middle of the
+// first cell is at 0.5, 0.5.
+
+pub fn draw_frame(tab: BrowserTab) {
+  tab.set_gpu_drawing(true)
+  wait(200ms)
+  tab.set_gpu_drawing(false)
+}
+
+pub fn color_in(tab: BrowserTab, pad: Str, x: F64, y: F64) -> TestColor {
+  (box, canvas) = (tab.bounding_box(css(pad)), tab.bounding_box(css("canvas")))
   bucket = box.width / 56
   tab.color_at(css("canvas"), box.x - canvas.x + x * bucket, box.y - canvas.y + y * bucket)
 }
@@ -114,36 +183,4 @@ fn in_buckets(sensor: BoundingBox, x: F32, y: F32, width: F32, height: F32) -> B
     width: F64(width) * bucket,
     height: F64(height) * bucket,
   }
-}
-
-// The ledger's figures: collected, on the sensor, read out and drained. They leave out the picture
-// that the page opens with.
-pub fn ledger(tab: BrowserTab) -> List<Int> {
-  opening = World().sensor
-  before = [opening.collected, 0, opening.read_out, opening.drained]
-  shown = tab.texts(css(".ledger dd"))
-  List.filled_by(4, k => (shown[k].replace(",", "").to_int() else panic("no number")) - before[k])
-}
-
-pub fn expose_for(tab: BrowserTab, time: Duration) {
-  tab.click("Open shutter")
-  wait(time)
-  tab.click("Close shutter")
-  wait(500ms)
-}
-
-// Drags a tool down column 12. Rows count from 1, as the page's words do.
-pub fn drag_down(tab: BrowserTab, tool: Str, from_row: F64, to_row: F64) {
-  tab.click(tool)
-  point_in(tab, "#sensor", 11.5, from_row - 0.5)
-  tab.pointer_down()
-  point_in(tab, "#sensor", 11.5, to_row - 0.5)
-  tab.pointer_up()
-}
-
-pub fn mark(tab: BrowserTab, tool: Str, x: F64, y: F64) {
-  tab.click(tool)
-  point_in(tab, "#sensor", x, y)
-  tab.pointer_down()
-  tab.pointer_up()
 }
