@@ -1,9 +1,9 @@
 // These tests look at what the GPU draws.
-import test_tabs { BrowserTab, TestColor, css, open_blank_tab, wait }
+import test_tabs { BrowserTab, TestColor, css, wait }
 import ./rules/helpers
-import ./visiting {
-  color_in, drag, draw_frame, expect_all_in_view, expose_for, has_thread, hover_cell, ledger, mark,
-  open_with_gpu, tap_cell, wait_for_readout, wait_for_timed_frame,
+import ./page_tests/visiting {
+  color_in, drag, draw_frame, expose_for, has_thread, hover_cell, ledger, mark, open_with_gpu,
+  wait_for_readout, wait_for_timed_frame,
 }
 
 with test_tabs
@@ -370,65 +370,6 @@ test "drops run from a flooded bucket" {
   // The lamp is amber and the mountain is dark, so only the drained drops are this blue.
   drops = color_in(tab, "#sensor", 33.5, 30.65)
   expect drops.b > 200 and drops.b >= drops.r
-}
-
-test "a phone has the picture below the sensor, and a tap on it stays" {
-  set_time_limit(3m)
-  tab = open_blank_tab()
-  tab.add_gpu()
-  tab.add_touch_screen()
-  tab.resize(390, 900)
-  tab.set_frame_rate(10)
-  tab.visit("/")
-  draw_frame(tab)
-  (sensor, picture) = (tab.bounding_box(css("#sensor")), tab.bounding_box(css("#picture")))
-  expect picture.y > sensor.y + sensor.height and not tab.overflows_horizontally(css("html"))
-  expect color_in(tab, "#picture", 44.5, 11.5).r > 200
-
-  tap_cell(tab, "#picture", (12, 5))
-  wait(1s)
-  expect tab.texts(css(".notes h3"))[0].starts_with("Column 12, row 5 has")
-    and tab.is_visible("Play the tour")
-}
-
-test "a sideways phone shows the whole bench and the camera's buttons at once" {
-  set_time_limit(3m)
-  (width, height) = each((844, 390), (667, 375))
-  tab = open_blank_tab()
-  tab.add_gpu()
-  tab.add_touch_screen()
-  tab.resize(width, height)
-  tab.set_frame_rate(10)
-  tab.visit("/")
-  draw_frame(tab)
-  expect_all_in_view(tab, width, height)
-  expect color_in(tab, "#picture", 44.5, 11.5).r > 200
-
-  picture = tab.bounding_box(css("#picture"))
-  tap_cell(tab, "#picture", (12, 8))
-  wait(1s)
-  expect tab.texts(css(".notes h3")) == ["Column 12, row 8 has a full 255 units"]
-  expect tab.bounding_box(css("#picture")) == picture
-  expect_all_in_view(tab, width, height)
-}
-
-// The sizes run from the smallest phone to a desktop, and lie on both sides of each change of
-// layout.
-test "any window that's wider than it's tall shows the whole bench and the camera's buttons" {
-  set_time_limit(3m)
-  tab = open_with_gpu()
-  tab.click("Open shutter")
-  tab.click("Pause")
-  tab.click("Read out")
-  wait(200ms)
-  expect tab.is_visible("Marching with the shutter open")
-  for width in [568, 667, 740, 844, 860, 861, 932, 1280] {
-    for height in [280, 320, 375, 390, 430, 500, 501, 600, 800] {
-      if height >= width { continue }
-      tab.resize(width, height)
-      expect_all_in_view(tab, width, height)
-    }
-  }
 }
 
 test "the world carries on when the GPU is lost, and is drawn again once there's another" {

@@ -1,7 +1,7 @@
 // These tests choose a pixel with a finger, and see what lets go of it.
 import random
 import test_tabs { BoundingBox, BrowserTab, becomes_true, css, wait }
-import ./visiting {
+import ./page_tests/visiting {
   Square, color_in, draw_frame, hover_cell, middle_in_page, open_idle, open_with_gpu, put_finger,
   slide, tap_cell, tap_over, title, wait_for_readout, wait_for_timed_frame,
 }

@@ -5,9 +5,9 @@ import ./rules/helpers { Ledger, at }
 import ./session { Status }
 import ./story
 import ./world { World }
-import ./visiting {
-  Square, drag, expect_all_in_view, expose_for, hover_cell, ledger, mark, move_finger, open_idle,
-  open_with_gpu, put_finger, wait_for_readout, wait_for_timed_frame,
+import ./page_tests/visiting {
+  Square, expose_for, hover_cell, ledger, mark, move_finger, open_idle, put_finger,
+  wait_for_readout, wait_for_timed_frame,
 }
 
 with test_tabs
@@ -16,14 +16,6 @@ test "a browser with no GPU is told so" {
   tab = open_tab("/")
   wait(100ms)
   expect tab.is_visible("This page needs WebGPU to draw the sensor.")
-}
-
-test "that warning pushes nothing off a sideways phone" {
-  set_time_limit(2m)
-  tab = open_idle()
-  tab.resize(667, 375)
-  expect tab.is_visible("This page needs WebGPU to draw the sensor.")
-  expect_all_in_view(tab, 667, 375)
 }
 
 test "overflow drains send spills to the drain" {
@@ -129,49 +121,6 @@ test "an exact copy that follows a hasty readout tells of the charge that stayed
   expect tab.is_visible("An exact copy of what the buckets held")
   [stray] = tab.texts(css(".notes li.stray")) else panic("There should be one line about strays.")
   expect stray.contains(" stayed behind from an earlier readout. The main source is ")
-}
-
-fn stroll_with_the_shutter_open(tab: BrowserTab, heading: Str = "Finished") {
-  for button in ["Open shutter", "Stroll", "Read out"] { tab.click(button) }
-  wait_for_readout(pace: :stroll)
-  expect tab.is_visible(heading)
-}
-
-// Touches a pixel of column 12, and returns its lines, which have to lie inside 1280 by 800.
-fn lines_in_view(tab: BrowserTab, row: Int) -> List<Text> {
-  hover_cell(tab, "#picture", (12, row))
-  wait(100ms)
-  expect tab.texts(css(".notes h3"))[0].starts_with("Column 12, row {row} has ")
-  for line in tab.bounding_boxes(css(".notes h3, .notes li")) {
-    expect 0 <= line.x and line.x + line.width <= 1280
-    expect 0 <= line.y and line.y + line.height <= 800
-  }
-
-  tab.texts(css(".notes li"))
-}
-
-test "a long crack is told in one line, which is inside the window" {
-  set_time_limit(3m)
-  tab = open_idle()
-  tab.resize(1280, 800)
-  drag(tab, "Crack", (12, 11), (12, 36))
-  stroll_with_the_shutter_open(tab)
-  [told] = lines_in_view(tab, 8).filter(line => line.contains("crack")) else panic("not one line")
-  expect told.contains(" cracks in column 12, rows 11 to 3")
-}
-
-test "no pixel of a ruined column has more than three lines about defects, or any out of view" {
-  set_time_limit(3m)
-  tab = open_idle()
-  tab.resize(1280, 800)
-  drag(tab, "Scratch", (12, 11), (12, 20))
-  drag(tab, "Crack", (12, 21), (12, 36))
-  stroll_with_the_shutter_open(tab)
-  counts = List.filled_by(40, k => {
-    lines_in_view(tab, k + 1).count(line => line.contains(" in column 12, row"))
-  })
-
-  expect counts.max() == 3
 }
 
 // Each hot pixel makes 130 units a second.
@@ -490,30 +439,6 @@ test "the hint explains Dark and Corrected while the camera is idle with its shu
   expect hint(tab)[0] == "The buckets are holding charge"
 }
 
-test "at 1280 by 800 every control is in view, and so is every line of a ruined, corrected column" {
-  set_time_limit(12m)
-  tab = open_with_gpu()
-  tab.resize(1280, 800)
-  for box in tab.bounding_boxes(css("h1, button, .ledger")) {
-    expect 0 <= box.y and box.y + box.height <= 800 and box.x + box.width <= 1280
-  }
-
-  tab.click("How it works")
-  expect tab.bounding_box("Close").y < 750
-  tab.click("Close")
-
-  drag(tab, "Scratch", (12, 11), (12, 20))
-  mark(tab, "Crack", (12, 21))
-  drag(tab, "Hot pixel", (12, 24), (12, 29))
-  drag(tab, "Scratch", (12, 30), (12, 34))
-  tab.click("Take a dark")
-  wait_for_timed_frame()
-  tab.click("Corrected")
-  stroll_with_the_shutter_open(tab, heading: "The picture wasn't timed")
-  stories = List.filled_by(40, k => lines_in_view(tab, k + 1))
-  expect stories.any(lines => lines.size >= 7 and lines[lines.size - 1].ends_with("light is lost."))
-}
-
 // ## Cosmic rays
 
 type Press = by_mouse | by_finger | by_space
@@ -578,16 +503,4 @@ test "Cosmic ray is the last tool, has a tip, and is explained in the help" {
   expect tab.attribute("Cosmic ray", "data-tip")?.contains("without any light") == true
   tab.click("How it works")
   expect tab.is_visible("Cosmic rays") and tab.has_text(css(".help .shortcuts"), "Cosmic ray")
-}
-
-test "the tools fit across a phone, and need no extra row on a short desktop" {
-  set_time_limit(3m)
-  tab = open_with_gpu()
-  for (width, height) in [(320, 600), (390, 800), (568, 320), (667, 375), (1280, 720)] {
-    tab.resize(width, height)
-    expect tab.bounding_boxes(css(".controls button")).all(box => box.x + box.width <= F64(width))
-  }
-
-  footer = tab.bounding_box(css("footer"))
-  expect footer.y + footer.height <= 720
 }

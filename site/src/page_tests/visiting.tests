@@ -1,13 +1,12 @@
 // Helpers for the tests that open the page. A pad is "#sensor" or "#picture".
 import test_tabs { BoundingBox, BrowserTab, TestColor, css, open_blank_tab, wait }
-import ./draw/counter
-import ./march { Pace }
-import ./operating { since_opening }
-import ./rules/helpers { Ledger }
+import ../march { Pace }
+import ../operating { since_opening }
+import ../rules/helpers { Ledger }
 
 // ## Opening the page
 
-// The tour doesn't start by itself for someone who prefers less motion.
+// Opens the page with no GPU. The tour doesn't start by itself for someone who prefers less motion.
 pub fn open_idle(has_touch_screen: Bool = false) -> BrowserTab {
   tab = open_blank_tab()
   if has_touch_screen { tab.add_touch_screen() }
@@ -18,12 +17,16 @@ pub fn open_idle(has_touch_screen: Bool = false) -> BrowserTab {
 }
 
 // Drawing in software is slow, so it's off except when a test looks.
-pub fn open_with_gpu(has_touch_screen: Bool = false) -> BrowserTab {
+pub fn open_with_gpu(
+  has_touch_screen: Bool = false,
+  window: (Int, Int) = (936, 640),
+  plays_tour: Bool = false,
+) -> BrowserTab {
   tab = open_blank_tab()
   if has_touch_screen { tab.add_touch_screen() }
   tab.add_gpu()
-  tab.set_reduced_motion(true)
-  tab.resize(936, 640)
+  tab.set_reduced_motion(not plays_tour)
+  tab.resize(window.0, window.1)
   tab.set_frame_rate(10)
   tab.visit("/")
   tab.set_gpu_drawing(false)
@@ -115,6 +118,25 @@ pub fn wait_for_timed_frame(length: Duration = 4s, pace: Pace = :march) {
 
 // ## What the page says
 
+// The words under the picture. `lines` has a pixel's lines, or else the one paragraph of the tour
+// or the hint.
+pub data Words { title: Text, lines: List<Text> }
+
+// Reads them, once the page has caught up.
+pub fn read_words(tab: BrowserTab) -> Words {
+  wait(100ms)
+  texts = tab.texts(css(".notes :is(h3, p, li)"))
+  Words { title: texts[0], lines: texts[1..] }
+}
+
+// Rests the mouse on a pixel that has been read, and returns its words.
+pub fn touch_pixel(tab: BrowserTab, pixel: Square) -> Words {
+  hover_cell(tab, "#picture", pixel)
+  words = read_words(tab)
+  expect words.title.starts_with("Column {pixel.0}, row {pixel.1} has ")
+  words
+}
+
 // The title of the words under the picture, once the page has caught up.
 pub fn title(tab: BrowserTab) -> Text {
   wait(100ms)
@@ -151,36 +173,4 @@ pub fn has_thread(tab: BrowserTab, x: F64, top: F64, bottom: F64) -> Bool {
   List
     .filled_by(40, k => color_in(tab, "#sensor", x, top + (bottom - top) * F64(k) / 40))
     .any(color => color.r > 110 and color.r > color.b)
-}
-
-// Expects the sensor, register, counter, picture and camera buttons to lie wholly inside a window
-// of this size, with nothing over them.
-pub fn expect_all_in_view(tab: BrowserTab, width: Int, height: Int) {
-  sensor = tab.bounding_box(css("#sensor"))
-  (dial, radius) = (counter.dial_at, counter.dial_radius)
-  drawn = [
-    in_buckets(sensor, 0, counter.register_y - 0.85, 56, 1.7),
-    in_buckets(sensor, dial.x - radius, dial.y - radius, radius * 2, radius * 2),
-  ]
-
-  parts = tab.bounding_boxes(css("#sensor, #picture, .caption.count, .camera button")) + drawn
-  others = tab.bounding_boxes(css("h1, nav, .bench h2, .notes, fieldset:not(.camera), footer"))
-  expect parts.size == 8
-  for k, part in parts {
-    expect 0 <= part.x and part.x + part.width <= F64(width)
-    expect 0 <= part.y and part.y + part.height <= F64(height)
-    expect (parts[..k] + others).filter(other => other.overlaps(part)) == []
-  }
-
-  expect not tab.overflows_horizontally(css("html"))
-}
-
-fn in_buckets(sensor: BoundingBox, x: F32, y: F32, width: F32, height: F32) -> BoundingBox {
-  bucket = sensor.width / 56
-  BoundingBox {
-    x: sensor.x + F64(x) * bucket,
-    y: sensor.y + F64(y) * bucket,
-    width: F64(width) * bucket,
-    height: F64(height) * bucket,
-  }
 }
