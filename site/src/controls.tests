@@ -12,12 +12,6 @@ import ./page_tests/visiting {
 
 with test_tabs
 
-test "a browser with no GPU is told so" {
-  tab = open_tab("/")
-  wait(100ms)
-  expect tab.is_visible("This page needs WebGPU to draw the sensor.")
-}
-
 test "overflow drains send spills to the drain" {
   set_time_limit(2m)
   tab = open_idle()

@@ -1,4 +1,5 @@
-// These tests check what's marked for a touched pixel, with no GPU. app.tests sees that it's drawn.
+// These tests check what's marked for a touched pixel, with no GPU. page_tests/rings.tests sees
+// that it's drawn.
 import shading { Camera2d }
 import ../rules/charge { Unit }
 import ../rules/helpers { at, read_all, snap }

@@ -1,9 +1,9 @@
-// These tests look at what the GPU draws.
-import test_tabs { BrowserTab, TestColor, css, wait }
-import ./rules/helpers
-import ./page_tests/visiting {
-  color_in, drag, draw_frame, expose_for, has_thread, hover_cell, ledger, mark, open_with_gpu,
-  wait_for_readout, wait_for_timed_frame,
+// These tests look at what the GPU draws: the night, the sensor, the tools and the picture.
+import test_tabs { TestColor, open_tab, wait }
+import ../rules/helpers { Ledger }
+import ./visiting {
+  Words, color_in, draw_frame, expose_for, has_thread, hover_cell, ledger, mark, open_with_gpu,
+  touch_pixel, wait_for_readout, wait_for_timed_frame,
 }
 
 with test_tabs
@@ -46,13 +46,13 @@ test "the buckets keep the scene once the shutter hides it, until they're flushe
   expect color_in(tab, "#sensor", 45.5, 28.5).r < 50
 
   collected = ledger(tab).collected
-  expect collected > 50_000 and ledger(tab) == helpers.Ledger { collected, on_sensor: collected }
+  expect collected > 50_000 and ledger(tab) == Ledger { collected, on_sensor: collected }
 
   tab.click("Flush")
   wait(500ms)
   draw_frame(tab)
   expect color_in(tab, "#sensor", 45.5, 11.5).r < 50
-  expect ledger(tab) == helpers.Ledger { collected, drained: collected }
+  expect ledger(tab) == Ledger { collected, drained: collected }
 }
 
 test "the rows march down through the register, and the picture builds from the bottom" {
@@ -87,7 +87,7 @@ test "the rows march down through the register, and the picture builds from the 
     and color_in(tab, "#sensor", 45.5, 32.5).r < 50
   expect tab.is_visible("An exact copy of what the buckets held")
   collected = ledger(tab).collected
-  expect ledger(tab) == helpers.Ledger { collected, read_out: collected }
+  expect ledger(tab) == Ledger { collected, read_out: collected }
 }
 
 test "the lamp glows where it's held, and floods its column" {
@@ -131,155 +131,14 @@ test "each defect shows on the sensor, and leaves its own mark on the picture" {
   expect color_in(tab, "#picture", 45.5, 11.5).r == 0
     and color_in(tab, "#picture", 44.5, 11.5).r > 200
 
-  hover_cell(tab, "#picture", (46, 12))
-  draw_frame(tab)
-  expect tab.texts(css(".notes li"))
+  expect touch_pixel(tab, (46, 12)).lines
     == ["A crack in column 46, row 31 drained 255 units on the march."]
+  draw_frame(tab)
   expect color_in(tab, "#sensor", 43.9, 30.5).b > 150
 
   tab.click("Mend all")
   draw_frame(tab)
   expect color_in(tab, "#sensor", 45.5, 30.5).g < 60 and tab.is_disabled("Mend all")
-}
-
-// Touches the picture in column 12, row 8, and returns what the page says.
-fn touch_star(tab: BrowserTab) -> List<Text> {
-  hover_cell(tab, "#picture", (12, 8))
-  draw_frame(tab)
-  tab.texts(css(".notes h3, .notes li"))
-}
-
-// Whether column 12 has a blue ring in this row: on the sensor, and in the picture.
-fn blue_rings(tab: BrowserTab, row: F64) -> List<Bool> {
-  ["#sensor", "#picture"].map(id => {
-    color = color_in(tab, id, 9.9, row - 0.5)
-    color.b > 150 and color.b > color.r + 40
-  })
-}
-
-test "a crack that's made after the picture isn't named or ringed" {
-  set_time_limit(3m)
-  tab = open_with_gpu()
-  words = touch_star(tab)
-  expect words[0] == "Column 12, row 8 has a full 255 units"
-  mark(tab, "Crack", (12, 31))
-  expect touch_star(tab) == words and not tab.is_disabled("Mend all")
-  expect blue_rings(tab, 31) == [false, false]
-}
-
-test "a black line names and rings just the crack that made it, even once that's mended" {
-  set_time_limit(12m)
-  tab = open_with_gpu()
-  expose_for(tab, 5s)
-  for row in [20, 31] { mark(tab, "Crack", (12, row)) }
-  tab.click("Rush")
-  tab.click("Read out")
-  wait(1500ms)
-  expect touch_star(tab) == ["Column 12, row 8 hasn't been read"]
-  expect blue_rings(tab, 20) == [false, false]
-
-  wait(1s)
-  tab.click("Mend all")
-  expect touch_star(tab) == [
-    "Column 12, row 8 has 0 units",
-    "A crack in column 12, row 20 drained 255 units on the march.",
-  ]
-
-  expect blue_rings(tab, 20) == [true, true] and blue_rings(tab, 31) == [false, false]
-}
-
-test "every crack that drained a pixel is ringed, and is named after the pixel's other lines" {
-  set_time_limit(3m)
-  tab = open_with_gpu()
-  expose_for(tab, 5s)
-  for row in [20, 31] { mark(tab, "Crack", (12, row)) }
-  for row in [25, 36] { mark(tab, "Hot pixel", (12, row)) }
-  tab.click("Rush")
-  tab.click("Read out")
-  wait_for_readout(pace: :rush)
-  words = touch_star(tab)
-  expect words.size == 4 and words[1].contains("joined on the march")
-  expect words[2] == "A crack in column 12, row 20 drained 255 units on the march."
-  expect words[3].starts_with("A crack in column 12, row 31 drained ")
-  expect blue_rings(tab, 20) == [true, true] and blue_rings(tab, 31) == [true, true]
-}
-
-test "a tail names its trap and rings it in pink, inside the gold ring, even once it's mended" {
-  set_time_limit(3m)
-  tab = open_with_gpu()
-  expose_for(tab, 3s)
-  mark(tab, "Scratch", (13, 32))
-  tab.click("Rush")
-  tab.click("Read out")
-  wait_for_readout(pace: :rush)
-  tab.click("Mend all")
-  hover_cell(tab, "#picture", (13, 29))
-  draw_frame(tab)
-  expect tab.texts(css(".notes li")) == [
-    "15 left a trap too late. The main source is the cabin's window, 3 rows down.",
-    "4 began right here, chiefly from the night's glow.",
-    "A trap in column 13, row 32 added 15 units on the march.",
-  ]
-
-  for id in ["#sensor", "#picture"] {
-    (pink, gold) = (color_in(tab, id, 10.95, 31.5), color_in(tab, id, 10.45, 31.5))
-    expect pink.r > 150 and pink.r > pink.b and pink.b > pink.g + 25
-    expect gold.r > 150 and gold.g > gold.b + 40
-  }
-}
-
-fn is_pink(color: TestColor) -> Bool {
-  color.r > 150 and color.r > color.b and color.b > color.g + 25
-}
-
-test "a run of traps is drawn with one outline, and no line across its cells" {
-  set_time_limit(3m)
-  tab = open_with_gpu()
-  expose_for(tab, 3s)
-  drag(tab, "Scratch", (12, 20), (12, 23))
-  tab.click("Rush")
-  tab.click("Read out")
-  wait_for_readout(pace: :rush)
-  tab.click("Mend all")
-  expect touch_star(tab).any(line => line.starts_with("4 traps in column 12, rows 20 to 23,"))
-  for id in ["#sensor", "#picture"] {
-    expect [17.9, 24.1].all(y => is_pink(color_in(tab, id, 11.5, y)))
-    for k in 0..=12 {
-      y = 19.5 + F64(k) / 4
-      expect [9.95, 11.0, 11.5].map(x => is_pink(color_in(tab, id, x, y))) == [true, false, false]
-    }
-  }
-}
-
-test "touching a streak shows where its charge began, and says so" {
-  set_time_limit(12m)
-  tab = open_with_gpu()
-  expose_for(tab, 2s)
-  mark(tab, "Hot pixel", (34, 31))
-  tab.click("Read out")
-  wait_for_readout()
-  draw_frame(tab)
-  (moon, streak) = (color_in(tab, "#picture", 45.5, 11.5), color_in(tab, "#picture", 33.5, 26.5))
-  expect color_in(tab, "#sensor", 31.9, 30.5).r < 60 and not has_thread(tab, 50, 18, 23)
-
-  hover_cell(tab, "#picture", (34, 3))
-  draw_frame(tab)
-  expect tab.texts(css(".notes li"))[0]
-    .ends_with(" joined on the march. The main source is a hot pixel, 28 rows down.")
-
-  // The hot pixel is ringed in gold, and the picture fades everywhere but along its streak.
-  for id in ["#sensor", "#picture"] {
-    ring = color_in(tab, id, 31.9, 30.5)
-    expect ring.r > 120 and ring.r > ring.b + 40
-  }
-
-  expect has_thread(tab, 50, 18, 23)
-  expect color_in(tab, "#picture", 45.5, 11.5).r < moon.r - 40
-  expect color_in(tab, "#picture", 33.5, 26.5).r >= streak.r
-
-  tab.hover("Flush")
-  wait(200ms)
-  expect tab.count(css(".notes li")) == 0
 }
 
 test "Dark shows a streak alone, and Corrected is drawn without it, and rings its hot pixel in red" {
@@ -302,12 +161,12 @@ test "Dark shows a streak alone, and Corrected is drawn without it, and rings it
   expect dark[0].r > dark[0].b + 20 and dark[1].b == 0 and dark[2].r == 0
   expect corrected[0].r < corrected[0].b and corrected[1..] == raw[1..]
 
-  hover_cell(tab, "#picture", (31, 28))
+  words = touch_pixel(tab, (31, 28))
+  expect words.title.ends_with(" left")
+    and words.lines[2].starts_with("The dark frame takes away 2")
   draw_frame(tab)
-  expect tab.texts(css(".notes h3"))[0].ends_with(" left")
-  expect tab.texts(css(".notes li"))[2].starts_with("The dark frame takes away 2")
-  for id in ["#sensor", "#picture"] {
-    (red, gold) = (color_in(tab, id, 28.95, 30.5), color_in(tab, id, 28.45, 30.5))
+  for pad in ["#sensor", "#picture"] {
+    (red, gold) = (color_in(tab, pad, 28.95, 30.5), color_in(tab, pad, 28.45, 30.5))
     expect red.r > 150 and red.g < 100 and red.b < 100
     expect gold.r > 150 and gold.g > gold.b + 40 and gold.g > 120
   }
@@ -321,21 +180,23 @@ test "a strike shows as four violet buckets, and then as four violet pixels" {
   set_time_limit(3m)
   tab = open_with_gpu()
   mark(tab, "Cosmic ray", (10, 10))
-  for id in ["#sensor", "#picture"] {
-    if id == "#picture" {
+  for pad in ["#sensor", "#picture"] {
+    if pad == "#picture" {
       for button in ["Rush", "Read out"] { tab.click(button) }
       wait_for_readout(pace: :rush)
     }
 
     draw_frame(tab)
-    expect [8.5, 9.5, 10.5, 11.5, 12.5, 13.5].map(k => is_violet(color_in(tab, id, k, k + 0.1)))
+    expect [8.5, 9.5, 10.5, 11.5, 12.5, 13.5].map(k => is_violet(color_in(tab, pad, k, k + 0.1)))
       == [false, true, true, true, true, false]
   }
 
-  hover_cell(tab, "#picture", (13, 13))
+  expect touch_pixel(tab, (13, 13)) == Words {
+    title: "Column 13, row 13 has 120 units",
+    lines: ["120 began right here, chiefly from a cosmic ray."],
+  }
+
   draw_frame(tab)
-  expect tab.texts(css(".notes h3, .notes li"))
-    == ["Column 13, row 13 has 120 units", "120 began right here, chiefly from a cosmic ray."]
   gold = color_in(tab, "#sensor", 10.9, 12.5)
   expect gold.r > 120 and gold.r > gold.b + 40
 }
@@ -370,6 +231,14 @@ test "drops run from a flooded bucket" {
   // The lamp is amber and the mountain is dark, so only the drained drops are this blue.
   drops = color_in(tab, "#sensor", 33.5, 30.65)
   expect drops.b > 200 and drops.b >= drops.r
+}
+
+// ## With no GPU
+
+test "a browser with no GPU is told so" {
+  tab = open_tab("/")
+  wait(100ms)
+  expect tab.is_visible("This page needs WebGPU to draw the sensor.")
 }
 
 test "the world carries on when the GPU is lost, and is drawn again once there's another" {
