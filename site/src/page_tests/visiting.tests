@@ -137,11 +137,17 @@ pub fn touch_pixel(tab: BrowserTab, pixel: Square) -> Words {
   words
 }
 
-// The title of the words under the picture, once the page has caught up.
-pub fn title(tab: BrowserTab) -> Text {
-  wait(100ms)
-  tab.texts(css(".notes h3"))[0]
+// What the sensor's heading says that it's doing.
+pub fn sensor_says(tab: BrowserTab) -> Text { tab.texts(css(".sensor h2 span"))[0] }
+
+// The picture's title and its heading.
+pub fn picture_says(tab: BrowserTab) -> Text {
+  heading = tab.texts(css(".picture h2 span"))[0]
+  "{tab.texts(css(".picture h2"))[0].replace(" {heading}", "")}: {heading}"
 }
+
+// The pace, tool, length and view that are chosen, in that order.
+pub fn choices(tab: BrowserTab) -> List<Text> { tab.texts(css(".controls [aria-pressed=true]")) }
 
 // The ledger's figures, without the picture that the page opens with.
 pub fn ledger(tab: BrowserTab) -> Ledger {

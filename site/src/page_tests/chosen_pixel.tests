@@ -1,9 +1,9 @@
-// These tests choose a pixel with a finger, and see what lets go of it.
+// These tests choose a pixel, and see what lets go of it.
 import random
 import test_tabs { BoundingBox, BrowserTab, becomes_true, css, wait }
-import ./page_tests/visiting {
-  Square, color_in, draw_frame, hover_cell, middle_in_page, open_idle, open_with_gpu, put_finger,
-  slide, tap_cell, tap_over, title, wait_for_readout, wait_for_timed_frame,
+import ./visiting {
+  Square, choices, color_in, draw_frame, hover_cell, middle_in_page, open_idle, open_with_gpu,
+  put_finger, read_words, slide, tap_cell, tap_over, wait_for_readout, wait_for_timed_frame,
 }
 
 with test_tabs
@@ -15,7 +15,7 @@ type Way = by_tap | by_slide
 
 fn choose(tab: BrowserTab, way: Way) {
   slide(tab, "#picture", if way == :by_slide { (20, 20) } else { (12, 7) }, (12, 7))
-  expect title(tab) == chosen
+  expect read_words(tab).title == chosen
 }
 
 test "the hints come back after a finger has slid over the picture" {
@@ -23,17 +23,15 @@ test "the hints come back after a finger has slid over the picture" {
   tab = open_idle(has_touch_screen: true)
   choose(tab, :by_slide)
   tab.tap("Cosmic ray")
-  expect title(tab) == idle
+  expect read_words(tab).title == idle
 
   tab.tap("Take a dark")
   tab.tap(css("#sensor"))
-  wait(100ms)
-  expect tab.texts(css(".notes p"))
-    == ["A dark holds only heat here, so a cosmic ray can't strike it."]
+  expect read_words(tab).lines == ["A dark holds only heat here, so a cosmic ray can't strike it."]
 
   wait_for_timed_frame()
   tab.tap("Corrected")
-  expect title(tab) == "The dark is subtracted"
+  expect read_words(tab).title == "The dark is subtracted"
 }
 
 // Whether there's a gold ring round that pixel's cell of the sensor.
@@ -51,7 +49,7 @@ test "Escape, or a drag on the sensor, takes a chosen pixel's words and rings aw
     choose(tab, way)
     expect has_ring(tab)
     if is_escape { tab.press("escape") } else { slide(tab, "#sensor", (30, 30), (40, 25)) }
-    expect title(tab) == idle and not has_ring(tab)
+    expect read_words(tab).title == idle and not has_ring(tab)
   }
 }
 
@@ -64,7 +62,7 @@ test "Escape lets go of a pixel even while a tooltip is showing" {
   wait(400ms)
   expect tab.is_visible("Drain all of the charge")
   tab.press("escape")
-  expect title(tab) == idle
+  expect read_words(tab).title == idle
 }
 
 test "scrolling the page by a drag on a pixel's words leaves it chosen" {
@@ -76,7 +74,7 @@ test "scrolling the page by a drag on a pixel's words leaves it chosen" {
   tab.finger_down(css(".picture"), 100.0, 260.0)
   tab.finger_move(css(".picture"), 100.0, 160.0)
   tab.finger_up()
-  expect title(tab) == chosen and tab.bounding_box(css("#picture")).y < top - 50
+  expect read_words(tab).title == chosen and tab.bounding_box(css("#picture")).y < top - 50
 }
 
 test "a tap on any control lets go of the pixel that a finger chose" {
@@ -88,9 +86,9 @@ test "a tap on any control lets go of the pixel that a finger chose" {
   controls = css("button, label")
   for k in 0..tab.count(controls) {
     slide(tab, "#picture", if way == :by_slide { (20, 20) } else { (2, 39) }, (2, 39))
-    expect title(tab).starts_with("Column 2, row 39 ")
+    expect read_words(tab).title.starts_with("Column 2, row 39 ")
     tap_over(tab, tab.bounding_boxes(controls)[k])
-    expect not title(tab).starts_with("Column ")
+    expect not read_words(tab).title.starts_with("Column ")
   }
 }
 
@@ -138,7 +136,7 @@ test "whatever is done in whatever order, a finger's pixel stays until something
     deed = Deed.all[rng.below(if expected is none { 3 } else { Deed.all.size })]
     expected = deed.perform(tab, (3 + rng.below(40), 25 + rng.below(8)), expected)
     start = if expected is some((column, row)) { "Column {column}, row {row} " } else { idle }
-    expect (deed, title(tab).first_bytes(start.size)) == (deed, start)
+    expect (deed, read_words(tab).title.first_bytes(start.size)) == (deed, start)
   }
 }
 
@@ -156,12 +154,12 @@ test "a pixel that's still being touched isn't let go of" {
   slide(tab, "#sensor", (30, 30), (40, 25))
   tab.press("escape")
   tab.press_in("Crack", "enter")
-  expect title(tab) == chosen
+  expect read_words(tab).title == chosen
 }
 
 // ## A pixel's words
 
-fn pace(tab: BrowserTab) -> Text { tab.texts(css(".controls [aria-pressed=true]"))[0] }
+fn pace(tab: BrowserTab) -> Text { choices(tab)[0] }
 
 // A tablet with a picture whose column 12 has long accounts.
 fn open_scratched_tablet() -> BrowserTab {
@@ -180,14 +178,14 @@ test "a tap on a pixel's words doesn't choose the pace that's under them" {
   set_time_limit(8m)
   tab = open_scratched_tablet()
   tap_cell(tab, "#picture", (12, 10))
-  expect title(tab).starts_with("Column 12, row 10 ")
+  expect read_words(tab).title.starts_with("Column 12, row 10 ")
   pause = tab.bounding_box("Pause")
   expect tab.bounding_box(css(".notes")).overlaps(pause)
   draw_frame(tab)
   dimmed = color_in(tab, "#picture", 45.5, 11.5)
 
   tap_over(tab, pause)
-  expect title(tab) == "Collecting light" and pace(tab) == "March"
+  expect read_words(tab).title == "Collecting light" and pace(tab) == "March"
   draw_frame(tab)
   expect color_in(tab, "#picture", 45.5, 11.5).r > dimmed.r + 40
   tap_over(tab, pause)
@@ -240,9 +238,9 @@ test "a press on the words of the user's pixel lets go of it, and works no contr
   for box in covered(tab) {
     tap_cell(tab, "#picture", (12, if is_by_keys { 11 } else { 10 }))
     if is_by_keys { tab.press("up") }
-    expect title(tab).starts_with("Column 12, row 10 ")
+    expect read_words(tab).title.starts_with("Column 12, row 10 ")
     presser.press(tab, box, () => wait(200ms))
-    expect title(tab) == "Collecting light" and settings(tab) == before
+    expect read_words(tab).title == "Collecting light" and settings(tab) == before
   }
 }
 
@@ -253,15 +251,15 @@ test "a press on the words of the tour's pixel does nothing, even if they go bef
   tab.resize(1024, 600)
   tab.tap("Dark frames")
   expect becomes_true(60s, () => tab.count(css(".notes li")) > 0)
-  (pixel, before, boxes) = (title(tab), settings(tab), covered(tab))
+  (pixel, before, boxes) = (read_words(tab).title, settings(tab), covered(tab))
   for box in boxes {
     presser.press(tab, box, () => {})
-    expect title(tab) == pixel and settings(tab) == before
+    expect read_words(tab).title == pixel and settings(tab) == before
   }
 
   presser.press(tab, boxes[0], () => {
     expect becomes_true(6s, () => tab.count(css(".notes li")) == 0)
   })
 
-  expect title(tab) == "Taking the heat away" and settings(tab) == before
+  expect read_words(tab).title == "Taking the heat away" and settings(tab) == before
 }
