@@ -5,6 +5,7 @@ import ./hand { Tool }
 import ./places { center_of }
 import ./rules/charge { Mishap, Source, count_units }
 import ./rules/grid { Cell }
+import ./rules/helpers { at }
 import ./rules/trace
 import ./story { Story }
 
@@ -200,6 +201,27 @@ test "the tour neither points elsewhere nor moves on while the user is looking a
   show.handle(:order(:touch_pixel(100)))
   run_for(edit show, 20)
   expect show.tour?.lesson == lesson and show.world.touched_pixel == 100
+}
+
+test "after the user's look, the tour points at its pixel again for the time that it had left" {
+  set_time_limit(2m)
+  var show = touring(:haste)
+  while show.world.touched_pixel is none { show.step() }
+  expect show.world.touched_pixel == at(46, 2)
+  expect show.world.story_of(at(46, 2)).title == "Column 46, row 2 has 89 units"
+
+  // It has pointed for one step already.
+  for _ in 1..2 * world.steps_per_second { show.step() }
+  show.handle(:order(:touch_pixel(100)))
+  run_for(edit show, 10)
+  show.handle(:order(:touch_pixel(none)))
+  for _ in 0..4 * world.steps_per_second {
+    show.step()
+    expect show.world.touched_pixel == at(46, 2)
+  }
+
+  show.step()
+  expect show.tour?.lesson == :traps and show.world.touched_pixel is none
 }
 
 // Plays a lesson until it points at a pixel, with the mouse on the picture for a minute of it.

@@ -169,3 +169,24 @@ test "a ray during a readout joins the march if the shutter is open, and otherwi
     expect gained(world) == Ledger {}
   }
 }
+
+test "a ray behind a paused march leaves an exact copy, and stays behind for the next" {
+  var world = World()
+  world.obey(:read_out)
+  while world.sensor.readout.cells_taken() < 20 * grid.columns { world.step() }
+  world.obey(:pace(:pause))
+  for row in [1, 30] {
+    strike(edit world, at(10, row))
+    expect gained(world).collected == 480
+  }
+
+  world.obey(:pace(:march))
+  finish(edit world)
+  expect world.camera.caption(world.sensor) == :exact and count_units(world.shown().picture) == 0
+  expect gained(world) == Ledger { collected: 480, on_sensor: 480 }
+
+  read_out(edit world)
+  expect world.camera.caption(world.sensor) == :exact
+  expect told(world, at(10, 21))[1..]
+    == ["120 stayed behind from an earlier readout. The main source is a cosmic ray, 20 rows up."]
+}

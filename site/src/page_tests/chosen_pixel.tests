@@ -2,14 +2,17 @@
 import random
 import test_tabs { BoundingBox, BrowserTab, becomes_true, css, wait }
 import ./visiting {
-  Square, choices, color_in, draw_frame, hover_cell, middle_in_page, open_idle, open_with_gpu,
-  put_finger, read_words, slide, tap_cell, tap_over, wait_for_readout, wait_for_timed_frame,
+  Square, choices, color_in, draw_frame, hover_cell, middle_in_page, move_finger, open_idle,
+  open_with_gpu, put_finger, read_words, slide, tap_cell, tap_over, wait_for_readout,
+  wait_for_timed_frame,
 }
 
 with test_tabs
 
 const chosen = "Column 12, row 7 has a full 255 units"
 const idle = "The buckets are empty"
+
+// ## A finger
 
 type Way = by_tap | by_slide
 
@@ -32,6 +35,17 @@ test "the hints come back after a finger has slid over the picture" {
   wait_for_timed_frame()
   tab.tap("Corrected")
   expect read_words(tab).title == "The dark is subtracted"
+}
+
+test "a slide that ends off the picture chooses no pixel, and doesn't bring back the last one" {
+  set_time_limit(2m)
+  tab = open_idle(has_touch_screen: true)
+  choose(tab, :by_tap)
+  put_finger(tab, "#picture", (20, 20))
+  expect read_words(tab).title == "Column 20, row 20 has 43 units"
+  move_finger(tab, "#picture", (20, -3))
+  tab.finger_up()
+  expect read_words(tab).title == idle
 }
 
 // Whether there's a gold ring round that pixel's cell of the sensor.
@@ -155,6 +169,38 @@ test "a pixel that's still being touched isn't let go of" {
   tab.press("escape")
   tab.press_in("Crack", "enter")
   expect read_words(tab).title == chosen
+}
+
+// ## The arrow keys
+
+test "the arrows choose a pixel, and Escape or Tab lets go of it" {
+  set_time_limit(2m)
+  tab = open_idle()
+  tab.focus(css("#picture"))
+  expect read_words(tab).title == idle
+  for (key, title) in [
+    ("left", "Column 28, row 21 has 43 units"),
+    ("escape", idle),
+    ("up", "Column 28, row 20 has 40 units"),
+    ("tab", idle),
+  ] {
+    tab.press(key)
+    expect read_words(tab).title == title
+  }
+}
+
+test "Escape closes a tooltip before it lets go of the pixel that the arrows chose" {
+  set_time_limit(2m)
+  tab = open_idle()
+  tab.press_in(css("#picture"), "left")
+  tab.hover("Flush")
+  wait(400ms)
+  expect tab.is_visible("Drain all of the charge")
+  tab.press("escape")
+  expect read_words(tab).title == "Column 28, row 21 has 43 units"
+  expect not tab.is_visible("Drain all of the charge")
+  tab.press("escape")
+  expect read_words(tab).title == idle
 }
 
 // ## A pixel's words

@@ -3,7 +3,8 @@ import test_tabs { BrowserTab, css, open_tab, wait }
 import ../help
 import ../session { Status }
 import ./visiting {
-  Square, choices, hover_cell, ledger, open_idle, sensor_says, touch_pixel, wait_for_readout,
+  Square, Words, choices, hover_cell, ledger, open_idle, picture_says, read_words, sensor_says,
+  touch_pixel, wait_for_readout, wait_for_timed_frame,
 }
 
 with test_tabs
@@ -74,6 +75,50 @@ test "the keyboard can choose a length, take a shot and cancel it" {
   tab.press("f")
   wait(2s)
   expect sensor_says(tab) == "Shutter closed" and ledger(tab).read_out == 0
+}
+
+// Presses a key several times, a moment apart, and returns the choices after each.
+fn choices_after(tab: BrowserTab, key: Str, times: Int) -> List<List<Text>> {
+  List.filled_by(times, _ => {
+    tab.press(key)
+    wait(100ms)
+    choices(tab)
+  })
+}
+
+test "the brackets step through the paces, and stop at each end" {
+  set_time_limit(2m)
+  tab = open_idle()
+  expect choices_after(tab, "[", 4).map(chosen => chosen[0])
+    == ["Stroll", "Crawl", "Pause", "Pause"]
+  tab.press("r")
+  expect read_words(tab) == Words {
+    title: "The march is paused",
+    lines: ["Choose a pace to carry on, or flush the sensor to start again."],
+  }
+
+  expect picture_says(tab) == "Picture: 0 of 2,240 cells"
+  expect choices_after(tab, "]", 5).map(chosen => chosen[0])
+    == ["Crawl", "Stroll", "March", "Rush", "Rush"]
+}
+
+test "D takes a dark, V goes round the views, and T takes a shot" {
+  set_time_limit(2m)
+  tab = open_idle()
+  tab.press("d")
+  expect read_words(tab) == Words {
+    title: "Taking a dark",
+    lines: ["The shutter stays closed, so only heat can fill the buckets. Flush to cancel."],
+  }
+
+  wait_for_timed_frame()
+  expect choices(tab)[3] == "Dark"
+  expect choices_after(tab, "v", 3).map(chosen => chosen[3]) == ["Corrected", "Raw", "Dark"]
+  tab.press("t")
+  expect read_words(tab) == Words {
+    title: "Taking a shot",
+    lines: ["The shutter will close by itself, and the readout will follow. Flush to cancel."],
+  }
 }
 
 test "no run of clicks and keys breaks the page" {
@@ -158,4 +203,15 @@ test "however the keyboard came to its place, Space marks the cell that's outlin
   wait_for_readout(pace: :rush)
   expect touch_pixel(tab, outlined).lines[0]
     .ends_with("began right here, chiefly from a hot pixel.")
+}
+
+test "Escape ends a press of Space, so the arrows then drag no tool" {
+  set_time_limit(2m)
+  tab = open_idle()
+  tab.click("Cosmic ray")
+  tab.focus(css("#sensor"))
+  tab.key_down("space")
+  for key in ["escape", "4", "left"] { tab.press(key) }
+  wait(100ms)
+  expect ledger(tab).collected == 480 and choices(tab)[1] == "Crack" and tab.is_disabled("Mend all")
 }

@@ -66,6 +66,24 @@ fn expect_words_inside(tab: BrowserTab, room: BoundingBox) {
   expect not words.overlaps(sensor) and not words.overlaps(picture)
 }
 
+test "each layout gives the sensor and the picture their widths" {
+  set_time_limit(2m)
+  tab = open_idle()
+  for ((width, height), sensor, picture) in [
+    ((1280, 800), 618.0, 508.0),
+    ((1280, 585), 392.0, 322.0),
+    ((1024, 768), 494.0, 406.0),
+    ((844, 390), 367.0, 301.0),
+    ((667, 375), 326.0, 267.0),
+    ((390, 844), 330.0, 330.0),
+    ((390, 664), 233.0, 233.0),
+  ] {
+    tab.resize(width, height)
+    expect (tab.bounding_box(css("#sensor")).width - sensor).abs() <= 1
+    expect (tab.bounding_box(css("#picture")).width - picture).abs() <= 1
+  }
+}
+
 // ## Wide windows
 
 // The sizes run from the smallest phone to a desktop, and lie on both sides of each change of
