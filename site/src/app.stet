@@ -18,9 +18,8 @@ view Page() {
         session.send(order)
       }
     }
-    on.mount={let_go_on_escape()}
-    on.click={let_go_if_on_control(event)}
-    on.pointerup={let_go_if_on_control(event)}
+    on.click={report_if_on_control(event)}
+    on.pointerup={report_if_on_control(event)}
   >
     <canvas aria-hidden="true" on.mount={session.draw_on(element)}></canvas>
     <header>
@@ -41,13 +40,8 @@ view Page() {
   </main>
 }
 
-// A tooltip that's showing would take the key before a handler heard it.
-fn let_go_on_escape() {
-  window.on_keydown(event => if event.key == "Escape" { session.ask(:let_go) }, capture: true)
-}
-
 // This hears clicks and releases, since a disabled control gets no click, and a key no release.
-fn let_go_if_on_control(event: PointerEvent) {
+fn report_if_on_control(event: PointerEvent) {
   target = browser.event_of(event.handle)?.target?.as<Element>() else return
-  if target.closest("button, label") is not none { session.ask(:let_go) }
+  if target.closest("button, label") is not none { session.report(:use_control) }
 }

@@ -5,7 +5,7 @@ import ./notes { Notes }
 import ./pad { Pad }
 import ./places { cell_under }
 import ./rules/grid { cell_count }
-import ./session { Status, send }
+import ./session { Status, report, send }
 
 pub view Bench() {
   <div class="bench">
@@ -30,7 +30,8 @@ pub view Bench() {
         id="picture"
         aria-label="The picture. Move with the arrow keys to learn where a pixel's charge began."
         on.touch={touch_picture(value)}
-        on.lift={session.ask(:keep_pixel)}
+        on.lift={report(:lift_finger)}
+        on.escape={report(:press_escape)}
       />
       <Notes/>
     </section>
@@ -42,8 +43,9 @@ fn touch_sensor(touch: Touch?) {
 }
 
 fn touch_picture(touch: Touch?) {
-  send(:touch_pixel(if touch is some(seen) { cell_under(seen.at) } else { none }))
-  if touch?.is_pressed == true { session.ask(:stop_tour) }
+  pixel = if touch is some(seen) { cell_under(seen.at) } else { none }
+  report(if pixel is some(cell) { :touch_pixel(cell) } else { :leave_picture })
+  if touch?.is_pressed == true { report(:press_picture) }
 }
 
 fn sensor_state(status: Status) -> Text {

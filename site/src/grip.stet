@@ -28,7 +28,7 @@ pub fn Grip.hear(edit self, device: Device, act: Act) -> List<Touch?> {
     :move(to) => @at = to
     :release(at) => (@at, @holder) = (at, none)
     :leave => {
-      @let_go()
+      @cancel_press()
       return [none]
     }
   }
@@ -38,4 +38,4 @@ pub fn Grip.hear(edit self, device: Device, act: Act) -> List<Touch?> {
 
 pub fn Grip.is_held(self) -> Bool { @holder is not none }
 
-pub fn Grip.let_go(edit self) { @holder = none }
+pub fn Grip.cancel_press(edit self) { @holder = none }

@@ -11,7 +11,7 @@ pub view Notes() {
     class="notes"
     class.pixel={session.touched is not none}
     role="status"
-    on.pointerup={session.ask(:dismiss_words)}
+    on.pointerup={session.report(:press_words)}
     on.touchend.prevent={}
   >
     if session.touched is some(story) {

@@ -1,11 +1,13 @@
 // A surface that the pointer or the arrow keys can move over, and press on.
+import browser
 import shading { Vec2, floor, vec2 }
 import ./grip { Act, Device, Grip, Touch }
 import ./places { sensor_size }
 
-// `on.touch` is sent none when the pointer or the focus leaves, or Escape is pressed.
-// `on.lift` follows the last touch of a finger.
-pub view Pad(on.touch: Touch?, on.lift, ...div) {
+// `on.touch` is sent none when the mouse or the focus leaves, or Escape is pressed while the pad
+// has the focus. A finger that lifts sends `on.lift` instead. `on.escape` is sent for Escape
+// anywhere on the page. What those do to the chosen pixel is decided in show.stet.
+pub view Pad(on.touch: Touch?, on.lift, on.escape, ...div) {
   var grip = Grip()
   live aim = nearest_center(@grip.at)
 
@@ -18,11 +20,16 @@ pub view Pad(on.touch: Touch?, on.lift, ...div) {
   fn nudge(x: F32, y: F32) { hear(:keys, :move(nearest_center(@aim + vec2(x, y)))) }
 
   fn leave() {
-    @grip.let_go()
+    @grip.cancel_press()
     on.touch(none)
   }
 
-  // A finger leaves whenever it's lifted, so what it last touched stays chosen.
+  // A tooltip that's showing takes Escape before the pad's own handler, but not before this.
+  fn listen_for_escape() {
+    window.on_keydown(event => if event.key == "Escape" { on.escape() }, capture: true)
+  }
+
+  // The browser says that a finger has left whenever it's lifted, so that isn't passed on.
   <div
     role="application"
     tabindex="0"
@@ -45,6 +52,7 @@ pub view Pad(on.touch: Touch?, on.lift, ...div) {
     on.keydown.space.prevent={if not event.repeat { hear(:keys, :press(@aim)) }}
     on.keyup.space={hear(:keys, :release(@aim))}
     on.keydown.escape={leave()}
+    on.mount={listen_for_escape()}
     ...
   >
     <span

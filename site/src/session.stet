@@ -7,7 +7,7 @@ import ./draw/scene
 import ./hand { Tool }
 import ./lessons { Lesson }
 import ./march { Pace }
-import ./show { Request, Show }
+import ./show { Deed, Request, Show }
 import ./story { Story }
 import ./world { Order, steps_per_second }
 
@@ -53,6 +53,8 @@ pub fn draw_on(canvas: HTMLCanvasElement) { @screen = canvas }
 pub fn ask(request: Request) { @requests.push(request) }
 
 pub fn send(order: Order) { ask(:order(order)) }
+
+pub fn report(deed: Deed) { ask(:deed(deed)) }
 
 // A browser may take its GPU away, as after a long sleep, and then have none for a while.
 task find_gpu {

@@ -1,70 +1,94 @@
-// Decides whether the tour or the user is in charge of the world.
+// Decides whether the tour or the user is in charge of the world, and who has the chosen pixel.
+// The page only reports what the user does.
 import ./lessons { Lesson }
 import ./rules/grid { Cell }
 import ./tour { Tour }
 import ./world { Order, World }
 
-// `keep_pixel` comes as a finger is lifted from the picture, and `let_go` undoes that.
-// `dismiss_words` lets go of the user's pixel however it was chosen.
-pub type Request =
-  | order(Order)
-  | start_tour(Lesson)
-  | stop_tour
-  | keep_pixel
-  | let_go
-  | dismiss_words
+pub type Request = order(Order) | start_tour(Lesson) | stop_tour | deed(Deed)
 
-// What the user has to do with the touched pixel. If it's `away`, any such pixel is the tour's.
-type Gaze = away | touching | kept
+// Something that the user does which bears on the chosen pixel. The mouse, a finger or the arrow
+// keys can `touch_pixel`, and that touch ends with `lift_finger` or `leave_picture`. The page
+// needn't report `press_sensor`, since the order that moves the hand shows it.
+pub type Deed =
+  | touch_pixel(Cell)
+  | lift_finger
+  | leave_picture
+  | press_picture
+  | press_sensor
+  | press_words
+  | press_escape
+  | use_control
 
-pub type Show { pub readonly world: World, pub readonly tour: Tour? = none, gaze: Gaze = :away }
+// Who has the chosen pixel. When the user has none, the tour is free to choose one.
+type Chooser = tour | touch | lifted_finger
+
+pub type Show {
+  pub readonly world: World,
+  pub readonly tour: Tour? = none,
+  chooser: Chooser = :tour,
+}
 
 pub fn Show.new() -> Show { Show { world: World() } }
+
+pub fn Show.step(edit self) {
+  if edit @tour is some(tour) { tour.step(edit @world, @chooser != :tour) }
+  @world.step()
+}
+
+// ## Who's in charge
 
 pub fn Show.handle(edit self, request: Request) {
   match request {
     :start_tour(lesson) => {
       @tour = Tour(lesson)
       @world.obey(:lift_hand)
-      @look_at(none)
+      @let_go()
     }
-    :stop_tour => @stop_tour()
-    :keep_pixel => if @gaze == :touching { @gaze = :kept }
-    :let_go => @let_go()
-    :dismiss_words => if @gaze != :away { @look_at(none) }
-
-    // A pixel that's kept doesn't depend on the picture's having a pointer or the focus.
-    :order(:touch_pixel(none)) if @gaze == :kept => {}
-    :order(:touch_pixel(pixel)) => @look_at(pixel)
+    :stop_tour | :deed(:press_picture) => @stop_tour()
+    :deed(deed) => @hear(deed)
 
     // Neither a pointer that's only passing over the sensor nor a locked key interrupts the tour.
     :order(:move_hand(_, false) | :lift_hand) if @tour is not none => {}
     :order(order) if not @world.allows(order) => {}
     :order(order) => {
       @stop_tour()
-      if order is :move_hand(_, true) and not @world.hand.is_pressed { @let_go() }
+      if order is :move_hand(_, true) and not @world.hand.is_pressed { @hear(:press_sensor) }
       @world.obey(order)
     }
   }
-}
-
-fn Show.look_at(edit self, pixel: Cell?) {
-  @gaze = if pixel is none { :away } else { :touching }
-  @world.obey(:touch_pixel(pixel))
-}
-
-fn Show.let_go(edit self) {
-  if @gaze == :kept { @look_at(none) }
 }
 
 // The tour leaves the sensor as it is, so that the user can carry on from there.
 fn Show.stop_tour(edit self) {
   if @tour.take() is none { return }
   @world.obey(:lift_hand)
-  if @gaze == :away { @world.obey(:touch_pixel(none)) }
+  if @chooser == :tour { @let_go() }
 }
 
-pub fn Show.step(edit self) {
-  if edit @tour is some(tour) { tour.step(edit @world, @gaze != :away) }
-  @world.step()
+// ## Who has the chosen pixel
+
+fn Show.hear(edit self, deed: Deed) {
+  match (@chooser, deed) {
+    // The user's touch outranks any other choice, for as long as it lasts.
+    (_, :touch_pixel(pixel)) => {
+      @chooser = :touch
+      @world.obey(:touch_pixel(pixel))
+    }
+    (:touch, :leave_picture | :press_words) => @let_go()
+
+    // A finger can't hover, so its pixel stays once it has lifted, until the user turns to
+    // something else. It stays even if a mouse or the focus then leaves the picture.
+    (:touch, :lift_finger) => @chooser = :lifted_finger
+    (:lifted_finger, :use_control | :press_sensor | :press_escape | :press_words) => @let_go()
+
+    // If the tour was pointing, it points again at its next step.
+    (:tour, :leave_picture) => @let_go()
+    else => {}
+  }
+}
+
+fn Show.let_go(edit self) {
+  @chooser = :tour
+  @world.obey(:touch_pixel(none))
 }

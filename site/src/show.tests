@@ -50,17 +50,18 @@ test "the first lesson is right to call its picture exact, even on a sensor that
 }
 
 // Something that the user does before choosing a lesson.
-type Deed = ask(Order) | hold(Tool, Cell) | choose(Lesson)
+type Prelude = ask(Order) | report(Deed) | hold(Tool, Cell) | choose(Lesson)
 
 test "a lesson plays the same, whatever the user was doing when it began" (
-  deeds: List<Deed>,
+  preludes: List<Prelude>,
   lesson: Lesson,
 ) {
   set_time_limit(2m)
   var clean = Show(), used = copy clean
-  for deed in deeds {
-    match deed {
+  for prelude in preludes {
+    match prelude {
       :ask(order) => used.handle(:order(order))
+      :report(deed) => used.handle(:deed(deed))
       :hold(tool, cell) => {
         used.handle(:order(:pick(tool)))
         used.handle(:order(:move_hand(center_of(cell), true)))
@@ -115,11 +116,11 @@ test "a timed frame of the tour's doesn't replace a picture that the user is loo
   while show.world.camera.steps_left() > steps_left { show.step() }
 
   shown = copy show.world.shown()
-  show.handle(:order(:touch_pixel(100)))
+  show.handle(:deed(:touch_pixel(100)))
   run_for(edit show, 10)
   expect show.world.shown() == shown
 
-  show.handle(:order(:touch_pixel(none)))
+  show.handle(:deed(:leave_picture))
   while show.world.camera.view != :corrected { show.step() }
   expect show.world.camera.caption(show.world.sensor) == :corrected(:matching)
 }
@@ -153,13 +154,13 @@ test "the tour doesn't replace a picture that the user is looking at" {
   var show = touring(:haste)
   picture = show.world.sensor.readout.picture
   run_for(edit show, 1)
-  show.handle(:order(:touch_pixel(100)))
+  show.handle(:deed(:touch_pixel(100)))
   run_for(edit show, 5)
   expect show.world.sensor.readout.picture == picture and show.world.touched_pixel == 100
 
   // It has given up that exposure, and takes it again.
   expect show.world.sensor.on_sensor() == 0 and not show.world.sensor.is_shutter_open
-  show.handle(:order(:touch_pixel(none)))
+  show.handle(:deed(:leave_picture))
   run_for(edit show, 4)
   expect show.world.sensor.is_reading
 }
@@ -168,9 +169,9 @@ test "a readout follows at once if the wait was brief, or nothing was gathering"
   (lesson, steps) = each((Lesson.haste, 20), (Lesson.defects, 20), (Lesson.traps, 600))
   var show = touring(lesson)
   for _ in 0..pictures_of(lesson, [])[0].step { show.step() }
-  show.handle(:order(:touch_pixel(100)))
+  show.handle(:deed(:touch_pixel(100)))
   for _ in 0..steps { show.step() }
-  show.handle(:order(:touch_pixel(none)))
+  show.handle(:deed(:leave_picture))
   show.step()
   expect show.world.sensor.is_reading
 }
@@ -188,7 +189,7 @@ test "stopping the tour lets go of its pixel, but not of one that the user has t
 ) {
   var show = touring(:haste)
   while show.world.touched_pixel is none { show.step() }
-  if is_users { show.handle(:order(:touch_pixel(100))) }
+  if is_users { show.handle(:deed(:touch_pixel(100))) }
   show.handle(:stop_tour)
   expect show.world.touched_pixel == if is_users { some(100) } else { none }
 }
@@ -198,7 +199,7 @@ test "the tour neither points elsewhere nor moves on while the user is looking a
   lesson = each(Lesson.haste, Lesson.painting)
   var show = touring(lesson)
   while not show.world.sensor.is_reading { show.step() }
-  show.handle(:order(:touch_pixel(100)))
+  show.handle(:deed(:touch_pixel(100)))
   run_for(edit show, 20)
   expect show.tour?.lesson == lesson and show.world.touched_pixel == 100
 }
@@ -212,9 +213,9 @@ test "after the user's look, the tour points at its pixel again for the time tha
 
   // It has pointed for one step already.
   for _ in 1..2 * world.steps_per_second { show.step() }
-  show.handle(:order(:touch_pixel(100)))
+  show.handle(:deed(:touch_pixel(100)))
   run_for(edit show, 10)
-  show.handle(:order(:touch_pixel(none)))
+  show.handle(:deed(:leave_picture))
   for _ in 0..4 * world.steps_per_second {
     show.step()
     expect show.world.touched_pixel == at(46, 2)
@@ -233,11 +234,11 @@ fn after_a_long_look(lesson: Lesson, delay: Int) -> World {
   show.handle(:start_tour(lesson))
   run_for(edit show, 1)
   picture = copy show.world.shown()
-  show.handle(:order(:touch_pixel(100)))
+  show.handle(:deed(:touch_pixel(100)))
   run_for(edit show, 60)
   expect show.world.shown() == picture
 
-  show.handle(:order(:touch_pixel(none)))
+  show.handle(:deed(:leave_picture))
   while show.world.touched_pixel is none { show.step() }
   expect show.tour?.lesson == lesson
   show.world
@@ -273,9 +274,9 @@ data Taken { step: Int, exposure: Int }
 fn pictures_of(lesson: Lesson, looks: [Look]) -> List<Taken> {
   var show = touring(lesson), pictures = List<Taken>(), step = 0, exposure = 0
   while show.tour?.lesson == lesson {
-    if looks.any(look => look.until == step) { show.handle(:order(:touch_pixel(none))) }
+    if looks.any(look => look.until == step) { show.handle(:deed(:leave_picture)) }
     is_looking = looks.any(look => look.from <= step < look.until)
-    if is_looking { show.handle(:order(:touch_pixel(100))) }
+    if is_looking { show.handle(:deed(:touch_pixel(100))) }
 
     (collected, was_reading) = (show.world.sensor.collected, show.world.sensor.is_reading)
     show.step()

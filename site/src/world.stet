@@ -15,7 +15,8 @@ import ./story { Story }
 pub const steps_per_second = 60
 pub const step_seconds: F32 = 1.0 / 60.0
 
-// Something that the user or the tour asks of the world.
+// Something that the user or the tour asks of the world. The page never sends `touch_pixel`
+// itself, since show.stet decides who has the chosen pixel.
 pub type Order =
   | shutter(is_open: Bool)
   | overflow_drains(is_on: Bool)

@@ -106,7 +106,7 @@ test "a tap on any control lets go of the pixel that a finger chose" {
   }
 }
 
-type Deed =
+type Step =
   | tap_pixel
   | slide_to_pixel
   | tap_control
@@ -118,8 +118,8 @@ type Deed =
   | press_shortcut
   | scroll
 
-// Does the deed, and returns the pixel that ought to be chosen after it.
-fn Deed.perform(self, tab: BrowserTab, cell: Square, before: Square?) -> Square? {
+// Takes the step, and returns the pixel that ought to be chosen after it.
+fn Step.perform(self, tab: BrowserTab, cell: Square, before: Square?) -> Square? {
   match self {
     :tap_pixel => tap_cell(tab, "#picture", cell)
     :slide_to_pixel => slide(tab, "#picture", (50, 35), cell)
@@ -147,10 +147,10 @@ test "whatever is done in whatever order, a finger's pixel stays until something
   tab.set_frame_rate(20)
   var rng = random.new(each(1, 2)), expected: Square? = none
   for _ in 0..80 {
-    deed = Deed.all[rng.below(if expected is none { 3 } else { Deed.all.size })]
-    expected = deed.perform(tab, (3 + rng.below(40), 25 + rng.below(8)), expected)
+    step = Step.all[rng.below(if expected is none { 3 } else { Step.all.size })]
+    expected = step.perform(tab, (3 + rng.below(40), 25 + rng.below(8)), expected)
     start = if expected is some((column, row)) { "Column {column}, row {row} " } else { idle }
-    expect (deed, read_words(tab).title.first_bytes(start.size)) == (deed, start)
+    expect (step, read_words(tab).title.first_bytes(start.size)) == (step, start)
   }
 }
 
