@@ -1,7 +1,7 @@
 // The script of the tour. It works the same controls that the user has.
 import math { tau }
 import shading { Vec2, cos, sin, smoothstep, vec2 }
-import ./camera { Subject, first_length }
+import ./camera { Subject }
 import ./night/land { cabin_window }
 import ./night/lights
 import ./rules/charge { Mishap }
@@ -18,7 +18,7 @@ pub table Lesson | label: Str        | title: Str {
 }
 
 // `expose` begins a timed frame, and lasts until its readout. `point_out` touches the pixel that
-// shows a mishap best.
+// shows a mishap best. The tour itself adds `next_lesson`, at the end of each.
 pub type Cue =
   | say(Text)
   | order(Order)
@@ -28,6 +28,7 @@ pub type Cue =
   | finish_readout
   | point_out(Mishap)
   | point_at(Vec2)
+  | next_lesson
 
 pub type Gesture = across_the_sky | over_bright_star | by_the_counter | along_the_shore | loops
 
@@ -43,20 +44,9 @@ pub fn Gesture.place(self, progress: F32, time: F32) -> Vec2 {
   }
 }
 
+// These start from an empty, sound sensor with its shutter closed, which the tour sees to.
 pub fn Lesson.cues(self) -> List<Cue> {
-  // The flush comes first, since a timed frame locks the shutter and the length until then.
-  fresh_start: List<Cue> = [
-    :order(:flush),
-    :order(:shutter(false)),
-    :order(:length(first_length)),
-    :order(:discard_dark),
-    :order(:mend_all),
-    :order(:overflow_drains(false)),
-    :order(:pace(:march)),
-    :order(:pick(:lamp)),
-  ]
-
-  fresh_start + match self {
+  match self {
     :buckets => buckets()
     :spills => spills()
     :haste => haste()
