@@ -56,7 +56,7 @@ pub spec fn Camera.is_in_step_with(self, sensor: Sensor, pace: Pace) -> Bool {
   timer = @timer else return true
   sensor.is_shutter_open == (timer.subject == :shot and timer.steps_left > 0)
     and sensor.is_reading == (timer.steps_left == 0)
-    and (timer.subject == :shot or sensor.is_light_tight())
+    and (timer.subject == :shot or sensor.reads_only_heat())
     and timer.setup.length == @length
     and timer.setup.is_true_of(pace, sensor)
 }
@@ -100,7 +100,7 @@ pub fn Camera.read_out(edit self, edit sensor: Sensor) {
 
 fn Camera.read_dark(edit self, edit sensor: Sensor) {
   if @set_aside is none {
-    @set_aside = Raw { readout: sensor.readout, is_exact: sensor.is_faithful }
+    @set_aside = Raw { readout: sensor.readout, is_exact: sensor.is_exact }
   }
 
   @view = :dark
@@ -187,7 +187,7 @@ pub fn Camera.raw_caption(self, sensor: Sensor) -> Caption {
   counted = @raw(sensor).picture.size
   if sensor.is_reading and not @is_reading_dark() { return :counting(counted) }
   if counted == 0 { return :blank }
-  if @set_aside?.is_exact else sensor.is_faithful { :exact } else { :finished }
+  if @set_aside?.is_exact else sensor.is_exact { :exact } else { :finished }
 }
 
 pub fn Camera.caption(self, sensor: Sensor) -> Caption {

@@ -32,7 +32,7 @@ test "a shot drains the old charge, lets light in for just its length, and reads
 
   finish(edit world)
   expect world.sensor.readout.picture == by_hand.sensor.buckets.packets
-  expect world.sensor.is_faithful and world.sensor.collected == by_hand.sensor.collected
+  expect world.sensor.is_exact and world.sensor.collected == by_hand.sensor.collected
 }
 
 test "the shutter, Read out, the length and another frame do nothing until the readout ends" {

@@ -12,24 +12,24 @@ import ./rules/sensor { Sensor }
 const glow_rate: F32 = 95
 
 // A steady flow of light into one bucket. `rate` is in units a second.
-pub data Ray { cell: Cell, source: Source, color: u32, rate: F32 }
+pub data Beam { cell: Cell, source: Source, color: u32, rate: F32 }
 
 // The sky's soft glow is slow to work out and slow to change, so each cell's is remembered, and one
 // row is brought up to date at each step.
-pub type Lens { glow: List<Ray>, steps: Int = 0 }
+pub type Lens { glow: List<Beam>, steps: Int = 0 }
 
 pub fn Lens.new() -> Lens {
   Lens { glow: List.filled_by(cell_count, cell => glow_on(cell, 0)) }
 }
 
-fn glow_on(cell: Cell, time: F32) -> Ray {
+fn glow_on(cell: Cell, time: F32) -> Beam {
   var light = black
   for offset in [vec2(-0.3, -0.2), vec2(0.3, -0.1), vec2(0, 0.3)] {
     light += sky.glow(center_of(cell) + offset, time) / 3
   }
 
   strength = max(max(light.r, light.g), max(light.b, 0.0001))
-  Ray { cell, source: :sky, color: pack(light / strength), rate: strength * glow_rate }
+  Beam { cell, source: :sky, color: pack(light / strength), rate: strength * glow_rate }
 }
 
 pub fn pack(color: Rgb) -> u32 { color.opaque().to_bytes() }
@@ -53,25 +53,25 @@ pub fn Lens.expose(
     @glow[cell] = glow_on(cell, time)
   }
 
-  for ray in @glow { pour(edit sensor, edit falling, ray, seconds, @steps) }
+  for beam in @glow { pour(edit sensor, edit falling, beam, seconds, @steps) }
   for light in shining {
     color = pack(light.color)
     for cell in cells_near(light.at, light.radius + 1.2) {
       rate = light.rate * light.share_at(center_of(cell))
-      ray = Ray { cell, source: light.source, color, rate }
-      pour(edit sensor, edit falling, ray, seconds, @steps)
+      beam = Beam { cell, source: light.source, color, rate }
+      pour(edit sensor, edit falling, beam, seconds, @steps)
     }
   }
 }
 
-fn pour(edit sensor: Sensor, edit falling: List<Drop>, ray: Ray, seconds: F32, step: Int) {
-  for _ in 0..whole_units(ray.rate * seconds, ray.cell, step) {
-    unit = Unit { home: ray.cell, source: ray.source, color: ray.color }
+fn pour(edit sensor: Sensor, edit falling: List<Drop>, beam: Beam, seconds: F32, step: Int) {
+  for _ in 0..whole_units(beam.rate * seconds, beam.cell, step) {
+    unit = Unit { home: beam.cell, source: beam.source, color: beam.color }
     heading = spill_heading(sensor.collected)
     resting_place = sensor.expose(unit, heading)
     if sensor.is_shutter_open and sensor.collected % drops.sampling == 0 {
       route = if sensor.has_overflow_drains { none } else { some(heading) }
-      falling.push(drops.following(ray.cell, resting_place, route, ray.color))
+      falling.push(drops.following(beam.cell, resting_place, route, beam.color))
     }
   }
 }
@@ -92,10 +92,10 @@ pub fn warm(edit sensor: Sensor, seconds: F32, step: Int) {
 
 pub const pale_violet = pack(rgb(0.7, 0.45, 1))
 
-pub fn strike(edit sensor: Sensor, start: Cell, is_dark: Bool) {
-  claim sensor.has_been_struck(old sensor, start, pale_violet, is_dark)
+pub fn strike(edit sensor: Sensor, start: Cell, is_taking_dark: Bool) {
+  claim sensor.has_been_struck(old sensor, start, pale_violet, is_taking_dark)
 
-  sensor.strike(start, pale_violet, is_dark, spill_heading)
+  sensor.strike(start, pale_violet, is_taking_dark, spill_heading)
 }
 
 // Rounds an amount of light up or down, so that it's right on average. Stepping the threshold by

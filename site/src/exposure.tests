@@ -106,7 +106,13 @@ test "a full bucket's drops are shown going where its charge goes" (has_drains: 
   var sensor = Sensor(), falling = List<Drop>()
   sensor.set_shutter(true)
   sensor.set_overflow_drains(has_drains)
-  pour(edit sensor, edit falling, Ray { cell: at(10, 1), source: :lamp, color: 0, rate: 900 }, 1, 0)
+  pour(
+    edit sensor,
+    edit falling,
+    Beam { cell: at(10, 1), source: :lamp, color: 0, rate: 900 },
+    1,
+    0,
+  )
   ends = falling.filter(drop => drop.kind == :drain).map(drop => drop.to)
   expect not ends.is_empty() and falling.any(drop => drop.kind == :spill) == not has_drains
   expect ends.all(end => (end == vec2(9.5, -1.5)) == not has_drains)

@@ -45,7 +45,7 @@ fn why_no_ray(status: Status) -> Str? {
     return "A dark holds only heat here, so a cosmic ray can't strike it."
   }
 
-  if not status.is_sealed { return none }
+  if not status.is_reading_closed_and_cold { return none }
   "With the shutter closed and no hot pixel, a cosmic ray can't strike the rows that are still to be read."
 }
 

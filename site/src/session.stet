@@ -17,7 +17,7 @@ pub data Status {
   is_shutter_open: Bool = false,
   has_overflow_drains: Bool = false,
   is_reading: Bool = false,
-  is_sealed: Bool = false,
+  is_reading_closed_and_cold: Bool = false,
   length: Length = first_length,
   timed: Subject? = none,
   steps_left: Int = 0,
@@ -105,7 +105,7 @@ fn status_of(show: Show) -> Status {
     is_shutter_open: sensor.is_shutter_open,
     has_overflow_drains: sensor.has_overflow_drains,
     is_reading: sensor.is_reading,
-    is_sealed: sensor.is_sealed(),
+    is_reading_closed_and_cold: sensor.is_reading_closed_and_cold(),
     length: world.camera.length,
     timed: world.camera.timer?.subject,
     steps_left: world.camera.steps_left(),

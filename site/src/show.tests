@@ -46,7 +46,7 @@ test "the first lesson is right to call its picture exact, even on a sensor that
   show.handle(:start_tour(:buckets))
   run_for(edit show, 20)
   expect show.tour?.words.contains("exactly") == true
-  expect show.world.sensor.is_faithful and not show.world.sensor.is_reading
+  expect show.world.sensor.is_exact and not show.world.sensor.is_reading
 }
 
 // Something that the user does before choosing a lesson.

@@ -89,17 +89,17 @@ fn tell_taken(taken: Int, raw: Int) -> Text {
 
 // An exact copy never says that charge joined on the march or left a trap, and names no defect.
 pub proof fn exact_copy_blames_no_march(sensor: Sensor, pixel: Cell) {
-  require sensor.is_faithful
+  require sensor.is_exact
 
   spec story = of_pixel(sensor.readout, pixel)
   claim every line in story.lines { line.mishap is not :smeared | :trapped }
   claim story.defect_lines.is_empty()
 }
 
-// If no charge was freed during a readout, a pixel's count is what its bucket held, less what its
+// If no new charge has joined a readout, a pixel's count is what its bucket held, less what its
 // lines say was drained or held back, plus what they say was added.
 pub proof fn account_adds_up(sensor: Sensor, pixel: Cell) {
-  require sensor.is_unlit and pixel < sensor.readout.picture.size
+  require sensor.reads_only_old_charge and pixel < sensor.readout.picture.size
 
   spec told = tallies(sensor.readout.blame(pixel))
   claim of_pixel(sensor.readout, pixel).defect_lines == told.map(tell_tally)

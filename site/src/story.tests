@@ -341,7 +341,7 @@ fn with_leftovers() -> Sensor {
 test "an exact copy says that light from the last march stayed behind, unless it was flushed" {
   var (sensor, flushed) = (with_leftovers(), with_leftovers())
   read_all(edit sensor)
-  expect sensor.is_faithful and story_in(sensor, 25).defect_lines.is_empty()
+  expect sensor.is_exact and story_in(sensor, 25).defect_lines.is_empty()
   expect charge_lines(sensor, 25)
     == ["30 stayed behind from an earlier readout. The main source is a star, 20 rows up."]
   expect trace.root(sensor.readout.picture[in_row(25)], in_row(25)) == in_row(5)
@@ -358,7 +358,7 @@ test "an exact copy says that the last march's tail stayed behind, and blames no
   read_all(edit sensor)
   sensor.set_flaw(in_row(31), none)
   read_all(edit sensor)
-  expect sensor.is_faithful and sensor.readout.blame(in_row(40)).is_empty()
+  expect sensor.is_exact and sensor.readout.blame(in_row(40)).is_empty()
   expect charge_lines(sensor, 40)
     == ["50 stayed behind from an earlier readout. The main source is a star, 39 rows up."]
 }
@@ -592,7 +592,7 @@ fn gain_told(story: Story) -> Int {
   })
 }
 
-test "in the dark, a pixel's words account for all that it lost or gained, whatever the defects" (
+test "with no new charge, a pixel's words account for all that its defects took or gave" (
   before: List<Step>,
   marks: List<(Cell, Flaw?, Haste)>,
 ) {

@@ -30,7 +30,7 @@ test "a strike is read out as four pixels, which say that a cosmic ray made them
       == ["Column {k}, row {k} has 120 units", "120 began right here, chiefly from a cosmic ray."]
   }
 
-  expect count_units(world.shown().picture) == 480 and world.sensor.is_faithful
+  expect count_units(world.shown().picture) == 480 and world.sensor.is_exact
 }
 
 test "holding and dragging make no more strikes, and only a flush takes the charge away" {
@@ -160,7 +160,7 @@ test "a ray during a readout joins the march if the shutter is open, and otherwi
   run(edit world, 10)
   strike(edit world, at(21, 29))
   finish(edit world)
-  expect world.sensor.is_faithful == not is_open
+  expect world.sensor.is_exact == not is_open
   if is_open {
     expect world.shown().picture[at(21, 26)].count(unit => unit.source == :cosmic_ray) == 120
     expect told(world, at(21, 26))[1]

@@ -265,7 +265,7 @@ pub fn World.step(edit self) {
     }
   }
 
-  // In the dark, a sensor with no defects neither gains nor loses any charge.
+  // With its shutter closed, a sensor with no defects neither gains nor loses any charge.
   claim if not old @sensor.is_shutter_open and (old @sensor.defects).is_flawless() {
     @sensor.collected == old @sensor.collected and @sensor.drained == old @sensor.drained
   }

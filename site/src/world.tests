@@ -14,7 +14,7 @@ fn chief_source(world: World, place: Vec2) -> Source {
 
 test "each thing in the opening picture is traced to what it is" {
   world = World()
-  expect world.sensor.is_faithful and world.sensor.on_sensor() == 0
+  expect world.sensor.is_exact and world.sensor.on_sensor() == 0
   expect chief_source(world, vec2(9.5, 21.5)) == :sky
   expect chief_source(world, sky.pole) == :star
   expect chief_source(world, vec2(45.5, 11.5)) == :moon
@@ -34,7 +34,7 @@ test "a flood from the lamp is read out exactly, and traced to where the lamp wa
   stored = world.sensor.buckets.packets
   world.obey(:pace(:rush))
   read_out(edit world)
-  expect world.sensor.readout.picture == stored and world.sensor.is_faithful
+  expect world.sensor.readout.picture == stored and world.sensor.is_exact
 
   pixel = at(34, 34)
   expect trace.shares(stored[pixel], pixel)[0]

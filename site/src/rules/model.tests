@@ -65,11 +65,11 @@ pub fn Model.strike(
   start_x: Int,
   start_y: Int,
   ray: Unit,
-  is_dark: Bool,
+  is_taking_dark: Bool,
   headings: [Heading],
 ) {
   has_heat = @sites.any(sites => sites.any(site => site.flaw == :hot_pixel))
-  is_shielded = is_dark or (@is_reading and not (@has_been_lit or @is_open or has_heat))
+  is_shielded = is_taking_dark or (@is_reading and not (@has_been_lit or @is_open or has_heat))
   new_rows = if @is_reading { @shifts } else { 0 }
   last_y = min(start_y + 3, min(start_y + width - 1 - start_x, height - 1))
   if is_shielded and last_y >= new_rows { return }

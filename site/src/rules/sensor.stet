@@ -10,11 +10,13 @@ import ./defects { Defects, Flaw, Haste, Holding, leaked, net_gain }
 import ./grid { Cell, Heading, cell_count, columns, rows }
 import ./readout { Readout }
 
-// `readout` is the one that's under way, or else the last one. `stored` is what the buckets held
-// when it began, and `is_faithful` says that it has had a closed shutter and no defects all along.
-// `is_unlit` says that no charge has been freed during it, except by rays that it was sealed
-// against. With `has_overflow_drains`, a full bucket spills into the drain in place of its
-// neighbors. `freed` has every unit that has been freed, as it began.
+// `readout` is the one that's under way, or else the last one, and `stored` is what the buckets
+// held when it began. It `is_exact` if it has had a closed shutter and no defects all along. It
+// `reads_only_old_charge` until charge is freed that could join it. A ray that strikes behind a
+// closed, cold readout can't, but any other new charge is taken to.
+//
+// With `has_overflow_drains`, a full bucket spills into the drain in place of its neighbors.
+// `freed` has every unit that has been freed, as it began.
 pub type Sensor {
   pub readonly buckets: Buckets,
   pub readonly defects: Defects,
@@ -25,8 +27,8 @@ pub type Sensor {
   pub readonly collected: Int = 0,
   pub readonly read_out: Int = 0,
   pub readonly drained: Int = 0,
-  pub readonly is_faithful: Bool = false,
-  pub readonly is_unlit: Bool = false,
+  pub readonly is_exact: Bool = false,
+  pub readonly reads_only_old_charge: Bool = false,
   pub readonly stored: ProofOnly<List<Packet>> = proof_only([]),
   freed: ProofOnly<List<Unit>> = proof_only([]),
 }
@@ -43,14 +45,14 @@ pub type Sensor {
       <= alike(@freed, model)
   }
   claim @freed.size == @collected
-  // A faithful readout ends with exactly the picture that was stored.
-  claim if @is_faithful and not @is_reading { @readout.picture == @stored }
+  // An exact readout ends with just the picture that was stored.
+  claim if @is_exact and not @is_reading { @readout.picture == @stored }
   // Until then, the rest of that picture is waiting in line, in order.
-  claim if @is_faithful and @is_reading {
-    @is_dark_and_flawless() and @is_unlit and is_in_line(@stored, @readout, @buckets)
+  claim if @is_exact and @is_reading {
+    @is_closed_and_flawless() and @reads_only_old_charge and is_in_line(@stored, @readout, @buckets)
   }
   // With no new charge, a packet has what its bucket held, give or take just its pixel's tolls.
-  claim if @is_unlit {
+  claim if @reads_only_old_charge {
     @stored.size == cell_count and (@is_reading or @readout.is_finished()) and every pixel: Cell {
       @units_for(pixel) == @stored[pixel].size + net_gain(@readout.tolls[pixel])
     }
@@ -59,11 +61,11 @@ pub type Sensor {
   claim every cell: Cell {
     is_explained(@buckets.packets[cell], cell + @cells_marched())
   }
-  // No readout starts with charge in its buckets that blames the march, so a faithful one has none.
+  // No readout starts with charge in its buckets that blames the march, so an exact one has none.
   claim if not @is_reading { blame_no_march(@buckets.packets) }
   claim blame_no_march(@stored)
-  // A faithful picture blames no defect.
-  claim if @is_faithful {
+  // An exact picture blames no defect.
+  claim if @is_exact {
     every tolls in @readout.tolls { tolls.is_empty() }
   }
   claim if @is_reading { not @readout.is_finished() } else { @readout.register.is_empty() }
@@ -78,12 +80,12 @@ spec fn is_in_line(stored: [Packet], readout: Readout, buckets: Buckets) -> Bool
 
 pub fn Sensor.new() -> Sensor {
   claim result.collected == 0 and result.read_out == 0 and result.drained == 0
-  claim result.is_dark_and_flawless() and not result.is_reading and result.readout.is_blank()
+  claim result.is_closed_and_flawless() and not result.is_reading and result.readout.is_blank()
 
   Sensor { buckets: Buckets(), defects: Defects(), readout: Readout() }
 }
 
-fn Sensor.is_dark_and_flawless(self) -> Bool { not @is_shutter_open and @defects.is_flawless() }
+fn Sensor.is_closed_and_flawless(self) -> Bool { not @is_shutter_open and @defects.is_flawless() }
 
 // Whether the flaws, the shutter and the overflow drains are all as they were.
 spec fn Sensor.is_set_up_as(self, before: Sensor) -> Bool {
@@ -96,7 +98,7 @@ spec fn Sensor.is_set_up_as(self, before: Sensor) -> Bool {
 // exact copy, change a pixel that has been counted, or let light past the shutter.
 pub spec fn Sensor.carries_on_from(self, before: Sensor) -> Bool {
   @is_set_up_as(before)
-    and @is_faithful == before.is_faithful
+    and @is_exact == before.is_exact
     and (before.is_reading or not @is_reading)
     and @readout.builds_on(before.readout)
     and (if before.is_reading {
@@ -104,7 +106,7 @@ pub spec fn Sensor.carries_on_from(self, before: Sensor) -> Bool {
     } else {
       @readout == before.readout
     })
-    and @keeps_light_out_since(before)
+    and @keeps_only_heat_since(before)
 }
 
 // Whether, besides that, the buckets have only filled unless the rows are marching, and a closed,
@@ -114,13 +116,13 @@ pub spec fn Sensor.has_waited_since(self, before: Sensor) -> Bool {
     and (before.is_reading or every cell: Cell {
       @buckets.packets[cell].size >= before.buckets.packets[cell].size
     })
-    and (not before.is_dark_and_flawless()
+    and (not before.is_closed_and_flawless()
       or (@collected == before.collected and @drained == before.drained))
 }
 
-// Whether the shutter is closed, and there's only heat in any unfinished picture, and in all that
-// could still join it.
-pub spec fn Sensor.is_light_tight(self) -> Bool {
+// What a dark frame needs: the shutter is closed, and there's only heat in any unfinished picture,
+// and in all that could still join it.
+pub spec fn Sensor.reads_only_heat(self) -> Bool {
   not @is_shutter_open
     and (every cell: Cell {
       if @is_unread(cell) {
@@ -131,24 +133,20 @@ pub spec fn Sensor.is_light_tight(self) -> Bool {
     and (not @is_reading or is_only_heat(@readout.picture))
 }
 
-spec fn Sensor.keeps_light_out_since(self, before: Sensor) -> Bool {
-  if not before.is_light_tight() { return true }
+// Whether a sensor that read only heat `before` still does, or has finished a picture of just that.
+spec fn Sensor.keeps_only_heat_since(self, before: Sensor) -> Bool {
+  if not before.reads_only_heat() { return true }
   if before.is_reading and not @is_reading {
     is_only_heat(@readout.picture)
   } else {
-    @is_light_tight()
+    @reads_only_heat()
   }
 }
 
 // Whether all that has happened since `before` is that cells were damaged or mended.
 pub spec fn Sensor.is_reworked_from(self, before: Sensor) -> Bool {
-  identical(self, Sensor {
-    ..before,
-    defects: @defects,
-    drained: @drained,
-    is_faithful: @is_faithful,
-  })
-    and (@is_reading or @is_faithful == before.is_faithful)
+  identical(self, Sensor { ..before, defects: @defects, drained: @drained, is_exact: @is_exact })
+    and (@is_reading or @is_exact == before.is_exact)
     and every cell: Cell {
       @defects.caught[cell] == before.defects.caught[cell] or @defects.caught[cell].is_empty()
     }
@@ -168,10 +166,10 @@ pub fn Sensor.on_sensor(self) -> Int {
 // ## Collecting
 
 pub fn Sensor.set_shutter(edit self, is_open: Bool) {
-  claim identical(self, Sensor { ..old self, is_shutter_open: is_open, is_faithful: @is_faithful })
-  claim @is_faithful == (old @is_faithful and not (is_open and @is_reading))
+  claim identical(self, Sensor { ..old self, is_shutter_open: is_open, is_exact: @is_exact })
+  claim @is_exact == (old @is_exact and not (is_open and @is_reading))
 
-  if is_open and @is_reading { @is_faithful = false }
+  if is_open and @is_reading { @is_exact = false }
   @is_shutter_open = is_open
 }
 
@@ -195,7 +193,8 @@ pub fn Sensor.expose(edit self, take unit: Unit, heading: Heading) -> Cell? {
   @collect(unit, heading)
 }
 
-// Heat frees a unit of charge in a hot pixel, even in the dark. It does nothing in any other cell.
+// Heat frees a unit of charge in a hot pixel, even with the shutter closed. It does nothing in any
+// other cell.
 pub fn Sensor.warm(edit self, cell: Cell, color: u32, heading: Heading) {
   claim if old @defects.flaws[cell] == :hot_pixel {
     any place: Cell? {
@@ -209,10 +208,13 @@ pub fn Sensor.warm(edit self, cell: Cell, color: u32, heading: Heading) {
   _ = @collect(Unit { home: cell, source: :heat, color }, heading)
 }
 
-// Whether a readout is under way that has had a closed shutter and no hot pixel so far. Nothing but
-// traps and cracks may change its picture.
-pub fn Sensor.is_sealed(self) -> Bool {
-  @is_reading and @is_unlit and not @is_shutter_open and not @defects.flaws.has(:hot_pixel)
+// Whether a readout is under way that has no new charge, and no open shutter or hot pixel to give
+// it any. Nothing but traps and cracks may change its picture.
+pub fn Sensor.is_reading_closed_and_cold(self) -> Bool {
+  @is_reading
+    and @reads_only_old_charge
+    and not @is_shutter_open
+    and not @defects.flaws.has(:hot_pixel)
 }
 
 // Whether the packet in this cell will become a pixel. Those in the rows that have come in at the
@@ -220,27 +222,33 @@ pub fn Sensor.is_sealed(self) -> Bool {
 fn Sensor.is_unread(self, cell: Cell) -> Bool { cell + @cells_marched() < cell_count }
 
 // A cosmic ray frees charge along its track, whatever the shutter is doing. `spill` gives each unit
-// its heading, from the number collected before it. A dark and a sealed readout are shielded, so a
-// ray that would cross their packets does nothing.
-pub fn Sensor.strike(edit self, start: Cell, color: u32, is_dark: Bool, spill: fn(Int) -> Heading) {
-  claim @has_been_struck(old self, start, color, is_dark)
+// its heading, from the number collected before it. A dark frame and a closed, cold readout are
+// shielded, so a ray that would cross their packets does nothing.
+pub fn Sensor.strike(
+  edit self,
+  start: Cell,
+  color: u32,
+  is_taking_dark: Bool,
+  spill: fn(Int) -> Heading,
+) {
+  claim @has_been_struck(old self, start, color, is_taking_dark)
 
-  is_shielded = is_dark or @is_sealed()
+  is_shielded = is_taking_dark or @is_reading_closed_and_cold()
   cells = track(start)
   if is_shielded and cells.any(cell => @is_unread(cell)) { return }
   for done, home in cells {
     invariant every model: Unit {
-      is_rays = model.source == :cosmic_ray and model.color == color
+      is_from_ray = model.source == :cosmic_ray and model.color == color
       alike(@freed, model)
         == alike(old @freed, model)
-          + (if is_rays { 120 * cells[..done].count(cell => cell == model.home) } else { 0 })
+          + (if is_from_ray { 120 * cells[..done].count(cell => cell == model.home) } else { 0 })
     }
 
     spec earlier = @freed
     for count in 0..units_per_cell {
       invariant @collected == old @collected + 120 * done + count
         and @has_only_gained(old self, cells, is_shielded)
-      invariant is_shielded or not @is_sealed()
+      invariant is_shielded or not @is_reading_closed_and_cold()
       invariant every model: Unit {
         is_this = model.source == :cosmic_ray and model.color == color and model.home == home
         alike(@freed, model) == alike(earlier, model) + (if is_this { count } else { 0 })
@@ -259,19 +267,19 @@ pub spec fn Sensor.has_been_struck(
   before: Sensor,
   start: Cell,
   color: u32,
-  is_dark: Bool,
+  is_taking_dark: Bool,
 ) -> Bool {
-  is_shielded = is_dark or before.is_sealed()
+  is_shielded = is_taking_dark or before.is_reading_closed_and_cold()
   cells = track(start)
   if is_shielded and any cell in cells { before.is_unread(cell) } { return identical(self, before) }
 
   // Every unit is counted, and is noted as a ray's from the cell where it was freed.
   @collected == before.collected + 120 * cells.size
     and (every model: Unit {
-      is_rays = model.source == :cosmic_ray and model.color == color
+      is_from_ray = model.source == :cosmic_ray and model.color == color
       alike(@freed, model)
         == alike(before.freed, model)
-          + (if is_rays { 120 * cells.count(cell => cell == model.home) } else { 0 })
+          + (if is_from_ray { 120 * cells.count(cell => cell == model.home) } else { 0 })
     })
     and @has_only_gained(before, cells, is_shielded)
 }
@@ -293,14 +301,14 @@ spec fn Sensor.has_only_gained(self, before: Sensor, homes: [Cell], is_shielded:
       }
     }
   })
-    and (not before.is_sealed() or @is_sealed())
+    and (not before.is_reading_closed_and_cold() or @is_reading_closed_and_cold())
     and identical(self, Sensor {
       ..before,
       buckets: @buckets,
       collected: @collected,
       drained: @drained,
       freed: proof_only(@freed),
-      is_unlit: @is_unlit,
+      reads_only_old_charge: @reads_only_old_charge,
     })
 }
 
@@ -329,7 +337,8 @@ spec fn Sensor.has_collected(
       buckets: @buckets,
       collected: @collected,
       freed: proof_only(@freed),
-      is_unlit: before.is_unlit and (not before.is_reading or before.is_sealed()),
+      reads_only_old_charge: before.reads_only_old_charge
+        and (not before.is_reading or before.is_reading_closed_and_cold()),
       drained: @drained,
     })
 }
@@ -341,7 +350,7 @@ fn Sensor.cells_marched(self) -> Int {
 
 fn Sensor.collect(edit self, take unit: Unit, heading: Heading) -> Cell? {
   proved require unit.mishap == :undisturbed
-  proved require not @is_sealed()
+  proved require not @is_reading_closed_and_cold()
     or not (@is_unread(unit.home) or @would_join_picture(unit.home, heading))
   claim @has_collected(old self, unit, heading, result)
 
@@ -351,7 +360,8 @@ fn Sensor.collect(edit self, take unit: Unit, heading: Heading) -> Cell? {
     @buckets.packets[unit.home].size == size_before + 1 and @drained == old @drained
   }
 
-  @is_unlit = @is_unlit and (not @is_reading or @is_sealed())
+  @reads_only_old_charge =
+    @reads_only_old_charge and (not @is_reading or @is_reading_closed_and_cold())
   @freed = proof_only(@freed + [unit])
 
   // Once the rows have moved, the packet under this cell is on its way to some other pixel.
@@ -365,27 +375,27 @@ fn Sensor.collect(edit self, take unit: Unit, heading: Heading) -> Cell? {
 // Drains all of the charge. A readout that's under way is abandoned.
 pub fn Sensor.flush(edit self) {
   claim @held() == 0 and @drained == old @drained + old @held()
-  claim @is_shutter_open or @is_light_tight()
+  claim @is_shutter_open or @reads_only_heat()
   claim not @is_reading and @read_out == old @read_out
   claim @collected == old @collected and @freed == old @freed and @is_set_up_as(old self)
 
-  // A finished picture stays, and is as faithful as it was. An abandoned one leaves nothing behind.
-  claim @is_faithful == (old @is_faithful and not old @is_reading) and @stored == old @stored
-  claim @is_unlit == (old @is_unlit and not old @is_reading)
+  // A finished picture stays, and is as exact as it was. An abandoned one leaves nothing behind.
+  claim @is_exact == (old @is_exact and not old @is_reading) and @stored == old @stored
+  claim @reads_only_old_charge == (old @reads_only_old_charge and not old @is_reading)
   claim if old @is_reading { @readout.is_blank() } else { @readout == old @readout }
 
   @drained += @on_sensor()
   @buckets = Buckets()
   @defects.empty_traps()
   if @is_reading {
-    (@readout, @is_reading, @is_faithful, @is_unlit) = (Readout(), false, false, false)
+    (@readout, @is_reading, @is_exact, @reads_only_old_charge) = (Readout(), false, false, false)
   }
 }
 
 // Gives a cell a flaw, or mends it. Any charge that was stuck in a trap there is drained.
 pub fn Sensor.set_flaw(edit self, cell: Cell, flaw: Flaw?) {
   claim @defects.flaws == (old @defects.flaws).with_item_at(cell, flaw)
-  claim @is_faithful == (old @is_faithful and not (flaw is not none and @is_reading))
+  claim @is_exact == (old @is_exact and not (flaw is not none and @is_reading))
   claim @defects.caught
     == if flaw == :trap {
       old @defects.caught
@@ -397,10 +407,10 @@ pub fn Sensor.set_flaw(edit self, cell: Cell, flaw: Flaw?) {
     ..old self,
     defects: @defects,
     drained: @drained,
-    is_faithful: @is_faithful,
+    is_exact: @is_exact,
   })
 
-  if flaw is not none and @is_reading { @is_faithful = false }
+  if flaw is not none and @is_reading { @is_exact = false }
   @drained += @defects.set(cell, flaw)
 }
 
@@ -413,8 +423,8 @@ pub fn Sensor.start_readout(edit self) {
     ..old self,
     readout: @readout,
     is_reading: true,
-    is_faithful: @is_faithful,
-    is_unlit: @is_unlit,
+    is_exact: @is_exact,
+    reads_only_old_charge: @reads_only_old_charge,
     stored: proof_only(@stored),
   })
 
@@ -422,14 +432,14 @@ pub fn Sensor.start_readout(edit self) {
     identical(self, old self)
   } else {
     @stored == @buckets.packets
-      and @is_faithful == (not @is_shutter_open and every flaw in @defects.flaws { flaw is none })
-      and @is_unlit
+      and @is_exact == (not @is_shutter_open and every flaw in @defects.flaws { flaw is none })
+      and @reads_only_old_charge
       and @readout.is_blank()
   }
 
   if @is_reading { return }
-  @is_faithful = @is_dark_and_flawless()
-  @is_unlit = true
+  @is_exact = @is_closed_and_flawless()
+  @reads_only_old_charge = true
   @stored = proof_only(@buckets.packets)
   (@readout, @is_reading) = (Readout(), true)
 }
@@ -463,9 +473,11 @@ spec fn Sensor.packet_below(self, cell: Cell) -> [Unit] {
 // One tick of the readout's clock counts a packet, or shifts the rows if the register is empty.
 pub fn Sensor.tick(edit self, haste: Haste) {
   claim if not old @is_reading { identical(self, old self) }
-  claim @is_set_up_as(old self) and @is_faithful == old @is_faithful and @stored == old @stored
+  claim @is_set_up_as(old self) and @is_exact == old @is_exact and @stored == old @stored
   claim @read_out - old @read_out == total(@readout.picture) - total(old @readout.picture)
-  claim @collected == old @collected and @freed == old @freed and @is_unlit == old @is_unlit
+  claim @collected == old @collected
+    and @freed == old @freed
+    and @reads_only_old_charge == old @reads_only_old_charge
   claim if @defects.is_flawless() { @drained == old @drained }
 
   // A shift moves each packet down by one row, with just the units that its cell's flaw leaves it.
@@ -508,7 +520,7 @@ pub fn Sensor.tick(edit self, haste: Haste) {
     @readout.picture[pixel] == packet and @readout.blame(pixel) == (old @readout).blame(pixel)
   }
 
-  claim @keeps_light_out_since(old self)
+  claim @keeps_only_heat_since(old self)
 
   // A readout can't stall.
   claim @is_reading == (@ticks_left() > 0) and @ticks_left() == max(old @ticks_left() - 1, 0)

@@ -20,7 +20,7 @@ test "readout copies what was stored, and leaves the sensor empty" {
   var sensor = with_one_star(at(10, 6))
   stored = sensor.buckets.packets
   read_all(edit sensor, haste: 90)
-  expect sensor.readout.picture == stored and sensor.is_faithful
+  expect sensor.readout.picture == stored and sensor.is_exact
   expect Ledger.of(sensor) == Ledger { collected: 200, read_out: 200 }
 }
 
@@ -47,7 +47,7 @@ test "a star that shines through the readout is smeared up its column" {
   expect column_sizes(sensor.readout.picture, 10, [1, 5, 6, 7]) == [2, 2, 200, 0]
   expect sensor.readout.picture[at(10, 1)].all(unit => unit.mishap == :smeared)
   expect Ledger.of(sensor) == Ledger { collected: 280, on_sensor: 70, read_out: 210 }
-    and not sensor.is_faithful
+    and not sensor.is_exact
 }
 
 test "overflow drains take what a neighbor would have" {
@@ -113,7 +113,7 @@ test "a finished picture is still an exact copy, whatever is done to the sensor 
   shine(edit sensor, at(10, 6), 10)
   sensor.tick(90)
   sensor.flush()
-  expect sensor.is_faithful and sensor.readout.picture == picture
+  expect sensor.is_exact and sensor.readout.picture == picture
 }
 
 test "a trap gives a star a tail, which is longer in haste" {
@@ -134,7 +134,7 @@ test "a flaw leaves alone the charge that doesn't pass through it" (flaw: Flaw) 
   stored = sensor.buckets.packets
   for cell in [at(10, 5), at(9, 21), at(11, 21)] { sensor.set_flaw(cell, flaw) }
   read_all(edit sensor, haste: 90)
-  expect sensor.readout.picture == stored and not sensor.is_faithful
+  expect sensor.readout.picture == stored and not sensor.is_exact
 }
 
 test "charge in a trap is still on the sensor, until the trap is mended" {
@@ -155,7 +155,7 @@ test "a crack drains what passes through it" {
   expect Ledger.of(sensor) == Ledger { collected: 200, drained: 200 }
 }
 
-test "only a hot pixel makes charge in the dark" {
+test "only a hot pixel makes charge with the shutter closed" {
   var sensor = Sensor()
   sensor.set_flaw(at(10, 6), :hot_pixel)
   sensor.set_flaw(at(10, 7), :trap)
@@ -165,8 +165,8 @@ test "only a hot pixel makes charge in the dark" {
 
 // ## Cosmic rays
 
-fn strike(edit sensor: Sensor, start: Cell, heading: Heading = :up, is_dark: Bool = false) {
-  sensor.strike(start, 7, is_dark, _ => heading)
+fn strike(edit sensor: Sensor, start: Cell, heading: Heading = :up, is_taking_dark: Bool = false) {
+  sensor.strike(start, 7, is_taking_dark, _ => heading)
 }
 
 test "a ray frees 120 units in each cell of its track, through a closed shutter" {
@@ -203,7 +203,7 @@ test "rays behind the march stay behind, and the picture is still exact however 
   expect column_sizes(sensor.buckets.packets, 13, [19, 20, 21]) == [105, 255, 0]
 
   read_all(edit sensor, haste: 90)
-  expect sensor.is_faithful and sensor.readout.picture == stored
+  expect sensor.is_exact and sensor.readout.picture == stored
   expect Ledger.of(sensor) == Ledger { collected: 1640, on_sensor: 1440, read_out: 200 }
 }
 
@@ -224,7 +224,7 @@ test "a ray joins the march of any readout that light or heat could reach" {
 
   strike(edit sensor, at(10, 21))
   read_all(edit sensor, haste: 90)
-  expect not sensor.is_faithful
+  expect not sensor.is_exact
   expect sensor.readout.picture[at(10, 16)]
     == List.filled(120, Unit { home: at(10, 21), source: :cosmic_ray, color: 7, mishap: :smeared })
 }
@@ -329,10 +329,10 @@ fn Twins.pour(edit self, count: Int) {
 fn Twins.strike(edit self) {
   (x, y) = @place()
   ray = Unit { home: cell_of(x, y), source: :cosmic_ray, color: u32.wrap(@rng.next()) }
-  (is_dark, headings) = (@rng.chance(0.3), List.filled_by(7, _ => @pick(Heading.all)))
+  (is_taking_dark, headings) = (@rng.chance(0.3), List.filled_by(7, _ => @pick(Heading.all)))
   for _ in 0..@pick([1, 3, 12]) {
-    @sensor.strike(ray.home, ray.color, is_dark, collected => headings[collected % 7])
-    @model.strike(x, y, ray, is_dark, headings)
+    @sensor.strike(ray.home, ray.color, is_taking_dark, collected => headings[collected % 7])
+    @model.strike(x, y, ray, is_taking_dark, headings)
   }
 }
 
@@ -398,7 +398,7 @@ fn Twins.expect_alike(self) {
   expect sensor.readout.picture == model.picture
   expect (sensor.collected, sensor.read_out, sensor.drained)
     == (model.collected, model.read_out, model.drained)
-  expect [sensor.is_reading, sensor.is_faithful, sensor.is_shutter_open, sensor.has_overflow_drains]
+  expect [sensor.is_reading, sensor.is_exact, sensor.is_shutter_open, sensor.has_overflow_drains]
     == [model.is_reading, model.is_exact, model.is_open, model.has_drains]
 }
 
