@@ -2,8 +2,8 @@
 // methods, so the rules hold whatever the sky, the tour or the user does.
 import ./buckets { Buckets }
 import ./charge {
-  Mishap, Packet, Unit, alike, blame_no_march, capacity, count_units, is_all_heat, is_explained,
-  is_only_heat, total, total_alike,
+  Mishap, Packet, Unit, alike, blame_no_march, count_units, is_all_heat, is_explained, is_only_heat,
+  total, total_alike,
 }
 import ./cosmic { track, units_per_cell }
 import ./defects { Defects, Flaw, Haste, Holding, leaked, net_gain }
@@ -85,39 +85,37 @@ pub fn Sensor.new() -> Sensor {
   Sensor { buckets: Buckets(), defects: Defects(), readout: Readout() }
 }
 
+// ## What state it's in
+
+pub spec fn Sensor.held(self) -> Int {
+  total(@buckets.packets) + total(@defects.caught) + total(@readout.register)
+}
+
+// This counts the charge where it lies, and doesn't work it out from the other totals.
+pub fn Sensor.on_sensor(self) -> Int {
+  claim result == @held()
+
+  count_units(@buckets.packets) + count_units(@defects.caught) + count_units(@readout.register)
+}
+
+// How far the charge on the grid has moved since the readout that's under way began.
+fn Sensor.cells_marched(self) -> Int {
+  if @is_reading { @readout.cells_taken() } else { 0 }
+}
+
+// Whether the packet in this cell will become a pixel. Those in the rows that have come in at the
+// top during a readout won't.
+fn Sensor.is_unread(self, cell: Cell) -> Bool { cell + @cells_marched() < cell_count }
+
 fn Sensor.is_closed_and_flawless(self) -> Bool { not @is_shutter_open and @defects.is_flawless() }
 
-// Whether the flaws, the shutter and the overflow drains are all as they were.
-spec fn Sensor.is_set_up_as(self, before: Sensor) -> Bool {
-  @defects.flaws == before.defects.flaws
-    and @is_shutter_open == before.is_shutter_open
-    and @has_overflow_drains == before.has_overflow_drains
-}
-
-// Whether nothing but time has passed since `before`. Time doesn't work the controls, spoil an
-// exact copy, change a pixel that has been counted, or let light past the shutter.
-pub spec fn Sensor.carries_on_from(self, before: Sensor) -> Bool {
-  @is_set_up_as(before)
-    and @is_exact == before.is_exact
-    and (before.is_reading or not @is_reading)
-    and @readout.builds_on(before.readout)
-    and (if before.is_reading {
-      @is_reading or @readout.is_finished()
-    } else {
-      @readout == before.readout
-    })
-    and @keeps_only_heat_since(before)
-}
-
-// Whether, besides that, the buckets have only filled unless the rows are marching, and a closed,
-// sound sensor has neither gained nor lost any charge.
-pub spec fn Sensor.has_waited_since(self, before: Sensor) -> Bool {
-  @carries_on_from(before)
-    and (before.is_reading or every cell: Cell {
-      @buckets.packets[cell].size >= before.buckets.packets[cell].size
-    })
-    and (not before.is_closed_and_flawless()
-      or (@collected == before.collected and @drained == before.drained))
+// Whether a readout is under way that has no new charge, and no open shutter or hot pixel to give
+// it any. Nothing but traps and cracks may change its picture.
+pub fn Sensor.is_reading_closed_and_cold(self) -> Bool {
+  @is_reading
+    and @reads_only_old_charge
+    and not @is_shutter_open
+    and not @defects.flaws.has(:hot_pixel)
 }
 
 // What a dark frame needs: the shutter is closed, and there's only heat in any unfinished picture,
@@ -133,37 +131,7 @@ pub spec fn Sensor.reads_only_heat(self) -> Bool {
     and (not @is_reading or is_only_heat(@readout.picture))
 }
 
-// Whether a sensor that read only heat `before` still does, or has finished a picture of just that.
-spec fn Sensor.keeps_only_heat_since(self, before: Sensor) -> Bool {
-  if not before.reads_only_heat() { return true }
-  if before.is_reading and not @is_reading {
-    is_only_heat(@readout.picture)
-  } else {
-    @reads_only_heat()
-  }
-}
-
-// Whether all that has happened since `before` is that cells were damaged or mended.
-pub spec fn Sensor.is_reworked_from(self, before: Sensor) -> Bool {
-  identical(self, Sensor { ..before, defects: @defects, drained: @drained, is_exact: @is_exact })
-    and (@is_reading or @is_exact == before.is_exact)
-    and every cell: Cell {
-      @defects.caught[cell] == before.defects.caught[cell] or @defects.caught[cell].is_empty()
-    }
-}
-
-pub spec fn Sensor.held(self) -> Int {
-  total(@buckets.packets) + total(@defects.caught) + total(@readout.register)
-}
-
-// This counts the charge where it lies, and doesn't work it out from the other totals.
-pub fn Sensor.on_sensor(self) -> Int {
-  claim result == @held()
-
-  count_units(@buckets.packets) + count_units(@defects.caught) + count_units(@readout.register)
-}
-
-// ## Collecting
+// ## The controls
 
 pub fn Sensor.set_shutter(edit self, is_open: Bool) {
   claim identical(self, Sensor { ..old self, is_shutter_open: is_open, is_exact: @is_exact })
@@ -178,6 +146,50 @@ pub fn Sensor.set_overflow_drains(edit self, is_on: Bool) {
 
   @has_overflow_drains = is_on
 }
+
+// Gives a cell a flaw, or mends it. Any charge that was stuck in a trap there is drained.
+pub fn Sensor.set_flaw(edit self, cell: Cell, flaw: Flaw?) {
+  claim @defects.flaws == (old @defects.flaws).with_item_at(cell, flaw)
+  claim @is_exact == (old @is_exact and not (flaw is not none and @is_reading))
+  claim @defects.caught
+    == if flaw == :trap {
+      old @defects.caught
+    } else {
+      (old @defects.caught).with_item_at(cell, [])
+    }
+
+  claim identical(self, Sensor {
+    ..old self,
+    defects: @defects,
+    drained: @drained,
+    is_exact: @is_exact,
+  })
+
+  if flaw is not none and @is_reading { @is_exact = false }
+  @drained += @defects.set(cell, flaw)
+}
+
+// Drains all of the charge. A readout that's under way is abandoned.
+pub fn Sensor.flush(edit self) {
+  claim @held() == 0 and @drained == old @drained + old @held()
+  claim @is_shutter_open or @reads_only_heat()
+  claim not @is_reading and @read_out == old @read_out
+  claim @collected == old @collected and @freed == old @freed and @is_set_up_as(old self)
+
+  // A finished picture stays, and is as exact as it was. An abandoned one leaves nothing behind.
+  claim @is_exact == (old @is_exact and not old @is_reading) and @stored == old @stored
+  claim @reads_only_old_charge == (old @reads_only_old_charge and not old @is_reading)
+  claim if old @is_reading { @readout.is_blank() } else { @readout == old @readout }
+
+  @drained += @on_sensor()
+  @buckets = Buckets()
+  @defects.empty_traps()
+  if @is_reading {
+    (@readout, @is_reading, @is_exact, @reads_only_old_charge) = (Readout(), false, false, false)
+  }
+}
+
+// ## Collecting light and heat
 
 // Light falls on a cell, and frees a unit of charge unless the shutter is in the way. Returns the
 // cell where the unit comes to rest, if there is one.
@@ -208,18 +220,53 @@ pub fn Sensor.warm(edit self, cell: Cell, color: u32, heading: Heading) {
   _ = @collect(Unit { home: cell, source: :heat, color }, heading)
 }
 
-// Whether a readout is under way that has no new charge, and no open shutter or hot pixel to give
-// it any. Nothing but traps and cracks may change its picture.
-pub fn Sensor.is_reading_closed_and_cold(self) -> Bool {
-  @is_reading
-    and @reads_only_old_charge
-    and not @is_shutter_open
-    and not @defects.flaws.has(:hot_pixel)
+// Every unit is freed here, whether by light, heat or a ray.
+fn Sensor.collect(edit self, take unit: Unit, heading: Heading) -> Cell? {
+  proved require unit.mishap == :undisturbed
+  proved require not @is_reading_closed_and_cold()
+    or not (@is_unread(unit.home) or @would_join_picture(unit.home, heading))
+  claim @has_collected(old self, unit, heading, result)
+
+  @reads_only_old_charge =
+    @reads_only_old_charge and (not @is_reading or @is_reading_closed_and_cold())
+  @freed = proof_only(@freed + [unit])
+
+  // Once the rows have moved, the packet under this cell is on its way to some other pixel.
+  if @is_reading and @readout.cells_taken() > 0 { unit.mishap = :smeared }
+  resting_place = @buckets.land(unit, if @has_overflow_drains { none } else { heading })
+  @collected += 1
+  if resting_place is none { @drained += 1 }
+  resting_place
 }
 
-// Whether the packet in this cell will become a pixel. Those in the rows that have come in at the
-// top during a readout won't.
-fn Sensor.is_unread(self, cell: Cell) -> Bool { cell + @cells_marched() < cell_count }
+// Whether all that has happened since `before` is that this unit was freed, and came to rest at
+// `place` by the rule for spills. Overflow drains leave it nowhere to head.
+spec fn Sensor.has_collected(
+  self,
+  before: Sensor,
+  unit: Unit,
+  heading: Heading,
+  place: Cell?,
+) -> Bool {
+  route = if before.has_overflow_drains { none } else { some(heading) }
+  mishap: Mishap = if before.cells_marched() > 0 { :smeared } else { :undisturbed }
+  before.buckets.is_resting_place(unit.home, route, place)
+    and @buckets.packets == before.buckets.packets_with(Unit { ..unit, mishap }, place)
+    and @collected == before.collected + 1
+    and @freed == before.freed + [unit]
+    and @drained == before.drained + (if place is none { 1 } else { 0 })
+    and identical(self, Sensor {
+      ..before,
+      buckets: @buckets,
+      collected: @collected,
+      freed: proof_only(@freed),
+      reads_only_old_charge: before.reads_only_old_charge
+        and (not before.is_reading or before.is_reading_closed_and_cold()),
+      drained: @drained,
+    })
+}
+
+// ## Cosmic rays
 
 // A cosmic ray frees charge along its track, whatever the shutter is doing. `spill` gives each unit
 // its heading, from the number collected before it. A dark frame and a closed, cold readout are
@@ -259,6 +306,11 @@ pub fn Sensor.strike(
       _ = @collect(Unit { home, source: :cosmic_ray, color }, if is_turned { :up } else { heading })
     }
   }
+}
+
+// Whether a unit that's freed here would come to rest in a packet that's still to be read.
+fn Sensor.would_join_picture(self, home: Cell, heading: Heading) -> Bool {
+  @buckets.find_room(home, heading) is some(cell) and @is_unread(cell)
 }
 
 // The rule for a ray: whether all that has happened since `before` is one strike.
@@ -312,108 +364,6 @@ spec fn Sensor.has_only_gained(self, before: Sensor, homes: [Cell], is_shielded:
     })
 }
 
-fn Sensor.would_join_picture(self, home: Cell, heading: Heading) -> Bool {
-  @buckets.find_room(home, heading) is some(cell) and @is_unread(cell)
-}
-
-// Whether all that has happened since `before` is that this unit was freed, and came to rest at
-// `place` by the rule for spills. Overflow drains leave it nowhere to head.
-spec fn Sensor.has_collected(
-  self,
-  before: Sensor,
-  unit: Unit,
-  heading: Heading,
-  place: Cell?,
-) -> Bool {
-  route = if before.has_overflow_drains { none } else { some(heading) }
-  mishap: Mishap = if before.cells_marched() > 0 { :smeared } else { :undisturbed }
-  before.buckets.is_resting_place(unit.home, route, place)
-    and @buckets.packets == before.buckets.packets_with(Unit { ..unit, mishap }, place)
-    and @collected == before.collected + 1
-    and @freed == before.freed + [unit]
-    and @drained == before.drained + (if place is none { 1 } else { 0 })
-    and identical(self, Sensor {
-      ..before,
-      buckets: @buckets,
-      collected: @collected,
-      freed: proof_only(@freed),
-      reads_only_old_charge: before.reads_only_old_charge
-        and (not before.is_reading or before.is_reading_closed_and_cold()),
-      drained: @drained,
-    })
-}
-
-// How far the charge on the grid has moved since the readout that's under way began.
-fn Sensor.cells_marched(self) -> Int {
-  if @is_reading { @readout.cells_taken() } else { 0 }
-}
-
-fn Sensor.collect(edit self, take unit: Unit, heading: Heading) -> Cell? {
-  proved require unit.mishap == :undisturbed
-  proved require not @is_reading_closed_and_cold()
-    or not (@is_unread(unit.home) or @would_join_picture(unit.home, heading))
-  claim @has_collected(old self, unit, heading, result)
-
-  // While its own bucket has room, a unit is neither moved nor lost.
-  spec size_before = (old @buckets.packets)[(old unit).home].size
-  claim if size_before < capacity {
-    @buckets.packets[unit.home].size == size_before + 1 and @drained == old @drained
-  }
-
-  @reads_only_old_charge =
-    @reads_only_old_charge and (not @is_reading or @is_reading_closed_and_cold())
-  @freed = proof_only(@freed + [unit])
-
-  // Once the rows have moved, the packet under this cell is on its way to some other pixel.
-  if @is_reading and @readout.cells_taken() > 0 { unit.mishap = :smeared }
-  resting_place = @buckets.land(unit, if @has_overflow_drains { none } else { heading })
-  @collected += 1
-  if resting_place is none { @drained += 1 }
-  resting_place
-}
-
-// Drains all of the charge. A readout that's under way is abandoned.
-pub fn Sensor.flush(edit self) {
-  claim @held() == 0 and @drained == old @drained + old @held()
-  claim @is_shutter_open or @reads_only_heat()
-  claim not @is_reading and @read_out == old @read_out
-  claim @collected == old @collected and @freed == old @freed and @is_set_up_as(old self)
-
-  // A finished picture stays, and is as exact as it was. An abandoned one leaves nothing behind.
-  claim @is_exact == (old @is_exact and not old @is_reading) and @stored == old @stored
-  claim @reads_only_old_charge == (old @reads_only_old_charge and not old @is_reading)
-  claim if old @is_reading { @readout.is_blank() } else { @readout == old @readout }
-
-  @drained += @on_sensor()
-  @buckets = Buckets()
-  @defects.empty_traps()
-  if @is_reading {
-    (@readout, @is_reading, @is_exact, @reads_only_old_charge) = (Readout(), false, false, false)
-  }
-}
-
-// Gives a cell a flaw, or mends it. Any charge that was stuck in a trap there is drained.
-pub fn Sensor.set_flaw(edit self, cell: Cell, flaw: Flaw?) {
-  claim @defects.flaws == (old @defects.flaws).with_item_at(cell, flaw)
-  claim @is_exact == (old @is_exact and not (flaw is not none and @is_reading))
-  claim @defects.caught
-    == if flaw == :trap {
-      old @defects.caught
-    } else {
-      (old @defects.caught).with_item_at(cell, [])
-    }
-
-  claim identical(self, Sensor {
-    ..old self,
-    defects: @defects,
-    drained: @drained,
-    is_exact: @is_exact,
-  })
-
-  if flaw is not none and @is_reading { @is_exact = false }
-  @drained += @defects.set(cell, flaw)
-}
-
 // ## Reading
 
 // Begins a new picture, unless one is under way. It leaves the shutter as it is.
@@ -442,32 +392,6 @@ pub fn Sensor.start_readout(edit self) {
   @reads_only_old_charge = true
   @stored = proof_only(@buckets.packets)
   (@readout, @is_reading) = (Readout(), true)
-}
-
-spec fn Sensor.ticks_left(self) -> Int {
-  shifts_left = rows - @readout.cells_taken() / columns
-  if @is_reading { shifts_left + cell_count - @readout.picture.size } else { 0 }
-}
-
-// The cell that holds the packet for this pixel, until that packet has left the grid.
-spec fn Sensor.cell_carrying(self, pixel: Cell) -> Cell? { Cell.of(pixel - @readout.cells_taken()) }
-
-// How much charge that packet has, wherever it has got to.
-spec fn Sensor.units_for(self, pixel: Cell) -> Int {
-  counted = @readout.picture.size
-  if @cell_carrying(pixel) is some(cell) { return @buckets.packets[cell].size }
-  if pixel < counted {
-    @readout.picture[pixel].size
-  } else {
-    @readout.register[pixel - counted].size
-  }
-}
-
-// The packet that's one row below a cell. Below the bottom row is the register.
-spec fn Sensor.packet_below(self, cell: Cell) -> [Unit] {
-  require @readout.register.size == columns
-
-  if cell < columns { @readout.register[cell] } else { @buckets.packets[cell - columns] }
 }
 
 // One tick of the readout's clock counts a packet, or shifts the rows if the register is empty.
@@ -536,4 +460,85 @@ pub fn Sensor.tick(edit self, haste: Haste) {
     @is_reading = not @readout.is_finished()
     if not @is_reading { @buckets.leave_behind() }
   }
+}
+
+spec fn Sensor.ticks_left(self) -> Int {
+  shifts_left = rows - @readout.cells_taken() / columns
+  if @is_reading { shifts_left + cell_count - @readout.picture.size } else { 0 }
+}
+
+// The cell that holds the packet for this pixel, until that packet has left the grid.
+spec fn Sensor.cell_carrying(self, pixel: Cell) -> Cell? { Cell.of(pixel - @readout.cells_taken()) }
+
+// How much charge that packet has, wherever it has got to.
+spec fn Sensor.units_for(self, pixel: Cell) -> Int {
+  counted = @readout.picture.size
+  if @cell_carrying(pixel) is some(cell) { return @buckets.packets[cell].size }
+  if pixel < counted {
+    @readout.picture[pixel].size
+  } else {
+    @readout.register[pixel - counted].size
+  }
+}
+
+// The packet that's one row below a cell. Below the bottom row is the register.
+spec fn Sensor.packet_below(self, cell: Cell) -> [Unit] {
+  require @readout.register.size == columns
+
+  if cell < columns { @readout.register[cell] } else { @buckets.packets[cell - columns] }
+}
+
+// ## What may have changed
+// The claims here and in other modules use these to compare a sensor with an earlier one.
+
+// Whether the flaws, the shutter and the overflow drains are all as they were.
+spec fn Sensor.is_set_up_as(self, before: Sensor) -> Bool {
+  @defects.flaws == before.defects.flaws
+    and @is_shutter_open == before.is_shutter_open
+    and @has_overflow_drains == before.has_overflow_drains
+}
+
+// Whether nothing but time has passed since `before`. Time doesn't work the controls, spoil an
+// exact copy, change a pixel that has been counted, or let light past the shutter.
+pub spec fn Sensor.carries_on_from(self, before: Sensor) -> Bool {
+  @is_set_up_as(before)
+    and @is_exact == before.is_exact
+    and (before.is_reading or not @is_reading)
+    and @readout.builds_on(before.readout)
+    and (if before.is_reading {
+      @is_reading or @readout.is_finished()
+    } else {
+      @readout == before.readout
+    })
+    and @keeps_only_heat_since(before)
+}
+
+// Whether, besides that, the buckets have only filled unless the rows are marching, and a closed,
+// sound sensor has neither gained nor lost any charge.
+pub spec fn Sensor.has_waited_since(self, before: Sensor) -> Bool {
+  @carries_on_from(before)
+    and (before.is_reading or every cell: Cell {
+      @buckets.packets[cell].size >= before.buckets.packets[cell].size
+    })
+    and (not before.is_closed_and_flawless()
+      or (@collected == before.collected and @drained == before.drained))
+}
+
+// Whether a sensor that read only heat `before` still does, or has finished a picture of just that.
+spec fn Sensor.keeps_only_heat_since(self, before: Sensor) -> Bool {
+  if not before.reads_only_heat() { return true }
+  if before.is_reading and not @is_reading {
+    is_only_heat(@readout.picture)
+  } else {
+    @reads_only_heat()
+  }
+}
+
+// Whether all that has happened since `before` is that cells were damaged or mended.
+pub spec fn Sensor.is_reworked_from(self, before: Sensor) -> Bool {
+  identical(self, Sensor { ..before, defects: @defects, drained: @drained, is_exact: @is_exact })
+    and (@is_reading or @is_exact == before.is_exact)
+    and every cell: Cell {
+      @defects.caught[cell] == before.defects.caught[cell] or @defects.caught[cell].is_empty()
+    }
 }
